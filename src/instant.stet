@@ -1,0 +1,49 @@
+// Points in time, to the nanosecond.
+import time
+
+const micros_per_second = 1_000_000
+
+// Microseconds since 1970, within the years 0000 to 9999, which are all that a timestamp can show.
+pub type Micros = Int where -62_167_219_200_000_000 <= it < 253_402_300_800_000_000
+pub type Nanos = Int where 0 <= it < 1000
+
+// The nanoseconds past a whole second.
+pub type Fraction = Int where 0 <= it < 1_000_000_000
+
+// A Duration counts microseconds, so shifting a time never has to carry from `nanos`.
+pub data Instant { micros: Micros, nanos: Nanos = 0 }
+
+// Returns none for a time outside the years 0000 to 9999.
+pub fn Instant.of(seconds: Int, fraction: Fraction) -> Instant? {
+  require -(1 << 40) < seconds < 1 << 40
+
+  micros = try Micros.of(seconds * micros_per_second + fraction / 1000)
+  Instant { micros, nanos: fraction % 1000 }
+}
+
+pub fn Instant.is_before(self, other: Instant) -> Bool {
+  @micros < other.micros or (@micros == other.micros and @nanos < other.nanos)
+}
+
+// Writes times in UTC, as in 2027-01-06T06:14:42.123000000Z. Neighbors in a timeline usually fall
+// in the same second, so it keeps that second's text.
+pub type Printer { second: Int? = none, second_text: Text = "" }
+
+pub fn Printer.new() -> Printer { Printer {} }
+
+pub fn Printer.print(edit self, instant: Instant, edit output: List<u8>) {
+  second = instant.micros.floor_div(micros_per_second)
+  if @second != second {
+    @second = second
+    @second_text = time.format_ms(Moment.from_seconds(second))[.."YYYY-MM-DDTHH:MM:SS".size]
+  }
+
+  output.extend(@second_text)
+
+  // A leading 1 keeps the fraction's zeros, and is then replaced by the point.
+  point = output.size
+  fraction = instant.micros.floor_mod(micros_per_second) * 1000 + instant.nanos
+  output.extend_number(1_000_000_000 + fraction, 10)
+  output[point] = '.'
+  output.push('Z')
+}

@@ -1,0 +1,104 @@
+// Recognizes the timestamp that begins an entry.
+import time
+import ./instant { Fraction, Instant }
+
+const byte_order_mark: [u8; 3] = [0xef, 0xbb, 0xbf]
+
+// A minute such as 2027-01-06T06:14: its 16 bytes as two words, and its start in seconds.
+type Minute { first_word: u64, second_word: u64, seconds: Int }
+
+// Most lines are from the same minute as the one before, so the calendar is seldom needed.
+pub type Parser { last_minute: Minute? = none }
+
+pub fn Parser.new() -> Parser { Parser {} }
+
+// Returns the time that a line gives, or none if the line doesn't begin an entry.
+pub fn Parser.parse(edit self, line: [u8]) -> Instant? {
+  unmarked = line.strip_prefix(byte_order_mark) else line
+  @parse_iso(unmarked.strip_prefix("[") else unmarked)
+}
+
+// Reads 2027-01-06T06:14:42, with an optional fraction and zone.
+fn Parser.parse_iso(edit self, text: [u8]) -> Instant? {
+  if text.size < 19 or text[16] != ':' { return none }
+  minute = try @iso_minute(text[..16])
+  (fraction, rest) = split_fraction(text[19..])
+  within_minute(minute - zone_seconds(rest), try two_digits(text, 17), fraction)
+}
+
+fn Parser.iso_minute(edit self, text: [u8]) -> Int? {
+  require text.size == 16
+
+  (first_word, second_word) = (text.load_le64(0), text.load_le64(8))
+  if @last_minute is some(last)
+      and last.first_word == first_word
+      and last.second_word == second_word {
+    return last.seconds
+  }
+
+  if text[4] is not '-' | '/' or text[7] != text[4] { return none }
+  if text[10] is not 'T' | 't' | ' ' or text[13] != ':' { return none }
+  year = try text[..4].parse_digits(10)
+  date = try time.Date.of(year, try two_digits(text, 5), try two_digits(text, 8))
+  seconds = try minute_start(date, try two_digits(text, 11), try two_digits(text, 14))
+  @last_minute = Minute { first_word, second_word, seconds }
+  seconds
+}
+
+fn minute_start(date: time.Date, hour: Int, minute: Int) -> Int? {
+  if hour > 23 or minute > 59 { return none }
+  date.day_number() * 86_400 + hour * 3600 + minute * 60
+}
+
+fn within_minute(start: Int, second: Int, fraction: Fraction) -> Instant? {
+  if second > 60 { return none }
+
+  // A leap second counts as its minute's last instant, so that a log stays in order across it.
+  if second == 60 { return Instant.of(start + 59, 999_999_999) }
+  Instant.of(start + second, fraction)
+}
+
+// Splits a fraction such as .123 or ,123 from the text after it. Digits past the ninth are dropped.
+fn split_fraction(text: [u8]) -> (Fraction, [u8]) {
+  if text.size < 2 or text[0] is not '.' | ',' or not text[1].is_digit() { return (0, text) }
+  var fraction = 0, end = 1
+  while end < text.size and text[end].is_digit() {
+    if end <= place_values.size { fraction += Int(text[end] - '0') * place_values[end - 1] }
+    end += 1
+  }
+
+  (fraction, text[end..])
+}
+
+const place_values = [100_000_000, 10_000_000, 1_000_000, 100_000, 10_000, 1000, 100, 10, 1]
+
+// Returns how far ahead of UTC the zone at the start of `text` is. A time with no zone is in UTC.
+fn zone_seconds(text: [u8]) -> Int {
+  is_spaced = text.starts_with(" ")
+  [sign, ..] = text[Int(is_spaced)..] else return 0
+  if sign is not '+' | '-' { return 0 }
+  minutes = zone_minutes(text[Int(is_spaced) + 1..], is_spaced) else return 0
+  if sign == '+' { minutes * 60 } else { -minutes * 60 }
+}
+
+// Reads 01:00, 0100 or 01. After a space the digits may belong to the message, as in "-12 items",
+// so there they have to look like a real zone in full.
+fn zone_minutes(text: [u8], is_spaced: Bool) -> Int? {
+  hours = try two_digits(text, 0)
+  minutes_at = if text.get(2) == ':' { 3 } else { 2 }
+  (minutes, end) = if two_digits(text, minutes_at) is some(n) {
+    (n, minutes_at + 2)
+  } else {
+    (0, 2)
+  }
+
+  if text.get(end) is some(next) and next.is_digit() { return none }
+  if hours > 23 or minutes > 59 { return none }
+  if is_spaced and (end == 2 or hours > 14 or minutes % 15 != 0) { return none }
+  hours * 60 + minutes
+}
+
+fn two_digits(text: [u8], at: Size) -> Int? {
+  [tens, ones] = text.slice(at, at + 2) else return none
+  if tens.is_digit() and ones.is_digit() { Int(tens - '0') * 10 + Int(ones - '0') } else { none }
+}

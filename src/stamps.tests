@@ -1,0 +1,48 @@
+fn shown(parsed: Instant?) -> Text {
+  found = parsed else return "none"
+  var printer = instant.Printer.new(), output = List<u8>()
+  printer.print(found, edit output)
+  output.into_text_lossy()
+}
+
+fn iso(line: Str) -> Text {
+  var parser = Parser.new()
+  shown(parser.parse(line))
+}
+
+test iso {
+  "2027-01-06T06:14:42Z up"                  => "2027-01-06T06:14:42.000000000Z"
+  "[2027/01/06 06:14:42,5] up"               => "2027-01-06T06:14:42.500000000Z"
+  "\u{feff}2027-01-06 06:14:42."             => "2027-01-06T06:14:42.000000000Z"
+  "2027-01-06T06:14:42.1234567891+01:00"     => "2027-01-06T05:14:42.123456789Z"
+  "2027-01-06 23:14:42 -0330 NST"            => "2027-01-07T02:44:42.000000000Z"
+  "2027-01-06 06:14:42.25+02 LOG"            => "2027-01-06T04:14:42.250000000Z"
+  "2027-01-06 06:14:42 -12 items"            => "2027-01-06T06:14:42.000000000Z"
+  "2027-01-06 06:14:42 -1234 items"          => "2027-01-06T06:14:42.000000000Z"
+  "2027-01-06 06:14:42 +10000 items"         => "2027-01-06T06:14:42.000000000Z"
+  "2016-12-31T23:59:60.5Z"                   => "2016-12-31T23:59:59.999999999Z"
+  "0000-01-01T00:00:00Z"                     => "0000-01-01T00:00:00.000000000Z"
+  "9999-12-31T23:59:59.999999999Z"           => "9999-12-31T23:59:59.999999999Z"
+  "9999-12-31T23:59:59-01:00"                => "none"
+  "2027-02-29T06:14:42Z"                     => "none"
+  "2027-01-06T24:00:00Z"                     => "none"
+  "2027-01-06T06:14:61Z"                     => "none"
+  "2027-01-06T06:14:4"                       => "none"
+  "  2027-01-06T06:14:42Z quoted in a trace" => "none"
+  ""                                         => "none"
+}
+
+type Seconds = Int where -60_000_000_000 <= it <= 250_000_000_000
+type ZoneMinutes = Int where -1439 <= it <= 1439
+
+// One parser reads them all, so that a stale minute would show.
+test "it agrees with the standard library" (stamps: List<(Seconds, Fraction, ZoneMinutes)>) {
+  var parser = Parser.new()
+  for (seconds, fraction, zone) in stamps {
+    local = time.format_ms(Moment.from_seconds(seconds))
+    sign = if zone < 0 { "-" } else { "+" }
+    offset = "{sign}{(zone.abs() / 60).zero_pad(2)}:{(zone.abs() % 60).zero_pad(2)}"
+    text = "{local[..19]}.{fraction.zero_pad(9)}{offset}"
+    expect shown(parser.parse(text)) == time.Timestamp.parse(text).format_fixed(9)
+  }
+}
