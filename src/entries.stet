@@ -1,0 +1,17 @@
+// Entries, and their order in the timeline.
+import ./instant { Instant }
+
+// `source` is the log's place on the command line, and `line` is the entry's first line.
+pub data Key { time: Instant, source: Size, line: Size }
+
+pub fn Key.is_before(self, other: Key) -> Bool {
+  claim result
+    == ((@time.micros, @time.nanos, @source, @line)
+      < (other.time.micros, other.time.nanos, other.source, other.line))
+
+  if @time != other.time { return @time.is_before(other.time) }
+  if @source != other.source { @source < other.source } else { @line < other.line }
+}
+
+// `text` is all of the entry's lines, with their line endings.
+pub data Entry { key: Key, text: List<u8> }
