@@ -15,3 +15,12 @@ pub fn Key.is_before(self, other: Key) -> Bool {
 
 // `text` is all of the entry's lines, with their line endings.
 pub data Entry { key: Key, text: List<u8> }
+
+// What holding an entry costs beyond its text: its record, spare room in the list that has it, and
+// the allocator's rounding.
+const overhead_bytes = 128
+
+// The memory that an entry with this much text is counted as taking.
+pub fn weight_of(text_size: Size) -> Size { text_size + overhead_bytes }
+
+pub fn Entry.weight(self) -> Size { weight_of(@text.size) }

@@ -1,0 +1,121 @@
+// Sorts the stragglers: in memory while they fit, and otherwise as sorted runs in a temporary file.
+//
+// A run is a series of records. Each is a header of 64-bit words, and then the entry's text. The
+// file has no name, so it's gone however the program ends.
+import file_changes
+import io
+import ./entries { Entry, Key }
+import ./instant { Instant }
+import ./merging
+
+const header_bytes = 5 * 8
+const flush_bytes = 1 << 16
+
+// Each run that's being merged has a read buffer, so more than this are merged in rounds.
+const max_open_runs = 32
+
+pub type SideSort {
+  budget: Size,
+  held: List<Entry> = [],
+  held_weight: Size = 0,
+  disk: RunFile? = none,
+}
+
+pub fn SideSort.new(budget: Size) -> SideSort { SideSort { budget } }
+
+pub fn SideSort.add(edit self, take entry: Entry) {
+  @held_weight += entry.weight()
+  @held.push(entry)
+  if @held_weight > @budget { @write_run() }
+}
+
+fn SideSort.sort_held(edit self) { @held.sort_with((a, b) => a.key.is_before(b.key)) }
+
+fn SideSort.write_run(edit self) {
+  @sort_held()
+  var disk = @disk.take() else RunFile.create()
+  for entry in @held { disk.add(entry) }
+  disk.end_run()
+  @disk = disk
+  @held.clear()
+  @held_weight = 0
+}
+
+// Returns ordered runs, which between them have every entry that was added.
+pub fn SideSort.finish(edit self) -> List<Run> {
+  while @disk is some(disk) and disk.runs.size > max_open_runs { @disk = disk.with_fewer_runs() }
+  @sort_held()
+  in_memory = Run.in_memory(Deque.of(@held.take()))
+  var runs = if @disk is some(disk) { disk.open(disk.runs) } else { [] }
+  runs.push(in_memory)
+  runs
+}
+
+pub type Run = in_memory(Deque<Entry>) | on_disk(io.Reader)
+
+pub fn Run.next_entry(edit self) -> Entry? {
+  match edit self {
+    :in_memory(held) => held.pop_front()
+    :on_disk(reader) => read_record(edit reader)
+  }
+}
+
+type Extent { start: Size, end: Size }
+type RunFile { file: io.File, runs: List<Extent> = [], written: Size = 0, unwritten: List<u8> = [] }
+
+fn RunFile.create() -> RunFile {
+  RunFile { file: file_changes.create_unnamed(io.temp_folder()) }
+}
+
+fn RunFile.add(edit self, entry: Entry) {
+  append_record(entry, edit @unwritten)
+  if @unwritten.size >= flush_bytes { @flush() }
+}
+
+fn RunFile.flush(edit self) {
+  @file.write_at(@written, @unwritten)
+  @written += @unwritten.size
+  @unwritten.clear()
+}
+
+fn RunFile.end_run(edit self) {
+  @flush()
+  @runs.push(Extent { start: @runs.last()?.end else 0, end: @written })
+}
+
+fn RunFile.open(self, runs: [Extent]) -> List<Run> {
+  runs.map(run => Run.on_disk(@file.reader(at: run.start, max_bytes: run.end - run.start)))
+}
+
+fn RunFile.with_fewer_runs(self) -> RunFile {
+  var merged = RunFile.create()
+  for group in @runs.chunks(max_open_runs) {
+    var runs = @open(group)
+    var merge = merging.start(runs.size, run => runs[run].next_entry())
+    while merge.next(run => runs[run].next_entry()) is some(entry) { merged.add(entry) }
+    merged.end_run()
+  }
+
+  merged
+}
+
+fn append_record(entry: Entry, edit output: List<u8>) {
+  Key { time, source, line } = entry.key
+  for word in [time.micros, time.nanos, source, line, entry.text.size] { output.put_le_i64(word) }
+  output.extend(entry.text)
+}
+
+fn read_record(edit reader: io.Reader) -> Entry? {
+  if reader.fill(header_bytes) == 0 { return none }
+  header = reader.buffered()[..header_bytes]
+  time = Instant { micros: word_at(header, 0), nanos: word_at(header, 1) }
+  key = Key { time, source: word_at(header, 2), line: word_at(header, 3) }
+  size = header_bytes + word_at(header, 4)
+
+  if reader.fill(size) < size { panic("a run has only whole records") }
+  entry = Entry { key, text: reader.buffered()[header_bytes..size] }
+  reader.skip(size)
+  entry
+}
+
+fn word_at(header: [u8], index: Size) -> Int { Int.wrap(header.load_le64(index * 8)) }
