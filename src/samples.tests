@@ -9,3 +9,9 @@ pub fn entries_at(times: [u8]) -> List<Entry> {
     text: "entry {index}\n".repeat(1 + index % 7).into_bytes(),
   })
 }
+
+// How far an entry strays: the weight of the entries above it in its log that have later times.
+pub fn exact_distance(log: [Entry], index: Size) -> Int {
+  micros = log[index].key.time.micros
+  log[..index].sum(above => if above.key.time.micros > micros { above.weight() } else { 0 })
+}

@@ -1,0 +1,56 @@
+// A reordering window. Entries go in as the log has them, and the earliest come out whenever the
+// window is over its capacity.
+import ./entries { Entry, Key }
+
+// The weight is given apart from the entry, so that a pass which has no use for the text can leave
+// it out, and the window will still act as it does with it.
+pub data Held { entry: Entry, weight: Size }
+
+fn comes_first(a: Held, b: Held) -> Bool { a.entry.key.is_before(b.entry.key) }
+
+// Most entries arrive in order, and only pass through a queue. The heap is for the others.
+pub type Window {
+  capacity: Size,
+  in_order: Deque<Held> = Deque(),
+  out_of_order: Heap<Held> = Heap(),
+  weight: Size = 0,
+  last_released: Key? = none,
+}
+
+pub fn Window.new(capacity: Size) -> Window { Window { capacity } }
+
+// An entry that doesn't fit is a straggler: something that belongs after it has already left.
+pub fn Window.fits(self, key: Key) -> Bool {
+  last = @last_released else return true
+  not key.is_before(last)
+}
+
+pub fn Window.add(edit self, take held: Held) {
+  require @fits(held.entry.key)
+
+  @weight += held.weight
+  if @in_order.last() is some(last) and comes_first(held, last) {
+    // Either of the two may be the misplaced one, so both go to the heap. Otherwise one entry from
+    // the far future would block the queue for good.
+    @out_of_order.push(@in_order.pop_back() else panic("the queue has a last entry"), comes_first)
+    @out_of_order.push(held, comes_first)
+  } else {
+    @in_order.push_back(held)
+  }
+}
+
+pub fn Window.is_overfull(self) -> Bool { @weight > @capacity }
+
+// Removes the earliest entry, or returns none if the window is empty.
+pub fn Window.release(edit self) -> Held? {
+  held = try if @is_heap_first() { @out_of_order.pop(comes_first) } else { @in_order.pop_front() }
+  @weight -= held.weight
+  @last_released = held.entry.key
+  held
+}
+
+fn Window.is_heap_first(self) -> Bool {
+  top = @out_of_order.peek() else return false
+  front = @in_order.first() else return true
+  comes_first(top, front)
+}
