@@ -26,6 +26,7 @@ pub type Log {
   pub readonly name: Text,
   source: Size,
   file: io.File,
+  stat: io.Stat,
   size: Size,
   first_time: Instant? = none,
 }
@@ -33,12 +34,14 @@ pub type Log {
 pub fn open(path: Path, name: Str, source: Size) -> Log {
   file = io.open(path)
   printable_name = printf.replace_control_chars(name)
-  if file.stat().kind is not :file { fail Unusable { name: printable_name, problem: :not_a_file } }
-  size = file.size()
-  var log = Log { name: printable_name, source, file, size }
-  if size > 0 { log.first_time = log.find_first_time() }
+  stat = file.stat()
+  if stat.kind is not :file { fail Unusable { name: printable_name, problem: :not_a_file } }
+  var log = Log { name: printable_name, source, file, stat, size: stat.size }
+  if log.size > 0 { log.first_time = log.find_first_time() }
   log
 }
+
+pub fn Log.is_same_file(self, other: Log) -> Bool { @stat.is_same_file(other.stat) }
 
 // Goes by lines, so that a log in the wrong format isn't loaded whole as one entry.
 fn Log.find_first_time(self) -> Instant {
@@ -54,6 +57,8 @@ fn Log.unusable(self, problem: Problem) -> Unusable { Unusable { name: @name, pr
 
 // An entry whose text is still in its reader's buffer. `start` and `end` are offsets in the file.
 pub data Span { key: Key, start: Size, end: Size }
+
+pub fn Span.weight(self) -> Size { entries.weight_of(@end - @start) }
 
 // One pass over a log. It reads a chunk at a time, and finds all of that chunk's entries at once.
 pub type Reader {
@@ -88,8 +93,8 @@ pub fn Reader.next_span(edit self) -> Span? {
   span
 }
 
-pub fn Reader.next_entry(edit self) -> Entry? {
-  span = try @next_span()
+// Copies out the entry that `next_span` has just returned.
+pub fn Reader.entry(self, span: Span) -> Entry {
   Entry { key: span.key, text: @buffer[span.start - @buffer_start..span.end - @buffer_start] }
 }
 

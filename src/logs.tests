@@ -10,7 +10,8 @@ fn log_of(contents: [u8]) -> Log {
 // Returns each entry's time in seconds, its line and its text.
 fn read_all(log: Log, chunk_bytes: Size = 64) -> List<(Int, Int, Text)> {
   var reader = log.reader(chunk_bytes), found = List<(Int, Int, Text)>()
-  while reader.next_entry() is some(entry) {
+  while reader.next_span() is some(span) {
+    entry = reader.entry(span)
     found.push((entry.key.time.micros / 1_000_000, entry.key.line, entry.text.utf8_lossy()))
   }
 

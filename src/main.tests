@@ -1,5 +1,5 @@
 // These tests run the real main on a simulated machine.
-import server/scenarios { CommandResult, run_command, write_file }
+import server/scenarios { CommandResult, check_all_or_nothing, read_file, run_command, write_file }
 
 fn with_tool(scene: fn()) { scenarios.run(main, autostart: false, scene) }
 
@@ -20,5 +20,61 @@ test "a log that can't be used is named" with scenarios {
     write_file("prose", "no times here\n")
     expect run_command("gone") == failure("gone: no such file or folder")
     expect run_command("prose") == failure("prose: no line has a timestamp in the expected format")
+  })
+}
+
+test "a log is never overwritten, or taken twice" with scenarios {
+  with_tool(() => {
+    write_file("api", "2027-01-06T10:00:00Z up\n")
+    expect run_command("api -o ./api") == misuse("--out would overwrite api")
+    expect run_command("api ./api") == misuse("api and ./api are the same log")
+    expect read_file("api") == "2027-01-06T10:00:00Z up\n"
+  })
+}
+
+fn misuse(message: Str) -> CommandResult { CommandResult { ..failure(message), exit_code: 2 } }
+
+test "whatever fails, --out has the old timeline or all of the new one" with scenarios {
+  with_tool(() => {
+    write_file("api", "2027-01-06T10:00:01Z second\n2027-01-06T10:00:00Z first\n")
+    write_file("timeline", "old\n")
+    check_all_or_nothing("api --memory 0 --out timeline")
+  })
+}
+
+table Body  | text: Str {
+  bare      | "\n"
+  windows   | " ok\r\n"
+  multiline | " crash\n  at 2027-01-06T10:00:00Z\n\ncaused by: é\n"
+}
+
+// There are few times and few logs, so that ties are common.
+type Second = Int where 0 <= it <= 9
+type Name = c | b | a
+data Written { log: Name, second: Second, has_nanosecond: Bool, body: Body }
+type Budget = Int where 0 <= it <= 4000
+
+fn Written.stamp(self) -> Text {
+  "2027-01-06T10:00:0{@second}.00000000{Int(@has_nanosecond)}Z"
+}
+
+// The spec, done the plain way: list the entries by source position, and sort them stably by time.
+test "the timeline is a plain sort's, whatever the memory" (all: List<Written>, memory: Budget)
+    with scenarios {
+  with_tool(() => {
+    var rows = List<(Text, Text)>()
+    for log in Name.all {
+      var contents = ""
+      for written in all.filter(each => each.log == log) {
+        text = "{written.stamp()}{written.body.text}"
+        rows.push((written.stamp(), "{log.name}:{contents.count("\n") + 1}\t{text}"))
+        contents += text
+      }
+
+      write_file(log.name, contents)
+    }
+
+    expected = rows.sorted_by(row => row.0[..]).map(((time, rest)) => "{time}\t{rest}").join("")
+    expect run_command("c b a --memory {memory}") == CommandResult { stdout: expected }
   })
 }
