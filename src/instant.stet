@@ -25,6 +25,9 @@ pub fn Instant.is_before(self, other: Instant) -> Bool {
   @micros < other.micros or (@micros == other.micros and @nanos < other.nanos)
 }
 
+// The time from `other` to this, leaving out the nanoseconds of both.
+pub fn Instant.since(self, other: Instant) -> Duration { (@micros - other.micros) * 1us }
+
 // Writes times in UTC, as in 2027-01-06T06:14:42.123000000Z. Neighbors in a timeline usually fall
 // in the same second, so it keeps that second's text.
 pub type Printer { second: Int? = none, second_text: Text = "" }

@@ -1,4 +1,5 @@
 // Opens a log, and divides it into entries as many times as there are passes.
+import crc
 import io
 import printf
 import ./entries { Entry, Key }
@@ -29,6 +30,7 @@ pub type Log {
   stat: io.Stat,
   size: Size,
   first_time: Instant? = none,
+  checksum: u32? = none,
 }
 
 pub fn open(path: Path, name: Str, source: Size) -> Log {
@@ -42,6 +44,10 @@ pub fn open(path: Path, name: Str, source: Size) -> Log {
 }
 
 pub fn Log.is_same_file(self, other: Log) -> Bool { @stat.is_same_file(other.stat) }
+
+// Makes each later pass fail, as it reaches the end, unless it has read the bytes that the first
+// did.
+pub fn Log.expect_checksum(edit self, checksum: u32) { @checksum = checksum }
 
 // Goes by lines, so that a log in the wrong format isn't loaded whole as one entry.
 fn Log.find_first_time(self) -> Instant {
@@ -65,6 +71,7 @@ pub type Reader {
   log: read Log,
   chunk_bytes: Size,
   parser: stamps.Parser,
+  pub readonly checksum: u32 = 0,
 
   // The buffer begins with the file's bytes from `buffer_start` to `buffer_end`.
   buffer: List<u8> = [],
@@ -110,8 +117,14 @@ fn Reader.read_chunk(edit self) {
   }
 
   @buffer_end += wanted
+  @checksum = crc.crc32c(@checksum, @buffer[kept..kept + wanted])
   @find_lines(kept, kept + wanted)
-  if @buffer_end == @log.size and @line_start < @log.size { @end_line(@log.size) }
+  if @buffer_end == @log.size { @end_file() }
+}
+
+fn Reader.end_file(edit self) {
+  if @log.checksum is some(expected) and @checksum != expected { fail @log.unusable(:changed) }
+  if @line_start < @log.size { @end_line(@log.size) }
 }
 
 fn Reader.drop_taken(edit self) {

@@ -44,3 +44,12 @@ test "a log that's cut short once it's open is refused" {
   io.open_to_write("log").resize(20)
   expect read_all(log) fails Unusable { problem: :changed, .. }
 }
+
+test "a log that's rewritten between passes is refused" {
+  original = "1970-01-01 00:00:01 a\n"
+  var log = log_of(original)
+  log.expect_checksum(crc.crc32c(0, original))
+  expect read_all(log, 5).size == 1
+  io.open_to_write("log").write_at(20, "b")
+  expect read_all(log, 5) fails Unusable { problem: :changed, .. }
+}

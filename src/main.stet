@@ -2,12 +2,15 @@
 //
 // Exits with 2 for a mistake on the command line, and with 1 for any other failure.
 import cli
+import cores
 import io
 import system
 import ./logs { Log }
 import ./options { Options }
 import ./passes
+import ./report
 import ./side_sort { SideSort }
+import ./surveys
 
 type Misuse { message: Text }
 
@@ -30,12 +33,31 @@ fn open_logs(given: Options) -> List<Log> {
 }
 
 fn run(given: Options) {
-  sources = open_logs(given)
+  var sources = open_logs(given)
+  measured = cores.map(sources, log => surveys.survey(log))
+  for index, survey in measured { sources[index].expect_checksum(survey.checksum) }
+
   share = given.memory.bytes / (sources.size + 1)
+  capacities: List<Size> = measured.map(survey => min(survey.farthest(), share))
+  if given.measure {
+    for index, log in sources {
+      Console.print(report.describe(log.name, measured[index], capacities[index]))
+    }
+
+    return
+  }
+
   var side = SideSort.new(share)
-  for log in sources { _ = passes.spill_stragglers(log, share, edit side) }
+  for index, log in sources {
+    spilled = passes.spill_stragglers(log, measured[index], capacities[index], edit side)
+    if not given.quiet {
+      io.print_error(report.describe(log.name, measured[index], capacities[index]))
+      io.print_error(report.describe_spills(spilled))
+    }
+  }
+
   io.save_or_print(given.out?.path(), add => {
-    passes.write_timeline(sources, List.filled(sources.size, share), side.finish(), add)
+    passes.write_timeline(sources, capacities, side.finish(), add)
   })
 }
 

@@ -75,6 +75,42 @@ test "the timeline is a plain sort's, whatever the memory" (all: List<Written>, 
     }
 
     expected = rows.sorted_by(row => row.0[..]).map(((time, rest)) => "{time}\t{rest}").join("")
-    expect run_command("c b a --memory {memory}") == CommandResult { stdout: expected }
+    expect run_command("c b a --quiet --memory {memory}") == CommandResult { stdout: expected }
+  })
+}
+
+// Writes a log with an entry at each of these seconds past 10:00. Each entry weighs 150 bytes.
+fn write_log(name: Str, seconds: [Int]) {
+  lines = seconds.map(at => "2027-01-06T10:{(at / 60).zero_pad(2)}:{(at % 60).zero_pad(2)} x\n")
+  write_file(name, lines.join(""))
+}
+
+test "--measure describes each log, and writes no timeline" with scenarios {
+  with_tool(() => {
+    write_log("api", [10, 12, 11] + List.filled(20, 30) + [5])
+    write_log("db", [1])
+    expected = """
+      api: 24 entries, 2 out of order
+        worst lag: 25s, at line 24
+        straying up to 150 B: 1
+        straying up to 3.4 KiB: 1
+        window: 3.4 KiB
+      db: 1 entry, in order
+        window: 0 B
+
+      """
+    expect run_command("--measure api db") == CommandResult { stdout: expected }
+    expect run_command("--measure api --out timeline").exit_code == 2
+  })
+}
+
+test "an ordered log spills nothing, even with no memory and no disk" (seconds: List<Second>)
+    with scenarios {
+  with_tool(() => {
+    write_log("api", seconds.sorted())
+    scenarios.main_host().edit_disk((edit disk) => { disk.free_bytes = 0 })
+    ran = run_command("api --memory 0")
+    expect ran.exit_code == 0 and ran.stdout.count("\n") == seconds.size
+    expect ran.stderr.ends_with("in order\n  window: 0 B\n  spilled: 0\n")
   })
 }

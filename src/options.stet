@@ -7,10 +7,12 @@ pub data Options {
   logs: Logs,
   out: cli.File?,  // write the timeline to this file, in place of standard output
   memory: Memory = Memory { bytes: 64 << 20 },  // what the windows and the side sort may hold
-}
+  measure: Bool,  // only print how disordered each log is
+  quiet: Bool,  // don't describe the logs on standard error
+} where not measure or out is none, "--measure writes no timeline, so it takes no --out"
 
 pub Options is cli.Cli {
-  logs as "LOG", out as "-o --out FILE", memory as "-m --memory SIZE"
+  logs as "LOG", out as "-o --out FILE", memory as "-m --memory SIZE", quiet as "-q --quiet"
 }
 
 pub type Logs = List<cli.File> where it.size > 0

@@ -8,11 +8,13 @@ import ./entries { Entry }
 import ./logs { Log }
 import ./merging
 import ./side_sort { Run, SideSort }
+import ./surveys { Survey }
 import ./timeline
 import ./windows { Held, Window }
 
 // Sends a log's stragglers to the side sort, and returns how many there were.
-pub fn spill_stragglers(log: Log, capacity: Size, edit side: SideSort) -> Size {
+pub fn spill_stragglers(log: Log, survey: Survey, capacity: Size, edit side: SideSort) -> Size {
+  if survey.farthest() <= capacity { return 0 }
   var reader = log.reader(), window = Window.new(capacity), count = 0
   while reader.next_span() is some(span) {
     if window.fits(span.key) {
