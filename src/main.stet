@@ -9,6 +9,7 @@ import ./logs { Log }
 import ./options { Options }
 import ./passes
 import ./report
+import ./sharing
 import ./side_sort { SideSort }
 import ./surveys
 
@@ -37,27 +38,26 @@ fn run(given: Options) {
   measured = cores.map(sources, log => surveys.survey(log))
   for index, survey in measured { sources[index].expect_checksum(survey.checksum) }
 
-  share = given.memory.bytes / (sources.size + 1)
-  capacities: List<Size> = measured.map(survey => min(survey.farthest(), share))
+  shares = sharing.share(measured, given.memory.bytes)
   if given.measure {
     for index, log in sources {
-      Console.print(report.describe(log.name, measured[index], capacities[index]))
+      Console.print(report.describe(log.name, measured[index], shares.windows[index]))
     }
 
     return
   }
 
-  var side = SideSort.new(share)
+  var side = SideSort.new(shares.side_sort)
   for index, log in sources {
-    spilled = passes.spill_stragglers(log, measured[index], capacities[index], edit side)
+    spilled = passes.spill_stragglers(log, measured[index], shares.windows[index], edit side)
     if not given.quiet {
-      io.print_error(report.describe(log.name, measured[index], capacities[index]))
+      io.print_error(report.describe(log.name, measured[index], shares.windows[index]))
       io.print_error(report.describe_spills(spilled))
     }
   }
 
   io.save_or_print(given.out?.path(), add => {
-    passes.write_timeline(sources, capacities, side.finish(), add)
+    passes.write_timeline(sources, shares.windows, side.finish(), add)
   })
 }
 

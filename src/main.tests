@@ -114,3 +114,13 @@ test "an ordered log spills nothing, even with no memory and no disk" (seconds: 
     expect ran.stderr.ends_with("in order\n  window: 0 B\n  spilled: 0\n")
   })
 }
+
+test "local disorder is repaired, and only the very late entry is spilled" with scenarios {
+  with_tool(() => {
+    swapped_pairs = List.filled_by(200, i => (i ^ 1) + 1)
+    write_log("api", swapped_pairs + [0])
+    ran = run_command("api --memory 4K")
+    expect ran.stderr.ends_with("  window: 150 B\n  spilled: 1\n")
+    expect ran.stdout.starts_with("2027-01-06T10:00:00.000000000Z\tapi:201\t")
+  })
+}
