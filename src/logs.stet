@@ -2,6 +2,7 @@
 import crc
 import io
 import printf
+import ./clocks { Correction }
 import ./entries { Entry, Key }
 import ./instant { Instant }
 import ./stamps
@@ -9,7 +10,7 @@ import ./stamps
 const usual_chunk_bytes = 1 << 16
 
 pub data Unusable { name: Text, problem: Problem }
-pub type Problem = not_a_file | no_timestamps | changed
+pub type Problem = not_a_file | no_timestamps | changed | out_of_range(line: Size)
 
 Unusable is Shown {
   fn text(self) -> Text {
@@ -17,15 +18,20 @@ Unusable is Shown {
       :not_a_file => "{@name}: a log has to be a regular file, since it's read more than once"
       :no_timestamps => "{@name}: no line has a timestamp in the expected format"
       :changed => "{@name}: the log was rewritten while it was being read"
+      :out_of_range(line) => "{@name}:{line}: the corrected time is outside the years 0000 to 9999"
     }
   }
 }
+
+// What the analyst has said about a log.
+pub data Settings { corrections: List<Correction> = [] }
 
 // Every pass stops at `size`, so they all see the same entries of a log that's still growing.
 // `first_time` is none only if the log is empty.
 pub type Log {
   pub readonly name: Text,
   source: Size,
+  settings: Settings,
   file: io.File,
   stat: io.Stat,
   size: Size,
@@ -33,12 +39,12 @@ pub type Log {
   checksum: u32? = none,
 }
 
-pub fn open(path: Path, name: Str, source: Size) -> Log {
+pub fn open(path: Path, name: Str, source: Size, take settings: Settings) -> Log {
   file = io.open(path)
   printable_name = printf.replace_control_chars(name)
   stat = file.stat()
   if stat.kind is not :file { fail Unusable { name: printable_name, problem: :not_a_file } }
-  var log = Log { name: printable_name, source, file, stat, size: stat.size }
+  var log = Log { name: printable_name, source, settings, file, stat, size: stat.size }
   if log.size > 0 { log.first_time = log.find_first_time() }
   log
 }
@@ -51,12 +57,17 @@ pub fn Log.expect_checksum(edit self, checksum: u32) { @checksum = checksum }
 
 // Goes by lines, so that a log in the wrong format isn't loaded whole as one entry.
 fn Log.find_first_time(self) -> Instant {
-  var lines = @file.reader(max_bytes: @size), parser = stamps.Parser.new()
+  var lines = @file.reader(max_bytes: @size), parser = stamps.Parser.new(), number = 1
   while lines.read_until('\n') is some(line) {
-    if parser.parse(line) is some(time) { return time }
+    if parser.parse(line) is some(time) { return @corrected(time, number) }
+    number += 1
   }
 
   fail @unusable(:no_timestamps)
+}
+
+fn Log.corrected(self, stamp: Instant, line: Size) -> Instant {
+  clocks.correct(stamp, line, @settings.corrections) else fail @unusable(:out_of_range(line))
 }
 
 fn Log.unusable(self, problem: Problem) -> Unusable { Unusable { name: @name, problem } }
@@ -148,7 +159,7 @@ fn Reader.find_lines(edit self, from: Size, to: Size) {
 fn Reader.end_line(edit self, end: Size) {
   line = @buffer[@line_start - @buffer_start..end - @buffer_start]
   if @parser.parse(line) is some(time) {
-    @begin_entry(time, end)
+    @begin_entry(@log.corrected(time, @line_number), end)
   } else if edit @spans.last() is some(span) {
     span.end = end
   } else {

@@ -4,7 +4,7 @@ with Fs, Disk, FileInfo, FileControl = FakeDisk.new()
 
 fn log_of(contents: [u8]) -> Log {
   io.save("log", contents)
-  open("log", "log", 0)
+  open("log", "log", 0, Settings {})
 }
 
 // Returns each entry's time in seconds, its line and its text.

@@ -6,19 +6,18 @@ import cores
 import io
 import system
 import ./logs { Log }
-import ./options { Options }
+import ./options { Misuse, Options }
 import ./passes
 import ./report
 import ./sharing
 import ./side_sort { SideSort }
 import ./surveys
 
-type Misuse { message: Text }
-
 fn open_logs(given: Options) -> List<Log> {
+  settings = given.log_settings()
   var sources = List<Log>()
   for index, file in given.logs {
-    log = logs.open(file.path(), file.text(), index)
+    log = logs.open(file.path(), file.text(), index, settings[index])
     if sources.first_where(earlier => earlier.is_same_file(log)) is some(earlier) {
       fail Misuse { message: "{earlier.name} and {log.name} are the same log" }
     }

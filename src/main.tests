@@ -54,20 +54,38 @@ type Name = c | b | a
 data Written { log: Name, second: Second, has_nanosecond: Bool, body: Body }
 type Budget = Int where 0 <= it <= 4000
 
-fn Written.stamp(self) -> Text {
-  "2027-01-06T10:00:0{@second}.00000000{Int(@has_nanosecond)}Z"
+fn Written.stamp(self, shift: Int = 0) -> Text {
+  "2027-01-06T10:00:{30 + @second + shift}.00000000{Int(@has_nanosecond)}Z"
+}
+
+type Shift = Int where -5 <= it <= 5
+type LineCount = Int where 1 <= it <= 12
+data Correction { log: Name, first: LineCount, count: LineCount, shift: Shift }
+type Clocks = List<Correction> where it.size <= 4
+
+fn Correction.covers(self, log: Name, line: Int) -> Bool {
+  @log == log and @first <= line < @first + @count
+}
+
+fn Correction.option(self) -> Text {
+  " --clock {@log.name}:{@first}-{@first + @count - 1}={@shift}s"
 }
 
 // The spec, done the plain way: list the entries by source position, and sort them stably by time.
-test "the timeline is a plain sort's, whatever the memory" (all: List<Written>, memory: Budget)
-    with scenarios {
+test "the timeline is a plain sort's, whatever the memory" (
+  all: List<Written>,
+  clocks: Clocks,
+  memory: Budget,
+) with scenarios {
   with_tool(() => {
     var rows = List<(Text, Text)>()
     for log in Name.all {
       var contents = ""
       for written in all.filter(each => each.log == log) {
         text = "{written.stamp()}{written.body.text}"
-        rows.push((written.stamp(), "{log.name}:{contents.count("\n") + 1}\t{text}"))
+        line = contents.count("\n") + 1
+        shift = clocks.filter(clock => clock.covers(log, line)).sum(clock => clock.shift)
+        rows.push((written.stamp(shift), "{log.name}:{line}\t{text}"))
         contents += text
       }
 
@@ -75,7 +93,9 @@ test "the timeline is a plain sort's, whatever the memory" (all: List<Written>, 
     }
 
     expected = rows.sorted_by(row => row.0[..]).map(((time, rest)) => "{time}\t{rest}").join("")
-    expect run_command("c b a --quiet --memory {memory}") == CommandResult { stdout: expected }
+    corrections = clocks.map(clock => clock.option()).join("")
+    expect run_command("c b a --quiet --memory {memory}{corrections}")
+      == CommandResult { stdout: expected }
   })
 }
 
@@ -122,5 +142,30 @@ test "local disorder is repaired, and only the very late entry is spilled" with 
     ran = run_command("api --memory 4K")
     expect ran.stderr.ends_with("  window: 150 B\n  spilled: 1\n")
     expect ran.stdout.starts_with("2027-01-06T10:00:00.000000000Z\tapi:201\t")
+  })
+}
+
+test "a log that's ordered only once it's corrected spills nothing" with scenarios {
+  with_tool(() => {
+    write_log("api", [30, 31, 2, 3])
+    expect run_command("api --memory 0").stderr.ends_with("spilled: 2\n")
+    expect run_command("api --memory 0 --clock api:3-=30s").stderr.ends_with("spilled: 0\n")
+  })
+}
+
+test "a heading takes the corrected time of the entry below it" with scenarios {
+  with_tool(() => {
+    write_file("api", "heading\n2027-01-06T10:00:00Z up\n")
+    ran = run_command("api --clock api:2-2=-1s")
+    expect ran.stdout.starts_with("2027-01-06T09:59:59.000000000Z\tapi:1\theading\n")
+  })
+}
+
+test "a correction that can't be applied is refused" with scenarios {
+  with_tool(() => {
+    write_log("api", [1, 2])
+    expect run_command("api --clock db=1s") == misuse("db isn't one of the logs")
+    expect run_command("api --clock api:2-=8000y")
+      == failure("api:2: the corrected time is outside the years 0000 to 9999")
   })
 }

@@ -1,10 +1,15 @@
 // The command line.
 import cli
 import settings
+import time
+import ./clocks { Correction, Lines }
+import ./logs { Settings }
 
 // Writes the entries of logs that are almost in time order as one ordered timeline.
 pub data Options {
   logs: Logs,
+  // add SHIFT to a log's times, as in db.log=-1.5s, or to some lines', as in db.log:100-200=1h
+  clock: List<Text>,
   out: cli.File?,  // write the timeline to this file, in place of standard output
   memory: Memory = Memory { bytes: 64 << 20 },  // what the windows and the side sort may hold
   measure: Bool,  // only print how disordered each log is
@@ -12,7 +17,11 @@ pub data Options {
 } where not measure or out is none, "--measure writes no timeline, so it takes no --out"
 
 pub Options is cli.Cli {
-  logs as "LOG", out as "-o --out FILE", memory as "-m --memory SIZE", quiet as "-q --quiet"
+  logs as "LOG",
+  clock as "-c --clock LOG=SHIFT",
+  out as "-o --out FILE",
+  memory as "-m --memory SIZE",
+  quiet as "-q --quiet"
 }
 
 pub type Logs = List<cli.File> where it.size > 0
@@ -31,4 +40,40 @@ pub Memory is FromText {
   fn read(text: Str) -> Memory? {
     Memory { bytes: try Size.of(try settings.SizeBase.binary.parse_size(text)) }
   }
+}
+
+// A mistake on the command line that its types don't catch.
+pub data Misuse { message: Text }
+
+// Gathers the options that name a log, and returns the settings for each log in turn.
+pub fn Options.log_settings(self) -> List<Settings> {
+  names: List<Text> = @logs.map(file => file.text())
+  var all = List.filled(names.size, Settings {})
+  for argument in @clock {
+    (log, correction) = parse_clock(argument, names)
+    all[log].corrections.push(correction)
+  }
+
+  all
+}
+
+// A log's name may have = or : in it, so the argument is taken apart from its end.
+fn parse_clock(argument: Str, names: [Text]) -> (Size, Correction) {
+  malformed = Misuse {
+    message: "--clock {argument}: expected LOG=-1.5s, LOG:100-=1h or LOG:100-200=1h",
+  }
+
+  (target, some(amount)) = argument.cut_last('=') else fail malformed
+  shift = time.parse_duration(amount) else fail malformed
+  if not names.has(target) and target.cut_last(':') is (name, some(range)) {
+    lines = Lines.parse(range) else fail malformed
+    return (find_log(name, names), Correction { lines, shift })
+  }
+
+  (find_log(target, names), Correction { shift })
+}
+
+fn find_log(name: Str, names: [Text]) -> Size {
+  names.find_where(each => each == name)
+    else fail Misuse { message: "{name} isn't one of the logs" }
 }
