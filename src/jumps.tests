@@ -1,0 +1,59 @@
+// Returns the line and the seconds of each jump, in a log with entries at these seconds.
+fn jumps_in(seconds: [Int], entry_bytes: Size = 100) -> List<(Int, Int)> {
+  var detector = Detector.new(1m), found = List<(Int, Int)>()
+  for index, second in seconds {
+    detector.observe(Instant { micros: second * 1_000_000 }, index + 1, index * entry_bytes)
+  }
+
+  detector.finish()
+  for line in 1..=seconds.size {
+    if detector.take_jump(line) is some(by) { found.push((line, by.seconds())) }
+  }
+
+  found
+}
+
+test "a step that lasts is a jump" {
+  expect jumps_in([0, 1, 61, 62]) == [(3, 60)]
+  expect jumps_in([0, 1, 60, 61]) == []
+  expect jumps_in([3600, 3601, 1, 2, 3]) == [(3, -3600)]
+  expect jumps_in([0, 1, 1001, 1002, 9002, 9003]) == [(3, 1000), (5, 8000)]
+}
+
+test "stragglers aren't jumps, wherever they are and however long" {
+  entry_bytes = each(100, 10 * horizon_bytes)
+  expect jumps_in([5000, 5001, 1, 5002, 5003], entry_bytes) == []
+  expect jumps_in([0, 1, 5000, 2, 3], entry_bytes) == []
+  expect jumps_in([5000, 1, 5002, 5003], entry_bytes) == []
+  expect jumps_in([1, 5000, 5001, 2], entry_bytes) == []
+  expect jumps_in([99, 100, 41, 102, 103], entry_bytes) == []
+}
+
+test "stragglers side by side aren't jumps" {
+  expect jumps_in([9000, 9001, 5000, 1000, 9002, 9003]) == []
+  expect jumps_in([9000, 9001, 1000, 6000, 9002, 9003]) == []
+}
+
+test "a straggler doesn't hide a jump" {
+  expect jumps_in([0, 1, 1001, 1002, -9000, 1003, 1004]) == [(3, 1000)]
+}
+
+test "a buffered burst is told from a clock that's set back by how soon it catches up" {
+  steady = List.filled_by(301, i => i)
+  expect jumps_in(steady + List.filled_by(40, i => i * 10)) == []
+  expect jumps_in(steady + List.filled_by(400, i => i)) == [(302, -300)]
+}
+
+test "a step that's undone beyond the horizon is two jumps" {
+  expect jumps_in([0, 1, 5001, 5002, 2, 3], horizon_bytes) == [(3, 5000), (5, -5000)]
+}
+
+test "in an ordered log, the jumps are the long gaps" (gaps: List<u8>) {
+  seconds = List.filled_by(gaps.size, i => gaps[..=i].sum(gap => Int(gap)))
+  var expected = List<(Int, Int)>()
+  for index in 2..gaps.size - 1 {
+    if gaps[index] >= 60 { expected.push((index + 1, gaps[index])) }
+  }
+
+  expect jumps_in(seconds) == expected
+}
