@@ -13,8 +13,9 @@ pub fn Key.is_before(self, other: Key) -> Bool {
   if @source != other.source { @source < other.source } else { @line < other.line }
 }
 
-// `text` is all of the entry's lines, with their line endings.
-pub data Entry { key: Key, text: List<u8> }
+// `text` is all of the entry's lines, with their line endings. `jump` is how far the log's clock
+// seems to have jumped just before it, or 0s.
+pub data Entry { key: Key, text: List<u8>, jump: Duration = 0s }
 
 // What holding an entry costs beyond its text: its record, spare room in the list that has it, and
 // the allocator's rounding.

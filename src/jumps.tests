@@ -36,6 +36,9 @@ test "stragglers side by side aren't jumps" {
 
 test "a straggler doesn't hide a jump" {
   expect jumps_in([0, 1, 1001, 1002, -9000, 1003, 1004]) == [(3, 1000)]
+
+  // The jump is measured from the entry above the stragglers.
+  expect jumps_in([300, 301, 1, 2, 602, 603]) == [(5, 301)]
 }
 
 test "a buffered burst is told from a clock that's set back by how soon it catches up" {

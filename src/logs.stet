@@ -5,6 +5,7 @@ import printf
 import ./clocks { Correction }
 import ./entries { Entry, Key }
 import ./instant { Instant }
+import ./jumps
 import ./stamps
 
 const usual_chunk_bytes = 1 << 16
@@ -24,7 +25,7 @@ Unusable is Shown {
 }
 
 // What the analyst has said about a log.
-pub data Settings { corrections: List<Correction> = [] }
+pub data Settings { jump_threshold: Duration, corrections: List<Correction> = [] }
 
 // Every pass stops at `size`, so they all see the same entries of a log that's still growing.
 // `first_time` is none only if the log is empty.
@@ -73,7 +74,7 @@ fn Log.corrected(self, stamp: Instant, line: Size) -> Instant {
 fn Log.unusable(self, problem: Problem) -> Unusable { Unusable { name: @name, problem } }
 
 // An entry whose text is still in its reader's buffer. `start` and `end` are offsets in the file.
-pub data Span { key: Key, start: Size, end: Size }
+pub data Span { key: Key, start: Size, end: Size, jump: Duration = 0s }
 
 pub fn Span.weight(self) -> Size { entries.weight_of(@end - @start) }
 
@@ -82,6 +83,7 @@ pub type Reader {
   log: read Log,
   chunk_bytes: Size,
   parser: stamps.Parser,
+  detector: jumps.Detector,
   pub readonly checksum: u32 = 0,
 
   // The buffer begins with the file's bytes from `buffer_start` to `buffer_end`.
@@ -101,22 +103,26 @@ pub type Reader {
 pub fn Log.reader(self, chunk_bytes: Size = usual_chunk_bytes) -> Reader {
   require chunk_bytes > 0
 
-  Reader { log: self, chunk_bytes, parser: stamps.Parser.new() }
+  detector = jumps.Detector.new(@settings.jump_threshold)
+  Reader { log: self, chunk_bytes, parser: stamps.Parser.new(), detector }
 }
 
 pub fn Reader.next_span(edit self) -> Span? {
   while not @is_next_ready() and @buffer_end < @log.size { @read_chunk() }
   span = copy try @spans.get(@taken)
   @taken += 1
-  span
+  Span { ..span, jump: @detector.take_jump(span.key.line) else 0s }
 }
 
 // Copies out the entry that `next_span` has just returned.
 pub fn Reader.entry(self, span: Span) -> Entry {
-  Entry { key: span.key, text: @buffer[span.start - @buffer_start..span.end - @buffer_start] }
+  text = @buffer[span.start - @buffer_start..span.end - @buffer_start]
+  Entry { key: span.key, text, jump: span.jump }
 }
 
-fn Reader.is_next_ready(self) -> Bool { @taken + 1 < @spans.size }
+fn Reader.is_next_ready(self) -> Bool {
+  @taken + 1 < @spans.size and @detector.has_settled(@spans[@taken].key.line)
+}
 
 fn Reader.read_chunk(edit self) {
   @drop_taken()
@@ -136,6 +142,7 @@ fn Reader.read_chunk(edit self) {
 fn Reader.end_file(edit self) {
   if @log.checksum is some(expected) and @checksum != expected { fail @log.unusable(:changed) }
   if @line_start < @log.size { @end_line(@log.size) }
+  @detector.finish()
 }
 
 fn Reader.drop_taken(edit self) {
@@ -158,8 +165,10 @@ fn Reader.find_lines(edit self, from: Size, to: Size) {
 
 fn Reader.end_line(edit self, end: Size) {
   line = @buffer[@line_start - @buffer_start..end - @buffer_start]
-  if @parser.parse(line) is some(time) {
-    @begin_entry(@log.corrected(time, @line_number), end)
+  if @parser.parse(line) is some(stamp) {
+    time = @log.corrected(stamp, @line_number)
+    @detector.observe(time, @line_number, @line_start)
+    @begin_entry(time, end)
   } else if edit @spans.last() is some(span) {
     span.end = end
   } else {

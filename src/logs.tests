@@ -4,7 +4,7 @@ with Fs, Disk, FileInfo, FileControl = FakeDisk.new()
 
 fn log_of(contents: [u8]) -> Log {
   io.save("log", contents)
-  open("log", "log", 0, Settings {})
+  open("log", "log", 0, Settings { jump_threshold: 1m })
 }
 
 // Returns each entry's time in seconds, its line and its text.
@@ -52,4 +52,11 @@ test "a log that's rewritten between passes is refused" {
   expect read_all(log, 5).size == 1
   io.open_to_write("log").write_at(20, "b")
   expect read_all(log, 5) fails Unusable { problem: :changed, .. }
+}
+
+test "a jump is put on its entry wherever the chunks end" {
+  log = log_of([5, 5, 1, 5, 5, 8, 8].map(hour => "1970-01-01 0{hour}:00:00\n").join(""))
+  var reader = log.reader(each(1..50)), found = List<Duration>()
+  while reader.next_span() is some(span) { found.push(span.jump) }
+  expect found == [0s, 0s, 0s, 0s, 0s, 3h, 0s]
 }

@@ -169,3 +169,35 @@ test "a correction that can't be applied is refused" with scenarios {
       == failure("api:2: the corrected time is outside the years 0000 to 9999")
   })
 }
+
+test "a jump is noted above its entry, even if that's spilled" with scenarios {
+  with_tool(() => {
+    write_log("api", [300, 301, 1, 2, 122, 123])
+    expected = """
+      2027-01-06T10:00:01.000000000Z\tjump\tapi:3: the clock seems to have jumped back 5m0s
+      2027-01-06T10:00:01.000000000Z\tapi:3\t2027-01-06T10:00:01 x
+      2027-01-06T10:00:02.000000000Z\tapi:4\t2027-01-06T10:00:02 x
+      2027-01-06T10:02:02.000000000Z\tjump\tapi:5: the clock seems to have jumped forward 2m0s, or the log was silent
+      2027-01-06T10:02:02.000000000Z\tapi:5\t2027-01-06T10:02:02 x
+      2027-01-06T10:02:03.000000000Z\tapi:6\t2027-01-06T10:02:03 x
+      2027-01-06T10:05:00.000000000Z\tapi:1\t2027-01-06T10:05:00 x
+      2027-01-06T10:05:01.000000000Z\tapi:2\t2027-01-06T10:05:01 x
+
+      """
+    for memory in ["0", "1M"] {
+      ran = run_command("api --memory {memory}")
+      expect ran.stdout == expected
+      expect ran.stderr.contains("  clock jumps: 2\n")
+    }
+  })
+}
+
+test "a jump isn't noted if it's corrected, or under --jump" with scenarios {
+  with_tool(() => {
+    write_log("api", [300, 301, 1, 2])
+    expect run_command("api --jump 5m").stdout.count("\n") == 5
+    expect run_command("api --jump 6m").stdout.count("\n") == 4
+    expect run_command("api --clock api:3-=5m").stdout.count("\n") == 4
+    expect run_command("api --jump 0s").exit_code == 2
+  })
+}

@@ -10,6 +10,7 @@ pub data Options {
   logs: Logs,
   // add SHIFT to a log's times, as in db.log=-1.5s, or to some lines', as in db.log:100-200=1h
   clock: List<Text>,
+  jump: Threshold = 1m,  // the smallest step in time to note as a clock jump
   out: cli.File?,  // write the timeline to this file, in place of standard output
   memory: Memory = Memory { bytes: 64 << 20 },  // what the windows and the side sort may hold
   measure: Bool,  // only print how disordered each log is
@@ -25,6 +26,8 @@ pub Options is cli.Cli {
 }
 
 pub type Logs = List<cli.File> where it.size > 0
+
+pub type Threshold = Duration where it > 0s, "must be more than 0s"
 
 pub data Memory { bytes: Size }
 
@@ -48,7 +51,7 @@ pub data Misuse { message: Text }
 // Gathers the options that name a log, and returns the settings for each log in turn.
 pub fn Options.log_settings(self) -> List<Settings> {
   names: List<Text> = @logs.map(file => file.text())
-  var all = List.filled(names.size, Settings {})
+  var all = List.filled(names.size, Settings { jump_threshold: @jump })
   for argument in @clock {
     (log, correction) = parse_clock(argument, names)
     all[log].corrections.push(correction)

@@ -20,6 +20,10 @@ pub fn describe(name: Str, survey: Survey, capacity: Size) -> Text {
     text.add("  straying up to {bytes(row[row.size - 1].farthest)}: {count.with_commas()}\n")
   }
 
+  if survey.jump_count > 0 {
+    text.add("  clock jumps: {survey.jump_count.with_commas()}\n")
+  }
+
   text + "  window: {bytes(capacity)}"
 }
 

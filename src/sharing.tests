@@ -2,6 +2,7 @@
 fn survey_of(bands: [(Int, Int)]) -> Survey {
   Survey {
     entry_count: 1_000_000,
+    jump_count: 0,
     bands: bands.map(((count, farthest)) => Band { count, farthest }),
     worst_lag: none,
     checksum: 0,

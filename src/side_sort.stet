@@ -8,7 +8,7 @@ import ./entries { Entry, Key }
 import ./instant { Instant }
 import ./merging
 
-const header_bytes = 5 * 8
+const header_bytes = 6 * 8
 const flush_bytes = 1 << 16
 
 // Each run that's being merged has a read buffer, so more than this are merged in rounds.
@@ -101,7 +101,10 @@ fn RunFile.with_fewer_runs(self) -> RunFile {
 
 fn append_record(entry: Entry, edit output: List<u8>) {
   Key { time, source, line } = entry.key
-  for word in [time.micros, time.nanos, source, line, entry.text.size] { output.put_le_i64(word) }
+  for word in [time.micros, time.nanos, source, line, entry.jump.micros(), entry.text.size] {
+    output.put_le_i64(word)
+  }
+
   output.extend(entry.text)
 }
 
@@ -110,10 +113,11 @@ fn read_record(edit reader: io.Reader) -> Entry? {
   header = reader.buffered()[..header_bytes]
   time = Instant { micros: word_at(header, 0), nanos: word_at(header, 1) }
   key = Key { time, source: word_at(header, 2), line: word_at(header, 3) }
-  size = header_bytes + word_at(header, 4)
+  jump = word_at(header, 4) * 1us
+  size = header_bytes + word_at(header, 5)
 
   if reader.fill(size) < size { panic("a run has only whole records") }
-  entry = Entry { key, text: reader.buffered()[header_bytes..size] }
+  entry = Entry { key, text: reader.buffered()[header_bytes..size], jump }
   reader.skip(size)
   entry
 }

@@ -10,13 +10,21 @@ pub data Band { count: Size = 0, farthest: Size = 0 }
 pub data Lag { behind: Duration, line: Size }
 
 // `bands` go from near to far, and an ordered log has none.
-pub data Survey { entry_count: Size, bands: List<Band>, worst_lag: Lag?, checksum: u32 }
+pub data Survey {
+  entry_count: Size,
+  jump_count: Size,
+  bands: List<Band>,
+  worst_lag: Lag?,
+  checksum: u32,
+}
 
 pub fn survey(log: Log) -> Survey {
-  var reader = log.reader(), gauge = Gauge.new(), bands = List<Band>(), entry_count = 0
+  var reader = log.reader(), gauge = Gauge.new(), bands = List<Band>()
+  var entry_count = 0, jump_count = 0
   var latest: Instant? = none, worst_lag: Lag? = none
   while reader.next_span() is some(span) {
     entry_count += 1
+    if span.jump != 0s { jump_count += 1 }
     time = span.key.time
     distance = gauge.measure(time, span.weight())
     if latest is some(top) and time.is_before(top) {
@@ -29,7 +37,7 @@ pub fn survey(log: Log) -> Survey {
   }
 
   bands.retain(band => band.count > 0)
-  Survey { entry_count, bands, worst_lag, checksum: reader.checksum }
+  Survey { entry_count, jump_count, bands, worst_lag, checksum: reader.checksum }
 }
 
 fn count_in_band(distance: Size, edit bands: List<Band>) {
