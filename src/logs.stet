@@ -25,7 +25,11 @@ Unusable is Shown {
 }
 
 // What the analyst has said about a log.
-pub data Settings { jump_threshold: Duration, corrections: List<Correction> = [] }
+pub data Settings {
+  jump_threshold: Duration,
+  corrections: List<Correction> = [],
+  layout: stamps.Layout = stamps.Layout {},
+}
 
 // Every pass stops at `size`, so they all see the same entries of a log that's still growing.
 // `first_time` is none only if the log is empty.
@@ -58,7 +62,9 @@ pub fn Log.expect_checksum(edit self, checksum: u32) { @checksum = checksum }
 
 // Goes by lines, so that a log in the wrong format isn't loaded whole as one entry.
 fn Log.find_first_time(self) -> Instant {
-  var lines = @file.reader(max_bytes: @size), parser = stamps.Parser.new(), number = 1
+  var lines = @file.reader(max_bytes: @size)
+  var parser = stamps.Parser.new(@settings.layout)
+  var number = 1
   while lines.read_until('\n') is some(line) {
     if parser.parse(line) is some(time) { return @corrected(time, number) }
     number += 1
@@ -104,7 +110,7 @@ pub fn Log.reader(self, chunk_bytes: Size = usual_chunk_bytes) -> Reader {
   require chunk_bytes > 0
 
   detector = jumps.Detector.new(@settings.jump_threshold)
-  Reader { log: self, chunk_bytes, parser: stamps.Parser.new(), detector }
+  Reader { log: self, chunk_bytes, parser: stamps.Parser.new(@settings.layout), detector }
 }
 
 pub fn Reader.next_span(edit self) -> Span? {

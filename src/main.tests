@@ -201,3 +201,15 @@ test "a jump isn't noted if it's corrected, or under --jump" with scenarios {
     expect run_command("api --jump 0s").exit_code == 2
   })
 }
+
+test "each log has its own layout" with scenarios {
+  with_tool(() => {
+    write_file("api", "2023-11-14T22:13:21Z up\n")
+    write_file("db", "up ts=1700000000\n")
+    expect run_command("api db --format db=unix --after db=ts=").stdout.lines() == [
+      "2023-11-14T22:13:20.000000000Z\tdb:1\tup ts=1700000000",
+      "2023-11-14T22:13:21.000000000Z\tapi:1\t2023-11-14T22:13:21Z up",
+    ]
+    expect run_command("db --format db=roman").exit_code == 2
+  })
+}

@@ -4,12 +4,15 @@ import settings
 import time
 import ./clocks { Correction, Lines }
 import ./logs { Settings }
+import ./stamps { Format }
 
 // Writes the entries of logs that are almost in time order as one ordered timeline.
 pub data Options {
   logs: Logs,
   // add SHIFT to a log's times, as in db.log=-1.5s, or to some lines', as in db.log:100-200=1h
   clock: List<Text>,
+  format: List<Text>,  // how a log writes times: iso (the default), unix or apache
+  after: List<Text>,  // a log's timestamps follow TEXT, and don't begin their lines
   jump: Threshold = 1m,  // the smallest step in time to note as a clock jump
   out: cli.File?,  // write the timeline to this file, in place of standard output
   memory: Memory = Memory { bytes: 64 << 20 },  // what the windows and the side sort may hold
@@ -20,6 +23,8 @@ pub data Options {
 pub Options is cli.Cli {
   logs as "LOG",
   clock as "-c --clock LOG=SHIFT",
+  format as "--format LOG=FORMAT",
+  after as "--after LOG=TEXT",
   out as "-o --out FILE",
   memory as "-m --memory SIZE",
   quiet as "-q --quiet"
@@ -57,7 +62,27 @@ pub fn Options.log_settings(self) -> List<Settings> {
     all[log].corrections.push(correction)
   }
 
+  for argument in @format {
+    (log, name) = split_at_log("--format", argument, names)
+    unknown = Misuse { message: "--format {argument}: the formats are iso, unix and apache" }
+    all[log].layout.format = Format.from_name(name) else fail unknown
+  }
+
+  for argument in @after {
+    (log, marker) = split_at_log("--after", argument, names)
+    all[log].layout.marker = marker
+  }
+
   all
+}
+
+// Splits LOG=VALUE. Either part may have = in it, so this takes the longest name that fits.
+fn split_at_log(option: Str, argument: Str, names: [Text]) -> (Size, Text) {
+  fitting = names.filter(name => argument.starts_with("{name}="))
+  longest = fitting.max_by(name => name.size)
+    else fail Misuse { message: "{option} {argument}: expected one of the logs, and then =" }
+
+  (find_log(longest, names), argument[longest.size + 1..])
 }
 
 // A log's name may have = or : in it, so the argument is taken apart from its end.

@@ -13,3 +13,8 @@ test "a --clock that can't be applied is refused" {
     each("api", "api=", "api=5", "db=1s", "api:7=1s", "api:0-=1s", "api:9-8=1s", "db:1-=1s")
   expect parse_clock(argument, names) fails Misuse { .. }
 }
+
+test "a log's name and its value may both have = in them" {
+  expect split_at_log("--after", "a=b=ts=", ["a", "a=b"]) == (1, "ts=")
+  expect split_at_log("--after", "db=ts=", names) fails Misuse { .. }
+}

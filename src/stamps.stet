@@ -3,27 +3,65 @@ import time
 import ./instant { Fraction, Instant }
 
 const byte_order_mark: [u8; 3] = [0xef, 0xbb, 0xbf]
+const digits = ascii_set("0123456789")
 
 // A minute such as 2027-01-06T06:14: its 16 bytes as two words, and its start in seconds.
 type Minute { first_word: u64, second_word: u64, seconds: Int }
 
-// Most lines are from the same minute as the one before, so the calendar is seldom needed.
-pub type Parser { last_minute: Minute? = none }
+pub type Format = iso | unix | apache
 
-pub fn Parser.new() -> Parser { Parser {} }
+// The timestamp comes right after the first `marker` in a line, so with none it begins the line.
+pub data Layout { format: Format = :iso, marker: Text = "" }
+
+// Most lines are from the same minute as the one before, so the calendar is seldom needed.
+pub type Parser { layout: Layout, last_minute: Minute? = none }
+
+pub fn Parser.new(take layout: Layout = Layout {}) -> Parser { Parser { layout } }
 
 // Returns the time that a line gives, or none if the line doesn't begin an entry.
 pub fn Parser.parse(edit self, line: [u8]) -> Instant? {
-  unmarked = line.strip_prefix(byte_order_mark) else line
-  @parse_iso(unmarked.strip_prefix("[") else unmarked)
+  rest = if @layout.marker.is_empty() {
+    line.strip_prefix(byte_order_mark) else line
+  } else {
+    try line.cut_bytes(@layout.marker).1
+  }
+
+  text = rest.strip_prefix("[") else rest
+  match @layout.format {
+    :iso => @parse_iso(text)
+    :unix => parse_unix(text)
+    :apache => parse_apache(text)
+  }
+}
+
+// Reads ten digits of seconds since 1970, and then a fraction, or else 3, 6 or 9 more digits.
+fn parse_unix(text: [u8]) -> Instant? {
+  end = text.skip(0, digits)
+  fraction = match end {
+    10 => if text.get(10) == '.' { split_fraction(text[10..]).0 } else { 0 }
+    13 | 16 | 19 => (try text[10..end].parse_digits(10)) * place_values[end - 11]
+    else => return none
+  }
+
+  Instant.of(try text[..10].parse_digits(10), fraction)
+}
+
+// Reads 06/Jan/2027:06:14:42, with an optional fraction and zone.
+fn parse_apache(text: [u8]) -> Instant? {
+  if text.size < 20 or [text[2], text[6], text[11], text[14], text[17]] != "//:::".bytes {
+    return none
+  }
+
+  month = try time.month_names.find_where(name => name.bytes[..3] == text[3..6])
+  date = try time.Date.of(try text[7..11].parse_digits(10), month + 1, try two_digits(text, 0))
+  minute = try minute_start(date, try two_digits(text, 12), try two_digits(text, 15))
+  within_minute(minute, text[18..])
 }
 
 // Reads 2027-01-06T06:14:42, with an optional fraction and zone.
 fn Parser.parse_iso(edit self, text: [u8]) -> Instant? {
   if text.size < 19 or text[16] != ':' { return none }
-  minute = try @iso_minute(text[..16])
-  (fraction, rest) = split_fraction(text[19..])
-  within_minute(minute - zone_seconds(rest), try two_digits(text, 17), fraction)
+  within_minute(try @iso_minute(text[..16]), text[17..])
 }
 
 fn Parser.iso_minute(edit self, text: [u8]) -> Int? {
@@ -50,8 +88,12 @@ fn minute_start(date: time.Date, hour: Int, minute: Int) -> Int? {
   date.day_number() * 86_400 + hour * 3600 + minute * 60
 }
 
-fn within_minute(start: Int, second: Int, fraction: Fraction) -> Instant? {
+// Reads the seconds, fraction and zone that follow a minute.
+fn within_minute(local_start: Int, text: [u8]) -> Instant? {
+  second = try two_digits(text, 0)
   if second > 60 { return none }
+  (fraction, rest) = split_fraction(text[2..])
+  start = local_start - zone_seconds(rest)
 
   // A leap second counts as its minute's last instant, so that a log stays in order across it.
   if second == 60 { return Instant.of(start + 59, 999_999_999) }

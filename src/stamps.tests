@@ -46,3 +46,23 @@ test "it agrees with the standard library" (stamps: List<(Seconds, Fraction, Zon
     expect shown(parser.parse(text)) == time.Timestamp.parse(text).format_fixed(9)
   }
 }
+
+fn laid_out(format: Format, marker: Str, line: Str) -> Text {
+  var parser = Parser.new(Layout { format, marker })
+  shown(parser.parse(line))
+}
+
+test laid_out {
+  :unix, "", "1700000000,404,GET"                          => "2023-11-14T22:13:20.000000000Z"
+  :unix, "", "[1700000000.25] up"                          => "2023-11-14T22:13:20.250000000Z"
+  :unix, "", "1700000000025"                               => "2023-11-14T22:13:20.025000000Z"
+  :unix, "ts=", "a=1 ts=1700000000000000025"               => "2023-11-14T22:13:20.000000025Z"
+  :unix, "", "17000000000"                                 => "none"
+  :unix, "", "404 not found"                               => "none"
+  :apache, "[", "::1 - - [06/Dec/2027:06:14:42 -0700] GET" => "2027-12-06T13:14:42.000000000Z"
+  :apache, "", "31/Jun/2027:06:14:42"                      => "none"
+  :apache, "", "06/Jam/2027:06:14:42"                      => "none"
+  :iso, `"at":"`, `{"at":"2027-01-06T06:14:42Z"}`          => "2027-01-06T06:14:42.000000000Z"
+  :iso, "at=", "2027-01-06T06:14:42Z"                      => "none"
+  :iso, "", "1700000000"                                   => "none"
+}
