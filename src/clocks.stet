@@ -22,10 +22,23 @@ pub data Correction { lines: Lines = Lines {}, shift: Duration }
 // Applies every correction that covers the line. Returns none if that leaves the years 0000 to
 // 9999.
 pub fn correct(stamp: Instant, line: Size, corrections: [Correction]) -> Instant? {
+  claim (result is none) == (Micros.of(stamp.micros + total_shift(line, corrections)) is none)
+  claim if result is some(time) {
+    time.micros == stamp.micros + total_shift(line, corrections) and time.nanos == stamp.nanos
+  }
+
   var micros = i128(stamp.micros)
   for Correction { lines, shift } in corrections {
     if lines.first <= line <= lines.last { micros += shift.micros() }
   }
 
   Instant { ..stamp, micros: try Micros.of(micros) }
+}
+
+spec fn total_shift(line: Int, corrections: [Correction]) -> Int {
+  corrections.sum(each => if each.lines.first <= line <= each.lines.last {
+    each.shift.micros()
+  } else {
+    0
+  })
 }

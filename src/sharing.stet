@@ -16,15 +16,22 @@ fn is_better(a: Offer, b: Offer) -> Bool { a.worth > b.worth }
 pub fn share(measured: [Survey], memory: Size) -> Shares {
   claim result.windows.size == measured.size
   claim result.windows.sum() + result.side_sort == memory
+  claim every log, survey in measured {
+    if survey.bands.is_empty() { result.windows[log] == 0 }
+  }
 
   reserved = memory / 4
   var windows: List<Size> = List.filled(measured.size, 0), left: Size = memory - reserved
   var offers = Heap<Offer>()
   for log, survey in measured {
+    invariant every made in offers.items() { is_for_disorder(made, measured) }
+
     if best_offer(log, survey.bands, 0, left) is some(offer) { offers.push(offer, is_better) }
   }
 
   while offers.pop(is_better) is some(Offer { log, extra, .. }) {
+    invariant every made in offers.items() { is_for_disorder(made, measured) }
+
     // Other logs may have taken the memory since this offer was made.
     if extra <= left {
       windows[log] += extra
@@ -38,7 +45,13 @@ pub fn share(measured: [Survey], memory: Size) -> Shares {
   Shares { windows, side_sort: reserved + left }
 }
 
+spec fn is_for_disorder(offer: Offer, measured: [Survey]) -> Bool {
+  offer.log < measured.size and not measured[offer.log].bands.is_empty()
+}
+
 fn best_offer(log: Size, bands: [Band], capacity: Size, left: Size) -> Offer? {
+  claim if result is some(made) { made.log == log and not bands.is_empty() }
+
   var best: Offer? = none, saved = 0
   for band in bands {
     extra = band.farthest - capacity

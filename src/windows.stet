@@ -16,6 +16,23 @@ pub type Window {
   weight: Size = 0,
   last_released: Key? = none,
 }
+  claim is_ascending(@in_order.items())
+  claim is_heap(@out_of_order.items(), comes_first)
+  claim @weight
+    == @in_order.items().sum(held => held.weight) + @out_of_order.items().sum(held => held.weight)
+
+  // Nothing that's still held should have left already.
+  claim if @last_released is some(last) {
+    every held in @in_order.items() + @out_of_order.items() { not held.entry.key.is_before(last) }
+  }
+
+spec fn is_ascending(all: [Held]) -> Bool {
+  every later in 0..all.size {
+    every earlier in 0..later { not comes_first(all[later], all[earlier]) }
+  }
+}
+
+pub spec fn Window.contents(self) -> [Held] { @in_order.items() + @out_of_order.items() }
 
 pub fn Window.new(capacity: Size) -> Window { Window { capacity } }
 
@@ -27,6 +44,8 @@ pub fn Window.fits(self, key: Key) -> Bool {
 
 pub fn Window.add(edit self, take held: Held) {
   require @fits(held.entry.key)
+  claim is_permutation(@contents(), old @contents() + [held])
+  claim @last_released == old @last_released
 
   @weight += held.weight
   if @in_order.last() is some(last) and comes_first(held, last) {
@@ -43,6 +62,16 @@ pub fn Window.is_overfull(self) -> Bool { @weight > @capacity }
 
 // Removes the earliest entry, or returns none if the window is empty.
 pub fn Window.release(edit self) -> Held? {
+  // Nothing is lost, repeated or altered.
+  claim (result is none) == (old @contents()).is_empty()
+  claim if result is some(out) { is_permutation(@contents() + [out], old @contents()) }
+
+  // Entries leave in order.
+  claim @last_released == if result is some(out) { out.entry.key } else { old @last_released }
+  claim if result is some(out) and old @last_released is some(last) {
+    not out.entry.key.is_before(last)
+  }
+
   held = try if @is_heap_first() { @out_of_order.pop(comes_first) } else { @in_order.pop_front() }
   @weight -= held.weight
   @last_released = held.entry.key
