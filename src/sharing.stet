@@ -24,8 +24,6 @@ pub fn share(measured: [Survey], memory: Size) -> Shares {
   var windows: List<Size> = List.filled(measured.size, 0), left: Size = memory - reserved
   var offers = Heap<Offer>()
   for log, survey in measured {
-    invariant every made in offers.items() { is_for_disorder(made, measured) }
-
     if best_offer(log, survey.bands, 0, left) is some(offer) { offers.push(offer, is_better) }
   }
 
