@@ -24,6 +24,10 @@ test iso {
   "0000-01-01T00:00:00Z"                     => "0000-01-01T00:00:00.000000000Z"
   "9999-12-31T23:59:59.999999999Z"           => "9999-12-31T23:59:59.999999999Z"
   "9999-12-31T23:59:59-01:00"                => "none"
+  "2027-01-06T06:14:42+"                     => "2027-01-06T06:14:42.000000000Z"
+  "2027-01-06T06:14:42-9999"                 => "2027-01-06T06:14:42.000000000Z"
+  "2027-01/06T06:14:42Z"                     => "none"
+  "2027-01-06_06:14:42Z"                     => "none"
   "2027-02-29T06:14:42Z"                     => "none"
   "2027-01-06T24:00:00Z"                     => "none"
   "2027-01-06T06:14:61Z"                     => "none"
@@ -60,6 +64,7 @@ test laid_out {
   :unix, "", "17000000000"                                 => "none"
   :unix, "", "404 not found"                               => "none"
   :apache, "[", "::1 - - [06/Dec/2027:06:14:42 -0700] GET" => "2027-12-06T13:14:42.000000000Z"
+  :apache, "", "06/Jan/2027 06:14:42"                      => "none"
   :apache, "", "31/Jun/2027:06:14:42"                      => "none"
   :apache, "", "06/Jam/2027:06:14:42"                      => "none"
   :iso, `"at":"`, `{"at":"2027-01-06T06:14:42Z"}`          => "2027-01-06T06:14:42.000000000Z"
