@@ -56,7 +56,10 @@ fn run(given: Options) {
   }
 
   io.save_or_print(given.out?.path(), add => {
-    passes.write_timeline(sources, shares.windows, side.finish(), add)
+    written = passes.write_timeline(sources, shares.windows, side.finish(), add)
+    if written != measured.sum(survey => survey.entry_count) {
+      panic("the timeline should have as many entries as the logs")
+    }
   })
 }
 

@@ -43,13 +43,13 @@ fn Lane.next_entry(edit self) -> Entry? {
 }
 
 // Merges the logs with the runs of their stragglers. `capacities` must be what those were found
-// with.
+// with. Returns how many entries it wrote.
 pub fn write_timeline(
   sources: [Log],
   capacities: [Size],
   take runs: List<Run>,
   add: fn([u8]) fails io.Error,
-) {
+) -> Size {
   require capacities.size == sources.size
 
   var streams = Streams { lanes: [], runs }

@@ -7,13 +7,15 @@ import ./instant
 
 const flush_bytes = 1 << 16
 
-// Writes the entries that `next` returns. `names` has the name of each source.
-pub fn write<E>(names: [Text], next: fn() -> Entry? fails E, add: fn([u8]) fails io.Error) {
-  var printer = instant.Printer.new(), output = List<u8>()
+// Writes the entries that `next` returns, and returns how many there were. `names` has the name of
+// each source.
+pub fn write<E>(names: [Text], next: fn() -> Entry? fails E, add: fn([u8]) fails io.Error) -> Size {
+  var printer = instant.Printer.new(), output = List<u8>(), count = 0
   while next() is some(entry) {
     name = names[entry.key.source]
     if entry.jump != 0s { append_jump(entry, name, edit printer, edit output) }
     append_entry(entry, name, edit printer, edit output)
+    count += 1
     if output.size >= flush_bytes {
       add(output)
       output.clear()
@@ -21,6 +23,7 @@ pub fn write<E>(names: [Text], next: fn() -> Entry? fails E, add: fn([u8]) fails
   }
 
   add(output)
+  count
 }
 
 fn append_entry(entry: Entry, name: Str, edit printer: instant.Printer, edit output: List<u8>) {
