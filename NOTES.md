@@ -3,7 +3,7 @@
 ## Open questions
 SPEC.md is silent on these. Each has the answer that the program gives today.
 - **What do the logs look like?** An entry begins at a line with a timestamp, and takes in the lines
-  after it that have none.
+  after it that have none. README.md lists the formats. Classic syslog, which has no year, isn't one.
 - **What is a clock correction?** A fixed shift, for a whole log or for a range of its lines. A clock
   that drifts has to be corrected in steps.
 - **What is "source position" across logs?** The log's place on the command line, and then the line.
@@ -18,3 +18,25 @@ SPEC.md is silent on these. Each has the answer that the program gives today.
 5. An entry is spilled only if it strays further than its log's window reaches.
 6. The windows together are never given more memory than I allowed.
 7. How much memory I allow never changes the timeline.
+
+## Other rules
+- A timestamp may follow a `[` or a byte-order mark. An indented or impossible one begins no entry.
+- An `iso` time may have `/` for `-`, a space for `T` and a comma before its fraction. So digits that
+  follow the seconds and a comma are a fraction, even in a CSV.
+- A time with no zone is in UTC. Zone names such as CET are ignored, and need a `--clock`.
+- A `unix` time has 10 digits, or 13, 16 or 19 for milliseconds, microseconds or nanoseconds.
+- Times are compared to the nanosecond, and a leap second counts as its minute's last instant.
+- A correction that takes a time outside the years 0000 to 9999 is an error.
+- The lines above a log's first timestamp are one entry, with that timestamp's corrected time.
+- An empty log is fine. Any other that has no timestamp is an error.
+- A log's last entry gets a newline if it has none.
+- A log has to be a regular file. It can't be named twice, or be the `--out`.
+- An option names a log just as the command line spells it. In the output, control characters in a
+  log's name are replaced.
+- What's appended to a log during a run is left out. A log that's rewritten or cut short between passes
+  is an error, though part of the timeline may be on standard output by then.
+- A step isn't a jump if it's undone within 128 KiB of the log and 8 more large steps. It's undone if
+  time leaps back to about where it left, or, after a step back, catches up at over twice the log's
+  usual pace. Nor is the step after a log's first entry, or before its last, a jump.
+- A jump is only noted. Nothing is moved unless the analyst corrects it.
+- "Spilled" counts the entries that went to the side sort, whether or not it needed the disk.
