@@ -1,5 +1,9 @@
 // These tests run the real main on a simulated machine.
+import random
 import server/scenarios { CommandResult, check_all_or_nothing, read_file, run_command, write_file }
+import ./entries { Entry }
+import ./incidents
+import ./plain
 
 fn with_tool(scene: fn()) { scenarios.run(main, autostart: false, scene) }
 
@@ -96,6 +100,26 @@ test "the timeline is a plain sort's, whatever the memory" (
     corrections = clocks.map(clock => clock.option()).join("")
     expect run_command("c b a --quiet --memory {memory}{corrections}")
       == CommandResult { stdout: expected }
+  })
+}
+
+test "the timeline and the report are the plain version's" (seed: u16) with scenarios {
+  with_tool(() => {
+    var rng = random.new(seed)
+    names: List<Text> = ["a", "bb", "c".repeat(70)].first_items(1 + rng.below(3))
+    memory = rng.below(1 << rng.below(18))
+    var arguments = "--memory {memory}", all = List<List<Entry>>()
+    for source, name in names {
+      sample = incidents.any_log(rng.below(400), edit rng)
+      write_file(name, sample.text)
+      arguments += " {name}{sample.options(name)}"
+      all.push(plain.entries_of(sample.text, source, sample.settings))
+    }
+
+    expect run_command(arguments) == CommandResult {
+      stdout: plain.timeline(names, all.flatten()).into_text_lossy(),
+      stderr: plain.description(names, all, memory),
+    }
   })
 }
 

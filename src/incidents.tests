@@ -1,0 +1,95 @@
+// Generates logs with every layout, and every kind of disorder.
+import random { Rng }
+import time
+import ./clocks { Correction, Lines }
+import ./logs { Settings }
+import ./stamps { Format, Layout }
+
+pub data Sample { text: Text, settings: Settings }
+
+// The options that give a log with this name its settings.
+pub fn Sample.options(self, name: Str) -> Text {
+  Layout { format, marker } = @settings.layout
+  var text = " --format {name}={format.name} --after {name}={marker}"
+  for Correction { lines, shift } in @settings.corrections {
+    text.add(" --clock {name}:{lines.first}-{lines.last}={shift.micros()}us")
+  }
+
+  text
+}
+
+const second = 1_000_000_000
+const start = 1_799_229_590 * second
+
+type Shape = ordered | jittered | bursty | straggling | jumping | reversed | shuffled
+
+// Returns nanoseconds since 1970, for entries that are `gap` apart.
+fn time_of(shape: Shape, index: Int, count: Int, gap: Int, edit rng: Rng) -> Int {
+  jitter = rng.below(5 * gap + 1)
+  start + match shape {
+    :ordered => index * gap
+    :jittered => index * gap - jitter
+    :bursty => (if index % 90 < 20 { index - 40 } else { index }) * gap - jitter
+    :straggling => (if rng.below(25) == 0 { rng.below(2 * count) } else { index }) * gap - jitter
+    :jumping => index * gap + (index / 37 * 7 % 5 - 2) * 100 * second
+    :reversed => (count - index) * gap
+    :shuffled => rng.below(count) * gap
+  }
+}
+
+fn pick<T: Copy>(choices: [T], edit rng: Rng) -> T { choices[rng.below(choices.size)] }
+
+// How a log writes what follows the seconds.
+type Style { digits: Int, zone: Text }
+
+const zones: List<Text> = ["Z ", " ", "+00:00 ", " +0000] ", " - ", "-00 ", ",", ".", " -0100 "]
+
+fn any_style(edit rng: Rng) -> Style {
+  Style { digits: pick([0, 1, 3, 3, 6, 7, 9, 9, 11], edit rng), zone: pick(zones, edit rng) }
+}
+
+fn stamp(nanos: Int, format: Format, style: Style) -> Text {
+  iso = time.format_ms(Moment.from_seconds(nanos / second))
+  digits = "{(nanos % second).zero_pad(9)}77"[..style.digits]
+  fraction = if digits.is_empty() { "" } else { ".{digits}" }
+  match format {
+    :iso => "{iso[..19]}{fraction}{style.zone}"
+    :unix if style.digits == 9 => "{nanos}{style.zone}"
+    :unix => "{nanos / second}{fraction}{style.zone}"
+    :apache => "{iso[8..10]}/Jan/{iso[..4]}:{iso[11..19]}{fraction}{style.zone}"
+  }
+}
+
+pub fn any_log(count: Size, edit rng: Rng) -> Sample {
+  shape = pick(Shape.all, edit rng)
+  gap = pick([0, 300, 10_800_000, 10_800_000, 200_000_000, 40 * second], edit rng)
+  format = pick(Format.all, edit rng)
+  marker = pick(["", "", "[", "ts=", "a_marker_that_is_too_long_for_one_vector_to_hold:"], edit rng)
+  usual = any_style(edit rng)
+  var text = if count > 0 and rng.below(4) == 0 { "a heading\n\n" } else { "" }
+  for index in 0..count {
+    style = if rng.below(20) == 0 { any_style(edit rng) } else { usual }
+    if not marker.is_empty() {
+      text.add("{"t=s ".repeat(pick([0, 1, 2, 15, 40], edit rng))}{marker}")
+    }
+
+    if rng.below(30) == 0 { text.push('[') }
+    text.add(stamp(time_of(shape, index, count, gap, edit rng), format, style))
+    text.add("{"x".repeat(pick([0, 3, 30, 120, 300], edit rng))}{index}\n")
+    if rng.below(10) == 0 {
+      text.add(pick(["\tat ts=main\n", "\n\n\n", "2027 [\r\n"], edit rng))
+    }
+  }
+
+  if rng.below(3) == 0 { _ = text.pop() }
+  corrections = List.filled_by(rng.below(3), _ => {
+    first = 1 + rng.below(count + 1)
+    shift = pick([1us, -1500ms, 90s, -4_000_000h, 50_000_000h / 2], edit rng)
+    Correction { lines: Lines { first, last: first + rng.below(count + 1) }, shift }
+  })
+
+  Sample {
+    text,
+    settings: Settings { jump_threshold: 1m, corrections, layout: Layout { format, marker } },
+  }
+}

@@ -1,0 +1,148 @@
+// The plain version of the program, which takes a line at a time and holds everything in memory.
+// Tests compare the fast one with it, so it mustn't share the code that was tuned.
+import time
+import ./clocks
+import ./entries { Entry, Key }
+import ./instant { Instant }
+import ./jumps
+import ./logs { Settings }
+import ./report
+import ./sharing
+import ./stamps
+import ./surveys { Band, Lag, Survey }
+
+pub fn entries_of(text: [u8], source: Size, settings: Settings) -> List<Entry> {
+  var parser = stamps.Parser.new(settings.layout)
+  var detector = jumps.Detector.new(settings.jump_threshold)
+  var found = List<Entry>(), heading = List<u8>(), offset = 0
+  for index, line in text.split_inclusive('\n') {
+    if parser.parse(line) is some(stamp) {
+      at = clocks.correct(stamp, index + 1, settings.corrections) else panic("it's in range")
+      key = Key { time: at, source, line: index + 1 }
+      if not heading.is_empty() {
+        found.push(Entry { key: Key { ..key, line: 1 }, text: heading.take() })
+      }
+
+      detector.observe(at, index + 1, offset)
+      found.push(Entry { key, text: line })
+    } else if edit found.last() is some(entry) {
+      entry.text.extend(line)
+    } else {
+      heading.extend(line)
+    }
+
+    offset += line.size
+  }
+
+  detector.finish()
+  for edit entry in found { entry.jump = detector.take_jump(entry.key.line) else 0s }
+  found
+}
+
+type Mark { time: Instant, weight: Size }
+
+// The gauge's distances, measured one entry at a time.
+pub fn distances(log: [Entry]) -> List<Size> {
+  var marks = List<Mark>(), found = List<Size>()
+  for entry in log {
+    var place = marks.size, distance = 0
+    while place > 0 and entry.key.time.is_before(marks[place - 1].time) {
+      place -= 1
+      distance += marks[place].weight
+    }
+
+    found.push(distance)
+    marks.insert(place, Mark { time: entry.key.time, weight: entry.weight() })
+    if found.size % 128 == 0 { marks = joined(marks) }
+  }
+
+  found
+}
+
+fn joined(marks: [Mark]) -> List<Mark> {
+  var kept = List<Mark>(), later_weight = 0
+  for mark in reverse marks {
+    if edit kept.last() is some(last) {
+      if last.weight + mark.weight <= later_weight / 8 {
+        last.weight += mark.weight
+        continue
+      }
+
+      later_weight += last.weight
+    }
+
+    kept.push(mark)
+  }
+
+  kept.reversed()
+}
+
+fn survey(log: [Entry]) -> Survey {
+  var bands = List.filled(256, Band {}), latest: Instant? = none, worst_lag: Lag? = none
+  for index, distance in distances(log) {
+    key = log[index].key
+    if latest is some(top) and key.time.is_before(top) {
+      shift = max(u64(distance).bit_width() - 3, 0)
+      edit band = bands[4 * shift + (distance >> shift)]
+      band.count += 1
+      band.farthest = max(band.farthest, distance)
+      lag = Lag { behind: top.since(key.time), line: key.line }
+      if lag.behind > (worst_lag?.behind else -1us) { worst_lag = lag }
+    } else {
+      latest = key.time
+    }
+  }
+
+  Survey {
+    entry_count: log.size,
+    jump_count: log.count(entry => entry.jump != 0s),
+    bands: bands.filter(band => band.count > 0),
+    worst_lag,
+    checksum: 0,
+  }
+}
+
+// The entries that stray further than a window of this capacity reaches.
+pub fn stragglers(log: [Entry], capacity: Size) -> List<Entry> {
+  var above = List<Mark>(), found = List<Entry>()
+  for entry in log {
+    place = above.partition_point(mark => not entry.key.time.is_before(mark.time))
+    if above[place..].sum(mark => mark.weight) > capacity { found.push(entry) }
+    above.insert(place, Mark { time: entry.key.time, weight: entry.weight() })
+  }
+
+  found
+}
+
+pub fn timeline(names: [Text], all: [Entry]) -> List<u8> {
+  var output = List<u8>()
+  for entry in all.sorted_by(each => (each.key.time.micros, each.key.time.nanos)) {
+    moment = time.Timestamp.of(Moment.epoch() + entry.key.time.micros * 1us).format_fixed(6)
+    stamp = "{moment.trim_suffix("Z")}{entry.key.time.nanos.zero_pad(3)}Z"
+    place = "{names[entry.key.source]}:{entry.key.line}"
+    if entry.jump != 0s {
+      by = time.format_duration(entry.jump.abs())
+      how = if entry.jump < 0s { "back {by}" } else { "forward {by}, or the log was silent" }
+      output.extend("{stamp}\tjump\t{place}: the clock seems to have jumped {how}\n")
+    }
+
+    output.extend("{stamp}\t{place}\t")
+    output.extend(entry.text)
+    if entry.text.last() != '\n' { output.push('\n') }
+  }
+
+  output
+}
+
+// What the command prints on standard error.
+pub fn description(names: [Text], all: [List<Entry>], memory: Size) -> Text {
+  measured = all.map(log => survey(log))
+  windows = sharing.share(measured, memory).windows
+  var text = ""
+  for index, log in all {
+    text.add("{report.describe(names[index], measured[index], windows[index])}\n")
+    text.add("{report.describe_spills(stragglers(log, windows[index]).size)}\n")
+  }
+
+  text
+}
