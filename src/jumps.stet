@@ -3,9 +3,9 @@
 // A jump is a large step in time from one entry to the next. But a straggler or a buffered burst
 // begins with such a step too, so each step is kept in doubt for a while, to see if it's undone.
 import ./instant { Instant }
+import ./spans { Span }
 
 // A step is a jump once the log has gone on for this long, or has taken this many more large steps.
-// A reader holds back the entries that are in doubt, so the first of these bounds its buffer.
 const horizon_bytes = 1 << 17
 const max_doubts = 8
 
@@ -15,7 +15,7 @@ type Doubt { by: Duration, line: Size, offset: Size, from: Instant, before: Prog
 // How many entries there have been, and about how much time went by over them, apart from jumps.
 type Progress { count: Size = 0, elapsed: Duration = 0s }
 
-type Jump { line: Size, by: Duration }
+pub data Jump { line: Size, by: Duration }
 
 pub type Detector {
   threshold: Duration,
@@ -82,13 +82,90 @@ pub fn Detector.finish(edit self) {
   while not @doubts.is_empty() { @settle_oldest() }
 }
 
-// Whether it's known if the clock jumped at an entry that has been observed.
-pub fn Detector.has_settled(self, line: Size) -> Bool {
-  oldest = @doubts.first() else return true
-  line < oldest.line
-}
-
 // Returns how far the clock jumped at a settled entry. Call it for each of them, in order.
 pub fn Detector.take_jump(edit self, line: Size) -> Duration? {
   if @found.first()?.line == line { @found.pop_front()?.by } else { none }
+}
+
+// Does what `observe` does for each span. `text_offset` is where their text is in the log.
+fn Detector.observe_all(edit self, spans: [Span], text_offset: Size) {
+  var at = 0
+  while at < spans.size {
+    @observe(spans[at].time, spans[at].line, text_offset + spans[at].start)
+    at += 1
+    if @doubts.is_empty() { at += @pass_small_steps(spans[at - 1..]) }
+  }
+}
+
+// Takes in the small steps that follow the first span all at once, and returns how many there were.
+fn Detector.pass_small_steps(edit self, spans: [Span]) -> Size {
+  // A Duration is clamped at its limit, and near that it matters how the steps are added up.
+  if @progress.elapsed.abs() > (1 << 59) * 1us { return 0 }
+  limit = (@threshold / 2).micros()
+  var count = 0
+  while count + 1 < spans.size
+      and (spans[count + 1].time.micros - spans[count].time.micros).abs() <= limit {
+    count += 1
+  }
+
+  @progress.elapsed += spans[count].time.since(spans[0].time)
+  @progress.count += count
+  @previous = spans[count].time
+  count
+}
+
+// The detector as it was before the block that begins at `line`.
+type Snapshot { line: Size, detector: Detector }
+
+// What later passes need to find the jumps in any one block. Every entry could be a jump, so it
+// lists only those that were still in doubt at their block's end, of which a block has few. The
+// others are found again from a snapshot.
+pub type Record {
+  detector: Detector,
+  late: List<Jump> = [],
+  snapshots: List<Snapshot> = [],
+  pub readonly count: Size = 0,
+}
+
+pub fn Record.new(threshold: Duration) -> Record { Record { detector: Detector.new(threshold) } }
+
+// Takes in the next block's entries, apart from a heading.
+pub fn Record.add_block(edit self, spans: [Span], text_offset: Size) {
+  line = (spans.first() else return).line
+  before = Snapshot { line, detector: @detector }
+  @detector.observe_all(spans, text_offset)
+  if @detector.found.last() is some(jump) and jump.line >= line { @snapshots.push(before) }
+  @keep_found_above(line)
+}
+
+pub fn Record.finish(edit self) {
+  @detector.finish()
+  @keep_found_above(Size.largest())
+}
+
+fn Record.keep_found_above(edit self, line: Size) {
+  while @detector.found.pop_front() is some(jump) {
+    @count += 1
+    if jump.line < line { @late.push(jump) }
+  }
+}
+
+// About how much memory this takes.
+pub fn Record.bytes(self) -> Size { @late.size * 16 + @snapshots.size * 700 }
+
+// Returns the jumps in a block, in order. The arguments are what `add_block` was given.
+pub fn Record.jumps_in(self, spans: [Span], text_offset: Size) -> List<Jump> {
+  if @count == 0 or spans.is_empty() { return [] }
+  (first, last) = (spans[0].line, spans[spans.size - 1].line)
+  var found = List<Jump>()
+  if @snapshots.get(@snapshots.partition_point(each => each.line < first)) is some(snapshot)
+      and snapshot.line == first {
+    var detector = copy snapshot.detector
+    detector.observe_all(spans, text_offset)
+    found = detector.found.into_list().into_filtered(jump => jump.line >= first)
+  }
+
+  from = @late.partition_point(jump => jump.line < first)
+  found.extend(@late[from..@late.partition_point(jump => jump.line <= last)])
+  found
 }

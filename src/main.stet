@@ -5,13 +5,14 @@ import cli
 import cores
 import io
 import system
+import ./blocks { Index }
 import ./logs { Log }
 import ./options { Misuse, Options }
 import ./passes
 import ./report
 import ./sharing
 import ./side_sort { SideSort }
-import ./surveys
+import ./surveys { Survey }
 
 fn open_logs(given: Options) -> List<Log> {
   settings = given.log_settings()
@@ -32,10 +33,16 @@ fn open_logs(given: Options) -> List<Log> {
   sources
 }
 
-fn run(given: Options) {
-  var sources = open_logs(given)
-  measured = cores.map(sources, log => surveys.survey(log))
-  for index, survey in measured { sources[index].expect_checksum(survey.checksum) }
+// How finely the work is divided, which changes nothing that's written.
+type Grain { block_bytes: Size = 32 << 10 }
+
+fn run(given: Options, grain: Grain) {
+  sources = open_logs(given)
+  var measured = List<Survey>(), indexes = List<Index>()
+  for (survey, index) in take cores.map(sources, log => surveys.survey(log, grain.block_bytes)) {
+    measured.push(survey)
+    indexes.push(index)
+  }
 
   shares = sharing.share(measured, given.memory.bytes)
   if given.measure {
@@ -48,7 +55,13 @@ fn run(given: Options) {
 
   var side = SideSort.new(shares.side_sort)
   for index, log in sources {
-    spilled = passes.spill_stragglers(log, measured[index], shares.windows[index], edit side)
+    spilled = passes.spill_stragglers(
+      log,
+      indexes[index],
+      measured[index],
+      shares.windows[index],
+      edit side,
+    )
     if not given.quiet {
       io.print_error(report.describe(log.name, measured[index], shares.windows[index]))
       io.print_error(report.describe_spills(spilled))
@@ -56,16 +69,18 @@ fn run(given: Options) {
   }
 
   io.save_or_print(given.out?.path(), add => {
-    written = passes.write_timeline(sources, shares.windows, side.finish(), add)
+    written = passes.write_timeline(sources, indexes, shares.windows, side.finish(), add)
     if written != measured.sum(survey => survey.entry_count) {
       panic("the timeline should have as many entries as the logs")
     }
   })
 }
 
-fn main() -> u8 {
+fn main() -> u8 { straighten(Grain {}) }
+
+fn straighten(grain: Grain) -> u8 {
   given = cli.read<Options>("straighten") catch e { return cli.report(e) }
-  run(given) catch failure {
+  run(given, grain) catch failure {
     return match failure {
       Misuse(e) => report_failure(2, e.message)
       io.Error(e) => report_failure(1, e.unquoted())

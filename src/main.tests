@@ -103,8 +103,13 @@ test "the timeline is a plain sort's, whatever the memory" (
   })
 }
 
-test "the timeline and the report are the plain version's" (seed: u16) with scenarios {
-  with_tool(() => {
+// Small blocks make a short log act like a long one.
+type BlockBits = Int where 0 <= it <= 15
+
+test "the timeline and the report are the plain version's" (seed: u16, bits: BlockBits)
+    with scenarios {
+  grain = Grain { block_bytes: 1 << bits }
+  scenarios.run(() => straighten(grain), autostart: false, () => {
     var rng = random.new(seed)
     names: List<Text> = ["a", "bb", "c".repeat(70)].first_items(1 + rng.below(3))
     memory = rng.below(1 << rng.below(18))

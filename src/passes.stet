@@ -4,6 +4,7 @@
 // be found before anything is written. A log therefore goes through the same window twice: once to
 // keep what doesn't fit, and once to keep what does.
 import io
+import ./blocks { Index, Piece }
 import ./entries { Entry }
 import ./logs { Log }
 import ./merging
@@ -12,16 +13,42 @@ import ./surveys { Survey }
 import ./timeline
 import ./windows { Held, Window }
 
+// Goes through a log's entries, a block at a time.
+type Reader {
+  log: read Log,
+  index: read Index,
+  piece: Piece = Piece {},
+  blocks: Size = 0,
+  taken: Size = 0,
+}
+
+fn Reader.next_entry(edit self) -> Entry? {
+  if @taken == @piece.spans.size {
+    if @blocks == @index.blocks.size { return none }
+    @index.read(@log, @blocks, edit @piece)
+    (@blocks, @taken) = (@blocks + 1, 0)
+  }
+
+  @taken += 1
+  @piece.entry(@piece.spans[@taken - 1])
+}
+
 // Sends a log's stragglers to the side sort, and returns how many there were.
-pub fn spill_stragglers(log: Log, survey: Survey, capacity: Size, edit side: SideSort) -> Size {
+pub fn spill_stragglers(
+  log: Log,
+  index: Index,
+  survey: Survey,
+  capacity: Size,
+  edit side: SideSort,
+) -> Size {
   if survey.farthest() <= capacity { return 0 }
-  var reader = log.reader(), window = Window.new(capacity), count = 0
-  while reader.next_span() is some(span) {
-    if window.fits(span.key) {
-      window.add(Held { entry: Entry { key: span.key, text: [] }, weight: span.weight() })
+  var reader = Reader { log, index }, window = Window.new(capacity), count = 0
+  while reader.next_entry() is some(entry) {
+    if window.fits(entry.key) {
+      window.add(Held { entry: Entry { key: entry.key, text: [] }, weight: entry.weight() })
       while window.is_overfull() { _ = window.release() }
     } else {
-      side.add(reader.entry(span))
+      side.add(entry)
       count += 1
     }
   }
@@ -30,13 +57,11 @@ pub fn spill_stragglers(log: Log, survey: Survey, capacity: Size, edit side: Sid
 }
 
 // A log's entries in order, without its stragglers.
-type Lane { reader: logs.Reader, window: Window }
+type Lane { reader: Reader, window: Window }
 
 fn Lane.next_entry(edit self) -> Entry? {
-  while not @window.is_overfull() and @reader.next_span() is some(span) {
-    if @window.fits(span.key) {
-      @window.add(Held { entry: @reader.entry(span), weight: span.weight() })
-    }
+  while not @window.is_overfull() and @reader.next_entry() is some(entry) {
+    if @window.fits(entry.key) { @window.add(Held { weight: entry.weight(), entry }) }
   }
 
   (try @window.release()).entry
@@ -46,6 +71,7 @@ fn Lane.next_entry(edit self) -> Entry? {
 // with. Returns how many entries it wrote.
 pub fn write_timeline(
   sources: [Log],
+  indexes: [Index],
   capacities: [Size],
   take runs: List<Run>,
   add: fn([u8]) fails io.Error,
@@ -54,7 +80,10 @@ pub fn write_timeline(
 
   var streams = Streams { lanes: [], runs }
   for index, log in sources {
-    streams.lanes.push(Lane { reader: log.reader(), window: Window.new(capacities[index]) })
+    streams.lanes.push(Lane {
+      reader: Reader { log, index: indexes[index] },
+      window: Window.new(capacities[index]),
+    })
   }
 
   var merge = merging.start(streams.lanes.size + streams.runs.size, stream => streams.pull(stream))

@@ -98,7 +98,6 @@ fn survey(log: [Entry]) -> Survey {
     jump_count: log.count(entry => entry.jump != 0s),
     bands: bands.filter(band => band.count > 0),
     worst_lag,
-    checksum: 0,
   }
 }
 

@@ -5,7 +5,6 @@ fn survey_of(bands: [(Int, Int)]) -> Survey {
     jump_count: 0,
     bands: bands.map(((count, farthest)) => Band { count, farthest }),
     worst_lag: none,
-    checksum: 0,
   }
 }
 

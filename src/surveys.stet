@@ -1,7 +1,9 @@
-// The first pass, which measures how disordered a log is.
+// The first pass, which measures how disordered a log is, and divides it into blocks.
+import ./blocks { Cutter, Index }
 import ./gauges { Gauge }
 import ./instant { Instant }
 import ./logs { Log }
+import ./spans { Span }
 
 // Entries that stray about equally far. A window whose capacity is `farthest` repairs them all.
 pub data Band { count: Size = 0, farthest: Size = 0 }
@@ -10,34 +12,41 @@ pub data Band { count: Size = 0, farthest: Size = 0 }
 pub data Lag { behind: Duration, line: Size }
 
 // `bands` go from near to far, and an ordered log has none.
-pub data Survey {
-  entry_count: Size,
-  jump_count: Size,
-  bands: List<Band>,
-  worst_lag: Lag?,
-  checksum: u32,
+pub data Survey { entry_count: Size, jump_count: Size, bands: List<Band>, worst_lag: Lag? }
+
+type Surveyor {
+  gauge: Gauge = Gauge.new(),
+  entry_count: Size = 0,
+  bands: List<Band> = [],
+  latest: Instant? = none,
+  worst_lag: Lag? = none,
 }
 
-pub fn survey(log: Log) -> Survey {
-  var reader = log.reader(), gauge = Gauge.new(), bands = List<Band>()
-  var entry_count = 0, jump_count = 0
-  var latest: Instant? = none, worst_lag: Lag? = none
-  while reader.next_span() is some(span) {
-    entry_count += 1
-    if span.jump != 0s { jump_count += 1 }
-    time = span.key.time
-    distance = gauge.measure(time, span.weight())
-    if latest is some(top) and time.is_before(top) {
-      count_in_band(distance, edit bands)
-      lag = Lag { behind: top.since(time), line: span.key.line }
-      if lag.behind > (worst_lag?.behind else -1us) { worst_lag = lag }
-    } else {
-      latest = time
-    }
+pub fn survey(log: Log, block_bytes: Size) -> (Survey, Index) {
+  var surveyor = Surveyor {}, cutter = Cutter.new(log), index = Index.new(log)
+  while cutter.next_block(log, index.block_bytes(block_bytes)) {
+    surveyor.measure(cutter.spans())
+    index.add(cutter)
   }
 
-  bands.retain(band => band.count > 0)
-  Survey { entry_count, jump_count, bands, worst_lag, checksum: reader.checksum }
+  index.finish()
+  Surveyor { entry_count, bands, worst_lag, .. } = take surveyor
+  used_bands = bands.into_filtered(band => band.count > 0)
+  (Survey { entry_count, jump_count: index.jump_count(), bands: used_bands, worst_lag }, index)
+}
+
+fn Surveyor.measure(edit self, block: [Span]) {
+  @entry_count += block.size
+  for span in block {
+    distance = @gauge.measure(span.time, span.weight())
+    if @latest is some(top) and span.time.is_before(top) {
+      count_in_band(distance, edit @bands)
+      lag = Lag { behind: top.since(span.time), line: span.line }
+      if lag.behind > (@worst_lag?.behind else -1us) { @worst_lag = lag }
+    } else {
+      @latest = span.time
+    }
+  }
 }
 
 fn count_in_band(distance: Size, edit bands: List<Band>) {

@@ -1,0 +1,82 @@
+import io
+import random
+import system { FakeDisk }
+import ./incidents
+import ./logs { Settings, Unusable }
+import ./plain
+import ./surveys
+
+with Fs, Disk, FileInfo, FileControl = FakeDisk.new()
+
+fn log_of(contents: [u8]) -> Log {
+  io.save("log", contents)
+  logs.open("log", "log", 0, Settings { jump_threshold: 1m })
+}
+
+fn index_of(log: Log, block_bytes: Size) -> Index { surveys.survey(log, block_bytes).1 }
+
+fn read_blocks(log: Log, index: Index) -> List<Entry> {
+  var piece = Piece {}, found = List<Entry>()
+  for number in 0..index.blocks.size {
+    index.read(log, number, edit piece)
+    for span in piece.spans { found.push(piece.entry(span)) }
+  }
+
+  found
+}
+
+// Returns each entry's time in seconds, its line and its text.
+fn read_all(log: Log, block_bytes: Size = 64) -> List<(Int, Int, Text)> {
+  read_blocks(log, index_of(log, block_bytes))
+    .map(entry => (entry.key.time.micros / 1_000_000, entry.key.line, entry.text.utf8_lossy()))
+}
+
+test "entries are the same wherever the blocks end" {
+  heading = "a heading\n\n"
+  crash = "1970-01-01 00:00:07 crash\r\n  at main\r\n\r\n"
+  unfinished = "1970-01-01 00:00:03 no newline"
+  log = log_of("{heading}{crash}{unfinished}")
+  for block_bytes in 1..100 {
+    expect read_all(log, block_bytes) == [(7, 1, heading), (7, 3, crash), (3, 6, unfinished)]
+  }
+}
+
+test "an empty log has no entries, and any other needs a timestamp" {
+  expect read_all(log_of("")) == []
+  expect log_of("just\nwords") fails Unusable { problem: :no_timestamps, .. }
+}
+
+test "what's added to an open log is left out" {
+  log = log_of("1970-01-01 00:00:01 a\n")
+  io.open_to_write("log").add("1970-01-01 00:00:02 b\n")
+  expect read_all(log).size == 1
+}
+
+test "a log that's cut short once it's open is refused" {
+  log = log_of("1970-01-01 00:00:01 a\n")
+  io.open_to_write("log").resize(20)
+  expect read_all(log) fails Unusable { problem: :changed, .. }
+}
+
+test "a log that's rewritten between passes is refused" {
+  log = log_of("1970-01-01 00:00:01 a\n")
+  index = index_of(log, 5)
+  expect read_blocks(log, index).size == 1
+  io.open_to_write("log").write_at(20, "b")
+  expect read_blocks(log, index) fails Unusable { problem: :changed, .. }
+}
+
+test "a jump is put on its entry wherever the blocks end" {
+  log = log_of([5, 5, 1, 5, 5, 8, 8].map(hour => "1970-01-01 0{hour}:00:00\n").join(""))
+  found = read_blocks(log, index_of(log, each(1..50))).map(entry => entry.jump)
+  expect found == [0s, 0s, 0s, 0s, 0s, 3h, 0s]
+}
+
+test "the blocks have the plain version's entries and jumps" (seed: u16) {
+  var rng = random.new(seed)
+  sample = incidents.any_log(rng.below(600), edit rng)
+  io.save("log", sample.text)
+  log = logs.open("log", "log", 0, sample.settings)
+  index = index_of(log, 1 << rng.below(16))
+  expect read_blocks(log, index) == plain.entries_of(sample.text, 0, sample.settings)
+}
