@@ -4,7 +4,7 @@ import crc
 import ./entries { Entry, Key }
 import ./jumps { Jump }
 import ./logs { Log }
-import ./spans { Scanner, Span }
+import ./spans { Scanner, Span, padding }
 
 // The first pass reads this many blocks' worth of bytes at a time.
 const blocks_per_read = 8
@@ -71,7 +71,7 @@ fn Cutter.drop_cut_blocks(edit self) {
 
 fn Cutter.read_more(edit self, log: Log, bytes: Size) {
   (from, to) = (@size, min(@size + bytes, log.size - @offset))
-  @text.grow_to(to, 0)
+  @text.grow_to(to + padding, 0)
   log.read(@offset + from, edit @text[from..to])
   @size = to
   @scanner.scan(log, @text, from, to, edit @found)
@@ -129,7 +129,7 @@ pub data Piece {
 pub fn Index.read(self, log: Log, number: Size, edit piece: Piece) {
   block = @blocks[number]
   size = (@blocks.get(number + 1)?.start else log.size) - block.start
-  piece.text.grow_to(size, 0)
+  piece.text.grow_to(size + padding, 0)
   log.read(block.start, edit piece.text[..size])
   if crc.crc32c(0, piece.text[..size]) != block.checksum { fail log.unusable(:changed) }
 

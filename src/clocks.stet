@@ -35,6 +35,20 @@ pub fn correct(stamp: Instant, line: Size, corrections: [Correction]) -> Instant
   Instant { ..stamp, micros: try Micros.of(micros) }
 }
 
+// Returns how far the lines from this one on are all covered by the same corrections.
+pub fn last_line_alike(line: Size, corrections: [Correction]) -> Int {
+  var last = Int.max_value()
+  for Correction { lines, .. } in corrections {
+    if line < lines.first {
+      last = min(last, lines.first - 1)
+    } else if line <= lines.last {
+      last = min(last, lines.last)
+    }
+  }
+
+  last
+}
+
 spec fn total_shift(line: Int, corrections: [Correction]) -> Int {
   corrections.sum(each => if each.lines.first <= line <= each.lines.last {
     each.shift.micros()

@@ -34,6 +34,11 @@ pub fn Parser.parse(edit self, line: [u8]) -> Instant? {
   }
 }
 
+// Whether a line that has this first byte may have a timestamp, in a log with no marker.
+pub fn may_begin_with(byte: u8) -> Bool {
+  byte.is_digit() or byte == '[' or byte == byte_order_mark[0]
+}
+
 // Reads ten digits of seconds since 1970, and then a fraction, or else 3, 6 or 9 more digits.
 fn parse_unix(text: [u8]) -> Instant? {
   end = text.skip(0, digits)

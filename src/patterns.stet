@@ -1,0 +1,125 @@
+// Reads a timestamp that looks like an earlier one, with a single vector comparison.
+//
+// Most of a log's timestamps differ from the one above only in their seconds and fraction. A
+// pattern gives a range for each byte that the parser would look at, from the marker on. Whatever
+// matches it would be parsed in the same way, so only those digits need to be read.
+import masks
+import ./instant { Instant, Micros }
+import ./stamps { Layout }
+
+pub const width = 64
+
+// How many bytes have to be in the buffer where a pattern is tried.
+pub const reach = width + 16
+
+const digits = ascii_set("0123456789")
+const zone_bytes = ascii_set("0123456789:")
+const fraction_marks = ascii_set(".,")
+
+type Place = Int where 0 <= it < width
+
+// Byte k matches if it's at most `spread[k]` above `low[k]`, counting on from 255 to 0. `base` is
+// the time that a match has if all its digits are 0, and the masks pick out the digits that count.
+pub type Pattern {
+  low: [u8; width] = [0; width],
+  spread: [u8; width] = [255; width],
+  base: Micros,
+  seconds_at: Place,
+  fraction_at: Place,
+  micros_mask: u64,
+  nanos_mask: u32,
+}
+
+// Makes a pattern from a line that was parsed as `time`, which may have been corrected. `text` is
+// the line from its marker on. Returns none for a timestamp that's unusual.
+pub fn learn(text: [u8], layout: Layout, time: Instant) -> Pattern? {
+  start = layout.marker.size + Int(text[layout.marker.size] == '[')
+  if not text[start].is_digit() { return none }
+  (seconds_at, top_tens) = match layout.format {
+    :iso => (start + 17, u8(5))
+    :apache => (start + 18, u8(5))
+    :unix => (start + 8, u8(9))
+  }
+
+  if text[seconds_at] - '0' > top_tens { return none }
+  (fraction_at, fraction_end) = try find_fraction(text, seconds_at + 2, layout)
+  (last_at, last_low, last_spread) = try find_last_byte(text, fraction_end, layout)
+  if last_at >= width { return none }
+
+  count = fraction_end - fraction_at
+  var pattern = Pattern {
+    base: 0,
+    seconds_at,
+    fraction_at,
+    micros_mask: 0x0f0f_0f0f_0f0f_0f0f >> (8 * max(6 - count, 0)),
+    nanos_mask: u32(0x0f_0f0f) >> (8 * (9 - count).clamp(0, 3)),
+  }
+
+  pattern.low[..last_at].copy_from(text[..last_at])
+  pattern.spread[..last_at].fill(0)
+  for at in seconds_at..fraction_end {
+    if text[at].is_digit() { (pattern.low[at], pattern.spread[at]) = ('0', 9) }
+  }
+
+  pattern.spread[seconds_at] = top_tens
+  (pattern.low[last_at], pattern.spread[last_at]) = (last_low, last_spread)
+
+  var padded = [u8(0); reach]
+  padded[..last_at].copy_from(text[..last_at])
+  pattern.base = try Micros.of(time.micros - pattern.time(padded).micros)
+  if Micros.of(pattern.base + 100_000_000) is none { return none }
+  pattern
+}
+
+// Returns where the fraction's digits start and end. They're both `at` if there aren't any.
+fn find_fraction(text: [u8], at: Size, layout: Layout) -> (Size, Size)? {
+  next = try text.get(at)
+  if layout.format is :unix and next != '.' { return (at, text.skip(at, digits)) }
+  if not fraction_marks.has(next) { return (at, at) }
+  end = text.skip(at + 1, digits)
+  if end > at + 1 { (at + 1, end) } else { none }
+}
+
+// Finds the byte that tells the parser that the timestamp has ended, and returns its place and a
+// range of bytes that would all do so. The zone before it has to match exactly.
+fn find_last_byte(text: [u8], from: Size, layout: Layout) -> (Size, u8, u8)? {
+  first = try text.get(from)
+  sign_at = from + Int(first == ' ')
+  if layout.format is :unix { return (from, first, 0) }
+  if (try text.get(sign_at)) is '+' | '-' {
+    end = text.skip(sign_at + 1, zone_bytes)
+    return if end < text.size { any_byte_but(end, '0', ':') } else { none }
+  }
+
+  if first == ' ' { any_byte_but(sign_at, '+', '-') } else { (from, first, 0) }
+}
+
+fn any_byte_but(at: Size, first: u8, last: u8) -> (Size, u8, u8) {
+  (at, last + 1, 254 - (last - first))
+}
+
+// Returns a bit for each byte that doesn't match.
+pub inline fn Pattern.mismatches(self, text: [u8]) -> u64 {
+  require text.size == reach
+
+  masks.bitmask_x64(k => text[k] -% @low[k] > @spread[k])
+}
+
+// Returns the time of a match.
+pub inline fn Pattern.time(self, text: [u8]) -> Instant {
+  require text.size == reach
+
+  word = u64(text.load_le16(@seconds_at)) | (text.load_le64(@fraction_at) <<% 16)
+  micros = @base + eight_digits(word & @micros_mask)
+  if @nanos_mask == 0 { return Instant { micros } }
+  last = Int(text.load_le32(@fraction_at + 6) & @nanos_mask)
+  Instant { micros, nanos: (last & 0xf) * 100 + ((last >> 8) & 0xf) * 10 + (last >> 16) }
+}
+
+// Reads a digit from each byte, starting with the lowest. Each step joins neighbors, and the
+// products that overflow belong to no digit.
+inline fn eight_digits(word: u64) -> u32 {
+  pairs = ((word *% (10 * 256 + 1)) >> 8) & 0x00ff_00ff_00ff_00ff
+  fours = ((pairs *% (100 * 65_536 + 1)) >> 16) & 0x0000_ffff_0000_ffff
+  u32((fours *% (10_000 * (1 << 32) + 1)) >> 32)
+}
