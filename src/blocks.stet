@@ -1,9 +1,10 @@
 // The first pass divides a log into blocks of whole entries, and lists them in an index. Later
 // passes can then read any block by itself, in any order and on any core.
 import crc
-import ./entries { Entry, Key }
-import ./jumps { Jump }
+import ./instant { Instant, Micros }
+import ./jumps
 import ./logs { Log }
+import ./pieces { Piece }
 import ./spans { Scanner, Span, padding }
 
 // The first pass reads this many blocks' worth of bytes at a time.
@@ -78,10 +79,18 @@ fn Cutter.read_more(edit self, log: Log, bytes: Size) {
   if @offset + to == log.size { @scanner.finish(log, @text, to, edit @found) }
 }
 
-// `start` is the block's offset in its log, and `line` is its first line.
-pub data Block { start: Size, line: Size, checksum: u32 }
+// `start` is the block's offset in its log, and `line` is its first line. Any of its entries that
+// are earlier than `floor` are in the side sort, and none is in a later microsecond than `latest`.
+pub data Block {
+  start: Size,
+  line: Size,
+  floor: Instant,
+  latest: Micros,
+  weight: Size,
+  checksum: u32,
+}
 
-const block_record_bytes = 24
+const block_record_bytes = 56
 
 pub type Index { pub readonly blocks: List<Block> = [], jumps: jumps.Record, has_heading: Bool }
 
@@ -100,9 +109,18 @@ pub fn Index.add(edit self, cutter: Cutter) {
   spans = cutter.spans()
   (first, last) = (spans[0], spans[spans.size - 1])
   @jumps.add_block(spans[@headings_in(@blocks.size)..], cutter.offset)
+  var floor = first.time, latest = first.time.micros
+  for span in spans {
+    if span.time.is_before(floor) { floor = span.time }
+    latest = max(latest, span.time.micros)
+  }
+
   @blocks.push(Block {
     start: cutter.offset + first.start,
     line: first.line,
+    floor,
+    latest,
+    weight: spans.sum(span => span.weight()),
     checksum: crc.crc32c(0, cutter.text[first.start..last.end]),
   })
 }
@@ -115,15 +133,9 @@ pub fn Index.finish(edit self) {
   @blocks.shrink_to_fit()
 }
 
-pub fn Index.jump_count(self) -> Size { @jumps.count }
+pub fn Index.raise_floor(edit self, number: Size, floor: Instant) { @blocks[number].floor = floor }
 
-// Some of one block's entries, in the log's order, with the clock jumps at them.
-pub data Piece {
-  source: Size = 0,
-  text: List<u8> = [],
-  spans: List<Span> = [],
-  jumps: List<Jump> = [],
-}
+pub fn Index.jump_count(self) -> Size { @jumps.count }
 
 // Reads a whole block into `piece`, and fails unless it has the bytes that the first pass read.
 pub fn Index.read(self, log: Log, number: Size, edit piece: Piece) {
@@ -139,18 +151,4 @@ pub fn Index.read(self, log: Log, number: Size, edit piece: Piece) {
   scanner.scan(log, piece.text, 0, size, edit piece.spans)
   scanner.finish(log, piece.text, size, edit piece.spans)
   piece.jumps = @jumps.jumps_in(piece.spans[@headings_in(number)..], block.start)
-}
-
-pub fn Piece.key(self, span: Span) -> Key {
-  Key { time: span.time, source: @source, line: span.line }
-}
-
-// How far the clock jumped just before an entry, or 0s.
-pub fn Piece.jump(self, span: Span) -> Duration {
-  jump = @jumps.get(@jumps.partition_point(each => each.line < span.line)) else return 0s
-  if jump.line == span.line { jump.by } else { 0s }
-}
-
-pub fn Piece.entry(self, span: Span) -> Entry {
-  Entry { key: @key(span), text: @text[span.start..span.end], jump: @jump(span) }
 }

@@ -1,6 +1,7 @@
 import io
 import random
 import system { FakeDisk }
+import ./entries { Entry }
 import ./incidents
 import ./logs { Settings, Unusable }
 import ./plain

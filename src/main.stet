@@ -8,11 +8,12 @@ import system
 import ./blocks { Index }
 import ./logs { Log }
 import ./options { Misuse, Options }
-import ./passes
 import ./report
 import ./sharing
 import ./side_sort { SideSort }
+import ./stragglers
 import ./surveys { Survey }
+import ./weaving
 
 fn open_logs(given: Options) -> List<Log> {
   settings = given.log_settings()
@@ -36,6 +37,12 @@ fn open_logs(given: Options) -> List<Log> {
 // How finely the work is divided, which changes nothing that's written.
 type Grain { block_bytes: Size = 32 << 10 }
 
+// A slice fits in a core's own cache, unless the logs are so long that their blocks have grown.
+fn Grain.slice_weight(self, indexes: [Index]) -> Size {
+  largest = indexes.map(index => index.block_bytes(@block_bytes)).max() else 0
+  max(32 * @block_bytes, 4 * largest)
+}
+
 fn run(given: Options, grain: Grain) {
   sources = open_logs(given)
   var measured = List<Survey>(), indexes = List<Index>()
@@ -55,13 +62,13 @@ fn run(given: Options, grain: Grain) {
 
   var side = SideSort.new(shares.side_sort)
   for index, log in sources {
-    spilled = passes.spill_stragglers(
-      log,
-      indexes[index],
-      measured[index],
-      shares.windows[index],
-      edit side,
-    )
+    capacity = shares.windows[index]
+    spilled = if measured[index].farthest() > capacity {
+      stragglers.spill(log, edit indexes[index], capacity, edit side)
+    } else {
+      0
+    }
+
     if not given.quiet {
       io.print_error(report.describe(log.name, measured[index], shares.windows[index]))
       io.print_error(report.describe_spills(spilled))
@@ -69,7 +76,8 @@ fn run(given: Options, grain: Grain) {
   }
 
   io.save_or_print(given.out?.path(), add => {
-    written = passes.write_timeline(sources, indexes, shares.windows, side.finish(), add)
+    written =
+      weaving.write_timeline(sources, indexes, grain.slice_weight(indexes), side.finish(), add)
     if written != measured.sum(survey => survey.entry_count) {
       panic("the timeline should have as many entries as the logs")
     }

@@ -1,5 +1,5 @@
 // Merges ordered streams of entries into one.
-import ./entries { Entry }
+import ./entries { Entry, Key }
 
 type Head { entry: Entry, stream: Size }
 
@@ -17,6 +17,8 @@ pub fn start<E>(stream_count: Size, pull: fn(Size) -> Entry? fails E) -> Merge {
 
   Merge { heads }
 }
+
+pub fn Merge.first_key(self) -> Key? { @heads.peek()?.entry.key }
 
 pub fn Merge.next<E>(edit self, pull: fn(Size) -> Entry? fails E) -> Entry? {
   stream = (try @heads.peek()).stream

@@ -41,19 +41,38 @@ fn SideSort.write_run(edit self) {
   @held_weight = 0
 }
 
-// Returns ordered runs, which between them have every entry that was added.
-pub fn SideSort.finish(edit self) -> List<Run> {
+pub fn SideSort.finish(edit self) -> Sorted {
   while @disk is some(disk) and disk.runs.size > max_open_runs { @disk = disk.with_fewer_runs() }
   @sort_held()
   in_memory = Run.in_memory(Deque.of(@held.take()))
   var runs = if @disk is some(disk) { disk.open(disk.runs) } else { [] }
   runs.push(in_memory)
-  runs
+  merge = merging.start(runs.size, run => runs[run].next_entry())
+  Sorted { runs, merge }
 }
 
-pub type Run = in_memory(Deque<Entry>) | on_disk(io.Reader)
+// Gives back every entry that was added, in order.
+pub type Sorted { runs: List<Run>, merge: merging.Merge }
 
-pub fn Run.next_entry(edit self) -> Entry? {
+pub fn Sorted.has_before(self, end: Key) -> Bool {
+  @merge.first_key() is some(key) and key.is_before(end)
+}
+
+// Removes the entries that come before `end`, but stops once they weigh more than `limit`.
+pub fn Sorted.take_before(edit self, end: Key, limit: Size) -> List<Entry> {
+  var taken = List<Entry>(), weight = 0
+  while weight <= limit and @has_before(end) {
+    entry = @merge.next(run => @runs[run].next_entry()) else panic("it has an entry")
+    weight += entry.weight()
+    taken.push(entry)
+  }
+
+  taken
+}
+
+type Run = in_memory(Deque<Entry>) | on_disk(io.Reader)
+
+fn Run.next_entry(edit self) -> Entry? {
   match edit self {
     :in_memory(held) => held.pop_front()
     :on_disk(reader) => read_record(edit reader)

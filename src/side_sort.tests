@@ -6,10 +6,12 @@ with Fs, Disk, FileInfo, FileControl = FakeDisk.new(), Env = FakeEnv.new()
 fn sort(unsorted: [Entry], budget: Size) -> List<Entry> {
   var side = SideSort.new(budget), sorted = List<Entry>()
   for entry in unsorted { side.add(entry) }
-  var runs = side.finish()
-  expect runs.size <= max_open_runs + 1
-  var merge = merging.start(runs.size, run => runs[run].next_entry())
-  while merge.next(run => runs[run].next_entry()) is some(entry) { sorted.push(entry) }
+  var output = side.finish()
+  expect output.runs.size <= max_open_runs + 1
+  while output.merge.next(run => output.runs[run].next_entry()) is some(entry) {
+    sorted.push(entry)
+  }
+
   sorted
 }
 

@@ -1,45 +1,48 @@
 // Writes the timeline. Each entry is TIME, a tab, LOG:LINE, a tab, and then its original text. A
 // clock jump is a line of its own just above its entry, with "jump" in place of LOG:LINE.
-import io
 import time
-import ./entries { Entry }
+import ./entries { Key }
 import ./instant
+import ./ordering { Order }
 
-const flush_bytes = 1 << 16
+// Gathers output, and passes it to `emit` whenever it has `limit` bytes.
+pub type Writer { names: [Text], limit: Size, printer: instant.Printer, output: List<u8> = [] }
 
-// Writes the entries that `next` returns, and returns how many there were. `names` has the name of
-// each source.
-pub fn write<E>(names: [Text], next: fn() -> Entry? fails E, add: fn([u8]) fails io.Error) -> Size {
-  var printer = instant.Printer.new(), output = List<u8>(), count = 0
-  while next() is some(entry) {
-    name = names[entry.key.source]
-    if entry.jump != 0s { append_jump(entry, name, edit printer, edit output) }
-    append_entry(entry, name, edit printer, edit output)
-    count += 1
-    if output.size >= flush_bytes {
-      add(output)
-      output.clear()
-    }
+// `names` has the name of each source.
+pub fn Writer.new(names: [Text], limit: Size) -> Writer {
+  Writer { names, limit, printer: instant.Printer.new() }
+}
+
+// Writes the entries that have these tickets.
+pub fn Writer.add_all<E>(edit self, order: Order, tickets: [u64], emit: fn([u8]) fails E) {
+  for ticket in tickets {
+    piece = order.pieces[order.piece_of(ticket)]
+    span = piece.spans[order.span_of(ticket)]
+    @add(piece.key(span), piece.text[span.start..span.end], piece.jump(span), emit)
+  }
+}
+
+pub fn Writer.add<E>(edit self, key: Key, text: [u8], jump: Duration, emit: fn([u8]) fails E) {
+  name = @names[key.source]
+  if jump != 0s {
+    amount = time.format_duration(jump.abs())
+    how = if jump < 0s { "back {amount}" } else { "forward {amount}, or the log was silent" }
+    @printer.print(key.time, edit @output)
+    @output.extend("\tjump\t{name}:{key.line}: the clock seems to have jumped {how}\n")
   }
 
-  add(output)
-  count
+  @printer.print(key.time, edit @output)
+  @output.push('\t')
+  @output.extend(name)
+  @output.push(':')
+  @output.extend_number(key.line, 10)
+  @output.push('\t')
+  @output.extend(text)
+  if text.last() != '\n' { @output.push('\n') }
+  if @output.size >= @limit { @flush(emit) }
 }
 
-fn append_entry(entry: Entry, name: Str, edit printer: instant.Printer, edit output: List<u8>) {
-  printer.print(entry.key.time, edit output)
-  output.push('\t')
-  output.extend(name)
-  output.push(':')
-  output.extend_number(entry.key.line, 10)
-  output.push('\t')
-  output.extend(entry.text)
-  if entry.text.last() != '\n' { output.push('\n') }
-}
-
-fn append_jump(entry: Entry, name: Str, edit printer: instant.Printer, edit output: List<u8>) {
-  amount = time.format_duration(entry.jump.abs())
-  how = if entry.jump < 0s { "back {amount}" } else { "forward {amount}, or the log was silent" }
-  printer.print(entry.key.time, edit output)
-  output.extend("\tjump\t{name}:{entry.key.line}: the clock seems to have jumped {how}\n")
+pub fn Writer.flush<E>(edit self, emit: fn([u8]) fails E) {
+  emit(@output)
+  @output.clear()
 }

@@ -1,12 +1,10 @@
-// A reordering window. Entries go in as the log has them, and the earliest come out whenever the
-// window is over its capacity.
-import ./entries { Entry, Key }
+// Decides which entries fit a reordering window, from their times and weights alone. They go in as
+// the log has them, and the earliest come out whenever the window is over its capacity.
+import ./instant { Instant }
 
-// The weight is given apart from the entry, so that a pass which has no use for the text can leave
-// it out, and the window will still act as it does with it.
-pub data Held { entry: Entry, weight: Size }
+pub data Held { time: Instant, weight: Size }
 
-fn comes_first(a: Held, b: Held) -> Bool { a.entry.key.is_before(b.entry.key) }
+fn comes_first(a: Held, b: Held) -> Bool { a.time.is_before(b.time) }
 
 // Most entries arrive in order, and only pass through a queue. The heap is for the others.
 pub type Window {
@@ -14,7 +12,7 @@ pub type Window {
   in_order: Deque<Held> = Deque(),
   out_of_order: Heap<Held> = Heap(),
   weight: Size = 0,
-  last_released: Key? = none,
+  last_released: Instant? = none,
 }
   claim is_ascending(@in_order.items())
   claim is_heap(@out_of_order.items(), comes_first)
@@ -23,7 +21,7 @@ pub type Window {
 
   // Nothing that's still held should have left already.
   claim if @last_released is some(last) {
-    every held in @in_order.items() + @out_of_order.items() { not held.entry.key.is_before(last) }
+    every held in @in_order.items() + @out_of_order.items() { not held.time.is_before(last) }
   }
 
 spec fn is_ascending(all: [Held]) -> Bool {
@@ -37,13 +35,13 @@ pub spec fn Window.contents(self) -> [Held] { @in_order.items() + @out_of_order.
 pub fn Window.new(capacity: Size) -> Window { Window { capacity } }
 
 // An entry that doesn't fit is a straggler: something that belongs after it has already left.
-pub fn Window.fits(self, key: Key) -> Bool {
+pub fn Window.fits(self, time: Instant) -> Bool {
   last = @last_released else return true
-  not key.is_before(last)
+  not time.is_before(last)
 }
 
 pub fn Window.add(edit self, take held: Held) {
-  require @fits(held.entry.key)
+  require @fits(held.time)
   claim is_permutation(@contents(), old @contents() + [held])
   claim @last_released == old @last_released
 
@@ -67,14 +65,12 @@ pub fn Window.release(edit self) -> Held? {
   claim if result is some(out) { is_permutation(@contents() + [out], old @contents()) }
 
   // Entries leave in order.
-  claim @last_released == if result is some(out) { out.entry.key } else { old @last_released }
-  claim if result is some(out) and old @last_released is some(last) {
-    not out.entry.key.is_before(last)
-  }
+  claim @last_released == if result is some(out) { out.time } else { old @last_released }
+  claim if result is some(out) and old @last_released is some(last) { not out.time.is_before(last) }
 
   held = try if @is_heap_first() { @out_of_order.pop(comes_first) } else { @in_order.pop_front() }
   @weight -= held.weight
-  @last_released = held.entry.key
+  @last_released = held.time
   held
 }
 

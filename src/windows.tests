@@ -1,19 +1,18 @@
+import ./entries { Entry }
 import ./samples { entries_at, exact_distance }
 
-// Returns the entries that came out of the window, and the stragglers.
-fn pass_through(log: [Entry], capacity: Size) -> (List<Entry>, List<Entry>) {
-  var window = Window.new(capacity), released = List<Entry>(), stragglers = List<Entry>()
-  for entry in log {
-    if window.fits(entry.key) {
-      window.add(Held { entry, weight: entry.weight() })
-    } else {
-      stragglers.push(entry)
-    }
+fn held(entry: Entry) -> Held { Held { time: entry.key.time, weight: entry.weight() } }
 
-    while window.is_overfull() and window.release() is some(held) { released.push(held.entry) }
+// Returns what came out of the window, and the stragglers.
+fn pass_through(log: [Entry], capacity: Size) -> (List<Held>, List<Entry>) {
+  var window = Window.new(capacity), released = List<Held>(), stragglers = List<Entry>()
+  for entry in log {
+    if window.fits(entry.key.time) { window.add(held(entry)) } else { stragglers.push(entry) }
+
+    while window.is_overfull() and window.release() is some(out) { released.push(out) }
   }
 
-  while window.release() is some(held) { released.push(held.entry) }
+  while window.release() is some(out) { released.push(out) }
   (released, stragglers)
 }
 
@@ -26,7 +25,9 @@ test "it sorts all but the entries that stray further than its capacity" (
   log = entries_at(times)
   (released, stragglers) = pass_through(log, capacity)
   near = log.filter(entry => exact_distance(log, entry.key.line - 1) <= capacity)
-  expect released == near.sorted_by(entry => entry.key.time.micros)
+  expect released.is_sorted_by(out => out.time.micros)
+  expect released.sorted_by(out => (out.time.micros, out.weight))
+    == near.map(held).sorted_by(out => (out.time.micros, out.weight))
   expect stragglers == log.filter(entry => not near.has(entry))
 }
 
@@ -40,5 +41,5 @@ test "an entry that strays exactly as far as the capacity still fits" {
 test "an entry from the future waits in the window while the rest pass" {
   log = entries_at([1, 255] + List.filled_by(200, i => u8(i + 2)))
   (released, stragglers) = pass_through(log, log[1].weight())
-  expect stragglers == [] and released.last() == log[1]
+  expect stragglers == [] and released.last() == held(log[1])
 }
