@@ -35,7 +35,7 @@ fn open_logs(given: Options) -> List<Log> {
 }
 
 // How finely the work is divided, which changes nothing that's written.
-type Grain { block_bytes: Size = 32 << 10 }
+type Grain { cores: Size, block_bytes: Size = 32 << 10 }
 
 // A slice fits in a core's own cache, unless the logs are so long that their blocks have grown.
 fn Grain.slice_weight(self, indexes: [Index]) -> Size {
@@ -75,16 +75,19 @@ fn run(given: Options, grain: Grain) {
     }
   }
 
-  io.save_or_print(given.out?.path(), add => {
-    written =
-      weaving.write_timeline(sources, indexes, grain.slice_weight(indexes), side.finish(), add)
-    if written != measured.sum(survey => survey.entry_count) {
-      panic("the timeline should have as many entries as the logs")
-    }
-  })
+  job = weaving.Job {
+    sources,
+    indexes,
+    entry_count: measured.sum(survey => survey.entry_count),
+    cores: grain.cores,
+    slice_weight: grain.slice_weight(indexes),
+    out: given.out?.path(),
+  }
+
+  weaving.write_timeline(job, side.finish())
 }
 
-fn main() -> u8 { straighten(Grain {}) }
+fn main() -> u8 { straighten(Grain { cores: cores.count() }) }
 
 fn straighten(grain: Grain) -> u8 {
   given = cli.read<Options>("straighten") catch e { return cli.report(e) }

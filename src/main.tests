@@ -46,6 +46,42 @@ test "whatever fails, --out has the old timeline or all of the new one" with sce
   })
 }
 
+// Each entry is a block, and each slice has one, so three cores are busy at once.
+fn in_small_slices() -> u8 { straighten(Grain { cores: 3, block_bytes: 1 }) }
+
+test "cores that run at the same time write the same timeline" with scenarios {
+  scenarios.run(in_small_slices, autostart: false, () => {
+    write_log("api", [3, 2, 5, 9, 6, 7, 8, 1])
+    write_log("db", [2, 4, 4, 6])
+    expected = run_command("api db").stdout
+    expect expected.count("\n") == 12
+    simulate(only: [], () => {
+      expect run_command("api db --quiet --memory 600") == CommandResult { stdout: expected }
+      expect run_command("api db --memory 600 --out timeline").exit_code == 0
+    })
+
+    expect read_file("timeline") == expected
+  })
+}
+
+test "--out is all or nothing on several cores too" with scenarios {
+  scenarios.run(in_small_slices, autostart: false, () => {
+    write_log("api", [2, 1, 3, 4])
+    write_file("timeline", "old\n")
+    check_all_or_nothing("api --out timeline")
+  })
+}
+
+test "empty logs make an empty timeline" with scenarios {
+  with_tool(() => {
+    write_file("api", "")
+    write_file("timeline", "old\n")
+    expect run_command("api --quiet") == CommandResult {}
+    expect run_command("api --quiet --out timeline") == CommandResult {}
+    expect read_file("timeline") == ""
+  })
+}
+
 table Body  | text: Str {
   bare      | "\n"
   windows   | " ok\r\n"
@@ -108,7 +144,7 @@ type BlockBits = Int where 0 <= it <= 15
 
 test "the timeline and the report are the plain version's" (seed: u16, bits: BlockBits)
     with scenarios {
-  grain = Grain { block_bytes: 1 << bits }
+  grain = Grain { cores: 1 + seed % 4, block_bytes: 1 << bits }
   scenarios.run(() => straighten(grain), autostart: false, () => {
     var rng = random.new(seed)
     names: List<Text> = ["a", "bb", "c".repeat(70)].first_items(1 + rng.below(3))
