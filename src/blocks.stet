@@ -81,16 +81,19 @@ fn Cutter.read_more(edit self, log: Log, bytes: Size) {
 
 // `start` is the block's offset in its log, and `line` is its first line. Any of its entries that
 // are earlier than `floor` are in the side sort, and none is in a later microsecond than `latest`.
+// The gauge measured no distances in it above `second_farthest`, apart from one, `farthest`.
 pub data Block {
   start: Size,
   line: Size,
   floor: Instant,
   latest: Micros,
   weight: Size,
+  farthest: Size,
+  second_farthest: Size,
   checksum: u32,
 }
 
-const block_record_bytes = 56
+const block_record_bytes = 72
 
 pub type Index { pub readonly blocks: List<Block> = [], jumps: jumps.Record, has_heading: Bool }
 
@@ -104,8 +107,8 @@ pub fn Index.block_bytes(self, least: Size) -> Size {
   max(least, (@blocks.size * block_record_bytes + @jumps.bytes()) / 32)
 }
 
-// Lists the cutter's current block.
-pub fn Index.add(edit self, cutter: Cutter) {
+// Lists the cutter's current block, whose entries stray by these distances.
+pub fn Index.add(edit self, cutter: Cutter, distances: [Size]) {
   spans = cutter.spans()
   (first, last) = (spans[0], spans[spans.size - 1])
   @jumps.add_block(spans[@headings_in(@blocks.size)..], cutter.offset)
@@ -115,12 +118,20 @@ pub fn Index.add(edit self, cutter: Cutter) {
     latest = max(latest, span.time.micros)
   }
 
+  var farthest = 0, second_farthest = 0
+  for distance in distances {
+    second_farthest = max(second_farthest, min(farthest, distance))
+    farthest = max(farthest, distance)
+  }
+
   @blocks.push(Block {
     start: cutter.offset + first.start,
     line: first.line,
     floor,
     latest,
     weight: spans.sum(span => span.weight()),
+    farthest,
+    second_farthest,
     checksum: crc.crc32c(0, cutter.text[first.start..last.end]),
   })
 }

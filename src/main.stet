@@ -61,17 +61,11 @@ fn run(given: Options, grain: Grain) {
   }
 
   var side = SideSort.new(shares.side_sort)
-  for index, log in sources {
-    capacity = shares.windows[index]
-    spilled = if measured[index].farthest() > capacity {
-      stragglers.spill(log, edit indexes[index], capacity, edit side)
-    } else {
-      0
-    }
-
-    if not given.quiet {
+  spilled = stragglers.spill(sources, edit indexes, shares.windows, edit side)
+  if not given.quiet {
+    for index, log in sources {
       io.print_error(report.describe(log.name, measured[index], shares.windows[index]))
-      io.print_error(report.describe_spills(spilled))
+      io.print_error(report.describe_spills(spilled[index]))
     }
   }
 

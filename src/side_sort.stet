@@ -16,12 +16,13 @@ const max_open_runs = 32
 
 pub type SideSort {
   budget: Size,
+  folder: Path,
   held: List<Entry> = [],
   held_weight: Size = 0,
   disk: RunFile? = none,
 }
 
-pub fn SideSort.new(budget: Size) -> SideSort { SideSort { budget } }
+pub fn SideSort.new(budget: Size) -> SideSort { SideSort { budget, folder: io.temp_folder() } }
 
 pub fn SideSort.add(edit self, take entry: Entry) {
   @held_weight += entry.weight()
@@ -33,7 +34,7 @@ fn SideSort.sort_held(edit self) { @held.sort_with((a, b) => a.key.is_before(b.k
 
 fn SideSort.write_run(edit self) {
   @sort_held()
-  var disk = @disk.take() else RunFile.create()
+  var disk = @disk.take() else RunFile.create(@folder)
   for entry in @held { disk.add(entry) }
   disk.end_run()
   @disk = disk
@@ -42,7 +43,10 @@ fn SideSort.write_run(edit self) {
 }
 
 pub fn SideSort.finish(edit self) -> Sorted {
-  while @disk is some(disk) and disk.runs.size > max_open_runs { @disk = disk.with_fewer_runs() }
+  while @disk is some(disk) and disk.runs.size > max_open_runs {
+    @disk = disk.with_fewer_runs(@folder)
+  }
+
   @sort_held()
   in_memory = Run.in_memory(Deque.of(@held.take()))
   var runs = if @disk is some(disk) { disk.open(disk.runs) } else { [] }
@@ -82,9 +86,7 @@ fn Run.next_entry(edit self) -> Entry? {
 type Extent { start: Size, end: Size }
 type RunFile { file: io.File, runs: List<Extent> = [], written: Size = 0, unwritten: List<u8> = [] }
 
-fn RunFile.create() -> RunFile {
-  RunFile { file: file_changes.create_unnamed(io.temp_folder()) }
-}
+fn RunFile.create(folder: Path) -> RunFile { RunFile { file: file_changes.create_unnamed(folder) } }
 
 fn RunFile.add(edit self, entry: Entry) {
   append_record(entry, edit @unwritten)
@@ -106,8 +108,8 @@ fn RunFile.open(self, runs: [Extent]) -> List<Run> {
   runs.map(run => Run.on_disk(@file.reader(at: run.start, max_bytes: run.end - run.start)))
 }
 
-fn RunFile.with_fewer_runs(self) -> RunFile {
-  var merged = RunFile.create()
+fn RunFile.with_fewer_runs(self, folder: Path) -> RunFile {
+  var merged = RunFile.create(folder)
   for group in @runs.chunks(max_open_runs) {
     var runs = @open(group)
     var merge = merging.start(runs.size, run => runs[run].next_entry())

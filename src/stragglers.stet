@@ -1,34 +1,148 @@
 // The second pass, which finds the entries that fit no window.
 //
 // A straggler at the end of a log may belong at the start of the timeline, so all of them have to
-// be found before anything is written.
+// be found before anything is written. The result is just as if every entry had gone through the
+// window, but a block goes in as one item, and is only read if that's not enough to decide.
+import cores
+import io
 import ./blocks { Index }
+import ./entries { Entry }
+import ./instant { Instant }
 import ./logs { Log }
 import ./pieces { Piece }
 import ./side_sort { SideSort }
+import ./spans { Span }
 import ./windows { Held, Window }
 
-// Sends a log's stragglers to the side sort, and returns how many there were. Each block's floor
-// becomes the earliest time among its other entries.
-pub fn spill(log: Log, edit index: Index, capacity: Size, edit side: SideSort) -> Size {
-  var window = Window.new(capacity), piece = Piece {}, count = 0
-  for number in 0..index.blocks.size {
-    index.read(log, number, edit piece)
-    var floor = (piece.spans.max_by(span => (span.time.micros, span.time.nanos))
-      else panic("a block has an entry")).time
-    for span in piece.spans {
-      if window.fits(span.time) {
-        window.add(Held { time: span.time, weight: span.weight() })
-        while window.is_overfull() { _ = window.release() }
-        if span.time.is_before(floor) { floor = span.time }
-      } else {
-        side.add(piece.entry(span))
-        count += 1
-      }
+// A block's new floor, which is the earliest time among its entries that aren't stragglers.
+data Floor { block: Size, time: Instant }
+
+data Spill { count: Size = 0, floors: List<Floor> = [] }
+
+// The cores share one side sort, and so one budget.
+type Collector { side: SideSort }
+
+fn Collector.add_all(edit self, take found: List<Entry>) fails io.Error {
+  for entry in take found { @side.add(entry) }
+}
+
+fn Collector.swap(edit self, edit side: SideSort) { swap(edit @side, edit side) }
+
+locked port Collected = Collector { add_all, swap }
+
+// Sends the logs' stragglers to the side sort, and raises the floors of their blocks. Returns how
+// many each log had.
+pub fn spill(
+  sources: [Log],
+  edit indexes: [Index],
+  capacities: [Size],
+  edit side: SideSort,
+) -> List<Size> {
+  with Collected = Collector { side: SideSort.new(0) } {
+    Collected.swap(edit side)
+    spills = cores.map(sources, log => spill_log(log, indexes[log.source], capacities[log.source]))
+    for source, found in spills {
+      for floor in found.floors { indexes[source].raise_floor(floor.block, floor.time) }
     }
 
-    index.raise_floor(number, floor)
+    Collected.swap(edit side)
+    spills.map(found => found.count)
+  }
+}
+
+fn spill_log(log: Log, index: Index, capacity: Size) -> Spill {
+  var result = Spill {}, piece = Piece {}
+  if index.blocks.all(block => block.farthest <= capacity) { return result }
+  var judge = Judge { log, index, exact: Window.new(capacity), rough: Window.new(capacity) }
+  for number, block in index.blocks {
+    if block.farthest <= capacity {
+      judge.pass_block(Held { time: block.floor, weight: block.weight, block: number })
+      continue
+    }
+
+    index.read(log, number, edit piece)
+    is_lone =
+      block.second_farthest <= capacity and piece.spans.any(span => judge.is_surely_late(span))
+    verdicts = piece.spans.map(span => if is_lone {
+      judge.is_surely_late(span)
+    } else {
+      judge.try_entry(span)
+    })
+
+    whole = summarize(number, piece.spans, verdicts)
+    if is_lone { judge.pass_block(whole) } else { judge.pass_roughly(whole) }
+
+    var found = List<Entry>()
+    for at, is_late in verdicts {
+      if is_late { found.push(piece.entry(piece.spans[at])) }
+    }
+
+    result.count += found.size
+    result.floors.push(Floor { block: number, time: whole.time })
+    Collected.add_all(found)
   }
 
-  count
+  result
+}
+
+// Returns the block's floor, and the weight of its entries from there on. If they're all
+// stragglers, the floor is the latest of them.
+fn summarize(block: Size, spans: [Span], is_late: [Bool]) -> Held {
+  var floor = spans[0].time
+  for span in spans {
+    if floor.is_before(span.time) { floor = span.time }
+  }
+
+  for at, span in spans {
+    if span.time.is_before(floor) and not is_late[at] { floor = span.time }
+  }
+
+  weight = spans.sum(span => if span.time.is_before(floor) { 0 } else { span.weight() })
+  Held { time: floor, weight, block }
+}
+
+// `rough` has only whole blocks, as if each one's entries were all at its floor. So it lags behind
+// the real window, and what doesn't fit it is certainly a straggler. `exact` has blocks too, but it
+// releases nothing until it has to judge an entry, and then opens the blocks at its front.
+type Judge {
+  log: read Log,
+  index: read Index,
+  exact: Window,
+  rough: Window,
+  opened: Piece = Piece {},
+}
+
+fn Judge.is_surely_late(self, span: Span) -> Bool { not @rough.fits(span.time) }
+
+// Takes in a block whose entries weren't tried one by one.
+fn Judge.pass_block(edit self, whole: Held) {
+  if @exact.fits(whole.time) { @exact.add(whole) }
+  @pass_roughly(whole)
+}
+
+fn Judge.pass_roughly(edit self, whole: Held) {
+  if @rough.fits(whole.time) { @rough.add(whole) }
+  while @rough.is_overfull() { _ = @rough.release() }
+}
+
+// Takes in an entry, unless it's a straggler, and returns whether it is.
+fn Judge.try_entry(edit self, span: Span) -> Bool {
+  while @exact.is_overfull() and @exact.release() is some(front) {
+    if front.block is some(number) { @open(number, front.time) }
+  }
+
+  if not @exact.fits(span.time) { return true }
+  @exact.add(Held { time: span.time, weight: span.weight() })
+  false
+}
+
+// Puts a block's entries back in its place, unless they'd all have to leave anyway.
+fn Judge.open(edit self, number: Size, floor: Instant) {
+  if not @rough.fits(Instant { micros: @index.blocks[number].latest, nanos: 999 }) { return }
+  @index.read(@log, number, edit @opened)
+  for span in @opened.spans {
+    if not span.time.is_before(floor) {
+      @exact.add(Held { time: span.time, weight: span.weight() })
+    }
+  }
 }

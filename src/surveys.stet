@@ -20,13 +20,14 @@ type Surveyor {
   bands: List<Band> = [],
   latest: Instant? = none,
   worst_lag: Lag? = none,
+  distances: List<Size> = [],  // of the last block's entries that are out of order
 }
 
 pub fn survey(log: Log, block_bytes: Size) -> (Survey, Index) {
   var surveyor = Surveyor {}, cutter = Cutter.new(log), index = Index.new(log)
   while cutter.next_block(log, index.block_bytes(block_bytes)) {
     surveyor.measure(cutter.spans())
-    index.add(cutter)
+    index.add(cutter, surveyor.distances)
   }
 
   index.finish()
@@ -37,10 +38,12 @@ pub fn survey(log: Log, block_bytes: Size) -> (Survey, Index) {
 
 fn Surveyor.measure(edit self, block: [Span]) {
   @entry_count += block.size
+  @distances.clear()
   for span in block {
     distance = @gauge.measure(span.time, span.weight())
     if @latest is some(top) and span.time.is_before(top) {
       count_in_band(distance, edit @bands)
+      @distances.push(distance)
       lag = Lag { behind: top.since(span.time), line: span.line }
       if lag.behind > (@worst_lag?.behind else -1us) { @worst_lag = lag }
     } else {

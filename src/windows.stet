@@ -2,7 +2,8 @@
 // the log has them, and the earliest come out whenever the window is over its capacity.
 import ./instant { Instant }
 
-pub data Held { time: Instant, weight: Size }
+// An entry, or a whole block of them that hasn't been opened.
+pub data Held { time: Instant, weight: Size, block: Size? = none }
 
 fn comes_first(a: Held, b: Held) -> Bool { a.time.is_before(b.time) }
 
