@@ -80,8 +80,7 @@ fn save_outbox(out: Path?) {
 type Desk { buffers: List<Piece> = [], tickets: List<u64> = [], writer: Writer }
 
 fn write_slices(job: Job, plan: Plan, first: Size, stride: Size) {
-  names: List<Text> = job.sources.map(log => log.name)
-  var desk = Desk { writer: Writer.new(names, 2 * job.slice_weight) }
+  var desk = Desk { writer: Writer.new(job.sources.map(log => log.name[..]), 2 * job.slice_weight) }
   for slice in first..plan.slice_count() by stride {
     // A slice whose output outgrows the writer has to take its turn early.
     var earlier: Size? = none
