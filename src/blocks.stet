@@ -1,6 +1,8 @@
 // The first pass divides a log into blocks of whole entries, and lists them in an index. Later
 // passes can then read any block by itself, in any order and on any core.
 import crc
+import ./entries
+import ./gauges { Extent }
 import ./instant { Instant, Micros }
 import ./jumps
 import ./logs { Log }
@@ -107,31 +109,22 @@ pub fn Index.block_bytes(self, least: Size) -> Size {
   max(least, (@blocks.size * block_record_bytes + @jumps.bytes()) / 32)
 }
 
-// Lists the cutter's current block, whose entries stray by these distances.
-pub fn Index.add(edit self, cutter: Cutter, distances: [Size]) {
+// What the gauge found in a block.
+pub data Measures { extent: Extent, farthest: Size, second_farthest: Size }
+
+// Lists the cutter's current block.
+pub fn Index.add(edit self, cutter: Cutter, measures: Measures) {
   spans = cutter.spans()
   (first, last) = (spans[0], spans[spans.size - 1])
   @jumps.add_block(spans[@headings_in(@blocks.size)..], cutter.offset)
-  var floor = first.time, latest = first.time.micros
-  for span in spans {
-    if span.time.is_before(floor) { floor = span.time }
-    latest = max(latest, span.time.micros)
-  }
-
-  var farthest = 0, second_farthest = 0
-  for distance in distances {
-    second_farthest = max(second_farthest, min(farthest, distance))
-    farthest = max(farthest, distance)
-  }
-
   @blocks.push(Block {
     start: cutter.offset + first.start,
     line: first.line,
-    floor,
-    latest,
-    weight: spans.sum(span => span.weight()),
-    farthest,
-    second_farthest,
+    floor: measures.extent.earliest,
+    latest: measures.extent.latest.micros,
+    weight: entries.weight_of(last.end - first.start, spans.size),
+    farthest: measures.farthest,
+    second_farthest: measures.second_farthest,
     checksum: crc.crc32c(0, cutter.text[first.start..last.end]),
   })
 }

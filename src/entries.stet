@@ -21,7 +21,7 @@ pub data Entry { key: Key, text: List<u8>, jump: Duration = 0s }
 // the allocator's rounding.
 const overhead_bytes = 128
 
-// The memory that an entry with this much text is counted as taking.
-pub fn weight_of(text_size: Size) -> Size { text_size + overhead_bytes }
+// The memory that entries with this much text in all are counted as taking.
+pub fn weight_of(text_size: Size, count: Size = 1) -> Size { text_size + count * overhead_bytes }
 
 pub fn Entry.weight(self) -> Size { weight_of(@text.size) }

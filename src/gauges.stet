@@ -1,49 +1,319 @@
 // Measures how far each entry of a log strays, in a few kilobytes however long the log is.
 //
 // An entry's distance is the weight of the entries above it in the log that have later times.
-// That's exactly the capacity that a window needs to put it in its place.
+// That's exactly the capacity that a window needs to put it in its place. The gauge's is never too
+// low, and is 0 just for an entry that's in order. It may be a little high, since older entries are
+// kept only as coarse marks, which round their times up.
+//
+// Entries are taken in batches. Each is compared with its neighbors in the batch by vectors, which
+// gives both its distance and its place among the marks, with no branch that depends on the times.
+import cpu/simd512
 import ./instant { Instant }
+import ./spans { Span }
 
-// Marks are joined while they weigh no more than this part of all that's later than them.
-const precision = 8
-const marks_between_joins = 128
+// Marks are joined while they weigh no more than an eighth of all that's later than them.
+const precision_bits = 3
 
-// Stands for entries of this total weight, none of which is later than `time`.
-type Mark { time: Instant, weight: Size }
+// Marks are joined each time this many have been added, so a batch never has more.
+const batch = 128
 
-// The marks are in order of time. Recent ones are single entries, and older ones are ever coarser.
-pub type Gauge { marks: List<Mark> = [], join_at: Size = marks_between_joins }
+const lanes = 16
 
-pub fn Gauge.new() -> Gauge { Gauge {} }
+// Times from 1685 to 2255 are kept as nanoseconds, which compare faster than pairs do.
+const near_micros = 1 << 53
 
-// Takes in the next entry, and returns its distance. That's never too low, and is 0 just for an
-// entry that's in order. It may be a little high, since joining marks rounds their times up.
-pub fn Gauge.measure(edit self, time: Instant, weight: Size) -> Size {
-  var place = @marks.size, distance = 0
-  while place > 0 and time.is_before(@marks[place - 1].time) {
-    place -= 1
-    distance += @marks[place].weight
+pub type Gauge = near(Marks<Int>) | wide(Marks<(Int, Int)>)
+
+pub fn Gauge.new() -> Gauge { :near(Marks.new(Int.min_value())) }
+
+// The earliest and the latest of some times.
+pub data Extent { earliest: Instant, latest: Instant }
+
+pub fn Extent.including(self, other: Extent) -> Extent {
+  Extent {
+    earliest: if other.earliest.is_before(@earliest) { other.earliest } else { @earliest },
+    latest: if @latest.is_before(other.latest) { other.latest } else { @latest },
   }
-
-  @marks.insert(place, Mark { time, weight })
-  if @marks.size >= @join_at { @join_marks() }
-  distance
 }
 
-// Works from the latest mark to the earliest, and gathers those that it keeps at the list's end.
-fn Gauge.join_marks(edit self) {
-  var kept = @marks.size - 1, later_weight = 0
-  for index in reverse 0..@marks.size - 1 {
-    mark = copy @marks[index]
-    if @marks[kept].weight + mark.weight <= later_weight / precision {
-      @marks[kept].weight += mark.weight
-    } else {
-      later_weight += @marks[kept].weight
-      kept -= 1
-      @marks[kept] = mark
+// Takes in the next entries, and returns their extent. Adds their distances to `distances`, apart
+// from those that are 0, in no particular order.
+pub fn Gauge.measure(edit self, spans: [Span], edit distances: List<Size>) -> Extent {
+  require not spans.is_empty()
+
+  var extent = Extent { earliest: spans[0].time, latest: spans[0].time }, done = 0
+  while done < spans.size {
+    (count, more) = match edit self {
+      :near(marks) => marks.add(spans[done..], pack, unpack, edit distances) else (0, extent)
+      :wide(marks) => marks.add(spans[done..], time => split(time), join, edit distances)
+        else panic("any time fits a pair")
+    }
+
+    if count == 0 and self is :near(marks) { self = :wide(widen(marks)) }
+    (extent, done) = (extent.including(more), done + count)
+  }
+
+  extent
+}
+
+fn pack(time: Instant) -> Int? {
+  if -near_micros <= time.micros < near_micros { time.micros * 1000 + time.nanos } else { none }
+}
+
+fn unpack(nanos: Int) -> Instant {
+  Instant { micros: nanos.floor_div(1000), nanos: nanos.floor_mod(1000) }
+}
+
+fn split(time: Instant) -> (Int, Int) { (time.micros, time.nanos) }
+
+fn join(pair: (Int, Int)) -> Instant { Instant { micros: pair.0, nanos: pair.1 } }
+
+fn widen(marks: Marks<Int>) -> Marks<(Int, Int)> {
+  Marks {
+    ..Marks.new((Int.min_value(), 0)),
+    times: marks.times.map(time => split(unpack(time))),
+    totals: copy marks.totals,
+    count: marks.count,
+    unjoined: marks.unjoined,
+  }
+}
+
+// A weight times 256, plus a count of entries, so that one sum adds up both. An entry is in memory,
+// so it can't weigh too much for this.
+type Tally = Int where 0 <= it <= max_tally
+const max_tally = 1 << 55
+
+// The entries of a batch, which start at `batch` in `times` and `tallies`. What's on either side of
+// them has a tally of 0, so it can be compared with them and add nothing.
+type Batch<T> {
+  times: [T; 3 * batch],
+  tallies: [Tally; 3 * batch] = [0; 3 * batch],
+
+  // The latest time so far, which is laid out like `times`, and the tally so far.
+  peaks: [T; 2 * batch],
+  sums: [Tally; batch] = [0; batch],
+
+  // The tally of the later entries above each, and of those up to it once they're in order.
+  later: [Int; batch] = [0; batch],
+  ranks: [Int; batch] = [0; batch],
+
+  // These are in order of time.
+  distances: [Size; batch] = [0; batch],
+}
+
+// Mark i stands for entries that are no later than `times[i]`, and `totals[i]` is the weight of
+// those and all the earlier ones. Recent marks are single entries, and older ones are ever coarser.
+// The first `count` are in use, and mark 0 is only there to have a total of 0.
+type Marks<T> {
+  times: List<T>,
+  totals: List<Size> = [0],
+  count: Size = 1,
+  unjoined: Size = 0,
+  scratch: Box<Batch<T>>,
+}
+
+// `lowest` is earlier than any time.
+fn Marks.new<T: Plain>(lowest: T) -> Marks<T> {
+  Marks {
+    times: [lowest],
+    scratch: Box.of(Batch { times: [lowest; 3 * batch], peaks: [lowest; 2 * batch] }),
+  }
+}
+
+// Takes in the first of these entries as a batch, and returns how many that was and their extent.
+// Returns none, and takes in nothing, if one of the times can't be encoded.
+simd fn Marks.add<T: Ordered + Plain>(
+  edit self,
+  spans: [Span],
+  encode: fn(Instant) -> T?,
+  decode: fn(T) -> Instant,
+  edit distances: List<Size>,
+) -> (Size, Extent)? {
+  simd512.enable()
+  size = min(spans.size, batch - @unjoined)
+  edit scratch = @scratch
+  try scratch.fill(spans[..size], encode)
+  scratch.compare_neighbors(size)
+
+  (old_count, count) = (@count, @count + size)
+  @times.grow_to(count, @times[0])
+  @totals.grow_to(count, 0)
+  scratch.put_in_order(
+    @totals[old_count - 1],
+    edit @times[old_count..count],
+    edit @totals[old_count..count],
+  )
+  extent = Extent { earliest: decode(@times[old_count]), latest: decode(@times[count - 1]) }
+  merge_with_old(old_count, edit @times[..count], edit @totals[..count], edit scratch)
+  keep_nonzero(scratch.distances[..size], edit distances)
+
+  (@count, @unjoined) = (count, (@unjoined + size) % batch)
+  if @unjoined == 0 {
+    @count = join_marks(edit @times[..count], edit @totals[..count])
+  }
+
+  (size, extent)
+}
+
+fn Batch.fill<T: Ordered + Plain>(edit self, spans: [Span], encode: fn(Instant) -> T?) -> ()? {
+  require 0 < spans.size <= batch
+
+  var peak = try encode(spans[0].time), sum: Tally = 0
+  for at, span in spans {
+    time = try encode(span.time)
+    tally: Tally = span.weight() * 256 + 1
+    peak = if peak < time { time } else { peak }
+    sum += tally
+    (@times[batch + at], @tallies[batch + at]) = (time, tally)
+    (@peaks[batch + at], @sums[at]) = (peak, sum)
+  }
+
+  @tallies[batch + spans.size..2 * batch].fill(0)
+  ()
+}
+
+simd fn Batch.compare_neighbors<T: Ordered + Plain>(edit self, size: Size) {
+  require size <= batch
+
+  simd512.enable()
+  var reach: Size = 0
+  while reach + 1 < size and @has_later_beyond(reach, size) {
+    reach += if reach < 8 { 2 } else { reach }
+  }
+
+  for row in 0..size by lanes {
+    var own = [@times[0]; lanes], later = [0; lanes], earlier = [0; lanes]
+    for k in 0..lanes { own[k] = @times[batch + row + k] }
+    for apart in 1..=min(reach, batch - 1) {
+      invariant every k in 0..lanes {
+        0 <= later[k] <= (apart - 1) * max_tally and 0 <= earlier[k] <= (apart - 1) * max_tally
+      }
+
+      (above, below) = (batch + row - apart, batch + row + apart)
+      for k in 0..lanes {
+        later[k] += if own[k] < @times[above + k] { @tallies[above + k] } else { 0 }
+      }
+
+      for k in 0..lanes {
+        earlier[k] += if @times[below + k] < own[k] { @tallies[below + k] } else { 0 }
+      }
+    }
+
+    for k in 0..lanes {
+      @later[row + k] = later[k]
+      @ranks[row + k] = @sums[row + k] - later[k] + earlier[k]
+    }
+  }
+}
+
+// Whether any entry has a later one more than `reach` places above it.
+inline fn Batch.has_later_beyond<T: Ordered + Plain>(self, reach: Size, size: Size) -> Bool {
+  require reach < size <= batch
+
+  var found = [Tally(0); lanes]
+  for row in 0..size by lanes {
+    (own, above) = (batch + row, batch + row - reach - 1)
+    for k in 0..lanes {
+      found[k] = if @times[own + k] < @peaks[above + k] {
+        max(found[k], @tallies[own + k])
+      } else {
+        found[k]
+      }
     }
   }
 
-  @marks.remove_range(0, kept)
-  @join_at = @marks.size + marks_between_joins
+  var any = 0
+  for k in 0..lanes { any |= found[k] }
+  any != 0
+}
+
+// Writes the batch's marks in order, as if they were all later than old ones of this total weight.
+fn Batch.put_in_order<T: Plain>(edit self, old_total: Size, edit times: [T], edit totals: [Size]) {
+  require times.size == totals.size <= batch
+
+  for at in 0..times.size {
+    place = (@ranks[at] & 255) - 1
+    times[place] = @times[batch + at]
+    totals[place] = old_total + (@ranks[at] >> 8)
+    @distances[place] = @later[at] >> 8
+  }
+}
+
+// Moves down the new marks that are earlier than some old one, and adds to their distances.
+fn merge_with_old<T: Ordered + Plain>(
+  old_count: Size,
+  edit times: [T],
+  edit totals: [Size],
+  edit scratch: Batch<T>,
+) {
+  if old_count == 1 { return }
+  (old_latest, old_total) = (times[old_count - 1], totals[old_count - 1])
+  var overlap = 0
+  while old_count + overlap < times.size and times[old_count + overlap] < old_latest {
+    scratch.times[overlap] = times[old_count + overlap]
+    scratch.ranks[overlap] = totals[old_count + overlap]
+    overlap += 1
+  }
+
+  var top = old_count - 1
+  for new in reverse 0..overlap {
+    (time, total) = (scratch.times[new], scratch.ranks[new])
+    while top > 0 and time < times[top] {
+      times[top + new + 1] = times[top]
+      totals[top + new + 1] = totals[top] + total - old_total
+      top -= 1
+    }
+
+    passed = old_total - totals[top]
+    (times[top + new + 1], totals[top + new + 1]) = (time, total - passed)
+    scratch.distances[new] += passed
+  }
+}
+
+fn keep_nonzero(found: [Size], edit distances: List<Size>) {
+  var count = distances.size
+  distances.extend(found)
+  for distance in found {
+    distances[count] = distance
+    count += Int(distance != 0)
+  }
+
+  distances.truncate(count)
+}
+
+// Works from the latest mark down, and drops each that can join the one that was kept above it.
+// Returns how many are left.
+simd fn join_marks<T: Plain>(edit times: [T], edit totals: [Size]) -> Size {
+  require times.size == totals.size >= 2
+
+  simd512.enable()
+  whole = totals[totals.size - 1]
+
+  // Most of the older marks can't join yet, and stay where they are.
+  var settled = totals.size - 1
+  for at in 2..totals.size {
+    if totals[at - 2] >= lowest_joined(totals[at], whole) {
+      settled = at - 1
+      break
+    }
+  }
+
+  var kept = totals.size, floor = whole + 1, total = whole
+  for at in reverse settled..totals.size {
+    below = totals[at - 1]
+    is_kept = below < floor
+    (times[kept - 1], totals[kept - 1]) = (times[at], total)
+    kept -= Int(is_kept)
+    floor = if is_kept { lowest_joined(total, whole) } else { floor }
+    total = below
+  }
+
+  times.copy_items(kept, settled, totals.size - kept)
+  totals.copy_items(kept, settled, totals.size - kept)
+  settled + totals.size - kept
+}
+
+// A mark with this total can take in those below it, as long as what's left weighs this much.
+inline fn lowest_joined(total: Size, whole: Size) -> Int {
+  total - ((whole - total) >> precision_bits)
 }

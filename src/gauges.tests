@@ -1,4 +1,6 @@
 import random
+import ./entries { Entry }
+import ./plain
 import ./samples { entries_at, exact_distance }
 
 type Shape = ordered | reversed | shuffled | jittered | burst_from_the_future
@@ -13,12 +15,42 @@ fn time_of(shape: Shape, index: Int, edit rng: random.Rng) -> Int {
   }
 }
 
+fn span_of(entry: Entry) -> Span {
+  Span { time: entry.key.time, line: entry.key.line, start: 0, end: entry.text.size }
+}
+
+fn measure_one(edit gauge: Gauge, span: Span) -> Size {
+  var distances = List<Size>()
+  _ = gauge.measure([span], edit distances)
+  distances.sum()
+}
+
+test "batches of any size get the plain version's distances" (shape: Shape, seed: u8) {
+  var rng = random.new(seed), gauge = Gauge.new(), done = 0
+  var log = entries_at(List.filled_by(900, index => u8(time_of(shape, index, edit rng))))
+  for edit entry in log { entry.key.time.nanos = rng.below(2) }
+  if seed % 2 == 1 {
+    log[rng.below(log.size)].key.time.micros = near_micros * (Int(seed % 4) - 2) * 2
+  }
+
+  expected = plain.distances(log)
+  while done < log.size {
+    end = min(done + 1 + rng.below(300), log.size)
+    var distances = List<Size>()
+    extent = gauge.measure(log[done..end].map(span_of), edit distances)
+    expect distances.sorted() == expected[done..end].filter(distance => distance > 0).sorted()
+    times = log[done..end].map(entry => split(entry.key.time)).sorted()
+    expect extent == Extent { earliest: join(times[0]), latest: join(times[times.size - 1]) }
+    done = end
+  }
+}
+
 test "a distance is never too low, and at most half again too high" (shape: Shape, seed: u8) {
   var rng = random.new(seed), gauge = Gauge.new()
   log = entries_at(List.filled_by(800, index => u8(time_of(shape, index, edit rng))))
   for index, entry in log {
     exact = exact_distance(log, index)
-    expect exact <= gauge.measure(entry.key.time, entry.weight()) <= exact + exact / 2
+    expect exact <= measure_one(edit gauge, span_of(entry)) <= exact + exact / 2
   }
 }
 
@@ -26,8 +58,9 @@ test "a long log needs few marks" {
   var rng = random.new(1), gauge = Gauge.new()
   shape = each(Shape.all)
   for index in 0..40_000 {
-    _ = gauge.measure(Instant { micros: time_of(shape, index / 50, edit rng) }, 200)
+    time = Instant { micros: time_of(shape, index / 50, edit rng) }
+    _ = measure_one(edit gauge, Span { time, line: 1, start: 0, end: 72 })
   }
 
-  expect gauge.marks.size < 300
+  expect gauge is :near(marks) and marks.count - 1 < 300
 }

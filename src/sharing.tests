@@ -30,6 +30,6 @@ test "with just enough memory, no log is left a straggler" (logs: List<List<(u8,
     survey_of(bands.sorted_by(band => band.1).map(band => (Int(band.0) + 1, Int(band.1) + 1)))
   })
 
-  needed: List<Size> = measured.map(survey => survey.farthest())
+  needed: List<Size> = measured.map(survey => survey.bands.last()?.farthest else 0)
   expect share(measured, needed.sum() * 4 / 3).windows == needed
 }

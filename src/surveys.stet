@@ -1,7 +1,6 @@
 // The first pass, which measures how disordered a log is, and divides it into blocks.
-import ./blocks { Cutter, Index }
-import ./gauges { Gauge }
-import ./instant { Instant }
+import ./blocks { Cutter, Index, Measures }
+import ./gauges { Extent, Gauge }
 import ./logs { Log }
 import ./spans { Span }
 
@@ -17,8 +16,8 @@ pub data Survey { entry_count: Size, jump_count: Size, bands: List<Band>, worst_
 type Surveyor {
   gauge: Gauge = Gauge.new(),
   entry_count: Size = 0,
-  bands: List<Band> = [],
-  latest: Instant? = none,
+  bands: List<Band> = List.filled(band_index(Size.largest()) + 1, Band {}),
+  extent: Extent? = none,
   worst_lag: Lag? = none,
   distances: List<Size> = [],  // of the last block's entries that are out of order
 }
@@ -26,8 +25,7 @@ type Surveyor {
 pub fn survey(log: Log, block_bytes: Size) -> (Survey, Index) {
   var surveyor = Surveyor {}, cutter = Cutter.new(log), index = Index.new(log)
   while cutter.next_block(log, index.block_bytes(block_bytes)) {
-    surveyor.measure(cutter.spans())
-    index.add(cutter, surveyor.distances)
+    index.add(cutter, surveyor.measure(cutter.spans()))
   }
 
   index.finish()
@@ -36,28 +34,41 @@ pub fn survey(log: Log, block_bytes: Size) -> (Survey, Index) {
   (Survey { entry_count, jump_count: index.jump_count(), bands: used_bands, worst_lag }, index)
 }
 
-fn Surveyor.measure(edit self, block: [Span]) {
+// Takes in the next block.
+fn Surveyor.measure(edit self, block: [Span]) -> Measures {
   @entry_count += block.size
   @distances.clear()
-  for span in block {
-    distance = @gauge.measure(span.time, span.weight())
-    if @latest is some(top) and span.time.is_before(top) {
-      count_in_band(distance, edit @bands)
-      @distances.push(distance)
-      lag = Lag { behind: top.since(span.time), line: span.line }
-      if lag.behind > (@worst_lag?.behind else -1us) { @worst_lag = lag }
-    } else {
-      @latest = span.time
-    }
+  extent = @gauge.measure(block, edit @distances)
+  var farthest = 0, second_farthest = 0
+  for distance in @distances {
+    edit band = @bands[band_index(distance)]
+    band.count += 1
+    band.farthest = max(band.farthest, distance)
+    second_farthest = max(second_farthest, min(farthest, distance))
+    farthest = max(farthest, distance)
   }
+
+  so_far = extent.including(@extent else extent)
+  if farthest > 0 and so_far.latest.since(extent.earliest) > @worst_lag_so_far() {
+    @find_lags(block)
+  }
+
+  @extent = so_far
+  Measures { extent, farthest, second_farthest }
 }
 
-fn count_in_band(distance: Size, edit bands: List<Band>) {
-  index = band_index(distance)
-  bands.grow_to(index + 1, Band {})
-  edit band = bands[index]
-  band.count += 1
-  band.farthest = max(band.farthest, distance)
+fn Surveyor.worst_lag_so_far(self) -> Duration { @worst_lag?.behind else -1us }
+
+fn Surveyor.find_lags(edit self, block: [Span]) {
+  var latest = @extent?.latest else block[0].time
+  for span in block {
+    behind = latest.since(span.time)
+    if behind > @worst_lag_so_far() and span.time.is_before(latest) {
+      @worst_lag = Lag { behind, line: span.line }
+    }
+
+    if latest.is_before(span.time) { latest = span.time }
+  }
 }
 
 // There are four bands to each doubling of the distance.
@@ -65,9 +76,6 @@ fn band_index(distance: Size) -> Size {
   shift = max(u64(distance).bit_width() - 3, 0)
   4 * shift + (distance >> shift)
 }
-
-// A window of this capacity leaves the log no stragglers.
-pub fn Survey.farthest(self) -> Size { @bands.last()?.farthest else 0 }
 
 expect List.filled_by(5000, distance => band_index(distance)).is_sorted()
 expect band_index(1 << 40) == band_index(1 << 39) + 4
