@@ -4,81 +4,60 @@ import crc
 import ./entries
 import ./gauges { Extent }
 import ./instant { Instant, Micros }
-import ./jumps
+import ./jumps { Jump }
 import ./logs { Log }
-import ./pieces { Piece }
-import ./spans { Scanner, Span, padding }
+import ./scanning { Scanner }
+import ./spans { Buffer, Spans }
 
 // The first pass reads this many blocks' worth of bytes at a time.
 const blocks_per_read = 8
 
-// Cuts a log into blocks, from its start to its end.
+// Cuts a log into blocks, from its start to its end. The buffer has the log's bytes from `offset`
+// on, and its last entry may have more lines. The current block is its entries `first` to `end`.
 pub type Cutter {
   scanner: Scanner,
-
-  // The first `size` bytes of `text` are the log's from `offset` on.
-  text: List<u8> = [],
+  buffer: Buffer = Buffer {},
   offset: Size = 0,
-  size: Size = 0,
-
-  // The entries in the text, of which the last may have more lines. The current block is those from
-  // `first` to `end`.
-  found: List<Span> = [],
   first: Size = 0,
   end: Size = 0,
 }
 
 pub fn Cutter.new(log: Log) -> Cutter { Cutter { scanner: Scanner.new(log, 1) } }
 
-pub fn Cutter.spans(self) -> [Span] { @found[@first..@end] }
+pub fn Cutter.spans(self) -> Spans { @buffer.spans().part(@first, @end) }
 
 // Moves on to a block of about `bytes`, or returns false at the end of the log.
 pub fn Cutter.next_block(edit self, log: Log, bytes: Size) -> Bool {
   @first = @end
   loop {
-    if count_in_block(@found[@first..], bytes) is some(count) {
+    if count_in_block(@buffer.spans().from(@first), bytes) is some(count) {
       @end = @first + count
       return true
     }
 
-    if @offset + @size == log.size {
-      @end = @found.size
+    if @offset + @buffer.size == log.size {
+      @end = @buffer.table.count
       return @first < @end
     }
 
-    @drop_cut_blocks()
+    if @first > 0 { @offset += @buffer.drop_first(@first) }
+    (@first, @end) = (0, 0)
     @read_more(log, blocks_per_read * bytes)
   }
 }
 
 // Returns how many of these entries make a block, or none if it takes more of them to tell.
-fn count_in_block(spans: [Span], bytes: Size) -> Size? {
-  start = (try spans.first()).start
-  count = spans.partition_point(span => span.start - start < bytes)
-  if count < spans.size { count } else { none }
-}
-
-fn Cutter.drop_cut_blocks(edit self) {
-  if @first == 0 { return }
-  dropped = @found[@first].start
-  @text.copy_items(dropped, 0, @size - dropped)
-  (@offset, @size) = (@offset + dropped, @size - dropped)
-  @scanner.move_back(dropped)
-  @found.remove_range(0, @first)
-  for edit span in @found {
-    (span.start, span.end) = (span.start - dropped, span.end - dropped)
-  }
-
-  (@first, @end) = (0, 0)
+fn count_in_block(spans: Spans, bytes: Size) -> Size? {
+  count = spans.starts.partition_point(start => start - spans.starts[0] < bytes)
+  if count < spans.count() { count } else { none }
 }
 
 fn Cutter.read_more(edit self, log: Log, bytes: Size) {
-  (from, to) = (@size, min(@size + bytes, log.size - @offset))
-  @text.grow_to(to + padding, 0)
-  log.read(@offset + from, edit @text[from..to])
-  @size = to
-  @scanner.scan(log, @text, from, to, edit @found)
-  if @offset + to == log.size { @scanner.finish(log, @text, to, edit @found) }
+  from = @buffer.size
+  left = log.size - @offset - from
+  log.read(@offset + from, edit @buffer.extend(min(bytes, left)))
+  @scanner.scan(log, edit @buffer, from)
+  if left <= bytes { @scanner.finish(log, edit @buffer) }
 }
 
 // `start` is the block's offset in its log, and `line` is its first line. Any of its entries that
@@ -115,17 +94,17 @@ pub data Measures { extent: Extent, farthest: Size, second_farthest: Size }
 // Lists the cutter's current block.
 pub fn Index.add(edit self, cutter: Cutter, measures: Measures) {
   spans = cutter.spans()
-  (first, last) = (spans[0], spans[spans.size - 1])
-  @jumps.add_block(spans[@headings_in(@blocks.size)..], cutter.offset)
+  (start, size) = (spans.starts[0], spans.text_size())
+  @jumps.add_block(spans.from(@headings_in(@blocks.size)), cutter.offset)
   @blocks.push(Block {
-    start: cutter.offset + first.start,
-    line: first.line,
+    start: cutter.offset + start,
+    line: spans.lines[0],
     floor: measures.extent.earliest,
     latest: measures.extent.latest.micros,
-    weight: entries.weight_of(last.end - first.start, spans.size),
+    weight: entries.weight_of(size, spans.count()),
     farthest: measures.farthest,
     second_farthest: measures.second_farthest,
-    checksum: crc.crc32c(0, cutter.text[first.start..last.end]),
+    checksum: crc.crc32c(0, cutter.buffer.text[start..start + size]),
   })
 }
 
@@ -141,18 +120,18 @@ pub fn Index.raise_floor(edit self, number: Size, floor: Instant) { @blocks[numb
 
 pub fn Index.jump_count(self) -> Size { @jumps.count }
 
-// Reads a whole block into `piece`, and fails unless it has the bytes that the first pass read.
-pub fn Index.read(self, log: Log, number: Size, edit piece: Piece) {
+// Adds a block's entries to the buffer, and returns the jumps at them. Fails unless it has the
+// bytes that the first pass read.
+pub fn Index.read(self, log: Log, number: Size, edit buffer: Buffer) -> List<Jump> {
   block = @blocks[number]
   size = (@blocks.get(number + 1)?.start else log.size) - block.start
-  piece.text.grow_to(size + padding, 0)
-  log.read(block.start, edit piece.text[..size])
-  if crc.crc32c(0, piece.text[..size]) != block.checksum { fail log.unusable(:changed) }
+  (from, first) = (buffer.size, buffer.table.count)
+  edit text = buffer.extend(size)
+  log.read(block.start, edit text)
+  if crc.crc32c(0, text) != block.checksum { fail log.unusable(:changed) }
 
   var scanner = Scanner.new(log, block.line)
-  piece.source = log.source
-  piece.spans.clear()
-  scanner.scan(log, piece.text, 0, size, edit piece.spans)
-  scanner.finish(log, piece.text, size, edit piece.spans)
-  piece.jumps = @jumps.jumps_in(piece.spans[@headings_in(number)..], block.start)
+  scanner.scan(log, edit buffer, from)
+  scanner.finish(log, edit buffer)
+  @jumps.jumps_in(buffer.spans().from(first + @headings_in(number)), block.start - from)
 }

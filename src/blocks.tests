@@ -4,6 +4,7 @@ import system { FakeDisk }
 import ./entries { Entry }
 import ./incidents
 import ./logs { Settings, Unusable }
+import ./pieces { Piece }
 import ./plain
 import ./surveys
 
@@ -17,10 +18,12 @@ fn log_of(contents: [u8]) -> Log {
 fn index_of(log: Log, block_bytes: Size) -> Index { surveys.survey(log, block_bytes).1 }
 
 fn read_blocks(log: Log, index: Index) -> List<Entry> {
-  var piece = Piece {}, found = List<Entry>()
+  var found = List<Entry>()
   for number in 0..index.blocks.size {
-    index.read(log, number, edit piece)
-    for span in piece.spans { found.push(piece.entry(span)) }
+    var buffer = Buffer {}
+    jumps_found = index.read(log, number, edit buffer)
+    piece = Piece { source: 0, text: buffer.text, spans: buffer.spans(), jumps: jumps_found }
+    for at in 0..piece.spans.count() { found.push(piece.entry(at)) }
   }
 
   found

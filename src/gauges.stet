@@ -8,8 +8,9 @@
 // Entries are taken in batches. Each is compared with its neighbors in the batch by vectors, which
 // gives both its distance and its place among the marks, with no branch that depends on the times.
 import cpu/simd512
-import ./instant { Instant }
-import ./spans { Span }
+import ./entries
+import ./instant { Instant, Micros }
+import ./spans { Spans }
 
 // Marks are joined while they weigh no more than an eighth of all that's later than them.
 const precision_bits = 3
@@ -21,6 +22,7 @@ const lanes = 16
 
 // Times from 1685 to 2255 are kept as nanoseconds, which compare faster than pairs do.
 const near_micros = 1 << 53
+type NearMicros = Int where -near_micros <= it < near_micros
 
 pub type Gauge = near(Marks<Int>) | wide(Marks<(Int, Int)>)
 
@@ -38,40 +40,42 @@ pub fn Extent.including(self, other: Extent) -> Extent {
 
 // Takes in the next entries, and returns their extent. Adds their distances to `distances`, apart
 // from those that are 0, in no particular order.
-pub fn Gauge.measure(edit self, spans: [Span], edit distances: List<Size>) -> Extent {
-  require not spans.is_empty()
+pub fn Gauge.measure(edit self, spans: Spans, edit distances: List<Size>) -> Extent {
+  require spans.count() > 0
 
-  var extent = Extent { earliest: spans[0].time, latest: spans[0].time }, done = 0
-  while done < spans.size {
-    (count, more) = match edit self {
-      :near(marks) => marks.add(spans[done..], pack, unpack, edit distances) else (0, extent)
-      :wide(marks) => marks.add(spans[done..], time => split(time), join, edit distances)
-        else panic("any time fits a pair")
-    }
-
-    if count == 0 and self is :near(marks) { self = :wide(widen(marks)) }
-    (extent, done) = (extent.including(more), done + count)
+  if self is :near(marks) and not are_near(spans.micros) { self = :wide(widen(marks)) }
+  match edit self {
+    :near(marks) => marks.add_all(spans, pack, unpack, edit distances)
+    :wide(marks) => marks.add_all(spans, split, join, edit distances)
   }
-
-  extent
 }
 
-fn pack(time: Instant) -> Int? {
-  if -near_micros <= time.micros < near_micros { time.micros * 1000 + time.nanos } else { none }
+simd fn are_near(all: [Micros]) -> Bool {
+  simd512.enable()
+  var least = 0, most = 0
+  for micros in all { (least, most) = (min(least, micros), max(most, micros)) }
+  is_near(least) and is_near(most)
+}
+
+inline fn is_near(micros: Int) -> Bool { -near_micros <= micros < near_micros }
+
+inline fn pack(micros: Micros, nanos: u16) -> Int {
+  near: NearMicros = micros
+  near * 1000 + nanos
 }
 
 fn unpack(nanos: Int) -> Instant {
   Instant { micros: nanos.floor_div(1000), nanos: nanos.floor_mod(1000) }
 }
 
-fn split(time: Instant) -> (Int, Int) { (time.micros, time.nanos) }
+fn split(micros: Micros, nanos: u16) -> (Int, Int) { (micros, nanos) }
 
 fn join(pair: (Int, Int)) -> Instant { Instant { micros: pair.0, nanos: pair.1 } }
 
 fn widen(marks: Marks<Int>) -> Marks<(Int, Int)> {
   Marks {
     ..Marks.new((Int.min_value(), 0)),
-    times: marks.times.map(time => split(unpack(time))),
+    times: marks.times.map(time => (time.floor_div(1000), time.floor_mod(1000))),
     totals: copy marks.totals,
     count: marks.count,
     unjoined: marks.unjoined,
@@ -82,6 +86,7 @@ fn widen(marks: Marks<Int>) -> Marks<(Int, Int)> {
 // so it can't weigh too much for this.
 type Tally = Int where 0 <= it <= max_tally
 const max_tally = 1 << 55
+type HeldBytes = Int where 0 <= it <= 1 << 46
 
 // The entries of a batch, which start at `batch` in `times` and `tallies`. What's on either side of
 // them has a tally of 0, so it can be compared with them and add nothing.
@@ -120,19 +125,32 @@ fn Marks.new<T: Plain>(lowest: T) -> Marks<T> {
   }
 }
 
-// Takes in the first of these entries as a batch, and returns how many that was and their extent.
-// Returns none, and takes in nothing, if one of the times can't be encoded.
-simd fn Marks.add<T: Ordered + Plain>(
+simd fn Marks.add_all<T: Ordered + Plain>(
   edit self,
-  spans: [Span],
-  encode: fn(Instant) -> T?,
+  spans: Spans,
+  encode: fn(Micros, u16) -> T,
   decode: fn(T) -> Instant,
   edit distances: List<Size>,
-) -> (Size, Extent)? {
+) -> Extent {
   simd512.enable()
-  size = min(spans.size, batch - @unjoined)
+  var earliest = encode(spans.micros[0], spans.nanos[0]), latest = earliest, done = 0
+  while done < spans.count() {
+    size = min(spans.count() - done, batch - @unjoined)
+    @scratch.fill(spans.part(done, done + size), encode)
+    (first, last) = @add_batch(size, edit distances)
+    (earliest, latest, done) = (min(earliest, first), max(latest, last), done + size)
+  }
+
+  Extent { earliest: decode(earliest), latest: decode(latest) }
+}
+
+// Takes in the batch that's in the scratch space, and returns its earliest and latest times.
+inline fn Marks.add_batch<T: Ordered + Plain>(
+  edit self,
+  size: Size,
+  edit distances: List<Size>,
+) -> (T, T) {
   edit scratch = @scratch
-  try scratch.fill(spans[..size], encode)
   scratch.compare_neighbors(size)
 
   (old_count, count) = (@count, @count + size)
@@ -143,7 +161,7 @@ simd fn Marks.add<T: Ordered + Plain>(
     edit @times[old_count..count],
     edit @totals[old_count..count],
   )
-  extent = Extent { earliest: decode(@times[old_count]), latest: decode(@times[count - 1]) }
+  extent = (@times[old_count], @times[count - 1])
   merge_with_old(old_count, edit @times[..count], edit @totals[..count], edit scratch)
   keep_nonzero(scratch.distances[..size], edit distances)
 
@@ -152,24 +170,35 @@ simd fn Marks.add<T: Ordered + Plain>(
     @count = join_marks(edit @times[..count], edit @totals[..count])
   }
 
-  (size, extent)
+  extent
 }
 
-fn Batch.fill<T: Ordered + Plain>(edit self, spans: [Span], encode: fn(Instant) -> T?) -> ()? {
-  require 0 < spans.size <= batch
+inline fn Batch.fill<T: Ordered + Plain>(edit self, spans: Spans, encode: fn(Micros, u16) -> T) {
+  require 0 < spans.micros.size <= batch
 
-  var peak = try encode(spans[0].time), sum: Tally = 0
-  for at, span in spans {
-    time = try encode(span.time)
-    tally: Tally = span.weight() * 256 + 1
-    peak = if peak < time { time } else { peak }
-    sum += tally
-    (@times[batch + at], @tallies[batch + at]) = (time, tally)
-    (@peaks[batch + at], @sums[at]) = (peak, sum)
+  size = spans.micros.size
+  for at in 0..size {
+    @times[batch + at] = encode(spans.micros[at], spans.nanos[at])
   }
 
-  @tallies[batch + spans.size..2 * batch].fill(0)
-  ()
+  (first, ends) = (spans.starts[0], spans.starts[1..])
+  for at in 0..size {
+    @tallies[batch + at] = tally(ends[at] - spans.starts[at], 1)
+    @sums[at] = tally(ends[at] - first, at + 1)
+  }
+
+  @tallies[batch + size..2 * batch].fill(0)
+  var peak = @times[batch]
+  for at in batch..batch + size {
+    peak = max(peak, @times[at])
+    @peaks[at] = peak
+  }
+}
+
+inline fn tally(text_size: HeldBytes, count: Size) -> Tally {
+  require count <= batch
+
+  entries.weight_of(text_size, count) * 256 + count
 }
 
 simd fn Batch.compare_neighbors<T: Ordered + Plain>(edit self, size: Size) {

@@ -1,7 +1,8 @@
 import random
-import ./entries { Entry }
+import ./entries { Entry, Key }
 import ./plain
 import ./samples { entries_at, exact_distance }
+import ./spans { Table }
 
 type Shape = ordered | reversed | shuffled | jittered | burst_from_the_future
 
@@ -15,13 +16,19 @@ fn time_of(shape: Shape, index: Int, edit rng: random.Rng) -> Int {
   }
 }
 
-fn span_of(entry: Entry) -> Span {
-  Span { time: entry.key.time, line: entry.key.line, start: 0, end: entry.text.size }
+fn table_of(log: [Entry]) -> Table {
+  var table = Table {}
+  for entry in log {
+    table.begin_entry(entry.key.time, entry.key.line)
+    table.end_at(table.end() + entry.text.size)
+  }
+
+  table
 }
 
-fn measure_one(edit gauge: Gauge, span: Span) -> Size {
+fn measure_one(edit gauge: Gauge, entry: Entry) -> Size {
   var distances = List<Size>()
-  _ = gauge.measure([span], edit distances)
+  _ = gauge.measure(table_of([entry]).spans(), edit distances)
   distances.sum()
 }
 
@@ -37,9 +44,10 @@ test "batches of any size get the plain version's distances" (shape: Shape, seed
   while done < log.size {
     end = min(done + 1 + rng.below(300), log.size)
     var distances = List<Size>()
-    extent = gauge.measure(log[done..end].map(span_of), edit distances)
+    extent = gauge.measure(table_of(log[done..end]).spans(), edit distances)
     expect distances.sorted() == expected[done..end].filter(distance => distance > 0).sorted()
-    times = log[done..end].map(entry => split(entry.key.time)).sorted()
+    times =
+      log[done..end].map(entry => (Int(entry.key.time.micros), Int(entry.key.time.nanos))).sorted()
     expect extent == Extent { earliest: join(times[0]), latest: join(times[times.size - 1]) }
     done = end
   }
@@ -50,7 +58,7 @@ test "a distance is never too low, and at most half again too high" (shape: Shap
   log = entries_at(List.filled_by(800, index => u8(time_of(shape, index, edit rng))))
   for index, entry in log {
     exact = exact_distance(log, index)
-    expect exact <= measure_one(edit gauge, span_of(entry)) <= exact + exact / 2
+    expect exact <= measure_one(edit gauge, entry) <= exact + exact / 2
   }
 }
 
@@ -59,7 +67,10 @@ test "a long log needs few marks" {
   shape = each(Shape.all)
   for index in 0..40_000 {
     time = Instant { micros: time_of(shape, index / 50, edit rng) }
-    _ = measure_one(edit gauge, Span { time, line: 1, start: 0, end: 72 })
+    _ = measure_one(edit gauge, Entry {
+      key: Key { time, source: 0, line: 1 },
+      text: List.filled(72, 0),
+    })
   }
 
   expect gauge is :near(marks) and marks.count - 1 < 300

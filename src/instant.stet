@@ -4,7 +4,10 @@ import time
 const micros_per_second = 1_000_000
 
 // Microseconds since 1970, within the years 0000 to 9999, which are all that a timestamp can show.
-pub type Micros = Int where -62_167_219_200_000_000 <= it < 253_402_300_800_000_000
+pub type Micros = Int where first_micros <= it < end_micros
+pub const first_micros = -62_167_219_200_000_000
+pub const end_micros = 253_402_300_800_000_000
+
 pub type Nanos = Int where 0 <= it < 1000
 
 // The nanoseconds past a whole second.

@@ -2,8 +2,9 @@
 //
 // A jump is a large step in time from one entry to the next. But a straggler or a buffered burst
 // begins with such a step too, so each step is kept in doubt for a while, to see if it's undone.
-import ./instant { Instant }
-import ./spans { Span }
+import cpu/simd512
+import ./instant { Instant, Micros }
+import ./spans { Spans }
 
 // A step is a jump once the log has gone on for this long, or has taken this many more large steps.
 const horizon_bytes = 1 << 17
@@ -88,30 +89,36 @@ pub fn Detector.take_jump(edit self, line: Size) -> Duration? {
 }
 
 // Does what `observe` does for each span. `text_offset` is where their text is in the log.
-fn Detector.observe_all(edit self, spans: [Span], text_offset: Size) {
+fn Detector.observe_all(edit self, spans: Spans, text_offset: Int) {
   var at = 0
-  while at < spans.size {
-    @observe(spans[at].time, spans[at].line, text_offset + spans[at].start)
+  while at < spans.count() {
+    @observe(spans.time(at), spans.lines[at], text_offset + spans.starts[at])
     at += 1
-    if @doubts.is_empty() { at += @pass_small_steps(spans[at - 1..]) }
+    if @doubts.is_empty() { at += @pass_small_steps(spans.from(at - 1)) }
   }
 }
 
 // Takes in the small steps that follow the first span all at once, and returns how many there were.
-fn Detector.pass_small_steps(edit self, spans: [Span]) -> Size {
+fn Detector.pass_small_steps(edit self, spans: Spans) -> Size {
   // A Duration is clamped at its limit, and near that it matters how the steps are added up.
   if @progress.elapsed.abs() > (1 << 59) * 1us { return 0 }
-  limit = (@threshold / 2).micros()
-  var count = 0
-  while count + 1 < spans.size
-      and (spans[count + 1].time.micros - spans[count].time.micros).abs() <= limit {
-    count += 1
+  count = count_small_steps(spans.micros, (@threshold / 2).micros())
+  @progress.elapsed += spans.time(count).since(spans.time(0))
+  @progress.count += count
+  @previous = spans.time(count)
+  count
+}
+
+simd fn count_small_steps(micros: [Micros], limit: Int) -> Size {
+  require not micros.is_empty()
+
+  simd512.enable()
+  (before, after) = (micros[..micros.size - 1], micros[1..])
+  for at in 0..after.size {
+    if (after[at] - before[at]).abs() > limit { return at }
   }
 
-  @progress.elapsed += spans[count].time.since(spans[0].time)
-  @progress.count += count
-  @previous = spans[count].time
-  count
+  after.size
 }
 
 // The detector as it was before the block that begins at `line`.
@@ -130,8 +137,8 @@ pub type Record {
 pub fn Record.new(threshold: Duration) -> Record { Record { detector: Detector.new(threshold) } }
 
 // Takes in the next block's entries, apart from a heading.
-pub fn Record.add_block(edit self, spans: [Span], text_offset: Size) {
-  line = (spans.first() else return).line
+pub fn Record.add_block(edit self, spans: Spans, text_offset: Int) {
+  line = spans.lines.first() else return
   before = Snapshot { line, detector: @detector }
   @detector.observe_all(spans, text_offset)
   if @detector.found.last() is some(jump) and jump.line >= line { @snapshots.push(before) }
@@ -154,9 +161,9 @@ fn Record.keep_found_above(edit self, line: Size) {
 pub fn Record.bytes(self) -> Size { @late.size * 16 + @snapshots.size * 700 }
 
 // Returns the jumps in a block, in order. The arguments are what `add_block` was given.
-pub fn Record.jumps_in(self, spans: [Span], text_offset: Size) -> List<Jump> {
-  if @count == 0 or spans.is_empty() { return [] }
-  (first, last) = (spans[0].line, spans[spans.size - 1].line)
+pub fn Record.jumps_in(self, spans: Spans, text_offset: Int) -> List<Jump> {
+  if @count == 0 or spans.count() == 0 { return [] }
+  (first, last) = (spans.lines[0], spans.lines[spans.count() - 1])
   var found = List<Jump>()
   if @snapshots.get(@snapshots.partition_point(each => each.line < first)) is some(snapshot)
       and snapshot.line == first {

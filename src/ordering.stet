@@ -3,66 +3,108 @@
 // Each entry is packed into one number, a ticket: its time within the slice, then its piece's place
 // in order of source position, and then its own place in the piece. Sorting those is much faster
 // than comparing keys.
+import cpu/simd512
 import sorted/numbers
 import ./entries { Key }
-import ./pieces { Piece }
-import ./spans { Span }
+import ./instant { Micros }
+import ./pieces { Piece, Run }
+import ./spans { Spans }
 
 type Bits = Int where 0 <= it < 64
 
-pub type Order { pub readonly pieces: List<read Piece>, span_bits: Bits, place_bits: Bits }
+// The entries of a piece that belong to the slice.
+pub data Part { piece: Piece, runs: [Run] }
 
-pub fn Order.new(loaded: [Piece], released: [Piece]) -> Order {
-  var pieces = List<read Piece>()
-  for piece in loaded {
-    if not piece.spans.is_empty() { pieces.push(piece) }
+// A ticket's time is counted from the microsecond `first`. If it's exact it's in nanoseconds, and
+// otherwise it's in microseconds, without the last `lost_bits`.
+pub type Order {
+  pub readonly parts: List<Part>,
+  first: Micros,
+  span_bits: Bits,
+  place_bits: Bits,
+  is_exact: Bool,
+  lost_bits: Bits,
+}
+
+// The entries have to be from `start` up to `end`.
+pub fn Order.new(take parts: List<Part>, start: Key, end: Key) -> Order {
+  parts.retain(part => not part.runs.is_empty())
+  parts.sort_by(part => (part.piece.source, part.piece.spans.lines[0]))
+  span_bits = bit_width(parts.map(part => part.piece.spans.count() - 1).max() else 0)
+  place_bits = span_bits + bit_width(max(parts.size - 1, 0))
+  spare_bits = 63 - place_bits - bit_width(end.time.micros - start.time.micros)
+  Order {
+    parts,
+    first: start.time.micros,
+    span_bits,
+    place_bits,
+    is_exact: spare_bits >= 10,
+    lost_bits: max(-spare_bits, 0),
   }
-
-  for piece in released { pieces.push(piece) }
-  pieces.sort_by(piece => (piece.source, piece.spans[0].line))
-  span_bits = bit_width(pieces.map(piece => piece.spans.size - 1).max() else 0)
-  Order { pieces, span_bits, place_bits: span_bits + bit_width(max(pieces.size - 1, 0)) }
 }
 
 fn bit_width(number: Int) -> Int { u64(number).bit_width() }
 
-pub inline fn Order.piece_of(self, ticket: u64) -> Int {
+pub inline fn Order.part_of(self, ticket: u64) -> Int {
   Int((ticket & ((u64(1) << @place_bits) - 1)) >> @span_bits)
 }
 
 pub inline fn Order.span_of(self, ticket: u64) -> Int { Int(ticket & ((u64(1) << @span_bits) - 1)) }
 
-pub fn Order.key(self, ticket: u64) -> Key {
-  piece = @pieces[@piece_of(ticket)]
-  piece.key(piece.spans[@span_of(ticket)])
+pub fn Order.key(self, ticket: u64) -> Key { @parts[@part_of(ticket)].piece.key(@span_of(ticket)) }
+
+// A ticket's time is `time_of(ticket) - origin` nanoseconds after this microsecond. Returns none
+// if the tickets don't tell.
+pub fn Order.origin(self, micros: Int) -> Int? {
+  if @is_exact { (micros - @first) * 1000 } else { none }
 }
 
-// Replaces `tickets` with those of the entries, in order. They're all from `start` up to `end`.
-pub fn Order.sort(self, start: Key, end: Key, edit tickets: List<u64>) {
-  first = start.time.micros
-  excess_bits = bit_width(end.time.micros - first) + 10 + @place_bits - 63
-  if excess_bits <= 0 {
-    @issue(edit tickets, span => (span.time.micros - first) * 1000 + span.time.nanos)
-    numbers.sort_u64s(edit tickets)
-  } else {
-    // The slice is too long for exact times, so close ones are compared by their keys afterward.
-    shift: Bits = max(excess_bits - 10, 0)
-    @issue(edit tickets, span => (span.time.micros - first) >> shift)
-    numbers.sort_u64s(edit tickets)
-    @sort_ties(edit tickets)
-  }
-}
+pub inline fn Order.time_of(self, ticket: u64) -> Int { Int(ticket >> @place_bits) }
 
-inline fn Order.issue(self, edit tickets: List<u64>, time_of: fn(Span) -> Int) {
-  tickets.clear()
-  for number, piece in @pieces {
-    place = u64(number) << @span_bits
-    for index, span in piece.spans {
-      tickets.push((u64(time_of(span)) << @place_bits) | place | u64(index))
+// Writes the entries' tickets at the start of the list, in order, and returns how many there are.
+pub fn Order.sort(self, edit tickets: List<u64>) -> Size {
+  var count = 0
+  for number, part in @parts {
+    for run in part.runs {
+      end = count + run.to - run.from
+      tickets.grow_to(end, 0)
+      place = (number << @span_bits) + run.from
+      @issue(part.piece.spans.part(run.from, run.to), place, edit tickets[count..end])
+      count = end
     }
   }
+
+  numbers.sort_u64s(edit tickets[..count])
+  if not @is_exact { @sort_ties(edit tickets[..count]) }
+  count
 }
 
+type ExactMicros = Int where 0 <= it < 1 << 53
+
+simd fn Order.issue(self, spans: Spans, place: Size, edit tickets: [u64]) {
+  require tickets.size == spans.micros.size
+
+  simd512.enable()
+  if @is_exact {
+    for at in 0..tickets.size {
+      micros: ExactMicros = spans.micros[at] - @first
+      tickets[at] = u64(micros * 1000 + spans.nanos[at])
+    }
+  } else {
+    for at in 0..tickets.size { tickets[at] = u64(spans.micros[at] - @first) >> @lost_bits }
+  }
+
+  // Vectors can't guard each shift, so all the times are tested together.
+  var all_bits: u64 = 0
+  for at in 0..tickets.size {
+    all_bits |= tickets[at]
+    tickets[at] = (tickets[at] <<% @place_bits) | u64(place + at)
+  }
+
+  if all_bits.leading_zeros() < @place_bits { panic("a slice's times fit in its tickets") }
+}
+
+// Compares the keys of entries whose times are too close for their tickets to tell apart.
 fn Order.sort_ties(self, edit tickets: [u64]) {
   var from = 0
   for to in 1..=tickets.size {

@@ -1,4 +1,5 @@
 import ./instant { Instant }
+import ./spans { Table }
 
 // Times that are far apart, and others that differ only in what a ticket may have to leave out.
 table Era | micros: Int {
@@ -13,23 +14,31 @@ data Time { era: Era, micros: Near, nanos: Near }
 
 // The pieces are made in the reverse of their source order.
 test "a slice's entries come out in the order of their keys" (all: List<List<Time>>) {
-  var pieces = List<Piece>(), keys = List<Key>(), line = 100_000
+  var tables = List<Table>(), keys = List<Key>(), line = 100_000
   for number, times in all {
     line -= times.size
-    var piece = Piece { source: number % 2 }
+    var table = Table {}
     for index, each in times {
       time = Instant { micros: each.era.micros + each.micros, nanos: each.nanos }
-      piece.spans.push(Span { time, line: line + index, start: 0, end: 0 })
-      keys.push(Key { time, source: piece.source, line: line + index })
+      table.begin_entry(time, line + index)
+      keys.push(Key { time, source: number % 2, line: line + index })
     }
 
-    pieces.push(piece)
+    tables.push(table)
   }
 
   keys.sort_with((a, b) => a.is_before(b))
   [first, ..] = keys else return
-  order = Order.new(pieces, [])
+  runs =
+    tables.map(table => List.filled_by(table.count, at => Run { from: at, to: at + 1, slice: 0 }))
+  var parts = List<Part>()
+  for number, table in tables {
+    piece = Piece { source: number % 2, text: [], spans: table.spans(), jumps: [] }
+    parts.push(Part { piece, runs: runs[number] })
+  }
+
+  order = Order.new(parts, first, Key { ..keys[keys.size - 1], source: 2 })
   var tickets: List<u64> = [7]
-  order.sort(first, Key { ..keys[keys.size - 1], source: 2 }, edit tickets)
-  expect tickets.map(ticket => order.key(ticket)) == keys
+  count = order.sort(edit tickets)
+  expect tickets[..count].map(ticket => order.key(ticket)) == keys
 }

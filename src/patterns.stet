@@ -16,6 +16,9 @@ const digits = ascii_set("0123456789")
 const zone_bytes = ascii_set("0123456789:")
 const fraction_marks = ascii_set(".,")
 
+// A time that leaves room for any digits to be added to it.
+type Base = Int where instant.first_micros <= it < instant.end_micros - (1 << 32)
+
 type Place = Int where 0 <= it < width
 
 // Byte k matches if it's at most `spread[k]` above `low[k]`, counting on from 255 to 0. `base` is
@@ -23,7 +26,7 @@ type Place = Int where 0 <= it < width
 pub type Pattern {
   low: [u8; width] = [0; width],
   spread: [u8; width] = [255; width],
-  base: Micros,
+  base: Base,
   seconds_at: Place,
   fraction_at: Place,
   micros_mask: u64,
@@ -66,8 +69,7 @@ pub fn learn(text: [u8], layout: Layout, time: Instant) -> Pattern? {
 
   var padded = [u8(0); reach]
   padded[..last_at].copy_from(text[..last_at])
-  pattern.base = try Micros.of(time.micros - pattern.time(padded).micros)
-  if Micros.of(pattern.base + 100_000_000) is none { return none }
+  pattern.base = try Base.of(time.micros - pattern.micros(padded))
   pattern
 }
 
@@ -105,15 +107,20 @@ pub inline fn Pattern.mismatches(self, text: [u8]) -> u64 {
   masks.bitmask_x64(k => text[k] -% @low[k] > @spread[k])
 }
 
-// Returns the time of a match.
-pub inline fn Pattern.time(self, text: [u8]) -> Instant {
+// These two return the time of a match.
+pub inline fn Pattern.micros(self, text: [u8]) -> Micros {
   require text.size == reach
 
   word = u64(text.load_le16(@seconds_at)) | (text.load_le64(@fraction_at) <<% 16)
-  micros = @base + eight_digits(word & @micros_mask)
-  if @nanos_mask == 0 { return Instant { micros } }
-  last = Int(text.load_le32(@fraction_at + 6) & @nanos_mask)
-  Instant { micros, nanos: (last & 0xf) * 100 + ((last >> 8) & 0xf) * 10 + (last >> 16) }
+  @base + eight_digits(word & @micros_mask)
+}
+
+pub inline fn Pattern.nanos(self, text: [u8]) -> u16 {
+  require text.size == reach
+
+  if @nanos_mask == 0 { return 0 }
+  word = text.load_le32(@fraction_at + 6) & @nanos_mask
+  u16((word & 0xf) * 100 + ((word >> 8) & 0xf) * 10 + ((word >> 16) & 0xf))
 }
 
 // Reads a digit from each byte, starting with the lowest. Each step joins neighbors, and the

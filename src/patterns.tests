@@ -7,7 +7,7 @@ table Sample | format: Format | marker: Str | line: Str {
   zoned      | :iso           | "at="       | "at=2027-01-06T06:14:42.1234567891+01:00 up\n"
   hours_only | :iso           | ""          | "2027-01-06T06:14:42.12345678-01 00\n"
   dashed     | :iso           | ""          | "2027-01-06 06:14:42 - 100\n"
-  at_the_end | :iso           | ""          | "9999-12-31 23:57:42\n"
+  at_the_end | :iso           | ""          | "9999-12-31 22:47:42\n"
   apache     | :apache        | "["         | "[06/Dec/2027:06:14:42 -0700] GET\n"
   unix       | :unix          | ""          | "1700000000,404\n"
   unix_point | :unix          | ""          | "1700000000.25 up\n"
@@ -31,7 +31,8 @@ test "whatever matches a pattern is parsed as the pattern says" {
     for byte in 0..256 {
       text[place] = u8(byte)
       if pattern.mismatches(text[..reach]) == 0 {
-        expect sample.parse(text) == pattern.time(text[..reach])
+        expect sample.parse(text)
+          == Instant { micros: pattern.micros(text[..reach]), nanos: pattern.nanos(text[..reach]) }
       }
     }
 

@@ -3,122 +3,110 @@
 // A log's window holds the entries that were read before their slice began. They all come above
 // some entry that's due already and isn't a straggler, or else share its block. So they weigh no
 // more than the window's capacity and one block, and usually far less.
+import cpu/simd512
 import ./entries { Entry, Key }
-import ./instant { Instant }
+import ./instant { Instant, Micros }
 import ./jumps { Jump }
 import ./slices { Plan }
-import ./spans { Span }
+import ./spans { Buffer, Spans }
 
 // Some of one block's entries, in the log's order, with the clock jumps at them.
-pub data Piece {
-  source: Size = 0,
-  text: List<u8> = [],
-  spans: List<Span> = [],
-  jumps: List<Jump> = [],
+pub data Piece { source: Size, text: [u8], spans: Spans, jumps: [Jump] }
+
+pub fn Piece.key(self, at: Size) -> Key {
+  Key { time: @spans.time(at), source: @source, line: @spans.lines[at] }
 }
 
-pub fn Piece.key(self, span: Span) -> Key {
-  Key { time: span.time, source: @source, line: span.line }
-}
+pub fn Piece.text_of(self, at: Size) -> [u8] { @text[@spans.starts[at]..@spans.starts[at + 1]] }
 
 // How far the clock jumped just before an entry, or 0s.
-pub fn Piece.jump(self, span: Span) -> Duration {
-  jump = @jumps.get(@jumps.partition_point(each => each.line < span.line)) else return 0s
-  if jump.line == span.line { jump.by } else { 0s }
+pub fn Piece.jump(self, at: Size) -> Duration { @jumps_between(at, at + 1).first()?.by else 0s }
+
+fn Piece.jumps_between(self, from: Size, to: Size) -> [Jump] {
+  first = @jumps.partition_point(jump => jump.line < @spans.lines[from])
+  @jumps[first..@jumps.partition_point(jump => jump.line <= @spans.lines[to - 1])]
 }
 
-pub fn Piece.entry(self, span: Span) -> Entry {
-  Entry { key: @key(span), text: @text[span.start..span.end], jump: @jump(span) }
+pub fn Piece.entry(self, at: Size) -> Entry {
+  Entry { key: @key(at), text: @text_of(at), jump: @jump(at) }
 }
 
-// Gives a log's last entry its newline, in the padding after a block that has just been read.
-pub fn Piece.end_last_line(edit self) {
-  edit last = @spans[@spans.size - 1]
-  if @text[last.end - 1] != '\n' {
-    @text[last.end] = '\n'
-    last.end += 1
-  }
-}
+// Entries that are side by side in a piece, and belong to the same slice.
+pub data Run { from: Size, to: Size, slice: Size }
 
-// A piece that waits for a later slice.
-pub data Parcel { slice: Size, piece: Piece }
-
-type Early { slice: Size, span: Span }
-
-// Keeps the entries that belong to `slice`, and moves those of later slices into parcels. What's
-// below the block's floor is dropped, since the side sort has it.
-pub fn Piece.keep_slice(
-  edit self,
+// Returns the runs that belong to `slice`, and copies those of later slices into parcels. What's
+// below the block's floor is left out, since the side sort has it.
+pub fn Piece.divide(
+  self,
   floor: Instant,
   plan: Plan,
   slice: Size,
   edit parcels: List<Parcel>,
-) {
-  end = plan.end(slice)
-  var kept = @spans.find_where(
-    span => span.time.is_before(floor) or span.time.micros >= end.time.micros
-  ) else return
-  var early = List<Early>(), guess = slice
-  early.reserve(@spans.size - kept)
-  for index in kept..@spans.size {
-    span = copy @spans[index]
-    if span.time.is_before(floor) { continue }
-    if @key(span).is_before(end) {
-      @spans[kept] = span
-      kept += 1
+) -> List<Run> {
+  var due = List<Run>(), early = List<Run>(), at = 0, target = slice
+  while at < @spans.count() {
+    key = @key(at)
+    if key.time.is_before(floor) {
+      at += 1
+      continue
+    }
+
+    // Only a time in the same microsecond as a limit needs a closer look.
+    target = plan.slice_of(key, target)
+    low = max(floor.micros, plan.start(target).time.micros)
+    to = at + 1 + count_between(@spans.micros[at + 1..], low, plan.end(target).time.micros)
+    edit runs = if target == slice { due } else { early }
+    if edit runs.last() is some(last) and last.to == at and last.slice == target {
+      last.to = to
     } else {
-      guess = plan.slice_of(@key(span), guess)
-      early.push(Early { slice: guess, span })
-    }
-  }
-
-  @spans.truncate(kept)
-  if not early.is_sorted_by(each => each.slice) { early.sort_by_int(each => each.slice) }
-  for group in early.chunks_by(each => each.slice) {
-    parcels.push(Parcel { slice: group[0].slice, piece: @copy_out(group) })
-  }
-}
-
-// Copies the text of entries that are side by side all at once.
-fn Piece.copy_out(self, chosen: [Early]) -> Piece {
-  var part = Piece { source: @source }
-  part.text.reserve_exact(chosen.sum(each => each.span.end - each.span.start))
-  part.spans.reserve_exact(chosen.size)
-  var from = chosen[0].span.start, to = from
-  for Early { span, .. } in chosen {
-    if span.start != to {
-      part.text.extend(@text[from..to])
-      from = span.start
+      runs.push(Run { from: at, to, slice: target })
     }
 
-    to = span.end
-    part.spans.push(Span {
-      ..span,
-      start: part.text.size + span.start - from,
-      end: part.text.size + to - from,
-    })
+    at = to
   }
 
-  part.text.extend(@text[from..to])
-  if not @jumps.is_empty() {
-    part.jumps = part.spans
-      .map(span => Jump { line: span.line, by: @jump(span) })
-      .into_filtered(jump => jump.by != 0s)
-  }
-
-  part
+  if not early.is_sorted_by(run => run.slice) { early.sort_by_int(run => run.slice) }
+  for runs in early.chunks_by(run => run.slice) { parcels.push(@copy_out(runs)) }
+  due
 }
 
-// The windows of all the logs, filed by the slice that each piece waits for.
-pub type Windows { waiting: Map<Size, List<Piece>> = Map() }
+// Counts the times at the start that are strictly between two others.
+simd fn count_between(all: [Micros], low: Int, high: Int) -> Size {
+  simd512.enable()
+  for at, micros in all {
+    if (micros <= low) | (micros >= high) { return at }
+  }
+
+  all.size
+}
+
+// A copy of a piece, which waits for its slice.
+pub type Parcel { slice: Size, source: Size, buffer: Buffer, jumps: List<Jump> = [] }
+
+pub fn Parcel.piece(self) -> Piece {
+  Piece { source: @source, text: @buffer.text, spans: @buffer.spans(), jumps: @jumps }
+}
+
+fn Piece.copy_out(self, runs: [Run]) -> Parcel {
+  text_size = runs.sum(run => @spans.starts[run.to] - @spans.starts[run.from])
+  buffer = Buffer.with_capacity(text_size, runs.sum(run => run.to - run.from))
+  var parcel = Parcel { slice: runs[0].slice, source: @source, buffer }
+  for run in runs {
+    parcel.buffer.append(@spans.part(run.from, run.to), @text)
+    parcel.jumps.extend(@jumps_between(run.from, run.to))
+  }
+
+  parcel
+}
+
+// The windows of all the logs, filed by the slice that each parcel waits for.
+pub type Windows { waiting: Map<Size, List<Parcel>> = Map() }
 
 pub fn Windows.new() -> Windows { Windows {} }
 
-// Takes in the parcels from a slice's blocks, and releases the pieces that were waiting for it.
-pub fn Windows.exchange(edit self, slice: Size, take parcels: List<Parcel>) -> List<Piece> {
-  for parcel in take parcels {
-    @waiting.get_or_insert(parcel.slice, []).push(take parcel.piece)
-  }
+// Takes in the parcels from a slice's blocks, and releases those that were waiting for it.
+pub fn Windows.exchange(edit self, slice: Size, take parcels: List<Parcel>) -> List<Parcel> {
+  for parcel in take parcels { @waiting.get_or_insert(parcel.slice, []).push(parcel) }
 
   @waiting.swap_remove(slice) else []
 }

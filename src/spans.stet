@@ -1,213 +1,130 @@
-// Divides a log's text into entries.
-//
-// Lines are found 64 bytes at a time. One that matches the pattern of an earlier timestamp is read
-// by that, and only the others go to the parser.
-import hint
-import masks
-import cpu/simd512
-import ./clocks
+// Entries whose text is still in a buffer. Each of their fields is a column, so that a loop over
+// one field can use vectors.
 import ./entries
-import ./instant { Instant }
-import ./logs { Log }
-import ./patterns { Pattern, reach }
-import ./stamps
+import ./instant { Instant, Micros }
 
-// A buffer should have this many spare bytes after its text, or its last lines take the slow path.
+// A buffer has this many spare bytes after its text, so that vectors can read past an entry's end.
 pub const padding = 256
 
-// Text is scanned in stretches that stay in the fastest cache.
-const stretch_bytes = 8192
+// Entry i begins at line `lines[i]`, and its text is from `starts[i]` to `starts[i + 1]`.
+pub data Spans { micros: [Micros], nanos: [u16], lines: [Size], starts: [Size] }
+  where nanos.size == micros.size and lines.size == micros.size and starts.size == micros.size + 1
 
-// An entry whose text is still in a buffer, from `start` to `end`.
-pub data Span { time: Instant, line: Size, start: Size, end: Size }
+pub fn Spans.count(self) -> Size { @micros.size }
 
-pub fn Span.weight(self) -> Size { entries.weight_of(@end - @start) }
+pub fn Spans.time(self, at: Size) -> Instant { Instant { micros: @micros[at], nanos: @nanos[at] } }
 
-// `line` is the number of the first line whose end hasn't been seen, and `line_start` is its place.
-// The pattern includes the log's corrections, so it only holds as far as `last_line_alike`.
-pub type Scanner {
-  parser: stamps.Parser,
-  line: Size,
-  line_start: Size = 0,
-  pattern: Pattern? = none,
-  last_line_alike: Int = 0,
-}
+pub fn Spans.weight(self, at: Size) -> Size { entries.weight_of(@starts[at + 1] - @starts[at]) }
 
-// The buffer has to begin with an entry, whose line this is.
-pub fn Scanner.new(log: Log, line: Size) -> Scanner {
-  Scanner { parser: stamps.Parser.new(log.settings.layout), line }
-}
+pub fn Spans.text_size(self) -> Size { @starts[@count()] - @starts[0] }
 
-// Takes in the lines that end between `from` and `to`, which is the new part of the buffer.
-pub fn Scanner.scan(edit self, log: Log, text: [u8], from: Size, to: Size, edit spans: List<Span>) {
-  var ends = [u16(0); stretch_bytes + 2]
-  for base in from..to by stretch_bytes {
-    count = find_line_ends(text[base..min(base + stretch_bytes, to)], edit ends)
-    var done = 0
-    while done < count {
-      if @pattern is some(pattern) and @line <= @last_line_alike {
-        alike = ends[done..done + min(count - done, @last_line_alike - @line + 1)]
-        marker = log.settings.layout.marker.bytes
-        lines = Lines { first: @line, start: @line_start, base, ends: alike }
-        taken = if marker.is_empty() {
-          match_at_start(pattern, text, lines, edit spans)
-        } else {
-          match_at_marker(pattern, marker, text, lines, edit spans)
-        }
-
-        if taken > 0 {
-          (@line, @line_start) = (@line + taken, base + alike[taken - 1])
-        }
-
-        done += taken
-      }
-
-      if done < count {
-        @add_line(log, text, base + ends[done], edit spans)
-        done += 1
-      }
-    }
+pub fn Spans.part(self, from: Size, to: Size) -> Spans {
+  Spans {
+    micros: @micros[from..to],
+    nanos: @nanos[from..to],
+    lines: @lines[from..to],
+    starts: @starts[from..=to],
   }
 }
 
-// Takes in a last line that has no newline, if there is one.
-pub fn Scanner.finish(edit self, log: Log, text: [u8], end: Size, edit spans: List<Span>) {
-  if @line_start < end { @add_line(log, text, end, edit spans) }
+pub fn Spans.from(self, at: Size) -> Spans { @part(at, @count()) }
+
+// The first `count` rows are in use. The lists never shrink, so as not to be filled again.
+pub data Table {
+  micros: List<Micros> = [],
+  nanos: List<u16> = [],
+  lines: List<Size> = [],
+  starts: List<Size> = [0],
+  count: Size = 0,
 }
 
-// Follows the text after this many bytes have been dropped from the start of the buffer.
-pub fn Scanner.move_back(edit self, bytes: Size) { @line_start -= bytes }
-
-fn Scanner.add_line(edit self, log: Log, text: [u8], end: Size, edit spans: List<Span>) {
-  (line, start) = (@line, @line_start)
-  if @parser.parse(text[start..end]) is some(stamp) {
-    time = log.corrected(stamp, line)
-    spans.push(Span { time, line, start, end })
-    @learn(log, text[start..end], time)
-  } else if edit spans.last() is some(span) {
-    span.end = end
-  } else {
-    // The lines above the first timestamp are an entry of their own, which borrows that time.
-    time = log.first_time else panic("a log with a line has a first time")
-    spans.push(Span { time, line, start, end })
+pub fn Table.spans(self) -> Spans {
+  Spans {
+    micros: @micros[..@count],
+    nanos: @nanos[..@count],
+    lines: @lines[..@count],
+    starts: @starts[..=@count],
   }
-
-  (@line, @line_start) = (line + 1, end)
 }
 
-fn Scanner.learn(edit self, log: Log, line: [u8], time: Instant) {
-  layout = log.settings.layout
-  marker_at = line.find_bytes(layout.marker) else panic("a timestamp follows its marker")
-  @pattern = patterns.learn(line[marker_at..], layout, time)
-  @last_line_alike = clocks.last_line_alike(@line, log.settings.corrections)
+// Where the last entry's text ends.
+pub fn Table.end(self) -> Size { @starts[@count] }
+
+pub fn Table.make_room(edit self, rows: Size) {
+  size = @count + rows
+  if size <= @micros.size { return }
+  @micros.grow_to(size, 0)
+  @nanos.grow_to(size, 0)
+  @lines.grow_to(size, 0)
+  @starts.grow_to(size + 1, 0)
 }
 
-// Lists the place after each newline, and returns how many there are.
-simd fn find_line_ends(text: [u8], edit ends: [u16; stretch_bytes + 2]) -> Size {
-  require text.size <= stretch_bytes
-
-  simd512.enable()
-  var at: Size = 0, count: Size = 0
-  while at + 64 <= text.size {
-    invariant count <= at
-
-    // Writing two ends whether or not they're there saves a branch that can't be predicted.
-    var found = masks.bitmask_x64(k => text[at + k] == '\n')
-    here = found.count_ones()
-    ends[count] = u16(at + found.trailing_zeros() + 1)
-    found = masks.clear_first_set_bit(found)
-    ends[count + 1] = u16(at + found.trailing_zeros() + 1)
-    if here > 2 {
-      hint.cold_path()
-      for more in 2..here {
-        found = masks.clear_first_set_bit(found)
-        ends[count + more] = u16(at + found.trailing_zeros() + 1)
-      }
-    }
-
-    (at, count) = (at + 64, count + here)
-  }
-
-  for place in at..text.size {
-    ends[count] = u16(place + 1)
-    count += Int(text[place] == '\n')
-  }
-
-  count
+// Adds an entry that has no text yet.
+pub fn Table.begin_entry(edit self, time: Instant, line: Size) {
+  @make_room(1)
+  (@micros[@count], @nanos[@count], @lines[@count]) = (time.micros, u16(time.nanos), line)
+  @starts[@count + 1] = @end()
+  @count += 1
 }
 
-// Lines that follow one another from `start`, with their ends counted from `base`.
-type Lines { first: Size, start: Size, base: Size, ends: [u16] }
+// Lets the last entry's text go on as far as `end`.
+pub fn Table.end_at(edit self, end: Size) { @starts[@count] = end }
 
-// Takes in lines until one needs the parser, and returns how many it took.
-simd fn match_at_start(pattern: Pattern, text: [u8], lines: Lines, edit spans: List<Span>) -> Size {
-  simd512.enable()
-  var start = lines.start
-  for index, offset in lines.ends {
-    end = lines.base + offset
-    if start + reach > text.size { return index }
-    window = text[start..start + reach]
-    if pattern.mismatches(window) == 0 {
-      spans.push(Span { time: pattern.time(window), line: lines.first + index, start, end })
-    } else if stamps.may_begin_with(window[0]) {
-      return index
-    } else {
-      spans[spans.size - 1].end = end
-    }
+// Entries, and their text in the first `size` bytes of `text`.
+pub data Buffer { text: List<u8> = [], size: Size = 0, table: Table = Table {} }
 
-    start = end
-  }
-
-  lines.ends.size
+pub fn Buffer.with_capacity(text_size: Size, rows: Size) -> Buffer {
+  var buffer = Buffer {}
+  buffer.text.reserve_exact(text_size)
+  buffer.table.micros.reserve_exact(rows)
+  buffer.table.nanos.reserve_exact(rows)
+  buffer.table.lines.reserve_exact(rows)
+  buffer.table.starts.reserve_exact(rows)
+  buffer
 }
 
-// Does the same for a log whose timestamps follow a marker.
-simd fn match_at_marker(
-  pattern: Pattern,
-  marker: [u8],
-  text: [u8],
-  lines: Lines,
-  edit spans: List<Span>,
-) -> Size {
-  require 0 < marker.size < patterns.width
+pub fn Buffer.spans(self) -> Spans { @table.spans() }
 
-  simd512.enable()
-  var start = lines.start
-  for index, offset in lines.ends {
-    end = lines.base + offset
-    if end + 2 * reach > text.size { return index }
-    at = find_marker(pattern, marker, text, start, end)
-    if at < end {
-      window = text[at..at + reach]
-      if pattern.mismatches(window) != 0 { return index }
-      spans.push(Span { time: pattern.time(window), line: lines.first + index, start, end })
-    } else {
-      spans[spans.size - 1].end = end
-    }
+pub fn Buffer.clear(edit self) { (@size, @table.count) = (0, 0) }
 
-    start = end
-  }
-
-  lines.ends.size
+// Adds room for this much text, and returns it to be filled.
+pub fn Buffer.extend(edit self, bytes: Size) -> edit [u8] {
+  @size += bytes
+  @text.grow_to(@size + padding, 0)
+  @text[@size - bytes..@size]
 }
 
-// Returns where the marker first is from `start` on, or any place from `end` on if that's too late.
-// Two of its bytes pick the candidates, and the pattern, which begins with it, checks them.
-inline fn find_marker(pattern: Pattern, marker: [u8], text: [u8], start: Size, end: Size) -> Size {
-  require 0 < marker.size < patterns.width
-
-  (near, far) = (marker.size / 4, marker.size - 1)
-  marker_bits = (u64(1) << marker.size) - 1
-  for from in start..end by 64 {
-    row = text[from..from + 128]
-    var candidates = masks.bitmask_x64(k => row[near + k] == marker[near])
-      & masks.bitmask_x64(k => row[far + k] == marker[far])
-    while candidates != 0 {
-      at = from + candidates.trailing_zeros()
-      if pattern.mismatches(text[at..at + reach]) & marker_bits == 0 { return at }
-      candidates = masks.clear_first_set_bit(candidates)
-    }
+// Gives the last entry a newline if it has none, as may be so at the end of a log.
+pub fn Buffer.end_last_line(edit self) {
+  if @text[@size - 1] != '\n' {
+    @extend(1).fill('\n')
+    @table.end_at(@size)
   }
+}
 
-  end
+// Copies in some entries of another buffer. This one mustn't have spare rows or padding.
+pub fn Buffer.append(edit self, spans: Spans, text: [u8]) {
+  require @text.size == @size, @table.micros.size == @table.count
+
+  first = spans.starts[0]
+  @text.extend(text[first..first + spans.text_size()])
+  @table.micros.extend(spans.micros)
+  @table.nanos.extend(spans.nanos)
+  @table.lines.extend(spans.lines)
+  for start in spans.starts[1..] { @table.starts.push(start - first + @size) }
+  (@size, @table.count) = (@text.size, @table.micros.size)
+}
+
+// Drops the first entries, and returns how much text they had.
+pub fn Buffer.drop_first(edit self, count: Size) -> Size {
+  edit table = @table
+  (dropped, kept) = (table.starts[count], table.count - count)
+  table.micros.copy_items(count, 0, kept)
+  table.nanos.copy_items(count, 0, kept)
+  table.lines.copy_items(count, 0, kept)
+  for at in 0..=kept { table.starts[at] = table.starts[count + at] - dropped }
+  table.count = kept
+  @size -= dropped
+  @text.copy_items(dropped, 0, @size)
+  dropped
 }

@@ -11,7 +11,7 @@ import ./instant { Instant }
 import ./logs { Log }
 import ./pieces { Piece }
 import ./side_sort { SideSort }
-import ./spans { Span }
+import ./spans { Buffer, Spans }
 import ./windows { Held, Window }
 
 // A block's new floor, which is the earliest time among its entries that aren't stragglers.
@@ -51,7 +51,7 @@ pub fn spill(
 }
 
 fn spill_log(log: Log, index: Index, capacity: Size) -> Spill {
-  var result = Spill {}, piece = Piece {}
+  var result = Spill {}, buffer = Buffer {}
   if index.blocks.all(block => block.farthest <= capacity) { return result }
   var judge = Judge { log, index, exact: Window.new(capacity), rough: Window.new(capacity) }
   for number, block in index.blocks {
@@ -60,21 +60,22 @@ fn spill_log(log: Log, index: Index, capacity: Size) -> Spill {
       continue
     }
 
-    index.read(log, number, edit piece)
-    is_lone =
-      block.second_farthest <= capacity and piece.spans.any(span => judge.is_surely_late(span))
-    verdicts = piece.spans.map(span => if is_lone {
-      judge.is_surely_late(span)
-    } else {
-      judge.try_entry(span)
-    })
+    buffer.clear()
+    jumps = index.read(log, number, edit buffer)
+    spans = buffer.spans()
+    var verdicts = List.filled_by(spans.count(), at => judge.is_surely_late(spans.time(at)))
+    is_lone = block.second_farthest <= capacity and verdicts.has(true)
+    if not is_lone {
+      for at in 0..spans.count() { verdicts[at] = judge.try_entry(held(spans, at)) }
+    }
 
-    whole = summarize(number, piece.spans, verdicts)
+    whole = summarize(number, spans, verdicts)
     if is_lone { judge.pass_block(whole) } else { judge.pass_roughly(whole) }
 
+    piece = Piece { source: log.source, text: buffer.text, spans, jumps }
     var found = List<Entry>()
     for at, is_late in verdicts {
-      if is_late { found.push(piece.entry(piece.spans[at])) }
+      if is_late { found.push(piece.entry(at)) }
     }
 
     result.count += found.size
@@ -87,19 +88,27 @@ fn spill_log(log: Log, index: Index, capacity: Size) -> Spill {
 
 // Returns the block's floor, and the weight of its entries from there on. If they're all
 // stragglers, the floor is the latest of them.
-fn summarize(block: Size, spans: [Span], is_late: [Bool]) -> Held {
-  var floor = spans[0].time
-  for span in spans {
-    if floor.is_before(span.time) { floor = span.time }
+fn summarize(block: Size, spans: Spans, is_late: [Bool]) -> Held {
+  var floor = spans.time(is_late.find(false) else 0)
+  if is_late.has(false) {
+    for at in 0..spans.count() {
+      if spans.time(at).is_before(floor) and not is_late[at] { floor = spans.time(at) }
+    }
+  } else {
+    for at in 0..spans.count() {
+      if floor.is_before(spans.time(at)) { floor = spans.time(at) }
+    }
   }
 
-  for at, span in spans {
-    if span.time.is_before(floor) and not is_late[at] { floor = span.time }
+  var weight = entries.weight_of(spans.text_size(), spans.count())
+  for at in 0..spans.count() {
+    if is_late[at] and spans.time(at).is_before(floor) { weight -= spans.weight(at) }
   }
 
-  weight = spans.sum(span => if span.time.is_before(floor) { 0 } else { span.weight() })
   Held { time: floor, weight, block }
 }
+
+fn held(spans: Spans, at: Size) -> Held { Held { time: spans.time(at), weight: spans.weight(at) } }
 
 // `rough` has only whole blocks, as if each one's entries were all at its floor. So it lags behind
 // the real window, and what doesn't fit it is certainly a straggler. `exact` has blocks too, but it
@@ -109,10 +118,10 @@ type Judge {
   index: read Index,
   exact: Window,
   rough: Window,
-  opened: Piece = Piece {},
+  opened: Buffer = Buffer {},
 }
 
-fn Judge.is_surely_late(self, span: Span) -> Bool { not @rough.fits(span.time) }
+fn Judge.is_surely_late(self, time: Instant) -> Bool { not @rough.fits(time) }
 
 // Takes in a block whose entries weren't tried one by one.
 fn Judge.pass_block(edit self, whole: Held) {
@@ -126,23 +135,23 @@ fn Judge.pass_roughly(edit self, whole: Held) {
 }
 
 // Takes in an entry, unless it's a straggler, and returns whether it is.
-fn Judge.try_entry(edit self, span: Span) -> Bool {
+fn Judge.try_entry(edit self, entry: Held) -> Bool {
   while @exact.is_overfull() and @exact.release() is some(front) {
     if front.block is some(number) { @open(number, front.time) }
   }
 
-  if not @exact.fits(span.time) { return true }
-  @exact.add(Held { time: span.time, weight: span.weight() })
+  if not @exact.fits(entry.time) { return true }
+  @exact.add(entry)
   false
 }
 
 // Puts a block's entries back in its place, unless they'd all have to leave anyway.
 fn Judge.open(edit self, number: Size, floor: Instant) {
   if not @rough.fits(Instant { micros: @index.blocks[number].latest, nanos: 999 }) { return }
-  @index.read(@log, number, edit @opened)
-  for span in @opened.spans {
-    if not span.time.is_before(floor) {
-      @exact.add(Held { time: span.time, weight: span.weight() })
-    }
+  @opened.clear()
+  _ = @index.read(@log, number, edit @opened)
+  spans = @opened.spans()
+  for at in 0..spans.count() {
+    if not spans.time(at).is_before(floor) { @exact.add(held(spans, at)) }
   }
 }

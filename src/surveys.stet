@@ -2,7 +2,7 @@
 import ./blocks { Cutter, Index, Measures }
 import ./gauges { Extent, Gauge }
 import ./logs { Log }
-import ./spans { Span }
+import ./spans { Spans }
 
 // Entries that stray about equally far. A window whose capacity is `farthest` repairs them all.
 pub data Band { count: Size = 0, farthest: Size = 0 }
@@ -35,8 +35,8 @@ pub fn survey(log: Log, block_bytes: Size) -> (Survey, Index) {
 }
 
 // Takes in the next block.
-fn Surveyor.measure(edit self, block: [Span]) -> Measures {
-  @entry_count += block.size
+fn Surveyor.measure(edit self, block: Spans) -> Measures {
+  @entry_count += block.count()
   @distances.clear()
   extent = @gauge.measure(block, edit @distances)
   var farthest = 0, second_farthest = 0
@@ -59,15 +59,16 @@ fn Surveyor.measure(edit self, block: [Span]) -> Measures {
 
 fn Surveyor.worst_lag_so_far(self) -> Duration { @worst_lag?.behind else -1us }
 
-fn Surveyor.find_lags(edit self, block: [Span]) {
-  var latest = @extent?.latest else block[0].time
-  for span in block {
-    behind = latest.since(span.time)
-    if behind > @worst_lag_so_far() and span.time.is_before(latest) {
-      @worst_lag = Lag { behind, line: span.line }
+fn Surveyor.find_lags(edit self, block: Spans) {
+  var latest = @extent?.latest else block.time(0)
+  for at in 0..block.count() {
+    time = block.time(at)
+    behind = latest.since(time)
+    if behind > @worst_lag_so_far() and time.is_before(latest) {
+      @worst_lag = Lag { behind, line: block.lines[at] }
     }
 
-    if latest.is_before(span.time) { latest = span.time }
+    if latest.is_before(time) { latest = time }
   }
 }
 

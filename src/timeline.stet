@@ -5,9 +5,11 @@
 // one before. That saves the branches on lengths, which can't be predicted.
 import time
 import cpu/simd512
+import ./digits { EightDigits, batch }
 import ./entries { Key }
 import ./instant
-import ./ordering { Order }
+import ./ordering { Order, Part }
+import ./pieces { Piece }
 
 const second_bytes = "YYYY-MM-DDTHH:MM:SS.".size
 const time_bytes = second_bytes + 9
@@ -18,16 +20,12 @@ const text_row_bytes = 256
 
 const growth_bytes = 1 << 16
 
-// The three digits of each number below 1000, as values from 0 to 9, with the first lowest.
-const triples: List<u32> =
-  List.filled_by(1000, n => u32(n / 100 + n / 10 % 10 * 256 + n % 10 * 65_536))
-
 const zeros: u64 = 0x3030_3030_3030_3030
 
 // What comes between an entry's time and its line number, in whole rows.
-type Label { name: Text, rows: List<u8>, size: Size }
+pub type Label { name: Text, rows: List<u8>, size: Size }
 
-fn Label.new(name: Str) -> Label {
+pub fn Label.new(name: Str) -> Label {
   var rows = concat(["Z\t{name}:"])
   size = rows.size
   rows.grow_to(size.round_up(row_bytes), 0)
@@ -40,33 +38,111 @@ type Second { micros: Int = Int.min_value() / 2, text: [u8; row_bytes] = [0; row
 // Gathers output in the first `size` bytes of `buffer`, and passes it to `emit` if it would
 // outgrow `limit`.
 pub type Writer {
-  labels: List<Label>,
+  labels: [Label],
   limit: Size,
   buffer: List<u8> = [],
   size: Size = 0,
   second: Second = Second {},
   printer: instant.Printer = instant.Printer.new(),
   heading: List<u8> = [],
+  fractions: Fractions = Fractions {},
 }
 
-// `names` has the name of each source.
-pub fn Writer.new(names: [Str], limit: Size) -> Writer {
-  var writer = Writer { labels: names.map(Label.new), limit }
+// `labels` has one for each source.
+pub fn Writer.new(labels: [Label], limit: Size) -> Writer {
+  var writer = Writer { labels, limit }
   writer.buffer.reserve_exact(limit)
   writer
 }
 
+// What the fast loop needs of a part. It can write the entries that have line digits.
+type Source {
+  text: [u8],
+  starts: [Size],
+  line_digits: [u64],
+  label_row: [u8; row_bytes],
+  label_size: Size,
+  label: [u8],
+} where line_digits.size < starts.size
+
+// A slice's entries, with their line numbers turned into digits.
+pub type Sheet { pub readonly order: read Order, sources: List<Source> }
+
+// Turns the parts' line numbers into digits, one part after another.
+pub fn spell_all_lines(order: Order, edit words: List<u64>) {
+  var end = 0
+  for part in order.parts {
+    lines = usual_lines(part.piece)
+    words.grow_to(end + lines.size + digits.lanes, 0)
+    spell_lines(lines, edit words[end..])
+    end += lines.size
+  }
+}
+
+// `words` are from `spell_all_lines`.
+pub fn Sheet.new(order: Order, labels: [Label], words: [u64]) -> Sheet {
+  var sources = List<Source>(), from = 0
+  for Part { piece, .. } in order.parts {
+    (label, to) = (labels[piece.source], from + usual_lines(piece).size)
+    var label_row = [u8(0); row_bytes]
+    label_row.copy_from(label.rows[..row_bytes])
+    sources.push(Source {
+      text: piece.text,
+      starts: piece.spans.starts,
+      line_digits: words[from..to],
+      label_row,
+      label_size: label.size,
+      label: label.rows,
+    })
+
+    from = to
+  }
+
+  Sheet { order, sources }
+}
+
+// The lines of a piece's entries, up to any that has a jump or more than eight digits.
+fn usual_lines(piece: Piece) -> [Size] {
+  limit = min(piece.jumps.first()?.line else Int.max_value(), 100_000_000)
+  lines = piece.spans.lines
+  if lines[lines.size - 1] < limit {
+    lines
+  } else {
+    lines[..lines.partition_point(line => line < limit)]
+  }
+}
+
+simd fn spell_lines(lines: [Size], edit words: [u64]) {
+  simd512.enable()
+  var numbers = [EightDigits(0); batch]
+  for from in 0..lines.size by batch {
+    some_lines = lines[from..].first_items(batch)
+    for at, line in some_lines { numbers[at] = u32(line) }
+    digits.spell(numbers, some_lines.size, edit words[from..])
+  }
+}
+
 // Writes the entries that have these tickets.
-pub fn Writer.add_all<E>(edit self, order: Order, tickets: [u64], emit: fn([u8]) fails E) {
+pub fn Writer.add_all<E>(edit self, sheet: Sheet, tickets: [u64], emit: fn([u8]) fails E) {
+  order = sheet.order
   var done = 0
   while done < tickets.size {
-    (count, end) = write_usual(order, tickets[done..], @labels, @second, edit @buffer, @size)
-    (done, @size) = (done + count, end)
-    ticket = tickets.get(done) else return
-    piece = order.pieces[order.piece_of(ticket)]
-    span = piece.spans[order.span_of(ticket)]
-    @add(piece.key(span), piece.text[span.start..span.end], piece.jump(span), emit)
+    ticket = tickets[done]
+    (piece, at) = (order.parts[order.part_of(ticket)].piece, order.span_of(ticket))
+    @add(piece.key(at), piece.text_of(at), piece.jump(at), emit)
     done += 1
+
+    // The entries after that one are usually in the same second.
+    origin = order.origin(@second.micros) else continue
+    while done < tickets.size and order.time_of(tickets[done]) - origin < 1_000_000_000 {
+      ahead = tickets[done..].first_items(batch)
+      same_second =
+        ahead[..ahead.partition_point(each => order.time_of(each) - origin < 1_000_000_000)]
+      spell_fractions(order, same_second, origin, edit @fractions)
+      (count, end) = write_usual(sheet, same_second, @second, @fractions, edit @buffer, @size)
+      (done, @size) = (done + count, end)
+      if count < same_second.size { break }
+    }
   }
 }
 
@@ -114,69 +190,74 @@ pub fn Writer.flush<E>(edit self, emit: fn([u8]) fails E) {
   @size = 0
 }
 
-// Writes entries from `from` on, until one is in another second, may have a jump, or is unusual in
-// some other way. They must end with newlines. Returns how many it wrote, and where they end.
+// The first digit of each fraction in a batch, and its other eight.
+type Fractions {
+  first: [u8; batch] = [0; batch],
+  rest: [u64; batch] = [0; batch],
+  rest_numbers: [EightDigits; batch] = [0; batch],
+}
+
+simd fn spell_fractions(order: Order, tickets: [u64], origin: Int, edit fractions: Fractions) {
+  require tickets.size <= batch, -(1 << 62) < origin
+
+  simd512.enable()
+  for at, ticket in tickets {
+    fraction = u32(order.time_of(ticket) - origin)
+    fractions.first[at] = '0' + u8(fraction / 100_000_000)
+    fractions.rest_numbers[at] = fraction % 100_000_000
+  }
+
+  digits.spell(fractions.rest_numbers, tickets.size, edit fractions.rest)
+}
+
+// Writes entries of one second from `from` on, until one is unusual or the buffer is nearly full.
+// They must end with newlines. Returns how many it wrote, and where they end.
 simd fn write_usual(
-  order: Order,
+  sheet: Sheet,
   tickets: [u64],
-  labels: [Label],
   second: Second,
+  fractions: Fractions,
   edit buffer: [u8],
   from: Size,
 ) -> (Size, Size) {
+  require tickets.size <= batch
+
   simd512.enable()
-  var at = from
+  var at: Int = from
   for count, ticket in tickets {
-    piece = order.pieces[order.piece_of(ticket)]
-    span = piece.spans[order.span_of(ticket)]
-    label = labels[piece.source]
-    micros = span.time.micros - second.micros
-    size = span.end - span.start
-    room = time_bytes + label.rows.size + 9 + size + text_row_bytes
-    if not (0 <= micros < 1_000_000)
-        or span.line >= 100_000_000
-        or not piece.jumps.is_empty()
-        or at + room > buffer.size {
-      return (count, at)
-    }
+    source = sheet.sources[sheet.order.part_of(ticket)]
+    index = sheet.order.span_of(ticket)
+    if index >= source.line_digits.size { return (count, at) }
+    (start, end) = (source.starts[index], source.starts[index + 1])
+    number_at = at + time_bytes + source.label_size
+    if number_at + 9 + (end - start) + text_row_bytes > buffer.size { return (count, at) }
 
     edit stamp = buffer[at..at + time_bytes + row_bytes]
     stamp[..row_bytes].copy_from(second.text)
-    fraction = u64(triples[micros / 1000]) | (u64(triples[micros % 1000]) << 24)
-    stamp.store_le64(second_bytes, fraction | zeros)
-    stamp.store_le32(second_bytes + 6, triples[span.time.nanos] | u32.wrap(zeros))
-    stamp[time_bytes..].copy_from(label.rows[..row_bytes])
-    at += time_bytes
-    if label.size > row_bytes {
-      for row in row_bytes..label.size by row_bytes {
-        buffer[at + row..at + row + row_bytes].copy_from(label.rows[row..row + row_bytes])
-      }
+    stamp[second_bytes] = fractions.first[count]
+    stamp.store_le64(second_bytes + 1, fractions.rest[count] | zeros)
+    stamp[time_bytes..].copy_from(source.label_row)
+    if source.label_size > row_bytes {
+      buffer[at + time_bytes..at + time_bytes + source.label.size].copy_from(source.label)
     }
 
-    at += label.size
-    at += write_line_number(span.line, edit buffer[at..at + 9])
-    if size <= text_row_bytes and span.start + text_row_bytes <= piece.text.size {
-      buffer[at..at + text_row_bytes].copy_from(piece.text[span.start..span.start + text_row_bytes])
+    // A line number isn't 0, so it has fewer than eight leading zeros.
+    word = source.line_digits[index]
+    blanks = (word | (1 << 56)).trailing_zeros() / 8
+    edit rest = buffer[number_at..number_at + 9 + text_row_bytes]
+    rest.store_le64(0, (word | zeros) >> (8 * blanks))
+    rest[8 - blanks] = '\t'
+    text_at = number_at + 9 - blanks
+    if end - start <= text_row_bytes and start + text_row_bytes <= source.text.size {
+      rest[9 - blanks..9 - blanks + text_row_bytes].copy_from(
+        source.text[start..start + text_row_bytes]
+      )
     } else {
-      buffer[at..at + size].copy_from(piece.text[span.start..span.end])
+      buffer[text_at..text_at + end - start].copy_from(source.text[start..end])
     }
 
-    at += size
+    at = text_at + end - start
   }
 
   (tickets.size, at)
-}
-
-// Writes up to eight digits and a tab, and returns how many bytes that took.
-inline fn write_line_number(line: Int, edit into: [u8]) -> Size {
-  require 0 < line < 100_000_000, into.size == 9
-
-  number = u32(line)
-  digits = u64(triples[number / 1_000_000] >> 8)
-    | (u64(triples[number / 1000 % 1000]) << 16)
-    | (u64(triples[number % 1000]) << 40)
-  blanks = min(digits.trailing_zeros() / 8, 7)
-  into.store_le64(0, (digits | zeros) >> (8 * blanks))
-  into[8 - blanks] = '\t'
-  9 - blanks
 }

@@ -8,12 +8,14 @@ import io
 import queue
 import ./blocks { Index }
 import ./entries { Entry, Key }
+import ./jumps { Jump }
 import ./logs { Log }
-import ./ordering { Order }
-import ./pieces { Parcel, Piece, Windows }
+import ./ordering { Order, Part }
+import ./pieces { Parcel, Piece, Run, Windows }
 import ./side_sort { Sorted }
 import ./slices { Plan }
-import ./timeline { Writer }
+import ./spans { Buffer }
+import ./timeline { Label, Sheet, Writer }
 import ./turns { Turns }
 
 // What the earlier slices have left for the later ones.
@@ -77,10 +79,17 @@ fn save_outbox(out: Path?) {
 }
 
 // What a core keeps from one slice to the next, so as not to allocate it again.
-type Desk { buffers: List<Piece> = [], tickets: List<u64> = [], writer: Writer }
+type Desk {
+  labels: [Label],
+  writer: Writer,
+  buffer: Buffer = Buffer {},
+  tickets: List<u64> = [],
+  line_digits: List<u64> = [],
+}
 
 fn write_slices(job: Job, plan: Plan, first: Size, stride: Size) {
-  var desk = Desk { writer: Writer.new(job.sources.map(log => log.name[..]), 2 * job.slice_weight) }
+  labels = job.sources.map(log => Label.new(log.name))
+  var desk = Desk { labels, writer: Writer.new(labels, 2 * job.slice_weight) }
   for slice in first..plan.slice_count() by stride {
     // A slice whose output outgrows the writer has to take its turn early.
     var earlier: Size? = none
@@ -111,25 +120,34 @@ fn Desk.write_slice<E>(
   slice: Size,
   emit: fn([u8]) fails E,
 ) -> Size {
-  parcels = load(job, plan, slice, edit @buffers)
+  var parcels = List<Parcel>()
+  loaded = load(job, plan, slice, edit @buffer, edit parcels)
   end = plan.end(slice)
   var pending = turns.wait(Backlog, slice)
   released = pending.windows.exchange(slice, parcels)
   var (stragglers, unfinished) = take_stragglers(pending, end, job.slice_weight)
 
-  order = Order.new(@buffers[..plan.blocks(slice).size], released)
-  order.sort(plan.start(slice), end, edit @tickets)
-  var done = 0, count = @tickets.size
+  whole_runs = released.map(parcel => Run { from: 0, to: parcel.piece().spans.count(), slice })
+  var parts = loaded.map(block => Part { piece: block.piece(@buffer), runs: block.due })
+  for at, parcel in released {
+    parts.push(Part { piece: parcel.piece(), runs: whole_runs[at..=at] })
+  }
+
+  order = Order.new(parts, plan.start(slice), end)
+  var count = order.sort(edit @tickets), done = 0
+  tickets = @tickets[..count]
+  timeline.spell_all_lines(order, edit @line_digits)
+  sheet = Sheet.new(order, @labels, @line_digits)
   loop {
     for entry in stragglers {
-      count += add_straggler(entry, order, @tickets, edit done, edit @writer, emit)
+      count += add_straggler(entry, sheet, tickets, edit done, edit @writer, emit)
     }
 
     rest = take unfinished else break
     (stragglers, unfinished) = take_stragglers(rest, end, job.slice_weight)
   }
 
-  @writer.add_all(order, @tickets[done..], emit)
+  @writer.add_all(sheet, tickets[done..], emit)
   @writer.flush(emit)
   count
 }
@@ -143,19 +161,36 @@ fn take_stragglers(take pending: Pending, end: Key, limit: Size) -> (List<Entry>
   (taken, none)
 }
 
-// Reads a slice's blocks into the first of the buffers, and returns what belongs to later slices.
-fn load(job: Job, plan: Plan, slice: Size, edit buffers: List<Piece>) -> List<Parcel> {
-  var parcels = List<Parcel>()
-  buffers.grow_to(plan.blocks(slice).size, Piece {})
-  for at, place in plan.blocks(slice) {
-    index = job.indexes[place.source]
-    edit piece = buffers[at]
-    index.read(job.sources[place.source], place.number, edit piece)
-    piece.end_last_line()
-    piece.keep_slice(index.blocks[place.number].floor, plan, slice, edit parcels)
-  }
+// A block whose entries are `from` to `to` in a buffer. Those in the runs belong to this slice.
+type Loaded { source: Size, from: Size, to: Size, jumps: List<Jump>, due: List<Run> = [] }
 
-  parcels
+fn Loaded.piece(self, buffer: Buffer) -> Piece {
+  Piece {
+    source: @source,
+    text: buffer.text,
+    spans: buffer.spans().part(@from, @to),
+    jumps: @jumps,
+  }
+}
+
+// Reads a slice's blocks into the buffer, and copies what belongs to later slices into parcels.
+fn load(
+  job: Job,
+  plan: Plan,
+  slice: Size,
+  edit buffer: Buffer,
+  edit parcels: List<Parcel>,
+) -> List<Loaded> {
+  buffer.clear()
+  plan.blocks(slice).map(place => {
+    (index, from) = (job.indexes[place.source], buffer.table.count)
+    jumps_found = index.read(job.sources[place.source], place.number, edit buffer)
+    buffer.end_last_line()
+    var block = Loaded { source: place.source, from, to: buffer.table.count, jumps: jumps_found }
+    floor = index.blocks[place.number].floor
+    block.due = block.piece(buffer).divide(floor, plan, slice, edit parcels)
+    block
+  })
 }
 
 // Writes the entries from `done` on that come before a straggler, and then that. A straggler that's
@@ -163,15 +198,16 @@ fn load(job: Job, plan: Plan, slice: Size, edit buffers: List<Piece>) -> List<Pa
 // wrote the straggler.
 fn add_straggler<E>(
   entry: Entry,
-  order: Order,
+  sheet: Sheet,
   tickets: [u64],
   edit done: Int,
   edit writer: Writer,
   emit: fn([u8]) fails E,
 ) -> Size {
+  order = sheet.order
   if done < tickets.size and order.key(tickets[done]).is_before(entry.key) {
     count = tickets[done..].partition_point(ticket => order.key(ticket).is_before(entry.key))
-    writer.add_all(order, tickets[done..done + count], emit)
+    writer.add_all(sheet, tickets[done..done + count], emit)
     done += count
   }
 

@@ -1,0 +1,219 @@
+// Divides a log's text into entries.
+//
+// Lines are found 64 bytes at a time. One that matches the pattern of an earlier timestamp is read
+// by that, and only the others go to the parser.
+import hint
+import masks
+import cpu/simd512
+import ./clocks
+import ./instant { Instant, Micros }
+import ./logs { Log }
+import ./patterns { Pattern, reach }
+import ./spans { Buffer, Table }
+import ./stamps
+
+// Text is scanned in stretches that stay in the fastest cache.
+const stretch_bytes = 4096
+
+// `line` is the number of the first line whose end hasn't been seen. The pattern includes the log's
+// corrections, so it only holds as far as `last_line_alike`.
+pub type Scanner {
+  parser: stamps.Parser,
+  line: Size,
+  pattern: Pattern? = none,
+  last_line_alike: Int = 0,
+}
+
+// The text has to begin with an entry, whose line this is.
+pub fn Scanner.new(log: Log, line: Size) -> Scanner {
+  Scanner { parser: stamps.Parser.new(log.settings.layout), line }
+}
+
+// Takes in the lines that end after `from`, which is where the new part of the buffer starts.
+pub fn Scanner.scan(edit self, log: Log, edit buffer: Buffer, from: Size) {
+  var ends = [u16(0); stretch_bytes + 2]
+  marker = log.settings.layout.marker.bytes
+  for base in from..buffer.size by stretch_bytes {
+    count = find_line_ends(buffer.text[base..min(base + stretch_bytes, buffer.size)], edit ends)
+    buffer.table.make_room(count)
+    var done = 0
+    while done < count {
+      if @pattern is some(pattern) and @line <= @last_line_alike {
+        alike = ends[done..done + min(count - done, @last_line_alike - @line + 1)]
+        lines = Lines { first: @line, base, ends: alike }
+        taken = if marker.is_empty() {
+          match_at_start(pattern, buffer.text, lines, edit buffer.table)
+        } else {
+          match_at_marker(pattern, marker, buffer.text, lines, edit buffer.table)
+        }
+
+        (@line, done) = (@line + taken, done + taken)
+      }
+
+      if done < count {
+        @add_line(log, edit buffer, base + ends[done])
+        done += 1
+      }
+    }
+  }
+}
+
+// Takes in a last line that has no newline, if there is one.
+pub fn Scanner.finish(edit self, log: Log, edit buffer: Buffer) {
+  if buffer.table.end() < buffer.size { @add_line(log, edit buffer, buffer.size) }
+}
+
+fn Scanner.add_line(edit self, log: Log, edit buffer: Buffer, end: Size) {
+  line = buffer.text[buffer.table.end()..end]
+  if @parser.parse(line) is some(stamp) {
+    time = log.corrected(stamp, @line)
+    buffer.table.begin_entry(time, @line)
+    @learn(log, line, time)
+  } else if @line == 1 {
+    // The lines above the first timestamp are an entry of their own, which borrows that time.
+    buffer.table.begin_entry(log.first_time else panic("a log with a line has a first time"), 1)
+  }
+
+  buffer.table.end_at(end)
+  @line += 1
+}
+
+fn Scanner.learn(edit self, log: Log, line: [u8], time: Instant) {
+  layout = log.settings.layout
+  marker_at = line.find_bytes(layout.marker) else panic("a timestamp follows its marker")
+  @pattern = patterns.learn(line[marker_at..], layout, time)
+  @last_line_alike = clocks.last_line_alike(@line, log.settings.corrections)
+}
+
+// Lists the place after each newline, and returns how many there are.
+simd fn find_line_ends(text: [u8], edit ends: [u16; stretch_bytes + 2]) -> Size {
+  require text.size <= stretch_bytes
+
+  simd512.enable()
+  var at: Size = 0, count: Size = 0
+  while at + 64 <= text.size {
+    invariant count <= at
+
+    // Writing two ends whether or not they're there saves a branch that can't be predicted.
+    var found = masks.bitmask_x64(k => text[at + k] == '\n')
+    here = found.count_ones()
+    ends[count] = u16(at + found.trailing_zeros() + 1)
+    found = masks.clear_first_set_bit(found)
+    ends[count + 1] = u16(at + found.trailing_zeros() + 1)
+    if here > 2 {
+      hint.cold_path()
+      for more in 2..here {
+        found = masks.clear_first_set_bit(found)
+        ends[count + more] = u16(at + found.trailing_zeros() + 1)
+      }
+    }
+
+    (at, count) = (at + 64, count + here)
+  }
+
+  for place in at..text.size {
+    ends[count] = u16(place + 1)
+    count += Int(text[place] == '\n')
+  }
+
+  count
+}
+
+// Lines that follow the table's last entry, with their ends counted from `base`.
+type Lines { first: Size, base: Size, ends: [u16] }
+  where first + ends.size <= Size.largest() and base + 65_535 <= Size.largest()
+
+// What the pattern can tell about a line.
+type Verdict = stamp(micros: Micros, nanos: u16) | no_stamp | unknown
+
+// Takes in lines until one needs the parser, and returns how many it took. The table must have room
+// for them all.
+inline fn match_lines(lines: Lines, edit table: Table, judge: fn(Size, Size) -> Verdict) -> Size {
+  (from, to) = (table.count, table.count + lines.ends.size)
+  var start = table.end(), count: Size = 0, taken = lines.ends.size
+  edit micros = table.micros[from..to]
+  edit nanos = table.nanos[from..to]
+  edit numbers = table.lines[from..to]
+  edit starts = table.starts[from..to]
+  for index, offset in lines.ends {
+    invariant count <= index
+
+    end = lines.base + offset
+    match judge(start, end) {
+      :stamp(line_micros, line_nanos) => {
+        (micros[count], nanos[count]) = (line_micros, line_nanos)
+        (numbers[count], starts[count]) = (lines.first + index, start)
+        count += 1
+      }
+      :no_stamp => {}
+      :unknown => {
+        taken = index
+        break
+      }
+    }
+
+    start = end
+  }
+
+  table.count = from + count
+  table.end_at(start)
+  taken
+}
+
+simd fn match_at_start(pattern: Pattern, text: [u8], lines: Lines, edit table: Table) -> Size {
+  simd512.enable()
+  match_lines(lines, edit table, (start, _) => {
+    window = text[start..start + reach]
+    if pattern.mismatches(window) == 0 {
+      return :stamp(pattern.micros(window), pattern.nanos(window))
+    }
+
+    if stamps.may_begin_with(window[0]) { :unknown } else { :no_stamp }
+  })
+}
+
+simd fn match_at_marker(
+  pattern: Pattern,
+  marker: [u8],
+  text: [u8],
+  lines: Lines,
+  edit table: Table,
+) -> Size {
+  require 0 < marker.size < patterns.width
+
+  simd512.enable()
+  match_lines(lines, edit table, (start, end) => find_marked(pattern, marker, text, start, end))
+}
+
+// Two of the marker's bytes pick the places where it may be, and the pattern, which begins with it,
+// checks them.
+inline fn find_marked(
+  pattern: Pattern,
+  marker: [u8],
+  text: [u8],
+  start: Size,
+  end: Size,
+) -> Verdict {
+  require 0 < marker.size < patterns.width
+
+  (near, far) = (marker.size / 4, marker.size - 1)
+  var from = start
+  while from < end {
+    row = text[from..from + 64 + reach]
+    var candidates = masks.bitmask_x64(k => row[near + k] == marker[near])
+      & masks.bitmask_x64(k => row[far + k] == marker[far])
+    while candidates != 0 {
+      at = candidates.trailing_zeros()
+      if from + at >= end { return :no_stamp }
+      window = row[at..at + reach]
+      mismatches = pattern.mismatches(window)
+      if mismatches == 0 { return :stamp(pattern.micros(window), pattern.nanos(window)) }
+      if mismatches.trailing_zeros() >= marker.size { return :unknown }
+      candidates = masks.clear_first_set_bit(candidates)
+    }
+
+    from += 64
+  }
+
+  :no_stamp
+}
