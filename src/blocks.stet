@@ -12,6 +12,9 @@ import ./spans { Buffer, Spans }
 // The first pass reads this many blocks' worth of bytes at a time.
 const blocks_per_read = 8
 
+// This many entries in a row from some time on suggest that there are no more before it.
+const settling_entries = 8
+
 // Cuts a log into blocks, from its start to its end. The buffer has the log's bytes from `offset`
 // on, and its last entry may have more lines. The current block is its entries `first` to `end`.
 pub type Cutter {
@@ -47,9 +50,34 @@ pub fn Cutter.next_block(edit self, log: Log, bytes: Size) -> Bool {
 }
 
 // Returns how many of these entries make a block, or none if it takes more of them to tell.
+//
+// A block has at least `bytes`, and ends at a round time if it can do so within three times that.
+// Logs then tend to end their blocks together, and few entries are read before their slice.
 fn count_in_block(spans: Spans, bytes: Size) -> Size? {
-  count = spans.starts.partition_point(start => start - spans.starts[0] < bytes)
-  if count < spans.count() { count } else { none }
+  least = spans.starts.partition_point(start => start - spans.starts[0] < bytes)
+  if least >= spans.count() { return none }
+  most = spans.starts.partition_point(start => start - spans.starts[0] < 3 * bytes)
+
+  // The block takes in the jumble around that time, and ends once that seems to be over.
+  reached = spans.micros[least - 1]
+  step = round_step(reached - spans.micros[0])
+  round_time = (reached.floor_div(step) + 1) * step
+  var count = least
+  for at in least..min(most, spans.count()) {
+    if spans.micros[at] < round_time {
+      count = at + 1
+    } else if at - count == settling_entries {
+      return count
+    }
+  }
+
+  if most < spans.count() { least } else { none }
+}
+
+// Returns a second times a power of two, which is more than `micros`.
+fn round_step(micros: Int) -> Int {
+  sixty_fourth = 15_625
+  sixty_fourth << u64(max(micros, 0) / sixty_fourth).bit_width()
 }
 
 fn Cutter.read_more(edit self, log: Log, bytes: Size) {
@@ -117,6 +145,9 @@ pub fn Index.finish(edit self) {
 }
 
 pub fn Index.raise_floor(edit self, number: Size, floor: Instant) { @blocks[number].floor = floor }
+
+// The latest microsecond that has an entry.
+pub fn Index.latest(self) -> Micros? { @blocks.max_by(block => block.latest)?.latest }
 
 pub fn Index.jump_count(self) -> Size { @jumps.count }
 

@@ -84,3 +84,13 @@ test "the blocks have the plain version's entries and jumps" (seed: u16) {
   index = index_of(log, 1 << rng.below(16))
   expect read_blocks(log, index) == plain.entries_of(sample.text, 0, sample.settings)
 }
+
+// The entries are 22 bytes and a second apart, with each pair swapped.
+test "blocks begin at round times, wherever the log does" {
+  first = each(0, 6, 14)
+  seconds = List.filled_by(400, index => first + (index ^ 1))
+  lines = seconds.map(at => "1970-01-01 00:{(at / 60).zero_pad(2)}:{(at % 60).zero_pad(2)} a\n")
+  index = index_of(log_of(lines.join("")), 22 * 25)
+  expect index.blocks.size >= 11
+  expect index.blocks[1..11].all(block => block.floor.micros % 32_000_000 == 0)
+}

@@ -2,7 +2,7 @@
 //
 // Blocks are read in order of their floors, so a slice's entries are all in its own blocks or in
 // earlier ones. Every block is read just once.
-import ./blocks { Index }
+import ./blocks { Block, Index }
 import ./entries { Key }
 import ./instant { Instant }
 
@@ -15,28 +15,43 @@ type Border { start: Key, first_block: Size }
 // The last border only ends the last slice.
 pub type Plan { order: List<Place>, borders: List<Border> }
 
-// Gives each slice blocks of about this total weight.
+// Gives each slice blocks of up to about this total weight.
 pub fn plan(indexes: [Index], slice_weight: Size) -> Plan {
   order = in_order_of_floors(indexes)
-  var borders = List<Border>(), weight = slice_weight, latest = Int.min_value()
-  for at, place in order {
-    block = indexes[place.source].blocks[place.number]
-    if weight >= slice_weight {
-      start = Key { time: block.floor, source: place.source, line: block.line }
-      borders.push(Border { start, first_block: at })
-      weight = 0
-    }
-
-    weight += block.weight
-    latest = max(latest, block.latest)
+  var borders = List<Border>(), at = 0
+  while at < order.size {
+    block = block_at(indexes, order[at])
+    start = Key { time: block.floor, source: order[at].source, line: block.line }
+    borders.push(Border { start, first_block: at })
+    at += count_in_slice(indexes, order[at..], slice_weight)
   }
 
+  latest = indexes.filter_map(index => index.latest()).max() else 0
   if not order.is_empty() {
     end = Key { time: Instant { micros: latest, nanos: 999 }, source: indexes.size, line: 0 }
     borders.push(Border { start: end, first_block: order.size })
   }
 
   Plan { order, borders }
+}
+
+fn block_at(indexes: [Index], place: Place) -> read Block {
+  indexes[place.source].blocks[place.number]
+}
+
+// Ends a slice at the widest gap between floors, once it's half full. What its blocks have beyond
+// that has to wait in the windows, so the later the next floor is, the better.
+fn count_in_slice(indexes: [Index], order: [Place], slice_weight: Size) -> Size {
+  var weight = 0, best = order.size, widest = -1
+  for count in 1..order.size {
+    last = block_at(indexes, order[count - 1])
+    weight += last.weight
+    if weight > slice_weight and widest >= 0 { return best }
+    gap = block_at(indexes, order[count]).floor.micros - last.floor.micros
+    if 2 * weight >= slice_weight and gap >= widest { (best, widest) = (count, gap) }
+  }
+
+  best
 }
 
 // The sorts are stable, so ties stay in order of source position.
@@ -50,10 +65,10 @@ fn in_order_of_floors(indexes: [Index]) -> List<Place> {
   }
 
   if indexes.any(index => index.blocks.any(block => block.floor.nanos != 0)) {
-    order.sort_by_int(place => indexes[place.source].blocks[place.number].floor.nanos)
+    order.sort_by_int(place => block_at(indexes, place).floor.nanos)
   }
 
-  order.sort_by_int(place => indexes[place.source].blocks[place.number].floor.micros)
+  order.sort_by_int(place => block_at(indexes, place).floor.micros)
   order
 }
 

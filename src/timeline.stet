@@ -18,6 +18,7 @@ const row_bytes = 32
 // Text up to this size is copied as if it were this long.
 const text_row_bytes = 256
 
+const prefetch_bytes = 1024
 const growth_bytes = 1 << 16
 
 const zeros: u64 = 0x3030_3030_3030_3030
@@ -232,6 +233,7 @@ simd fn write_usual(
     number_at = at + time_bytes + source.label_size
     if number_at + 9 + (end - start) + text_row_bytes > buffer.size { return (count, at) }
 
+    for line in 0..3 { buffer.prefetch(at + prefetch_bytes + 64 * line) }
     edit stamp = buffer[at..at + time_bytes + row_bytes]
     stamp[..row_bytes].copy_from(second.text)
     stamp[second_bytes] = fractions.first[count]
