@@ -9,6 +9,7 @@ import ./digits { EightDigits, batch }
 import ./entries { Key }
 import ./instant
 import ./ordering { Order, Part }
+import ./outlets { Outlet }
 import ./pieces { Piece }
 
 const second_bytes = "YYYY-MM-DDTHH:MM:SS.".size
@@ -36,13 +37,16 @@ pub fn Label.new(name: Str) -> Label {
 // The second that the last entry was in, which starts at `micros`.
 type Second { micros: Int = Int.min_value() / 2, text: [u8; row_bytes] = [0; row_bytes] }
 
-// Gathers output in the first `size` bytes of `buffer`, and passes it to `emit` if it would
-// outgrow `limit`.
+// Gathers a slice's `count` entries in the first `size` bytes of `buffer`. If they'd outgrow
+// `limit`, it waits for the slice's turn, and sends them in parts. `outlet` is none once all have
+// been sent.
 pub type Writer {
   labels: [Label],
   limit: Size,
   buffer: List<u8> = [],
   size: Size = 0,
+  count: Size = 0,
+  outlet: Outlet? = none,
   second: Second = Second {},
   printer: instant.Printer = instant.Printer.new(),
   heading: List<u8> = [],
@@ -54,6 +58,24 @@ pub fn Writer.new(labels: [Label], limit: Size) -> Writer {
   var writer = Writer { labels, limit }
   writer.buffer.reserve_exact(limit)
   writer
+}
+
+// Sends the last slice, and begins the one that has this outlet.
+pub fn Writer.begin_slice(edit self, take outlet: Outlet) {
+  @deliver()
+  @outlet = outlet
+}
+
+// Sends a slice that's complete, if it hasn't been sent already.
+pub fn Writer.deliver(edit self) {
+  outlet = @outlet.take() else return
+  outlet.close(@buffer[..@size], @count)
+  (@size, @count) = (0, 0)
+}
+
+// Does so only if that takes no waiting for its turn.
+pub fn Writer.deliver_if_due(edit self) {
+  if edit @outlet is some(outlet) and outlet.is_due() { @deliver() }
 }
 
 // What the fast loop needs of a part. It can write the entries that have line digits.
@@ -124,13 +146,13 @@ simd fn spell_lines(lines: [Size], edit words: [u64]) {
 }
 
 // Writes the entries that have these tickets.
-pub fn Writer.add_all<E>(edit self, sheet: Sheet, tickets: [u64], emit: fn([u8]) fails E) {
+pub fn Writer.add_all(edit self, sheet: Sheet, tickets: [u64]) {
   order = sheet.order
   var done = 0
   while done < tickets.size {
     ticket = tickets[done]
     (piece, at) = (order.parts[order.part_of(ticket)].piece, order.span_of(ticket))
-    @add(piece.key(at), piece.text_of(at), piece.jump(at), emit)
+    @add(piece.key(at), piece.text_of(at), piece.jump(at))
     done += 1
 
     // The entries after that one are usually in the same second.
@@ -141,14 +163,14 @@ pub fn Writer.add_all<E>(edit self, sheet: Sheet, tickets: [u64], emit: fn([u8])
         ahead[..ahead.partition_point(each => order.time_of(each) - origin < 1_000_000_000)]
       spell_fractions(order, same_second, origin, edit @fractions)
       (count, end) = write_usual(sheet, same_second, @second, @fractions, edit @buffer, @size)
-      (done, @size) = (done + count, end)
+      (done, @size, @count) = (done + count, end, @count + count)
       if count < same_second.size { break }
     }
   }
 }
 
 // Writes any entry.
-pub fn Writer.add<E>(edit self, key: Key, text: [u8], jump: Duration, emit: fn([u8]) fails E) {
+pub fn Writer.add(edit self, key: Key, text: [u8], jump: Duration) {
   name = @labels[key.source].name
   @heading.clear()
   if jump != 0s {
@@ -168,27 +190,27 @@ pub fn Writer.add<E>(edit self, key: Key, text: [u8], jump: Duration, emit: fn([
   @heading.extend_number(key.line, 10)
   @heading.push('\t')
 
+  @count += 1
   heading = @heading.take()
-  @append(heading, emit)
+  @append(heading)
   @heading = heading
-  @append(text, emit)
-  if text.last() != '\n' { @append("\n", emit) }
+  @append(text)
+  if text.last() != '\n' { @append("\n") }
 }
 
-fn Writer.append<E>(edit self, bytes: [u8], emit: fn([u8]) fails E) {
-  if @size + bytes.size > @limit { @flush(emit) }
-  if bytes.size > @limit { return emit(bytes) }
+fn Writer.append(edit self, bytes: [u8]) {
+  if @size + bytes.size > @limit {
+    edit outlet = @outlet else panic("a slice has begun")
+    outlet.send(@buffer[..@size])
+    @size = 0
+    if bytes.size > @limit { return outlet.send(bytes) }
+  }
 
   // The buffer grows a little at a time, so that what it never needs is never touched.
   end = @size + bytes.size
   if end + text_row_bytes * 2 > @buffer.size { @buffer.grow_to(min(end + growth_bytes, @limit), 0) }
   @buffer[@size..end].copy_from(bytes)
   @size = end
-}
-
-pub fn Writer.flush<E>(edit self, emit: fn([u8]) fails E) {
-  emit(@buffer[..@size])
-  @size = 0
 }
 
 // The first digit of each fraction in a batch, and its other eight.

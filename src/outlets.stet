@@ -1,0 +1,69 @@
+// Sends out the slices' bytes in order, whichever cores they come from.
+import io
+import queue
+import ./turns { Turns }
+
+// The slice that has this turn may write. It passes on how many entries have been written.
+pub locked port Output = Turns<Size>
+
+// Only the core that opened --out can write to it, so the others send it their bytes.
+pub locked port Outbox = queue.Queue<List<u8>> { handle }
+
+fn outbox(take request: queue.Request<List<u8>>) -> queue.Response<List<u8>> {
+  Outbox.handle(request)
+}
+
+// Saves what's sent to the outbox, all or nothing.
+pub fn save_outbox(out: Path?) {
+  io.save_or_print(
+    out,
+    add => loop {
+      match queue.pop(outbox) {
+        :ok(bytes) => add(bytes)
+        :done => return
+        :not_yet => fail turns.Canceled {}
+      }
+    },
+  )
+}
+
+// What the whole timeline should have, and whether it goes to the outbox or to standard output.
+pub data Target { slice_count: Size, entry_count: Size, has_outbox: Bool }
+
+// Ends a timeline that has this many entries.
+pub fn Target.finish(self, written: Size) {
+  if written != @entry_count {
+    panic("the timeline should have as many entries as the logs")
+  }
+
+  queue.close(outbox)
+}
+
+// One slice's way out. Once it has its turn, `earlier` is how many entries came before it.
+pub unique type Outlet { target: Target, slice: Size, earlier: Size? = none }
+
+pub fn Outlet.new(target: Target, slice: Size) -> Outlet { Outlet { target, slice } }
+
+// Takes the slice's turn if it has come, and returns whether it has.
+pub fn Outlet.is_due(edit self) -> Bool {
+  if @earlier is none { @earlier = Output.try_take(@slice) }
+  @earlier is not none
+}
+
+// Waits for the slice's turn, and sends some of its bytes.
+pub fn Outlet.send(edit self, bytes: [u8]) {
+  if @earlier is none { @earlier = turns.wait(Output, @slice) }
+  if not @target.has_outbox {
+    io.with_stdout(add => add(bytes))
+  } else if not queue.put(outbox, copy bytes) {
+    fail turns.Canceled {}
+  }
+}
+
+// Sends the last bytes of a slice that had this many entries, and ends its turn.
+pub fn Outlet.close(take self, bytes: [u8], count: Size) {
+  @send(bytes)
+  written = count + (@earlier else panic("sending takes the turn"))
+  if @slice + 1 == @target.slice_count { @target.finish(written) }
+  Output.pass(written)
+}
