@@ -19,13 +19,19 @@ const settling_entries = 8
 // on, and its last entry may have more lines. The current block is its entries `first` to `end`.
 pub type Cutter {
   scanner: Scanner,
-  buffer: Buffer = Buffer {},
+  buffer: Buffer,
   offset: Size = 0,
   first: Size = 0,
   end: Size = 0,
 }
 
-pub fn Cutter.new(log: Log) -> Cutter { Cutter { scanner: Scanner.new(log, 1) } }
+// The buffer has room for one read and the start of a block, until blocks outgrow `least` bytes.
+pub fn Cutter.new(log: Log, least: Size) -> Cutter {
+  Cutter {
+    scanner: Scanner.new(log, 1),
+    buffer: Buffer.for_text(min((blocks_per_read + 3) * least, log.size)),
+  }
+}
 
 pub fn Cutter.spans(self) -> Spans { @buffer.spans().part(@first, @end) }
 
@@ -89,35 +95,56 @@ fn Cutter.read_more(edit self, log: Log, bytes: Size) {
 }
 
 // `start` is the block's offset in its log, and `line` is its first line. Any of its entries that
-// are earlier than `floor` are in the side sort, and none is in a later microsecond than `latest`.
-// The gauge measured no distances in it above `second_farthest`, apart from one, `farthest`.
+// are earlier than its floor are in the side sort, and none is in a later microsecond than
+// `latest`.
 pub data Block {
   start: Size,
   line: Size,
-  floor: Instant,
+  floor_micros: Micros,
   latest: Micros,
-  weight: Size,
-  farthest: Size,
-  second_farthest: Size,
+  count: u32,
   checksum: u32,
+  floor_nanos: u16,
+  bands: FarthestBands,
 }
 
-const block_record_bytes = 72
+// The bands of the two longest distances that the gauge measured in a block.
+pub data FarthestBands { first: u8, second: u8 }
 
-pub type Index { pub readonly blocks: List<Block> = [], jumps: jumps.Record, has_heading: Bool }
+pub fn Block.floor(self) -> Instant { Instant { micros: @floor_micros, nanos: @floor_nanos } }
 
-pub fn Index.new(log: Log) -> Index {
-  Index { jumps: jumps.Record.new(log.settings.jump_threshold), has_heading: log.has_heading }
+const block_record_bytes = 48
+
+// Blocks grow once they're smaller than this part of the index.
+const index_per_block = 32
+
+pub type Index {
+  pub readonly blocks: List<Block> = [],
+  jumps: jumps.Record,
+  log_size: Size,
+  has_heading: Bool,
+}
+
+// No block but the last will be smaller than `least` bytes.
+pub fn Index.new(log: Log, least: Size) -> Index {
+  record = jumps.Record.new(log.settings.jump_threshold)
+  var index = Index { jumps: record, log_size: log.size, has_heading: log.has_heading }
+
+  // A list that grows leaves its old memory in use, but room that's never touched costs none.
+  index.blocks.reserve_exact(
+    min(log.size / least + 1, least * index_per_block / block_record_bytes)
+  )
+  index
 }
 
 // How large the next block should be. Blocks grow with the index, so that both take memory in
 // proportion to the square root of the log's size.
 pub fn Index.block_bytes(self, least: Size) -> Size {
-  max(least, (@blocks.size * block_record_bytes + @jumps.bytes()) / 32)
+  max(least, (@blocks.size * block_record_bytes + @jumps.bytes()) / index_per_block)
 }
 
 // What the gauge found in a block.
-pub data Measures { extent: Extent, farthest: Size, second_farthest: Size }
+pub data Measures { extent: Extent, bands: FarthestBands }
 
 // Lists the cutter's current block.
 pub fn Index.add(edit self, cutter: Cutter, measures: Measures) {
@@ -127,11 +154,11 @@ pub fn Index.add(edit self, cutter: Cutter, measures: Measures) {
   @blocks.push(Block {
     start: cutter.offset + start,
     line: spans.lines[0],
-    floor: measures.extent.earliest,
+    floor_micros: measures.extent.earliest.micros,
+    floor_nanos: u16(measures.extent.earliest.nanos),
     latest: measures.extent.latest.micros,
-    weight: entries.weight_of(size, spans.count()),
-    farthest: measures.farthest,
-    second_farthest: measures.second_farthest,
+    count: u32(spans.count()),
+    bands: measures.bands,
     checksum: crc.crc32c(0, cutter.buffer.text[start..start + size]),
   })
 }
@@ -139,12 +166,19 @@ pub fn Index.add(edit self, cutter: Cutter, measures: Measures) {
 // A heading has no timestamp of its own, so it plays no part in a jump.
 fn Index.headings_in(self, number: Size) -> Size { Int(number == 0 and @has_heading) }
 
-pub fn Index.finish(edit self) {
-  @jumps.finish()
-  @blocks.shrink_to_fit()
+pub fn Index.finish(edit self) { @jumps.finish() }
+
+pub fn Index.raise_floor(edit self, number: Size, floor: Instant) {
+  (@blocks[number].floor_micros, @blocks[number].floor_nanos) = (floor.micros, u16(floor.nanos))
 }
 
-pub fn Index.raise_floor(edit self, number: Size, floor: Instant) { @blocks[number].floor = floor }
+fn Index.size_of(self, number: Size) -> Size {
+  (@blocks.get(number + 1)?.start else @log_size) - @blocks[number].start
+}
+
+pub fn Index.weight_of(self, number: Size) -> Size {
+  entries.weight_of(@size_of(number), @blocks[number].count)
+}
 
 // The latest microsecond that has an entry.
 pub fn Index.latest(self) -> Micros? { @blocks.max_by(block => block.latest)?.latest }
@@ -155,9 +189,8 @@ pub fn Index.jump_count(self) -> Size { @jumps.count }
 // bytes that the first pass read.
 pub fn Index.read(self, log: Log, number: Size, edit buffer: Buffer) -> List<Jump> {
   block = @blocks[number]
-  size = (@blocks.get(number + 1)?.start else log.size) - block.start
   (from, first) = (buffer.size, buffer.table.count)
-  edit text = buffer.extend(size)
+  edit text = buffer.extend(@size_of(number))
   log.read(block.start, edit text)
   if crc.crc32c(0, text) != block.checksum { fail log.unusable(:changed) }
 

@@ -92,5 +92,5 @@ test "blocks begin at round times, wherever the log does" {
   lines = seconds.map(at => "1970-01-01 00:{(at / 60).zero_pad(2)}:{(at % 60).zero_pad(2)} a\n")
   index = index_of(log_of(lines.join("")), 22 * 25)
   expect index.blocks.size >= 11
-  expect index.blocks[1..11].all(block => block.floor.micros % 32_000_000 == 0)
+  expect index.blocks[1..11].all(block => block.floor_micros % 32_000_000 == 0)
 }

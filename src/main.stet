@@ -61,7 +61,7 @@ fn run(given: Options, grain: Grain) {
   }
 
   var side = SideSort.new(shares.side_sort)
-  spilled = stragglers.spill(sources, edit indexes, shares.windows, edit side)
+  spilled = stragglers.spill(sources, measured, edit indexes, shares.windows, edit side)
   if not given.quiet {
     for index, log in sources {
       io.print_error(report.describe(log.name, measured[index], shares.windows[index]))

@@ -10,7 +10,7 @@ import ./instant { Micros }
 import ./pieces { Piece, Run }
 import ./spans { Spans }
 
-type Bits = Int where 0 <= it < 64
+pub type Bits = Int where 0 <= it < 64
 
 // The entries of a piece that belong to the slice.
 pub data Part { piece: Piece, runs: [Run] }
@@ -43,7 +43,7 @@ pub fn Order.new(take parts: List<Part>, start: Key, end: Key) -> Order {
   }
 }
 
-fn bit_width(number: Int) -> Int { u64(number).bit_width() }
+pub fn bit_width(number: Int) -> Int { u64(number).bit_width() }
 
 pub inline fn Order.part_of(self, ticket: u64) -> Int {
   Int((ticket & ((u64(1) << @place_bits) - 1)) >> @span_bits)
@@ -75,7 +75,10 @@ pub fn Order.sort(self, edit tickets: List<u64>) -> Size {
   }
 
   numbers.sort_u64s(edit tickets[..count])
-  if not @is_exact { @sort_ties(edit tickets[..count]) }
+  if not @is_exact {
+    sort_ties(edit tickets[..count], @place_bits, (a, b) => @key(a).is_before(@key(b)))
+  }
+
   count
 }
 
@@ -104,15 +107,12 @@ simd fn Order.issue(self, spans: Spans, place: Size, edit tickets: [u64]) {
   if all_bits.leading_zeros() < @place_bits { panic("a slice's times fit in its tickets") }
 }
 
-// Compares the keys of entries whose times are too close for their tickets to tell apart.
-fn Order.sort_ties(self, edit tickets: [u64]) {
+// Sorts tickets whose times are too close for them to tell apart, by comparing them in full.
+pub fn sort_ties(edit tickets: [u64], place_bits: Bits, is_before: fn(u64, u64) -> Bool) {
   var from = 0
   for to in 1..=tickets.size {
-    if to == tickets.size or tickets[to] >> @place_bits != tickets[from] >> @place_bits {
-      if to - from > 1 {
-        tickets[from..to].sort_with((a, b) => @key(a).is_before(@key(b)))
-      }
-
+    if to == tickets.size or tickets[to] >> place_bits != tickets[from] >> place_bits {
+      if to - from > 1 { tickets[from..to].sort_with(is_before) }
       from = to
     }
   }

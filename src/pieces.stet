@@ -7,8 +7,9 @@ import cpu/simd512
 import ./entries { Entry, Key }
 import ./instant { Instant, Micros }
 import ./jumps { Jump }
+import ./pools { Sized, Spares }
 import ./slices { Plan }
-import ./spans { Buffer, Spans }
+import ./spans { Spans }
 
 // Some of one block's entries, in the log's order, with the clock jumps at them.
 pub data Piece { source: Size, text: [u8], spans: Spans, jumps: [Jump] }
@@ -81,18 +82,22 @@ simd fn count_between(all: [Micros], low: Int, high: Int) -> Size {
 }
 
 // A copy of a piece, which waits for its slice.
-pub type Parcel { slice: Size, source: Size, buffer: Buffer, jumps: List<Jump> = [] }
+pub type Parcel { slice: Size, source: Size, store: Sized, jumps: List<Jump> = [] }
 
 pub fn Parcel.piece(self) -> Piece {
-  Piece { source: @source, text: @buffer.text, spans: @buffer.spans(), jumps: @jumps }
+  Piece { source: @source, text: @store.buffer.text, spans: @store.buffer.spans(), jumps: @jumps }
+}
+
+pub fn recycle(take parcels: List<Parcel>) {
+  for parcel in take parcels { Spares.give_back(take parcel.store) }
 }
 
 fn Piece.copy_out(self, runs: [Run]) -> Parcel {
   text_size = runs.sum(run => @spans.starts[run.to] - @spans.starts[run.from])
-  buffer = Buffer.with_capacity(text_size, runs.sum(run => run.to - run.from))
-  var parcel = Parcel { slice: runs[0].slice, source: @source, buffer }
+  store = pools.buffer_for(text_size, runs.sum(run => run.to - run.from))
+  var parcel = Parcel { slice: runs[0].slice, source: @source, store }
   for run in runs {
-    parcel.buffer.append(@spans.part(run.from, run.to), @text)
+    parcel.store.buffer.append(@spans.part(run.from, run.to), @text)
     parcel.jumps.extend(@jumps_between(run.from, run.to))
   }
 

@@ -2,80 +2,104 @@
 //
 // Blocks are read in order of their floors, so a slice's entries are all in its own blocks or in
 // earlier ones. Every block is read just once.
-import ./blocks { Block, Index }
+import sorted/numbers
+import ./blocks { Index }
 import ./entries { Key }
 import ./instant { Instant }
+import ./ordering { Bits, bit_width }
 
-pub data Place { source: u32, number: u32 }
+pub data Place { source: Size, number: Size }
+
+// All the blocks in order of their floors, as tickets like an entry's: a time, and then a place.
+type Sequence { tickets: List<u64> = [], number_bits: Bits, place_bits: Bits }
+
+fn Sequence.new(indexes: [Index]) -> Sequence {
+  number_bits = bit_width(indexes.map(index => index.blocks.size).max() else 0)
+  var sequence = Sequence { number_bits, place_bits: number_bits + bit_width(indexes.size) }
+  var first = Int.max_value(), last = Int.min_value(), tickets = List<u64>()
+  for index in indexes {
+    for block in index.blocks {
+      (first, last) = (min(first, block.floor_micros), max(last, block.floor_micros))
+    }
+  }
+
+  if last < first { return sequence }
+  lost_bits: Bits = max(bit_width(last - first) + sequence.place_bits - 64, 0)
+  tickets.reserve_exact(indexes.sum(index => index.blocks.size))
+  for source, index in indexes {
+    for number, block in index.blocks {
+      time = u64(block.floor_micros - first) >> lost_bits
+      tickets.push((time << sequence.place_bits) | u64((source << number_bits) + number))
+    }
+  }
+
+  numbers.sort_u64s(edit tickets)
+  ordering.sort_ties(edit tickets, sequence.place_bits, (a, b) => {
+    first_key(indexes, sequence.place_of(a)).is_before(first_key(indexes, sequence.place_of(b)))
+  })
+
+  sequence.tickets = tickets
+  sequence
+}
+
+fn Sequence.place_of(self, ticket: u64) -> Place {
+  place = Int(ticket & ((u64(1) << @place_bits) - 1))
+  Place { source: place >> @number_bits, number: place & ((1 << @number_bits) - 1) }
+}
+
+fn Sequence.at(self, position: Size) -> Place { @place_of(@tickets[position]) }
+
+// The lowest key that an entry of a block can have, unless it's in the side sort.
+fn first_key(indexes: [Index], place: Place) -> Key {
+  block = indexes[place.source].blocks[place.number]
+  Key { time: block.floor(), source: place.source, line: block.line }
+}
 
 // A slice has the keys from `start` on, and reads the blocks from `first_block` on, in both cases
 // up to the next slice's.
 type Border { start: Key, first_block: Size }
 
 // The last border only ends the last slice.
-pub type Plan { order: List<Place>, borders: List<Border> }
+pub type Plan { sequence: Sequence, borders: List<Border> }
 
 // Gives each slice blocks of up to about this total weight.
 pub fn plan(indexes: [Index], slice_weight: Size) -> Plan {
-  order = in_order_of_floors(indexes)
+  sequence = Sequence.new(indexes)
   var borders = List<Border>(), at = 0
-  while at < order.size {
-    block = block_at(indexes, order[at])
-    start = Key { time: block.floor, source: order[at].source, line: block.line }
-    borders.push(Border { start, first_block: at })
-    at += count_in_slice(indexes, order[at..], slice_weight)
+  borders.reserve_exact(sequence.tickets.size / 4)
+  while at < sequence.tickets.size {
+    borders.push(Border { start: first_key(indexes, sequence.at(at)), first_block: at })
+    at = sequence.end_of_slice(indexes, at, slice_weight)
   }
 
-  latest = indexes.filter_map(index => index.latest()).max() else 0
-  if not order.is_empty() {
+  if indexes.filter_map(index => index.latest()).max() is some(latest) {
     end = Key { time: Instant { micros: latest, nanos: 999 }, source: indexes.size, line: 0 }
-    borders.push(Border { start: end, first_block: order.size })
+    borders.push(Border { start: end, first_block: at })
   }
 
-  Plan { order, borders }
-}
-
-fn block_at(indexes: [Index], place: Place) -> read Block {
-  indexes[place.source].blocks[place.number]
+  Plan { sequence, borders }
 }
 
 // Ends a slice at the widest gap between floors, once it's half full. What its blocks have beyond
 // that has to wait in the windows, so the later the next floor is, the better.
-fn count_in_slice(indexes: [Index], order: [Place], slice_weight: Size) -> Size {
-  var weight = 0, best = order.size, widest = -1
-  for count in 1..order.size {
-    last = block_at(indexes, order[count - 1])
-    weight += last.weight
+fn Sequence.end_of_slice(self, indexes: [Index], from: Size, slice_weight: Size) -> Size {
+  var weight = 0, best = @tickets.size, widest = -1
+  for end in from + 1..@tickets.size {
+    (last, next) = (@at(end - 1), @at(end))
+    weight += indexes[last.source].weight_of(last.number)
     if weight > slice_weight and widest >= 0 { return best }
-    gap = block_at(indexes, order[count]).floor.micros - last.floor.micros
-    if 2 * weight >= slice_weight and gap >= widest { (best, widest) = (count, gap) }
+    gap = first_key(indexes, next).time.micros - first_key(indexes, last).time.micros
+    if 2 * weight >= slice_weight and gap >= widest { (best, widest) = (end, gap) }
   }
 
   best
 }
 
-// The sorts are stable, so ties stay in order of source position.
-fn in_order_of_floors(indexes: [Index]) -> List<Place> {
-  var order = List<Place>()
-  order.reserve_exact(indexes.sum(index => index.blocks.size))
-  for source, index in indexes {
-    for number in 0..index.blocks.size {
-      order.push(Place { source: u32(source), number: u32(number) })
-    }
-  }
-
-  if indexes.any(index => index.blocks.any(block => block.floor.nanos != 0)) {
-    order.sort_by_int(place => block_at(indexes, place).floor.nanos)
-  }
-
-  order.sort_by_int(place => block_at(indexes, place).floor.micros)
-  order
-}
-
 pub fn Plan.slice_count(self) -> Size { max(@borders.size - 1, 0) }
 
-pub fn Plan.blocks(self, slice: Size) -> [Place] {
-  @order[@borders[slice].first_block..@borders[slice + 1].first_block]
+pub fn Plan.blocks(self, slice: Size) -> List<Place> {
+  tickets = @sequence.tickets[@borders[slice].first_block..@borders[slice + 1].first_block]
+  tickets.map(ticket => @sequence.place_of(ticket))
 }
 
 // No block has a key before the first slice's start, but a straggler may.

@@ -83,9 +83,22 @@ pub fn Buffer.with_capacity(text_size: Size, rows: Size) -> Buffer {
   buffer
 }
 
+// Has room for this much text, if its entries aren't unusually short.
+pub fn Buffer.for_text(size: Size) -> Buffer { Buffer.with_capacity(size + padding, size / 64) }
+
 pub fn Buffer.spans(self) -> Spans { @table.spans() }
 
 pub fn Buffer.clear(edit self) { (@size, @table.count) = (0, 0) }
+
+// Drops the spare rows and the padding too, as `append` needs, but keeps the memory.
+pub fn Buffer.empty(edit self) {
+  @clear()
+  @text.clear()
+  @table.micros.clear()
+  @table.nanos.clear()
+  @table.lines.clear()
+  @table.starts.truncate(1)
+}
 
 // Adds room for this much text, and returns it to be filled.
 pub fn Buffer.extend(edit self, bytes: Size) -> edit [u8] {

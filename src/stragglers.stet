@@ -12,12 +12,11 @@ import ./logs { Log }
 import ./pieces { Piece }
 import ./side_sort { SideSort }
 import ./spans { Buffer, Spans }
+import ./surveys { Survey }
 import ./windows { Held, Window }
 
-// A block's new floor, which is the earliest time among its entries that aren't stragglers.
-data Floor { block: Size, time: Instant }
-
-data Spill { count: Size = 0, floors: List<Floor> = [] }
+// `judged` has the blocks that were read, each without what's below its new floor.
+data Spill { count: Size = 0, judged: List<Held> = [] }
 
 // The cores share one side sort, and so one budget.
 type Collector { side: SideSort }
@@ -34,15 +33,21 @@ locked port Collected = Collector { add_all, swap }
 // many each log had.
 pub fn spill(
   sources: [Log],
+  measured: [Survey],
   edit indexes: [Index],
   capacities: [Size],
   edit side: SideSort,
 ) -> List<Size> {
   with Collected = Collector { side: SideSort.new(0) } {
     Collected.swap(edit side)
-    spills = cores.map(sources, log => spill_log(log, indexes[log.source], capacities[log.source]))
+    spills = cores.map(
+      sources,
+      log => spill_log(log, measured[log.source], indexes[log.source], capacities[log.source]),
+    )
     for source, found in spills {
-      for floor in found.floors { indexes[source].raise_floor(floor.block, floor.time) }
+      for whole in found.judged {
+        indexes[source].raise_floor(whole.block else panic("it's a block"), whole.time)
+      }
     }
 
     Collected.swap(edit side)
@@ -50,27 +55,30 @@ pub fn spill(
   }
 }
 
-fn spill_log(log: Log, index: Index, capacity: Size) -> Spill {
+fn spill_log(log: Log, survey: Survey, index: Index, capacity: Size) -> Spill {
   var result = Spill {}, buffer = Buffer {}
-  if index.blocks.all(block => block.farthest <= capacity) { return result }
+  reach = survey.last_band_within(capacity)
+  if index.blocks.all(block => block.bands.first <= reach) { return result }
   var judge = Judge { log, index, exact: Window.new(capacity), rough: Window.new(capacity) }
   for number, block in index.blocks {
-    if block.farthest <= capacity {
-      judge.pass_block(Held { time: block.floor, weight: block.weight, block: number })
+    if block.bands.first <= reach {
+      judge.pass_roughly(unread(index, number))
       continue
     }
 
+    // Usually just one entry can be a straggler, and it's much too late for there to be any doubt.
     buffer.clear()
     jumps = index.read(log, number, edit buffer)
     spans = buffer.spans()
     var verdicts = List.filled_by(spans.count(), at => judge.is_surely_late(spans.time(at)))
-    is_lone = block.second_farthest <= capacity and verdicts.has(true)
-    if not is_lone {
+    if block.bands.second > reach or not verdicts.has(true) {
+      judge.skip_to(number, result.judged)
       for at in 0..spans.count() { verdicts[at] = judge.try_entry(held(spans, at)) }
     }
 
     whole = summarize(number, spans, verdicts)
-    if is_lone { judge.pass_block(whole) } else { judge.pass_roughly(whole) }
+    judge.pass_roughly(whole)
+    result.judged.push(whole)
 
     piece = Piece { source: log.source, text: buffer.text, spans, jumps }
     var found = List<Entry>()
@@ -79,7 +87,6 @@ fn spill_log(log: Log, index: Index, capacity: Size) -> Spill {
     }
 
     result.count += found.size
-    result.floors.push(Floor { block: number, time: whole.time })
     Collected.add_all(found)
   }
 
@@ -108,25 +115,44 @@ fn summarize(block: Size, spans: Spans, is_late: [Bool]) -> Held {
   Held { time: floor, weight, block }
 }
 
+fn unread(index: Index, block: Size) -> Held {
+  Held { time: index.blocks[block].floor(), weight: index.weight_of(block), block }
+}
+
 fn held(spans: Spans, at: Size) -> Held { Held { time: spans.time(at), weight: spans.weight(at) } }
 
 // `rough` has only whole blocks, as if each one's entries were all at its floor. So it lags behind
-// the real window, and what doesn't fit it is certainly a straggler. `exact` has blocks too, but it
-// releases nothing until it has to judge an entry, and then opens the blocks at its front.
+// the real window, and what doesn't fit it is certainly a straggler. `exact` has only seen the
+// first `exact_blocks`, until it has to judge an entry. It then takes in the rest whole, and opens
+// only those that come to its front.
 type Judge {
   log: read Log,
   index: read Index,
   exact: Window,
   rough: Window,
+  exact_blocks: Size = 0,
   opened: Buffer = Buffer {},
 }
 
 fn Judge.is_surely_late(self, time: Instant) -> Bool { not @rough.fits(time) }
 
-// Takes in a block whose entries weren't tried one by one.
-fn Judge.pass_block(edit self, whole: Held) {
-  if @exact.fits(whole.time) { @exact.add(whole) }
-  @pass_roughly(whole)
+fn Judge.has_surely_left(self, block: Size) -> Bool {
+  @is_surely_late(Instant { micros: @index.blocks[block].latest, nanos: 999 })
+}
+
+// Gets ready to try the entries of this block. `judged` has the blocks that were read before it.
+fn Judge.skip_to(edit self, block: Size, judged: [Held]) {
+  for number in @exact_blocks..block {
+    if @has_surely_left(number) { continue }
+    whole = match judged.get(judged.partition_point(each => (each.block else 0) < number)) {
+      some(found) if found.block == number => copy found
+      else => unread(@index, number)
+    }
+
+    if @exact.fits(whole.time) { @exact.add(whole) }
+  }
+
+  @exact_blocks = block + 1
 }
 
 fn Judge.pass_roughly(edit self, whole: Held) {
@@ -145,9 +171,9 @@ fn Judge.try_entry(edit self, entry: Held) -> Bool {
   false
 }
 
-// Puts a block's entries back in its place, unless they'd all have to leave anyway.
+// Puts a block's entries back in its place.
 fn Judge.open(edit self, number: Size, floor: Instant) {
-  if not @rough.fits(Instant { micros: @index.blocks[number].latest, nanos: 999 }) { return }
+  if @has_surely_left(number) { return }
   @opened.clear()
   _ = @index.read(@log, number, edit @opened)
   spans = @opened.spans()

@@ -14,10 +14,10 @@ test "the stragglers are just those that stray further than the capacity" (seed:
   io.save("log", sample.text)
   sources = [logs.open("log", "log", 0, sample.settings)]
   all = plain.entries_of(sample.text, 0, sample.settings)
-  index = surveys.survey(sources[0], 1 << rng.below(13)).1
+  (survey, index) = surveys.survey(sources[0], 1 << rng.below(13))
   for capacity in [0, rng.below(1000), rng.below(10_000), rng.below(100_000)] {
     var indexes = [copy index], side = SideSort.new(1 << 20)
-    counts = spill(sources, edit indexes, [capacity], edit side)
+    counts = spill(sources, [survey], edit indexes, [capacity], edit side)
     var sorted = side.finish()
     end = Key { time: Instant { micros: 253_402_300_799_999_999 }, source: 1, line: 0 }
     expected = plain.stragglers(all, capacity)

@@ -1,5 +1,5 @@
 // The first pass, which measures how disordered a log is, and divides it into blocks.
-import ./blocks { Cutter, Index, Measures }
+import ./blocks { Cutter, FarthestBands, Index, Measures }
 import ./gauges { Extent, Gauge }
 import ./logs { Log }
 import ./spans { Spans }
@@ -23,7 +23,9 @@ type Surveyor {
 }
 
 pub fn survey(log: Log, block_bytes: Size) -> (Survey, Index) {
-  var surveyor = Surveyor {}, cutter = Cutter.new(log), index = Index.new(log)
+  var surveyor = Surveyor {}
+  var cutter = Cutter.new(log, block_bytes)
+  var index = Index.new(log, block_bytes)
   while cutter.next_block(log, index.block_bytes(block_bytes)) {
     index.add(cutter, surveyor.measure(cutter.spans()))
   }
@@ -54,7 +56,13 @@ fn Surveyor.measure(edit self, block: Spans) -> Measures {
   }
 
   @extent = so_far
-  Measures { extent, farthest, second_farthest }
+  Measures {
+    extent,
+    bands: FarthestBands {
+      first: u8(band_index(farthest)),
+      second: u8(band_index(second_farthest)),
+    },
+  }
 }
 
 fn Surveyor.worst_lag_so_far(self) -> Duration { @worst_lag?.behind else -1us }
@@ -70,6 +78,12 @@ fn Surveyor.find_lags(edit self, block: Spans) {
 
     if latest.is_before(time) { latest = time }
   }
+}
+
+// Returns the farthest band that a window of this capacity repairs in full. Band 0 has the entries
+// that are in order.
+pub fn Survey.last_band_within(self, capacity: Size) -> Size {
+  band_index(@bands.last_where(band => band.farthest <= capacity)?.farthest else 0)
 }
 
 // There are four bands to each doubling of the distance.

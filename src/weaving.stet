@@ -13,6 +13,7 @@ import ./logs { Log }
 import ./ordering { Order, Part }
 import ./outlets { Outbox, Outlet, Output, Target }
 import ./pieces { Parcel, Piece, Run, Windows }
+import ./pools { Pool, Spares }
 import ./side_sort { Sorted }
 import ./slices { Place, Plan }
 import ./spans { Buffer }
@@ -55,6 +56,7 @@ pub fn write_timeline(job: Job, take stragglers: Sorted) {
 
   with Slices = Dealer { count: plan.slice_count() },
       Backlog = turns.new(Pending { windows: Windows.new(), stragglers }),
+      Spares = Pool.new(job.slice_weight / 8),
       Output = turns.new(Size(0)),
       Outbox = queue.Queue<List<u8>>.new(2) {
     if workers == 0 { target.finish(0) }
@@ -70,14 +72,21 @@ pub fn write_timeline(job: Job, take stragglers: Sorted) {
 type Desk {
   labels: [Label],
   writer: Writer,
-  buffer: Buffer = Buffer {},
+  buffer: Buffer,
   tickets: List<u64> = [],
   line_digits: List<u64> = [],
 }
 
 fn write_slices(job: Job, plan: Plan, target: Target) {
   labels = job.sources.map(log => Label.new(log.name))
-  var desk = Desk { labels, writer: Writer.new(labels, 2 * job.slice_weight) }
+  var desk = Desk {
+    labels,
+    writer: Writer.new(labels, 2 * job.slice_weight),
+    buffer: Buffer.for_text(job.slice_weight),
+  }
+
+  desk.tickets.reserve_exact(job.slice_weight / 128)
+  desk.line_digits.reserve_exact(job.slice_weight / 128)
   while Slices.deal() is some(slice) { desk.weave(job, plan, target, slice) }
   desk.writer.deliver()
 }
@@ -126,6 +135,7 @@ fn Desk.weave(edit self, job: Job, plan: Plan, target: Target, slice: Size) {
   }
 
   @writer.add_all(sheet, tickets[done..])
+  pieces.recycle(released)
 }
 
 // Takes the stragglers before `end`, and passes the backlog on. If they weigh more than `limit`, it
@@ -163,7 +173,7 @@ fn load(
   jumps_found = index.read(job.sources[place.source], place.number, edit buffer)
   buffer.end_last_line()
   var block = Loaded { source: place.source, from, to: buffer.table.count, jumps: jumps_found }
-  floor = index.blocks[place.number].floor
+  floor = index.blocks[place.number].floor()
   block.due = block.piece(buffer).divide(floor, plan, slice, edit parcels)
   block
 }
