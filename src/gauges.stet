@@ -182,11 +182,9 @@ inline fn Batch.fill<T: Ordered + Plain>(edit self, spans: Spans, encode: fn(Mic
   }
 
   (first, ends) = (spans.starts[0], spans.starts[1..])
-  for at in 0..size {
-    @tallies[batch + at] = tally(ends[at] - spans.starts[at], 1)
-    @sums[at] = tally(ends[at] - first, at + 1)
-  }
-
+  for at in 0..size { @sums[at] = tally(ends[at] - first, at + 1) }
+  @tallies[batch] = @sums[0]
+  for at in 1..size { @tallies[batch + at] = @sums[at] - @sums[at - 1] }
   @tallies[batch + size..2 * batch].fill(0)
   var peak = @times[batch]
   for at in batch..batch + size {

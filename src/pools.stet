@@ -5,7 +5,7 @@
 import ./spans { Buffer }
 
 // Beyond this many spares, the oldest are dropped.
-const max_spares = 96
+const max_spares = 128
 
 // A buffer that has room for this much text.
 pub data Sized { buffer: Buffer, room: Size }

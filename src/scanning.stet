@@ -31,10 +31,17 @@ pub fn Scanner.new(log: Log, line: Size) -> Scanner {
 
 // Takes in the lines that end after `from`, which is where the new part of the buffer starts.
 pub fn Scanner.scan(edit self, log: Log, edit buffer: Buffer, from: Size) {
-  var ends = [u16(0); stretch_bytes + 2]
+  var ends = [u16(0); stretch_bytes + 2], has_short_lines = false
   marker = log.settings.layout.marker.bytes
   for base in from..buffer.size by stretch_bytes {
-    count = find_line_ends(buffer.text[base..min(base + stretch_bytes, buffer.size)], edit ends)
+    stretch = buffer.text[base..min(base + stretch_bytes, buffer.size)]
+    count = if has_short_lines {
+      find_line_ends<2>(stretch, edit ends)
+    } else {
+      find_line_ends<1>(stretch, edit ends)
+    }
+
+    has_short_lines = count > stretch_bytes / 80
     buffer.table.make_room(count)
     var done = 0
     while done < count {
@@ -85,26 +92,29 @@ fn Scanner.learn(edit self, log: Log, line: [u8], time: Instant) {
   @last_line_alike = clocks.last_line_alike(@line, log.settings.corrections)
 }
 
-// Lists the place after each newline, and returns how many there are.
-simd fn find_line_ends(text: [u8], edit ends: [u16; stretch_bytes + 2]) -> Size {
-  require text.size <= stretch_bytes
+// Lists the place after each newline, and returns how many there are. It writes `usual` ends for
+// each row of 64 bytes whether or not they're there, which saves a branch that can't be predicted.
+simd fn find_line_ends<usual>(text: [u8], edit ends: [u16; stretch_bytes + 2]) -> Size {
+  require text.size <= stretch_bytes, 1 <= usual <= 2
 
   simd512.enable()
   var at: Size = 0, count: Size = 0
   while at + 64 <= text.size {
     invariant count <= at
 
-    // Writing two ends whether or not they're there saves a branch that can't be predicted.
+    text.prefetch(at + 512)
     var found = masks.bitmask_x64(k => text[at + k] == '\n')
     here = found.count_ones()
-    ends[count] = u16(at + found.trailing_zeros() + 1)
-    found = masks.clear_first_set_bit(found)
-    ends[count + 1] = u16(at + found.trailing_zeros() + 1)
-    if here > 2 {
+    for index in 0..usual {
+      ends[count + index] = u16(at + found.trailing_zeros() + 1)
+      found = masks.clear_first_set_bit(found)
+    }
+
+    if here > usual {
       hint.cold_path()
-      for more in 2..here {
+      for index in usual..here {
+        ends[count + index] = u16(at + found.trailing_zeros() + 1)
         found = masks.clear_first_set_bit(found)
-        ends[count + more] = u16(at + found.trailing_zeros() + 1)
       }
     }
 
