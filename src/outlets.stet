@@ -6,11 +6,31 @@ import ./turns { Turns }
 // The slice that has this turn may write. It passes on how many entries have been written.
 pub locked port Output = Turns<Size>
 
-// Only the core that opened --out can write to it, so the others send it their bytes.
-pub locked port Outbox = queue.Queue<List<u8>> { handle }
+// Only the core that opened --out can write to it, so the others send it their bytes. It returns
+// each list to be filled again.
+pub type Mail { sent: queue.Queue<List<u8>>, returned: List<List<u8>> = [] }
+
+pub fn Mail.new() -> Mail { Mail { sent: queue.Queue<List<u8>>.new(1) } }
+
+pub fn Mail.handle(edit self, take request: queue.Request<List<u8>>) -> queue.Response<List<u8>> {
+  @sent.handle(request)
+}
+
+pub fn Mail.give_back(edit self, take used: List<u8>) { @returned.push(used) }
+
+pub fn Mail.borrow(edit self) -> List<u8> { @returned.pop() else [] }
+
+pub locked port Outbox = Mail { handle, give_back, borrow }
 
 fn outbox(take request: queue.Request<List<u8>>) -> queue.Response<List<u8>> {
   Outbox.handle(request)
+}
+
+fn post(bytes: [u8]) {
+  var list = Outbox.borrow()
+  list.clear()
+  list.extend(bytes)
+  if not queue.put(outbox, list) { fail turns.Canceled {} }
 }
 
 // Saves what's sent to the outbox, all or nothing.
@@ -18,8 +38,11 @@ pub fn save_outbox(out: Path?) {
   io.save_or_print(
     out,
     add => loop {
-      match queue.pop(outbox) {
-        :ok(bytes) => add(bytes)
+      match take queue.pop(outbox) {
+        :ok(bytes) => {
+          add(bytes)
+          Outbox.give_back(bytes)
+        }
         :done => return
         :not_yet => fail turns.Canceled {}
       }
@@ -53,11 +76,7 @@ pub fn Outlet.is_due(edit self) -> Bool {
 // Waits for the slice's turn, and sends some of its bytes.
 pub fn Outlet.send(edit self, bytes: [u8]) {
   if @earlier is none { @earlier = turns.wait(Output, @slice) }
-  if not @target.has_outbox {
-    io.with_stdout(add => add(bytes))
-  } else if not queue.put(outbox, copy bytes) {
-    fail turns.Canceled {}
-  }
+  if @target.has_outbox { post(bytes) } else { io.with_stdout(add => add(bytes)) }
 }
 
 // Sends the last bytes of a slice that had this many entries, and ends its turn.

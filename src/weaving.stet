@@ -5,7 +5,6 @@
 // take turns only to visit the windows and to be written. While one waits to be written, its core
 // reads the next.
 import cores
-import queue
 import ./blocks { Index }
 import ./entries { Entry, Key }
 import ./jumps { Jump }
@@ -58,7 +57,7 @@ pub fn write_timeline(job: Job, take stragglers: Sorted) {
       Backlog = turns.new(Pending { windows: Windows.new(), stragglers }),
       Spares = Pool.new(job.slice_weight / 8),
       Output = turns.new(Size(0)),
-      Outbox = queue.Queue<List<u8>>.new(2) {
+      Outbox = outlets.Mail.new() {
     if workers == 0 { target.finish(0) }
     cores.each(workers + Int(target.has_outbox), core => {
       if core < workers { write_slices(job, plan, target) } else { outlets.save_outbox(job.out) }
