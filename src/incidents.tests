@@ -62,7 +62,7 @@ fn stamp(nanos: Int, format: Format, style: Style) -> Text {
 
 pub fn any_log(count: Size, edit rng: Rng) -> Sample {
   shape = pick(Shape.all, edit rng)
-  gap = pick([0, 300, 10_800_000, 10_800_000, 200_000_000, 40 * second], edit rng)
+  gap = pick([0, 300, 10_800_000, 10_800_000, 200_000_000, 40 * second, 90 * second], edit rng)
   format = pick(Format.all, edit rng)
   marker = pick(["", "", "[", "ts=", "a_marker_that_is_too_long_for_one_vector_to_hold:"], edit rng)
   usual = any_style(edit rng)

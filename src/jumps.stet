@@ -121,15 +121,18 @@ simd fn count_small_steps(micros: [Micros], limit: Int) -> Size {
   after.size
 }
 
+const jump_bytes = 16
+const snapshot_bytes = 700
+
 // The detector as it was before the block that begins at `line`.
 type Snapshot { line: Size, detector: Detector }
 
-// What later passes need to find the jumps in any one block. Every entry could be a jump, so it
-// lists only those that were still in doubt at their block's end, of which a block has few. The
-// others are found again from a snapshot.
+// What later passes need to find the jumps in any one block. Every entry could be a jump, so if
+// a block has many, they're found again from a snapshot. It then lists only those that were still
+// in doubt at the block's end.
 pub type Record {
   detector: Detector,
-  late: List<Jump> = [],
+  listed: List<Jump> = [],
   snapshots: List<Snapshot> = [],
   pub readonly count: Size = 0,
 }
@@ -139,26 +142,32 @@ pub fn Record.new(threshold: Duration) -> Record { Record { detector: Detector.n
 // Takes in the next block's entries, apart from a heading.
 pub fn Record.add_block(edit self, spans: Spans, text_offset: Int) {
   line = spans.lines.first() else return
-  before = Snapshot { line, detector: @detector }
+
+  // A copy of the empty `found` would keep all the room that it has ever needed.
+  before = Snapshot { line, detector: Detector { ..@detector, found: Deque() } }
   @detector.observe_all(spans, text_offset)
-  if @detector.found.last() is some(jump) and jump.line >= line { @snapshots.push(before) }
-  @keep_found_above(line)
+  if @detector.found.size * jump_bytes > snapshot_bytes {
+    @snapshots.push(before)
+    @list_found_above(line)
+  } else {
+    @list_found_above(Size.largest())
+  }
 }
 
 pub fn Record.finish(edit self) {
   @detector.finish()
-  @keep_found_above(Size.largest())
+  @list_found_above(Size.largest())
 }
 
-fn Record.keep_found_above(edit self, line: Size) {
+fn Record.list_found_above(edit self, line: Size) {
   while @detector.found.pop_front() is some(jump) {
     @count += 1
-    if jump.line < line { @late.push(jump) }
+    if jump.line < line { @listed.push(jump) }
   }
 }
 
 // About how much memory this takes.
-pub fn Record.bytes(self) -> Size { @late.size * 16 + @snapshots.size * 700 }
+pub fn Record.bytes(self) -> Size { @listed.size * jump_bytes + @snapshots.size * snapshot_bytes }
 
 // Returns the jumps in a block, in order. The arguments are what `add_block` was given.
 pub fn Record.jumps_in(self, spans: Spans, text_offset: Int) -> List<Jump> {
@@ -172,7 +181,7 @@ pub fn Record.jumps_in(self, spans: Spans, text_offset: Int) -> List<Jump> {
     found = detector.found.into_list().into_filtered(jump => jump.line >= first)
   }
 
-  from = @late.partition_point(jump => jump.line < first)
-  found.extend(@late[from..@late.partition_point(jump => jump.line <= last)])
+  from = @listed.partition_point(jump => jump.line < first)
+  found.extend(@listed[from..@listed.partition_point(jump => jump.line <= last)])
   found
 }

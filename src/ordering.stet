@@ -12,8 +12,8 @@ import ./spans { Spans }
 
 pub type Bits = Int where 0 <= it < 64
 
-// The entries of a piece that belong to the slice.
-pub data Part { piece: Piece, runs: [Run] }
+// The entries of a piece that belong to the slice, which is all of them if `runs` is none.
+pub data Part { piece: Piece, runs: [Run]? = none }
 
 // A ticket's time is counted from the microsecond `first`. If it's exact it's in nanoseconds, and
 // otherwise it's in microseconds, without the last `lost_bits`.
@@ -28,7 +28,7 @@ pub type Order {
 
 // The entries have to be from `start` up to `end`.
 pub fn Order.new(take parts: List<Part>, start: Key, end: Key) -> Order {
-  parts.retain(part => not part.runs.is_empty())
+  parts.retain(part => part.runs?.size != 0)
   parts.sort_by(part => (part.piece.source, part.piece.spans.lines[0]))
   span_bits = bit_width(parts.map(part => part.piece.spans.count() - 1).max() else 0)
   place_bits = span_bits + bit_width(max(parts.size - 1, 0))
@@ -65,7 +65,8 @@ pub inline fn Order.time_of(self, ticket: u64) -> Int { Int(ticket >> @place_bit
 pub fn Order.sort(self, edit tickets: List<u64>) -> Size {
   var count = 0
   for number, part in @parts {
-    for run in part.runs {
+    whole = [Run { from: 0, to: part.piece.spans.count(), slice: 0 }]
+    for run in part.runs else whole[..] {
       end = count + run.to - run.from
       tickets.grow_to(end, 0)
       place = (number << @span_bits) + run.from

@@ -4,41 +4,71 @@
 // the windows would take several times what they hold.
 import ./spans { Buffer }
 
-// Beyond this many spares, the oldest are dropped.
-const max_spares = 128
+// There are four sizes of buffer to each doubling, from this one up.
+const least_room = 2048
+const classes_per_doubling = 4
 
-// A buffer that has room for this much text.
-pub data Sized { buffer: Buffer, room: Size }
+type Class = Int where 0 <= it < 200
 
-// Keeps no buffer with more than `max_room`.
-pub type Pool { max_room: Size, spares: List<Sized> = [] }
+fn room_of(class: Class) -> Size {
+  (least_room + least_room / 4 * (class % classes_per_doubling)) << (class / classes_per_doubling)
+}
 
-pub fn Pool.new(max_room: Size) -> Pool { Pool { max_room } }
+// Returns the smallest class that has this much room.
+fn class_for(size: Size) -> Class {
+  var class = classes_per_doubling * max(u64(size / least_room).bit_width() - 1, 0)
+  while room_of(class) < size { class += 1 }
+  class
+}
 
-// Returns the smallest spare that has this much room, unless it's much too large.
+pub type Sized { pub buffer: Buffer, class: Class }
+
+// `spares` has a list for each class. The room in all of them is `held`, and at most `limit`.
+pub type Pool { limit: Size, held: Size = 0, spares: List<List<Sized>> = [] }
+
+pub fn Pool.new(limit: Size) -> Pool { Pool { limit } }
+
+// Returns the smallest spare that has this much room, unless it's over twice too large.
 pub fn Pool.borrow(edit self, size: Size) -> Sized? {
-  best =
-    try @spares.find_min_by(spare => if spare.room < size { Int.max_value() } else { spare.room })
-  if size <= @spares[best].room <= 2 * size + 1024 { @spares.remove(best) } else { none }
+  least = class_for(size)
+  for class in least..min(least + classes_per_doubling, @spares.size) {
+    if @spares[class].pop() is some(spare) {
+      @held -= room_of(class)
+      return spare
+    }
+  }
+
+  none
 }
 
 pub fn Pool.give_back(edit self, take used: Sized) {
-  if used.room > @max_room { return }
-  if @spares.size == max_spares { @spares.remove(0) }
+  if @held + room_of(used.class) > @limit { return }
+  @held += room_of(used.class)
   used.buffer.empty()
-  @spares.push(used)
+  @spares.grow_to(used.class + 1, [])
+  @spares[used.class].push(used)
 }
 
 pub locked port Spares = Pool { borrow, give_back }
 
 // Returns an empty buffer for entries with this much text, of which there are `count`.
 pub fn buffer_for(size: Size, count: Size) -> Sized {
-  room = size + size / 8
-  Spares.borrow(size) else Sized { buffer: Buffer.with_capacity(room, count + count / 4), room }
+  class = class_for(size)
+  Spares.borrow(size)
+    else Sized { buffer: Buffer.with_capacity(room_of(class), count + count / 2), class }
 }
 
-test "a pool lends the best fit, once" {
-  var pool = Pool.new(10_000)
-  for room in [3000, 2000, 9000, 20_000] { pool.give_back(Sized { buffer: Buffer {}, room }) }
-  expect [1500, 1500, 1500, 15_000].map(size => pool.borrow(size)?.room) == [2000, 3000, none, none]
+test "a class has room, and wastes at most a quarter" (size: u32) {
+  expect size <= room_of(class_for(size)) <= max(Int(size) + size / 4, least_room)
+}
+
+test "a pool lends the best fit, once, and keeps within its limit" {
+  var pool = Pool.new(20_000)
+  for room in [2560, 2048, 8192, 16_384] {
+    pool.give_back(Sized { buffer: Buffer {}, class: class_for(room) })
+  }
+
+  lent =
+    [1700, 1700, 1700, 16_000].map(size => pool.borrow(size).map(spare => room_of(spare.class)))
+  expect lent == [2048, 2560, none, none]
 }

@@ -62,8 +62,8 @@ type Border { start: Key, first_block: Size }
 // The last border only ends the last slice.
 pub type Plan { sequence: Sequence, borders: List<Border> }
 
-// Gives each slice blocks of up to about this total weight.
-pub fn plan(indexes: [Index], slice_weight: Size) -> Plan {
+// Gives each slice blocks of up to about this total weight. `capacity` is that of all the windows.
+pub fn plan(indexes: [Index], slice_weight: Size, capacity: Size) -> Plan {
   sequence = Sequence.new(indexes)
   var borders = List<Border>(), at = 0
   borders.reserve_exact(sequence.tickets.size / 4)
@@ -73,6 +73,14 @@ pub fn plan(indexes: [Index], slice_weight: Size) -> Plan {
   }
 
   if indexes.filter_map(index => index.latest()).max() is some(latest) {
+    // The windows may be full after the last block, so more slices share out the time that's left.
+    last_floor = first_key(indexes, sequence.at(at - 1)).time.micros
+    step = (latest - last_floor) / (capacity / slice_weight + 1) + 1
+    for part in 1..=(latest - last_floor) / step {
+      start = Key { time: Instant { micros: last_floor + part * step }, source: 0, line: 0 }
+      borders.push(Border { start, first_block: at })
+    }
+
     end = Key { time: Instant { micros: latest, nanos: 999 }, source: indexes.size, line: 0 }
     borders.push(Border { start: end, first_block: at })
   }

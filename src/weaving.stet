@@ -7,17 +7,17 @@
 import cores
 import ./blocks { Index }
 import ./entries { Entry, Key }
-import ./jumps { Jump }
 import ./logs { Log }
 import ./ordering { Order, Part }
 import ./outlets { Outbox, Outlet, Output, Target }
-import ./pieces { Parcel, Piece, Run, Windows }
+import ./pieces { Segment }
 import ./pools { Pool, Spares }
 import ./side_sort { Sorted }
 import ./slices { Place, Plan }
 import ./spans { Buffer }
 import ./timeline { Label, Sheet, Writer }
 import ./turns { Turns }
+import ./waiting { Deposit, Waiting, Windows }
 
 // What the earlier slices have left for the later ones.
 type Pending { windows: Windows, stragglers: Sorted }
@@ -39,13 +39,14 @@ pub data Job {
   sources: [Log],
   indexes: [Index],
   entry_count: Size,
+  capacity: Size,  // of all the windows together
   cores: Size,
   slice_weight: Size,
   out: Path?,
 }
 
 pub fn write_timeline(job: Job, take stragglers: Sorted) {
-  plan = slices.plan(job.indexes, job.slice_weight)
+  plan = slices.plan(job.indexes, job.slice_weight, job.capacity)
   workers = min(min(job.cores, cores.most_threads), plan.slice_count())
   target = Target {
     slice_count: plan.slice_count(),
@@ -55,7 +56,7 @@ pub fn write_timeline(job: Job, take stragglers: Sorted) {
 
   with Slices = Dealer { count: plan.slice_count() },
       Backlog = turns.new(Pending { windows: Windows.new(), stragglers }),
-      Spares = Pool.new(job.slice_weight / 8),
+      Spares = Pool.new(4 * job.slice_weight),
       Output = turns.new(Size(0)),
       Outbox = outlets.Mail.new() {
     if workers == 0 { target.finish(0) }
@@ -72,6 +73,8 @@ type Desk {
   labels: [Label],
   writer: Writer,
   buffer: Buffer,
+  deposit: Deposit = Deposit.new(),
+  released: Waiting = Waiting.new(),
   tickets: List<u64> = [],
   line_digits: List<u64> = [],
 }
@@ -92,11 +95,10 @@ fn write_slices(job: Job, plan: Plan, target: Target) {
 
 // Leaves a slice's entries in the writer, which may still have the one before.
 fn Desk.weave(edit self, job: Job, plan: Plan, target: Target, slice: Size) {
-  var parcels = List<Parcel>()
   @buffer.clear()
-  loaded = plan.blocks(slice).map(place => {
+  var segments = plan.blocks(slice).map(place => {
     @writer.deliver_if_due()
-    load(job, place, plan, slice, edit @buffer, edit parcels)
+    load(job, place, plan, slice, edit @buffer, edit @deposit)
   })
 
   // Whoever has the backlog may be waiting for what's in the writer.
@@ -106,15 +108,12 @@ fn Desk.weave(edit self, job: Job, plan: Plan, target: Target, slice: Size) {
   }
 
   end = plan.end(slice)
-  released = pending.windows.exchange(slice, parcels)
+  pending.windows.exchange(slice, edit @deposit, edit @released)
   var (stragglers, unfinished) = take_stragglers(pending, end, job.slice_weight)
 
-  whole_runs = released.map(parcel => Run { from: 0, to: parcel.piece().spans.count(), slice })
-  var parts = loaded.map(block => Part { piece: block.piece(@buffer), runs: block.due })
-  for at, parcel in released {
-    parts.push(Part { piece: parcel.piece(), runs: whole_runs[at..=at] })
-  }
-
+  @released.unpack_loose(edit @buffer, edit segments)
+  var parts = segments.map(each => Part { piece: each.piece(@buffer), runs: each.due })
+  for parcel in @released.parcels { parts.push(Part { piece: parcel.piece() }) }
   order = Order.new(parts, plan.start(slice), end)
   @writer.deliver_if_due()
   count = order.sort(edit @tickets)
@@ -134,7 +133,7 @@ fn Desk.weave(edit self, job: Job, plan: Plan, target: Target, slice: Size) {
   }
 
   @writer.add_all(sheet, tickets[done..])
-  pieces.recycle(released)
+  @released.recycle_parcels()
 }
 
 // Takes the stragglers before `end`, and passes the backlog on. If they weigh more than `limit`, it
@@ -146,34 +145,24 @@ fn take_stragglers(take pending: Pending, end: Key, limit: Size) -> (List<Entry>
   (taken, none)
 }
 
-// A block whose entries are `from` to `to` in a buffer. Those in the runs belong to this slice.
-type Loaded { source: Size, from: Size, to: Size, jumps: List<Jump>, due: List<Run> = [] }
-
-fn Loaded.piece(self, buffer: Buffer) -> Piece {
-  Piece {
-    source: @source,
-    text: buffer.text,
-    spans: buffer.spans().part(@from, @to),
-    jumps: @jumps,
-  }
-}
-
 // Reads one of a slice's blocks into the buffer, and copies what belongs to later slices into
-// parcels.
+// the deposit.
 fn load(
   job: Job,
   place: Place,
   plan: Plan,
   slice: Size,
   edit buffer: Buffer,
-  edit parcels: List<Parcel>,
-) -> Loaded {
+  edit deposit: Deposit,
+) -> Segment {
   (index, from) = (job.indexes[place.source], buffer.table.count)
   jumps_found = index.read(job.sources[place.source], place.number, edit buffer)
   buffer.end_last_line()
-  var block = Loaded { source: place.source, from, to: buffer.table.count, jumps: jumps_found }
+  var block = Segment { source: place.source, from, to: buffer.table.count, jumps: jumps_found }
   floor = index.blocks[place.number].floor()
-  block.due = block.piece(buffer).divide(floor, plan, slice, edit parcels)
+  (due, early) = block.piece(buffer).divide(floor, plan, slice)
+  deposit.add(block.piece(buffer), early)
+  block.due = due
   block
 }
 
