@@ -2,7 +2,6 @@
 //
 // Lines are found 64 bytes at a time. One that matches the pattern of an earlier timestamp is read
 // by that, and only the others go to the parser.
-import hint
 import masks
 import cpu/simd512
 import ./clocks
@@ -111,7 +110,6 @@ simd fn find_line_ends<usual>(text: [u8], edit ends: [u16; stretch_bytes + 2]) -
     }
 
     if here > usual {
-      hint.cold_path()
       for index in usual..here {
         ends[count + index] = u16(at + found.trailing_zeros() + 1)
         found = masks.clear_first_set_bit(found)
