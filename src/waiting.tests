@@ -1,0 +1,27 @@
+import ./pools { Pool }
+
+test "each entry that waits comes back unchanged, for its own slice" {
+  count = 100
+  var buffer = Buffer {}
+  for at in 0..count {
+    text = "entry {at}\n"
+    buffer.extend(text.size).copy_from(text)
+    buffer.table.begin_entry(Instant { micros: at }, at + 1)
+    buffer.table.end_at(buffer.size)
+  }
+
+  jumps = [Jump { line: count, by: -1h }]
+  block = Piece { source: 3, text: buffer.text, spans: buffer.spans(), jumps }
+  var windows = Windows.new(), deposit = Deposit.new(), released = Waiting.new()
+  with Spares = Pool.new(0) {
+    deposit.add(block, List.filled_by(count, at => Run { from: at, to: at + 1, slice: at }))
+  }
+
+  for slice in 0..count {
+    windows.exchange(slice, edit deposit, edit released)
+    var unpacked = Buffer {}, segments = List<Segment>()
+    released.unpack_loose(edit unpacked, edit segments)
+    expect unpacked.table.count == 1
+    expect segments.map(each => each.piece(unpacked).entry(0)) == [block.entry(slice)]
+  }
+}
