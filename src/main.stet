@@ -73,7 +73,7 @@ fn run(given: Options, grain: Grain) {
     sources,
     indexes,
     entry_count: measured.sum(survey => survey.entry_count),
-    capacity: shares.windows.sum(),
+    capacities: shares.windows,
     cores: grain.cores,
     slice_weight: grain.slice_weight(indexes),
     out: given.out?.path(),

@@ -62,30 +62,53 @@ type Border { start: Key, first_block: Size }
 // The last border only ends the last slice.
 pub type Plan { sequence: Sequence, borders: List<Border> }
 
-// Gives each slice blocks of up to about this total weight. `capacity` is that of all the windows.
-pub fn plan(indexes: [Index], slice_weight: Size, capacity: Size) -> Plan {
+// Gives each slice blocks of up to about this total weight. `capacities` are the logs' windows'.
+pub fn plan(indexes: [Index], slice_weight: Size, capacities: [Size]) -> Plan {
   sequence = Sequence.new(indexes)
+  var cuts = Deque.of(draining_cuts(indexes, slice_weight, capacities))
   var borders = List<Border>(), at = 0
   borders.reserve_exact(sequence.tickets.size / 4)
   while at < sequence.tickets.size {
-    borders.push(Border { start: first_key(indexes, sequence.at(at)), first_block: at })
+    start = first_key(indexes, sequence.at(at))
+    add_border(Border { start, first_block: at }, edit cuts, edit borders)
     at = sequence.end_of_slice(indexes, at, slice_weight)
   }
 
   if indexes.filter_map(index => index.latest()).max() is some(latest) {
-    // The windows may be full after the last block, so more slices share out the time that's left.
-    last_floor = first_key(indexes, sequence.at(at - 1)).time.micros
-    step = (latest - last_floor) / (capacity / slice_weight + 1) + 1
-    for part in 1..=(latest - last_floor) / step {
-      start = Key { time: Instant { micros: last_floor + part * step }, source: 0, line: 0 }
-      borders.push(Border { start, first_block: at })
-    }
-
     end = Key { time: Instant { micros: latest, nanos: 999 }, source: indexes.size, line: 0 }
-    borders.push(Border { start: end, first_block: at })
+    add_border(Border { start: end, first_block: at }, edit cuts, edit borders)
   }
 
   Plan { sequence, borders }
+}
+
+// Each cut that comes before the border begins a slice that has no blocks.
+fn add_border(border: Border, edit cuts: Deque<Key>, edit borders: List<Border>) {
+  while cuts.first() is some(start) and start.is_before(border.start) {
+    borders.push(Border { ..border, start })
+    _ = cuts.pop_front()
+  }
+
+  borders.push(border)
+}
+
+// A window may be full after its log's last block, and one slice would have to copy all of that.
+// So these keys, which are in order, share out the time that's left in each log.
+fn draining_cuts(indexes: [Index], slice_weight: Size, capacities: [Size]) -> List<Key> {
+  var times = List<Int>()
+  for source, index in indexes {
+    from = index.blocks.max_by(block => block.floor_micros)?.floor_micros else continue
+
+    // The latest tenth are left out, in case a few entries are from the far future.
+    ends = index.blocks.filter(block => block.latest >= from).map(block => block.latest).sorted()
+    left = ends[ends.size - 1 - ends.size / 10] - from
+    step = left / (capacities[source] / slice_weight + 1) + 1
+    for part in 1..=left / step { times.push(from + part * step) }
+  }
+
+  times.sort()
+  times.dedup()
+  times.map(micros => Key { time: Instant { micros }, source: 0, line: 0 })
 }
 
 // Ends a slice at the widest gap between floors, once it's half full. What its blocks have beyond

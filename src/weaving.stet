@@ -39,14 +39,14 @@ pub data Job {
   sources: [Log],
   indexes: [Index],
   entry_count: Size,
-  capacity: Size,  // of all the windows together
+  capacities: [Size],  // of the windows
   cores: Size,
   slice_weight: Size,
   out: Path?,
 }
 
 pub fn write_timeline(job: Job, take stragglers: Sorted) {
-  plan = slices.plan(job.indexes, job.slice_weight, job.capacity)
+  plan = slices.plan(job.indexes, job.slice_weight, job.capacities)
   workers = min(min(job.cores, cores.most_threads), plan.slice_count())
   target = Target {
     slice_count: plan.slice_count(),
