@@ -12,7 +12,9 @@ import ./spans { Buffer }
 // With less text than this, a buffer's overhead would be more than the entries' weights allow for.
 // Such loose entries are written as records instead, on pages that are used again and again.
 const least_parcel_bytes = 4096
-const page_bytes = 16_384
+
+// Thousands of slices may each have a page that's nearly empty, so pages are small.
+const page_bytes = 4096
 
 // A record is these words, and then the entry's text. A block is known by its first line.
 type Word = size | source | block_line | micros | nanos | line | jump
