@@ -42,29 +42,36 @@ Standard error says how disordered each log was.
 It exits with 2 for a mistake on the command line, and with 1 if a file can't be used.
 
 ## How it works
-1. **Measure** (src/surveys.stet). An entry *strays* as far as the memory that it takes to hold the entries above it that have later times. A window repairs it if it's at least that large. So one entry from the far future puts all the rest "out of order", though they stray very little.
+1. **Measure** (src/surveys.stet). An entry *strays* as far as the memory that it takes to hold the entries above it that have later times. A window repairs it if it's at least that large. So one entry from the far future puts all the rest "out of order", though they stray very little. This pass also indexes each log in *blocks* that can be read by themselves.
 2. **Share** (src/sharing.stet). Up to three quarters of the memory goes to the windows that save the most entries for their bytes, and the rest to the side sort.
-3. **Spill** (src/passes.stet). Only a log that strays beyond its window is read for its stragglers. The side sort keeps them in memory, or in `$TMPDIR` if there are too many.
-4. **Merge** (src/passes.stet). The logs go through their windows, and are merged with the stragglers.
+3. **Spill** (src/stragglers.stet). Only the blocks that stray beyond their window are searched for stragglers. The side sort keeps those in memory, or in `$TMPDIR` if there are too many.
+4. **Merge** (src/weaving.stet). The timeline is cut into *slices* of time, and blocks are read in order of their earliest entries. Each core reads, sorts and formats a whole slice, and merges it with the stragglers. An entry that's read before its slice waits in the windows.
 
-Beyond `--memory`, it takes about 10 MB, and a buffer of up to a few hundred kilobytes for each log. An entry is always held whole, so a giant one takes about four times its size.
-
-These times are for logs of 940 MB and 8 million entries each, in the page cache, with the default memory and the output discarded.
+## Time and memory
+These times are from four cores with AVX-512, with the logs in the page cache, the default memory and the output discarded. The machine was shared, so they vary. bench/make_load.py writes the incident's logs.
 
 | Input | Time | Peak memory |
 |-|-:|-:|
-| In order | 1.4 s | 13 MB |
-| With bursts and 400 very late entries | 2.4 s | 51 MB |
-| Fully shuffled | 9.1 s | 49 MB |
-| Four nearly ordered logs (`sort -S 64M` takes 14.9 s) | 7.7 s | 52 MB |
+| An incident: eight nearly ordered logs, 2 GB and 16 million entries | 0.4 to 0.7 s | 20 MB |
+| The same on one core | 1.6 to 2.2 s | 12 MB |
+| The same with `--out`, which waits for the disk | about 3 s | 25 MB |
+| One log of 1 GB and 8 million entries, in order | 0.4 to 0.6 s | 10 MB |
+| The same, fully shuffled | 10 to 11 s | 105 MB |
+| Three entries | 1 ms | 3 MB |
+
+`--memory` limits the windows and the side sort, and not the whole process. Beyond it, the program takes:
+- about 3 MB for each core, or up to about 10 MB if the logs are badly shuffled. `taskset` limits the cores that it uses.
+- up to a few hundred kilobytes for each log.
+- an index and buffers that grow with the square root of a log's size. A fully shuffled log of 4 GB takes 135 MB in all.
+- a few times the size of a giant entry, on each core that has one, since an entry is always held whole.
 
 ## What's proved, and what isn't
 These are proved:
-- Two entries compare by time, then by log, and then by line.
-- A correction adds exactly the shifts that cover the line, and is refused only outside the years 0000 to 9999.
-- A window gives back exactly the entries that it was given, unchanged and in order.
 - The shares of the windows and the side sort add up to `--memory`, and a log in which no disorder was measured gets no window.
+- The full comparison of two entries goes by time, then by log, and then by line. Most entries are sorted as packed numbers instead, and it's only tested that those agree with it.
+- Correcting one timestamp adds exactly the shifts that cover its line, and is refused only outside the years 0000 to 9999. Carrying that correction over to the similar timestamps below it is only tested.
+- The window that's used to pick out stragglers gives back exactly the times and sizes that it was given, in order of time. Holding the entries' text until its slice is only tested.
 
-Every run checks that each pass read the same bytes, by their checksum, and that the timeline has as many entries as the logs.
+Every run checks that each pass read the same bytes, by each block's checksum, and that the timeline has as many entries as the logs.
 
-The rest is only tested: reading timestamps and entries, measuring, which entries spill (and that an ordered log spills none), the side sort, the merge and the jumps. The whole timeline is compared with a plain sort's, on generated logs, corrections and memory sizes, and on 70 MB through the built program. `--out` is tested against kills, power cuts and a failing disk. Real memory use was measured by hand.
+The rest is only tested: reading timestamps and entries, measuring, which entries spill (and that an ordered log spills none), the side sort, the merge and the jumps. The whole timeline and the measurements are compared with a plain version's (src/plain.tests), on generated logs, corrections, memory sizes and numbers of cores. The built program is compared with a plain sort on 70 MB of oddly shaped logs, and on a 50 MB incident. `--out` is tested against kills, power cuts and a failing disk. Real memory use was measured by hand.
