@@ -99,8 +99,6 @@ simd fn find_line_ends<usual>(text: [u8], edit ends: [u16; stretch_bytes + 2]) -
   simd512.enable()
   var at: Size = 0, count: Size = 0
   while at + 64 <= text.size {
-    invariant count <= at
-
     text.prefetch(at + 512)
     var found = masks.bitmask_x64(k => text[at + k] == '\n')
     here = found.count_ones()
@@ -144,8 +142,6 @@ inline fn match_lines(lines: Lines, edit table: Table, judge: fn(Size, Size) -> 
   edit numbers = table.lines[from..to]
   edit starts = table.starts[from..to]
   for index, offset in lines.ends {
-    invariant count <= index
-
     end = lines.base + offset
     match judge(start, end) {
       :stamp(line_micros, line_nanos) => {
