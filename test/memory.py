@@ -1,0 +1,56 @@
+#!/usr/bin/env python3
+"""Holds the real memory of the built program, $PROGRAM, to the figures in README.md."""
+import os
+import sys
+
+MB = 1 << 20
+COUNT = 2_000_000  # entries of 100 bytes, so each log is far larger than any limit below
+
+NEARLY_ORDERED = 25 * MB
+
+# What the program may take beyond --memory.
+FIXED = 5 * MB
+PER_CORE = 10 * MB
+
+# The time of each log's entry number i, in milliseconds.
+SHAPES = {
+    "ordered": lambda i: i,
+    "straggling": lambda i: i // 2 if i % 10_000 == 0 else i ^ 15,
+    "reversed": lambda i: COUNT - i,
+    "shuffled": lambda i: i * 1_236_067 % COUNT,
+}
+
+if sys.platform != "linux":
+    with open(os.environ["SKIP_FILE"], "w") as skip:
+        skip.write("it takes Linux to limit the cores")
+    sys.exit()
+
+CORES = sorted(os.sched_getaffinity(0))[:4]
+
+
+def peak_memory(memory, cores):
+    """A child's peak starts at its parent's size, so this script must stay small."""
+    os.sched_setaffinity(0, cores)
+    command = [os.environ["PROGRAM"], "log", "-q", "--format", "log=unix", "-m", str(memory)]
+    discard = (os.POSIX_SPAWN_OPEN, 1, os.devnull, os.O_WRONLY, 0)
+    environment = {**os.environ, "TMPDIR": os.getcwd()}
+    child = os.posix_spawn(command[0], command, environment, file_actions=[discard])
+    _, status, usage = os.wait4(child, 0)
+    assert status == 0, f"{command} ended with {status}"
+    return usage.ru_maxrss * 1024
+
+
+def limit(name, memory, cores):
+    # A log that's nearly in order needs next to none of what it's allowed.
+    if name in ("ordered", "straggling"):
+        return NEARLY_ORDERED
+    return memory + FIXED + len(cores) * PER_CORE
+
+
+for name, time_of in SHAPES.items():
+    with open("log", "w") as log:
+        log.writelines(f"{1_800_000_000_000 + time_of(i)} {'x' * 85}\n" for i in range(COUNT))
+    for memory, cores in [(4 * MB, CORES), (64 * MB, CORES[:1]), (64 * MB, CORES)]:
+        peak, most = peak_memory(memory, cores), limit(name, memory, cores)
+        case = f"{name}, with {memory // MB}M on {len(cores)} cores"
+        assert peak <= most, f"{case}, took {peak // MB} MB, and may take {most // MB} MB"
