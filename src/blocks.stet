@@ -90,8 +90,8 @@ fn Cutter.read_more(edit self, log: Log, bytes: Size) {
   from = @buffer.size
   left = log.size - @offset - from
   log.read(@offset + from, edit @buffer.extend(min(bytes, left)))
-  @scanner.scan(log, edit @buffer, from)
-  if left <= bytes { @scanner.finish(log, edit @buffer) }
+  @scanner.scan(edit @buffer, from)
+  if left <= bytes { @scanner.finish(edit @buffer) }
 }
 
 // `start` is the block's offset in its log, and `line` is its first line. Any of its entries that
@@ -195,7 +195,7 @@ pub fn Index.read(self, log: Log, number: Size, edit buffer: Buffer) -> List<Jum
   if crc.crc32c(0, text) != block.checksum { fail log.unusable(:changed) }
 
   var scanner = Scanner.new(log, block.line)
-  scanner.scan(log, edit buffer, from)
-  scanner.finish(log, edit buffer)
+  scanner.scan(edit buffer, from)
+  scanner.finish(edit buffer)
   @jumps.jumps_in(buffer.spans().from(first + @headings_in(number)), block.start - from)
 }

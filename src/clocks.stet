@@ -37,8 +37,22 @@ pub fn correct(stamp: Instant, line: Size, corrections: [Correction]) -> Instant
 
 // Returns how far the lines from this one on are all covered by the same corrections.
 pub fn last_line_alike(line: Size, corrections: [Correction]) -> Int {
+  claim result >= line
+  claim every later: Int {
+    if line <= later <= result {
+      total_shift(later, corrections) == total_shift(line, corrections)
+    }
+  }
+
   var last = Int.max_value()
-  for Correction { lines, .. } in corrections {
+  for at, Correction { lines, .. } in corrections {
+    invariant last >= line
+    invariant every later: Int {
+      if line <= later <= last {
+        total_shift(later, corrections[..at]) == total_shift(line, corrections[..at])
+      }
+    }
+
     if line < lines.first {
       last = min(last, lines.first - 1)
     } else if line <= lines.last {
@@ -49,7 +63,7 @@ pub fn last_line_alike(line: Size, corrections: [Correction]) -> Int {
   last
 }
 
-spec fn total_shift(line: Int, corrections: [Correction]) -> Int {
+pub spec fn total_shift(line: Int, corrections: [Correction]) -> Int {
   corrections.sum(each => if each.lines.first <= line <= each.lines.last {
     each.shift.micros()
   } else {

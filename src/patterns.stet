@@ -33,8 +33,8 @@ pub type Pattern {
   nanos_mask: u32,
 }
 
-// Makes a pattern from a line that was parsed as `time`, which may have been corrected. `text` is
-// the line from its marker on. Returns none for a timestamp that's unusual.
+// Makes a pattern from a line that was parsed as `time`. `text` is the line from its marker on.
+// Returns none for a timestamp that's unusual.
 pub fn learn(text: [u8], layout: Layout, time: Instant) -> Pattern? {
   start = layout.marker.size + Int(text[layout.marker.size] == '[')
   if not text[start].is_digit() { return none }
@@ -71,6 +71,22 @@ pub fn learn(text: [u8], layout: Layout, time: Instant) -> Pattern? {
   padded[..last_at].copy_from(text[..last_at])
   pattern.base = try Base.of(time.micros - pattern.micros(padded))
   pattern
+}
+
+// Returns a pattern that reads every time this much later, unless that could be out of range.
+pub fn Pattern.shifted(self, micros: Int) -> Pattern? {
+  claim if result is some(later) { later.is_shift_of(self, micros) }
+
+  Pattern { ..self, base: try Base.of(@base + micros) }
+}
+
+pub spec fn Pattern.is_shift_of(self, other: Pattern, micros: Int) -> Bool {
+  self == Pattern { ..other, base: @base } and @base == other.base + micros
+}
+
+// Whether the pattern reads this time at `at`.
+pub spec fn Pattern.reads_at(self, text: [u8], at: Int, micros: Int) -> Bool {
+  0 <= at <= text.size - reach and micros == @base + @offset(text[at..at + reach])
 }
 
 // Returns where the fraction's digits start and end. They're both `at` if there aren't any.
@@ -111,8 +127,7 @@ pub inline fn Pattern.mismatches(self, text: [u8]) -> u64 {
 pub inline fn Pattern.micros(self, text: [u8]) -> Micros {
   require text.size == reach
 
-  word = u64(text.load_le16(@seconds_at)) | (text.load_le64(@fraction_at) <<% 16)
-  @base + eight_digits(word & @micros_mask)
+  @base + @offset(text)
 }
 
 pub inline fn Pattern.nanos(self, text: [u8]) -> u16 {
@@ -121,6 +136,14 @@ pub inline fn Pattern.nanos(self, text: [u8]) -> u16 {
   if @nanos_mask == 0 { return 0 }
   word = text.load_le32(@fraction_at + 6) & @nanos_mask
   u16((word & 0xf) * 100 + ((word >> 8) & 0xf) * 10 + ((word >> 16) & 0xf))
+}
+
+// The microseconds in a match's seconds and fraction.
+inline fn Pattern.offset(self, text: [u8]) -> u32 {
+  require text.size == reach
+
+  word = u64(text.load_le16(@seconds_at)) | (text.load_le64(@fraction_at) <<% 16)
+  eight_digits(word & @micros_mask)
 }
 
 // Reads a digit from each byte, starting with the lowest. Each step joins neighbors, and the

@@ -4,7 +4,7 @@
 // by that, and only the others go to the parser.
 import masks
 import cpu/simd512
-import ./clocks
+import ./clocks { total_shift }
 import ./instant { Instant, Micros }
 import ./logs { Log }
 import ./patterns { Pattern, reach }
@@ -14,24 +14,33 @@ import ./stamps
 // Text is scanned in stretches that stay in the fastest cache.
 const stretch_bytes = 4096
 
-// `line` is the number of the first line whose end hasn't been seen. The pattern includes the log's
-// corrections, so it only holds as far as `last_line_alike`.
+// `line` is the number of the first line whose end hasn't been seen. `uncorrected` is the pattern
+// as it was learned.
 pub type Scanner {
+  log: read Log,
   parser: stamps.Parser,
   line: Size,
   pattern: Pattern? = none,
+  uncorrected: ProofOnly<Pattern?> = proof_only(none),
   last_line_alike: Int = 0,
 }
+  // The pattern has the corrections of every line that it may still be used for.
+  claim if @pattern is some(pattern) {
+    @uncorrected is some(uncorrected) and every line: Int {
+      if @line <= line <= @last_line_alike {
+        pattern.is_shift_of(uncorrected, total_shift(line, @log.settings.corrections))
+      }
+    }
+  }
 
 // The text has to begin with an entry, whose line this is.
 pub fn Scanner.new(log: Log, line: Size) -> Scanner {
-  Scanner { parser: stamps.Parser.new(log.settings.layout), line }
+  Scanner { log, parser: stamps.Parser.new(log.settings.layout), line }
 }
 
 // Takes in the lines that end after `from`, which is where the new part of the buffer starts.
-pub fn Scanner.scan(edit self, log: Log, edit buffer: Buffer, from: Size) {
+pub fn Scanner.scan(edit self, edit buffer: Buffer, from: Size) {
   var ends = [u16(0); stretch_bytes + 2], has_short_lines = false
-  marker = log.settings.layout.marker.bytes
   for base in from..buffer.size by stretch_bytes {
     stretch = buffer.text[base..min(base + stretch_bytes, buffer.size)]
     count = if has_short_lines {
@@ -44,51 +53,86 @@ pub fn Scanner.scan(edit self, log: Log, edit buffer: Buffer, from: Size) {
     buffer.table.make_room(count)
     var done = 0
     while done < count {
-      if @pattern is some(pattern) and @line <= @last_line_alike {
-        alike = ends[done..done + min(count - done, @last_line_alike - @line + 1)]
-        lines = Lines { first: @line, base, ends: alike }
-        taken = if marker.is_empty() {
-          match_at_start(pattern, buffer.text, lines, edit buffer.table)
-        } else {
-          match_at_marker(pattern, marker, buffer.text, lines, edit buffer.table)
-        }
-
-        (@line, done) = (@line + taken, done + taken)
-      }
-
+      done += @add_alike(buffer.text, base, ends[done..count], edit buffer.table)
       if done < count {
-        @add_line(log, edit buffer, base + ends[done])
+        @add_line(edit buffer, base + ends[done])
         done += 1
       }
     }
   }
 }
 
-// Takes in a last line that has no newline, if there is one.
-pub fn Scanner.finish(edit self, log: Log, edit buffer: Buffer) {
-  if buffer.table.end() < buffer.size { @add_line(log, edit buffer, buffer.size) }
+// Takes in the lines that the pattern can read, and returns how many there were.
+fn Scanner.add_alike(edit self, text: [u8], base: Size, ends: [u16], edit table: Table) -> Size {
+  // Each new entry's time is what the uncorrected pattern reads, plus its own line's corrections.
+  claim every row in old table.count..table.count {
+    row < table.rows()
+      and @uncorrected is some(pattern)
+      and reads(
+        pattern,
+        text,
+        table.starts[row],
+        table.micros[row] - total_shift(table.lines[row], @log.settings.corrections),
+      )
+  }
+
+  pattern = @pattern else return 0
+  if @line > @last_line_alike { return 0 }
+  lines = Lines { first: @line, base, ends: ends[..min(ends.size, @last_line_alike - @line + 1)] }
+  marker = @log.settings.layout.marker.bytes
+  taken = if marker.is_empty() {
+    match_at_start(pattern, text, lines, edit table)
+  } else {
+    match_at_marker(pattern, marker, text, lines, edit table)
+  }
+
+  @line += taken
+  taken
 }
 
-fn Scanner.add_line(edit self, log: Log, edit buffer: Buffer, end: Size) {
-  line = buffer.text[buffer.table.end()..end]
-  if @parser.parse(line) is some(stamp) {
-    time = log.corrected(stamp, @line)
+// Whether the pattern reads this time somewhere from `start` on.
+spec fn reads(pattern: Pattern, text: [u8], start: Int, micros: Int) -> Bool {
+  any at in start..text.size { pattern.reads_at(text, at, micros) }
+}
+
+// Takes in a last line that has no newline, if there is one.
+pub fn Scanner.finish(edit self, edit buffer: Buffer) {
+  if buffer.table.end() < buffer.size { @add_line(edit buffer, buffer.size) }
+}
+
+fn Scanner.add_line(edit self, edit buffer: Buffer, end: Size) {
+  // A timestamp that's parsed gets its own line's corrections.
+  claim before Table.begin_entry(_, time, line) {
+    line == old @line and every stamps.Parser.parse(_, _) returned parsed {
+      if parsed is some(stamp) {
+        time.micros == stamp.micros + total_shift(line, old @log.settings.corrections)
+      }
+    }
+  }
+
+  text = buffer.text[buffer.table.end()..end]
+  if @parser.parse(text) is some(stamp) {
+    time = @log.corrected(stamp, @line)
     buffer.table.begin_entry(time, @line)
-    @learn(log, line, time)
+    @learn(text, stamp, time.micros - stamp.micros)
   } else if @line == 1 {
     // The lines above the first timestamp are an entry of their own, which borrows that time.
-    buffer.table.begin_entry(log.first_time else panic("a log with a line has a first time"), 1)
+    buffer.table.begin_entry(@log.first_time else panic("a log with a line has a first time"), 1)
   }
 
   buffer.table.end_at(end)
   @line += 1
 }
 
-fn Scanner.learn(edit self, log: Log, line: [u8], time: Instant) {
-  layout = log.settings.layout
+fn Scanner.learn(edit self, line: [u8], stamp: Instant, shift: Int) {
+  proved require shift == total_shift(@line, @log.settings.corrections)
+
+  layout = @log.settings.layout
   marker_at = line.find_bytes(layout.marker) else panic("a timestamp follows its marker")
-  @pattern = patterns.learn(line[marker_at..], layout, time)
-  @last_line_alike = clocks.last_line_alike(@line, log.settings.corrections)
+  learned = patterns.learn(line[marker_at..], layout, stamp)
+  @uncorrected = proof_only(learned)
+  @pattern = learned?.shifted(shift)
+  @last_line_alike = clocks.last_line_alike(@line, @log.settings.corrections)
 }
 
 // Lists the place after each newline, and returns how many there are. It writes `usual` ends for
@@ -164,7 +208,18 @@ inline fn match_lines(lines: Lines, edit table: Table, judge: fn(Size, Size) -> 
   taken
 }
 
+// Whether the table's entries from `from` on are among these lines, with the pattern's times.
+spec fn are_matches(pattern: Pattern, text: [u8], lines: Lines, table: Table, from: Size) -> Bool {
+  every row in from..table.count {
+    row < table.rows()
+      and lines.first <= table.lines[row] < lines.first + lines.ends.size
+      and reads(pattern, text, table.starts[row], table.micros[row])
+  }
+}
+
 simd fn match_at_start(pattern: Pattern, text: [u8], lines: Lines, edit table: Table) -> Size {
+  claim are_matches(pattern, text, lines, table, old table.count)
+
   simd512.enable()
   match_lines(lines, edit table, (start, _) => {
     window = text[start..start + reach]
@@ -184,6 +239,7 @@ simd fn match_at_marker(
   edit table: Table,
 ) -> Size {
   require 0 < marker.size < patterns.width
+  claim are_matches(pattern, text, lines, table, old table.count)
 
   simd512.enable()
   match_lines(lines, edit table, (start, end) => find_marked(pattern, marker, text, start, end))
@@ -199,6 +255,7 @@ inline fn find_marked(
   end: Size,
 ) -> Verdict {
   require 0 < marker.size < patterns.width
+  claim if result is :stamp(micros, _) { reads(pattern, text, start, micros) }
 
   (near, far) = (marker.size / 4, marker.size - 1)
   var from = start

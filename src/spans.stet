@@ -47,6 +47,11 @@ pub fn Table.spans(self) -> Spans {
   }
 }
 
+// How many rows there's room for.
+pub spec fn Table.rows(self) -> Int {
+  min(min(@micros.size, @nanos.size), min(@lines.size, @starts.size))
+}
+
 // Where the last entry's text ends.
 pub fn Table.end(self) -> Size { @starts[@count] }
 
