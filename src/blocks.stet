@@ -3,7 +3,7 @@
 import crc
 import ./entries
 import ./gauges { Extent }
-import ./instant { Instant, Micros }
+import ./instant { Instant, Micros, ShortNanos }
 import ./jumps { Jump }
 import ./logs { Log }
 import ./scanning { Scanner }
@@ -104,7 +104,7 @@ pub data Block {
   latest: Micros,
   count: u32,
   checksum: u32,
-  floor_nanos: u16,
+  floor_nanos: ShortNanos,
   bands: FarthestBands,
 }
 

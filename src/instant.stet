@@ -9,6 +9,7 @@ pub const first_micros = -62_167_219_200_000_000
 pub const end_micros = 253_402_300_800_000_000
 
 pub type Nanos = Int where 0 <= it < 1000
+pub type ShortNanos = u16 where it < 1000
 
 // The nanoseconds past a whole second.
 pub type Fraction = Int where 0 <= it < 1_000_000_000

@@ -3,10 +3,12 @@
 // Each entry is packed into one number, a ticket: its time within the slice, then its piece's place
 // in order of source position, and then its own place in the piece. Sorting those is much faster
 // than comparing keys.
+part proofs/ordering
+
 import cpu/simd512
 import sorted/numbers
 import ./entries { Key }
-import ./instant { Micros }
+import ./instant { Instant, Micros }
 import ./pieces { Piece, Run }
 import ./spans { Spans }
 
@@ -14,6 +16,13 @@ pub type Bits = Int where 0 <= it < 64
 
 // The entries of a piece that belong to the slice, which is all of them if `runs` is none.
 pub data Part { piece: Piece, runs: [Run]? = none }
+
+pub spec fn Part.has(self, at: Int) -> Bool {
+  0 <= at < @piece.spans.count() and match @runs {
+    some(runs) => any run in runs { run.from <= at < run.to }
+    none => true
+  }
+}
 
 // A ticket's time is counted from the microsecond `first`. If it's exact it's in nanoseconds, and
 // otherwise it's in microseconds, without the last `lost_bits`.
@@ -25,11 +34,22 @@ pub type Order {
   is_exact: Bool,
   lost_bits: Bits,
 }
+  claim are_in_source_order(@parts)
+  claim every part in @parts {
+    if part.runs is some(runs) { are_apart(runs) }
+  }
+
+  // Every entry's place fits in its ticket.
+  claim @span_bits <= @place_bits and @parts.size <= 1 << (@place_bits - @span_bits)
+  claim every part in @parts { part.piece.spans.count() <= 1 << @span_bits }
 
 // The entries have to be from `start` up to `end`.
 pub fn Order.new(take parts: List<Part>, start: Key, end: Key) -> Order {
+  claim is_permutation(result.parts, (old parts).filter(part => part.runs?.size != 0))
+
   parts.retain(part => part.runs?.size != 0)
   parts.sort_by(part => (part.piece.source, part.piece.spans.lines[0]))
+  if not is_in_source_order(parts) { panic("a slice has each entry once, in its log's order") }
   span_bits = bit_width(parts.map(part => part.piece.spans.count() - 1).max() else 0)
   place_bits = span_bits + bit_width(max(parts.size - 1, 0))
   spare_bits = 63 - place_bits - bit_width(end.time.micros - start.time.micros)
@@ -43,7 +63,93 @@ pub fn Order.new(take parts: List<Part>, start: Key, end: Key) -> Order {
   }
 }
 
-pub fn bit_width(number: Int) -> Int { u64(number).bit_width() }
+// Tickets break ties by their places, so those have to be in order of source position.
+fn is_in_source_order(parts: [Part]) -> Bool {
+  claim if result { are_in_source_order(parts) }
+  claim if result {
+    every part in parts {
+      if part.runs is some(runs) { are_apart(runs) }
+    }
+  }
+
+  var last = (-1, 0)
+  for number, Part { piece, runs } in parts {
+    invariant are_in_source_order(parts[..number])
+    invariant every part in parts[..number] {
+      if part.runs is some(all) { are_apart(all) }
+    }
+
+    invariant every part in parts[..number] {
+      every line in part.piece.spans.lines { (part.piece.source, line) <= last }
+    }
+
+    lines = piece.spans.lines
+    if (piece.source, lines[0]) <= last or not are_rising(lines) { return false }
+    if runs is some(all) and not runs_are_apart(all) { return false }
+    last = (piece.source, lines[lines.size - 1])
+  }
+
+  true
+}
+
+simd fn are_rising(lines: [Size]) -> Bool {
+  require not lines.is_empty()
+  claim if result {
+    every j in 0..lines.size {
+      every i in 0..j { lines[i] < lines[j] }
+    }
+  }
+
+  simd512.enable()
+  (above, below) = (lines[..lines.size - 1], lines[1..])
+  for at in 0..below.size {
+    invariant every j in 0..=at {
+      every i in 0..j { lines[i] < lines[j] }
+    }
+
+    if below[at] <= above[at] { return false }
+  }
+
+  true
+}
+
+fn runs_are_apart(runs: [Run]) -> Bool {
+  claim if result { are_apart(runs) }
+
+  var end = 0
+  for at, run in runs {
+    invariant are_apart(runs[..at]) and every above in runs[..at] { above.to <= end }
+
+    if not (end <= run.from <= run.to) { return false }
+    end = run.to
+  }
+
+  true
+}
+
+spec fn are_apart(runs: [Run]) -> Bool {
+  every j in 0..runs.size {
+    runs[j].from <= runs[j].to and every i in 0..j { runs[i].to <= runs[j].from }
+  }
+}
+
+spec fn are_in_source_order(parts: [Part]) -> Bool {
+  every q, later in parts {
+    every j, line in later.piece.spans.lines {
+      (every i in 0..j { later.piece.spans.lines[i] < line }) and every p in 0..q {
+        every above in parts[p].piece.spans.lines {
+          (parts[p].piece.source, above) < (later.piece.source, line)
+        }
+      }
+    }
+  }
+}
+
+pub fn bit_width(number: Int) -> Int {
+  claim 0 <= result < 64 and number < 1 << result
+
+  u64(number).bit_width()
+}
 
 pub inline fn Order.part_of(self, ticket: u64) -> Int {
   Int((ticket & ((u64(1) << @place_bits) - 1)) >> @span_bits)
@@ -63,30 +169,157 @@ pub inline fn Order.time_of(self, ticket: u64) -> Int { Int(ticket >> @place_bit
 
 // Writes the entries' tickets at the start of the list, in order, and returns how many there are.
 pub fn Order.sort(self, edit tickets: List<u64>) -> Size {
-  var count = 0
+  // There's a ticket for each of the slice's entries, and for nothing else.
+  claim result <= tickets.size and @are_tickets(tickets[..result])
+
+  // They're in the order of their full keys, and no key is there twice.
+  claim @are_in_order(tickets[..result])
+
+  count = @issue_all(edit tickets)
+  @sort_issued(edit tickets[..count])
+  count
+}
+
+pub spec fn Order.are_tickets(self, tickets: [u64]) -> Bool {
+  (every ticket in tickets { @is_ticket(ticket) }) and every number, part in @parts {
+    every at in 0..part.piece.spans.count() {
+      if part.has(at) { @has_ticket(tickets, number, at) }
+    }
+  }
+}
+
+spec fn Order.has_ticket(self, tickets: [u64], number: Int, at: Int) -> Bool {
+  any ticket in tickets { @part_of(ticket) == number and @span_of(ticket) == at }
+}
+
+// Whether a number names one of the slice's entries, and has that entry's time.
+pub spec fn Order.is_ticket(self, ticket: u64) -> Bool {
+  part = @parts.get(@part_of(ticket)) else return false
+  (spans, at) = (part.piece.spans, @span_of(ticket))
+  part.has(at) and @is_time_of(ticket >> @place_bits, spans.micros[at], spans.nanos[at])
+}
+
+// The same as `key`, but with a value for every number.
+pub spec fn Order.key_of(self, ticket: u64) -> Key {
+  if @parts.get(@part_of(ticket)) is some(part) and @span_of(ticket) < part.piece.spans.count() {
+    @key(ticket)
+  } else {
+    Key { time: Instant { micros: 0 }, source: 0, line: 0 }
+  }
+}
+
+pub spec fn Order.are_in_order(self, tickets: [u64]) -> Bool {
+  every j in 0..tickets.size {
+    every i in 0..j { @key_of(tickets[i]).is_before(@key_of(tickets[j])) }
+  }
+}
+
+fn Order.issue_all(self, edit tickets: List<u64>) -> Size {
+  claim result <= tickets.size and @are_tickets(tickets[..result])
+  claim are_distinct(tickets[..result])
+
+  var count: Size = 0
   for number, part in @parts {
+    invariant count <= tickets.size and @are_issued(tickets[..count], number, 0)
+
     whole = [Run { from: 0, to: part.piece.spans.count(), slice: 0 }]
-    for run in part.runs else whole[..] {
+    runs = part.runs else whole[..]
+    for index, run in runs {
+      invariant count <= tickets.size
+      invariant @are_issued(
+        tickets[..count],
+        number,
+        if index == 0 { 0 } else { runs[index - 1].to },
+      )
+
+      spec earlier = tickets[..count]
+      spec reached = if index == 0 { 0 } else { runs[index - 1].to }
+      proof gap_is_empty(part, index)
       end = count + run.to - run.from
       tickets.grow_to(end, 0)
-      place = (number << @span_bits) + run.from
-      @issue(part.piece.spans.part(run.from, run.to), place, edit tickets[count..end])
+      @issue_run(number, run, edit tickets[count..end])
+      prove tickets[..end] == earlier + tickets[count..end]
+      proof issues_on(self, earlier, tickets[count..end], number, reached, run)
       count = end
     }
   }
 
-  numbers.sort_u64s(edit tickets[..count])
-  if not @is_exact {
-    sort_ties(edit tickets[..count], @place_bits, (a, b) => @key(a).is_before(@key(b)))
+  count
+}
+
+fn Order.issue_run(self, number: Size, run: Run, edit tickets: [u64]) {
+  require tickets.size == run.to - run.from
+  claim run.to <= @parts[number].piece.spans.count()
+  claim every at, ticket in tickets {
+    @part_of(ticket) == number
+      and @span_of(ticket) == run.from + at
+      and if @parts[number].has(run.from + at) { @is_ticket(ticket) }
   }
 
-  count
+  spans = @parts[number].piece.spans.part(run.from, run.to)
+  proof fits_in_place(number, @span_bits, @place_bits)
+  @issue(spans, (number << @span_bits) + run.from, edit tickets)
+  prove every at, ticket in tickets {
+    @part_of(ticket) == number and @span_of(ticket) == run.from + at
+  } by {
+    splits_place(ticket, number, run.from + at, @span_bits, @place_bits)
+  }
+}
+
+fn Order.sort_issued(self, edit tickets: [u64]) {
+  proved require @are_tickets(tickets), are_distinct(tickets)
+  claim @are_tickets(tickets) and @are_in_order(tickets)
+
+  spec issued = tickets
+  numbers.sort_u64s(edit tickets)
+  proof still_tickets(self, issued, tickets)
+  proof sorted_but_for_ties(self, tickets)
+  if @is_exact { return }
+
+  var from = 0
+  while from < tickets.size {
+    invariant from >= 0 and @are_tickets(tickets) and are_distinct(tickets)
+    invariant @are_settled(tickets, from)
+
+    to = end_of_ties(tickets, from, @place_bits)
+    spec before = tickets
+    @sort_in_full(edit tickets[from..to])
+    proof still_tickets(self, before, tickets)
+    proof settles_ties(self, before, tickets, from, to)
+    from = to
+  }
+}
+
+fn Order.sort_in_full(self, edit tickets: [u64]) {
+  proved require are_distinct(tickets), every ticket in tickets { @is_ticket(ticket) }
+  claim is_permutation(tickets, old tickets) and @are_in_order(tickets)
+
+  if tickets.size > 1 { tickets.sort_with((a, b) => @key(a).is_before(@key(b))) }
+  proof permutation_distinct(tickets, old tickets, ticket => ticket)
+  prove every ticket in tickets { @is_ticket(ticket) }
+  prove every j in 0..tickets.size {
+    every i in 0..j { @key_of(tickets[i]).is_before(@key_of(tickets[j])) }
+  } by {
+    keys_differ(self, tickets[i], tickets[j])
+    prove not @key(tickets[j]).is_before(@key(tickets[i]))
+  }
+}
+
+spec fn are_distinct(tickets: [u64]) -> Bool {
+  every j in 0..tickets.size {
+    every i in 0..j { tickets[i] != tickets[j] }
+  }
 }
 
 type ExactMicros = Int where 0 <= it < 1 << 53
 
 simd fn Order.issue(self, spans: Spans, place: Size, edit tickets: [u64]) {
   require tickets.size == spans.micros.size
+  proved require place + tickets.size <= 1 << @place_bits
+  claim every at, ticket in tickets {
+    @place_of(ticket) == place + at
+      and @is_time_of(ticket >> @place_bits, spans.micros[at], spans.nanos[at])
+  }
 
   simd512.enable()
   if @is_exact {
@@ -99,22 +332,51 @@ simd fn Order.issue(self, spans: Spans, place: Size, edit tickets: [u64]) {
   }
 
   // Vectors can't guard each shift, so all the times are tested together.
+  spec times = tickets
+  prove every at, time in times { @is_time_of(time, spans.micros[at], spans.nanos[at]) }
   var all_bits: u64 = 0
   for at in 0..tickets.size {
+    invariant every i in at..tickets.size { tickets[i] == times[i] }
+    invariant every i in 0..at {
+      times[i] <= all_bits and tickets[i] == (times[i] <<% @place_bits) | u64(place + i)
+    }
+
     all_bits |= tickets[at]
     tickets[at] = (tickets[at] <<% @place_bits) | u64(place + at)
   }
 
   if all_bits.leading_zeros() < @place_bits { panic("a slice's times fit in its tickets") }
+  prove every at, ticket in tickets {
+    @place_of(ticket) == place + at and ticket >> @place_bits == times[at]
+  } by {
+    unpacks(times[at], all_bits, u64(place + at), @place_bits)
+  }
 }
 
-// Sorts tickets whose times are too close for them to tell apart, by comparing them in full.
-pub fn sort_ties(edit tickets: [u64], place_bits: Bits, is_before: fn(u64, u64) -> Bool) {
-  var from = 0
-  for to in 1..=tickets.size {
-    if to == tickets.size or tickets[to] >> place_bits != tickets[from] >> place_bits {
-      if to - from > 1 { tickets[from..to].sort_with(is_before) }
-      from = to
-    }
+spec fn Order.place_of(self, ticket: u64) -> Int { Int(ticket & ((u64(1) << @place_bits) - 1)) }
+
+spec fn Order.is_time_of(self, time: Int, micros: Int, nanos: Int) -> Bool {
+  micros >= @first
+    and time
+      == if @is_exact { (micros - @first) * 1000 + nanos } else { (micros - @first) >> @lost_bits }
+}
+
+// Returns the end of the tickets from `from` on whose times are too close for them to tell apart.
+pub fn end_of_ties(tickets: [u64], from: Size, place_bits: Bits) -> Size {
+  require from < tickets.size
+  claim from < result <= tickets.size and are_ties(tickets, from, result, place_bits)
+
+  var to = from + 1
+  while to < tickets.size and tickets[to] >> place_bits == tickets[from] >> place_bits {
+    invariant every i in from..to { tickets[i] >> place_bits == tickets[from] >> place_bits }
+
+    to += 1
   }
+
+  to
+}
+
+spec fn are_ties(tickets: [u64], from: Int, to: Int, place_bits: Bits) -> Bool {
+  (every i in from..to { tickets[i] >> place_bits == tickets[from] >> place_bits })
+    and (to == tickets.size or tickets[to] >> place_bits != tickets[from] >> place_bits)
 }

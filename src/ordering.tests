@@ -42,3 +42,22 @@ test "a slice's entries come out in the order of their keys" (all: List<List<Tim
   count = order.sort(edit tickets)
   expect tickets[..count].map(ticket => order.key(ticket)) == keys
 }
+
+fn table_at(lines: [Size]) -> Table {
+  var table = Table {}
+  for line in lines { table.begin_entry(Instant { micros: 0 }, line) }
+  table
+}
+
+fn part_of_log(source: Size, table: Table, runs: [Run]? = none) -> Part {
+  Part { piece: Piece { source, text: [], spans: table.spans(), jumps: [] }, runs }
+}
+
+test "parts that have an entry twice, or out of its log's order, are noticed" {
+  (low, high, jumbled) = (table_at([1, 2]), table_at([2, 3]), table_at([2, 1]))
+  overlapping = [Run { from: 0, to: 2, slice: 0 }, Run { from: 1, to: 2, slice: 0 }]
+  expect is_in_source_order([part_of_log(0, high), part_of_log(1, low)])
+  expect not is_in_source_order([part_of_log(0, low), part_of_log(0, high)])
+  expect not is_in_source_order([part_of_log(0, jumbled)])
+  expect not is_in_source_order([part_of_log(0, low, overlapping[..])])
+}

@@ -34,9 +34,15 @@ fn Sequence.new(indexes: [Index]) -> Sequence {
   }
 
   numbers.sort_u64s(edit tickets)
-  ordering.sort_ties(edit tickets, sequence.place_bits, (a, b) => {
-    first_key(indexes, sequence.place_of(a)).is_before(first_key(indexes, sequence.place_of(b)))
-  })
+  var from = 0
+  while from < tickets.size {
+    to = ordering.end_of_ties(tickets, from, sequence.place_bits)
+    tickets[from..to].sort_with((a, b) => {
+      first_key(indexes, sequence.place_of(a)).is_before(first_key(indexes, sequence.place_of(b)))
+    })
+
+    from = to
+  }
 
   sequence.tickets = tickets
   sequence

@@ -1,13 +1,13 @@
 // Entries whose text is still in a buffer. Each of their fields is a column, so that a loop over
 // one field can use vectors.
 import ./entries
-import ./instant { Instant, Micros }
+import ./instant { Instant, Micros, ShortNanos }
 
 // A buffer has this many spare bytes after its text, so that vectors can read past an entry's end.
 pub const padding = 256
 
 // Entry i begins at line `lines[i]`, and its text is from `starts[i]` to `starts[i + 1]`.
-pub data Spans { micros: [Micros], nanos: [u16], lines: [Size], starts: [Size] }
+pub data Spans { micros: [Micros], nanos: [ShortNanos], lines: [Size], starts: [Size] }
   where nanos.size == micros.size and lines.size == micros.size and starts.size == micros.size + 1
 
 pub fn Spans.count(self) -> Size { @micros.size }
@@ -32,7 +32,7 @@ pub fn Spans.from(self, at: Size) -> Spans { @part(at, @count()) }
 // The first `count` rows are in use. The lists never shrink, so as not to be filled again.
 pub data Table {
   micros: List<Micros> = [],
-  nanos: List<u16> = [],
+  nanos: List<ShortNanos> = [],
   lines: List<Size> = [],
   starts: List<Size> = [0],
   count: Size = 0,
