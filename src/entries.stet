@@ -13,6 +13,13 @@ pub fn Key.is_before(self, other: Key) -> Bool {
   if @source != other.source { @source < other.source } else { @line < other.line }
 }
 
+// Whether each key is before all those after it, so that none is there twice.
+pub spec fn are_ascending(keys: [Key]) -> Bool {
+  every later in 0..keys.size {
+    every earlier in 0..later { keys[earlier].is_before(keys[later]) }
+  }
+}
+
 // `text` is all of the entry's lines, with their line endings. `jump` is how far the log's clock
 // seems to have jumped just before it, or 0s.
 pub data Entry { key: Key, text: List<u8>, jump: Duration = 0s }

@@ -208,6 +208,8 @@ pub spec fn Order.key_of(self, ticket: u64) -> Key {
   }
 }
 
+pub spec fn Order.keys_of(self, tickets: [u64]) -> [Key] { tickets.map(ticket => @key_of(ticket)) }
+
 pub spec fn Order.are_in_order(self, tickets: [u64]) -> Bool {
   every j in 0..tickets.size {
     every i in 0..j { @key_of(tickets[i]).is_before(@key_of(tickets[j])) }

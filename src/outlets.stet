@@ -1,10 +1,11 @@
 // Sends out the slices' bytes in order, whichever cores they come from.
 import io
 import queue
+import ./ledgers { Ledger }
 import ./turns { Turns }
 
-// The slice that has this turn may write. It passes on how many entries have been written.
-pub locked port Output = Turns<Size>
+// The slice that has this turn may write. It passes on the ledger of what has been written.
+pub locked port Output = Turns<Ledger>
 
 // Only the core that opened --out can write to it, so the others send it their bytes. It returns
 // each list to be filled again.
@@ -53,17 +54,19 @@ pub fn save_outbox(out: Path?) {
 // What the whole timeline should have, and whether it goes to the outbox or to standard output.
 pub data Target { slice_count: Size, entry_count: Size, has_outbox: Bool }
 
-// Ends a timeline that has this many entries.
-pub fn Target.finish(self, written: Size) {
-  if written != @entry_count {
+// Ends a timeline that has these entries.
+pub fn Target.finish(self, written: Ledger) {
+  claim written.keys.size == @entry_count
+
+  if written.count != @entry_count {
     panic("the timeline should have as many entries as the logs")
   }
 
   queue.close(outbox)
 }
 
-// One slice's way out. Once it has its turn, `earlier` is how many entries came before it.
-pub unique type Outlet { target: Target, slice: Size, earlier: Size? = none }
+// One slice's way out. Once it has its turn, `earlier` has the entries that came before it.
+pub unique type Outlet { target: Target, slice: Size, earlier: Ledger? = none }
 
 pub fn Outlet.new(target: Target, slice: Size) -> Outlet { Outlet { target, slice } }
 
@@ -79,10 +82,11 @@ pub fn Outlet.send(edit self, bytes: [u8]) {
   if @target.has_outbox { post(bytes) } else { io.with_stdout(add => add(bytes)) }
 }
 
-// Sends the last bytes of a slice that had this many entries, and ends its turn.
-pub fn Outlet.close(take self, bytes: [u8], count: Size) {
+// Sends the last bytes of a slice that had these entries, and ends its turn.
+pub fn Outlet.close(take self, bytes: [u8], ledger: Ledger) {
   @send(bytes)
-  written = count + (@earlier else panic("sending takes the turn"))
+  var written = @earlier else panic("sending takes the turn")
+  written.append(ledger)
   if @slice + 1 == @target.slice_count { @target.finish(written) }
   Output.pass(written)
 }

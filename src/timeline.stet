@@ -8,6 +8,7 @@ import cpu/simd512
 import ./digits { EightDigits, batch }
 import ./entries { Key }
 import ./instant
+import ./ledgers { Ledger }
 import ./ordering { Order, Part }
 import ./outlets { Outlet }
 import ./pieces { Piece }
@@ -37,7 +38,7 @@ pub fn Label.new(name: Str) -> Label {
 // The second that the last entry was in, which starts at `micros`.
 type Second { micros: Int = Int.min_value() / 2, text: [u8; row_bytes] = [0; row_bytes] }
 
-// Gathers a slice's `count` entries in the first `size` bytes of `buffer`. If they'd outgrow
+// Gathers a slice's entries in the first `size` bytes of `buffer`. If they'd outgrow
 // `limit`, it waits for the slice's turn, and sends them in parts. `outlet` is none once all have
 // been sent.
 pub type Writer {
@@ -45,7 +46,7 @@ pub type Writer {
   limit: Size,
   buffer: List<u8> = [],
   size: Size = 0,
-  count: Size = 0,
+  pub readonly ledger: Ledger = Ledger.new(),
   outlet: Outlet? = none,
   second: Second = Second {},
   printer: instant.Printer = instant.Printer.new(),
@@ -69,8 +70,8 @@ pub fn Writer.begin_slice(edit self, take outlet: Outlet) {
 // Sends a slice that's complete, if it hasn't been sent already.
 pub fn Writer.deliver(edit self) {
   outlet = @outlet.take() else return
-  outlet.close(@buffer[..@size], @count)
-  (@size, @count) = (0, 0)
+  outlet.close(@buffer[..@size], @ledger)
+  (@size, @ledger) = (0, Ledger.new())
 }
 
 // Does so only if that takes no waiting for its turn.
@@ -147,9 +148,17 @@ simd fn spell_lines(lines: [Size], edit words: [u64]) {
 
 // Writes the entries that have these tickets.
 pub fn Writer.add_all(edit self, sheet: Sheet, tickets: [u64]) {
+  proved require sheet.order.are_in_order(tickets)
+  claim if succeeds {
+    @ledger.keys == old @ledger.keys + sheet.order.keys_of(tickets)
+  }
+
   order = sheet.order
   var done = 0
   while done < tickets.size {
+    invariant 0 <= done <= tickets.size
+    invariant @ledger.keys == old @ledger.keys + order.keys_of(tickets[..done])
+
     ticket = tickets[done]
     (piece, at) = (order.parts[order.part_of(ticket)].piece, order.span_of(ticket))
     @add(piece.key(at), piece.text_of(at), piece.jump(at))
@@ -158,12 +167,16 @@ pub fn Writer.add_all(edit self, sheet: Sheet, tickets: [u64]) {
     // The entries after that one are usually in the same second.
     origin = order.origin(@second.micros) else continue
     while done < tickets.size and order.time_of(tickets[done]) - origin < 1_000_000_000 {
+      invariant 0 <= done <= tickets.size
+      invariant @ledger.keys == old @ledger.keys + order.keys_of(tickets[..done])
+
       ahead = tickets[done..].first_items(batch)
       same_second =
         ahead[..ahead.partition_point(each => order.time_of(each) - origin < 1_000_000_000)]
       spell_fractions(order, same_second, origin, edit @fractions)
       (count, end) = write_usual(sheet, same_second, @second, @fractions, edit @buffer, @size)
-      (done, @size, @count) = (done + count, end, @count + count)
+      @ledger.add_all(order, tickets[done..done + count])
+      (done, @size) = (done + count, end)
       if count < same_second.size { break }
     }
   }
@@ -171,6 +184,9 @@ pub fn Writer.add_all(edit self, sheet: Sheet, tickets: [u64]) {
 
 // Writes any entry.
 pub fn Writer.add(edit self, key: Key, text: [u8], jump: Duration) {
+  claim @ledger.keys == old @ledger.keys + [key]
+
+  @ledger.add(key)
   name = @labels[key.source].name
   @heading.clear()
   if jump != 0s {
@@ -190,7 +206,6 @@ pub fn Writer.add(edit self, key: Key, text: [u8], jump: Duration) {
   @heading.extend_number(key.line, 10)
   @heading.push('\t')
 
-  @count += 1
   heading = @heading.take()
   @append(heading)
   @heading = heading

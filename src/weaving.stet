@@ -7,6 +7,7 @@
 import cores
 import ./blocks { Index }
 import ./entries { Entry, Key }
+import ./ledgers { Ledger }
 import ./logs { Log }
 import ./ordering { Order, Part }
 import ./outlets { Outbox, Outlet, Output, Target }
@@ -57,9 +58,9 @@ pub fn write_timeline(job: Job, take stragglers: Sorted) {
   with Slices = Dealer { count: plan.slice_count() },
       Backlog = turns.new(Pending { windows: Windows.new(), stragglers }),
       Spares = Pool.new(4 * job.slice_weight),
-      Output = turns.new(Size(0)),
+      Output = turns.new(Ledger.new()),
       Outbox = outlets.Mail.new() {
-    if workers == 0 { target.finish(0) }
+    if workers == 0 { target.finish(Ledger.new()) }
     cores.each(workers + Int(target.has_outbox), core => {
       if core < workers { write_slices(job, plan, target) } else { outlets.save_outbox(job.out) }
     }) catch turns.Canceled(_) {
@@ -169,6 +170,8 @@ fn load(
 // Writes the entries from `done` on that come before a straggler, and then that. A straggler that's
 // above its block's floor has a ticket too, and is left to be written by that.
 fn add_straggler(entry: Entry, sheet: Sheet, tickets: [u64], edit done: Int, edit writer: Writer) {
+  proved require sheet.order.are_in_order(tickets)
+
   order = sheet.order
   if done < tickets.size and order.key(tickets[done]).is_before(entry.key) {
     count = tickets[done..].partition_point(ticket => order.key(ticket).is_before(entry.key))
