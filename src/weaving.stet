@@ -5,6 +5,7 @@
 // take turns only to visit the windows and to be written. While one waits to be written, its core
 // reads the next.
 import cores
+import ./blending
 import ./blocks { Index }
 import ./entries { Entry, Key }
 import ./ledgers { Ledger }
@@ -110,7 +111,7 @@ fn Desk.weave(edit self, job: Job, plan: Plan, target: Target, slice: Size) {
 
   end = plan.end(slice)
   pending.windows.exchange(slice, edit @deposit, edit @released)
-  var (stragglers, unfinished) = take_stragglers(pending, end, job.slice_weight)
+  stragglers = take_stragglers(pending, end, job.slice_weight)
 
   @released.unpack_loose(edit @buffer, edit segments)
   var parts = segments.map(each => Part { piece: each.piece(@buffer), runs: each.due })
@@ -123,27 +124,66 @@ fn Desk.weave(edit self, job: Job, plan: Plan, target: Target, slice: Size) {
   sheet = Sheet.new(order, @labels, @line_digits)
 
   @writer.begin_slice(Outlet.new(target, slice))
-  var done = 0
-  loop {
-    for entry in stragglers {
-      add_straggler(entry, sheet, tickets, edit done, edit @writer)
-    }
-
-    rest = take unfinished else break
-    (stragglers, unfinished) = take_stragglers(rest, end, job.slice_weight)
-  }
-
-  @writer.add_all(sheet, tickets[done..])
+  write_merged(sheet, tickets, stragglers, end, job.slice_weight, edit @writer)
   @released.recycle_parcels()
 }
 
+// Some of a slice's stragglers. If there are more, the backlog is held until they're taken.
+type Stragglers { entries: List<Entry>, unfinished: Pending? = none }
+
 // Takes the stragglers before `end`, and passes the backlog on. If they weigh more than `limit`, it
-// takes only some, and returns the backlog for another call.
-fn take_stragglers(take pending: Pending, end: Key, limit: Size) -> (List<Entry>, Pending?) {
+// takes only some.
+fn take_stragglers(take pending: Pending, end: Key, limit: Size) -> Stragglers {
   taken = pending.stragglers.take_before(end, limit)
-  if pending.stragglers.has_before(end) { return (taken, pending) }
+  if pending.stragglers.has_before(end) {
+    return Stragglers { entries: taken, unfinished: pending }
+  }
+
   Backlog.pass(pending)
-  (taken, none)
+  Stragglers { entries: taken }
+}
+
+// Writes a slice's own entries, and its stragglers from `first` on.
+fn write_merged(
+  sheet: Sheet,
+  tickets: [u64],
+  take first: Stragglers,
+  end: Key,
+  limit: Size,
+  edit writer: Writer,
+) {
+  proved require sheet.order.are_in_order(tickets)
+
+  // No entry is left out.
+  claim if succeeds {
+    (every key in sheet.order.keys_of(tickets) { writer.ledger.keys.has(key) })
+      and (every entry in (old first).entries { writer.ledger.keys.has(entry.key) })
+      and every take_stragglers(_, _, _) returned more {
+        every entry in more.entries { writer.ledger.keys.has(entry.key) }
+      }
+  }
+
+  var stragglers = take first, done: Size = 0
+  blending.add_all(stragglers.entries, sheet, tickets, edit done, edit writer)
+  while take stragglers.unfinished is some(rest) {
+    invariant done <= tickets.size
+    invariant every key in sheet.order.keys_of(tickets) {
+      blending.is_due(key, sheet, tickets[done..], writer)
+    }
+
+    invariant every entry in (old first).entries {
+      blending.is_due(entry.key, sheet, tickets[done..], writer)
+    }
+
+    invariant every take_stragglers(_, _, _) returned more {
+      every entry in more.entries { blending.is_due(entry.key, sheet, tickets[done..], writer) }
+    }
+
+    stragglers = take_stragglers(rest, end, limit)
+    blending.add_all(stragglers.entries, sheet, tickets, edit done, edit writer)
+  }
+
+  writer.add_all(sheet, tickets[done..])
 }
 
 // Reads one of a slice's blocks into the buffer, and copies what belongs to later slices into
@@ -165,20 +205,4 @@ fn load(
   deposit.add(block.piece(buffer), early)
   block.due = due
   block
-}
-
-// Writes the entries from `done` on that come before a straggler, and then that. A straggler that's
-// above its block's floor has a ticket too, and is left to be written by that.
-fn add_straggler(entry: Entry, sheet: Sheet, tickets: [u64], edit done: Int, edit writer: Writer) {
-  proved require sheet.order.are_in_order(tickets)
-
-  order = sheet.order
-  if done < tickets.size and order.key(tickets[done]).is_before(entry.key) {
-    count = tickets[done..].partition_point(ticket => order.key(ticket).is_before(entry.key))
-    writer.add_all(sheet, tickets[done..done + count])
-    done += count
-  }
-
-  if done < tickets.size and order.key(tickets[done]) == entry.key { return }
-  writer.add(entry.key, entry.text, entry.jump)
 }
