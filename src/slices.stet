@@ -77,7 +77,7 @@ pub fn plan(indexes: [Index], slice_weight: Size, capacities: [Size]) -> Plan {
   while at < sequence.tickets.size {
     start = first_key(indexes, sequence.at(at))
     add_border(Border { start, first_block: at }, edit cuts, edit borders)
-    at = sequence.end_of_slice(indexes, at, slice_weight)
+    at = sequence.end_of_slice(indexes, at, slice_weight, cuts.first())
   }
 
   if indexes.filter_map(index => index.latest()).max() is some(latest) {
@@ -118,13 +118,21 @@ fn draining_cuts(indexes: [Index], slice_weight: Size, capacities: [Size]) -> Li
 }
 
 // Ends a slice at the widest gap between floors, once it's half full. What its blocks have beyond
-// that has to wait in the windows, so the later the next floor is, the better.
-fn Sequence.end_of_slice(self, indexes: [Index], from: Size, slice_weight: Size) -> Size {
+// that has to wait in the windows, so the later the next floor is, the better. It ends at
+// `cut` at the latest, since all of a block that's read beyond that would have to wait.
+fn Sequence.end_of_slice(
+  self,
+  indexes: [Index],
+  from: Size,
+  slice_weight: Size,
+  cut: Key?,
+) -> Size {
   var weight = 0, best = @tickets.size, widest = -1
   for end in from + 1..@tickets.size {
     (last, next) = (@at(end - 1), @at(end))
     weight += indexes[last.source].weight_of(last.number)
     if weight > slice_weight and widest >= 0 { return best }
+    if cut is some(key) and key.is_before(first_key(indexes, next)) { return end }
     gap = first_key(indexes, next).time.micros - first_key(indexes, last).time.micros
     if 2 * weight >= slice_weight and gap >= widest { (best, widest) = (end, gap) }
   }
