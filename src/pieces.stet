@@ -30,11 +30,36 @@ pub fn Piece.entry(self, at: Size) -> Entry {
 // Entries that are side by side in a piece, and belong to the same slice.
 pub data Run { from: Size, to: Size, slice: Size }
 
+// How many of the runs have an entry.
+pub spec fn times_in(runs: [Run], at: Int) -> Int { runs.count(run => run.from <= at < run.to) }
+
+// Whether all of a run's entries belong to its slice.
+pub spec fn Piece.is_run(self, run: Run, plan: Plan) -> Bool {
+  run.from < run.to <= @spans.count()
+    and every at in run.from..run.to { plan.has(run.slice, @key(at)) }
+}
+
 // Returns the runs that belong to `slice`, and then those of later slices, in order of their
 // slices. What's below the block's floor is left out, since the side sort has it.
 pub fn Piece.divide(self, floor: Instant, plan: Plan, slice: Size) -> (List<Run>, List<Run>) {
+  // Each entry is in just one run, unless it's below the floor.
+  claim every at in 0..@spans.count() {
+    times_in(result.0, at) + times_in(result.1, at) == Int(not @spans.time(at).is_before(floor))
+  }
+
+  // That run is for the entry's own slice.
+  claim every run in result.0 { @is_run(run, plan) and run.slice == slice }
+  claim every run in result.1 { @is_run(run, plan) and run.slice != slice }
+
   var due = List<Run>(), early = List<Run>(), at = 0, target = slice
   while at < @spans.count() {
+    invariant 0 <= at <= @spans.count()
+    invariant every run in due { @is_run(run, plan) and run.slice == slice }
+    invariant every run in early { @is_run(run, plan) and run.slice != slice }
+    invariant every i in 0..@spans.count() {
+      times_in(due, i) + times_in(early, i) == Int(i < at and not @spans.time(i).is_before(floor))
+    }
+
     key = @key(at)
     if key.time.is_before(floor) {
       at += 1
@@ -45,13 +70,10 @@ pub fn Piece.divide(self, floor: Instant, plan: Plan, slice: Size) -> (List<Run>
     target = plan.slice_of(key, target)
     low = max(floor.micros, plan.start(target).time.micros)
     to = at + 1 + count_between(@spans.micros[at + 1..], low, plan.end(target).time.micros)
-    edit runs = if target == slice { due } else { early }
-    if edit runs.last() is some(last) and last.to == at and last.slice == target {
-      last.to = to
-    } else {
-      runs.push(Run { from: at, to, slice: target })
-    }
-
+    run = Run { from: at, to, slice: target }
+    prove @is_run(run, plan)
+    prove every i in at..to { not @spans.time(i).is_before(floor) }
+    if target == slice { add_run(run, edit due) } else { add_run(run, edit early) }
     at = to
   }
 
@@ -59,8 +81,19 @@ pub fn Piece.divide(self, floor: Instant, plan: Plan, slice: Size) -> (List<Run>
   (due, early)
 }
 
+// Joins the run to the last one if it can.
+inline fn add_run(run: Run, edit runs: List<Run>) {
+  if edit runs.last() is some(last) and last.to == run.from and last.slice == run.slice {
+    last.to = run.to
+  } else {
+    runs.push(run)
+  }
+}
+
 // Counts the times at the start that are strictly between two others.
 simd fn count_between(all: [Micros], low: Int, high: Int) -> Size {
+  claim result <= all.size and every micros in all[..result] { low < micros < high }
+
   simd512.enable()
   for at, micros in all {
     if (micros <= low) | (micros >= high) { return at }

@@ -67,6 +67,28 @@ type Border { start: Key, first_block: Size }
 
 // The last border only ends the last slice.
 pub type Plan { sequence: Sequence, borders: List<Border> }
+  // The slices follow one another, in their keys and in their blocks.
+  claim are_in_order(@borders)
+
+spec fn are_in_order(borders: [Border]) -> Bool {
+  every j in 0..borders.size {
+    every i in 0..j {
+      borders[i].start.is_before(borders[j].start)
+        and borders[i].first_block <= borders[j].first_block
+    }
+  }
+}
+
+// Whether a key belongs to a slice.
+pub spec fn Plan.has(self, slice: Int, key: Key) -> Bool {
+  0 <= slice < @slice_count() and not key.is_before(@start(slice)) and key.is_before(@end(slice))
+}
+
+// Whatever an earlier slice has comes before whatever a later one has, so no key is in two.
+pub proof fn slices_are_in_order(plan: Plan, earlier: Int, a: Key, later: Int, b: Key) {
+  require plan.has(earlier, a), plan.has(later, b), earlier < later
+  claim a.is_before(b)
+}
 
 // Gives each slice blocks of up to about this total weight. `capacities` are the logs' windows'.
 pub fn plan(indexes: [Index], slice_weight: Size, capacities: [Size]) -> Plan {
@@ -75,6 +97,8 @@ pub fn plan(indexes: [Index], slice_weight: Size, capacities: [Size]) -> Plan {
   var borders = List<Border>(), at = 0
   borders.reserve_exact(sequence.tickets.size / 4)
   while at < sequence.tickets.size {
+    invariant are_in_order(borders)
+
     start = first_key(indexes, sequence.at(at))
     add_border(Border { start, first_block: at }, edit cuts, edit borders)
     at = sequence.end_of_slice(indexes, at, slice_weight, cuts.first())
@@ -90,9 +114,26 @@ pub fn plan(indexes: [Index], slice_weight: Size, capacities: [Size]) -> Plan {
 
 // Each cut that comes before the border begins a slice that has no blocks.
 fn add_border(border: Border, edit cuts: Deque<Key>, edit borders: List<Border>) {
+  proved require are_in_order(borders)
+  claim are_in_order(borders)
+
   while cuts.first() is some(start) and start.is_before(border.start) {
-    borders.push(Border { ..border, start })
+    invariant are_in_order(borders)
+
+    push_in_order(Border { ..border, start }, edit borders)
     _ = cuts.pop_front()
+  }
+
+  push_in_order(border, edit borders)
+}
+
+fn push_in_order(border: Border, edit borders: List<Border>) {
+  proved require are_in_order(borders)
+  claim are_in_order(borders)
+
+  if borders.last() is some(last)
+      and not (last.start.is_before(border.start) and last.first_block <= border.first_block) {
+    panic("each slice comes after the one before")
   }
 
   borders.push(border)
@@ -154,6 +195,10 @@ pub fn Plan.end(self, slice: Size) -> Key { @borders[slice + 1].start }
 
 // Returns the slice that has a key from a block. `guess` is tried first.
 pub fn Plan.slice_of(self, key: Key, guess: Size) -> Size {
+  claim @has(result, key)
+
   if not key.is_before(@start(guess)) and key.is_before(@end(guess)) { return guess }
-  @borders.partition_point(border => not key.is_before(border.start)) - 1
+  next = @borders.partition_point(border => not key.is_before(border.start))
+  if next == @borders.size { panic("the last slice ends after every entry") }
+  next - 1
 }
