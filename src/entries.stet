@@ -24,6 +24,13 @@ pub spec fn are_ascending(keys: [Key]) -> Bool {
 // seems to have jumped just before it, or 0s.
 pub data Entry { key: Key, text: List<u8>, jump: Duration = 0s }
 
+// An entry's full key and its text, in whichever form they're kept.
+pub spec data Whole { micros: Int, nanos: Int, source: Int, line: Int, text: List<u8> }
+
+pub spec fn whole(key: Key, text: [u8]) -> Whole {
+  Whole { micros: key.time.micros, nanos: key.time.nanos, source: key.source, line: key.line, text }
+}
+
 // What holding an entry costs beyond its text: its record, spare room in the list that has it, and
 // the allocator's rounding.
 const overhead_bytes = 128

@@ -1,14 +1,12 @@
 // Sorts the stragglers: in memory while they fit, and otherwise as sorted runs in a temporary file.
 //
-// A run is a series of records. Each is a header of 64-bit words, and then the entry's text. The
-// file has no name, so it's gone however the program ends.
+// A run is a series of records. The file has no name, so it's gone however the program ends.
 import file_changes
 import io
 import ./entries { Entry, Key }
-import ./instant { Instant }
 import ./merging
+import ./records { Records, header_bytes }
 
-const header_bytes = 6 * 8
 const flush_bytes = 1 << 16
 
 // Each run that's being merged has a read buffer, so more than this are merged in rounds.
@@ -84,18 +82,24 @@ fn Run.next_entry(edit self) -> Entry? {
 }
 
 type Extent { start: Size, end: Size }
-type RunFile { file: io.File, runs: List<Extent> = [], written: Size = 0, unwritten: List<u8> = [] }
+
+type RunFile {
+  file: io.File,
+  runs: List<Extent> = [],
+  written: Size = 0,
+  unwritten: Records = Records.new(),
+}
 
 fn RunFile.create(folder: Path) -> RunFile { RunFile { file: file_changes.create_unnamed(folder) } }
 
 fn RunFile.add(edit self, entry: Entry) {
-  append_record(entry, edit @unwritten)
-  if @unwritten.size >= flush_bytes { @flush() }
+  @unwritten.add(entry.key, entry.text, entry.jump)
+  if @unwritten.bytes.size >= flush_bytes { @flush() }
 }
 
 fn RunFile.flush(edit self) {
-  @file.write_at(@written, @unwritten)
-  @written += @unwritten.size
+  @file.write_at(@written, @unwritten.bytes)
+  @written += @unwritten.bytes.size
   @unwritten.clear()
 }
 
@@ -120,27 +124,12 @@ fn RunFile.with_fewer_runs(self, folder: Path) -> RunFile {
   merged
 }
 
-fn append_record(entry: Entry, edit output: List<u8>) {
-  Key { time, source, line } = entry.key
-  for word in [time.micros, time.nanos, source, line, entry.jump.micros(), entry.text.size] {
-    output.put_le_i64(word)
-  }
-
-  output.extend(entry.text)
-}
-
 fn read_record(edit reader: io.Reader) -> Entry? {
   if reader.fill(header_bytes) == 0 { return none }
-  header = reader.buffered()[..header_bytes]
-  time = Instant { micros: word_at(header, 0), nanos: word_at(header, 1) }
-  key = Key { time, source: word_at(header, 2), line: word_at(header, 3) }
-  jump = word_at(header, 4) * 1us
-  size = header_bytes + word_at(header, 5)
-
+  size = records.size_of(reader.buffered())
   if reader.fill(size) < size { panic("a run has only whole records") }
-  entry = Entry { key, text: reader.buffered()[header_bytes..size], jump }
+  record = reader.buffered()[..size]
+  entry = Entry { key: records.key(record), text: records.text(record), jump: records.jump(record) }
   reader.skip(size)
   entry
 }
-
-fn word_at(header: [u8], index: Size) -> Int { Int.wrap(header.load_le64(index * 8)) }

@@ -112,6 +112,13 @@ pub fn Buffer.extend(edit self, bytes: Size) -> edit [u8] {
   @text[@size - bytes..@size]
 }
 
+// Copies in one entry.
+pub fn Buffer.push(edit self, time: Instant, line: Size, text: [u8]) {
+  @extend(text.size).copy_from(text)
+  @table.begin_entry(time, line)
+  @table.end_at(@size)
+}
+
 // Gives the last entry a newline if it has none, as may be so at the end of a log.
 pub fn Buffer.end_last_line(edit self) {
   if @text[@size - 1] != '\n' {

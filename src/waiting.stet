@@ -3,10 +3,10 @@
 // A log's waiting entries all come above some entry that's due already and isn't a straggler, or
 // else share its block. So they weigh no more than the window's capacity and one block, and usually
 // far less.
-import ./instant { Instant }
 import ./jumps { Jump }
 import ./pieces { Piece, Run, Segment }
 import ./pools { Sized, Spares }
+import ./records { Records }
 import ./spans { Buffer }
 
 // With less text than this, a buffer's overhead would be more than the entries' weights allow for.
@@ -15,12 +15,6 @@ const least_parcel_bytes = 4096
 
 // Thousands of slices may each have a page that's nearly empty, so pages are small.
 const page_bytes = 4096
-
-// A record is these words, and then the entry's text. A block is known by its first line.
-type Word = size | source | block_line | micros | nanos | line | jump
-const header_bytes = 7 * 8
-
-fn word(record: [u8], which: Word) -> Int { Int.wrap(record.load_le64(8 * Int(which))) }
 
 // A copy of the entries that a block has for one slice.
 pub type Parcel { source: Size, store: Sized, jumps: List<Jump> = [] }
@@ -32,9 +26,10 @@ pub fn Parcel.piece(self) -> Piece {
 // What's on its way into the windows. `loose` has the slice for each of the records.
 pub type Deposit {
   parcels: List<(Size, Parcel)> = [],
-  records: List<u8> = [],
+  records: Records = Records.new(),
   loose: List<Size> = [],
 }
+  claim @loose.size == @records.each.size
 
 pub fn Deposit.new() -> Deposit { Deposit {} }
 
@@ -53,22 +48,9 @@ pub fn Deposit.add(edit self, block: Piece, early: [Run]) {
 }
 
 fn Deposit.add_loose(edit self, block: Piece, at: Size, slice: Size) {
-  (key, text) = (block.key(at), block.text_of(at))
-  header = [
-    text.size,
-    key.source,
-    block.spans.lines[0],
-    key.time.micros,
-    key.time.nanos,
-    key.line,
-    block.jump(at).micros(),
-  ]
-  for value in header { @records.put_le_i64(value) }
-  @records.extend(text)
+  @records.add(block.key(at), block.text_of(at), block.jump(at), block.spans.lines[0])
   @loose.push(slice)
 }
-
-fn first_record(records: [u8]) -> [u8] { records[..header_bytes + word(records, :size)] }
 
 fn parcel_of(block: Piece, runs: [Run], text_size: Size) -> Parcel {
   store = pools.buffer_for(text_size, runs.sum(run => run.to - run.from))
@@ -82,7 +64,7 @@ fn parcel_of(block: Piece, runs: [Run], text_size: Size) -> Parcel {
 }
 
 // What waits for one slice.
-pub type Waiting { pub readonly parcels: List<Parcel> = [], pages: List<List<u8>> = [] }
+pub type Waiting { pub readonly parcels: List<Parcel> = [], pages: List<Records> = [] }
 
 pub fn Waiting.new() -> Waiting { Waiting {} }
 
@@ -90,27 +72,26 @@ pub fn Waiting.new() -> Waiting { Waiting {} }
 pub fn Waiting.unpack_loose(self, edit buffer: Buffer, edit segments: List<Segment>) {
   var block = (-1, -1)
   for page in @pages {
-    var rest = page[..]
-    while not rest.is_empty() {
-      record = first_record(rest)
-      rest = rest[record.size..]
-      (source, line, count) = (word(record, :source), word(record, :line), buffer.table.count)
-      if block != (source, word(record, :block_line)) {
-        block = (source, word(record, :block_line))
-        segments.push(Segment { source, from: count, to: count, jumps: [] })
+    var offset: Size = 0
+    spec var done = 0
+    while page.at(offset, proof_only(done)) is some(record) {
+      invariant page.is_place(offset, done)
+
+      (key, count) = (records.key(record), buffer.table.count)
+      if block != (key.source, records.block_line(record)) {
+        block = (key.source, records.block_line(record))
+        segments.push(Segment { source: key.source, from: count, to: count, jumps: [] })
       }
 
-      buffer.extend(record.size - header_bytes).copy_from(record[header_bytes..])
-      buffer.table.begin_entry(
-        Instant { micros: word(record, :micros), nanos: word(record, :nanos) },
-        line,
-      )
-      buffer.table.end_at(buffer.size)
+      buffer.push(key.time, key.line, records.text(record))
       edit segment = segments[segments.size - 1]
       segment.to += 1
-      if word(record, :jump) != 0 {
-        segment.jumps.push(Jump { line, by: word(record, :jump) * 1us })
+      if records.jump(record) != 0s {
+        segment.jumps.push(Jump { line: key.line, by: records.jump(record) })
       }
+
+      offset += record.size
+      spec done += 1
     }
   }
 }
@@ -120,7 +101,7 @@ pub fn Waiting.recycle_parcels(edit self) {
 }
 
 // The windows of all the logs, filed by the slice that their entries wait for.
-pub type Windows { by_slice: Map<Size, Waiting> = Map(), spare_pages: List<List<u8>> = [] }
+pub type Windows { by_slice: Map<Size, Waiting> = Map(), spare_pages: List<Records> = [] }
 
 pub fn Windows.new() -> Windows { Windows {} }
 
@@ -132,11 +113,13 @@ pub fn Windows.exchange(edit self, slice: Size, edit deposit: Deposit, edit rele
     @by_slice.get_or_insert(later, Waiting {}).parcels.push(parcel)
   }
 
-  var at = 0
-  for later in deposit.loose {
-    record = first_record(deposit.records[at..])
+  var offset: Size = 0
+  for done, later in deposit.loose {
+    invariant deposit.records.is_place(offset, done)
+
+    record = deposit.records.at(offset, proof_only(done)) else panic("each has a record")
     @file(later, record)
-    at += record.size
+    offset += record.size
   }
 
   deposit.records.clear()
@@ -145,13 +128,14 @@ pub fn Windows.exchange(edit self, slice: Size, edit deposit: Deposit, edit rele
 }
 
 fn Windows.file(edit self, slice: Size, record: [u8]) {
+  proved require records.is_record(record)
+
   edit pages = @by_slice.get_or_insert(slice, Waiting {}).pages
-  if pages.is_empty() or pages[pages.size - 1].size + record.size > page_bytes {
-    var page = @spare_pages.pop() else []
-    page.clear()
-    page.reserve_exact(page_bytes)
+  if pages.is_empty() or pages[pages.size - 1].bytes.size + record.size > page_bytes {
+    var page = @spare_pages.pop() else Records.new()
+    page.clear(room: page_bytes)
     pages.push(page)
   }
 
-  pages[pages.size - 1].extend(record)
+  pages[pages.size - 1].add_copy(record)
 }

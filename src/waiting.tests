@@ -1,14 +1,10 @@
+import ./instant { Instant }
 import ./pools { Pool }
 
 test "each entry that waits comes back unchanged, for its own slice" {
   count = 100
   var buffer = Buffer {}
-  for at in 0..count {
-    text = "entry {at}\n"
-    buffer.extend(text.size).copy_from(text)
-    buffer.table.begin_entry(Instant { micros: at }, at + 1)
-    buffer.table.end_at(buffer.size)
-  }
+  for at in 0..count { buffer.push(Instant { micros: at }, at + 1, "entry {at}\n") }
 
   jumps = [Jump { line: count, by: -1h }]
   block = Piece { source: 3, text: buffer.text, spans: buffer.spans(), jumps }
