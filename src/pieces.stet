@@ -1,6 +1,6 @@
 // Entries that have been read, and the slices that they belong to.
 import cpu/simd512
-import ./entries { Entry, Key }
+import ./entries { Entry, Key, Whole, whole }
 import ./instant { Instant, Micros }
 import ./jumps { Jump }
 import ./slices { Plan }
@@ -14,6 +14,10 @@ pub fn Piece.key(self, at: Size) -> Key {
 }
 
 pub fn Piece.text_of(self, at: Size) -> [u8] { @text[@spans.starts[at]..@spans.starts[at + 1]] }
+
+pub spec fn Piece.entries(self, from: Int, to: Int) -> [Whole] {
+  range_list(from, to).map(at => @spans.entry(at, @source, @text))
+}
 
 // How far the clock jumped just before an entry, or 0s.
 pub fn Piece.jump(self, at: Size) -> Duration { @jumps_between(at, at + 1).first()?.by else 0s }
@@ -106,7 +110,13 @@ simd fn count_between(all: [Micros], low: Int, high: Int) -> Size {
 // they all belong to the slice at hand.
 pub data Segment { source: Size, from: Size, to: Size, jumps: List<Jump>, due: List<Run>? = none }
 
+pub spec fn Segment.entries(self, buffer: Buffer) -> [Whole] { buffer.entries(@from, @to, @source) }
+
 pub fn Segment.piece(self, buffer: Buffer) -> Piece {
+  claim if buffer.has_rows(@from, @to) {
+    result.entries(0, result.spans.count()) == @entries(buffer)
+  }
+
   Piece {
     source: @source,
     text: buffer.text,

@@ -44,7 +44,6 @@ pub fn Pool.borrow(edit self, size: Size) -> Sized? {
 pub fn Pool.give_back(edit self, take used: Sized) {
   if @held + room_of(used.class) > @limit { return }
   @held += room_of(used.class)
-  used.buffer.empty()
   @spares.grow_to(used.class + 1, [])
   @spares[used.class].push(used)
 }
@@ -53,9 +52,13 @@ pub locked port Spares = Pool { borrow, give_back }
 
 // Returns an empty buffer for entries with this much text, of which there are `count`.
 pub fn buffer_for(size: Size, count: Size) -> Sized {
+  claim result.buffer.table.count == 0
+
   class = class_for(size)
-  Spares.borrow(size)
+  var sized = Spares.borrow(size)
     else Sized { buffer: Buffer.with_capacity(room_of(class), count + count / 2), class }
+  sized.buffer.empty()
+  sized
 }
 
 test "a class has room, and wastes at most a quarter" (size: u32) {

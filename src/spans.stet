@@ -1,6 +1,6 @@
 // Entries whose text is still in a buffer. Each of their fields is a column, so that a loop over
 // one field can use vectors.
-import ./entries
+import ./entries { Key, Whole, whole }
 import ./instant { Instant, Micros, ShortNanos }
 
 // A buffer has this many spare bytes after its text, so that vectors can read past an entry's end.
@@ -29,6 +29,35 @@ pub fn Spans.part(self, from: Size, to: Size) -> Spans {
 
 pub fn Spans.from(self, at: Size) -> Spans { @part(at, @count()) }
 
+// An entry of this log, whose text is in `text`.
+pub spec fn Spans.entry(self, at: Int, source: Int, text: [u8]) -> Whole {
+  row(at, source, @micros, @nanos, @lines, @starts, text)
+}
+
+// A row that isn't all there stands for no entry, and has the line -1.
+spec fn row(
+  at: Int,
+  source: Int,
+  micros: [Micros],
+  nanos: [ShortNanos],
+  lines: [Size],
+  starts: [Size],
+  text: [u8],
+) -> Whole {
+  if 0 <= at < min(min(micros.size, nanos.size), min(lines.size, starts.size - 1))
+      and starts[at] <= starts[at + 1] <= text.size {
+    Whole {
+      micros: micros[at],
+      nanos: nanos[at],
+      source,
+      line: lines[at],
+      text: text[starts[at]..starts[at + 1]],
+    }
+  } else {
+    Whole { micros: 0, nanos: 0, source, line: -1, text: [] }
+  }
+}
+
 // The first `count` rows are in use. The lists never shrink, so as not to be filled again.
 pub data Table {
   micros: List<Micros> = [],
@@ -50,6 +79,13 @@ pub fn Table.spans(self) -> Spans {
 // How many rows there's room for.
 pub spec fn Table.rows(self) -> Int {
   min(min(@micros.size, @nanos.size), min(@lines.size, @starts.size))
+}
+
+fn Table.is_full(self) -> Bool {
+  @micros.size == @count
+    and @nanos.size == @count
+    and @lines.size == @count
+    and @starts.size == @count + 1
 }
 
 // Where the last entry's text ends.
@@ -93,10 +129,40 @@ pub fn Buffer.for_text(size: Size) -> Buffer { Buffer.with_capacity(size + paddi
 
 pub fn Buffer.spans(self) -> Spans { @table.spans() }
 
+pub spec fn Buffer.entry(self, at: Int, source: Int) -> Whole {
+  row(
+    at,
+    source,
+    @table.micros,
+    @table.nanos,
+    @table.lines,
+    @table.starts,
+    @text[..min(@size, @text.size)],
+  )
+}
+
+pub spec fn Buffer.entries(self, from: Int, to: Int, source: Int) -> [Whole] {
+  range_list(from, to).map(at => @entry(at, source))
+}
+
+// Whether the entries from `from` to `to` are all there.
+pub spec fn Buffer.has_rows(self, from: Int, to: Int) -> Bool {
+  to <= @table.count and every at in from..to { @entry(at, 0).line >= 0 }
+}
+
+// Whether it still has the entries that it had.
+pub spec fn Buffer.keeps(self, earlier: Buffer) -> Bool {
+  earlier.table.count <= @table.count and every at in 0..earlier.table.count {
+    if earlier.entry(at, 0).line >= 0 { @entry(at, 0) == earlier.entry(at, 0) }
+  }
+}
+
 pub fn Buffer.clear(edit self) { (@size, @table.count) = (0, 0) }
 
 // Drops the spare rows and the padding too, as `append` needs, but keeps the memory.
 pub fn Buffer.empty(edit self) {
+  claim @table.count == 0
+
   @clear()
   @text.clear()
   @table.micros.clear()
@@ -114,6 +180,12 @@ pub fn Buffer.extend(edit self, bytes: Size) -> edit [u8] {
 
 // Copies in one entry.
 pub fn Buffer.push(edit self, time: Instant, line: Size, text: [u8]) {
+  require @table.end() == @size
+  claim @keeps(old self) and @table.count == old @table.count + 1
+  claim every source: Size {
+    @entry(old @table.count, source) == whole(Key { time, source, line }, text)
+  }
+
   @extend(text.size).copy_from(text)
   @table.begin_entry(time, line)
   @table.end_at(@size)
@@ -129,14 +201,32 @@ pub fn Buffer.end_last_line(edit self) {
 
 // Copies in some entries of another buffer. This one mustn't have spare rows or padding.
 pub fn Buffer.append(edit self, spans: Spans, text: [u8]) {
-  require @text.size == @size, @table.micros.size == @table.count
+  require @text.size == @size, @table.is_full(), @table.end() == @size
+  claim @keeps(old self) and @table.count == old @table.count + spans.count()
+  claim every at in 0..spans.count() {
+    @entry(old @table.count + at, 0) == spans.entry(at, 0, text)
+      and spans.entry(at, 0, text).line >= 0
+  }
 
   first = spans.starts[0]
   @text.extend(text[first..first + spans.text_size()])
   @table.micros.extend(spans.micros)
   @table.nanos.extend(spans.nanos)
   @table.lines.extend(spans.lines)
-  for start in spans.starts[1..] { @table.starts.push(start - first + @size) }
+  for at in 0..spans.count() {
+    invariant @table.starts.size == old @table.starts.size + at
+    invariant @table.starts[..old @table.starts.size] == old @table.starts
+    invariant every i in 0..=at {
+      @table.starts[old @table.count + i] == spans.starts[i] - first + @size
+        and first <= spans.starts[i] <= spans.starts[at]
+    }
+
+    invariant every i in 0..at { spans.starts[i] <= spans.starts[i + 1] }
+
+    if spans.starts[at + 1] < spans.starts[at] { panic("an entry's text follows the last one's") }
+    @table.starts.push(spans.starts[at + 1] - first + @size)
+  }
+
   (@size, @table.count) = (@text.size, @table.micros.size)
 }
 

@@ -3,6 +3,7 @@
 // A log's waiting entries all come above some entry that's due already and isn't a straggler, or
 // else share its block. So they weigh no more than the window's capacity and one block, and usually
 // far less.
+import ./entries { Whole }
 import ./jumps { Jump }
 import ./pieces { Piece, Run, Segment }
 import ./pools { Sized, Spares }
@@ -18,8 +19,15 @@ const page_bytes = 4096
 
 // A copy of the entries that a block has for one slice.
 pub type Parcel { source: Size, store: Sized, jumps: List<Jump> = [] }
+  claim @store.buffer.has_rows(0, @store.buffer.table.count)
+
+pub spec fn Parcel.entries(self) -> [Whole] {
+  @store.buffer.entries(0, @store.buffer.table.count, @source)
+}
 
 pub fn Parcel.piece(self) -> Piece {
+  claim result.entries(0, result.spans.count()) == @entries()
+
   Piece { source: @source, text: @store.buffer.text, spans: @store.buffer.spans(), jumps: @jumps }
 }
 
@@ -53,14 +61,38 @@ fn Deposit.add_loose(edit self, block: Piece, at: Size, slice: Size) {
 }
 
 fn parcel_of(block: Piece, runs: [Run], text_size: Size) -> Parcel {
-  store = pools.buffer_for(text_size, runs.sum(run => run.to - run.from))
-  var parcel = Parcel { source: block.source, store }
-  for run in runs {
-    parcel.store.buffer.append(block.spans.part(run.from, run.to), block.text)
-    parcel.jumps.extend(block.jumps_between(run.from, run.to))
+  claim result.entries() == runs.flat_map(run => block.entries(run.from, run.to))
+
+  var store = pools.buffer_for(text_size, runs.sum(run => run.to - run.from)), jumps = List<Jump>()
+  for done, run in runs {
+    invariant store.buffer.has_rows(0, store.buffer.table.count)
+    invariant store.buffer.entries(0, store.buffer.table.count, block.source)
+      == runs[..done].flat_map(each => block.entries(each.from, each.to))
+
+    copy_run(block, run, edit store.buffer)
+    jumps.extend(block.jumps_between(run.from, run.to))
   }
 
-  parcel
+  Parcel { source: block.source, store, jumps }
+}
+
+fn copy_run(block: Piece, run: Run, edit buffer: Buffer) {
+  proved require buffer.has_rows(0, buffer.table.count)
+  claim buffer.has_rows(0, buffer.table.count)
+  claim buffer.entries(0, buffer.table.count, block.source)
+    == (old buffer).entries(0, old buffer.table.count, block.source)
+      + block.entries(run.from, run.to)
+
+  spec count = buffer.table.count
+  buffer.append(block.spans.part(run.from, run.to), block.text)
+  prove every at in count..buffer.table.count {
+    buffer.entry(at, block.source)
+        == block.spans.entry(run.from + at - count, block.source, block.text)
+      and buffer.entry(at, 0).line >= 0
+  } by {
+    prove buffer.entry(count + (at - count), 0)
+      == block.spans.part(run.from, run.to).entry(at - count, 0, block.text)
+  }
 }
 
 // What waits for one slice.
