@@ -3,6 +3,8 @@
 // A log's waiting entries all come above some entry that's due already and isn't a straggler, or
 // else share its block. So they weigh no more than the window's capacity and one block, and usually
 // far less.
+part proofs/waiting
+
 import ./entries { Whole }
 import ./jumps { Jump }
 import ./pieces { Piece, Run, Segment }
@@ -41,23 +43,124 @@ pub type Deposit {
 
 pub fn Deposit.new() -> Deposit { Deposit {} }
 
+// How many copies of an entry it has for a slice.
+pub spec fn Deposit.copies(self, entry: Whole, slice: Int) -> Int {
+  copies_in_parcels(@parcels, entry, slice) + @loose_copies(@loose.size, entry, slice)
+}
+
+spec fn copies_in_parcels(parcels: [(Size, Parcel)], entry: Whole, slice: Int) -> Int {
+  parcels.sum(each => if each.0 == slice { each.1.entries().count_of(entry) } else { 0 })
+}
+
+// Looks at just the first `count` records.
+spec fn Deposit.loose_copies(self, count: Int, entry: Whole, slice: Int) -> Int {
+  range_list(0, count).count(at => @loose.get(at) == slice and @records.entries().get(at) == entry)
+}
+
+// How many times the runs for a slice have an entry.
+pub spec fn copies_in_runs(block: Piece, runs: [Run], entry: Whole, slice: Int) -> Int {
+  runs.sum(run => if run.slice == slice {
+    block.entries(run.from, run.to).count_of(entry)
+  } else {
+    0
+  })
+}
+
 // Copies some runs of a whole block. They have to be in order of their slices.
 pub fn Deposit.add(edit self, block: Piece, early: [Run]) {
-  for runs in early.chunks_by(run => run.slice) {
-    text_size = runs.sum(run => block.spans.starts[run.to] - block.spans.starts[run.from])
-    if text_size >= least_parcel_bytes {
-      @parcels.push((runs[0].slice, parcel_of(block, runs, text_size)))
-    } else {
-      for run in runs {
-        for at in run.from..run.to { @add_loose(block, at, run.slice) }
+  claim every entry: Whole {
+    every slice: Size {
+      @copies(entry, slice)
+        == (old self).copies(entry, slice) + copies_in_runs(block, early, entry, slice)
+    }
+  }
+
+  var from = 0
+  while from < early.size {
+    invariant 0 <= from <= early.size
+    invariant every entry: Whole {
+      every slice: Size {
+        @copies(entry, slice)
+          == (old self).copies(entry, slice) + copies_in_runs(block, early[..from], entry, slice)
       }
     }
+
+    to = from
+      + (early[from..].find_where(run => run.slice != early[from].slice) else early.size - from)
+    @add_for_one_slice(block, early[from..to], early[from].slice)
+    from = to
   }
 }
 
-fn Deposit.add_loose(edit self, block: Piece, at: Size, slice: Size) {
+fn Deposit.add_for_one_slice(edit self, block: Piece, runs: [Run], later: Size) {
+  proved require every run in runs { run.slice == later }
+  claim every entry: Whole {
+    every slice: Size {
+      @copies(entry, slice)
+        == (old self).copies(entry, slice) + copies_in_runs(block, runs, entry, slice)
+    }
+  }
+
+  proof counts_by_run(block, runs, later)
+  text_size = runs.sum(run => block.spans.starts[run.to] - block.spans.starts[run.from])
+  if text_size >= least_parcel_bytes {
+    return @parcels.push((later, parcel_of(block, runs, text_size)))
+  }
+
+  for done, run in runs {
+    invariant every entry: Whole {
+      every slice: Size {
+        @copies(entry, slice)
+          == (old self).copies(entry, slice) + copies_in_runs(block, runs[..done], entry, slice)
+      }
+    }
+
+    @add_loose(block, run)
+  }
+}
+
+fn Deposit.add_loose(edit self, block: Piece, run: Run) {
+  claim every entry: Whole {
+    every slice: Size {
+      @copies(entry, slice)
+        == (old self).copies(entry, slice) + copies_in_runs(block, [run], entry, slice)
+    }
+  }
+
+  for at in run.from..run.to {
+    invariant every entry: Whole {
+      every slice: Size {
+        @copies(entry, slice)
+          == (old self).copies(entry, slice)
+            + if slice == run.slice { block.entries(run.from, at).count_of(entry) } else { 0 }
+      }
+    }
+
+    @add_record(block, at, run.slice)
+    prove block.entries(run.from, at + 1)
+      == block.entries(run.from, at) + [block.spans.entry(at, block.source, block.text)]
+  }
+}
+
+fn Deposit.add_record(edit self, block: Piece, at: Size, later: Size) {
+  claim every entry: Whole {
+    every slice: Size {
+      @copies(entry, slice)
+        == (old self).copies(entry, slice)
+          + Int(slice == later and entry == block.spans.entry(at, block.source, block.text))
+    }
+  }
+
   @records.add(block.key(at), block.text_of(at), block.jump(at), block.spans.lines[0])
-  @loose.push(slice)
+  @loose.push(later)
+  prove @records.entries()
+    == old @records.entries() + [block.spans.entry(at, block.source, block.text)]
+  prove every entry: Whole {
+    every slice: Size {
+      @loose_copies(old @loose.size, entry, slice)
+        == (old self).loose_copies(old @loose.size, entry, slice)
+    }
+  }
 }
 
 fn parcel_of(block: Piece, runs: [Run], text_size: Size) -> Parcel {
@@ -100,6 +203,25 @@ pub type Waiting { pub readonly parcels: List<Parcel> = [], pages: List<Records>
 
 pub fn Waiting.new() -> Waiting { Waiting {} }
 
+pub spec fn Waiting.loose(self) -> [Whole] { @pages.flat_map(page => page.entries()) }
+
+pub spec fn Waiting.copies(self, entry: Whole) -> Int {
+  @parcels.sum(parcel => parcel.entries().count_of(entry)) + @loose().count_of(entry)
+}
+
+fn Waiting.add_loose(edit self, record: [u8], edit spare_pages: List<Records>) {
+  proved require records.is_record(record)
+  claim @loose() == old @loose() + [records.decoded(record)] and identical(@parcels, old @parcels)
+
+  if @pages.is_empty() or @pages[@pages.size - 1].bytes.size + record.size > page_bytes {
+    var page = spare_pages.pop() else Records.new()
+    page.clear(room: page_bytes)
+    @pages.push(page)
+  }
+
+  @pages[@pages.size - 1].add_copy(record)
+}
+
 // Copies the loose entries to the end of the buffer, and adds a segment for each block's.
 pub fn Waiting.unpack_loose(self, edit buffer: Buffer, edit segments: List<Segment>) {
   var block = (-1, -1)
@@ -135,39 +257,84 @@ pub fn Waiting.recycle_parcels(edit self) {
 // The windows of all the logs, filed by the slice that their entries wait for.
 pub type Windows { by_slice: Map<Size, Waiting> = Map(), spare_pages: List<Records> = [] }
 
-pub fn Windows.new() -> Windows { Windows {} }
+pub fn Windows.new() -> Windows {
+  claim every entry: Whole {
+    every slice: Size { result.copies(entry, slice) == 0 }
+  }
+
+  Windows {}
+}
+
+// How many copies of an entry wait for a slice.
+pub spec fn Windows.copies(self, entry: Whole, slice: Size) -> Int {
+  if @by_slice.get(slice) is some(waiting) { waiting.copies(entry) } else { 0 }
+}
 
 // Empties the deposit from a slice's blocks into the windows. Then takes back what's in `released`,
 // and puts there what was waiting for this slice.
 pub fn Windows.exchange(edit self, slice: Size, edit deposit: Deposit, edit released: Waiting) {
+  // No entry is lost, repeated or altered, and each comes out for the slice that it was left for.
+  claim every entry: Whole {
+    every other: Size {
+      had = (old self).copies(entry, other) + (old deposit).copies(entry, other)
+      deposit.copies(entry, other) == 0
+        and if other == slice {
+          released.copies(entry) == had and @copies(entry, other) == 0
+        } else {
+          @copies(entry, other) == had
+        }
+    }
+  }
+
   @spare_pages.append(released.pages.take())
-  for (later, parcel) in take deposit.parcels.take() {
-    @by_slice.get_or_insert(later, Waiting {}).parcels.push(parcel)
-  }
-
-  var offset: Size = 0
-  for done, later in deposit.loose {
-    invariant deposit.records.is_place(offset, done)
-
-    record = deposit.records.at(offset, proof_only(done)) else panic("each has a record")
-    @file(later, record)
-    offset += record.size
-  }
-
+  @file_loose(deposit)
+  @file_parcels(deposit.parcels.take())
   deposit.records.clear()
   deposit.loose.clear()
   released = @by_slice.swap_remove(slice) else Waiting {}
 }
 
-fn Windows.file(edit self, slice: Size, record: [u8]) {
-  proved require records.is_record(record)
-
-  edit pages = @by_slice.get_or_insert(slice, Waiting {}).pages
-  if pages.is_empty() or pages[pages.size - 1].bytes.size + record.size > page_bytes {
-    var page = @spare_pages.pop() else Records.new()
-    page.clear(room: page_bytes)
-    pages.push(page)
+fn Windows.file_parcels(edit self, take parcels: List<(Size, Parcel)>) {
+  claim every entry: Whole {
+    every slice: Size {
+      @copies(entry, slice)
+        == (old self).copies(entry, slice) + copies_in_parcels(old parcels, entry, slice)
+    }
   }
 
-  pages[pages.size - 1].add_copy(record)
+  for done, (later, parcel) in take parcels {
+    invariant every entry: Whole {
+      every slice: Size {
+        @copies(entry, slice)
+          == (old self).copies(entry, slice)
+            + copies_in_parcels((old parcels)[..done], entry, slice)
+      }
+    }
+
+    @by_slice.get_or_insert(later, Waiting {}).parcels.push(parcel)
+  }
+}
+
+fn Windows.file_loose(edit self, deposit: Deposit) {
+  claim every entry: Whole {
+    every slice: Size {
+      @copies(entry, slice)
+        == (old self).copies(entry, slice) + deposit.loose_copies(deposit.loose.size, entry, slice)
+    }
+  }
+
+  var offset: Size = 0
+  for done, later in deposit.loose {
+    invariant deposit.records.is_place(offset, done)
+    invariant every entry: Whole {
+      every slice: Size {
+        @copies(entry, slice)
+          == (old self).copies(entry, slice) + deposit.loose_copies(done, entry, slice)
+      }
+    }
+
+    record = deposit.records.at(offset, proof_only(done)) else panic("each has a record")
+    @by_slice.get_or_insert(later, Waiting {}).add_loose(record, edit @spare_pages)
+    offset += record.size
+  }
 }
