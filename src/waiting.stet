@@ -222,32 +222,75 @@ fn Waiting.add_loose(edit self, record: [u8], edit spare_pages: List<Records>) {
   @pages[@pages.size - 1].add_copy(record)
 }
 
-// Copies the loose entries to the end of the buffer, and adds a segment for each block's.
-pub fn Waiting.unpack_loose(self, edit buffer: Buffer, edit segments: List<Segment>) {
-  var block = (-1, -1)
-  for page in @pages {
-    var offset: Size = 0
+// Copies the loose entries to the end of the buffer, and returns a segment for each block's.
+pub fn Waiting.unpack_loose(self, edit buffer: Buffer) -> List<Segment> {
+  claim are_unpacked(@loose(), result, buffer) and buffer.keeps(old buffer)
+
+  var segments = List<Segment>(), block_line = 0
+  for number, page in @pages {
+    invariant buffer.keeps(old buffer)
+    invariant are_unpacked(@pages[..number].flat_map(each => each.entries()), segments, buffer)
+
+    spec above = @pages[..number].flat_map(each => each.entries())
     spec var done = 0
+    var offset: Size = 0
     while page.at(offset, proof_only(done)) is some(record) {
-      invariant page.is_place(offset, done)
+      invariant page.is_place(offset, done) and buffer.keeps(old buffer)
+      invariant are_unpacked(above + page.entries()[..done], segments, buffer)
 
-      (key, count) = (records.key(record), buffer.table.count)
-      if block != (key.source, records.block_line(record)) {
-        block = (key.source, records.block_line(record))
-        segments.push(Segment { source: key.source, from: count, to: count, jumps: [] })
-      }
-
-      buffer.push(key.time, key.line, records.text(record))
-      edit segment = segments[segments.size - 1]
-      segment.to += 1
-      if records.jump(record) != 0s {
-        segment.jumps.push(Jump { line: key.line, by: records.jump(record) })
-      }
-
-      offset += record.size
+      unpack(record, records.block_line(record) == block_line, edit buffer, edit segments)
+      (block_line, offset) = (records.block_line(record), offset + record.size)
       spec done += 1
     }
   }
+
+  segments
+}
+
+// Whether the segments have just these entries, and end where the buffer does.
+pub spec fn are_unpacked(all: [Whole], segments: [Segment], buffer: Buffer) -> Bool {
+  entries_of(segments, buffer) == all
+    and (every segment in segments {
+      segment.due is none
+        and segment.from <= segment.to
+        and buffer.has_rows(segment.from, segment.to)
+    })
+    and if segments.last() is some(last) { last.to == buffer.table.count }
+}
+
+spec fn entries_of(segments: [Segment], buffer: Buffer) -> [Whole] {
+  segments.flat_map(segment => segment.entries(buffer))
+}
+
+// Adds an entry to the last segment if it's from the same block, and otherwise to a new one.
+fn unpack(
+  record: [u8],
+  has_same_block_line: Bool,
+  edit buffer: Buffer,
+  edit segments: List<Segment>,
+) {
+  proved require are_unpacked(entries_of(segments, buffer), segments, buffer)
+  claim buffer.keeps(old buffer)
+  claim are_unpacked(
+    entries_of(old segments, old buffer) + [records.decoded(record)],
+    segments,
+    buffer,
+  )
+
+  (key, count) = (records.key(record), buffer.table.count)
+  if not has_same_block_line or segments.last()?.source != key.source {
+    segments.push(Segment { source: key.source, from: count, to: count, jumps: [] })
+  }
+
+  spec (earlier, begun) = (buffer, segments)
+  buffer.push(key.time, key.line, records.text(record))
+  edit segment = segments[segments.size - 1]
+  segment.to += 1
+  if records.jump(record) != 0s {
+    segment.jumps.push(Jump { line: key.line, by: records.jump(record) })
+  }
+
+  proof grows_last_segment(earlier, begun, buffer, segments)
 }
 
 pub fn Waiting.recycle_parcels(edit self) {

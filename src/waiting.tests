@@ -15,8 +15,8 @@ test "each entry that waits comes back unchanged, for its own slice" {
 
   for slice in 0..count {
     windows.exchange(slice, edit deposit, edit released)
-    var unpacked = Buffer {}, segments = List<Segment>()
-    released.unpack_loose(edit unpacked, edit segments)
+    var unpacked = Buffer {}
+    segments = released.unpack_loose(edit unpacked)
     expect unpacked.table.count == 1
     expect segments.map(each => each.piece(unpacked).entry(0)) == [block.entry(slice)]
   }

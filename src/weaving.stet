@@ -113,7 +113,7 @@ fn Desk.weave(edit self, job: Job, plan: Plan, target: Target, slice: Size) {
   pending.windows.exchange(slice, edit @deposit, edit @released)
   stragglers = take_stragglers(pending, end, job.slice_weight)
 
-  @released.unpack_loose(edit @buffer, edit segments)
+  segments.append(@released.unpack_loose(edit @buffer))
   var parts = segments.map(each => Part { piece: each.piece(@buffer), runs: each.due })
   for parcel in @released.parcels { parts.push(Part { piece: parcel.piece() }) }
   order = Order.new(parts, plan.start(slice), end)

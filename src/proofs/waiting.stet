@@ -16,3 +16,52 @@ proof fn counts_by_run(block: Piece, runs: [Run], later: Size) {
 
   if runs.size > 0 { counts_by_run(block, runs[..runs.size - 1], later) }
 }
+
+proof fn grows_last_segment(
+  earlier: Buffer,
+  begun: [Segment],
+  buffer: Buffer,
+  segments: [Segment],
+) {
+  require are_unpacked(entries_of(begun, earlier), begun, earlier), buffer.keeps(earlier)
+  require segments.size == begun.size > 0, segments[..begun.size - 1] == begun[..begun.size - 1]
+  require buffer.table.count == earlier.table.count + 1,
+    buffer.entry(earlier.table.count, 0).line >= 0
+  require segments.last() is some(last)
+    and begun.last() is some(was)
+    and (last.source, last.from, last.to) == (was.source, was.from, was.to + 1)
+    and last.due is none
+  claim are_unpacked(
+    entries_of(begun, earlier)
+      + [buffer.entry(earlier.table.count, segments[segments.size - 1].source)],
+    segments,
+    buffer,
+  )
+
+  spec end = begun.size - 1
+  prove every segment in begun {
+    segment.entries(buffer) == segment.entries(earlier)
+      and buffer.has_rows(segment.from, segment.to)
+  } by {
+    keeps_entries(earlier, buffer, segment)
+  }
+
+  flat_map_same(
+    segments[..end],
+    segment => segment.entries(buffer),
+    begun[..end],
+    segment => segment.entries(earlier),
+  )
+  prove segments[end].entries(buffer)
+    == begun[end].entries(buffer) + [buffer.entry(earlier.table.count, segments[end].source)]
+  prove entries_of(segments, buffer)
+    == entries_of(segments[..end], buffer) + segments[end].entries(buffer)
+  prove entries_of(begun, earlier)
+    == entries_of(begun[..end], earlier) + begun[end].entries(earlier)
+}
+
+proof fn keeps_entries(earlier: Buffer, buffer: Buffer, segment: Segment) {
+  require buffer.keeps(earlier), earlier.has_rows(segment.from, segment.to)
+  claim segment.entries(buffer) == segment.entries(earlier)
+    and buffer.has_rows(segment.from, segment.to)
+}
