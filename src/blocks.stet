@@ -180,6 +180,12 @@ pub fn Index.weight_of(self, number: Size) -> Size {
   entries.weight_of(@size_of(number), @blocks[number].count)
 }
 
+pub fn Index.heaviest_block(self) -> Size {
+  var most: Size = 0
+  for number in 0..@blocks.size { most = max(most, @weight_of(number)) }
+  most
+}
+
 // The latest microsecond that has an entry.
 pub fn Index.latest(self) -> Micros? { @blocks.max_by(block => block.latest)?.latest }
 

@@ -39,3 +39,5 @@ const overhead_bytes = 128
 pub fn weight_of(text_size: Size, count: Size = 1) -> Size { text_size + count * overhead_bytes }
 
 pub fn Entry.weight(self) -> Size { weight_of(@text.size) }
+
+pub spec fn total_weight(all: [Whole]) -> Int { all.sum(entry => entry.text.size + overhead_bytes) }

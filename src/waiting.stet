@@ -1,11 +1,8 @@
 // The windows, in which the entries that were read before their slice wait for it.
-//
-// A log's waiting entries all come above some entry that's due already and isn't a straggler, or
-// else share its block. So they weigh no more than the window's capacity and one block, and usually
-// far less.
 part proofs/waiting
 
-import ./entries { Whole }
+import ./blocks { Index }
+import ./entries { Whole, total_weight }
 import ./jumps { Jump }
 import ./pieces { Piece, Run, Segment }
 import ./pools { Sized, Spares }
@@ -31,6 +28,14 @@ pub fn Parcel.piece(self) -> Piece {
   claim result.entries(0, result.spans.count()) == @entries()
 
   Piece { source: @source, text: @store.buffer.text, spans: @store.buffer.spans(), jumps: @jumps }
+}
+
+fn Parcel.weight(self) -> Size {
+  claim result == total_weight(@entries())
+
+  spans = @store.buffer.spans()
+  proof weighs_as_its_text(@store.buffer, spans.count(), @source)
+  entries.weight_of(spans.text_size(), spans.count())
 }
 
 // What's on its way into the windows. `loose` has the slice for each of the records.
@@ -199,7 +204,14 @@ fn copy_run(block: Piece, run: Run, edit buffer: Buffer) {
 }
 
 // What waits for one slice.
-pub type Waiting { pub readonly parcels: List<Parcel> = [], pages: List<Records> = [] }
+pub type Waiting {
+  pub readonly parcels: List<Parcel> = [],
+  pages: List<Records> = [],
+  weight: Size = 0,
+}
+  claim @weight
+    == @parcels.sum(parcel => total_weight(parcel.entries()))
+      + total_weight(@pages.flat_map(page => page.entries()))
 
 pub fn Waiting.new() -> Waiting { Waiting {} }
 
@@ -212,6 +224,7 @@ pub spec fn Waiting.copies(self, entry: Whole) -> Int {
 fn Waiting.add_loose(edit self, record: [u8], edit spare_pages: List<Records>) {
   proved require records.is_record(record)
   claim @loose() == old @loose() + [records.decoded(record)] and identical(@parcels, old @parcels)
+  claim @weight == old @weight + weight_of(record)
 
   if @pages.is_empty() or @pages[@pages.size - 1].bytes.size + record.size > page_bytes {
     var page = spare_pages.pop() else Records.new()
@@ -220,6 +233,14 @@ fn Waiting.add_loose(edit self, record: [u8], edit spare_pages: List<Records>) {
   }
 
   @pages[@pages.size - 1].add_copy(record)
+  @weight += weight_of(record)
+}
+
+fn weight_of(record: [u8]) -> Size { entries.weight_of(records.text(record).size) }
+
+fn Waiting.add_parcel(edit self, take parcel: Parcel) {
+  @weight += parcel.weight()
+  @parcels.push(parcel)
 }
 
 // Copies the loose entries to the end of the buffer, and returns a segment for each block's.
@@ -294,18 +315,36 @@ fn unpack(
 }
 
 pub fn Waiting.recycle_parcels(edit self) {
-  while @parcels.pop() is some(parcel) { Spares.give_back(take parcel.store) }
+  while @parcels.pop() is some(parcel) {
+    @weight -= parcel.weight()
+    Spares.give_back(take parcel.store)
+  }
 }
 
 // The windows of all the logs, filed by the slice that their entries wait for.
-pub type Windows { by_slice: Map<Size, Waiting> = Map(), spare_pages: List<Records> = [] }
+pub type Windows {
+  limit: Size,
+  weight: Size = 0,
+  by_slice: Map<Size, Waiting> = Map(),
+  spare_pages: List<Records> = [],
+}
+  claim @weight == @by_slice.values().sum(waiting => waiting.weight)
 
-pub fn Windows.new() -> Windows {
+// Every block that has been read has its floor in a slice that's due. So a log's waiting entries
+// are in its last such block that isn't all stragglers, or else above the entry at that block's
+// floor and later than it. That entry fits the window, so those weigh no more than its capacity.
+pub fn most_waiting(indexes: [Index], capacities: [Size]) -> Size {
+  capacities.sum() + indexes.sum(index => index.heaviest_block())
+}
+
+// What waits from one slice to the next may weigh up to `limit`.
+pub fn Windows.new(limit: Size) -> Windows {
+  claim result.limit == limit
   claim every entry: Whole {
     every slice: Size { result.copies(entry, slice) == 0 }
   }
 
-  Windows {}
+  Windows { limit }
 }
 
 // How many copies of an entry wait for a slice.
@@ -329,12 +368,19 @@ pub fn Windows.exchange(edit self, slice: Size, edit deposit: Deposit, edit rele
     }
   }
 
-  @spare_pages.append(released.pages.take())
+  claim @weight <= @limit and @limit == old @limit
+
+  var used = replace(edit released, Waiting {})
+  @spare_pages.append(take used.pages)
   @file_loose(deposit)
   @file_parcels(deposit.parcels.take())
   deposit.records.clear()
   deposit.loose.clear()
   released = @by_slice.swap_remove(slice) else Waiting {}
+  @weight -= released.weight
+  if @weight > @limit {
+    panic("the windows should hold no more than their shares and a block each")
+  }
 }
 
 fn Windows.file_parcels(edit self, take parcels: List<(Size, Parcel)>) {
@@ -354,7 +400,8 @@ fn Windows.file_parcels(edit self, take parcels: List<(Size, Parcel)>) {
       }
     }
 
-    @by_slice.get_or_insert(later, Waiting {}).parcels.push(parcel)
+    @weight += parcel.weight()
+    @by_slice.get_or_insert(later, Waiting {}).add_parcel(parcel)
   }
 }
 
@@ -378,6 +425,7 @@ fn Windows.file_loose(edit self, deposit: Deposit) {
 
     record = deposit.records.at(offset, proof_only(done)) else panic("each has a record")
     @by_slice.get_or_insert(later, Waiting {}).add_loose(record, edit @spare_pages)
+    @weight += weight_of(record)
     offset += record.size
   }
 }

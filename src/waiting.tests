@@ -8,7 +8,10 @@ test "each entry that waits comes back unchanged, for its own slice" {
 
   jumps = [Jump { line: count, by: -1h }]
   block = Piece { source: 3, text: buffer.text, spans: buffer.spans(), jumps }
-  var windows = Windows.new(), deposit = Deposit.new(), released = Waiting.new()
+
+  // The first entry is due at once, and the rest just fit.
+  limit = entries.weight_of(block.spans.from(1).text_size(), count - 1)
+  var windows = Windows.new(limit), deposit = Deposit.new(), released = Waiting.new()
   with Spares = Pool.new(0) {
     deposit.add(block, List.filled_by(count, at => Run { from: at, to: at + 1, slice: at }))
   }

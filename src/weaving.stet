@@ -56,8 +56,9 @@ pub fn write_timeline(job: Job, take stragglers: Sorted) {
     has_outbox: job.out is not none,
   }
 
+  windows = Windows.new(waiting.most_waiting(job.indexes, job.capacities))
   with Slices = Dealer { count: plan.slice_count() },
-      Backlog = turns.new(Pending { windows: Windows.new(), stragglers }),
+      Backlog = turns.new(Pending { windows, stragglers }),
       Spares = Pool.new(4 * job.slice_weight),
       Output = turns.new(Ledger.new()),
       Outbox = outlets.Mail.new() {

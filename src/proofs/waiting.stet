@@ -65,3 +65,11 @@ proof fn keeps_entries(earlier: Buffer, buffer: Buffer, segment: Segment) {
   claim segment.entries(buffer) == segment.entries(earlier)
     and buffer.has_rows(segment.from, segment.to)
 }
+
+proof fn weighs_as_its_text(buffer: Buffer, count: Int, source: Int) {
+  require 0 <= count < buffer.table.starts.size, buffer.has_rows(0, count)
+  claim total_weight(buffer.entries(0, count, source))
+    == buffer.table.starts[count] - buffer.table.starts[0] + count * entries.weight_of(0)
+
+  if count > 0 { weighs_as_its_text(buffer, count - 1, source) }
+}
