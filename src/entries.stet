@@ -24,6 +24,8 @@ pub spec fn are_ascending(keys: [Key]) -> Bool {
 // seems to have jumped just before it, or 0s.
 pub data Entry { key: Key, text: List<u8>, jump: Duration = 0s }
 
+pub spec fn is_in_order(all: [Entry]) -> Bool { all.sorted((a, b) => a.key.is_before(b.key)) }
+
 // An entry's full key and its text, in whichever form they're kept.
 pub spec data Whole { micros: Int, nanos: Int, source: Int, line: Int, text: List<u8> }
 

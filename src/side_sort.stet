@@ -4,7 +4,7 @@
 import file_changes
 import io
 import ./entries { Entry, Key }
-import ./merging
+import ./merging { Merge }
 import ./records { Records, header_bytes }
 
 const flush_bytes = 1 << 16
@@ -49,12 +49,22 @@ pub fn SideSort.finish(edit self) -> Sorted {
   in_memory = Run.in_memory(Deque.of(@held.take()))
   var runs = if @disk is some(disk) { disk.open(disk.runs) } else { [] }
   runs.push(in_memory)
-  merge = merging.start(runs.size, run => runs[run].next_entry())
-  Sorted { runs, merge }
+  Sorted.new(runs)
 }
 
 // Gives back every entry that was added, in order.
-pub type Sorted { runs: List<Run>, merge: merging.Merge }
+pub type Sorted { runs: List<Run>, merge: Merge }
+
+fn Sorted.new(take runs: List<Run>) -> Sorted {
+  var merge = Merge.new()
+  for number in 0..runs.size { merge.add_stream(number, runs[number].next_entry()) }
+  Sorted { runs, merge }
+}
+
+fn Sorted.next(edit self) -> Entry? {
+  number = try @merge.first_stream()
+  @merge.advance(@runs[number].next_entry())
+}
 
 pub fn Sorted.has_before(self, end: Key) -> Bool {
   @merge.first_key() is some(key) and key.is_before(end)
@@ -62,9 +72,14 @@ pub fn Sorted.has_before(self, end: Key) -> Bool {
 
 // Removes the entries that come before `end`, but stops once they weigh more than `limit`.
 pub fn Sorted.take_before(edit self, end: Key, limit: Size) -> List<Entry> {
+  claim if succeeds {
+    (every entry in result { entry.key.is_before(end) })
+      and (not @has_before(end) or result.sum(entry => entry.weight()) > limit)
+  }
+
   var taken = List<Entry>(), weight = 0
   while weight <= limit and @has_before(end) {
-    entry = @merge.next(run => @runs[run].next_entry()) else panic("it has an entry")
+    entry = @next() else panic("it has an entry")
     weight += entry.weight()
     taken.push(entry)
   }
@@ -115,9 +130,8 @@ fn RunFile.open(self, runs: [Extent]) -> List<Run> {
 fn RunFile.with_fewer_runs(self, folder: Path) -> RunFile {
   var merged = RunFile.create(folder)
   for group in @runs.chunks(max_open_runs) {
-    var runs = @open(group)
-    var merge = merging.start(runs.size, run => runs[run].next_entry())
-    while merge.next(run => runs[run].next_entry()) is some(entry) { merged.add(entry) }
+    var sorted = Sorted.new(@open(group))
+    while sorted.next() is some(entry) { merged.add(entry) }
     merged.end_run()
   }
 

@@ -8,9 +8,7 @@ fn sort(unsorted: [Entry], budget: Size) -> List<Entry> {
   for entry in unsorted { side.add(entry) }
   var output = side.finish()
   expect output.runs.size <= max_open_runs + 1
-  while output.merge.next(run => output.runs[run].next_entry()) is some(entry) {
-    sorted.push(entry)
-  }
+  while output.next() is some(entry) { sorted.push(entry) }
 
   sorted
 }
