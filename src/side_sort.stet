@@ -3,7 +3,7 @@
 // A run is a series of records. The file has no name, so it's gone however the program ends.
 import file_changes
 import io
-import ./entries { Entry, Key }
+import ./entries { Entry, Key, Whole, is_in_order, whole }
 import ./merging { Merge }
 import ./records { Records, header_bytes }
 
@@ -19,22 +19,43 @@ pub type SideSort {
   held_weight: Size = 0,
   disk: RunFile? = none,
 }
+  claim @held_weight == @held.sum(entry => entry.weight())
+
+// What has been handed to the file, and then what's in memory.
+pub spec fn SideSort.entries(self) -> [Whole] {
+  (if @disk is some(disk) { disk.entries() } else { [] }) + wholes(@held)
+}
+
+spec fn wholes(all: [Entry]) -> [Whole] { all.map(entry => whole(entry.key, entry.text)) }
 
 pub fn SideSort.new(budget: Size) -> SideSort { SideSort { budget, folder: io.temp_folder() } }
 
 pub fn SideSort.add(edit self, take entry: Entry) {
+  claim if succeeds {
+    is_permutation(@entries(), old @entries() + wholes([old entry]))
+  }
+
+  claim if succeeds { @held_weight <= @budget }
+
   @held_weight += entry.weight()
   @held.push(entry)
   if @held_weight > @budget { @write_run() }
 }
 
-fn SideSort.sort_held(edit self) { @held.sort_with((a, b) => a.key.is_before(b.key)) }
+fn SideSort.sort_held(edit self) {
+  claim is_in_order(@held) and is_permutation(@held, old @held)
+
+  @held.sort_with((a, b) => a.key.is_before(b.key))
+}
 
 fn SideSort.write_run(edit self) {
+  claim if succeeds {
+    is_permutation(@entries(), old @entries()) and @held.is_empty()
+  }
+
   @sort_held()
   var disk = @disk.take() else RunFile.create(@folder)
-  for entry in @held { disk.add(entry) }
-  disk.end_run()
+  disk.add_run(@held)
   @disk = disk
   @held.clear()
   @held_weight = 0
@@ -46,7 +67,8 @@ pub fn SideSort.finish(edit self) -> Sorted {
   }
 
   @sort_held()
-  in_memory = Run.in_memory(Deque.of(@held.take()))
+  in_memory = Run.of(@held.take())
+  @held_weight = 0
   var runs = if @disk is some(disk) { disk.open(disk.runs) } else { [] }
   runs.push(in_memory)
   Sorted.new(runs)
@@ -89,6 +111,12 @@ pub fn Sorted.take_before(edit self, end: Key, limit: Size) -> List<Entry> {
 
 type Run = in_memory(Deque<Entry>) | on_disk(io.Reader)
 
+fn Run.of(take all: List<Entry>) -> Run {
+  proved require is_in_order(all)
+
+  :in_memory(Deque.of(all))
+}
+
 fn Run.next_entry(edit self) -> Entry? {
   match edit self {
     :in_memory(held) => held.pop_front()
@@ -103,9 +131,27 @@ type RunFile {
   runs: List<Extent> = [],
   written: Size = 0,
   unwritten: Records = Records.new(),
+  flushed: ProofOnly<List<Whole>> = proof_only([]),
 }
 
+spec fn RunFile.entries(self) -> [Whole] { @flushed + @unwritten.entries() }
+
 fn RunFile.create(folder: Path) -> RunFile { RunFile { file: file_changes.create_unnamed(folder) } }
+
+fn RunFile.add_run(edit self, all: [Entry]) {
+  proved require is_in_order(all)
+  claim if succeeds {
+    @entries() == old @entries() + wholes(all) and @unwritten.each == []
+  }
+
+  for done, entry in all {
+    invariant @entries() == old @entries() + wholes(all[..done])
+
+    @add(entry)
+  }
+
+  @end_run()
+}
 
 fn RunFile.add(edit self, entry: Entry) {
   @unwritten.add(entry.key, entry.text, entry.jump)
@@ -113,8 +159,18 @@ fn RunFile.add(edit self, entry: Entry) {
 }
 
 fn RunFile.flush(edit self) {
+  // The records go just after those that were written before.
+  claim before io.File.write_at(_, at, bytes) {
+    at == old @written and bytes == old @unwritten.bytes
+  }
+
+  claim if succeeds {
+    io.File.write_at returned _ and @written == old @written + old @unwritten.bytes.size
+  }
+
   @file.write_at(@written, @unwritten.bytes)
   @written += @unwritten.bytes.size
+  @flushed = proof_only(@entries())
   @unwritten.clear()
 }
 
