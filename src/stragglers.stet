@@ -1,19 +1,18 @@
 // The second pass, which finds the entries that fit no window.
 //
 // A straggler at the end of a log may belong at the start of the timeline, so all of them have to
-// be found before anything is written. The result is just as if every entry had gone through the
-// window, but a block goes in as one item, and is only read if that's not enough to decide.
+// be found before anything is written.
 import cores
 import io
 import ./blocks { Index }
 import ./entries { Entry }
-import ./instant { Instant }
+import ./judging { Judge }
 import ./logs { Log }
 import ./pieces { Piece }
 import ./side_sort { SideSort }
-import ./spans { Buffer, Spans }
+import ./spans { Buffer }
 import ./surveys { Survey }
-import ./windows { Held, Window }
+import ./windows { Held }
 
 // `judged` has the blocks that were read, each without what's below its new floor.
 data Spill { count: Size = 0, judged: List<Held> = [] }
@@ -56,128 +55,26 @@ pub fn spill(
 }
 
 fn spill_log(log: Log, survey: Survey, index: Index, capacity: Size) -> Spill {
-  var result = Spill {}, buffer = Buffer {}
   reach = survey.last_band_within(capacity)
-  if index.blocks.all(block => block.bands.first <= reach) { return result }
-  var judge = Judge { log, index, exact: Window.new(capacity), rough: Window.new(capacity) }
+  if index.blocks.all(block => block.bands.first <= reach) { return Spill {} }
+  var judge = Judge.new(log, index, capacity), buffer = Buffer {}, count = 0
   for number, block in index.blocks {
     if block.bands.first <= reach {
-      judge.pass_roughly(unread(index, number))
+      judge.pass_unread(number)
       continue
     }
 
-    // Usually just one entry can be a straggler, and it's much too late for there to be any doubt.
     buffer.clear()
     jumps = index.read(log, number, edit buffer)
-    spans = buffer.spans()
-    var verdicts = List.filled_by(spans.count(), at => judge.is_surely_late(spans.time(at)))
-    if block.bands.second > reach or not verdicts.has(true) {
-      judge.skip_to(number, result.judged)
-      for at in 0..spans.count() { verdicts[at] = judge.try_entry(held(spans, at)) }
-    }
-
-    whole = summarize(number, spans, verdicts)
-    judge.pass_roughly(whole)
-    result.judged.push(whole)
-
-    piece = Piece { source: log.source, text: buffer.text, spans, jumps }
+    piece = Piece { source: log.source, text: buffer.text, spans: buffer.spans(), jumps }
     var found = List<Entry>()
-    for at, is_late in verdicts {
+    for at, is_late in judge.try_block(number, piece.spans, block.bands.second <= reach) {
       if is_late { found.push(piece.entry(at)) }
     }
 
-    result.count += found.size
+    count += found.size
     Collected.add_all(found)
   }
 
-  result
-}
-
-// Returns the block's floor, and the weight of its entries from there on. If they're all
-// stragglers, the floor is the latest of them.
-fn summarize(block: Size, spans: Spans, is_late: [Bool]) -> Held {
-  var floor = spans.time(is_late.find(false) else 0)
-  if is_late.has(false) {
-    for at in 0..spans.count() {
-      if spans.time(at).is_before(floor) and not is_late[at] { floor = spans.time(at) }
-    }
-  } else {
-    for at in 0..spans.count() {
-      if floor.is_before(spans.time(at)) { floor = spans.time(at) }
-    }
-  }
-
-  var weight = entries.weight_of(spans.text_size(), spans.count())
-  for at in 0..spans.count() {
-    if is_late[at] and spans.time(at).is_before(floor) { weight -= spans.weight(at) }
-  }
-
-  Held { time: floor, weight, block }
-}
-
-fn unread(index: Index, block: Size) -> Held {
-  Held { time: index.blocks[block].floor(), weight: index.weight_of(block), block }
-}
-
-fn held(spans: Spans, at: Size) -> Held { Held { time: spans.time(at), weight: spans.weight(at) } }
-
-// `rough` has only whole blocks, as if each one's entries were all at its floor. So it lags behind
-// the real window, and what doesn't fit it is certainly a straggler. `exact` has only seen the
-// first `exact_blocks`, until it has to judge an entry. It then takes in the rest whole, and opens
-// only those that come to its front.
-type Judge {
-  log: read Log,
-  index: read Index,
-  exact: Window,
-  rough: Window,
-  exact_blocks: Size = 0,
-  opened: Buffer = Buffer {},
-}
-
-fn Judge.is_surely_late(self, time: Instant) -> Bool { not @rough.fits(time) }
-
-fn Judge.has_surely_left(self, block: Size) -> Bool {
-  @is_surely_late(Instant { micros: @index.blocks[block].latest, nanos: 999 })
-}
-
-// Gets ready to try the entries of this block. `judged` has the blocks that were read before it.
-fn Judge.skip_to(edit self, block: Size, judged: [Held]) {
-  for number in @exact_blocks..block {
-    if @has_surely_left(number) { continue }
-    whole = match judged.get(judged.partition_point(each => (each.block else 0) < number)) {
-      some(found) if found.block == number => copy found
-      else => unread(@index, number)
-    }
-
-    if @exact.fits(whole.time) { @exact.add(whole) }
-  }
-
-  @exact_blocks = block + 1
-}
-
-fn Judge.pass_roughly(edit self, whole: Held) {
-  if @rough.fits(whole.time) { @rough.add(whole) }
-  while @rough.is_overfull() { _ = @rough.release() }
-}
-
-// Takes in an entry, unless it's a straggler, and returns whether it is.
-fn Judge.try_entry(edit self, entry: Held) -> Bool {
-  while @exact.is_overfull() and @exact.release() is some(front) {
-    if front.block is some(number) { @open(number, front.time) }
-  }
-
-  if not @exact.fits(entry.time) { return true }
-  @exact.add(entry)
-  false
-}
-
-// Puts a block's entries back in its place.
-fn Judge.open(edit self, number: Size, floor: Instant) {
-  if @has_surely_left(number) { return }
-  @opened.clear()
-  _ = @index.read(@log, number, edit @opened)
-  spans = @opened.spans()
-  for at in 0..spans.count() {
-    if not spans.time(at).is_before(floor) { @exact.add(held(spans, at)) }
-  }
+  Spill { count, judged: judge.judged }
 }

@@ -2,6 +2,7 @@ import random
 import system { FakeDisk, FakeEnv }
 import ./entries { Key }
 import ./incidents
+import ./instant { Instant }
 import ./logs
 import ./plain
 import ./surveys
