@@ -94,3 +94,22 @@ test "blocks begin at round times, wherever the log does" {
   expect index.blocks.size >= 11
   expect index.blocks[1..11].all(block => block.floor_micros % 32_000_000 == 0)
 }
+
+// The proof of which entries spill takes these for granted.
+test "the index has each block's earliest time and its weight" (seed: u16) {
+  var rng = random.new(seed)
+  sample = incidents.any_log(rng.below(300), edit rng)
+  io.save("log", sample.text)
+  index = index_of(logs.open("log", "log", 0, sample.settings), 1 << rng.below(13))
+  all = plain.entries_of(sample.text, 0, sample.settings)
+  var done = 0
+  for number, block in index.blocks {
+    own = all[done..done + block.count]
+    times = own.map(entry => entry.key.time)
+    expect times.has(block.floor()) and not times.any(time => time.is_before(block.floor()))
+    expect index.weight_of(number) == own.sum(entry => entry.weight())
+    done += own.size
+  }
+
+  expect done == all.size
+}

@@ -35,7 +35,7 @@ pub spec fn whole(key: Key, text: [u8]) -> Whole {
 
 // What holding an entry costs beyond its text: its record, spare room in the list that has it, and
 // the allocator's rounding.
-const overhead_bytes = 128
+pub const overhead_bytes = 128
 
 // The memory that entries with this much text in all are counted as taking.
 pub fn weight_of(text_size: Size, count: Size = 1) -> Size { text_size + count * overhead_bytes }

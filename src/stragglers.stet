@@ -5,6 +5,7 @@
 import cores
 import io
 import ./blocks { Index }
+import ./distances { Outline }
 import ./entries { Entry }
 import ./judging { Judge }
 import ./logs { Log }
@@ -57,8 +58,13 @@ pub fn spill(
 fn spill_log(log: Log, survey: Survey, index: Index, capacity: Size) -> Spill {
   reach = survey.last_band_within(capacity)
   if index.blocks.all(block => block.bands.first <= reach) { return Spill {} }
-  var judge = Judge.new(log, index, capacity), buffer = Buffer {}, count = 0
+
+  // The judge's claims hold whatever the outline is, and the code never looks at it.
+  var judge = Judge.new(log, index, capacity, proof_only(Outline { blocks: [] }))
+  var buffer = Buffer {}, count = 0
   for number, block in index.blocks {
+    invariant judge.is_at(number)
+
     if block.bands.first <= reach {
       judge.pass_unread(number)
       continue

@@ -9,7 +9,7 @@ fn comes_first(a: Held, b: Held) -> Bool { a.time.is_before(b.time) }
 
 // Most entries arrive in order, and only pass through a queue. The heap is for the others.
 pub type Window {
-  capacity: Size,
+  pub readonly capacity: Size,
   in_order: Deque<Held> = Deque(),
   out_of_order: Heap<Held> = Heap(),
   weight: Size = 0,
@@ -57,7 +57,11 @@ pub fn Window.add(edit self, take held: Held) {
   }
 }
 
-pub fn Window.is_overfull(self) -> Bool { @weight > @capacity }
+pub fn Window.is_overfull(self) -> Bool {
+  claim result == (@contents().sum(held => held.weight) > @capacity)
+
+  @weight > @capacity
+}
 
 // Removes the earliest entry, or returns none if the window is empty.
 pub fn Window.release(edit self) -> Held? {
@@ -68,6 +72,9 @@ pub fn Window.release(edit self) -> Held? {
   // Entries leave in order.
   claim @last_released == if result is some(out) { out.time } else { old @last_released }
   claim if result is some(out) and old @last_released is some(last) { not out.time.is_before(last) }
+  claim if result is some(out) {
+    every held in old @contents() { not held.time.is_before(out.time) }
+  }
 
   held = try if @is_heap_first() { @out_of_order.pop(comes_first) } else { @in_order.pop_front() }
   @weight -= held.weight

@@ -69,7 +69,7 @@ proof fn keeps_entries(earlier: Buffer, buffer: Buffer, segment: Segment) {
 proof fn weighs_as_its_text(buffer: Buffer, count: Int, source: Int) {
   require 0 <= count < buffer.table.starts.size, buffer.has_rows(0, count)
   claim total_weight(buffer.entries(0, count, source))
-    == buffer.table.starts[count] - buffer.table.starts[0] + count * entries.weight_of(0)
+    == buffer.table.starts[count] - buffer.table.starts[0] + count * entries.overhead_bytes
 
   if count > 0 { weighs_as_its_text(buffer, count - 1, source) }
 }
