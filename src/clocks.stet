@@ -45,14 +45,7 @@ pub fn last_line_alike(line: Size, corrections: [Correction]) -> Int {
   }
 
   var last = Int.max_value()
-  for at, Correction { lines, .. } in corrections {
-    invariant last >= line
-    invariant every later: Int {
-      if line <= later <= last {
-        total_shift(later, corrections[..at]) == total_shift(line, corrections[..at])
-      }
-    }
-
+  for Correction { lines, .. } in corrections {
     if line < lines.first {
       last = min(last, lines.first - 1)
     } else if line <= lines.last {

@@ -47,9 +47,7 @@ pub proof fn order_means_no_distance(log: Outline, number: Int, at: Int) {
   if 0 <= at < log.block(number).size {
     spec (above, all) = (log.above(number) + log.block(number)[..at], log.above(log.blocks.size))
     above_grows(log, number + 1, log.blocks.size)
-    prove log.above(number + 1) == log.above(number) + log.block(number)
     prove all[..above.size] == above and all[above.size] == log.block(number)[at]
-    prove every item in above { not log.block(number)[at].time.is_before(item.time) }
   }
 }
 

@@ -115,7 +115,6 @@ fn Judge.skip_to(edit self, block: Size) {
     invariant @is_ready(block, @outline.above(number), []) and (old @agrees or not @agrees)
 
     proof takes_in(@exact, @outline, @outline.above(number), @outline.block(number))
-    prove @outline.above(number + 1) == @outline.above(number) + @outline.block(number)
     if @has_surely_left(number) { continue }
     whole = match @judged.get(@judged.partition_point(each => (each.block else 0) < number)) {
       some(found) if found.block == number => copy found
@@ -164,7 +163,6 @@ fn pass_roughly(edit rough: Window, whole: Held, log: ProofOnly<Outline>) {
     spec before = rough
     out = rough.release() else panic("it's overfull")
     proof releases(before, rough, out, log, above)
-    proof forgoes(rough, log, above, stands_for(log, out))
   }
 }
 
@@ -187,19 +185,11 @@ fn Judge.try_entries(edit self, spans: Spans, edit verdicts: [Bool], number: Pro
   for at in 0..spans.count() {
     invariant @is_ready(number, @outline.above(number) + items_of(spans)[..at], [])
       and (old @agrees or not @agrees)
-    invariant if @agrees {
-      every i in 0..at {
-        if verdicts[i] {
-          weight_after(@outline.above(number) + items_of(spans)[..i], spans.time(i)) > @capacity()
-        }
-      }
-    }
 
     spec above = @outline.above(number) + items_of(spans)[..at]
     @make_room(number, proof_only(above))
     entry = held(spans, at)
     spec before = @exact
-    prove @outline.above(number) + items_of(spans)[..at + 1] == above + [item_at(spans, at)]
     proof takes_in(before, @outline, above, [item_at(spans, at)])
     verdicts[at] = not @exact.fits(entry.time)
     if verdicts[at] { continue }
@@ -213,8 +203,6 @@ fn Judge.make_room(edit self, next: ProofOnly<Size>, above: ProofOnly<List<Item>
   claim if succeeds { @is_ready(next, above, []) and (old @agrees or not @agrees) }
 
   while @exact.is_overfull() {
-    invariant @is_ready(next, above, []) and (old @agrees or not @agrees)
-
     spec before = @exact
     front = @exact.release() else panic("it's overfull")
     proof releases(before, @exact, front, @outline, above)

@@ -61,6 +61,5 @@ fn Ledger.may_precede(self, later: Ledger) -> Bool {
   claim result == are_ascending(@keys + later.keys)
 
   (some((_, last)), some((next, _))) = (@ends, later.ends) else return true
-  prove (@keys + later.keys)[@count - 1] == last and (@keys + later.keys)[@count] == next
   last.is_before(next)
 }

@@ -74,11 +74,6 @@ fn is_in_source_order(parts: [Part]) -> Bool {
 
   var last = (-1, 0)
   for number, Part { piece, runs } in parts {
-    invariant are_in_source_order(parts[..number])
-    invariant every part in parts[..number] {
-      if part.runs is some(all) { are_apart(all) }
-    }
-
     invariant every part in parts[..number] {
       every line in part.piece.spans.lines { (part.piece.source, line) <= last }
     }
@@ -103,10 +98,6 @@ simd fn are_rising(lines: [Size]) -> Bool {
   simd512.enable()
   (above, below) = (lines[..lines.size - 1], lines[1..])
   for at in 0..below.size {
-    invariant every j in 0..=at {
-      every i in 0..j { lines[i] < lines[j] }
-    }
-
     if below[at] <= above[at] { return false }
   }
 
@@ -117,9 +108,7 @@ fn runs_are_apart(runs: [Run]) -> Bool {
   claim if result { are_apart(runs) }
 
   var end = 0
-  for at, run in runs {
-    invariant are_apart(runs[..at]) and every above in runs[..at] { above.to <= end }
-
+  for run in runs {
     if not (end <= run.from <= run.to) { return false }
     end = run.to
   }
@@ -227,7 +216,6 @@ fn Order.issue_all(self, edit tickets: List<u64>) -> Size {
     whole = [Run { from: 0, to: part.piece.spans.count(), slice: 0 }]
     runs = part.runs else whole[..]
     for index, run in runs {
-      invariant count <= tickets.size
       invariant @are_issued(
         tickets[..count],
         number,
@@ -236,11 +224,9 @@ fn Order.issue_all(self, edit tickets: List<u64>) -> Size {
 
       spec earlier = tickets[..count]
       spec reached = if index == 0 { 0 } else { runs[index - 1].to }
-      proof gap_is_empty(part, index)
       end = count + run.to - run.from
       tickets.grow_to(end, 0)
       @issue_run(number, run, edit tickets[count..end])
-      prove tickets[..end] == earlier + tickets[count..end]
       proof issues_on(self, earlier, tickets[count..end], number, reached, run)
       count = end
     }
@@ -259,7 +245,6 @@ fn Order.issue_run(self, number: Size, run: Run, edit tickets: [u64]) {
   }
 
   spans = @parts[number].piece.spans.part(run.from, run.to)
-  proof fits_in_place(number, @span_bits, @place_bits)
   @issue(spans, (number << @span_bits) + run.from, edit tickets)
   prove every at, ticket in tickets {
     @part_of(ticket) == number and @span_of(ticket) == run.from + at
@@ -280,7 +265,7 @@ fn Order.sort_issued(self, edit tickets: [u64]) {
 
   var from = 0
   while from < tickets.size {
-    invariant from >= 0 and @are_tickets(tickets) and are_distinct(tickets)
+    // Only tickets whose times tie can still be out of order.
     invariant @are_settled(tickets, from)
 
     to = end_of_ties(tickets, from, @place_bits)
@@ -297,13 +282,11 @@ fn Order.sort_in_full(self, edit tickets: [u64]) {
   claim is_permutation(tickets, old tickets) and @are_in_order(tickets)
 
   if tickets.size > 1 { tickets.sort_with((a, b) => @key(a).is_before(@key(b))) }
-  proof permutation_distinct(tickets, old tickets, ticket => ticket)
   prove every ticket in tickets { @is_ticket(ticket) }
   prove every j in 0..tickets.size {
     every i in 0..j { @key_of(tickets[i]).is_before(@key_of(tickets[j])) }
   } by {
     keys_differ(self, tickets[i], tickets[j])
-    prove not @key(tickets[j]).is_before(@key(tickets[i]))
   }
 }
 
@@ -335,14 +318,8 @@ simd fn Order.issue(self, spans: Spans, place: Size, edit tickets: [u64]) {
 
   // Vectors can't guard each shift, so all the times are tested together.
   spec times = tickets
-  prove every at, time in times { @is_time_of(time, spans.micros[at], spans.nanos[at]) }
   var all_bits: u64 = 0
   for at in 0..tickets.size {
-    invariant every i in at..tickets.size { tickets[i] == times[i] }
-    invariant every i in 0..at {
-      times[i] <= all_bits and tickets[i] == (times[i] <<% @place_bits) | u64(place + i)
-    }
-
     all_bits |= tickets[at]
     tickets[at] = (tickets[at] <<% @place_bits) | u64(place + at)
   }
@@ -369,11 +346,7 @@ pub fn end_of_ties(tickets: [u64], from: Size, place_bits: Bits) -> Size {
   claim from < result <= tickets.size and are_ties(tickets, from, result, place_bits)
 
   var to = from + 1
-  while to < tickets.size and tickets[to] >> place_bits == tickets[from] >> place_bits {
-    invariant every i in from..to { tickets[i] >> place_bits == tickets[from] >> place_bits }
-
-    to += 1
-  }
+  while to < tickets.size and tickets[to] >> place_bits == tickets[from] >> place_bits { to += 1 }
 
   to
 }

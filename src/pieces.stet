@@ -57,7 +57,6 @@ pub fn Piece.divide(self, floor: Instant, plan: Plan, slice: Size) -> (List<Run>
 
   var due = List<Run>(), early = List<Run>(), at = 0, target = slice
   while at < @spans.count() {
-    invariant 0 <= at <= @spans.count()
     invariant every run in due { @is_run(run, plan) and run.slice == slice }
     invariant every run in early { @is_run(run, plan) and run.slice != slice }
     invariant every i in 0..@spans.count() {
@@ -75,8 +74,6 @@ pub fn Piece.divide(self, floor: Instant, plan: Plan, slice: Size) -> (List<Run>
     low = max(floor.micros, plan.start(target).time.micros)
     to = at + 1 + count_between(@spans.micros[at + 1..], low, plan.end(target).time.micros)
     run = Run { from: at, to, slice: target }
-    prove @is_run(run, plan)
-    prove every i in at..to { not @spans.time(i).is_before(floor) }
     if target == slice { add_run(run, edit due) } else { add_run(run, edit early) }
     at = to
   }

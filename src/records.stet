@@ -79,8 +79,6 @@ pub fn Records.add(edit self, key: Key, text: [u8], jump: Duration, block_line: 
   put_header(header, edit @bytes)
   spec head = @bytes[start..]
   @bytes.extend(text)
-  proof same_header(head + text, head)
-  prove is_record(head + text) and decoded(head + text) == whole(key, text)
   @each = proof_only(@each + [head + text])
 }
 
@@ -92,9 +90,6 @@ inline fn put_header(words: [Int; 7], edit bytes: List<u8>) {
 
   for done, value in words {
     invariant bytes.size == old bytes.size + 8 * done and bytes[..old bytes.size] == old bytes
-    invariant every at in 0..done {
-      Int.wrap(bytes.load_le64(old bytes.size + 8 * at)) == words[at]
-    }
 
     bytes.put_le_i64(value)
   }
@@ -132,6 +127,5 @@ pub fn Records.at(self, offset: Size, count: ProofOnly<Int>) -> [u8]? {
 
   proof splits_at(@each, count)
   if offset == @bytes.size { return none }
-  proof same_header(@bytes[offset..], @each[count])
   @bytes[offset..offset + size_of(@bytes[offset..])]
 }

@@ -97,8 +97,6 @@ pub fn plan(indexes: [Index], slice_weight: Size, capacities: [Size]) -> Plan {
   var borders = List<Border>(), at = 0
   borders.reserve_exact(sequence.tickets.size / 4)
   while at < sequence.tickets.size {
-    invariant are_in_order(borders)
-
     start = first_key(indexes, sequence.at(at))
     add_border(Border { start, first_block: at }, edit cuts, edit borders)
     at = sequence.end_of_slice(indexes, at, slice_weight, cuts.first())
@@ -118,8 +116,6 @@ fn add_border(border: Border, edit cuts: Deque<Key>, edit borders: List<Border>)
   claim are_in_order(borders)
 
   while cuts.first() is some(start) and start.is_before(border.start) {
-    invariant are_in_order(borders)
-
     push_in_order(Border { ..border, start }, edit borders)
     _ = cuts.pop_front()
   }

@@ -215,13 +215,10 @@ pub fn Buffer.append(edit self, spans: Spans, text: [u8]) {
   @table.lines.extend(spans.lines)
   for at in 0..spans.count() {
     invariant @table.starts.size == old @table.starts.size + at
-    invariant @table.starts[..old @table.starts.size] == old @table.starts
     invariant every i in 0..=at {
       @table.starts[old @table.count + i] == spans.starts[i] - first + @size
         and first <= spans.starts[i] <= spans.starts[at]
     }
-
-    invariant every i in 0..at { spans.starts[i] <= spans.starts[i + 1] }
 
     if spans.starts[at + 1] < spans.starts[at] { panic("an entry's text follows the last one's") }
     @table.starts.push(spans.starts[at + 1] - first + @size)

@@ -63,6 +63,7 @@ fn spill_log(log: Log, survey: Survey, index: Index, capacity: Size) -> Spill {
   var judge = Judge.new(log, index, capacity, proof_only(Outline { blocks: [] }))
   var buffer = Buffer {}, count = 0
   for number, block in index.blocks {
+    // The judge takes in each block once, and in order.
     invariant judge.is_at(number)
 
     if block.bands.first <= reach {

@@ -156,7 +156,6 @@ pub fn Writer.add_all(edit self, sheet: Sheet, tickets: [u64]) {
   order = sheet.order
   var done = 0
   while done < tickets.size {
-    invariant 0 <= done <= tickets.size
     invariant @ledger.keys == old @ledger.keys + order.keys_of(tickets[..done])
 
     ticket = tickets[done]
@@ -167,7 +166,6 @@ pub fn Writer.add_all(edit self, sheet: Sheet, tickets: [u64]) {
     // The entries after that one are usually in the same second.
     origin = order.origin(@second.micros) else continue
     while done < tickets.size and order.time_of(tickets[done]) - origin < 1_000_000_000 {
-      invariant 0 <= done <= tickets.size
       invariant @ledger.keys == old @ledger.keys + order.keys_of(tickets[..done])
 
       ahead = tickets[done..].first_items(batch)

@@ -82,14 +82,6 @@ pub fn Deposit.add(edit self, block: Piece, early: [Run]) {
 
   var from = 0
   while from < early.size {
-    invariant 0 <= from <= early.size
-    invariant every entry: Whole {
-      every slice: Size {
-        @copies(entry, slice)
-          == (old self).copies(entry, slice) + copies_in_runs(block, early[..from], entry, slice)
-      }
-    }
-
     to = from
       + (early[from..].find_where(run => run.slice != early[from].slice) else early.size - from)
     @add_for_one_slice(block, early[from..to], early[from].slice)
@@ -112,16 +104,7 @@ fn Deposit.add_for_one_slice(edit self, block: Piece, runs: [Run], later: Size) 
     return @parcels.push((later, parcel_of(block, runs, text_size)))
   }
 
-  for done, run in runs {
-    invariant every entry: Whole {
-      every slice: Size {
-        @copies(entry, slice)
-          == (old self).copies(entry, slice) + copies_in_runs(block, runs[..done], entry, slice)
-      }
-    }
-
-    @add_loose(block, run)
-  }
+  for run in runs { @add_loose(block, run) }
 }
 
 fn Deposit.add_loose(edit self, block: Piece, run: Run) {
@@ -142,8 +125,6 @@ fn Deposit.add_loose(edit self, block: Piece, run: Run) {
     }
 
     @add_record(block, at, run.slice)
-    prove block.entries(run.from, at + 1)
-      == block.entries(run.from, at) + [block.spans.entry(at, block.source, block.text)]
   }
 }
 
@@ -158,14 +139,6 @@ fn Deposit.add_record(edit self, block: Piece, at: Size, later: Size) {
 
   @records.add(block.key(at), block.text_of(at), block.jump(at), block.spans.lines[0])
   @loose.push(later)
-  prove @records.entries()
-    == old @records.entries() + [block.spans.entry(at, block.source, block.text)]
-  prove every entry: Whole {
-    every slice: Size {
-      @loose_copies(old @loose.size, entry, slice)
-        == (old self).loose_copies(old @loose.size, entry, slice)
-    }
-  }
 }
 
 fn parcel_of(block: Piece, runs: [Run], text_size: Size) -> Parcel {
@@ -173,7 +146,6 @@ fn parcel_of(block: Piece, runs: [Run], text_size: Size) -> Parcel {
 
   var store = pools.buffer_for(text_size, runs.sum(run => run.to - run.from)), jumps = List<Jump>()
   for done, run in runs {
-    invariant store.buffer.has_rows(0, store.buffer.table.count)
     invariant store.buffer.entries(0, store.buffer.table.count, block.source)
       == runs[..done].flat_map(each => block.entries(each.from, each.to))
 
@@ -197,9 +169,6 @@ fn copy_run(block: Piece, run: Run, edit buffer: Buffer) {
     buffer.entry(at, block.source)
         == block.spans.entry(run.from + at - count, block.source, block.text)
       and buffer.entry(at, 0).line >= 0
-  } by {
-    prove buffer.entry(count + (at - count), 0)
-      == block.spans.part(run.from, run.to).entry(at - count, 0, block.text)
   }
 }
 
@@ -249,14 +218,10 @@ pub fn Waiting.unpack_loose(self, edit buffer: Buffer) -> List<Segment> {
 
   var segments = List<Segment>(), block_line = 0
   for number, page in @pages {
-    invariant buffer.keeps(old buffer)
-    invariant are_unpacked(@pages[..number].flat_map(each => each.entries()), segments, buffer)
-
     spec above = @pages[..number].flat_map(each => each.entries())
     spec var done = 0
     var offset: Size = 0
     while page.at(offset, proof_only(done)) is some(record) {
-      invariant page.is_place(offset, done) and buffer.keeps(old buffer)
       invariant are_unpacked(above + page.entries()[..done], segments, buffer)
 
       unpack(record, records.block_line(record) == block_line, edit buffer, edit segments)
@@ -415,7 +380,6 @@ fn Windows.file_loose(edit self, deposit: Deposit) {
 
   var offset: Size = 0
   for done, later in deposit.loose {
-    invariant deposit.records.is_place(offset, done)
     invariant every entry: Whole {
       every slice: Size {
         @copies(entry, slice)

@@ -167,7 +167,6 @@ fn write_merged(
   var stragglers = take first, done: Size = 0
   blending.add_all(stragglers.entries, sheet, tickets, edit done, edit writer)
   while take stragglers.unfinished is some(rest) {
-    invariant done <= tickets.size
     invariant every key in sheet.order.keys_of(tickets) {
       blending.is_due(key, sheet, tickets[done..], writer)
     }

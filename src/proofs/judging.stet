@@ -50,7 +50,6 @@ proof fn takes_in_block(window: Window, log: Outline, item: Held, number: Size) 
   }
 
   takes_in(window, log, log.above(number), log.block(number))
-  prove log.above(number + 1) == log.above(number) + log.block(number)
   prove is_within(stands_for(log, item), log.block(number))
 }
 
@@ -109,6 +108,4 @@ proof fn releases(before: Window, after: Window, out: Held, log: Outline, above:
 proof fn counts_in_full(log: Outline, item: Held, time: Instant) {
   require is_honest(log, item), time.is_before(item.time)
   claim item.weight <= weight_after(stands_for(log, item), time)
-
-  prove every entry in stands_for(log, item) { time.is_before(entry.time) }
 }

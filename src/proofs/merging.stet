@@ -11,9 +11,6 @@ pub fn merged(streams: [List<Entry>]) -> List<Entry> {
   var left = copy streams, output = List<Entry>(), merge = Merge.new()
   for number in 0..streams.size {
     invariant left.size == streams.size and merge.has_heads(left, number)
-    invariant every each: Entry {
-      merge.copies(each) + copies_in(left, each) == copies_in(streams, each)
-    }
 
     invariant if streams.all(stream => is_in_order(stream)) { merge.leads(left) }
 
@@ -102,12 +99,6 @@ proof fn moves_on(
 
   prove every each: Entry {
     Int(each == top.entry) + merge.copies(each) == earlier.copies(each) + Int(next == each)
-  } by {
-    permutation_sum(
-      merge.heads.items() + [top],
-      earlier.heads.items() + heads_of(next, top.stream),
-      head => Int(head.entry == each),
-    )
   }
 
   prove every head in merge.heads.items() {

@@ -3,18 +3,12 @@ part of ordering
 
 spec fn low_bits(ticket: u64, bits: Bits) -> u64 { ticket & ((u64(1) << bits) - 1) }
 
-proof fn fits_in_place(number: Size, span_bits: Bits, place_bits: Bits) {
-  require span_bits <= place_bits, number < 1 << (place_bits - span_bits)
-  claim (number << span_bits) + (1 << span_bits) <= 1 << place_bits
-}
-
 proof fn splits_place(ticket: u64, number: Size, at: Size, span_bits: Bits, place_bits: Bits) {
   require span_bits <= place_bits, at < 1 << span_bits
   require low_bits(ticket, place_bits) == (number << span_bits) + at
-  claim low_bits(ticket, place_bits) >> span_bits == number by { cases span_bits }
+  claim low_bits(ticket, place_bits) >> span_bits == number
   claim low_bits(ticket, span_bits) == at by {
     prove low_bits(ticket, span_bits) == low_bits(low_bits(ticket, place_bits), span_bits) by bits
-    cases span_bits
   }
 }
 
@@ -62,16 +56,6 @@ spec fn Order.are_issued(self, tickets: [u64], number: Int, end: Int) -> Bool {
     }
 }
 
-// A part has nothing between one of its runs and the one before.
-proof fn gap_is_empty(part: Part, index: Int) {
-  require if part.runs is some(runs) { are_apart(runs) and 0 <= index < runs.size }
-  claim if part.runs is some(runs) {
-    every at in (if index == 0 { 0 } else { runs[index - 1].to })..runs[index].from {
-      not part.has(at)
-    }
-  }
-}
-
 proof fn issues_on(order: Order, earlier: [u64], more: [u64], number: Int, end: Int, run: Run) {
   require 0 <= number < order.parts.size, order.are_issued(earlier, number, end)
   require end <= run.from, every at in end..run.from { not order.parts[number].has(at) }
@@ -92,9 +76,6 @@ proof fn issues_on(order: Order, earlier: [u64], more: [u64], number: Int, end: 
 proof fn still_tickets(order: Order, before: [u64], after: [u64]) {
   require order.are_tickets(before), are_distinct(before), is_permutation(after, before)
   claim order.are_tickets(after) and are_distinct(after)
-
-  permutation_has_same_items(after, before)
-  permutation_distinct(after, before, ticket => ticket)
 }
 
 // Whether the tickets are in order of their times, and those above `end` are in their final places.
@@ -134,24 +115,9 @@ proof fn settles_ties(order: Order, before: [u64], after: [u64], from: Int, to: 
   require is_permutation(after[from..to], before[from..to]), order.are_in_order(after[from..to])
   claim order.are_settled(after, to)
 
-  spec bits = order.place_bits
-  permutation_has_same_items(after[from..to], before[from..to])
-  prove every i in from..to {
-    any k in from..to { after[i] == before[k] }
-  } by {
-    prove after[from..to][i - from] == after[i]
-  }
-
-  prove every i in 0..after.size { after[i] >> bits == before[i] >> bits }
-  prove order.are_settled(after, from)
   prove every j in from..after.size {
     every i in from..min(j, to) { order.key_of(after[i]).is_before(order.key_of(after[j])) }
   } by {
-    if j < to {
-      prove after[from..to][i - from] == after[i] and after[from..to][j - from] == after[j]
-    } else {
-      prove before[i] >> bits < before[to] >> bits <= before[j] >> bits
-      compares_keys(order, after[i], after[j])
-    }
+    if j < to {} else { compares_keys(order, after[i], after[j]) }
   }
 }

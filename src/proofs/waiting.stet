@@ -42,8 +42,6 @@ proof fn grows_last_segment(
   prove every segment in begun {
     segment.entries(buffer) == segment.entries(earlier)
       and buffer.has_rows(segment.from, segment.to)
-  } by {
-    keeps_entries(earlier, buffer, segment)
   }
 
   flat_map_same(
@@ -54,16 +52,6 @@ proof fn grows_last_segment(
   )
   prove segments[end].entries(buffer)
     == begun[end].entries(buffer) + [buffer.entry(earlier.table.count, segments[end].source)]
-  prove entries_of(segments, buffer)
-    == entries_of(segments[..end], buffer) + segments[end].entries(buffer)
-  prove entries_of(begun, earlier)
-    == entries_of(begun[..end], earlier) + begun[end].entries(earlier)
-}
-
-proof fn keeps_entries(earlier: Buffer, buffer: Buffer, segment: Segment) {
-  require buffer.keeps(earlier), earlier.has_rows(segment.from, segment.to)
-  claim segment.entries(buffer) == segment.entries(earlier)
-    and buffer.has_rows(segment.from, segment.to)
 }
 
 proof fn weighs_as_its_text(buffer: Buffer, count: Int, source: Int) {
