@@ -9,8 +9,8 @@ SPEC.md is silent on these. Each has the answer that the program gives today.
 - **What is "source position" across logs?** The log's place on the command line, and then the line.
 - **When does a clock "seem to have jumped"?** When corrected time takes a large step that isn't soon
   undone. A long silence looks the same as a jump forward, and is noted too.
-- **What does "its memory" cover?** The windows and the side sort. The index and each core's buffers
-  are extra, and README.md says how much.
+- **What does "its memory" cover?** The windows and the side sort. The index, each core's buffers
+  and one waiting block for each log are extra, and README.md says how much.
 
 ## Rules that must always hold
 1. Every entry of my logs is in the timeline exactly once.
@@ -18,7 +18,8 @@ SPEC.md is silent on these. Each has the answer that the program gives today.
 3. An entry's text is unchanged, and a multiline entry stays in one piece.
 4. A log that's already in order of corrected time spills nothing.
 5. An entry is spilled only if it strays further than its log's window reaches.
-6. The windows together are never given more memory than I allowed.
+6. The windows together are never given more memory than I allowed, and what waits in a log's window
+   stays within its share and one block.
 7. How much memory I allow, or how many cores I have, never changes the timeline.
 
 ## Other rules

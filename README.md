@@ -39,12 +39,12 @@ Standard error says how disordered each log was.
 | `--measure` | Only prints the measurements, on standard output. |
 | `-q`, `--quiet` | Leaves the measurements off standard error. |
 
-It exits with 2 for a mistake on the command line, and with 1 if a file can't be used.
+It exits with 2 for a mistake on the command line, and with 1 if a file can't be used. If one of its own checks fails (see the last section), that's a bug, and it exits with 101.
 
 ## How it works
 1. **Measure** (src/surveys.stet). An entry *strays* as far as the memory that it takes to hold the entries above it that have later times. A window repairs it if it's at least that large. So one entry from the far future puts all the rest "out of order", though they stray very little. This pass also indexes each log in *blocks* that can be read by themselves.
 2. **Share** (src/sharing.stet). Up to three quarters of the memory goes to the windows that save the most entries for their bytes, and the rest to the side sort.
-3. **Spill** (src/stragglers.stet). Only the blocks that stray beyond their window are searched for stragglers. The side sort keeps those in memory, or in `$TMPDIR` if there are too many.
+3. **Spill** (src/stragglers.stet, src/judging.stet). Only the blocks that stray beyond their window are searched for stragglers. The side sort keeps those in memory, or in `$TMPDIR` if there are too many.
 4. **Merge** (src/weaving.stet). The timeline is cut into *slices* of time, and blocks are read in order of their earliest entries. Each core reads, sorts and formats a whole slice, and merges it with the stragglers. An entry that's read before its slice waits in the windows.
 
 ## Time and memory
@@ -61,17 +61,28 @@ These times are from four cores with AVX-512, with the logs in the page cache, t
 
 `--memory` limits the windows and the side sort, and not the whole process. Beyond it, the program takes:
 - about 3 MB for each core, or up to about 10 MB if the logs are badly shuffled. `taskset` limits the cores that it uses.
-- up to a few hundred kilobytes for each log.
+- up to a few hundred kilobytes for each log, including a block that may wait beyond its window's share.
 - an index and buffers that grow with the square root of a log's size. A fully shuffled log of 4 GB takes 135 MB in all.
 - a few times the size of a giant entry, on each core that has one, since an entry is always held whole.
 
 ## What's proved, and what isn't
-These are proved:
-- The shares of the windows and the side sort add up to `--memory`, and a log in which no disorder was measured gets no window.
-- The full comparison of two entries goes by time, then by log, and then by line. Most entries are sorted as packed numbers instead, and it's only tested that those agree with it.
-- Correcting one timestamp adds exactly the shifts that cover its line, and is refused only outside the years 0000 to 9999. Carrying that correction over to the similar timestamps below it is only tested.
-- The window that's used to pick out stragglers gives back exactly the times and sizes that it was given, in order of time. Holding the entries' text until its slice is only tested.
+No proof covers a whole run. Each is about one step, and about the calls that finish. The code that passes one step's result to the next is only tested, and so is everything about jumps.
 
-Every run checks that each pass read the same bytes, by each block's checksum, and that the timeline has as many entries as the logs.
+| Step | Proved | Only tested |
+|-|-|-|
+| Correcting | A timestamp gets exactly the shifts that cover its line, and is refused only outside the years 0000 to 9999. One that's read by the pattern of an earlier one gets its own line's shifts too. | Reading timestamps, that a pattern reads what the parser would, and dividing a log into entries. |
+| Sharing | The shares of the windows and the side sort add up to `--memory`, and a log in which no disorder was measured gets no window. | The measurements. |
+| Spilling | An entry is judged a straggler only if it strays further than its log's window reaches, and no entry of an ordered log strays at all. This takes for granted that the index has each block's earliest time and weight, and that a block always reads as the same entries. | Those two things, that just the entries so judged are spilled, and that every entry which strays too far is. |
+| Side sort | Adding an entry loses none, and leaves what's in memory within its share. Each batch is sorted before it's written, and a record gives back the key and the text that it was given. Merging ordered runs gives each of their entries once, in order. | Finding the runs in the temporary file, and feeding them to the merge. |
+| Slicing | Each entry of a block goes to the one slice that has its key, unless it's below the block's floor. | That the side sort has those that are, and that each block is read once, in time for its slices. |
+| Windows | They give back just the entries that they were given, each once and for its own slice, with its full key and its text. | That they're empty at the end. |
+| Ordering | Keys go by time, then by log, and then by line. Sorting a slice as packed numbers gives each of its entries once, in that order. | Gathering the slice's entries from its blocks and the windows. |
+| Merging | Each of a slice's entries, and each straggler that's taken for it, is passed to the writer. A straggler goes just after the entries that come before it, and isn't passed again if the slice has it too. | The bytes that the writer makes of them. |
 
-The rest is only tested: reading timestamps and entries, measuring, which entries spill (and that an ordered log spills none), the side sort, the merge and the jumps. The whole timeline and the measurements are compared with a plain version's (src/plain.tests), on generated logs, corrections, memory sizes and numbers of cores. The built program is compared with a plain sort on 70 MB of oddly shaped logs, and on a 50 MB incident. `--out` is tested against kills, power cuts and a failing disk. Real memory use was measured by hand.
+Every run checks these, and stops if one is false. Part of the timeline may be on standard output by then, but `--out` is left as it was.
+- Each pass read the same bytes, by each block's checksum.
+- Each entry that's written comes after the one before, and there are as many as the logs have. So none is out of order, or lost while another is doubled. Entries that were sorted together aren't compared again, since their order is proved.
+- What waits in the windows from one slice to the next weighs no more than their shares and one block for each log. The weight that's checked is proved to be that of the waiting entries. That the check never fails, and that each log keeps to its own part, are only tested.
+- The slices follow one another, and each has its blocks' entries in source order. The proofs of slicing and ordering rest on these two.
+
+The whole timeline and the measurements are compared with a plain version's (src/plain.tests), on generated logs, corrections, memory sizes and numbers of cores. The built program is compared with a plain sort on 70 MB of oddly shaped logs, and on a 50 MB incident. `--out` is tested against kills, power cuts and a failing disk. test/memory.py measures real memory on 200 MB logs: at most 25 MB for one that's nearly in order, and `--memory` plus 5 MB and 10 MB a core for one that's reversed or shuffled. The other figures above were measured by hand.
