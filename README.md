@@ -77,7 +77,7 @@ No proof covers a whole run. Each is about one step, and about the calls that fi
 | Slicing | Each entry of a block goes to the one slice that has its key, unless it's below the block's floor. | That the side sort has those that are, and that each block is read once, in time for its slices. |
 | Windows | They give back just the entries that they were given, each once and for its own slice, with its full key and its text. | That they're empty at the end. |
 | Ordering | Keys go by time, then by log, and then by line. Sorting a slice as packed numbers gives each of its entries once, in that order. | Gathering the slice's entries from its blocks and the windows. |
-| Merging | Each of a slice's entries, and each straggler that's taken for it, is passed to the writer. A straggler goes just after the entries that come before it, and isn't passed again if the slice has it too. | The bytes that the writer makes of them. |
+| Merging | The key of each of a slice's entries, and of each straggler that's taken for it, is passed to the writer. A straggler goes just after the entries that come before it, and isn't passed again if the slice has it too. | The bytes that are written for each key, including its text. |
 
 Every run checks these, and stops if one is false. Part of the timeline may be on standard output by then, but `--out` is left as it was.
 - Each pass read the same bytes, by each block's checksum.
