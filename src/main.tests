@@ -278,3 +278,12 @@ test "each log has its own layout" with scenarios {
     expect run_command("db --format db=roman").exit_code == 2
   })
 }
+
+test "a correction is never rounded" with scenarios {
+  with_tool(() => {
+    write_file("api", "2027-01-06T10:00:00.000000100Z first\n")
+    write_file("db", "2027-01-06T10:00:00.000000500Z second\n")
+    expect run_command("api db --clock db=-1ns")
+      == misuse("--clock db=-1ns: a shift has to be a whole number of microseconds")
+  })
+}
