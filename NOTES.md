@@ -6,6 +6,8 @@ SPEC.md is silent on these. Each has the answer that the program gives today.
   after it that have none. README.md lists the formats. Classic syslog, which has no year, isn't one.
 - **What is a clock correction?** A fixed shift, for a whole log or for a range of its lines. A clock
   that drifts has to be corrected in steps.
+- **Do corrections need nanoseconds?** A shift that isn't a whole number of microseconds is refused,
+  so an offset such as `-0.000012345s` has to be rounded by the analyst. The alternative is to apply it.
 - **What is "source position" across logs?** The log's place on the command line, and then the line.
 - **When does a clock "seem to have jumped"?** When corrected time takes a large step that isn't soon
   undone. A long silence looks the same as a jump forward, and is noted too.
