@@ -189,6 +189,13 @@ test "--measure describes each log, and writes no timeline" with scenarios {
   })
 }
 
+test "the worst lag is measured to the nanosecond" with scenarios {
+  with_tool(() => {
+    write_file("api", [900, 800, 100].map(nanos => "2027-01-06T10:00:00.000000{nanos}Z\n").join(""))
+    expect run_command("--measure api").stdout.contains("  worst lag: 800ns, at line 3\n")
+  })
+}
+
 test "an ordered log spills nothing, even with no memory and no disk" (seconds: List<Second>)
     with scenarios {
   with_tool(() => {
