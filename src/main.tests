@@ -1,5 +1,6 @@
 // These tests run the real main on a simulated machine.
 import random
+import time
 import server/scenarios { CommandResult, check_all_or_nothing, read_file, run_command, write_file }
 import ./entries { Entry }
 import ./incidents
@@ -193,6 +194,26 @@ test "the worst lag is measured to the nanosecond" with scenarios {
   with_tool(() => {
     write_file("api", [900, 800, 100].map(nanos => "2027-01-06T10:00:00.000000{nanos}Z\n").join(""))
     expect run_command("--measure api").stdout.contains("  worst lag: 800ns, at line 3\n")
+  })
+}
+
+// This shares no arithmetic with the program, as the plain version does.
+test "the worst lag is the furthest that an entry is behind one above it" (
+  offsets: List<u16>,
+  is_coarse: Bool,
+) with scenarios {
+  with_tool(() => {
+    times = offsets.map(
+      offset => 1_799_229_590_000_000_000 + if is_coarse { Int(offset) << 40 } else { offset }
+    )
+    write_file("api", times.map(nanos => "{nanos}\n").join(""))
+    lags = List.filled_by(times.size, at => (times[..at].max() else times[at]) - times[at])
+    report = run_command("--measure api --format api=unix").stdout
+    if lags.max() is some(ns) and ns > 0 and lags.find(ns) is some(at) {
+      expect report.contains("  worst lag: {time.NanoDuration { ns }}, at line {at + 1}\n")
+    } else {
+      expect report.contains(", in order\n")
+    }
   })
 }
 
