@@ -43,5 +43,6 @@ SPEC.md is silent on these. Each has the answer that the program gives today.
 - A step isn't a jump if it's undone within 128 KiB of the log and 8 more large steps. It's undone if
   time leaps back to about where it left, or, after a step back, catches up at over twice the log's
   usual pace. Nor is the step after a log's first entry, or before its last, a jump.
+- Steps and `--jump` are measured in whole microseconds.
 - A jump is only noted. Nothing is moved unless the analyst corrects it.
 - "Spilled" counts the entries that went to the side sort, whether or not it needed the disk.

@@ -32,6 +32,11 @@ pub fn Instant.is_before(self, other: Instant) -> Bool {
 // The time from `other` to this, leaving out the nanoseconds of both.
 pub fn Instant.since(self, other: Instant) -> Duration { (@micros - other.micros) * 1us }
 
+// The same exactly, which may be too long for an Int.
+pub fn Instant.nanos_since(self, other: Instant) -> i128 {
+  i128(@micros - other.micros) * 1000 + @nanos - other.nanos
+}
+
 // Writes times in UTC, as in 2027-01-06T06:14:42.123000000Z. Neighbors in a timeline usually fall
 // in the same second, so it keeps that second's text.
 pub type Printer { second: Int? = none, second_text: Text = "" }

@@ -86,8 +86,8 @@ fn survey(log: [Entry]) -> Survey {
       edit band = bands[4 * shift + (distance >> shift)]
       band.count += 1
       band.farthest = max(band.farthest, distance)
-      lag = Lag { behind: top.since(key.time), line: key.line }
-      if lag.behind > (worst_lag?.behind else -1us) { worst_lag = lag }
+      lag = Lag { nanos: top.nanos_since(key.time), line: key.line }
+      if lag.nanos > (worst_lag?.nanos else 0) { worst_lag = lag }
     } else {
       latest = key.time
     }

@@ -10,7 +10,7 @@ pub fn describe(name: Str, survey: Survey, capacity: Size) -> Text {
   var text = "{name}: {survey.entry_count.with_noun("entry", "entries")}, "
   if survey.worst_lag is some(lag) {
     text.add("{survey.bands.sum(band => band.count).with_commas()} out of order\n")
-    text.add("  worst lag: {time.format_duration(lag.behind)}, at line {lag.line}\n")
+    text.add("  worst lag: {duration(lag.nanos)}, at line {lag.line}\n")
   } else {
     text.add("in order\n")
   }
@@ -28,5 +28,14 @@ pub fn describe(name: Str, survey: Survey, capacity: Size) -> Text {
 }
 
 pub fn describe_spills(count: Size) -> Text { "  spilled: {count.with_commas()}" }
+
+// Beyond 292 years, the nanoseconds are left out.
+fn duration(nanos: i128) -> Text {
+  ns = Int.of(nanos) else return time.format_duration(Int(nanos / 1000) * 1us)
+  "{time.NanoDuration { ns }}"
+}
+
+expect duration(1500) == "1.5µs"
+expect duration(i128(3_600_000_000_000) * 3_000_000) == "3000000h0m0s"
 
 fn bytes(count: Size) -> Text { printf.format_size(count, :binary) }

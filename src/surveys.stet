@@ -8,7 +8,7 @@ import ./spans { Spans }
 pub data Band { count: Size = 0, farthest: Size = 0 }
 
 // How long before the latest time above it an entry's own time is.
-pub data Lag { behind: Duration, line: Size }
+pub data Lag { nanos: i128, line: Size }
 
 // `bands` go from near to far, and an ordered log has none.
 pub data Survey { entry_count: Size, jump_count: Size, bands: List<Band>, worst_lag: Lag? }
@@ -51,7 +51,7 @@ fn Surveyor.measure(edit self, block: Spans) -> Measures {
   }
 
   so_far = extent.including(@extent else extent)
-  if farthest > 0 and so_far.latest.since(extent.earliest) > @worst_lag_so_far() {
+  if farthest > 0 and so_far.latest.nanos_since(extent.earliest) > @worst_lag_so_far() {
     @find_lags(block)
   }
 
@@ -65,17 +65,14 @@ fn Surveyor.measure(edit self, block: Spans) -> Measures {
   }
 }
 
-fn Surveyor.worst_lag_so_far(self) -> Duration { @worst_lag?.behind else -1us }
+fn Surveyor.worst_lag_so_far(self) -> i128 { @worst_lag?.nanos else 0 }
 
 fn Surveyor.find_lags(edit self, block: Spans) {
   var latest = @extent?.latest else block.time(0)
   for at in 0..block.count() {
     time = block.time(at)
-    behind = latest.since(time)
-    if behind > @worst_lag_so_far() and time.is_before(latest) {
-      @worst_lag = Lag { behind, line: block.lines[at] }
-    }
-
+    nanos = latest.nanos_since(time)
+    if nanos > @worst_lag_so_far() { @worst_lag = Lag { nanos, line: block.lines[at] } }
     if latest.is_before(time) { latest = time }
   }
 }
