@@ -31,5 +31,12 @@ expect_text err 'has to be a regular file'
 expect_exit 1 "$PROGRAM" missing
 expect_text err 'no such file or folder'
 
+if [ -c /dev/full ]; then
+  for option in --quiet --measure; do
+    expect_exit 1 sh -c '"$PROGRAM" in "$1" > /dev/full' sh "$option"
+    expect_text err 'standard output: the disk is full'
+  done
+fi
+
 expect_exit 0 "$PROGRAM" --help
 expect_text out usage
