@@ -53,11 +53,11 @@ fn run(given: Options, grain: Grain) {
 
   shares = sharing.share(measured, given.memory.bytes)
   if given.measure {
-    for index, log in sources {
-      Console.print(report.describe(log.name, measured[index], shares.windows[index]))
-    }
-
-    return
+    return io.with_stdout(
+      add => for index, log in sources {
+        add("{report.describe(log.name, measured[index], shares.windows[index])}\n")
+      }
+    )
   }
 
   var side = SideSort.new(shares.side_sort)
