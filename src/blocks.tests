@@ -70,6 +70,13 @@ test "a log that's rewritten between passes is refused" {
   expect read_blocks(log, index) fails Unusable { problem: :changed, .. }
 }
 
+// Rotation by copytruncate leaves a hole, if the writer goes on at its old offset.
+test "a log that's emptied before its first pass is refused" {
+  log = log_of("1970-01-01 00:00:01 a\n")
+  io.open_to_write("log").write_at(0, List.filled(log.size, u8(0)))
+  expect read_all(log) fails Unusable { problem: :changed, .. }
+}
+
 test "a jump is put on its entry wherever the blocks end" {
   log = log_of([5, 5, 1, 5, 5, 8, 8].map(hour => "1970-01-01 0{hour}:00:00\n").join(""))
   found = read_blocks(log, index_of(log, each(1..50))).map(entry => entry.jump)
