@@ -77,6 +77,37 @@ test "a log that's emptied before its first pass is refused" {
   expect read_all(log) fails Unusable { problem: :changed, .. }
 }
 
+type ShortLog = List<(Bool, u8)> where it.size <= 6
+
+// Each line may or may not have a timestamp, and they're all the same size.
+fn text_of(lines: ShortLog) -> Text {
+  lines
+    .map(
+      ((has_stamp, second)) => "1970-01-01{if has_stamp { " " } else { "?" }}00:00:0{second % 3}\n"
+    )
+    .join("")
+}
+
+test "whenever a log is rewritten, it's refused or read wholly as one version" (
+  first: ShortLog,
+  second: ShortLog,
+  is_before_first_pass: Bool,
+) {
+  (before, after) = (text_of(first + [(true, 0)]), text_of(second))
+  log = log_of(before)
+  if is_before_first_pass { io.open_to_write("log").write_at(0, after) }
+  found = {
+    index = index_of(log, 30)
+    io.open_to_write("log").write_at(0, after)
+    read_blocks(log, index)
+  } catch Unusable { problem: :changed, .. } {
+    expect not io.read("log").starts_with(before)
+    return
+  }
+
+  expect found == plain.entries_of(io.read("log")[..log.size], 0, log.settings)
+}
+
 test "a jump is put on its entry wherever the blocks end" {
   log = log_of([5, 5, 1, 5, 5, 8, 8].map(hour => "1970-01-01 0{hour}:00:00\n").join(""))
   found = read_blocks(log, index_of(log, each(1..50))).map(entry => entry.jump)
