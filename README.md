@@ -80,7 +80,7 @@ No proof covers a whole run. Each is about one step, and about the calls that fi
 | Merging | The key of each of a slice's entries, and of each straggler that's taken for it, is passed to the writer. A straggler goes just after the entries that come before it, and isn't passed again if the slice has it too. | The bytes that are written for each key, including its text. |
 
 Every run checks these, and stops if one is false. Part of the timeline may be on standard output by then, but `--out` is left as it was.
-- Each pass read the same bytes, by each block's checksum.
+- Each pass read the same bytes, by each block's checksum, and a log's first timestamp is still the one that it had when it was opened.
 - Each entry that's written comes after the one before, and there are as many as the logs have. So none is out of order, or lost while another is doubled. Entries that were sorted together aren't compared again, since their order is proved.
 - What waits in the windows from one slice to the next weighs no more than their shares and one block for each log. The weight that's checked is proved to be that of the waiting entries. That the check never fails, and that each log keeps to its own part, are only tested.
 - The slices follow one another, and each has its blocks' entries in source order. The proofs of slicing and ordering rest on these two.

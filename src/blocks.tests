@@ -80,7 +80,7 @@ test "a log that's emptied before its first pass is refused" {
 type ShortLog = List<(Bool, u8)> where it.size <= 6
 
 // Each line may or may not have a timestamp, and they're all the same size.
-fn text_of(lines: ShortLog) -> Text {
+fn text_of(lines: [(Bool, u8)]) -> Text {
   lines
     .map(
       ((has_stamp, second)) => "1970-01-01{if has_stamp { " " } else { "?" }}00:00:0{second % 3}\n"

@@ -60,6 +60,13 @@ pub fn Log.read(self, offset: Size, edit into: [u8]) {
   if @file.read_at(offset, edit into) < into.size { fail @unusable(:changed) }
 }
 
+// Fails unless the log still begins as it did when it was opened, which was before any checksum.
+pub fn Log.check_first_time(self) {
+  first = @first_time else return
+  (time, line) = @find_first_time() catch Unusable(_) { fail @unusable(:changed) }
+  if time != first or (line > 1) != @has_heading { fail @unusable(:changed) }
+}
+
 // Goes by lines, so that a log in the wrong format isn't loaded whole as one entry.
 fn Log.find_first_time(self) -> (Instant, Size) {
   var lines = @file.reader(max_bytes: @size)

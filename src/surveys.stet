@@ -30,6 +30,7 @@ pub fn survey(log: Log, block_bytes: Size) -> (Survey, Index) {
     index.add(cutter, surveyor.measure(cutter.spans()))
   }
 
+  log.check_first_time()
   index.finish()
   Surveyor { entry_count, bands, worst_lag, .. } = take surveyor
   used_bands = bands.into_filtered(band => band.count > 0)
