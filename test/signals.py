@@ -1,0 +1,45 @@
+#!/usr/bin/env python3
+"""Signals the built program, $PROGRAM, while it's writing --out."""
+import os
+import signal
+import subprocess
+from pathlib import Path
+
+COUNT = 1_000_000
+COMMAND = [os.environ["PROGRAM"], "log", "-q", "--format", "log=unix", "-o", "folder/timeline"]
+FOLDER = Path("folder")
+
+with open("log", "w") as log:
+    log.writelines(f"{1_800_000_000_000 + i} {'x' * 85}\n" for i in range(COUNT))
+FOLDER.mkdir()
+
+
+def paused_early_in_save(prepare):
+    """Starts the program and pauses it. On a busy machine it may get too far, and is run again."""
+    for _ in range(20):
+        (FOLDER / "timeline").write_text("old\n")
+        child = subprocess.Popen(COMMAND, preexec_fn=prepare)
+        while child.poll() is None and len(os.listdir(FOLDER)) == 1:
+            pass
+        child.send_signal(signal.SIGSTOP)
+        if child.returncode is None:
+            os.waitid(os.P_PID, child.pid, os.WSTOPPED | os.WEXITED | os.WNOWAIT)
+        sizes = [file.stat().st_size for file in FOLDER.iterdir()]
+        if len(sizes) == 2 and max(sizes) < os.path.getsize("log") / 2:
+            return child
+        child.send_signal(signal.SIGCONT)
+        assert child.wait() == 0
+    raise AssertionError("it was never caught saving")
+
+
+def signal_during_save(number, prepare):
+    """Returns how the program ended, and how many lines each file in the folder then has."""
+    child = paused_early_in_save(prepare)
+    child.send_signal(number)
+    child.send_signal(signal.SIGCONT)
+    status = child.wait()
+    return status, {file.name: file.read_bytes().count(b"\n") for file in FOLDER.iterdir()}
+
+
+ended = signal_during_save(signal.SIGINT, lambda: signal.signal(signal.SIGINT, signal.SIG_DFL))
+assert ended == (-signal.SIGINT, {"timeline": 1}), ended
