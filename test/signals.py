@@ -41,5 +41,17 @@ def signal_during_save(number, prepare):
     return status, {file.name: file.read_bytes().count(b"\n") for file in FOLDER.iterdir()}
 
 
-ended = signal_during_save(signal.SIGINT, lambda: signal.signal(signal.SIGINT, signal.SIG_DFL))
-assert ended == (-signal.SIGINT, {"timeline": 1}), ended
+def start_with(number, disposition, cores):
+    signal.signal(number, disposition)
+    if cores and hasattr(os, "sched_setaffinity"):
+        os.sched_setaffinity(0, sorted(os.sched_getaffinity(0))[:cores])
+
+
+for number in [signal.SIGINT, signal.SIGTERM, signal.SIGHUP]:
+    for cores in [None, 1]:
+        ended = signal_during_save(number, lambda: start_with(number, signal.SIG_DFL, cores))
+        assert ended == (-number, {"timeline": 1}), (number, cores, ended)
+
+    # As under nohup.
+    ended = signal_during_save(number, lambda: start_with(number, signal.SIG_IGN, None))
+    assert ended == (0, {"timeline": COUNT}), (number, ended)
