@@ -36,6 +36,8 @@ SPEC.md is silent on these. Each has the answer that the program gives today.
 - An empty log is fine. Any other that has no timestamp is an error.
 - A log's last entry gets a newline if it has none.
 - A log has to be a regular file. It can't be named twice, or be the `--out`.
+- Ctrl-C, SIGTERM and SIGHUP leave `--out` and its folder as they were, unless the save was already
+  finishing. A kill or a crash can leave a hidden `.NAME.….saving~` there, which the next save removes.
 - An option names a log just as the command line spells it. In the output, control characters in a
   log's name are replaced.
 - What's appended to a log during a run is left out. A log that's rewritten or cut short between passes

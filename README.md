@@ -85,4 +85,4 @@ Every run checks these, and stops if one is false. Part of the timeline may be o
 - What waits in the windows from one slice to the next weighs no more than their shares and one block for each log. The weight that's checked is proved to be that of the waiting entries. That the check never fails, and that each log keeps to its own part, are only tested.
 - The slices follow one another, and each has its blocks' entries in source order. The proofs of slicing and ordering rest on these two.
 
-The whole timeline and the measurements are compared with a plain version's (src/plain.tests), on generated logs, corrections, memory sizes and numbers of cores. The built program is compared with a plain sort on 70 MB of oddly shaped logs, and on a 50 MB incident. `--out` is tested against kills, power cuts and a failing disk. test/memory.py measures real memory on 200 MB logs: at most 25 MB for one that's nearly in order, and `--memory` plus 5 MB and 10 MB a core for one that's reversed or shuffled. The other figures above were measured by hand.
+The whole timeline and the measurements are compared with a plain version's (src/plain.tests), on generated logs, corrections, memory sizes and numbers of cores. The built program is compared with a plain sort on 70 MB of oddly shaped logs, and on a 50 MB incident. `--out` is tested against kills, power cuts, a failing disk and Ctrl-C. test/memory.py measures real memory on 200 MB logs: at most 25 MB for one that's nearly in order, and `--memory` plus 5 MB and 10 MB a core for one that's reversed or shuffled. The other figures above were measured by hand.

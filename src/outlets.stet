@@ -1,6 +1,7 @@
 // Sends out the slices' bytes in order, whichever cores they come from.
 import io
 import queue
+import sockets
 import ./ledgers { Ledger }
 import ./turns { Turns }
 
@@ -49,6 +50,15 @@ pub fn save_outbox(out: Path?) {
       }
     },
   )
+}
+
+// Before a signal ends the program, it cancels a save, which then removes its unfinished file. A
+// pipe has no such file, and a write to one can't always be canceled.
+pub fn clean_up_at_signal<E>(out: Path?, write: fn() fails E) {
+  path = out else return write()
+  if io.stat(path) is some(stat) and stat.kind is not :file { return write() }
+  (_, received) = sockets.until_signal([:int, :term, :hup], 5s, write)
+  if received is some(signal) { Signals.exit_with_signal(signal) }
 }
 
 // What the whole timeline should have, and whether it goes to the outbox or to standard output.

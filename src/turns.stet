@@ -4,7 +4,7 @@ import tasks
 // `item` is none while the turn that's due has it.
 pub port type Turns<T: Owned> { due: Size = 0, item: T?, passed: tasks.Notify }
 
-// The wait was canceled, because another core has failed.
+// The wait was canceled, because another core has failed or a signal has come.
 pub data Canceled {}
 
 pub fn new<T: Owned>(take item: T) -> Turns<T> { Turns { item, passed: tasks.Notify.new() } }

@@ -5,6 +5,7 @@
 // take turns only to visit the windows and to be written. While one waits to be written, its core
 // reads the next.
 import cores
+import tasks
 import ./blending
 import ./blocks { Index }
 import ./entries { Entry, Key }
@@ -63,11 +64,16 @@ pub fn write_timeline(job: Job, take stragglers: Sorted) {
       Output = turns.new(Ledger.new()),
       Outbox = outlets.Mail.new() {
     if workers == 0 { target.finish(Ledger.new()) }
-    cores.each(workers + Int(target.has_outbox), core => {
-      if core < workers { write_slices(job, plan, target) } else { outlets.save_outbox(job.out) }
-    }) catch turns.Canceled(_) {
-      panic("a wait is canceled only after another core has failed")
-    }
+    outlets.clean_up_at_signal(
+      job.out,
+      () => cores.each(workers + Int(target.has_outbox), core => {
+        if core < workers { write_slices(job, plan, target) } else { outlets.save_outbox(job.out) }
+      }) catch turns.Canceled(_) {
+        if not tasks.is_canceled() {
+          panic("only a signal or another core's failure cancels a wait")
+        }
+      },
+    )
   }
 }
 

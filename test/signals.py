@@ -55,3 +55,11 @@ for number in [signal.SIGINT, signal.SIGTERM, signal.SIGHUP]:
     # As under nohup.
     ended = signal_during_save(number, lambda: start_with(number, signal.SIG_IGN, None))
     assert ended == (0, {"timeline": COUNT}), (number, ended)
+
+# A pipe that nobody is reading doesn't hold it up, and so there's no complaint about a grace period.
+os.mkfifo("pipe")
+stalled = subprocess.Popen([*COMMAND[:-1], "pipe"], stderr=subprocess.PIPE)
+with open("pipe", "rb") as pipe:
+    pipe.read(1)
+    stalled.terminate()
+    assert (stalled.stderr.read(), stalled.wait()) == (b"", -signal.SIGTERM)
