@@ -11,6 +11,7 @@ NEARLY_ORDERED = 25 * MB
 # What the program may take beyond --memory.
 FIXED = 5 * MB
 PER_CORE = 10 * MB
+COPIES_OF_A_GIANT = 5  # on each core
 
 # The time of each log's entry number i, in milliseconds.
 SHAPES = {
@@ -40,17 +41,42 @@ def peak_memory(memory, cores):
     return usage.ru_maxrss * 1024
 
 
-def limit(name, memory, cores):
-    # A log that's nearly in order needs next to none of what it's allowed.
-    if name in ("ordered", "straggling"):
-        return NEARLY_ORDERED
-    return memory + FIXED + len(cores) * PER_CORE
+def write_log(entries):
+    """Takes each entry's time and size. A long one's text is a hole, which needs no disk."""
+    with open("log", "wb") as log:
+        for time, size in entries:
+            log.write(b"%d " % (1_800_000_000_000 + time))
+            if size < 8192:
+                log.write(b"x" * (size - 15))
+            else:
+                log.seek(size - 15, os.SEEK_CUR)
+            log.write(b"\n")
 
 
-for name, time_of in SHAPES.items():
-    with open("log", "w") as log:
-        log.writelines(f"{1_800_000_000_000 + time_of(i)} {'x' * 85}\n" for i in range(COUNT))
-    for memory, cores in [(4 * MB, CORES), (64 * MB, CORES[:1]), (64 * MB, CORES)]:
-        peak, most = peak_memory(memory, cores), limit(name, memory, cores)
+def check(name, memory, cores, most):
+    peak = peak_memory(memory, cores)
+    if peak > most:
         case = f"{name}, with {memory // MB}M on {len(cores)} cores"
-        assert peak <= most, f"{case}, took {peak // MB} MB, and may take {most // MB} MB"
+        failures.append(f"{case}, took {peak // MB} MB, and may take {most // MB} MB")
+
+
+def limit(memory, cores, largest=0):
+    return memory + FIXED + len(cores) * (PER_CORE + COPIES_OF_A_GIANT * largest)
+
+
+failures = []
+for name, time_of in SHAPES.items():
+    write_log((time_of(i), 100) for i in range(COUNT))
+    for memory, cores in [(4 * MB, CORES), (64 * MB, CORES[:1]), (64 * MB, CORES)]:
+        # A log that's nearly in order needs next to none of what it's allowed.
+        is_nearly_ordered = name in ("ordered", "straggling")
+        check(name, memory, cores, NEARLY_ORDERED if is_nearly_ordered else limit(memory, cores))
+
+# With no memory, each straggler is a run of its own.
+write_log((-i, 15) for i in range(COUNT // 2))
+check("a million runs", 0, CORES[:1], limit(0, CORES[:1]))
+
+write_log((-i, 2 * MB) for i in range(100))
+check("giant stragglers", 4 * MB, CORES, limit(4 * MB, CORES, 2 * MB))
+
+assert not failures, "\n".join(failures)
