@@ -79,4 +79,10 @@ check("a million runs", 0, CORES[:1], limit(0, CORES[:1]))
 write_log((-i, 2 * MB) for i in range(100))
 check("giant stragglers", 4 * MB, CORES, limit(4 * MB, CORES, 2 * MB))
 
+# One writer's clock is ahead, so each block leaves an entry to wait, and they all fall due at once.
+STRETCH = 12_000
+write_log((i, 33_000) if i % 2 else (i - i % STRETCH + STRETCH, 3900) for i in range(3 * STRETCH))
+for cores in [CORES[:1], CORES]:
+    check("a window that falls due at once", 32 * MB, cores, limit(32 * MB, cores))
+
 assert not failures, "\n".join(failures)
