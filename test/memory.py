@@ -1,17 +1,10 @@
 #!/usr/bin/env python3
 """Holds the real memory of the built program, $PROGRAM, to the figures in README.md."""
-import os
-import sys
+from peaks import CORES, MB, check, failures, limit, write_log
 
-MB = 1 << 20
 COUNT = 2_000_000  # entries of 100 bytes, so each log is far larger than any limit below
 
 NEARLY_ORDERED = 25 * MB
-
-# What the program may take beyond --memory.
-FIXED = 5 * MB
-PER_CORE = 10 * MB
-COPIES_OF_A_GIANT = 5  # on each core
 
 # The time of each log's entry number i, in milliseconds.
 SHAPES = {
@@ -21,50 +14,6 @@ SHAPES = {
     "shuffled": lambda i: i * 1_236_067 % COUNT,
 }
 
-if sys.platform != "linux":
-    with open(os.environ["SKIP_FILE"], "w") as skip:
-        skip.write("it takes Linux to limit the cores")
-    sys.exit()
-
-CORES = sorted(os.sched_getaffinity(0))[:4]
-
-
-def peak_memory(memory, cores):
-    """A child's peak starts at its parent's size, so this script must stay small."""
-    os.sched_setaffinity(0, cores)
-    command = [os.environ["PROGRAM"], "log", "-q", "--format", "log=unix", "-m", str(memory)]
-    discard = (os.POSIX_SPAWN_OPEN, 1, os.devnull, os.O_WRONLY, 0)
-    environment = {**os.environ, "TMPDIR": os.getcwd()}
-    child = os.posix_spawn(command[0], command, environment, file_actions=[discard])
-    _, status, usage = os.wait4(child, 0)
-    assert status == 0, f"{command} ended with {status}"
-    return usage.ru_maxrss * 1024
-
-
-def write_log(entries):
-    """Takes each entry's time and size. A long one's text is a hole, which needs no disk."""
-    with open("log", "wb") as log:
-        for time, size in entries:
-            log.write(b"%d " % (1_800_000_000_000 + time))
-            if size < 8192:
-                log.write(b"x" * (size - 15))
-            else:
-                log.seek(size - 15, os.SEEK_CUR)
-            log.write(b"\n")
-
-
-def check(name, memory, cores, most):
-    peak = peak_memory(memory, cores)
-    if peak > most:
-        case = f"{name}, with {memory // MB}M on {len(cores)} cores"
-        failures.append(f"{case}, took {peak // MB} MB, and may take {most // MB} MB")
-
-
-def limit(memory, cores, largest=0):
-    return memory + FIXED + len(cores) * (PER_CORE + COPIES_OF_A_GIANT * largest)
-
-
-failures = []
 for name, time_of in SHAPES.items():
     write_log((time_of(i), 100) for i in range(COUNT))
     for memory, cores in [(4 * MB, CORES), (64 * MB, CORES[:1]), (64 * MB, CORES)]:
