@@ -73,7 +73,7 @@ No proof covers a whole run. Each is about one step, and about the calls that fi
 | Correcting | A timestamp gets exactly the shifts that cover its line, and is refused only outside the years 0000 to 9999. One that's read by the pattern of an earlier one gets its own line's shifts too. | Reading `--clock`, reading timestamps, that a pattern reads what the parser would, and dividing a log into entries. |
 | Sharing | The shares of the windows and the side sort add up to `--memory`, and a log in which no disorder was measured gets no window. | The measurements. |
 | Spilling | An entry is judged a straggler only if it strays further than its log's window reaches, and no entry of an ordered log strays at all. This takes for granted that the index has each block's earliest time and weight, and that a block always reads as the same entries. | Those two things, that just the entries so judged are spilled, and that every entry which strays too far is. |
-| Side sort | Adding an entry loses none, and leaves what's in memory within its share. Each batch is sorted before it's written, and a record gives back the key and the text that it was given. Merging ordered runs gives each of their entries once, in order. | Finding the runs in the temporary file, and feeding them to the merge. |
+| Side sort | Adding an entry loses none, and leaves what's in memory within its share. Each batch is sorted before it's written, and a record gives back the key and the text that it was given. Merging ordered runs gives each of their entries once, in order. | Finding the runs in the temporary file, feeding them to the merge, and the memory that merging takes. |
 | Slicing | Each entry of a block goes to the one slice that has its key, unless it's below the block's floor. | That the side sort has those that are, and that each block is read once, in time for its slices. |
 | Windows | They give back just the entries that they were given, each once and for its own slice, with its full key and its text. | That they're empty at the end. |
 | Ordering | Keys go by time, then by log, and then by line. Sorting a slice as packed numbers gives each of its entries once, in that order. | Gathering the slice's entries from its blocks and the windows. |

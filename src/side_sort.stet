@@ -1,6 +1,7 @@
 // Sorts the stragglers: in memory while they fit, and otherwise as sorted runs in a temporary file.
 //
-// A run is a series of records. The file has no name, so it's gone however the program ends.
+// A run is a series of records, and then a trailer that says where it starts, so that the runs take
+// no memory however many there are. The file has no name, so it's gone however the program ends.
 import file_changes
 import io
 import ./entries { Entry, Key, Whole, is_in_order, whole }
@@ -11,6 +12,12 @@ const flush_bytes = 1 << 16
 
 // Each run that's being merged has a read buffer, so more than this are merged in rounds.
 const max_open_runs = 32
+
+// A merge may hold this much of its runs' entries, however small the budget is.
+const least_merge_bytes = 1 << 20
+
+// A run's start, and the weight of its heaviest entry.
+const trailer_bytes = 16
 
 pub type SideSort {
   budget: Size,
@@ -62,14 +69,21 @@ fn SideSort.write_run(edit self) {
 }
 
 pub fn SideSort.finish(edit self) -> Sorted {
-  while @disk is some(disk) and disk.runs.size > max_open_runs {
-    @disk = disk.with_fewer_runs(@folder)
+  // What's in memory stays there only if it leaves room for the merge.
+  if @disk is some(disk) and not disk.fits_one_merge(@budget - @held_weight) { @write_run() }
+  while @disk is some(disk) and not disk.fits_one_merge(@budget) {
+    @disk = disk.with_fewer_runs(@folder, @budget)
   }
 
   @sort_held()
   in_memory = Run.of(@held.take())
   @held_weight = 0
-  var runs = if @disk is some(disk) { disk.open(disk.runs) } else { [] }
+  var runs = if @disk is some(disk) {
+    disk.open(disk.group_before(disk.written, @budget))
+  } else {
+    []
+  }
+
   runs.push(in_memory)
   Sorted.new(runs)
 }
@@ -124,12 +138,15 @@ fn Run.next_entry(edit self) -> Entry? {
   }
 }
 
-type Extent { start: Size, end: Size }
+// Where a run's records are, and the weight of the heaviest.
+type Extent { start: Size, end: Size, heaviest: Size }
 
+// `run_start` and `heaviest` are those of the run that's being written.
 type RunFile {
   file: io.File,
-  runs: List<Extent> = [],
   written: Size = 0,
+  run_start: Size = 0,
+  heaviest: Size = 0,
   unwritten: Records = Records.new(),
   flushed: ProofOnly<List<Whole>> = proof_only([]),
 }
@@ -154,6 +171,7 @@ fn RunFile.add_run(edit self, all: [Entry]) {
 }
 
 fn RunFile.add(edit self, entry: Entry) {
+  @heaviest = max(@heaviest, entry.weight())
   @unwritten.add(entry.key, entry.text, entry.jump)
   if @unwritten.bytes.size >= flush_bytes { @flush() }
 }
@@ -176,16 +194,49 @@ fn RunFile.flush(edit self) {
 
 fn RunFile.end_run(edit self) {
   @flush()
-  @runs.push(Extent { start: @runs.last()?.end else 0, end: @written })
+  @file.write_at(@written, concat([u64(@run_start).le_bytes(), u64(@heaviest).le_bytes()]))
+  @written += trailer_bytes
+  (@run_start, @heaviest) = (@written, 0)
+}
+
+// Returns the run whose trailer ends at `offset`.
+fn RunFile.run_before(self, offset: Size) -> Extent {
+  end = offset - trailer_bytes
+  trailer = @file.read_exact(end, trailer_bytes) else panic("each run has a trailer")
+  Extent { start: Int(trailer.load_le64(0)), end, heaviest: Int(trailer.load_le64(8)) }
+}
+
+// Returns as many of the runs before `offset` as can be merged within the budget, from the last one
+// back. It takes two even if they're too heavy, or else there would never be fewer.
+fn RunFile.group_before(self, offset: Size, budget: Size) -> List<Extent> {
+  var group: List<Extent> = [@run_before(offset)]
+  while group.size < max_open_runs and start_of(group) > 0 {
+    run = @run_before(start_of(group))
+
+    // A run's next entry is held both in its read buffer and in the merge.
+    needed = 2 * (group.sum(each => each.heaviest) + run.heaviest)
+    if group.size >= 2 and needed > max(budget, least_merge_bytes) { break }
+    group.push(run)
+  }
+
+  group
+}
+
+fn start_of(group: [Extent]) -> Size { group[group.size - 1].start }
+
+fn RunFile.fits_one_merge(self, budget: Size) -> Bool {
+  start_of(@group_before(@written, budget)) == 0
 }
 
 fn RunFile.open(self, runs: [Extent]) -> List<Run> {
   runs.map(run => Run.on_disk(@file.reader(at: run.start, max_bytes: run.end - run.start)))
 }
 
-fn RunFile.with_fewer_runs(self, folder: Path) -> RunFile {
-  var merged = RunFile.create(folder)
-  for group in @runs.chunks(max_open_runs) {
+fn RunFile.with_fewer_runs(self, folder: Path, budget: Size) -> RunFile {
+  var merged = RunFile.create(folder), offset = @written
+  while offset > 0 {
+    group = @group_before(offset, budget)
+    offset = start_of(group)
     var sorted = Sorted.new(@open(group))
     while sorted.next() is some(entry) { merged.add(entry) }
     merged.end_run()

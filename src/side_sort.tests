@@ -23,6 +23,29 @@ test "a great many runs are merged in several rounds" {
   expect sort(unsorted, 0) == unsorted.sorted_by(entry => entry.key.time.micros)
 }
 
+// These weigh up to 400 KB, and the budget has room for up to ten of those.
+type Heavy = List<(u8, u8)> where it.size <= 40
+
+test "heavy entries are merged only as many at a time as the budget has room for" (
+  drawn: Heavy,
+  room: u8,
+) {
+  var unsorted = entries_at(drawn.map(each => each.0)), side = SideSort.new(Int(room) << 14)
+  for at, (_, size) in drawn { unsorted[at].text.grow_by(1600 * Int(size), 'x') }
+  for entry in unsorted { side.add(entry) }
+  var output = side.finish(), held = 0, sorted = List<Entry>()
+  on_disk = output.runs.count(run => run is :on_disk(_))
+  if side.disk is some(disk) {
+    runs = disk.group_before(disk.written, Size.largest())
+    expect runs.size == on_disk
+    held = 2 * runs.sum(run => run.heaviest)
+  }
+
+  expect on_disk <= 2 or held <= max(side.budget, least_merge_bytes)
+  while output.next() is some(entry) { sorted.push(entry) }
+  expect sorted == unsorted.sorted_by(entry => entry.key.time.micros)
+}
+
 test "it needs the disk only once it's over budget" {
   Fs.free_bytes = 0
   expect sort(entries_at([3, 2, 1]), 1000).size == 3
