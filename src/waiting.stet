@@ -16,6 +16,10 @@ const least_parcel_bytes = 4096
 // Thousands of slices may each have a page that's nearly empty, so pages are small.
 const page_bytes = 4096
 
+// Pages are copied when their slice comes, and a whole window may be waiting for one slice. So once
+// it has this many, they're unpacked into a bundle, which needs no copying.
+const pages_per_bundle = 256
+
 // A copy of the entries that a block has for one slice.
 pub type Parcel { source: Size, store: Sized, jumps: List<Jump> = [] }
   claim @store.buffer.has_rows(0, @store.buffer.table.count)
@@ -172,28 +176,40 @@ fn copy_run(block: Piece, run: Run, edit buffer: Buffer) {
   }
 }
 
-// What waits for one slice.
+// Loose entries that have been unpacked.
+pub type Bundle { pub readonly buffer: Buffer, pub readonly segments: List<Segment> }
+  claim are_unpacked(@entries(), @segments, @buffer)
+
+pub spec fn Bundle.entries(self) -> [Whole] { entries_of(@segments, @buffer) }
+
+// What waits for one slice. `loose_weight` is that of the entries on its pages.
 pub type Waiting {
   pub readonly parcels: List<Parcel> = [],
+  pub readonly bundles: List<Bundle> = [],
   pages: List<Records> = [],
+  loose_weight: Size = 0,
   weight: Size = 0,
 }
+  claim @loose_weight == total_weight(@pages.flat_map(page => page.entries()))
   claim @weight
     == @parcels.sum(parcel => total_weight(parcel.entries()))
-      + total_weight(@pages.flat_map(page => page.entries()))
+      + @bundles.sum(bundle => total_weight(bundle.entries()))
+      + @loose_weight
 
 pub fn Waiting.new() -> Waiting { Waiting {} }
 
 pub spec fn Waiting.loose(self) -> [Whole] { @pages.flat_map(page => page.entries()) }
 
 pub spec fn Waiting.copies(self, entry: Whole) -> Int {
-  @parcels.sum(parcel => parcel.entries().count_of(entry)) + @loose().count_of(entry)
+  @parcels.sum(parcel => parcel.entries().count_of(entry))
+    + @bundles.sum(bundle => bundle.entries().count_of(entry))
+    + @loose().count_of(entry)
 }
 
 fn Waiting.add_loose(edit self, record: [u8], edit spare_pages: List<Records>) {
   proved require records.is_record(record)
   claim @loose() == old @loose() + [records.decoded(record)] and identical(@parcels, old @parcels)
-  claim @weight == old @weight + weight_of(record)
+  claim @weight == old @weight + weight_of(record) and identical(@bundles, old @bundles)
 
   if @pages.is_empty() or @pages[@pages.size - 1].bytes.size + record.size > page_bytes {
     var page = spare_pages.pop() else Records.new()
@@ -202,7 +218,23 @@ fn Waiting.add_loose(edit self, record: [u8], edit spare_pages: List<Records>) {
   }
 
   @pages[@pages.size - 1].add_copy(record)
+  @loose_weight += weight_of(record)
   @weight += weight_of(record)
+}
+
+fn Waiting.bundle_if_due(edit self, edit spare_pages: List<Records>) {
+  claim every entry: Whole { @copies(entry) == (old self).copies(entry) }
+  claim @weight == old @weight
+
+  // However much waits for a slice, little is left to be copied.
+  claim @pages.size < pages_per_bundle
+
+  if @pages.size < pages_per_bundle { return }
+  var buffer = Buffer.for_text(@pages.sum(page => page.bytes.size))
+  segments = @unpack_loose(edit buffer)
+  @bundles.push(Bundle { buffer, segments })
+  spare_pages.append(@pages.take())
+  @loose_weight = 0
 }
 
 fn weight_of(record: [u8]) -> Size { entries.weight_of(records.text(record).size) }
@@ -279,11 +311,12 @@ fn unpack(
   proof grows_last_segment(earlier, begun, buffer, segments)
 }
 
-pub fn Waiting.recycle_parcels(edit self) {
-  while @parcels.pop() is some(parcel) {
-    @weight -= parcel.weight()
-    Spares.give_back(take parcel.store)
-  }
+// Gives up all but the pages, which go back to the windows at the next exchange.
+pub fn Waiting.recycle(edit self) {
+  parcels = @parcels.take()
+  @bundles.clear()
+  @weight = @loose_weight
+  for parcel in take parcels { Spares.give_back(take parcel.store) }
 }
 
 // The windows of all the logs, filed by the slice that their entries wait for.
@@ -388,7 +421,9 @@ fn Windows.file_loose(edit self, deposit: Deposit) {
     }
 
     record = deposit.records.at(offset, proof_only(done)) else panic("each has a record")
-    @by_slice.get_or_insert(later, Waiting {}).add_loose(record, edit @spare_pages)
+    edit waiting = @by_slice.get_or_insert(later, Waiting {})
+    waiting.add_loose(record, edit @spare_pages)
+    waiting.bundle_if_due(edit @spare_pages)
     @weight += weight_of(record)
     offset += record.size
   }

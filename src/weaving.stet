@@ -123,6 +123,10 @@ fn Desk.weave(edit self, job: Job, plan: Plan, target: Target, slice: Size) {
   segments.append(@released.unpack_loose(edit @buffer))
   var parts = segments.map(each => Part { piece: each.piece(@buffer), runs: each.due })
   for parcel in @released.parcels { parts.push(Part { piece: parcel.piece() }) }
+  for bundle in @released.bundles {
+    for segment in bundle.segments { parts.push(Part { piece: segment.piece(bundle.buffer) }) }
+  }
+
   order = Order.new(parts, plan.start(slice), end)
   @writer.deliver_if_due()
   count = order.sort(edit @tickets)
@@ -132,7 +136,7 @@ fn Desk.weave(edit self, job: Job, plan: Plan, target: Target, slice: Size) {
 
   @writer.begin_slice(Outlet.new(target, slice))
   write_merged(sheet, tickets, stragglers, end, job.slice_weight, edit @writer)
-  @released.recycle_parcels()
+  @released.recycle()
 }
 
 // Some of a slice's stragglers. If there are more, the backlog is held until they're taken.
