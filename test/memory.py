@@ -21,6 +21,12 @@ for name, time_of in SHAPES.items():
         is_nearly_ordered = name in ("ordered", "straggling")
         check(name, memory, cores, NEARLY_ORDERED if is_nearly_ordered else limit(memory, cores))
 
+# These sizes fill the windows' pages worst.
+for size in [1350, 2000, 4060]:
+    count = 120 * MB // size
+    write_log((i * 1_236_067 % count, size) for i in range(count))
+    check(f"shuffled entries of {size} bytes", 64 * MB, CORES[:1], limit(64 * MB, CORES[:1]))
+
 # With no memory, each straggler is a run of its own.
 write_log((-i, 15) for i in range(COUNT // 2))
 check("a million runs", 0, CORES[:1], limit(0, CORES[:1]))
