@@ -62,6 +62,7 @@ These times are from four cores with AVX-512, with the logs in the page cache, t
 `--memory` limits the windows and the side sort, and not the whole process. Beyond it, the program takes:
 - about 3 MB for each core, or up to about 10 MB if the logs are badly shuffled. `taskset` limits the cores that it uses.
 - up to a few hundred kilobytes for each log, including a block that may wait beyond its window's share.
+- up to a quarter of `--memory` for the allocator's rounding, if it's filled with entries of over 500 bytes.
 - an index and buffers that grow with the square root of a log's size. A fully shuffled log of 4 GB takes 135 MB in all.
 - a few times the size of a giant entry, on each core that has one, since an entry is always held whole.
 

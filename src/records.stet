@@ -99,6 +99,7 @@ pub fn Records.add_copy(edit self, record: [u8]) {
   proved require is_record(record)
   claim @entries() == old @entries() + [decoded(record)]
 
+  @bytes.reserve_exact(record.size)
   @bytes.extend(record)
   @each = proof_only(@each + [record])
 }

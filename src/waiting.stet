@@ -16,6 +16,9 @@ const least_parcel_bytes = 4096
 // Thousands of slices may each have a page that's nearly empty, so pages are small.
 const page_bytes = 4096
 
+// A page that has less than this is stretched to fit a record, so as not to be left half empty.
+const full_page_bytes = page_bytes - page_bytes / 16
+
 // Pages are copied when their slice comes, and a whole window may be waiting for one slice. So once
 // it has this many, they're unpacked into a bundle, which needs no copying.
 const pages_per_bundle = 256
@@ -211,7 +214,7 @@ fn Waiting.add_loose(edit self, record: [u8], edit spare_pages: List<Records>) {
   claim @loose() == old @loose() + [records.decoded(record)] and identical(@parcels, old @parcels)
   claim @weight == old @weight + weight_of(record) and identical(@bundles, old @bundles)
 
-  if @pages.is_empty() or @pages[@pages.size - 1].bytes.size + record.size > page_bytes {
+  if @pages.is_empty() or @pages[@pages.size - 1].bytes.size >= full_page_bytes {
     var page = spare_pages.pop() else Records.new()
     page.clear(room: page_bytes)
     @pages.push(page)
@@ -233,8 +236,13 @@ fn Waiting.bundle_if_due(edit self, edit spare_pages: List<Records>) {
   var buffer = Buffer.for_text(@pages.sum(page => page.bytes.size))
   segments = @unpack_loose(edit buffer)
   @bundles.push(Bundle { buffer, segments })
-  spare_pages.append(@pages.take())
+  keep_spare(@pages.take(), edit spare_pages)
   @loose_weight = 0
+}
+
+// One that was stretched would waste its extra room.
+fn keep_spare(take used: List<Records>, edit spare_pages: List<Records>) {
+  spare_pages.append(used.into_filtered(page => page.bytes.size <= page_bytes))
 }
 
 fn weight_of(record: [u8]) -> Size { entries.weight_of(records.text(record).size) }
@@ -369,7 +377,7 @@ pub fn Windows.exchange(edit self, slice: Size, edit deposit: Deposit, edit rele
   claim @weight <= @limit and @limit == old @limit
 
   var used = replace(edit released, Waiting {})
-  @spare_pages.append(take used.pages)
+  keep_spare(take used.pages, edit @spare_pages)
   @file_loose(deposit)
   @file_parcels(deposit.parcels.take())
   deposit.records.clear()

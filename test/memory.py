@@ -25,7 +25,7 @@ for name, time_of in SHAPES.items():
 for size in [1350, 2000, 4060]:
     count = 120 * MB // size
     write_log((i * 1_236_067 % count, size) for i in range(count))
-    check(f"shuffled entries of {size} bytes", 64 * MB, CORES[:1], limit(64 * MB, CORES[:1]))
+    check(f"shuffled entries of {size} bytes", 64 * MB, CORES[:1], limit(64 * MB, CORES[:1], size))
 
 # With no memory, each straggler is a run of its own.
 write_log((-i, 15) for i in range(COUNT // 2))

@@ -9,6 +9,9 @@ FIXED = 5 * MB
 PER_CORE = 10 * MB
 COPIES_OF_A_GIANT = 5  # on each core
 
+# From this size on, an entry's weight may not cover the quarter that the allocator can add to it.
+ROUNDED_SIZE = 512
+
 if sys.platform != "linux":
     with open(os.environ["SKIP_FILE"], "w") as skip:
         skip.write("it takes Linux to limit the cores")
@@ -51,4 +54,5 @@ def check(name, memory, cores, most):
 
 
 def limit(memory, cores, largest=0):
-    return memory + FIXED + len(cores) * (PER_CORE + COPIES_OF_A_GIANT * largest)
+    rounding = memory // 4 if largest >= ROUNDED_SIZE else 0
+    return memory + rounding + FIXED + len(cores) * (PER_CORE + COPIES_OF_A_GIANT * largest)
