@@ -14,6 +14,9 @@ from peaks import CORES, MB, check, failures, limit, write_log
 MOST_BYTES = 1500 * MB
 MOST_ENTRIES = 1_000_000
 
+# The index and the buffers that grow with the square root of a log's size, at MOST_BYTES.
+INDEX = 4 * MB
+
 # The time that a writer gives entry i of n.
 CLOCKS = {
     "right": lambda i, n: i,
@@ -36,6 +39,7 @@ for seed in range(int(sys.argv[1]) if sys.argv[1:] else 60):
     write_log((CLOCKS[clock](i, count), size) for i, (clock, size) in turns)
     for memory in [rng.choice([0, MB, 8 * MB]), rng.choice([32 * MB, 128 * MB])]:
         cores = rng.choice([CORES[:1], CORES])
-        check(f"seed {seed}, {sorted(set(writers))}", memory, cores, limit(memory, cores, max(sizes)))
+        most = limit(memory, cores, max(sizes)) + INDEX
+        check(f"seed {seed}, {sorted(set(writers))}", memory, cores, most)
 
 assert not failures, "\n".join(failures)
