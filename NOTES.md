@@ -11,6 +11,9 @@ SPEC.md is silent on these. Each has the answer that the program gives today.
 - **What is "source position" across logs?** The log's place on the command line, and then the line.
 - **When does a clock "seem to have jumped"?** When corrected time takes a large step that isn't soon
   undone. A long silence looks the same as a jump forward, and is noted too.
+- **Who is the straggler when a burst is early?** A window only holds entries back. So after a burst
+  from the future that outweighs the window, every entry is spilled until the log's time catches up.
+  The timeline is right, but it's slower and needs the disk. The alternative is to spill the burst.
 - **What does "its memory" cover?** The windows and the side sort. The index, each core's buffers
   and one waiting block for each log are extra, and README.md says how much.
 
@@ -29,17 +32,21 @@ SPEC.md is silent on these. Each has the answer that the program gives today.
 - An `iso` time may have `/` for `-`, a space for `T` and a comma before its fraction. So digits that
   follow the seconds and a comma are a fraction, even in a CSV.
 - A time with no zone is in UTC. Zone names such as CET are ignored, and need a `--clock`.
+- A sign and digits just after a time are its zone, as in `+01`, `+0100` or `+01:00`, even if they were
+  meant as a process's number. After a space they're a zone only with minutes, on a quarter hour and
+  within 14 hours. So `10:00:00 +03` is in UTC, and needs a `--clock` too.
 - A `unix` time has 10 digits, or 13, 16 or 19 for milliseconds, microseconds or nanoseconds.
 - Times are compared to the nanosecond, and a leap second counts as its minute's last instant.
 - A correction that takes a time outside the years 0000 to 9999 is an error.
 - The lines above a log's first timestamp are one entry, with that timestamp's corrected time.
-- An empty log is fine. Any other that has no timestamp is an error.
+- An empty log is fine, and so is one that says its size is 0, as those in /proc do: it has no
+  entries. Any other that has no timestamp is an error.
 - A log's last entry gets a newline if it has none.
 - A log has to be a regular file. It can't be named twice, or be the `--out`.
 - Ctrl-C, SIGTERM and SIGHUP leave `--out` and its folder as they were, unless the save was already
   finishing. A kill or a crash can leave a hidden `.NAME.….saving~` there, which the next save removes.
-- An option names a log just as the command line spells it. In the output, control characters in a
-  log's name are replaced.
+- An option names a log just as the command line spells it. In the output, control characters and
+  bytes that aren't UTF-8 are replaced, so two names that differ only in those look the same.
 - What's appended to a log during a run is left out. A log that's rewritten or cut short between passes
   is an error, though part of the timeline may be on standard output by then.
 - A step isn't a jump if it's undone within 128 KiB of the log and 8 more large steps. It's undone if
