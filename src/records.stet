@@ -95,6 +95,7 @@ inline fn put_header(words: [Int; 7], edit bytes: List<u8>) {
   }
 }
 
+// Takes only as much more room as the record needs.
 pub fn Records.add_copy(edit self, record: [u8]) {
   proved require is_record(record)
   claim @entries() == old @entries() + [decoded(record)]
