@@ -6,16 +6,9 @@ SPEC.md is silent on these. Each has the answer that the program gives today.
   after it that have none. README.md lists the formats. Classic syslog, which has no year, isn't one.
 - **What is a clock correction?** A fixed shift, for a whole log or for a range of its lines. A clock
   that drifts has to be corrected in steps.
-- **Do corrections need nanoseconds?** A shift that isn't a whole number of microseconds is refused,
-  so an offset such as `-0.000012345s` has to be rounded by the analyst. The alternative is to apply it.
 - **What is "source position" across logs?** The log's place on the command line, and then the line.
 - **When does a clock "seem to have jumped"?** When corrected time takes a large step that isn't soon
   undone. A long silence looks the same as a jump forward, and is noted too.
-- **Who is the straggler when a burst is early?** A window only holds entries back. So after a burst
-  from the future that outweighs the window, every entry is spilled until the log's time catches up.
-  The timeline is right, but it's slower and needs the disk. The alternative is to spill the burst.
-- **What does "its memory" cover?** The windows and the side sort. The index, each core's buffers
-  and one waiting block for each log are extra, and README.md says how much.
 
 ## Rules that must always hold
 1. Every entry of my logs is in the timeline exactly once.
@@ -26,6 +19,8 @@ SPEC.md is silent on these. Each has the answer that the program gives today.
 6. The windows together are never given more memory than I allowed, and what waits in a log's window
    stays within its share and one block.
 7. How much memory I allow, or how many cores I have, never changes the timeline.
+8. An entry's corrected time is exactly its timestamp plus the shifts that cover its line. Nothing is
+   rounded.
 
 ## Other rules
 - A timestamp may follow a `[` or a byte-order mark. An indented or impossible one begins no entry.
@@ -37,6 +32,7 @@ SPEC.md is silent on these. Each has the answer that the program gives today.
   within 14 hours. So `10:00:00 +03` is in UTC, and needs a `--clock` too.
 - A `unix` time has 10 digits, or 13, 16 or 19 for milliseconds, microseconds or nanoseconds.
 - Times are compared to the nanosecond, and a leap second counts as its minute's last instant.
+- A shift is any whole number of nanoseconds, up to about 36,000 years. A finer one exits with 2.
 - A correction that takes a time outside the years 0000 to 9999 is an error.
 - The lines above a log's first timestamp are one entry, with that timestamp's corrected time.
 - An empty log is fine, and so is one that says its size is 0, as those in /proc do: it has no
@@ -54,4 +50,7 @@ SPEC.md is silent on these. Each has the answer that the program gives today.
   usual pace. Nor is the step after a log's first entry, or before its last, a jump.
 - Steps and `--jump` are measured in whole microseconds.
 - A jump is only noted. Nothing is moved unless the analyst corrects it.
+- A window only holds entries back. So after a burst from the future that outweighs the window, the
+  entries that follow are the ones that spill.
+- `--memory` covers the windows and the side sort. README.md gives what's extra.
 - "Spilled" counts the entries that went to the side sort, whether or not it needed the disk.
