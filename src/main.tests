@@ -315,3 +315,69 @@ test "a correction is never rounded" with scenarios {
       == misuse("--clock db=-1ns: a shift has to be a whole number of microseconds")
   })
 }
+
+// Returns each line of the timeline as its time of day and its source, as in "10:00:01.5 api:2".
+fn times_and_sources(arguments: Str) -> List<Text> {
+  ran = run_command(arguments)
+  expect ran.exit_code == 0
+  ran.stdout.lines().map(row => {
+    [stamp, source, ..] = row.split('\t').list() else panic("a row has three fields")
+    expect stamp.starts_with("2027-01-06T")
+    "{stamp[11..19]}{stamp[19..29].trim_end_chars("0").trim_suffix(".")} {source}"
+  })
+}
+
+test "a PostgreSQL log's short zone is read" with scenarios {
+  with_tool(() => {
+    write_file(
+      "pg",
+      """
+        2027-01-06 13:00:00.123 +03 [1234] LOG:  checkpoint starting
+        2027-01-06 13:00:02.123 +03 [1234] LOG:  checkpoint complete
+
+        """,
+    )
+    write_file("api", "2027-01-06T10:00:01Z request\n")
+    expect times_and_sources("pg api")
+      == ["10:00:00.123 pg:1", "10:00:01 api:1", "10:00:02.123 pg:2"]
+  })
+}
+
+test "short zones are read only in a log whose first timestamp has one" with scenarios {
+  with_tool(() => {
+    write_file(
+      "pg",
+      """
+        time,user,message
+        2027-01-06 07:00:00.500 -03,ann,connected
+        2027-01-06 08:00:02.500 -02,ann,new zone
+        2027-01-06 15:30:04.500 +0530,ann,full zone
+        2027-01-06 10:00:06.500 -15 is too far
+        2027-01-06 10:00:07.500 -12.5 has a point
+        2027-01-07 00:00:08.500 +14
+
+        """,
+    )
+    write_file(
+      "shop",
+      """
+        2027-01-06 10:00:01 opened
+        2027-01-06 10:00:03 -12 items
+        2027-01-06 10:00:05 +03 items
+
+        """,
+    )
+    expect times_and_sources("pg shop") == [
+      "10:00:00.5 pg:1",
+      "10:00:00.5 pg:2",
+      "10:00:01 shop:1",
+      "10:00:02.5 pg:3",
+      "10:00:03 shop:2",
+      "10:00:04.5 pg:4",
+      "10:00:05 shop:3",
+      "10:00:06.5 pg:5",
+      "10:00:07.5 pg:6",
+      "10:00:08.5 pg:7",
+    ]
+  })
+}
