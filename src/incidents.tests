@@ -44,8 +44,15 @@ type Style { digits: Int, zone: Text }
 
 const zones: List<Text> = ["Z ", " ", "+00:00 ", " +0000] ", " - ", "-00 ", ",", ".", " -0100 "]
 
+// A short zone, or something that looks much like one.
+fn any_short_zone(edit rng: Rng) -> Text {
+  hours = pick(["+00", "-00", "+03", "+03", "-12", "+14", "-15", "+3"], edit rng)
+  " {hours}{pick([" ", " ", ",", "", ".", "/", ":", ":10 ", ":30 ", ":300 ", "30 "], edit rng)}"
+}
+
 fn any_style(edit rng: Rng) -> Style {
-  Style { digits: pick([0, 1, 3, 3, 6, 7, 9, 9, 11], edit rng), zone: pick(zones, edit rng) }
+  zone = if rng.below(3) == 0 { any_short_zone(edit rng) } else { pick(zones, edit rng) }
+  Style { digits: pick([0, 1, 3, 3, 6, 7, 9, 9, 11], edit rng), zone }
 }
 
 fn stamp(nanos: Int, format: Format, style: Style) -> Text {

@@ -8,15 +8,20 @@ import ./jumps
 import ./logs { Settings }
 import ./report
 import ./sharing
-import ./stamps
+import ./stamps { Layout }
 import ./surveys { Band, Lag, Survey }
 
 pub fn entries_of(text: [u8], source: Size, settings: Settings) -> List<Entry> {
   var parser = stamps.Parser.new(settings.layout)
   var detector = jumps.Detector.new(settings.jump_threshold)
   var found = List<Entry>(), heading = List<u8>(), offset = 0
+  var has_short_zones: Bool? = none
   for index, line in text.split_inclusive('\n') {
-    if parser.parse(line) is some(stamp) {
+    if parser.parse(line) is some(parsed) {
+      zone = short_zone(line, settings.layout)
+      if has_short_zones is none { has_short_zones = zone is not none }
+      hours = if has_short_zones == true { zone else 0 } else { 0 }
+      stamp = Instant { ..parsed, micros: parsed.micros - hours * 3_600_000_000 }
       at = clocks.correct(stamp, index + 1, settings.corrections) else panic("it's in range")
       key = Key { time: at, source, line: index + 1 }
       if not heading.is_empty() {
@@ -37,6 +42,21 @@ pub fn entries_of(text: [u8], source: Size, settings: Settings) -> List<Entry> {
   detector.finish()
   for edit entry in found { entry.jump = detector.take_jump(entry.key.line) else 0s }
   found
+}
+
+// The hours of a timestamp's short zone, found without the parser.
+fn short_zone(line: [u8], layout: Layout) -> Int? {
+  if layout.format is :unix { return none }
+  marked = line[try line.find_bytes(layout.marker)..][layout.marker.size..]
+  stamp = marked[try marked.find_where(byte => byte.is_digit())..]
+  var rest = stamp[if layout.format is :iso { 19 } else { 20 }..]
+  if rest is ['.' | ',', '0'..='9', ..] { rest = rest[rest.skip(1, ascii_set("0123456789"))..] }
+
+  if rest is not [' ', '+' | '-', '0'..='9', '0'..='9', ..] { return none }
+  (hours, after) = (try rest[1..4].to_int(), rest[4..])
+  is_full = [":00", ":15", ":30", ":45"].any(minutes => after.starts_with(minutes))
+    and after is not [_, _, _, '0'..='9', ..]
+  if hours.abs() > 14 or after is ['.' | '0'..='9', ..] or is_full { none } else { hours }
 }
 
 type Mark { time: Instant, weight: Size }
