@@ -21,6 +21,8 @@ SPEC.md is silent on these. Each has the answer that the program gives today.
 7. How much memory I allow, or how many cores I have, never changes the timeline.
 8. An entry's corrected time is exactly its timestamp plus the shifts that cover its line. Nothing is
    rounded.
+9. How a line's zone is read depends only on that line and on its log's first timestamp, never on
+   memory or cores.
 
 ## Other rules
 - A timestamp may follow a `[` or a byte-order mark. An indented or impossible one begins no entry.
@@ -28,8 +30,11 @@ SPEC.md is silent on these. Each has the answer that the program gives today.
   follow the seconds and a comma are a fraction, even in a CSV.
 - A time with no zone is in UTC. Zone names such as CET are ignored, and need a `--clock`.
 - A sign and digits just after a time are its zone, as in `+01`, `+0100` or `+01:00`, even if they were
-  meant as a process's number. After a space they're a zone only with minutes, on a quarter hour and
-  within 14 hours. So `10:00:00 +03` is in UTC, and needs a `--clock` too.
+  meant as a process's number. After a space they're a full zone only with minutes, on a quarter hour
+  and with at most 14 for the hours. Otherwise they may be a short zone, which README.md describes.
+- ` +00` is a short zone like any other, and ` +03:10`, which is no full zone, is the short zone ` +03`.
+- If a short zone takes a log's first timestamp out of the years 0000 to 9999, that line begins no
+  entry, but the log's short zones are still read.
 - A `unix` time has 10 digits, or 13, 16 or 19 for milliseconds, microseconds or nanoseconds.
 - Times are compared to the nanosecond, and a leap second counts as its minute's last instant.
 - A shift is any whole number of nanoseconds, up to about 36,000 years. A finer one exits with 2.

@@ -41,6 +41,11 @@ Standard error says how disordered each log was.
 
 It exits with 2 for a mistake on the command line, and with 1 if a file can't be used. If one of its own checks fails (see the last section), that's a bug, and it exits with 101.
 
+## Short zones
+PostgreSQL writes some zones as hours alone, as in `2027-01-06 13:00:00.123 +03`. A *short zone* follows an `iso` or `apache` time that has no other zone. It's a space, a sign and two digits from 00 to 14, with no digit or point next.
+
+If a log's first timestamp has a short zone, every short zone in that log is read as that many hours, and they may differ from line to line. In any other log, none is read. The text can't always tell a zone from a message, so a log whose first message begins like `-12 items` is misread: that entry, and each one that begins in the same way, is hours out.
+
 ## How it works
 1. **Measure** (src/surveys.stet). An entry *strays* as far as the memory that it takes to hold the entries above it that have later times. A window repairs it if it's at least that large. So one entry from the far future puts all the rest "out of order", though they stray very little. This pass also indexes each log in *blocks* that can be read by themselves.
 2. **Share** (src/sharing.stet). Up to three quarters of the memory goes to the windows that save the most entries for their bytes, and the rest to the side sort.

@@ -77,6 +77,19 @@ test "a log that's emptied before its first pass is refused" {
   expect read_all(log) fails Unusable { problem: :changed, .. }
 }
 
+test "a log is refused if its first timestamp gains or loses a short zone, even at the same time" {
+  (before, after) = each(("+00", "xyz"), ("xyz", "+00"))
+  log = log_of("1970-01-01 00:00:01 {before}\n1970-01-01 03:00:02 +03\n")
+  io.open_to_write("log").write_at(20, after)
+  expect read_all(log) fails Unusable { problem: :changed, .. }
+}
+
+test "a short zone that takes a time out of range leaves it in the heading, as a full one does" {
+  heading = "0000-01-01 00:00:00 {each("+03", "+0300")}\n"
+  entry = "1970-01-01 03:00:07 +03\n"
+  expect read_all(log_of("{heading}{entry}")) == [(7, 1, heading), (7, 2, entry)]
+}
+
 type ShortLog = List<(Bool, u8)> where it.size <= 6
 
 // Each line may or may not have a timestamp, and they're all the same size.

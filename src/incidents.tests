@@ -9,7 +9,7 @@ pub data Sample { text: Text, settings: Settings }
 
 // The options that give a log with this name its settings.
 pub fn Sample.options(self, name: Str) -> Text {
-  Layout { format, marker } = @settings.layout
+  Layout { format, marker, .. } = @settings.layout
   var text = " --format {name}={format.name} --after {name}={marker}"
   for Correction { lines, shift } in @settings.corrections {
     text.add(" --clock {name}:{lines.first}-{lines.last}={shift.micros()}us")

@@ -3,7 +3,7 @@ import io
 import printf
 import ./clocks { Correction }
 import ./instant { Instant }
-import ./stamps
+import ./stamps { Layout }
 
 pub data Unusable { name: Text, problem: Problem }
 pub type Problem = not_a_file | no_timestamps | changed | out_of_range(line: Size)
@@ -19,11 +19,11 @@ Unusable is Shown {
   }
 }
 
-// What the analyst has said about a log.
+// What the analyst has said about a log. Opening it adds whether its short zones are read.
 pub data Settings {
   jump_threshold: Duration,
   corrections: List<Correction> = [],
-  layout: stamps.Layout = stamps.Layout {},
+  layout: Layout = Layout {},
 }
 
 // Every pass stops at `size`, so they all see the same entries of a log that's still growing.
@@ -46,8 +46,9 @@ pub fn open(path: Path, name: Str, source: Size, take settings: Settings) -> Log
   if stat.kind is not :file { fail Unusable { name: printable_name, problem: :not_a_file } }
   var log = Log { name: printable_name, source, settings, file, stat, size: stat.size }
   if log.size > 0 {
-    (time, line) = log.find_first_time()
-    (log.first_time, log.has_heading) = (time, line > 1)
+    first = log.find_first_stamp()
+    (log.first_time, log.has_heading) = (first.time, first.has_heading)
+    log.settings.layout.reads_short_zones = first.has_short_zone
   }
 
   log
@@ -62,18 +63,37 @@ pub fn Log.read(self, offset: Size, edit into: [u8]) {
 
 // Fails unless the log still begins as it did when it was opened, which was before any checksum.
 pub fn Log.check_first_time(self) {
-  first = @first_time else return
-  (time, line) = @find_first_time() catch Unusable(_) { fail @unusable(:changed) }
-  if time != first or (line > 1) != @has_heading { fail @unusable(:changed) }
+  time = @first_time else return
+  has_short_zone = @settings.layout.reads_short_zones
+  first = @find_first_stamp() catch Unusable(_) { fail @unusable(:changed) }
+  if first != FirstStamp { time, has_heading: @has_heading, has_short_zone } {
+    fail @unusable(:changed)
+  }
 }
 
+type FirstStamp { time: Instant, has_heading: Bool, has_short_zone: Bool }
+
 // Goes by lines, so that a log in the wrong format isn't loaded whole as one entry.
-fn Log.find_first_time(self) -> (Instant, Size) {
+fn Log.find_first_stamp(self) -> FirstStamp {
   var lines = @file.reader(max_bytes: @size)
-  var parser = stamps.Parser.new(@settings.layout)
+  var layout = Layout { ..@settings.layout, reads_short_zones: false }
+  var parser = stamps.Parser.new(layout)
   var number = 1
   while lines.read_until('\n') is some(line) {
-    if parser.parse(line) is some(time) { return (@corrected(time, number), number) }
+    if parser.parse(line) is not none {
+      if layout.has_short_zone(line) { layout.reads_short_zones = true }
+
+      // Like any zone, a short one can take the time out of range, and then it begins no entry.
+      var zoned = stamps.Parser.new(layout)
+      if zoned.parse(line) is some(stamp) {
+        return FirstStamp {
+          time: @corrected(stamp, number),
+          has_heading: number > 1,
+          has_short_zone: layout.reads_short_zones,
+        }
+      }
+    }
+
     number += 1
   }
 

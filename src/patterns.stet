@@ -106,7 +106,11 @@ fn find_last_byte(text: [u8], from: Size, layout: Layout) -> (Size, u8, u8)? {
   if layout.format is :unix { return (from, first, 0) }
   if (try text.get(sign_at)) is '+' | '-' {
     end = text.skip(sign_at + 1, zone_bytes)
-    return if end < text.size { any_byte_but(end, '0', ':') } else { none }
+    next = try text.get(end)
+    if not layout.reads_short_zones { return any_byte_but(end, '0', ':') }
+
+    // A point tells "-12.5" from a short zone, and a range can only leave it out along with '/'.
+    return if next is '.' | '/' { (end, next, 0) } else { any_byte_but(end, '.', ':') }
   }
 
   if first == ' ' { any_byte_but(sign_at, '+', '-') } else { (from, first, 0) }

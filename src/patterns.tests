@@ -8,30 +8,39 @@ table Sample | format: Format | marker: Str | line: Str {
   hours_only | :iso           | ""          | "2027-01-06T06:14:42.12345678-01 00\n"
   dashed     | :iso           | ""          | "2027-01-06 06:14:42 - 100\n"
   at_the_end | :iso           | ""          | "9999-12-31 22:47:42\n"
+  short      | :iso           | ""          | "2027-01-06 06:14:42.123 +03 [1234] LOG\n"
+  short_last | :iso           | ""          | "2027-01-06 06:14:42 -03\n"
+  short_odd  | :iso           | ""          | "2027-01-06 06:14:42 +03:10/\n"
+  not_short  | :iso           | ""          | "2027-01-06 06:14:42 -12.5 degrees\n"
   apache     | :apache        | "["         | "[06/Dec/2027:06:14:42 -0700] GET\n"
   unix       | :unix          | ""          | "1700000000,404\n"
   unix_point | :unix          | ""          | "1700000000.25 up\n"
   unix_nanos | :unix          | "ts="       | "ts=1700000000000000025 up\n"
 }
 
-fn Sample.parse(self, text: [u8]) -> Instant? {
-  var parser = Parser.new(Layout { format: @format, marker: @marker })
+fn parse_line(text: [u8], layout: Layout) -> Instant? {
+  var parser = Parser.new(layout)
   parser.parse(text[..=text.find_or_end('\n')])
 }
 
 // Tries each byte in each place, with digits after the line to tempt a pattern that reads too far.
 test "whatever matches a pattern is parsed as the pattern says" {
   sample = each(Sample.all)
+  layout = Layout {
+    format: sample.format,
+    marker: sample.marker,
+    reads_short_zones: each(false, true),
+  }
+
   var text = concat([sample.line, "5\n".repeat(reach)])
-  time = sample.parse(text) else panic("the sample has a timestamp")
-  pattern = learn(sample.line, Layout { format: sample.format, marker: sample.marker }, time)
-    else panic("the sample is a usual one")
+  time = parse_line(text, layout) else panic("the sample has a timestamp")
+  pattern = learn(sample.line, layout, time) else panic("the sample is a usual one")
   expect pattern.mismatches(text[..reach]) == 0
   for place in 0..sample.line.size {
     for byte in 0..256 {
       text[place] = u8(byte)
       if pattern.mismatches(text[..reach]) == 0 {
-        expect sample.parse(text)
+        expect parse_line(text, layout)
           == Instant { micros: pattern.micros(text[..reach]), nanos: pattern.nanos(text[..reach]) }
       }
     }

@@ -11,7 +11,8 @@ type Minute { first_word: u64, second_word: u64, seconds: Int }
 pub type Format = iso | unix | apache
 
 // The timestamp comes right after the first `marker` in a line, so with none it begins the line.
-pub data Layout { format: Format = :iso, marker: Text = "" }
+// `reads_short_zones` isn't the analyst's to say: the log's first timestamp decides it.
+pub data Layout { format: Format = :iso, marker: Text = "", reads_short_zones: Bool = false }
 
 // Most lines are from the same minute as the one before, so the calendar is seldom needed.
 pub type Parser { layout: Layout, last_minute: Minute? = none }
@@ -20,18 +21,38 @@ pub fn Parser.new(take layout: Layout = Layout {}) -> Parser { Parser { layout }
 
 // Returns the time that a line gives, or none if the line doesn't begin an entry.
 pub fn Parser.parse(edit self, line: [u8]) -> Instant? {
-  rest = if @layout.marker.is_empty() {
-    line.strip_prefix(byte_order_mark) else line
-  } else {
-    try line.cut_bytes(@layout.marker).1
-  }
-
-  text = rest.strip_prefix("[") else rest
+  text = try from_stamp(line, @layout.marker)
   match @layout.format {
     :iso => @parse_iso(text)
     :unix => parse_unix(text)
-    :apache => parse_apache(text)
+    :apache => parse_apache(text, @layout.reads_short_zones)
   }
+}
+
+// Whether a line's timestamp has a short zone. The line has to be one that was parsed.
+pub fn Layout.has_short_zone(self, line: [u8]) -> Bool {
+  text = from_stamp(line, @marker) else panic("a timestamp follows its marker")
+  (_, rest) = match @format {
+    :iso => split_fraction(text["2027-01-06T06:14:42".size..])
+    :unix => return false
+    :apache => split_fraction(text["06/Jan/2027:06:14:42".size..])
+  }
+
+  zone_seconds(rest, reads_short_zones: false) is none
+    and zone_seconds(rest, reads_short_zones: true) is not none
+}
+
+// Returns a line from where its timestamp would begin.
+fn from_stamp(line: [u8], marker: Str) -> [u8]? {
+  from line
+
+  rest = if marker.is_empty() {
+    line.strip_prefix(byte_order_mark) else line
+  } else {
+    try line.cut_bytes(marker).1
+  }
+
+  rest.strip_prefix("[") else rest
 }
 
 // Whether a line that has this first byte may have a timestamp, in a log with no marker.
@@ -52,7 +73,7 @@ fn parse_unix(text: [u8]) -> Instant? {
 }
 
 // Reads 06/Jan/2027:06:14:42, with an optional fraction and zone.
-fn parse_apache(text: [u8]) -> Instant? {
+fn parse_apache(text: [u8], reads_short_zones: Bool) -> Instant? {
   if text.size < 20 or [text[2], text[6], text[11], text[14], text[17]] != "//:::".bytes {
     return none
   }
@@ -60,13 +81,13 @@ fn parse_apache(text: [u8]) -> Instant? {
   month = try time.month_names.find_where(name => name.bytes[..3] == text[3..6])
   date = try time.Date.of(try text[7..11].parse_digits(10), month + 1, try two_digits(text, 0))
   minute = try minute_start(date, try two_digits(text, 12), try two_digits(text, 15))
-  within_minute(minute, text[18..])
+  within_minute(minute, text[18..], reads_short_zones)
 }
 
 // Reads 2027-01-06T06:14:42, with an optional fraction and zone.
 fn Parser.parse_iso(edit self, text: [u8]) -> Instant? {
   if text.size < 19 or text[16] != ':' { return none }
-  within_minute(try @iso_minute(text[..16]), text[17..])
+  within_minute(try @iso_minute(text[..16]), text[17..], @layout.reads_short_zones)
 }
 
 fn Parser.iso_minute(edit self, text: [u8]) -> Int? {
@@ -93,12 +114,12 @@ fn minute_start(date: time.Date, hour: Int, minute: Int) -> Int? {
   date.day_number() * 86_400 + hour * 3600 + minute * 60
 }
 
-// Reads the seconds, fraction and zone that follow a minute.
-fn within_minute(local_start: Int, text: [u8]) -> Instant? {
+// Reads the seconds, fraction and zone that follow a minute. A time with no zone is in UTC.
+fn within_minute(local_start: Int, text: [u8], reads_short_zones: Bool) -> Instant? {
   second = try two_digits(text, 0)
   if second > 60 { return none }
   (fraction, rest) = split_fraction(text[2..])
-  start = local_start - zone_seconds(rest)
+  start = local_start - (zone_seconds(rest, reads_short_zones) else 0)
 
   // A leap second counts as its minute's last instant, so that a log stays in order across it.
   if second == 60 { return Instant.of(start + 59, 999_999_999) }
@@ -119,12 +140,17 @@ fn split_fraction(text: [u8]) -> (Fraction, [u8]) {
 
 const place_values = [100_000_000, 10_000_000, 1_000_000, 100_000, 10_000, 1000, 100, 10, 1]
 
-// Returns how far ahead of UTC the zone at the start of `text` is. A time with no zone is in UTC.
-fn zone_seconds(text: [u8]) -> Int {
+// Returns how far ahead of UTC the zone at the start of `text` is, if there is one.
+fn zone_seconds(text: [u8], reads_short_zones: Bool) -> Int? {
   is_spaced = text.starts_with(" ")
-  [sign, ..] = text[Int(is_spaced)..] else return 0
-  if sign is not '+' | '-' { return 0 }
-  minutes = zone_minutes(text[Int(is_spaced) + 1..], is_spaced) else return 0
+  [sign, ..] = text[Int(is_spaced)..] else return none
+  if sign is not '+' | '-' { return none }
+  unsigned = text[Int(is_spaced) + 1..]
+  minutes = zone_minutes(unsigned, is_spaced) else {
+    if not (is_spaced and reads_short_zones) { return none }
+    (try short_zone_hours(unsigned)) * 60
+  }
+
   if sign == '+' { minutes * 60 } else { -minutes * 60 }
 }
 
@@ -143,6 +169,13 @@ fn zone_minutes(text: [u8], is_spaced: Bool) -> Int? {
   if hours > 23 or minutes > 59 { return none }
   if is_spaced and (end == 2 or hours > 14 or minutes % 15 != 0) { return none }
   hours * 60 + minutes
+}
+
+// Reads the 03 of a short zone, as in "13:00:00 +03".
+fn short_zone_hours(text: [u8]) -> Int? {
+  hours = try two_digits(text, 0)
+  if text.get(2) is some(next) and (next.is_digit() or next == '.') { return none }
+  if hours <= 14 { hours } else { none }
 }
 
 fn two_digits(text: [u8], at: Size) -> Int? {

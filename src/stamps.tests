@@ -71,3 +71,43 @@ test laid_out {
   :iso, "at=", "2027-01-06T06:14:42Z"                      => "none"
   :iso, "", "1700000000"                                   => "none"
 }
+
+// Returns how many minutes ahead of UTC a time is taken to be, with this text after its seconds.
+fn minutes_ahead(after: Str, reads_short_zones: Bool) -> Int {
+  format = each(Format.iso, Format.apache)
+  local = if format is :iso { "1970-01-01 00:00:00" } else { "01/Jan/1970:00:00:00" }
+  var parser = Parser.new(Layout { format, reads_short_zones })
+  -(parser.parse("{local}{after}") else panic("it has a timestamp")).micros / 60_000_000
+}
+
+// The hours of the short zone in this text. It also checks that they're read only when asked for.
+fn short_zone(after: Str) -> Int? {
+  added = minutes_ahead(after, reads_short_zones: true) - minutes_ahead(after, false)
+  if Layout {}.has_short_zone("1970-01-01 00:00:00{after}") { return added / 60 }
+  expect added == 0
+  none
+}
+
+test short_zone {
+  " +03"     => 3
+  " -03,ann" => -3
+  " +00 LOG" => 0
+  " +14\r\n" => 14
+  " -14]"    => -14
+  " +03: up" => 3
+  " +03:10"  => 3
+  " +03:30"  => none
+  " +0300"   => none
+  " +0310"   => none
+  " +030"    => none
+  " +03."    => none
+  " -12.5"   => none
+  " +15"     => none
+  " -15"     => none
+  " +3"      => none
+  "  +03"    => none
+  " 03"      => none
+  "+03"      => none
+  "+03:99"   => none
+  "Z +03"    => none
+}
