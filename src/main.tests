@@ -381,3 +381,21 @@ test "short zones are read only in a log whose first timestamp has one" with sce
     ]
   })
 }
+
+test "an access log's zone counts if it's on a quarter hour and within 14 hours" with scenarios {
+  with_tool(() => {
+    write_file(
+      "web",
+      """
+        ::1 - - [06/Jan/2027:23:00:03 +1300] "GET /auckland"
+        ::1 - - [06/Jan/2027:15:45:02 +0545] "GET /kathmandu"
+        ::1 - - [07/Jan/2027:00:00:01 +1400] "GET /kiritimati"
+        ::1 - - [06/Jan/2027:10:00:04 +1500] "GET /no-such-zone"
+        ::1 - - [06/Jan/2027:10:00:00 +0510] "GET /nor-this"
+
+        """,
+    )
+    expect times_and_sources("web --format web=apache --after web=[")
+      == ["10:00:00 web:5", "10:00:01 web:3", "10:00:02 web:2", "10:00:03 web:1", "10:00:04 web:4"]
+  })
+}

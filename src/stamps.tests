@@ -73,16 +73,30 @@ test laid_out {
 }
 
 // Returns how many minutes ahead of UTC a time is taken to be, with this text after its seconds.
-fn minutes_ahead(after: Str, reads_short_zones: Bool) -> Int {
-  format = each(Format.iso, Format.apache)
+fn minutes_ahead(format: Format, after: Str, reads_short_zones: Bool = false) -> Int {
   local = if format is :iso { "1970-01-01 00:00:00" } else { "01/Jan/1970:00:00:00" }
   var parser = Parser.new(Layout { format, reads_short_zones })
   -(parser.parse("{local}{after}") else panic("it has a timestamp")).micros / 60_000_000
 }
 
+test "a full zone is any time of day, but after a space only a quarter hour up to hour 14" {
+  (sign, direction) = each(("+", 1), ("-", -1))
+  (format, colon) = (each(Format.iso, Format.apache), each("", ":"))
+  for hours in 0..100 {
+    for minutes in 0..100 {
+      zone = "{sign}{hours.zero_pad(2)}{colon}{minutes.zero_pad(2)}"
+      ahead = direction * (hours * 60 + minutes)
+      is_real = hours <= 14 and minutes is 0 | 15 | 30 | 45
+      expect minutes_ahead(format, " {zone}") == if is_real { ahead } else { 0 }
+      expect minutes_ahead(format, zone) == if hours < 24 and minutes < 60 { ahead } else { 0 }
+    }
+  }
+}
+
 // The hours of the short zone in this text. It also checks that they're read only when asked for.
 fn short_zone(after: Str) -> Int? {
-  added = minutes_ahead(after, reads_short_zones: true) - minutes_ahead(after, false)
+  format = each(Format.iso, Format.apache)
+  added = minutes_ahead(format, after, reads_short_zones: true) - minutes_ahead(format, after)
   if Layout {}.has_short_zone("1970-01-01 00:00:00{after}") { return added / 60 }
   expect added == 0
   none
