@@ -51,6 +51,22 @@ test "a step that's undone beyond the horizon is two jumps" {
   expect jumps_in([0, 1, 5001, 5002, 2, 3], horizon_bytes) == [(3, 5000), (5, -5000)]
 }
 
+// These two give the limits as numbers, so that a change to the constants shows.
+test "a step is undone 128 KiB later, and not a byte after that" {
+  away = each(5000, -5000)
+  expect jumps_in([0, 1, away, away + 1, 2, 3], 131_072 / 2) == []
+  expect jumps_in([0, 1, away, away + 1, away + 2, 2, 3], 131_073 / 3)
+    == [(3, away - 1), (6, -away)]
+}
+
+test "a step is undone by the eighth large step after it, and not by the ninth" {
+  away = each(5000, -5000)
+  burst = List.filled_by(9, i => away + 120 * i)
+  expect jumps_in([0, 1] + burst[..8] + [2, 3]) == []
+  expect jumps_in([0, 1] + burst + [2, 3])
+    == [(3, away - 1)] + List.filled_by(8, i => (4 + i, 120)) + [(12, 2 - burst[8])]
+}
+
 test "in an ordered log, the jumps are the long gaps" (gaps: List<u8>) {
   seconds = List.filled_by(gaps.size, i => gaps[..=i].sum(gap => Int(gap)))
   var expected = List<(Int, Int)>()

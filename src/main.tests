@@ -399,3 +399,22 @@ test "an access log's zone counts if it's on a quarter hour and within 14 hours"
       == ["10:00:00 web:5", "10:00:01 web:3", "10:00:02 web:2", "10:00:03 web:1", "10:00:04 web:4"]
   })
 }
+
+test "a short burst isn't noted as jumps, even with a long trace and large steps" with scenarios {
+  with_tool(() => {
+    trace = List.filled_by(120, i => "  at orders.Store.save(Store.java:{100 + i})\n").join("")
+    before: List<Text> = ["2027-01-06T10:00:00Z one\n", "2027-01-06T10:00:01Z two\n"]
+    burst = ["2027-01-06T12:00:00Z early\n{trace}"]
+      + List.filled_by(5, i => "2027-01-06T12:{(2 + 2 * i).zero_pad(2)}:00Z early\n")
+    after: List<Text> = ["2027-01-06T10:00:02Z three\n", "2027-01-06T10:00:03Z four\n"]
+    write_file("api", (before + burst + after).join(""))
+
+    var expected = ""
+    lines = [1, 2, 129, 130, 3, 124, 125, 126, 127, 128]
+    for index, text in before + after + burst {
+      expected.add("{text[..19]}.000000000Z\tapi:{lines[index]}\t{text}")
+    }
+
+    expect run_command("api --quiet") == CommandResult { stdout: expected }
+  })
+}
