@@ -316,6 +316,15 @@ test "a correction is never rounded" with scenarios {
   })
 }
 
+test "a shift that's finer than a nanosecond is refused" with scenarios {
+  with_tool(() => {
+    write_file("api", "2027-01-06T10:00:00Z one\n")
+    shift = each("0.0000000015s", "0.5ns", "-1.0000000001s")
+    expect run_command("api --clock api={shift}")
+      == misuse("--clock api={shift}: a shift has to be a whole number of nanoseconds")
+  })
+}
+
 // Returns each line of the timeline as its time of day and its source, as in "10:00:01.5 api:2".
 fn times_and_sources(arguments: Str) -> List<Text> {
   ran = run_command(arguments)
