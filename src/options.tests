@@ -26,12 +26,15 @@ fn WrittenShift.sign(self) -> Int {
 
 fn WrittenShift.nanos(self) -> Int { @sign() * (Int(@seconds) * 1_000_000_000 + @fraction) }
 
-fn WrittenShift.text(self) -> Text {
-  (days, seconds, decimals) = (@seconds / 86_400, @seconds % 86_400, @fraction.zero_pad(9))
+// `finer` is the digits of a part of a nanosecond.
+fn WrittenShift.text(self, finer: Str = "") -> Text {
+  (days, seconds) = (@seconds / 86_400, @seconds % 86_400)
+  decimals = "{@fraction.zero_pad(9)}{finer}"
+  nanos_unit = if finer.is_empty() { "ns" } else { ".{finer}ns" }
   size = match @notation {
-    :nanoseconds => "{@nanos().abs()}ns"
+    :nanoseconds => "{@nanos().abs()}{nanos_unit}"
     :seconds => "{@seconds}.{decimals}s"
-    :parts => "{days}d{seconds}s{@fraction / 1000}us{@fraction % 1000}ns"
+    :parts => "{days}d{seconds}s{@fraction / 1000}us{@fraction % 1000}{nanos_unit}"
     :words => "{days} days {seconds}.{decimals} seconds"
     :iso => "P{days}DT{seconds}.{decimals}S"
   }
@@ -46,6 +49,16 @@ test "a shift is just what was written, or else is refused" (drawn: WrittenShift
     expect parse_clock("api={written.text()}", names).1.shift.micros() * 1000 == written.nanos()
   } else {
     expect parse_clock("api={written.text()}", names) fails Misuse { .. }
+  }
+}
+
+test "any digit past the nanoseconds but 0 is refused" (drawn: WrittenShift, zeros: u8, last: u8) {
+  written = WrittenShift { ..drawn, fraction: drawn.fraction - drawn.fraction % 1000 }
+  argument = "api={written.text(finer: "{"0".repeat(zeros)}{last}")}"
+  if last == 0 {
+    expect parse_clock(argument, names) == parse_clock("api={written.text()}", names)
+  } else {
+    expect parse_clock(argument, names) fails Misuse { .. }
   }
 }
 
