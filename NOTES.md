@@ -6,6 +6,10 @@ SPEC.md is silent on these. Each has the answer that the program gives today.
   after it that have none. README.md lists the formats. Classic syslog, which has no year, isn't one.
 - **What is a clock correction?** A fixed shift, for a whole log or for a range of its lines. A clock
   that drifts has to be corrected in steps.
+- **Should a shift such as `1.0000000001s` still be accepted?** It used to be taken for `1s`, since
+  what's finer than a nanosecond was dropped unseen. It can't both stay accepted and be refused as too
+  fine. It exits with 2, because nothing may be rounded. So does a float's noise, as in
+  `0.30000000000000004s`.
 - **What is "source position" across logs?** The log's place on the command line, and then the line.
 - **When does a clock "seem to have jumped"?** When corrected time takes a large step that isn't soon
   undone. A long silence looks the same as a jump forward, and is noted too.

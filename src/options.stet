@@ -1,12 +1,10 @@
 // The command line.
 import cli
 import settings
-import time
 import ./clocks { Correction, Lines }
 import ./logs { Settings }
+import ./shifts
 import ./stamps { Format }
-
-const signs = ascii_set("+-")
 
 // Writes the entries of logs that are almost in time order as one ordered timeline.
 pub data Options {
@@ -94,24 +92,22 @@ fn parse_clock(argument: Str, names: [Text]) -> (Size, Correction) {
   }
 
   (target, some(amount)) = argument.cut_last('=') else fail malformed
-  shift = time.parse_duration(amount) else fail malformed
-  if not is_whole_micros(amount) {
+  exact = shifts.parse(amount) catch e {
+    if e is :malformed { fail malformed }
+    fail Misuse { message: "--clock {argument}: a shift has to be a whole number of nanoseconds" }
+  }
+
+  if exact.nanos != 0 {
     fail Misuse { message: "--clock {argument}: a shift has to be a whole number of microseconds" }
   }
 
+  shift = exact.micros * 1us
   if not names.has(target) and target.cut_last(':') is (name, some(range)) {
     lines = Lines.parse(range) else fail malformed
     return (find_log(name, names), Correction { lines, shift })
   }
 
   (find_log(target, names), Correction { shift })
-}
-
-// Parsing rounds down, so only a whole number of microseconds is as long with either sign. A sign
-// can't go with spaces.
-fn is_whole_micros(duration: Str) -> Bool {
-  length = duration.trim_chars(signs).replace(" ", "")
-  time.parse_duration(length) == time.parse_duration("-{length}")?.abs()
 }
 
 fn find_log(name: Str, names: [Text]) -> Size {
