@@ -30,7 +30,7 @@ Standard error says how disordered each log was.
 
 | Option | What it does |
 |-|-|
-| `-c`, `--clock LOG=SHIFT` | Adds a shift such as `-1.5s` or `1h30m` to a log's times. `LOG:100-=SHIFT` starts at line 100, and `LOG:100-200=SHIFT` ends with line 200. Corrections add up, and each has to be a whole number of microseconds. |
+| `-c`, `--clock LOG=SHIFT` | Adds a shift such as `-1.5s`, `1h30m` or `-0.000012345s` to a log's times. `LOG:100-=SHIFT` starts at line 100, and `LOG:100-200=SHIFT` ends with line 200. Corrections add up exactly, and each has to be a whole number of nanoseconds. |
 | `--format LOG=FORMAT` | `iso` (`2027-01-06T10:00:00.5+01:00`, the default), `unix` (`1799229600.5`) or `apache` (`06/Jan/2027:10:00:00 +0100`). |
 | `--after LOG=TEXT` | Timestamps follow the first TEXT in a line, such as `"time":"` or `[`, and don't begin it. |
 | `--jump DURATION` | The smallest step to note as a jump. The default is `1m`. |

@@ -1,5 +1,6 @@
 // The analyst's corrections to a log's clock.
 import ./instant { Instant, Micros }
+import ./shifts { Shift }
 
 pub data Lines { first: Int = 1, last: Int = Int.max_value() }
 
@@ -17,22 +18,26 @@ pub fn Lines.parse(text: Str) -> Lines? {
 }
 
 // Adds `shift` to the timestamps on these lines.
-pub data Correction { lines: Lines = Lines {}, shift: Duration }
+pub data Correction { lines: Lines = Lines {}, shift: Shift }
 
 // Applies every correction that covers the line. Returns none if that leaves the years 0000 to
 // 9999.
 pub fn correct(stamp: Instant, line: Size, corrections: [Correction]) -> Instant? {
-  claim (result is none) == (Micros.of(stamp.micros + total_shift(line, corrections)) is none)
-  claim if result is some(time) {
-    time.micros == stamp.micros + total_shift(line, corrections) and time.nanos == stamp.nanos
+  spec exact = stamp.in_nanos() + total_shift(line, corrections)
+  claim (result is not none) == (instant.first_micros * 1000 <= exact < instant.end_micros * 1000)
+  claim if result is some(time) { time.in_nanos() == exact }
+
+  var micros = i128(stamp.micros), nanos = stamp.nanos
+  for done, Correction { lines, shift } in corrections {
+    invariant micros * 1000 + nanos == stamp.in_nanos() + total_shift(line, corrections[..done])
+
+    if lines.first <= line <= lines.last {
+      (carry, rest) = instant.add_nanos(nanos, shift.nanos)
+      (micros, nanos) = (micros + shift.micros + carry, rest)
+    }
   }
 
-  var micros = i128(stamp.micros)
-  for Correction { lines, shift } in corrections {
-    if lines.first <= line <= lines.last { micros += shift.micros() }
-  }
-
-  Instant { ..stamp, micros: try Micros.of(micros) }
+  Instant { micros: try Micros.of(micros), nanos }
 }
 
 // Returns how far the lines from this one on are all covered by the same corrections.
@@ -56,9 +61,10 @@ pub fn last_line_alike(line: Size, corrections: [Correction]) -> Int {
   last
 }
 
+// In nanoseconds.
 pub spec fn total_shift(line: Int, corrections: [Correction]) -> Int {
   corrections.sum(each => if each.lines.first <= line <= each.lines.last {
-    each.shift.micros()
+    each.shift.in_nanos()
   } else {
     0
   })

@@ -3,6 +3,7 @@ import random { Rng }
 import time
 import ./clocks { Correction, Lines }
 import ./logs { Settings }
+import ./shifts { Shift }
 import ./stamps { Format, Layout }
 
 pub data Sample { text: Text, settings: Settings }
@@ -12,7 +13,9 @@ pub fn Sample.options(self, name: Str) -> Text {
   Layout { format, marker, .. } = @settings.layout
   var text = " --format {name}={format.name} --after {name}={marker}"
   for Correction { lines, shift } in @settings.corrections {
-    text.add(" --clock {name}:{lines.first}-{lines.last}={shift.micros()}us")
+    nanos = i128(shift.micros) * 1000 + shift.nanos
+    amount = "{if nanos < 0 { "-" } else { "" }}{nanos.abs() / 1000}us{nanos.abs() % 1000}ns"
+    text.add(" --clock {name}:{lines.first}-{lines.last}={amount}")
   }
 
   text
@@ -91,7 +94,8 @@ pub fn any_log(count: Size, edit rng: Rng) -> Sample {
   if rng.below(3) == 0 { _ = text.pop() }
   corrections = List.filled_by(rng.below(3), _ => {
     first = 1 + rng.below(count + 1)
-    shift = pick([1us, -1500ms, 90s, -4_000_000h, 50_000_000h / 2], edit rng)
+    whole = pick([1us, -1us, -1500ms, 90s, -4_000_000h, 50_000_000h / 2], edit rng)
+    shift = Shift { micros: whole.micros(), nanos: pick([0, 0, 0, 1, 400, 700, 999], edit rng) }
     Correction { lines: Lines { first, last: first + rng.below(count + 1) }, shift }
   })
 

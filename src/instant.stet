@@ -14,8 +14,18 @@ pub type ShortNanos = u16 where it < 1000
 // The nanoseconds past a whole second.
 pub type Fraction = Int where 0 <= it < 1_000_000_000
 
-// A Duration counts microseconds, so shifting a time never has to carry from `nanos`.
 pub data Instant { micros: Micros, nanos: Nanos = 0 }
+
+// A time or a shift as one number, which may be too large for an Int.
+pub spec fn in_nanos(micros: Int, nanos: Int) -> Int { micros * 1000 + nanos }
+
+pub spec fn Instant.in_nanos(self) -> Int { in_nanos(@micros, @nanos) }
+
+// Returns the microsecond that's carried, if any, and the nanoseconds that are left.
+pub inline fn add_nanos(first: Nanos, second: Nanos) -> (Int, Nanos) {
+  sum = first + second
+  if sum < 1000 { (0, sum) } else { (1, sum - 1000) }
+}
 
 // Returns none for a time outside the years 0000 to 9999.
 pub fn Instant.of(seconds: Int, fraction: Fraction) -> Instant? {

@@ -92,16 +92,11 @@ fn parse_clock(argument: Str, names: [Text]) -> (Size, Correction) {
   }
 
   (target, some(amount)) = argument.cut_last('=') else fail malformed
-  exact = shifts.parse(amount) catch e {
+  shift = shifts.parse(amount) catch e {
     if e is :malformed { fail malformed }
     fail Misuse { message: "--clock {argument}: a shift has to be a whole number of nanoseconds" }
   }
 
-  if exact.nanos != 0 {
-    fail Misuse { message: "--clock {argument}: a shift has to be a whole number of microseconds" }
-  }
-
-  shift = exact.micros * 1us
   if not names.has(target) and target.cut_last(':') is (name, some(range)) {
     lines = Lines.parse(range) else fail malformed
     return (find_log(name, names), Correction { lines, shift })

@@ -1,12 +1,15 @@
 import ./instant { Fraction }
+import ./shifts { Shift }
+
+fn shift_of(whole: Duration) -> Shift { Shift { micros: whole.micros() } }
 
 const names: List<Text> = ["api", "host=a:1-2"]
 
 test "the forms of --clock" {
-  expect parse_clock("api=-1.5s", names) == (0, Correction { shift: -1500ms })
+  expect parse_clock("api=-1.5s", names) == (0, Correction { shift: shift_of(-1500ms) })
   expect parse_clock("api:7-=+1h", names)
-    == (0, Correction { lines: Lines { first: 7 }, shift: 1h })
-  expect parse_clock("host=a:1-2=1h30m", names) == (1, Correction { shift: 90m })
+    == (0, Correction { lines: Lines { first: 7 }, shift: shift_of(1h) })
+  expect parse_clock("host=a:1-2=1h30m", names) == (1, Correction { shift: shift_of(90m) })
   expect parse_clock("host=a:1-2:3-4=1s", names).1.lines == Lines { first: 3, last: 4 }
 }
 
@@ -42,18 +45,18 @@ fn WrittenShift.text(self, finer: Str = "") -> Text {
   if @sign() < 0 { "-{size}" } else { size }
 }
 
-test "a shift is just what was written, or else is refused" (drawn: WrittenShift, is_whole: Bool) {
+test "a shift is just what was written" (drawn: WrittenShift, is_whole: Bool) {
   var written = drawn
   if is_whole { written.fraction -= written.fraction % 1000 }
-  if written.fraction % 1000 == 0 {
-    expect parse_clock("api={written.text()}", names).1.shift.micros() * 1000 == written.nanos()
-  } else {
-    expect parse_clock("api={written.text()}", names) fails Misuse { .. }
-  }
+  shift = parse_clock("api={written.text()}", names).1.shift
+  expect shift.micros * 1000 + shift.nanos == written.nanos()
 }
 
-test "any digit past the nanoseconds but 0 is refused" (drawn: WrittenShift, zeros: u8, last: u8) {
-  written = WrittenShift { ..drawn, fraction: drawn.fraction - drawn.fraction % 1000 }
+test "any digit past the nanoseconds but 0 is refused" (
+  written: WrittenShift,
+  zeros: u8,
+  last: u8,
+) {
   argument = "api={written.text(finer: "{"0".repeat(zeros)}{last}")}"
   if last == 0 {
     expect parse_clock(argument, names) == parse_clock("api={written.text()}", names)

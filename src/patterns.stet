@@ -4,7 +4,8 @@
 // pattern gives a range for each byte that the parser would look at, from the marker on. Whatever
 // matches it would be parsed in the same way, so only those digits need to be read.
 import masks
-import ./instant { Instant, Micros }
+import ./instant { Instant, Micros, ShortNanos, in_nanos }
+import ./shifts { Shift }
 import ./stamps { Layout }
 
 pub const width = 64
@@ -16,17 +17,19 @@ const digits = ascii_set("0123456789")
 const zone_bytes = ascii_set("0123456789:")
 const fraction_marks = ascii_set(".,")
 
-// A time that leaves room for any digits to be added to it.
+// A time that leaves room for any digits and a carry to be added to it.
 type Base = Int where instant.first_micros <= it < instant.end_micros - (1 << 32)
 
 type Place = Int where 0 <= it < width
 
-// Byte k matches if it's at most `spread[k]` above `low[k]`, counting on from 255 to 0. `base` is
-// the time that a match has if all its digits are 0, and the masks pick out the digits that count.
+// Byte k matches if it's at most `spread[k]` above `low[k]`, counting on from 255 to 0. `base` and
+// `base_nanos` are the time that a match has if all its digits are 0, and the masks pick out the
+// digits that count.
 pub type Pattern {
   low: [u8; width] = [0; width],
   spread: [u8; width] = [255; width],
   base: Base,
+  base_nanos: ShortNanos = 0,
   seconds_at: Place,
   fraction_at: Place,
   micros_mask: u64,
@@ -69,24 +72,29 @@ pub fn learn(text: [u8], layout: Layout, time: Instant) -> Pattern? {
 
   var padded = [u8(0); reach]
   padded[..last_at].copy_from(text[..last_at])
-  pattern.base = try Base.of(time.micros - pattern.micros(padded))
+  pattern.base = try Base.of(time.micros - pattern.offset(padded))
   pattern
 }
 
 // Returns a pattern that reads every time this much later, unless that could be out of range.
-pub fn Pattern.shifted(self, micros: Int) -> Pattern? {
-  claim if result is some(later) { later.is_shift_of(self, micros) }
+pub fn Pattern.shifted(self, shift: Shift) -> Pattern? {
+  claim if result is some(later) { later.is_shift_of(self, shift.in_nanos()) }
 
-  Pattern { ..self, base: try Base.of(@base + micros) }
+  (carry, nanos) = instant.add_nanos(@base_nanos, shift.nanos)
+  Pattern { ..self, base: try Base.of(@base + shift.micros + carry), base_nanos: u16(nanos) }
 }
 
-pub spec fn Pattern.is_shift_of(self, other: Pattern, micros: Int) -> Bool {
-  self == Pattern { ..other, base: @base } and @base == other.base + micros
+pub spec fn Pattern.is_shift_of(self, other: Pattern, nanos: Int) -> Bool {
+  self == Pattern { ..other, base: @base, base_nanos: @base_nanos }
+    and in_nanos(@base, @base_nanos) == in_nanos(other.base, other.base_nanos) + nanos
 }
 
-// Whether the pattern reads this time at `at`.
-pub spec fn Pattern.reads_at(self, text: [u8], at: Int, micros: Int) -> Bool {
-  0 <= at <= text.size - reach and micros == @base + @offset(text[at..at + reach])
+// Whether the pattern reads this time, in nanoseconds, at `at`.
+pub spec fn Pattern.reads_at(self, text: [u8], at: Int, nanos: Int) -> Bool {
+  0 <= at <= text.size - reach
+    and nanos
+      == in_nanos(@base, @base_nanos)
+        + in_nanos(@offset(text[at..at + reach]), @offset_nanos(text[at..at + reach]))
 }
 
 // Returns where the fraction's digits start and end. They're both `at` if there aren't any.
@@ -127,19 +135,14 @@ pub inline fn Pattern.mismatches(self, text: [u8]) -> u64 {
   masks.bitmask_x64(k => text[k] -% @low[k] > @spread[k])
 }
 
-// These two return the time of a match.
-pub inline fn Pattern.micros(self, text: [u8]) -> Micros {
+// Returns the time of a match, as its microseconds and its nanoseconds.
+pub inline fn Pattern.time(self, text: [u8]) -> (Micros, u16) {
   require text.size == reach
 
-  @base + @offset(text)
-}
-
-pub inline fn Pattern.nanos(self, text: [u8]) -> u16 {
-  require text.size == reach
-
-  if @nanos_mask == 0 { return 0 }
-  word = text.load_le32(@fraction_at + 6) & @nanos_mask
-  u16((word & 0xf) * 100 + ((word >> 8) & 0xf) * 10 + ((word >> 16) & 0xf))
+  micros = @base + @offset(text)
+  if @nanos_mask == 0 { return (micros, @base_nanos) }
+  nanos = @base_nanos + @offset_nanos(text)
+  if nanos < 1000 { (micros, nanos) } else { (micros + 1, nanos - 1000) }
 }
 
 // The microseconds in a match's seconds and fraction.
@@ -148,6 +151,14 @@ inline fn Pattern.offset(self, text: [u8]) -> u32 {
 
   word = u64(text.load_le16(@seconds_at)) | (text.load_le64(@fraction_at) <<% 16)
   eight_digits(word & @micros_mask)
+}
+
+// The nanoseconds that follow those.
+inline fn Pattern.offset_nanos(self, text: [u8]) -> u16 {
+  require text.size == reach
+
+  word = text.load_le32(@fraction_at + 6) & @nanos_mask
+  u16((word & 0xf) * 100 + ((word >> 8) & 0xf) * 10 + ((word >> 16) & 0xf))
 }
 
 // Reads a digit from each byte, starting with the lowest. Each step joins neighbors, and the

@@ -40,8 +40,8 @@ test "whatever matches a pattern is parsed as the pattern says" {
     for byte in 0..256 {
       text[place] = u8(byte)
       if pattern.mismatches(text[..reach]) == 0 {
-        expect parse_line(text, layout)
-          == Instant { micros: pattern.micros(text[..reach]), nanos: pattern.nanos(text[..reach]) }
+        (micros, nanos) = pattern.time(text[..reach])
+        expect parse_line(text, layout) == Instant { micros, nanos }
       }
     }
 

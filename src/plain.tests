@@ -1,7 +1,7 @@
 // The plain version of the program, which takes a line at a time and holds everything in memory.
 // Tests compare the fast one with it, so it mustn't share the code that was tuned.
 import time
-import ./clocks
+import ./clocks { Correction }
 import ./entries { Entry, Key }
 import ./instant { Instant }
 import ./jumps
@@ -22,7 +22,7 @@ pub fn entries_of(text: [u8], source: Size, settings: Settings) -> List<Entry> {
       if has_short_zones is none { has_short_zones = zone is not none }
       hours = if has_short_zones == true { zone else 0 } else { 0 }
       stamp = Instant { ..parsed, micros: parsed.micros - hours * 3_600_000_000 }
-      at = clocks.correct(stamp, index + 1, settings.corrections) else panic("it's in range")
+      at = corrected(stamp, index + 1, settings.corrections)
       key = Key { time: at, source, line: index + 1 }
       if not heading.is_empty() {
         found.push(Entry { key: Key { ..key, line: 1 }, text: heading.take() })
@@ -42,6 +42,15 @@ pub fn entries_of(text: [u8], source: Size, settings: Settings) -> List<Entry> {
   detector.finish()
   for edit entry in found { entry.jump = detector.take_jump(entry.key.line) else 0s }
   found
+}
+
+fn corrected(stamp: Instant, line: Size, corrections: [Correction]) -> Instant {
+  var nanos = i128(stamp.micros) * 1000 + stamp.nanos
+  for Correction { lines, shift } in corrections {
+    if lines.first <= line <= lines.last { nanos += i128(shift.micros) * 1000 + shift.nanos }
+  }
+
+  Instant { micros: Int(nanos.floor_div(1000)), nanos: Int(nanos.floor_mod(1000)) }
 }
 
 // The hours of a timestamp's short zone, found without the parser.

@@ -5,9 +5,10 @@
 import masks
 import cpu/simd512
 import ./clocks { total_shift }
-import ./instant { Instant, Micros }
+import ./instant { Instant, Micros, in_nanos }
 import ./logs { Log }
 import ./patterns { Pattern, reach }
+import ./shifts { Shift }
 import ./spans { Buffer, Table }
 import ./stamps
 
@@ -72,7 +73,8 @@ fn Scanner.add_alike(edit self, text: [u8], base: Size, ends: [u16], edit table:
         pattern,
         text,
         table.starts[row],
-        table.micros[row] - total_shift(table.lines[row], @log.settings.corrections),
+        in_nanos(table.micros[row], table.nanos[row])
+          - total_shift(table.lines[row], @log.settings.corrections),
       )
   }
 
@@ -90,9 +92,9 @@ fn Scanner.add_alike(edit self, text: [u8], base: Size, ends: [u16], edit table:
   taken
 }
 
-// Whether the pattern reads this time somewhere from `start` on.
-spec fn reads(pattern: Pattern, text: [u8], start: Int, micros: Int) -> Bool {
-  any at in start..text.size { pattern.reads_at(text, at, micros) }
+// Whether the pattern reads this time, in nanoseconds, somewhere from `start` on.
+spec fn reads(pattern: Pattern, text: [u8], start: Int, nanos: Int) -> Bool {
+  any at in start..text.size { pattern.reads_at(text, at, nanos) }
 }
 
 // Takes in a last line that has no newline, if there is one.
@@ -105,7 +107,7 @@ fn Scanner.add_line(edit self, edit buffer: Buffer, end: Size) {
   claim before Table.begin_entry(_, time, line) {
     line == old @line and every stamps.Parser.parse(_, _) returned parsed {
       if parsed is some(stamp) {
-        time.micros == stamp.micros + total_shift(line, old @log.settings.corrections)
+        time.in_nanos() == stamp.in_nanos() + total_shift(line, old @log.settings.corrections)
       }
     }
   }
@@ -114,7 +116,7 @@ fn Scanner.add_line(edit self, edit buffer: Buffer, end: Size) {
   if @parser.parse(text) is some(stamp) {
     time = @log.corrected(stamp, @line)
     buffer.table.begin_entry(time, @line)
-    @learn(text, stamp, time.micros - stamp.micros)
+    @learn(text, stamp, shifts.between(stamp, time))
   } else if @line == 1 {
     // The lines above the first timestamp are an entry of their own, which borrows that time.
     buffer.table.begin_entry(@log.first_time else panic("a log with a line has a first time"), 1)
@@ -124,8 +126,8 @@ fn Scanner.add_line(edit self, edit buffer: Buffer, end: Size) {
   @line += 1
 }
 
-fn Scanner.learn(edit self, line: [u8], stamp: Instant, shift: Int) {
-  proved require shift == total_shift(@line, @log.settings.corrections)
+fn Scanner.learn(edit self, line: [u8], stamp: Instant, shift: Shift) {
+  proved require shift.in_nanos() == total_shift(@line, @log.settings.corrections)
 
   layout = @log.settings.layout
   marker_at = line.find_bytes(layout.marker) else panic("a timestamp follows its marker")
@@ -213,7 +215,7 @@ spec fn are_matches(pattern: Pattern, text: [u8], lines: Lines, table: Table, fr
   every row in from..table.count {
     row < table.rows()
       and lines.first <= table.lines[row] < lines.first + lines.ends.size
-      and reads(pattern, text, table.starts[row], table.micros[row])
+      and reads(pattern, text, table.starts[row], in_nanos(table.micros[row], table.nanos[row]))
   }
 }
 
@@ -224,7 +226,8 @@ simd fn match_at_start(pattern: Pattern, text: [u8], lines: Lines, edit table: T
   match_lines(lines, edit table, (start, _) => {
     window = text[start..start + reach]
     if pattern.mismatches(window) == 0 {
-      return :stamp(pattern.micros(window), pattern.nanos(window))
+      (micros, nanos) = pattern.time(window)
+      return :stamp(micros, nanos)
     }
 
     if stamps.may_begin_with(window[0]) { :unknown } else { :no_stamp }
@@ -255,7 +258,7 @@ inline fn find_marked(
   end: Size,
 ) -> Verdict {
   require 0 < marker.size < patterns.width
-  claim if result is :stamp(micros, _) { reads(pattern, text, start, micros) }
+  claim if result is :stamp(micros, nanos) { reads(pattern, text, start, in_nanos(micros, nanos)) }
 
   (near, far) = (marker.size / 4, marker.size - 1)
   var from = start
@@ -268,7 +271,11 @@ inline fn find_marked(
       if from + at >= end { return :no_stamp }
       window = row[at..at + reach]
       mismatches = pattern.mismatches(window)
-      if mismatches == 0 { return :stamp(pattern.micros(window), pattern.nanos(window)) }
+      if mismatches == 0 {
+        (micros, nanos) = pattern.time(window)
+        return :stamp(micros, nanos)
+      }
+
       if mismatches.trailing_zeros() >= marker.size { return :unknown }
       candidates = masks.clear_first_set_bit(candidates)
     }

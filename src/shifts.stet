@@ -1,12 +1,25 @@
 // How far a correction moves a clock, to the nanosecond.
 import time
-import ./instant { Nanos }
+import ./instant { Instant, Nanos }
 
 const number_bytes = ascii_set("0123456789.")
 const unit_padding = ascii_set(" T")
 
 // `micros` is rounded down, so -1ns is -1 microsecond and 999 nanoseconds.
 pub data Shift { micros: Int, nanos: Nanos = 0 }
+
+pub spec fn Shift.in_nanos(self) -> Int { instant.in_nanos(@micros, @nanos) }
+
+pub fn between(stamp: Instant, corrected: Instant) -> Shift {
+  claim result.in_nanos() == corrected.in_nanos() - stamp.in_nanos()
+
+  (micros, nanos) = (corrected.micros - stamp.micros, corrected.nanos - stamp.nanos)
+  if nanos < 0 {
+    Shift { micros: micros - 1, nanos: nanos + 1000 }
+  } else {
+    Shift { micros, nanos }
+  }
+}
 
 pub type ParseError = malformed | too_fine
 

@@ -43,7 +43,7 @@ pub fn Layout.has_short_zone(self, line: [u8]) -> Bool {
 }
 
 // Returns a line from where its timestamp would begin.
-fn from_stamp(line: [u8], marker: Str) -> [u8]? {
+inline fn from_stamp(line: [u8], marker: Str) -> [u8]? {
   from line
 
   rest = if marker.is_empty() {
