@@ -52,6 +52,8 @@ If a log's first timestamp has a short zone, every short zone in that log is rea
 3. **Spill** (src/stragglers.stet, src/judging.stet). Only the blocks that stray beyond their window are searched for stragglers. The side sort keeps those in memory, or in `$TMPDIR` if there are too many.
 4. **Merge** (src/weaving.stet). The timeline is cut into *slices* of time, and blocks are read in order of their earliest entries. Each core reads, sorts and formats a whole slice, and merges it with the stragglers. An entry that's read before its slice waits in the windows.
 
+A window only holds entries back. So after a burst from the future that outweighs the window, the entries that follow are the ones that spill, until the log's time catches up. The timeline is right, but it's slower and may need the disk. A `--clock` on the burst's lines, such as `--clock api.log:100-200=-2h`, avoids that.
+
 ## Time and memory
 These times are from four cores with AVX-512, with the logs in the page cache, the default memory and the output discarded. The machine was shared, so they vary. bench/make_load.py writes the incident's logs.
 

@@ -246,6 +246,15 @@ test "a log that's ordered only once it's corrected spills nothing" with scenari
   })
 }
 
+test "the entries after a burst from the future spill, unless its lines are corrected"
+    with scenarios {
+  with_tool(() => {
+    write_log("api", [1, 2] + List.filled(10, 3003) + List.filled(30, 4))
+    expect run_command("api --memory 1K").stderr.ends_with("spilled: 30\n")
+    expect run_command("api --memory 1K --clock api:3-12=-50m").stderr.ends_with("spilled: 0\n")
+  })
+}
+
 test "a heading takes the corrected time of the entry below it" with scenarios {
   with_tool(() => {
     write_file("api", "heading\n2027-01-06T10:00:00Z up\n")
