@@ -78,7 +78,7 @@ No proof covers a whole run. Each is about one step, and about the calls that fi
 
 | Step | Proved | Only tested |
 |-|-|-|
-| Correcting | A timestamp gets exactly the shifts that cover its line, and is refused only outside the years 0000 to 9999. One that's read by the pattern of an earlier one gets its own line's shifts too. | Reading `--clock`, reading timestamps, that a pattern reads what the parser would, and dividing a log into entries. |
+| Correcting | A timestamp gets exactly the shifts that cover its line, to the nanosecond, and is refused only outside the years 0000 to 9999. One that's read by the pattern of an earlier one gets its own line's shifts too. | Reading `--clock`, reading timestamps and their zones, that a pattern reads what the parser would, and dividing a log into entries. |
 | Sharing | The shares of the windows and the side sort add up to `--memory`, and a log in which no disorder was measured gets no window. | The measurements. |
 | Spilling | An entry is judged a straggler only if it strays further than its log's window reaches, and no entry of an ordered log strays at all. This takes for granted that the index has each block's earliest time and weight, and that a block always reads as the same entries. | Those two things, that just the entries so judged are spilled, and that every entry which strays too far is. |
 | Side sort | Adding an entry loses none, and leaves what's in memory within its share. Each batch is sorted before it's written, and a record gives back the key and the text that it was given. Merging ordered runs gives each of their entries once, in order. | Marking and finding the runs in the temporary file, feeding them to the merge, and the memory that merging takes. |
@@ -93,4 +93,4 @@ Every run checks these, and stops if one is false. Part of the timeline may be o
 - What waits in the windows from one slice to the next weighs no more than their shares and one block for each log. The weight that's checked is proved to be that of the waiting entries. That the check never fails, and that each log keeps to its own part, are only tested.
 - The slices follow one another, and each has its blocks' entries in source order. The proofs of slicing and ordering rest on these two.
 
-The whole timeline and the measurements are compared with a plain version's (src/plain.tests), on generated logs, corrections, memory sizes and numbers of cores. The built program is compared with a plain sort on 70 MB of oddly shaped logs, and on a 50 MB incident. `--out` is tested against kills, power cuts, a failing disk and Ctrl-C. test/memory.py measures real memory on 200 MB logs: at most 25 MB for one that's nearly in order, and `--memory` plus 5 MB and 10 MB a core for one that's reversed or shuffled. It also tries large entries, no memory at all, and a window that falls due at once. slow/drawn_memory.py, which the gate doesn't run, measures drawn logs. The other figures above were measured by hand.
+The whole timeline and the measurements are compared with a plain version's (src/plain.tests), on generated logs, corrections, memory sizes and numbers of cores. That version reads short zones and adds up shifts by itself. The built program is compared with a plain sort on 70 MB of oddly shaped logs, and on a 50 MB incident. `--out` is tested against kills, power cuts, a failing disk and Ctrl-C. test/memory.py measures real memory on 200 MB logs: at most 25 MB for one that's nearly in order, and `--memory` plus 5 MB and 10 MB a core for one that's reversed or shuffled. It also tries large entries, no memory at all, and a window that falls due at once. slow/drawn_memory.py, which the gate doesn't run, measures drawn logs. The other figures above were measured by hand.
