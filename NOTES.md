@@ -54,9 +54,10 @@ SPEC.md is silent on these. Each has the answer that the program gives today.
   bytes that aren't UTF-8 are replaced, so two names that differ only in those look the same.
 - What's appended to a log during a run is left out. A log that's rewritten or cut short between passes
   is an error, though part of the timeline may be on standard output by then.
-- A step isn't a jump if it's undone within 128 KiB of the log and 8 more large steps. It's undone if
-  time leaps back to about where it left, or, after a step back, catches up at over twice the log's
-  usual pace. Nor is the step after a log's first entry, or before its last, a jump.
+- A step isn't a jump if it's undone within 128 KiB of the log and 8 more large steps, counting the
+  one that undoes it. It's undone if time leaps back to about where it left, or, after a step back,
+  catches up at over twice the log's usual pace. Nor is the step after a log's first entry, or before
+  its last, a jump.
 - Steps and `--jump` are measured in whole microseconds.
 - A jump is only noted. Nothing is moved unless the analyst corrects it.
 - A window only holds entries back. So after a burst from the future that outweighs the window, the
