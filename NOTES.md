@@ -3,13 +3,9 @@
 ## Open questions
 SPEC.md is silent on these. Each has the answer that the program gives today.
 - **What do the logs look like?** An entry begins at a line with a timestamp, and takes in the lines
-  after it that have none. README.md lists the formats. Classic syslog, which has no year, isn't one.
+  after it that have none. README.md lists the formats.
 - **What is a clock correction?** A fixed shift, for a whole log or for a range of its lines. A clock
   that drifts has to be corrected in steps.
-- **Should a shift such as `1.0000000001s` still be accepted?** It used to be taken for `1s`, since
-  what's finer than a nanosecond was dropped unseen. It can't both stay accepted and be refused as too
-  fine. It exits with 2, because nothing may be rounded. So does a float's noise, as in
-  `0.30000000000000004s`.
 - **What is "source position" across logs?** The log's place on the command line, and then the line.
 - **When does a clock "seem to have jumped"?** When corrected time takes a large step that isn't soon
   undone. A long silence looks the same as a jump forward, and is noted too.
@@ -25,14 +21,22 @@ SPEC.md is silent on these. Each has the answer that the program gives today.
 7. How much memory I allow, or how many cores I have, never changes the timeline.
 8. An entry's corrected time is exactly its timestamp plus the shifts that cover its line. Nothing is
    rounded.
-9. How a line's zone is read depends only on that line and on its log's first timestamp, never on
-   memory or cores.
+9. How a line's year and zone are read depends only on that line, on its log's first timestamp and, in
+   a repeated hour, on the lines above it. It never depends on memory, cores or `--clock`.
+10. A log in true order, with entries under ten minutes apart and within README.md's limits on years and
+    zones, gets its true times across New Year and every change of the clocks, and spills nothing.
 
 ## Other rules
 - A timestamp may follow a `[` or a byte-order mark. An indented or impossible one begins no entry.
 - An `iso` time may have `/` for `-`, a space for `T` and a comma before its fraction. So digits that
   follow the seconds and a comma are a fraction, even in a CSV.
-- A time with no zone is in UTC. Zone names such as CET are ignored, and need a `--clock`.
+- A pattern is matched from left to right, with no second try. So `%d` takes two digits if they're
+  there, and `%S` takes any fraction. A line's newline isn't one of the bytes that `%?` matches.
+- A log's first timestamp is the first that's possible in its `--year`. A 29 February above it begins
+  no entry, even if the log's twelve months turn out to have one.
+- A time with no zone is in UTC, unless its log has a `--zone`. Names such as CET and UTC are ignored.
+- A `--zone` name is case-sensitive. If a log is given several formats, years or zones, the last counts.
+- If its year or `--zone` takes a time out of the years 0000 to 9999, that line begins no entry.
 - A sign and digits just after a time are its zone, as in `+01`, `+0100` or `+01:00`, even if they were
   meant as a process's number. After a space they're a full zone only with minutes, on a quarter hour
   and with at most 14 for the hours. Otherwise they may be a short zone, which README.md describes.
@@ -41,7 +45,8 @@ SPEC.md is silent on these. Each has the answer that the program gives today.
   entry, but the log's short zones are still read.
 - A `unix` time has 10 digits, or 13, 16 or 19 for milliseconds, microseconds or nanoseconds.
 - Times are compared to the nanosecond, and a leap second counts as its minute's last instant.
-- A shift is any whole number of nanoseconds, up to about 36,000 years. A finer one exits with 2.
+- A shift is any whole number of nanoseconds, up to about 36,000 years. A finer one exits with 2,
+  even if it's only a float's noise, as in `0.30000000000000004s`.
 - A correction that takes a time outside the years 0000 to 9999 is an error.
 - The lines above a log's first timestamp are one entry, with that timestamp's corrected time.
 - An empty log is fine, and so is one that says its size is 0, as those in /proc do: it has no
