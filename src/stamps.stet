@@ -1,6 +1,7 @@
 // Recognizes the timestamp that begins an entry.
 import time
-import ./instant { Fraction, Instant }
+import ./fields { minute_start, place_values, split_fraction, split_seconds, two_digits }
+import ./instant { Instant }
 
 const byte_order_mark: [u8; 3] = [0xef, 0xbb, 0xbf]
 const digits = ascii_set("0123456789")
@@ -78,8 +79,8 @@ fn parse_apache(text: [u8], reads_short_zones: Bool) -> Instant? {
     return none
   }
 
-  month = try time.month_names.find_where(name => name.bytes[..3] == text[3..6])
-  date = try time.Date.of(try text[7..11].parse_digits(10), month + 1, try two_digits(text, 0))
+  month = try fields.month_named(text[3..6])
+  date = try time.Date.of(try text[7..11].parse_digits(10), month, try two_digits(text, 0))
   minute = try minute_start(date, try two_digits(text, 12), try two_digits(text, 15))
   within_minute(minute, text[18..], reads_short_zones)
 }
@@ -109,36 +110,11 @@ fn Parser.iso_minute(edit self, text: [u8]) -> Int? {
   seconds
 }
 
-fn minute_start(date: time.Date, hour: Int, minute: Int) -> Int? {
-  if hour > 23 or minute > 59 { return none }
-  date.day_number() * 86_400 + hour * 3600 + minute * 60
-}
-
 // Reads the seconds, fraction and zone that follow a minute. A time with no zone is in UTC.
 fn within_minute(local_start: Int, text: [u8], reads_short_zones: Bool) -> Instant? {
-  second = try two_digits(text, 0)
-  if second > 60 { return none }
-  (fraction, rest) = split_fraction(text[2..])
-  start = local_start - (zone_seconds(rest, reads_short_zones) else 0)
-
-  // A leap second counts as its minute's last instant, so that a log stays in order across it.
-  if second == 60 { return Instant.of(start + 59, 999_999_999) }
-  Instant.of(start + second, fraction)
+  (second, fraction, rest) = try split_seconds(text)
+  Instant.of(local_start + second - (zone_seconds(rest, reads_short_zones) else 0), fraction)
 }
-
-// Splits a fraction such as .123 or ,123 from the text after it. Digits past the ninth are dropped.
-fn split_fraction(text: [u8]) -> (Fraction, [u8]) {
-  if text.size < 2 or text[0] is not '.' | ',' or not text[1].is_digit() { return (0, text) }
-  var fraction = 0, end = 1
-  while end < text.size and text[end].is_digit() {
-    if end <= place_values.size { fraction += Int(text[end] - '0') * place_values[end - 1] }
-    end += 1
-  }
-
-  (fraction, text[end..])
-}
-
-const place_values = [100_000_000, 10_000_000, 1_000_000, 100_000, 10_000, 1000, 100, 10, 1]
 
 // Returns how far ahead of UTC the zone at the start of `text` is, if there is one.
 fn zone_seconds(text: [u8], reads_short_zones: Bool) -> Int? {
@@ -176,9 +152,4 @@ fn short_zone_hours(text: [u8]) -> Int? {
   hours = try two_digits(text, 0)
   if text.get(2) is some(next) and (next.is_digit() or next == '.') { return none }
   if hours <= 14 { hours } else { none }
-}
-
-fn two_digits(text: [u8], at: Size) -> Int? {
-  [tens, ones] = text.slice(at, at + 2) else return none
-  if tens.is_digit() and ones.is_digit() { Int(tens - '0') * 10 + Int(ones - '0') } else { none }
 }

@@ -1,3 +1,5 @@
+import ./instant { Fraction }
+
 fn shown(parsed: Instant?) -> Text {
   found = parsed else return "none"
   var printer = instant.Printer.new(), output = List<u8>()
