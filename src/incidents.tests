@@ -6,12 +6,12 @@ import ./logs { Settings }
 import ./shifts { Shift }
 import ./stamps { Format, Layout }
 
-pub data Sample { text: Text, settings: Settings }
+// `format` is as the command line spells it.
+pub data Sample { text: Text, settings: Settings, format: Text }
 
 // The options that give a log with this name its settings.
 pub fn Sample.options(self, name: Str) -> Text {
-  Layout { format, marker, .. } = @settings.layout
-  var text = " --format {name}={format.name} --after {name}={marker}"
+  var text = " --format {name}={@format} --after {name}={@settings.layout.marker}"
   for Correction { lines, shift } in @settings.corrections {
     nanos = i128(shift.micros) * 1000 + shift.nanos
     amount = "{if nanos < 0 { "-" } else { "" }}{nanos.abs() / 1000}us{nanos.abs() % 1000}ns"
@@ -42,6 +42,16 @@ fn time_of(shape: Shape, index: Int, count: Int, gap: Int, edit rng: Rng) -> Int
 
 fn pick<T: Copy>(choices: [T], edit rng: Rng) -> T { choices[rng.below(choices.size)] }
 
+type Notation = iso | unix | apache
+
+fn Notation.format(self) -> Format {
+  match self {
+    :iso => :iso
+    :unix => :unix
+    :apache => :apache
+  }
+}
+
 // How a log writes what follows the seconds.
 type Style { digits: Int, zone: Text }
 
@@ -58,7 +68,7 @@ fn any_style(edit rng: Rng) -> Style {
   Style { digits: pick([0, 1, 3, 3, 6, 7, 9, 9, 11], edit rng), zone }
 }
 
-fn stamp(nanos: Int, format: Format, style: Style) -> Text {
+fn stamp(nanos: Int, format: Notation, style: Style) -> Text {
   iso = time.format_ms(Moment.from_seconds(nanos / second))
   digits = "{(nanos % second).zero_pad(9)}77"[..style.digits]
   fraction = if digits.is_empty() { "" } else { ".{digits}" }
@@ -73,7 +83,7 @@ fn stamp(nanos: Int, format: Format, style: Style) -> Text {
 pub fn any_log(count: Size, edit rng: Rng) -> Sample {
   shape = pick(Shape.all, edit rng)
   gap = pick([0, 300, 10_800_000, 10_800_000, 200_000_000, 40 * second, 90 * second], edit rng)
-  format = pick(Format.all, edit rng)
+  format = pick(Notation.all, edit rng)
   marker = pick(["", "", "[", "ts=", "a_marker_that_is_too_long_for_one_vector_to_hold:"], edit rng)
   usual = any_style(edit rng)
   var text = if count > 0 and rng.below(4) == 0 { "a heading\n\n" } else { "" }
@@ -101,6 +111,11 @@ pub fn any_log(count: Size, edit rng: Rng) -> Sample {
 
   Sample {
     text,
-    settings: Settings { jump_threshold: 1m, corrections, layout: Layout { format, marker } },
+    settings: Settings {
+      jump_threshold: 1m,
+      corrections,
+      layout: Layout { format: format.format(), marker },
+    },
+    format: format.name,
   }
 }

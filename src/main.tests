@@ -475,3 +475,29 @@ test "a short burst isn't noted as jumps, even with a long trace and large steps
     expect run_command("api --quiet") == CommandResult { stdout: expected }
   })
 }
+
+test "a format may be a pattern" with scenarios {
+  with_tool(() => {
+    write_file("web", "[Wed Jan 06 10:00:02.5 2027] timeout\n[Wed Jan  6 10:00:00 2027] refused\n")
+    write_file("redis", "7:M 06 Jan 2027 10:00:01.100 * saving\n")
+    web = "web --format 'web=[%a %b %d %H:%M:%S %Y]'"
+    redis = "redis --format 'redis=%? %d %b %Y %H:%M:%S' --after redis=:"
+    expect times_and_sources("{web} {redis}")
+      == ["10:00:00 web:2", "10:00:01.1 redis:1", "10:00:02.5 web:1"]
+  })
+}
+
+test "a pattern that can't give a time is refused" with scenarios {
+  with_tool(() => {
+    write_file("syslog", "Jan  6 10:00:00 web1 x\n")
+    (pattern, problem) = each(
+      (
+        "%b %d %H:%M",
+        "a pattern needs one month, day, hour, minute and second, and at most one year",
+      ),
+      ("%b %d %T", "a % has to be followed by one of Y m b d a H M S ? %"),
+    )
+    expect run_command("syslog --format 'syslog={pattern}'")
+      == misuse("--format syslog={pattern}: {problem}")
+  })
+}

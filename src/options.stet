@@ -5,13 +5,15 @@ import ./clocks { Correction, Lines }
 import ./logs { Settings }
 import ./shifts
 import ./stamps { Format }
+import ./templates
 
 // Writes the entries of logs that are almost in time order as one ordered timeline.
 pub data Options {
   logs: Logs,
   // add SHIFT to a log's times, as in db.log=-1.5s, or to some lines', as in db.log:100-200=1h
   clock: List<Text>,
-  format: List<Text>,  // how a log writes times: iso (the default), unix or apache
+  // how a log writes times: iso (the default), unix, apache or a pattern, as in %d %b %Y %H:%M:%S
+  format: List<Text>,
   after: List<Text>,  // a log's timestamps follow TEXT, and don't begin their lines
   jump: Threshold = 1m,  // the smallest step in time to note as a clock jump
   out: cli.File?,  // write the timeline to this file, in place of standard output
@@ -64,8 +66,7 @@ pub fn Options.log_settings(self) -> List<Settings> {
 
   for argument in @format {
     (log, name) = split_at_log("--format", argument, names)
-    unknown = Misuse { message: "--format {argument}: the formats are iso, unix and apache" }
-    all[log].layout.format = Format.from_name(name) else fail unknown
+    all[log].layout.format = parse_format(argument, name)
   }
 
   for argument in @after {
@@ -74,6 +75,20 @@ pub fn Options.log_settings(self) -> List<Settings> {
   }
 
   all
+}
+
+fn parse_format(argument: Str, name: Str) -> Format {
+  match name {
+    "iso" => :iso
+    "unix" => :unix
+    "apache" => :apache
+    _ if name.has('%') => :template(templates.parse(name) catch e {
+      fail Misuse { message: "--format {argument}: {e.message}" }
+    })
+    else => fail Misuse {
+      message: "--format {argument}: expected iso, unix, apache or a pattern with % in it",
+    }
+  }
 }
 
 // Splits LOG=VALUE. Either part may have = in it, so this takes the longest name that fits.

@@ -45,6 +45,7 @@ pub fn learn(text: [u8], layout: Layout, time: Instant) -> Pattern? {
     :iso => (start + 17, u8(5))
     :apache => (start + 18, u8(5))
     :unix => (start + 8, u8(9))
+    :template(_) => return none
   }
 
   if text[seconds_at] - '0' > top_tens { return none }

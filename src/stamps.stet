@@ -2,6 +2,7 @@
 import time
 import ./fields { minute_start, place_values, split_fraction, split_seconds, two_digits }
 import ./instant { Instant }
+import ./templates { Template }
 
 const byte_order_mark: [u8; 3] = [0xef, 0xbb, 0xbf]
 const digits = ascii_set("0123456789")
@@ -9,7 +10,7 @@ const digits = ascii_set("0123456789")
 // A minute such as 2027-01-06T06:14: its 16 bytes as two words, and its start in seconds.
 type Minute { first_word: u64, second_word: u64, seconds: Int }
 
-pub type Format = iso | unix | apache
+pub type Format = iso | unix | apache | template(Template)
 
 // The timestamp comes right after the first `marker` in a line, so with none it begins the line.
 // `reads_short_zones` isn't the analyst's to say: the log's first timestamp decides it.
@@ -22,20 +23,21 @@ pub fn Parser.new(take layout: Layout = Layout {}) -> Parser { Parser { layout }
 
 // Returns the time that a line gives, or none if the line doesn't begin an entry.
 pub fn Parser.parse(edit self, line: [u8]) -> Instant? {
-  text = try from_stamp(line, @layout.marker)
+  text = try @layout.from_stamp(line)
   match @layout.format {
     :iso => @parse_iso(text)
     :unix => parse_unix(text)
     :apache => parse_apache(text, @layout.reads_short_zones)
+    :template(template) => parse_template(template, text)
   }
 }
 
 // Whether a line's timestamp has a short zone. The line has to be one that was parsed.
 pub fn Layout.has_short_zone(self, line: [u8]) -> Bool {
-  text = from_stamp(line, @marker) else panic("a timestamp follows its marker")
+  text = @from_stamp(line) else panic("a timestamp follows its marker")
   (_, rest) = match @format {
     :iso => split_fraction(text["2027-01-06T06:14:42".size..])
-    :unix => return false
+    :unix | :template(_) => return false
     :apache => split_fraction(text["06/Jan/2027:06:14:42".size..])
   }
 
@@ -44,15 +46,16 @@ pub fn Layout.has_short_zone(self, line: [u8]) -> Bool {
 }
 
 // Returns a line from where its timestamp would begin.
-inline fn from_stamp(line: [u8], marker: Str) -> [u8]? {
+inline fn Layout.from_stamp(self, line: [u8]) -> [u8]? {
   from line
 
-  rest = if marker.is_empty() {
+  rest = if @marker.is_empty() {
     line.strip_prefix(byte_order_mark) else line
   } else {
-    try line.cut_bytes(marker).1
+    try line.cut_bytes(@marker).1
   }
 
+  if @format is :template(template) and template.begins_with_bracket() { return rest }
   rest.strip_prefix("[") else rest
 }
 
@@ -83,6 +86,12 @@ fn parse_apache(text: [u8], reads_short_zones: Bool) -> Instant? {
   date = try time.Date.of(try text[7..11].parse_digits(10), month, try two_digits(text, 0))
   minute = try minute_start(date, try two_digits(text, 12), try two_digits(text, 15))
   within_minute(minute, text[18..], reads_short_zones)
+}
+
+fn parse_template(template: Template, text: [u8]) -> Instant? {
+  found = try template.read(text)
+  date = try time.Date.of(try found.year, found.month, found.day)
+  Instant.of((try minute_start(date, found.hour, found.minute)) + found.second, found.fraction)
 }
 
 // Reads 2027-01-06T06:14:42, with an optional fraction and zone.

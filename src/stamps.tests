@@ -1,3 +1,4 @@
+import zone
 import ./instant { Fraction }
 
 fn shown(parsed: Instant?) -> Text {
@@ -126,4 +127,60 @@ test short_zone {
   "+03"      => none
   "+03:99"   => none
   "Z +03"    => none
+}
+
+fn by_pattern(pattern: Str, line: Str, marker: Str = "") -> Text {
+  laid_out(:template(templates.parse(pattern)), marker, line).trim_suffix(".000000000Z")
+}
+
+test by_pattern {
+  "%Y%m%d%H%M%S", "20270106061442"                             => "2027-01-06T06:14:42"
+  "%Y%m%d%H%M%S", "\u{feff}[20270106061442]"                   => "2027-01-06T06:14:42"
+  "%Y%m%d%H%M%S", " 20270106061442"                            => "none"
+  "%Y%m%d%H%M%S", "+0270106061442"                             => "none"
+  "%Y%m%d%H%M%S", "2027010606144"                              => "none"
+  "%Y%m%d%H%M%S", "20270006061442"                             => "none"
+  "%Y%m%d%H%M%S", "20271306061442"                             => "none"
+  "%Y%m%d%H%M%S", "20270100061442"                             => "none"
+  "%Y%m%d%H%M%S", "20270229061442"                             => "none"
+  "%Y%m%d%H%M%S", "20270106241442"                             => "none"
+  "%Y%m%d%H%M%S", "20270106066042"                             => "none"
+  "%Y%m%d%H%M%S", "20270106061461"                             => "none"
+  "%Y%m%d%H%M%S", "20270106061442+01:00"                       => "2027-01-06T06:14:42"
+  "%Y%m%d%H%M%S", "20270106061442,1234567891"                  => "2027-01-06T06:14:42.123456789Z"
+  "%Y%m%d%H%M%S", "20161231235960.5"                           => "2016-12-31T23:59:59.999999999Z"
+  "%Y%m%d%H%M%S.", "20270106061442. up"                        => "2027-01-06T06:14:42"
+  "%Y%m%d%H%M%S.", "20270106061442.5 up"                       => "none"
+  "%Y%m%d%H%M%S%?", "20270106061442\r\n"                       => "2027-01-06T06:14:42"
+  "%Y%m%d%H%M%S%?", "20270106061442\n"                         => "none"
+  "%Y%m%d%H%M%S%?", "20270106061442"                           => "none"
+  "%?%?%%é%Y%m%d%H%M%S", "ü%é20270106061442"                   => "2027-01-06T06:14:42"
+  "%?%Y%m%d%H%M%S", "[20270106061442"                          => "none"
+  "%?%Y%m%d%H%M%S", "[[20270106061442"                         => "2027-01-06T06:14:42"
+  "[%a %b %d %H:%M:%S %Y]", "[Sun Dec 31 18:00:02.25 2026] up" => "2026-12-31T18:00:02.250000000Z"
+  "[%a %b %d %H:%M:%S %Y]", "[[Thu Dec 31 18:00:02 2026]"      => "none"
+  "[%a %b %d %H:%M:%S %Y]", "Thu Dec 31 18:00:02 2026]"        => "none"
+  "[%a %b %d %H:%M:%S %Y]", "[Thu Dec 31 18:00:02 2026"        => "none"
+  "[%a %b %d %H:%M:%S %Y]", "[thu Dec 31 18:00:02 2026]"       => "none"
+  "[%a %b %d %H:%M:%S %Y]", "[Thu DEC 31 18:00:02 2026]"       => "none"
+  "%Y %b %d %H:%M:%S", "2027 Jan 06 06:14:42"                  => "2027-01-06T06:14:42"
+  "%Y %b %d %H:%M:%S", "2027 Jan 6 06:14:42"                   => "2027-01-06T06:14:42"
+  "%Y %b %d %H:%M:%S", "2027 Jan  6 06:14:42"                  => "2027-01-06T06:14:42"
+  "%Y %b %d %H:%M:%S", "2027 Jan   6 06:14:42"                 => "none"
+  "%Y %b %d %H:%M:%S", "2027 Jan  16 06:14:42"                 => "none"
+  "%Y %b %d %H:%M:%S", "2027 Jan 16 6:14:42"                   => "none"
+}
+
+test "a pattern is tried after the first marker only" {
+  pattern = "%? %d %b %Y %H:%M:%S"
+  expect by_pattern(pattern, "7:M 01 Jan 2027 04:30:00", marker: ":") == "2027-01-01T04:30:00"
+  expect by_pattern(pattern, "7:[M 01 Jan 2027 04:30:00", marker: ":") == "2027-01-01T04:30:00"
+  expect by_pattern(pattern, "a:7:M 01 Jan 2027 04:30:00", marker: ":") == "none"
+}
+
+test "a pattern reads what the standard library writes by it" (seconds: Seconds) {
+  (pattern, day) = (each("%Y-%m-%d %H:%M:%S", "%S %M %H %a %d %b %% %Y"), each("%d", "%e", "%-d"))
+  moment = Moment.from_seconds(seconds)
+  line = zone.format(pattern.replace("%d", day), moment)
+  expect by_pattern(pattern, line) == time.format_ms(moment)[..19]
 }

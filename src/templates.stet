@@ -1,0 +1,99 @@
+// A --format that has a % in it, such as %b %d %H:%M:%S. The analyst knows it as a pattern, but in
+// the code that's the name for what src/patterns.stet learns from a log.
+import ./fields { two_digits }
+import ./instant { Fraction }
+
+const weekdays: [Str; 7] = ["Mon", "Tue", "Wed", "Thu", "Fri", "Sat", "Sun"]
+
+type Part = year | month | month_name | day | weekday | hour | minute | second | any_byte | byte(u8)
+
+pub type Template { parts: List<Part> }
+
+pub table Mistake | message: Str {
+  unknown_percent | "a % has to be followed by one of Y m b d a H M S ? %"
+  wrong_fields    | "a pattern needs one month, day, hour, minute and second, and at most one year"
+}
+
+pub fn parse(text: Str) -> Template {
+  var parts = List<Part>(), at = 0
+  while at < text.size {
+    if text[at] == '%' {
+      letter = text.get(at + 1) else fail Mistake.unknown_percent
+      parts.push(part_for(letter) else fail Mistake.unknown_percent)
+      at += 2
+    } else {
+      parts.push(:byte(text[at]))
+      at += 1
+    }
+  }
+
+  needed: [Part; 4] = [:day, :hour, :minute, :second]
+  has_fields = needed.all(field => parts.count(part => part == field) == 1)
+    and parts.count(part => part is :month | :month_name) == 1
+    and parts.count(part => part is :year) <= 1
+  if not has_fields { fail Mistake.wrong_fields }
+  Template { parts }
+}
+
+table part_for(letter: u8) -> Part? {
+  'Y'  => :year
+  'm'  => :month
+  'b'  => :month_name
+  'd'  => :day
+  'a'  => :weekday
+  'H'  => :hour
+  'M'  => :minute
+  'S'  => :second
+  '?'  => :any_byte
+  '%'  => :byte('%')
+  else => none
+}
+
+pub fn Template.begins_with_bracket(self) -> Bool { @parts[0] is :byte('[') }
+
+// The numbers in a timestamp, which may not make a possible time.
+pub data Match {
+  year: Int? = none,
+  month: Int = 0,
+  day: Int = 0,
+  hour: Int = 0,
+  minute: Int = 0,
+  second: Int = 0,
+  fraction: Fraction = 0,
+}
+
+// Matches the start of `text`, which is the rest of a line.
+pub fn Template.read(self, text: [u8]) -> Match? {
+  var found = Match {}, at: Size = 0
+  for part in @parts {
+    match part {
+      :year => (found.year, at) = (try (try text.slice(at, at + 4)).parse_digits(10), at + 4)
+      :month => (found.month, at) = (try two_digits(text, at), at + 2)
+      :month_name =>
+        (found.month, at) = (try fields.month_named(try text.slice(at, at + 3)), at + 3)
+      :day => (found.day, at) = try read_day(text, at)
+      :weekday => at = if weekdays.any(name => text[at..].starts_with(name)) {
+        at + 3
+      } else {
+        return none
+      }
+      :hour => (found.hour, at) = (try two_digits(text, at), at + 2)
+      :minute => (found.minute, at) = (try two_digits(text, at), at + 2)
+      :second => {
+        (second, fraction, rest) = try fields.split_seconds(text[at..])
+        (found.second, found.fraction, at) = (second, fraction, text.size - rest.size)
+      }
+      :any_byte => if (try text.get(at)) == '\n' { return none } else { at += 1 }
+      :byte(byte) => if text.get(at) == byte { at += 1 } else { return none }
+    }
+  }
+
+  found
+}
+
+// Returns the day, and where it ends.
+fn read_day(text: [u8], at: Size) -> (Int, Size)? {
+  if two_digits(text, at) is some(day) { return (day, at + 2) }
+  digit_at = at + Int(text.get(at) == ' ')
+  (try (try text.get(digit_at)).to_digit(10), digit_at + 1)
+}
