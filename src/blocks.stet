@@ -128,7 +128,7 @@ pub type Index {
 // No block but the last will be smaller than `least` bytes.
 pub fn Index.new(log: Log, least: Size) -> Index {
   record = jumps.Record.new(log.settings.jump_threshold)
-  var index = Index { jumps: record, log_size: log.size, has_heading: log.has_heading }
+  var index = Index { jumps: record, log_size: log.size, has_heading: log.first_line > 1 }
 
   // A list that grows leaves its old memory in use, but room that's never touched costs none.
   index.blocks.reserve_exact(

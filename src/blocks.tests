@@ -1,12 +1,16 @@
 import io
 import random
 import system { FakeDisk }
+import time
 import ./entries { Entry }
 import ./incidents
 import ./logs { Settings, Unusable }
 import ./pieces { Piece }
 import ./plain
+import ./stamps { Layout }
 import ./surveys
+import ./templates
+import ./years
 
 with Fs, Disk, FileInfo, FileControl = FakeDisk.new()
 
@@ -88,6 +92,21 @@ test "a short zone that takes a time out of range leaves it in the heading, as a
   heading = "0000-01-01 00:00:00 {each("+03", "+0300")}\n"
   entry = "1970-01-01 03:00:07 +03\n"
   expect read_all(log_of("{heading}{entry}")) == [(7, 1, heading), (7, 2, entry)]
+}
+
+fn syslog_of(contents: [u8], year: time.Year) -> Log {
+  io.save("log", contents)
+  format: stamps.Format = :template(templates.parse("%b %d %H:%M:%S"))
+  layout = Layout { format, start: years.Start { year } }
+  logs.open("log", "log", 0, Settings { jump_threshold: 1m, layout })
+}
+
+test "a 29 February above the first timestamp stays in the heading" {
+  heading = "{each("", "words\n")}Feb 29 00:00:00 not in 1971\n"
+  (first, leap_day) = ("Dec  1 00:00:00\n", "Feb 29 00:00:00 in 1972\n")
+  (line, day) = (heading.count("\n") + 1, 86_400)
+  expect read_all(syslog_of("{heading}{first}{leap_day}", 1971), each(1, 64))
+    == [(699 * day, 1, heading), (699 * day, line, first), (789 * day, line + 1, leap_day)]
 }
 
 type ShortLog = List<(Bool, u8)> where it.size <= 6

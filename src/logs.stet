@@ -1,9 +1,11 @@
 // Opens a log, and reads its bytes.
 import io
 import printf
+import time
 import ./clocks { Correction }
 import ./instant { Instant }
 import ./stamps { Layout }
+import ./years
 
 pub data Unusable { name: Text, problem: Problem }
 pub type Problem = not_a_file | no_timestamps | changed | out_of_range(line: Size)
@@ -19,7 +21,7 @@ Unusable is Shown {
   }
 }
 
-// What the analyst has said about a log. Opening it adds whether its short zones are read.
+// What the analyst has said about a log. Opening it adds what its first timestamp decides.
 pub data Settings {
   jump_threshold: Duration,
   corrections: List<Correction> = [],
@@ -27,7 +29,7 @@ pub data Settings {
 }
 
 // Every pass stops at `size`, so they all see the same entries of a log that's still growing.
-// `first_time` is none only if the log is empty, and a heading is any lines above it.
+// `first_time` is none only if the log is empty, and a heading is any lines above `first_line`.
 pub type Log {
   pub readonly name: Text,
   pub readonly source: Size,
@@ -36,7 +38,7 @@ pub type Log {
   stat: io.Stat,
   pub readonly size: Size,
   pub readonly first_time: Instant? = none,
-  pub readonly has_heading: Bool = false,
+  pub readonly first_line: Size = 1,
 }
 
 pub fn open(path: Path, name: Str, source: Size, take settings: Settings) -> Log {
@@ -47,7 +49,8 @@ pub fn open(path: Path, name: Str, source: Size, take settings: Settings) -> Log
   var log = Log { name: printable_name, source, settings, file, stat, size: stat.size }
   if log.size > 0 {
     first = log.find_first_stamp()
-    (log.first_time, log.has_heading) = (first.time, first.has_heading)
+    (log.first_time, log.first_line) = (first.time, first.line)
+    log.settings.layout.start = first.start
     log.settings.layout.reads_short_zones = first.has_short_zone
   }
 
@@ -63,32 +66,42 @@ pub fn Log.read(self, offset: Size, edit into: [u8]) {
 
 // Fails unless the log still begins as it did when it was opened, which was before any checksum.
 pub fn Log.check_first_time(self) {
-  time = @first_time else return
-  has_short_zone = @settings.layout.reads_short_zones
+  first_time = @first_time else return
+  Layout { start, reads_short_zones, .. } = @settings.layout
   first = @find_first_stamp() catch Unusable(_) { fail @unusable(:changed) }
-  if first != FirstStamp { time, has_heading: @has_heading, has_short_zone } {
+  if first != FirstStamp {
+    time: first_time,
+    line: @first_line,
+    start,
+    has_short_zone: reads_short_zones,
+  } {
     fail @unusable(:changed)
   }
 }
 
-type FirstStamp { time: Instant, has_heading: Bool, has_short_zone: Bool }
+type FirstStamp { time: Instant, line: Size, start: years.Start?, has_short_zone: Bool }
 
 // Goes by lines, so that a log in the wrong format isn't loaded whole as one entry.
 fn Log.find_first_stamp(self) -> FirstStamp {
   var lines = @file.reader(max_bytes: @size)
   var layout = Layout { ..@settings.layout, reads_short_zones: false }
+  if edit layout.start is some(start) { start.month = none }
   var parser = stamps.Parser.new(layout)
   var number = 1
   while lines.read_until('\n') is some(line) {
-    if parser.parse(line) is not none {
+    if parser.parse(line) is some(written) {
       if layout.has_short_zone(line) { layout.reads_short_zones = true }
+      if edit layout.start is some(start) {
+        start.month = time.date(Moment.epoch() + written.micros * 1us).month
+      }
 
       // Like any zone, a short one can take the time out of range, and then it begins no entry.
       var zoned = stamps.Parser.new(layout)
       if zoned.parse(line) is some(stamp) {
         return FirstStamp {
           time: @corrected(stamp, number),
-          has_heading: number > 1,
+          line: number,
+          start: layout.start,
           has_short_zone: layout.reads_short_zones,
         }
       }

@@ -1,19 +1,22 @@
 // The command line.
 import cli
 import settings
+import time
 import ./clocks { Correction, Lines }
 import ./logs { Settings }
 import ./shifts
 import ./stamps { Format }
 import ./templates
+import ./years
 
 // Writes the entries of logs that are almost in time order as one ordered timeline.
 pub data Options {
   logs: Logs,
   // add SHIFT to a log's times, as in db.log=-1.5s, or to some lines', as in db.log:100-200=1h
   clock: List<Text>,
-  // how a log writes times: iso (the default), unix, apache or a pattern, as in %d %b %Y %H:%M:%S
+  // how a log writes times: iso (the default), unix, apache, syslog or a pattern like %m%d %H:%M:%S
   format: List<Text>,
+  year: List<Text>,  // the year of a log's first timestamp, if its format has none
   after: List<Text>,  // a log's timestamps follow TEXT, and don't begin their lines
   jump: Threshold = 1m,  // the smallest step in time to note as a clock jump
   out: cli.File?,  // write the timeline to this file, in place of standard output
@@ -26,6 +29,7 @@ pub Options is cli.Cli {
   logs as "LOG",
   clock as "-c --clock LOG=SHIFT",
   format as "--format LOG=FORMAT",
+  year as "--year LOG=YEAR",
   after as "--after LOG=TEXT",
   out as "-o --out FILE",
   memory as "-m --memory SIZE",
@@ -69,6 +73,23 @@ pub fn Options.log_settings(self) -> List<Settings> {
     all[log].layout.format = parse_format(argument, name)
   }
 
+  for argument in @year {
+    (log, digits) = split_at_log("--year", argument, names)
+    year = parse_year(digits)
+      else fail Misuse { message: "--year {argument}: expected four digits" }
+    if not all[log].layout.format.needs_year() {
+      fail Misuse { message: "--year {argument}: the log's format has its own year" }
+    }
+
+    all[log].layout.start = years.Start { year }
+  }
+
+  for log, each in all {
+    if each.layout.format.needs_year() and each.layout.start is none {
+      fail Misuse { message: "{names[log]}: its format has no year, so it needs a --year" }
+    }
+  }
+
   for argument in @after {
     (log, marker) = split_at_log("--after", argument, names)
     all[log].layout.marker = marker
@@ -82,13 +103,18 @@ fn parse_format(argument: Str, name: Str) -> Format {
     "iso" => :iso
     "unix" => :unix
     "apache" => :apache
+    "syslog" => parse_format(argument, "%b %d %H:%M:%S")
     _ if name.has('%') => :template(templates.parse(name) catch e {
       fail Misuse { message: "--format {argument}: {e.message}" }
     })
     else => fail Misuse {
-      message: "--format {argument}: expected iso, unix, apache or a pattern with % in it",
+      message: "--format {argument}: expected iso, unix, apache, syslog or a pattern with % in it",
     }
   }
+}
+
+fn parse_year(digits: Str) -> time.Year? {
+  if digits.size == 4 { time.Year.of(try digits.parse_digits(10)) } else { none }
 }
 
 // Splits LOG=VALUE. Either part may have = in it, so this takes the longest name that fits.

@@ -112,8 +112,9 @@ fn Scanner.add_line(edit self, edit buffer: Buffer, end: Size) {
     }
   }
 
+  // A 29 February in the heading may seem possible, now that the log's twelve months are known.
   text = buffer.text[buffer.table.end()..end]
-  if @parser.parse(text) is some(stamp) {
+  if @line >= @log.first_line and @parser.parse(text) is some(stamp) {
     time = @log.corrected(stamp, @line)
     buffer.table.begin_entry(time, @line)
     @learn(text, stamp, shifts.between(stamp, time))

@@ -3,6 +3,7 @@ import time
 import ./fields { minute_start, place_values, split_fraction, split_seconds, two_digits }
 import ./instant { Instant }
 import ./templates { Template }
+import ./years
 
 const byte_order_mark: [u8; 3] = [0xef, 0xbb, 0xbf]
 const digits = ascii_set("0123456789")
@@ -12,9 +13,17 @@ type Minute { first_word: u64, second_word: u64, seconds: Int }
 
 pub type Format = iso | unix | apache | template(Template)
 
+pub fn Format.needs_year(self) -> Bool { self is :template(template) and not template.has_year() }
+
 // The timestamp comes right after the first `marker` in a line, so with none it begins the line.
-// `reads_short_zones` isn't the analyst's to say: the log's first timestamp decides it.
-pub data Layout { format: Format = :iso, marker: Text = "", reads_short_zones: Bool = false }
+// Only a format that has no year has a `start`. Its month and `reads_short_zones` aren't the
+// analyst's to say: the log's first timestamp decides them.
+pub data Layout {
+  format: Format = :iso,
+  marker: Text = "",
+  start: years.Start? = none,
+  reads_short_zones: Bool = false,
+}
 
 // Most lines are from the same minute as the one before, so the calendar is seldom needed.
 pub type Parser { layout: Layout, last_minute: Minute? = none }
@@ -28,7 +37,7 @@ pub fn Parser.parse(edit self, line: [u8]) -> Instant? {
     :iso => @parse_iso(text)
     :unix => parse_unix(text)
     :apache => parse_apache(text, @layout.reads_short_zones)
-    :template(template) => parse_template(template, text)
+    :template(template) => @parse_template(template, text)
   }
 }
 
@@ -88,9 +97,11 @@ fn parse_apache(text: [u8], reads_short_zones: Bool) -> Instant? {
   within_minute(minute, text[18..], reads_short_zones)
 }
 
-fn parse_template(template: Template, text: [u8]) -> Instant? {
+fn Parser.parse_template(self, template: Template, text: [u8]) -> Instant? {
   found = try template.read(text)
-  date = try time.Date.of(try found.year, found.month, found.day)
+  month = try time.Month.of(found.month)
+  year = found.year else @layout.start?.year_of(month) else panic("a year is read or given")
+  date = try time.Date.of(year, month, found.day)
   Instant.of((try minute_start(date, found.hour, found.minute)) + found.second, found.fraction)
 }
 

@@ -49,6 +49,8 @@ table part_for(letter: u8) -> Part? {
   else => none
 }
 
+pub fn Template.has_year(self) -> Bool { @parts.has(:year) }
+
 pub fn Template.begins_with_bracket(self) -> Bool { @parts[0] is :byte('[') }
 
 // The numbers in a timestamp, which may not make a possible time.
