@@ -7,6 +7,7 @@ import masks
 import ./instant { Instant, Micros, ShortNanos, in_nanos }
 import ./shifts { Shift }
 import ./stamps { Layout }
+import ./templates { Template }
 
 pub const width = 64
 
@@ -40,19 +41,70 @@ pub type Pattern {
 // Returns none for a timestamp that's unusual.
 pub fn learn(text: [u8], layout: Layout, time: Instant) -> Pattern? {
   start = layout.marker.size + Int(text[layout.marker.size] == '[')
-  if not text[start].is_digit() { return none }
   (seconds_at, top_tens) = match layout.format {
     :iso => (start + 17, u8(5))
     :apache => (start + 18, u8(5))
     :unix => (start + 8, u8(9))
-    :template(_) => return none
+    :template(template) => return learn_template(text, layout.marker.size, template, time)
   }
 
-  if text[seconds_at] - '0' > top_tens { return none }
+  if not text[start].is_digit() or text[seconds_at] - '0' > top_tens { return none }
   (fraction_at, fraction_end) = try find_fraction(text, seconds_at + 2, layout)
   (last_at, last_low, last_spread) = try find_last_byte(text, fraction_end, layout)
   if last_at >= width { return none }
 
+  var pattern =
+    try exact(text[..last_at], Digits { seconds_at, top_tens, fraction_at, fraction_end }, time)
+  (pattern.low[last_at], pattern.spread[last_at]) = (last_low, last_spread)
+  pattern
+}
+
+fn learn_template(text: [u8], marker_size: Size, template: Template, time: Instant) -> Pattern? {
+  start = marker_size + Int(text[marker_size] == '[' and not template.begins_with_bracket())
+  if text[start] == stamps.byte_order_mark[0] { return none }
+  places = template.places(text, start)
+  (seconds_at, fraction_end) = (places.seconds_at, places.seconds_end)
+  if text[seconds_at] > '5' { return none }
+  fraction_at = min(seconds_at + 3, fraction_end)
+
+  // The parser looks past the day and the seconds, to see whether they go on.
+  seen_end = fraction_end + 1 + Int(fraction_marks.has(try text.get(fraction_end)))
+  end = max(places.end, max(seen_end, places.day_end + 1))
+  if end > min(text.size, width) { return none }
+
+  var pattern =
+    try exact(text[..end], Digits { seconds_at, top_tens: 5, fraction_at, fraction_end }, time)
+  var free = places.wild
+  for at in places.end..end { free |= u64(1) << at }
+  while free != 0 {
+    at = free.trailing_zeros()
+    is_looked_at = at == start or at == places.day_end or fraction_end <= at < seen_end
+    (low, high) = if is_looked_at { bytes_like(text[at]) } else { ('\n' + 1, '\n' - 1) }
+    (pattern.low[at], pattern.spread[at]) = (low, high -% low)
+    free = masks.clear_first_set_bit(free)
+  }
+
+  pattern
+}
+
+// A range that has only digits, or else no digit, newline, fraction's mark, [ or start of a
+// byte-order mark. Each of those is alike only to itself.
+fn bytes_like(byte: u8) -> (u8, u8) {
+  match byte {
+    11..='+' => (11, '+')
+    '0'..='9' => ('0', '9')
+    ':'..='Z' => (':', 'Z')
+    '\\'..=0xee => ('\\', 0xee)
+    else => (byte, byte)
+  }
+}
+
+// The digits that may change from one match to the next.
+type Digits { seconds_at: Size, top_tens: u8, fraction_at: Size, fraction_end: Size }
+
+// Makes a pattern for this text, with any seconds and any fraction that's as long.
+inline fn exact(text: [u8], changing: Digits, time: Instant) -> Pattern? {
+  Digits { seconds_at, top_tens, fraction_at, fraction_end } = changing
   count = fraction_end - fraction_at
   var pattern = Pattern {
     base: 0,
@@ -62,17 +114,16 @@ pub fn learn(text: [u8], layout: Layout, time: Instant) -> Pattern? {
     nanos_mask: u32(0x0f_0f0f) >> (8 * (9 - count).clamp(0, 3)),
   }
 
-  pattern.low[..last_at].copy_from(text[..last_at])
-  pattern.spread[..last_at].fill(0)
+  pattern.low[..text.size].copy_from(text)
+  pattern.spread[..text.size].fill(0)
   for at in seconds_at..fraction_end {
     if text[at].is_digit() { (pattern.low[at], pattern.spread[at]) = ('0', 9) }
   }
 
   pattern.spread[seconds_at] = top_tens
-  (pattern.low[last_at], pattern.spread[last_at]) = (last_low, last_spread)
 
   var padded = [u8(0); reach]
-  padded[..last_at].copy_from(text[..last_at])
+  padded[..text.size].copy_from(text)
   pattern.base = try Base.of(time.micros - pattern.offset(padded))
   pattern
 }

@@ -1,4 +1,6 @@
+import random
 import ./stamps { Format, Parser }
+import ./years
 
 table Sample | format: Format | marker: Str | line: Str {
   zulu       | :iso           | ""          | "2027-01-06T06:14:42.123Z up\n"
@@ -23,7 +25,6 @@ fn parse_line(text: [u8], layout: Layout) -> Instant? {
   parser.parse(text[..=text.find_or_end('\n')])
 }
 
-// Tries each byte in each place, with digits after the line to tempt a pattern that reads too far.
 test "whatever matches a pattern is parsed as the pattern says" {
   sample = each(Sample.all)
   layout = Layout {
@@ -32,20 +33,79 @@ test "whatever matches a pattern is parsed as the pattern says" {
     reads_short_zones: each(false, true),
   }
 
-  var text = concat([sample.line, "5\n".repeat(reach)])
+  check_each_change(sample.line, layout)
+}
+
+// Tries each byte in each place, with digits after the line to tempt a pattern that reads too far.
+fn check_each_change(line: Str, layout: Layout) {
+  var text = concat([line, "5\n".repeat(reach)])
   time = parse_line(text, layout) else panic("the sample has a timestamp")
-  pattern = learn(sample.line, layout, time) else panic("the sample is a usual one")
+  pattern = learn(line, layout, time) else panic("the sample is a usual one")
   expect pattern.mismatches(text[..reach]) == 0
-  for place in 0..sample.line.size {
+  for place in 0..line.size {
     for byte in 0..256 {
       text[place] = u8(byte)
+      if layout.marker.is_empty() and not layout.telltale().allows(text) {
+        expect parse_line(text, layout) is none
+      }
+
       if pattern.mismatches(text[..reach]) == 0 {
         (micros, nanos) = pattern.time(text[..reach])
         expect parse_line(text, layout) == Instant { micros, nanos }
       }
     }
 
-    text[place] = sample.line[place]
+    text[place] = line[place]
+  }
+}
+
+fn by_template(template: Str, marker: Str = "") -> Layout {
+  format: Format = :template(templates.parse(template))
+  Layout { format, marker, start: years.Start { year: 2027 } }
+}
+
+test "that's so for a template too" {
+  (template, marker, line) = each(
+    ("%b %d %H:%M:%S", "", "Jan  6 06:14:42 web1\n"),
+    ("%b %d %H:%M:%S", "", "[Aug 16 06:14:42,5]\n"),
+    ("%b %d %H:%M:%S", "", "Sep 6 06:14:42\n"),
+    ("%b %d %H:%M:%S", "", "Dec 6 06:14:42,INFO\n"),
+    ("%a %b %d %H:%M:%S", "", "Fri Dec 31 18:00:02.\n"),
+    ("%a%?%b %d %H:%M:%S", "", "Wed,Dec 31 18:00:02.1234567891\n"),
+    ("[%a %b %d %H:%M:%S %Y]", "", "[Thu Dec 31 18:00:02.123456 2026] up\n"),
+    ("%?%m%d %H:%M:%S", "", "I1231 23:00:01.500000    1 pod.go\n"),
+    ("%?%?%?%m%d%H%M%S%?%?%?", "", "é.1231230001.x5\n"),
+    ("%? %d %b %Y %H:%M:%S", ":", ":M 01 Jan 2027 04:30:00.100 * saving\n"),
+    ("%d/%m %H:%M:%S%?", "", " 6/01 06:14:42 up\n"),
+    ("%S:%M:%H %m/%d", "", "42:14:06 01/1 up\n"),
+    ("%S%?%M:%H %m/%d%?", "at=", "at=42:14:06 01/1 up\n"),
+  )
+
+  check_each_change(line, by_template(template, marker))
+}
+
+// Two bytes together may fool a pattern where neither would alone, so this changes all that it can.
+test "that's so for any template, and any bytes that match" (seed: u32) {
+  var rng = random.new(seed)
+  odd_bytes = "0159.,[ \nA\u{feff}".bytes
+  var parts: List<(Text, Text)> = [("%m", "01"), ("%H", "06"), ("%M", "14")]
+  parts.push(("%d", ["1", " 1", "01"][rng.below(3)]))
+  parts.push(("%S", ["42", "42.5", "42,123456789"][rng.below(3)]))
+  for _ in 0..rng.below(8) { parts.push(("%?", ["x", ".", "5", " ", "["][rng.below(5)])) }
+  if rng.below(4) == 0 { parts.push(("%?".repeat(44), "x".repeat(44))) }
+  rng.shuffle(edit parts)
+  layout = by_template(parts.map(part => part.0).join(""))
+  line = parts.map(part => part.1).join("") + ["\n", " up\n", ".\n", "5\n"][rng.below(4)]
+
+  time = parse_line(line, layout) else return
+  pattern = learn(line, layout, time) else return
+  var text = concat([line, "5\n".repeat(reach)])
+  for _ in 0..2000 {
+    place = rng.below(line.size)
+    had = replace(edit text[place], odd_bytes[rng.below(odd_bytes.size)])
+    if pattern.mismatches(text[..reach]) != 0 { text[place] = had }
+    (micros, nanos) = pattern.time(text[..reach])
+    expect parse_line(text, layout) == Instant { micros, nanos }
   }
 }
 
@@ -62,4 +122,17 @@ test "an unusual timestamp makes no pattern" {
 
   var parser = Parser.new()
   expect learn(line, Layout {}, parser.parse(line) else panic("it has a timestamp")) is none
+}
+
+test "nor does one that a template reads" {
+  (template, line) = each(
+    ("%b %d %H:%M:%S", "Dec 31 23:59:60 up\n"),
+    ("%b %d %H:%M:%S", "Dec 31 23:59:59"),
+    ("%b %d %H:%M:%S", "\u{feff}Dec 31 23:59:59 up\n"),
+    ("%?%?%?%b %d %H:%M:%S", "\u{fefe}Dec 31 23:59:59 up\n"),
+  )
+
+  layout = by_template(template)
+  expect learn(line, layout, parse_line(concat([line, "\n"]), layout) else panic("it has one"))
+    is none
 }

@@ -10,7 +10,7 @@ import ./logs { Log }
 import ./patterns { Pattern, reach }
 import ./shifts { Shift }
 import ./spans { Buffer, Table }
-import ./stamps
+import ./stamps { Telltale }
 
 // Text is scanned in stretches that stay in the fastest cache.
 const stretch_bytes = 4096
@@ -20,6 +20,7 @@ const stretch_bytes = 4096
 pub type Scanner {
   log: read Log,
   parser: stamps.Parser,
+  telltale: Telltale,
   line: Size,
   pattern: Pattern? = none,
   uncorrected: ProofOnly<Pattern?> = proof_only(none),
@@ -36,7 +37,8 @@ pub type Scanner {
 
 // The text has to begin with an entry, whose line this is.
 pub fn Scanner.new(log: Log, line: Size) -> Scanner {
-  Scanner { log, parser: stamps.Parser.new(log.settings.layout), line }
+  layout = log.settings.layout
+  Scanner { log, parser: stamps.Parser.new(layout), telltale: layout.telltale(), line }
 }
 
 // Takes in the lines that end after `from`, which is where the new part of the buffer starts.
@@ -83,7 +85,7 @@ fn Scanner.add_alike(edit self, text: [u8], base: Size, ends: [u16], edit table:
   lines = Lines { first: @line, base, ends: ends[..min(ends.size, @last_line_alike - @line + 1)] }
   marker = @log.settings.layout.marker.bytes
   taken = if marker.is_empty() {
-    match_at_start(pattern, text, lines, edit table)
+    match_at_start(pattern, @telltale, text, lines, edit table)
   } else {
     match_at_marker(pattern, marker, text, lines, edit table)
   }
@@ -220,7 +222,13 @@ spec fn are_matches(pattern: Pattern, text: [u8], lines: Lines, table: Table, fr
   }
 }
 
-simd fn match_at_start(pattern: Pattern, text: [u8], lines: Lines, edit table: Table) -> Size {
+simd fn match_at_start(
+  pattern: Pattern,
+  telltale: Telltale,
+  text: [u8],
+  lines: Lines,
+  edit table: Table,
+) -> Size {
   claim are_matches(pattern, text, lines, table, old table.count)
 
   simd512.enable()
@@ -231,7 +239,7 @@ simd fn match_at_start(pattern: Pattern, text: [u8], lines: Lines, edit table: T
       return :stamp(micros, nanos)
     }
 
-    if stamps.may_begin_with(window[0]) { :unknown } else { :no_stamp }
+    if telltale.allows(window) { :unknown } else { :no_stamp }
   })
 }
 

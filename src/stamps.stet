@@ -5,7 +5,7 @@ import ./instant { Instant }
 import ./templates { Template }
 import ./years
 
-const byte_order_mark: [u8; 3] = [0xef, 0xbb, 0xbf]
+pub const byte_order_mark: [u8; 3] = [0xef, 0xbb, 0xbf]
 const digits = ascii_set("0123456789")
 
 // A minute such as 2027-01-06T06:14: its 16 bytes as two words, and its start in seconds.
@@ -68,9 +68,17 @@ inline fn Layout.from_stamp(self, line: [u8]) -> [u8]? {
   rest.strip_prefix("[") else rest
 }
 
-// Whether a line that has this first byte may have a timestamp, in a log with no marker.
-pub fn may_begin_with(byte: u8) -> Bool {
-  byte.is_digit() or byte == '[' or byte == byte_order_mark[0]
+// In a log with no marker, a timestamp that begins its line has byte `at` in this range.
+pub type Telltale { at: Size, low: u8, spread: u8 }
+
+pub fn Layout.telltale(self) -> Telltale {
+  (at, low, high) = if @format is :template(template) { template.telltale() } else { (0, '0', '9') }
+  Telltale { at, low, spread: high - low }
+}
+
+// Whether the line at the start of `text` may have a timestamp.
+pub inline fn Telltale.allows(self, text: [u8]) -> Bool {
+  text[@at] -% @low <= @spread or text[0] == '[' or text[0] == byte_order_mark[0]
 }
 
 // Reads ten digits of seconds since 1970, and then a fraction, or else 3, 6 or 9 more digits.

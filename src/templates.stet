@@ -53,6 +53,22 @@ pub fn Template.has_year(self) -> Bool { @parts.has(:year) }
 
 pub fn Template.begins_with_bracket(self) -> Bool { @parts[0] is :byte('[') }
 
+// Returns the place of the first byte that isn't a %?, and the range that it's always in.
+pub fn Template.telltale(self) -> (Size, u8, u8) {
+  for at, part in @parts {
+    match part {
+      :any_byte => {}
+      :year | :month | :hour | :minute | :second => return (at, '0', '9')
+      :day => return (at, ' ', '9')
+      :month_name => return (at, 'A', 'S')
+      :weekday => return (at, 'F', 'W')
+      :byte(byte) => return (at, byte, byte)
+    }
+  }
+
+  panic("a template has fields")
+}
+
 // The numbers in a timestamp, which may not make a possible time.
 pub data Match {
   year: Int? = none,
@@ -66,8 +82,40 @@ pub data Match {
 
 // Matches the start of `text`, which is the rest of a line.
 pub fn Template.read(self, text: [u8]) -> Match? {
+  @walk(text, (_, _, _) => {})
+}
+
+// Where some parts of a timestamp are. `wild` has a bit for each %? among the first 64 bytes.
+pub data Places {
+  seconds_at: Size = 0,
+  seconds_end: Size = 0,
+  day_end: Size = 0,
+  end: Size = 0,
+  wild: u64 = 0,
+}
+
+// `text` has to match from `start` on.
+pub fn Template.places(self, text: [u8], start: Size) -> Places {
+  var places = Places {}
+  found = @walk(text[start..], (part, from, to) => {
+    places.end = start + to
+    if part is :second {
+      (places.seconds_at, places.seconds_end) = (start + from, start + to)
+    }
+
+    if part is :day { places.day_end = start + to }
+    if part is :any_byte and start + from < 64 { places.wild |= u64(1) << (start + from) }
+  })
+
+  if found is none { panic("the text matches") }
+  places
+}
+
+// Tells `visit` where each part starts and ends.
+inline fn Template.walk(self, text: [u8], visit: fn(Part, Size, Size)) -> Match? {
   var found = Match {}, at: Size = 0
   for part in @parts {
+    from = at
     match part {
       :year => (found.year, at) = (try (try text.slice(at, at + 4)).parse_digits(10), at + 4)
       :month => (found.month, at) = (try two_digits(text, at), at + 2)
@@ -88,6 +136,8 @@ pub fn Template.read(self, text: [u8]) -> Match? {
       :any_byte => if (try text.get(at)) == '\n' { return none } else { at += 1 }
       :byte(byte) => if text.get(at) == byte { at += 1 } else { return none }
     }
+
+    visit(part, from, at)
   }
 
   found
