@@ -1,17 +1,21 @@
 // Generates logs with every layout, and every kind of disorder.
 import random { Rng }
-import time
+import zone
 import ./clocks { Correction, Lines }
 import ./logs { Settings }
 import ./shifts { Shift }
 import ./stamps { Format, Layout }
+import ./templates
+import ./years
 
 // `format` is as the command line spells it.
 pub data Sample { text: Text, settings: Settings, format: Text }
 
 // The options that give a log with this name its settings.
 pub fn Sample.options(self, name: Str) -> Text {
-  var text = " --format {name}={@format} --after {name}={@settings.layout.marker}"
+  layout = @settings.layout
+  var text = " --format '{name}={@format}' --after {name}={layout.marker}"
+  if layout.start is some(start) { text.add(" --year {name}={start.year}") }
   for Correction { lines, shift } in @settings.corrections {
     nanos = i128(shift.micros) * 1000 + shift.nanos
     amount = "{if nanos < 0 { "-" } else { "" }}{nanos.abs() / 1000}us{nanos.abs() % 1000}ns"
@@ -22,14 +26,20 @@ pub fn Sample.options(self, name: Str) -> Text {
 }
 
 const second = 1_000_000_000
-const start = 1_799_229_590 * second
+
+// Logs are drawn around these times, in seconds.
+const occasions = [
+  1_799_229_590,  // an ordinary day
+  1_798_761_600,  // New Year 2027
+  1_835_481_600,  // the end of 29 February 2028
+]
 
 type Shape = ordered | jittered | bursty | straggling | jumping | reversed | shuffled
 
-// Returns nanoseconds since 1970, for entries that are `gap` apart.
+// Returns nanoseconds since the log began, for entries that are `gap` apart.
 fn time_of(shape: Shape, index: Int, count: Int, gap: Int, edit rng: Rng) -> Int {
   jitter = rng.below(5 * gap + 1)
-  start + match shape {
+  match shape {
     :ordered => index * gap
     :jittered => index * gap - jitter
     :bursty => (if index % 90 < 20 { index - 40 } else { index }) * gap - jitter
@@ -42,13 +52,23 @@ fn time_of(shape: Shape, index: Int, count: Int, gap: Int, edit rng: Rng) -> Int
 
 fn pick<T: Copy>(choices: [T], edit rng: Rng) -> T { choices[rng.below(choices.size)] }
 
-type Notation = iso | unix | apache
+// What's written before the fraction and after it is as for strftime.
+table Notation | option: Str              | before: Str          | after: Str {
+  iso          | "iso"                    | "%Y-%m-%dT%H:%M:%S"  | ""
+  unix         | "unix"                   | "%s"                 | ""
+  apache       | "apache"                 | "%d/%b/%Y:%H:%M:%S"  | ""
+  syslog       | "%b %d %H:%M:%S"         | "%b %e %H:%M:%S"     | ""
+  error_log    | "[%a %b %d %H:%M:%S %Y]" | "[%a %b %d %H:%M:%S" | " %Y]"
+  kubernetes   | "%?%m%d %H:%M:%S"        | "?%m%d %H:%M:%S"     | ""
+  day_last     | "%H:%M:%S%?%m/%d"        | "%H:%M:%S"           | "?%m/%-d"
+}
 
 fn Notation.format(self) -> Format {
   match self {
     :iso => :iso
     :unix => :unix
     :apache => :apache
+    else => :template(templates.parse(@option) catch _ { panic("it's a pattern") })
   }
 }
 
@@ -68,22 +88,20 @@ fn any_style(edit rng: Rng) -> Style {
   Style { digits: pick([0, 1, 3, 3, 6, 7, 9, 9, 11], edit rng), zone }
 }
 
-fn stamp(nanos: Int, format: Notation, style: Style) -> Text {
-  iso = time.format_ms(Moment.from_seconds(nanos / second))
+fn stamp(nanos: Int, notation: Notation, style: Style, edit rng: Rng) -> Text {
+  if notation is :unix and style.digits == 9 { return "{nanos}{style.zone}" }
   digits = "{(nanos % second).zero_pad(9)}77"[..style.digits]
   fraction = if digits.is_empty() { "" } else { ".{digits}" }
-  match format {
-    :iso => "{iso[..19]}{fraction}{style.zone}"
-    :unix if style.digits == 9 => "{nanos}{style.zone}"
-    :unix => "{nanos / second}{fraction}{style.zone}"
-    :apache => "{iso[8..10]}/Jan/{iso[..4]}:{iso[11..19]}{fraction}{style.zone}"
-  }
+  any_byte = pick(["I", "I", "I", "E", "w", " ", "-"], edit rng)
+  pattern = "{notation.before}{fraction}{notation.after}".replace("?", any_byte)
+  zone.format(pattern, Moment.from_seconds(nanos / second)) + style.zone
 }
 
 pub fn any_log(count: Size, edit rng: Rng) -> Sample {
   shape = pick(Shape.all, edit rng)
   gap = pick([0, 300, 10_800_000, 10_800_000, 200_000_000, 40 * second, 90 * second], edit rng)
-  format = pick(Notation.all, edit rng)
+  notation = pick(Notation.all[..pick([3, Notation.all.size], edit rng)], edit rng)
+  began = pick(occasions, edit rng) * second - pick([0, rng.below(count + 1)], edit rng) * gap
   marker = pick(["", "", "[", "ts=", "a_marker_that_is_too_long_for_one_vector_to_hold:"], edit rng)
   usual = any_style(edit rng)
   var text = if count > 0 and rng.below(4) == 0 { "a heading\n\n" } else { "" }
@@ -93,8 +111,8 @@ pub fn any_log(count: Size, edit rng: Rng) -> Sample {
       text.add("{"t=s ".repeat(pick([0, 1, 2, 15, 40], edit rng))}{marker}")
     }
 
-    if rng.below(30) == 0 { text.push('[') }
-    text.add(stamp(time_of(shape, index, count, gap, edit rng), format, style))
+    if rng.below(30) == 0 and notation is not :error_log { text.push('[') }
+    text.add(stamp(began + time_of(shape, index, count, gap, edit rng), notation, style, edit rng))
     text.add("{"x".repeat(pick([0, 3, 30, 120, 300], edit rng))}{index}\n")
     if rng.below(10) == 0 {
       text.add(pick(["\tat ts=main\n", "\n\n\n", "2027 [\r\n"], edit rng))
@@ -109,13 +127,11 @@ pub fn any_log(count: Size, edit rng: Rng) -> Sample {
     Correction { lines: Lines { first, last: first + rng.below(count + 1) }, shift }
   })
 
+  var layout = Layout { format: notation.format(), marker }
+  if layout.format.needs_year() { layout.start = years.Start { year: 2028 } }
   Sample {
     text,
-    settings: Settings {
-      jump_threshold: 1m,
-      corrections,
-      layout: Layout { format: format.format(), marker },
-    },
-    format: format.name,
+    settings: Settings { jump_threshold: 1m, corrections, layout },
+    format: notation.option,
   }
 }

@@ -10,14 +10,15 @@ import ./report
 import ./sharing
 import ./stamps { Layout }
 import ./surveys { Band, Lag, Survey }
+import ./years
 
 pub fn entries_of(text: [u8], source: Size, settings: Settings) -> List<Entry> {
-  var parser = stamps.Parser.new(settings.layout)
   var detector = jumps.Detector.new(settings.jump_threshold)
   var found = List<Entry>(), heading = List<u8>(), offset = 0
-  var has_short_zones: Bool? = none
+  var has_short_zones: Bool? = none, first: Instant? = none
   for index, line in text.split_inclusive('\n') {
-    if parser.parse(line) is some(parsed) {
+    if as_written(line, settings.layout, first) is some(parsed) {
+      if first is none { first = parsed }
       zone = short_zone(line, settings.layout)
       if has_short_zones is none { has_short_zones = zone is not none }
       hours = if has_short_zones == true { zone else 0 } else { 0 }
@@ -44,6 +45,25 @@ pub fn entries_of(text: [u8], source: Size, settings: Settings) -> List<Entry> {
   found
 }
 
+// Where the format has no year, this tries each until one is within the log's twelve months.
+fn as_written(line: [u8], layout: Layout, first: Instant?) -> Instant? {
+  given = layout.start?.year else return parse_in(none, line, layout)
+  began = month_of(first else return parse_in(years.Start { year: given }, line, layout))
+  [given - 1, given, given + 1]
+    .filter_map(year => parse_in(years.Start { year }, line, layout))
+    .first_where(stamp => began - 1 <= month_of(stamp) < began + 11)
+}
+
+fn parse_in(start: years.Start?, line: [u8], layout: Layout) -> Instant? {
+  var parser = stamps.Parser.new(Layout { ..layout, start })
+  parser.parse(line)
+}
+
+fn month_of(stamp: Instant) -> Int {
+  date = time.date(Moment.epoch() + stamp.micros * 1us)
+  12 * date.year + date.month
+}
+
 fn corrected(stamp: Instant, line: Size, corrections: [Correction]) -> Instant {
   var nanos = i128(stamp.micros) * 1000 + stamp.nanos
   for Correction { lines, shift } in corrections {
@@ -55,7 +75,7 @@ fn corrected(stamp: Instant, line: Size, corrections: [Correction]) -> Instant {
 
 // The hours of a timestamp's short zone, found without the parser.
 fn short_zone(line: [u8], layout: Layout) -> Int? {
-  if layout.format is :unix { return none }
+  if layout.format is not :iso | :apache { return none }
   marked = line[try line.find_bytes(layout.marker)..][layout.marker.size..]
   stamp = marked[try marked.find_where(byte => byte.is_digit())..]
   var rest = stamp[if layout.format is :iso { 19 } else { 20 }..]
