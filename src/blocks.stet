@@ -8,6 +8,7 @@ import ./jumps { Jump }
 import ./logs { Log }
 import ./scanning { Scanner }
 import ./spans { Buffer, Spans }
+import ./zones { Reading }
 
 // The first pass reads this many blocks' worth of bytes at a time.
 const blocks_per_read = 8
@@ -28,7 +29,7 @@ pub type Cutter {
 // The buffer has room for one read and the start of a block, until blocks outgrow `least` bytes.
 pub fn Cutter.new(log: Log, least: Size) -> Cutter {
   Cutter {
-    scanner: Scanner.new(log, 1),
+    scanner: Scanner.new(log, 1, :earlier),
     buffer: Buffer.for_text(min((blocks_per_read + 3) * least, log.size)),
   }
 }
@@ -96,7 +97,8 @@ fn Cutter.read_more(edit self, log: Log, bytes: Size) {
 
 // `start` is the block's offset in its log, and `line` is its first line. Any of its entries that
 // are earlier than its floor are in the side sort, and none is in a later microsecond than
-// `latest`.
+// `latest`. If it has times from a repeated hour, the first takes `first_reading`, and the rest
+// follow from that.
 pub data Block {
   start: Size,
   line: Size,
@@ -106,6 +108,7 @@ pub data Block {
   checksum: u32,
   floor_nanos: ShortNanos,
   bands: FarthestBands,
+  first_reading: Reading,
 }
 
 // The bands of the two longest distances that the gauge measured in a block.
@@ -147,7 +150,8 @@ pub fn Index.block_bytes(self, least: Size) -> Size {
 pub data Measures { extent: Extent, bands: FarthestBands }
 
 // Lists the cutter's current block.
-pub fn Index.add(edit self, cutter: Cutter, measures: Measures) {
+pub fn Index.add(edit self, edit cutter: Cutter, measures: Measures) {
+  first_reading = cutter.scanner.first_reading_from(cutter.spans().lines[0])
   spans = cutter.spans()
   (start, size) = (spans.starts[0], spans.text_size())
   @jumps.add_block(spans.from(@headings_in(@blocks.size)), cutter.offset)
@@ -159,6 +163,7 @@ pub fn Index.add(edit self, cutter: Cutter, measures: Measures) {
     latest: measures.extent.latest.micros,
     count: u32(spans.count()),
     bands: measures.bands,
+    first_reading,
     checksum: crc.crc32c(0, cutter.buffer.text[start..start + size]),
   })
 }
@@ -200,7 +205,7 @@ pub fn Index.read(self, log: Log, number: Size, edit buffer: Buffer) -> List<Jum
   log.read(block.start, edit text)
   if crc.crc32c(0, text) != block.checksum { fail log.unusable(:changed) }
 
-  var scanner = Scanner.new(log, block.line)
+  var scanner = Scanner.new(log, block.line, block.first_reading)
   scanner.scan(edit buffer, from)
   scanner.finish(edit buffer)
   @jumps.jumps_in(buffer.spans().from(first + @headings_in(number)), block.start - from)

@@ -86,7 +86,7 @@ fn Log.find_first_stamp(self) -> FirstStamp {
   var lines = @file.reader(max_bytes: @size)
   var layout = Layout { ..@settings.layout, reads_short_zones: false }
   if edit layout.start is some(start) { start.month = none }
-  var parser = stamps.Parser.new(layout)
+  var parser = stamps.Parser.new(Layout { ..layout, zone: none })
   var number = 1
   while lines.read_until('\n') is some(line) {
     if parser.parse(line) is some(written) {
@@ -95,7 +95,8 @@ fn Log.find_first_stamp(self) -> FirstStamp {
         start.month = time.date(Moment.epoch() + written.micros * 1us).month
       }
 
-      // Like any zone, a short one can take the time out of range, and then it begins no entry.
+      // Any zone, even a short one or the log's, can take the time out of range, and then it begins
+      // no entry.
       var zoned = stamps.Parser.new(layout)
       if zoned.parse(line) is some(stamp) {
         return FirstStamp {

@@ -591,3 +591,175 @@ test "--year is four digits, for just the formats that have none" with scenarios
     }
   })
 }
+
+test "a server's logs are merged as they are" with scenarios {
+  with_tool(() => {
+    write_file(
+      "syslog",
+      """
+        Dec 31 23:59:58 web1 sshd[22]: accepted
+        Jan  1 00:00:03 web1 kernel: oom-killer
+          pid 812 (java)
+        Dec 31 23:59:59 web1 cron[9]: late
+        Jan 1 00:00:06.25 web1 systemd[1]: restarted
+
+        """,
+    )
+    write_file(
+      "error.log",
+      """
+        [Thu Dec 31 18:00:02.123456 2026] [proxy:error] timeout
+        [Thu Dec 31 18:00:04.000001 2026] [proxy:error] refused
+
+        """,
+    )
+    write_file(
+      "kubelet.log",
+      """
+        I1231 23:00:01.500000    1 pod.go:1] probing
+        E1231 23:00:05.000000    1 pod.go:2] probe failed
+
+        """,
+    )
+    write_file(
+      "redis.log",
+      """
+        7:M 01 Jan 2027 04:30:00.100 * saving
+        8:C 01 Jan 2027 04:30:03.000 * saved
+
+        """,
+    )
+    expected = """
+      2026-12-31T22:59:58.000000000Z\tsyslog:1\tDec 31 23:59:58 web1 sshd[22]: accepted
+      2026-12-31T22:59:59.000000000Z\tsyslog:4\tDec 31 23:59:59 web1 cron[9]: late
+      2026-12-31T23:00:00.100000000Z\tredis.log:1\t7:M 01 Jan 2027 04:30:00.100 * saving
+      2026-12-31T23:00:01.500000000Z\tkubelet.log:1\tI1231 23:00:01.500000    1 pod.go:1] probing
+      2026-12-31T23:00:02.123456000Z\terror.log:1\t[Thu Dec 31 18:00:02.123456 2026] [proxy:error] timeout
+      2026-12-31T23:00:03.000000000Z\tsyslog:2\tJan  1 00:00:03 web1 kernel: oom-killer
+        pid 812 (java)
+      2026-12-31T23:00:03.000000000Z\tredis.log:2\t8:C 01 Jan 2027 04:30:03.000 * saved
+      2026-12-31T23:00:04.000001000Z\terror.log:2\t[Thu Dec 31 18:00:04.000001 2026] [proxy:error] refused
+      2026-12-31T23:00:05.000000000Z\tkubelet.log:2\tE1231 23:00:05.000000    1 pod.go:2] probe failed
+      2026-12-31T23:00:06.250000000Z\tsyslog:5\tJan 1 00:00:06.25 web1 systemd[1]: restarted
+
+      """
+    arguments = [
+      "-q syslog --format syslog=syslog --year syslog=2026 --zone syslog=Europe/Berlin",
+      "error.log --format 'error.log=[%a %b %d %H:%M:%S %Y]' --zone error.log=America/New_York",
+      "kubelet.log --format 'kubelet.log=%?%m%d %H:%M:%S' --year kubelet.log=2026",
+      "redis.log --format 'redis.log=%? %d %b %Y %H:%M:%S' --after redis.log=:",
+      "--zone redis.log=Asia/Kolkata",
+    ]
+    expect run_command(arguments.join(" ")) == CommandResult { stdout: expected }
+  })
+}
+
+test "a repeated time takes the reading that's nearer to the last one" with scenarios {
+  with_tool(() => {
+    write_file(
+      "pg",
+      """
+        2026-10-25 02:59:57 CEST one
+        2026-10-25 02:59:59 CEST two
+        2026-10-25 02:00:01 CET four
+        2026-10-25 02:59:59.5 CEST three, late
+        2026-10-25 02:00:03 CET five
+        2026-10-25 02:00:04 CET six
+
+        """,
+    )
+    write_file("api", "2026-10-25T00:59:58Z before\n2026-10-25T01:00:02Z after\n")
+    expected = """
+      2026-10-25T00:59:57.000000000Z\tpg:1\t2026-10-25 02:59:57 CEST one
+      2026-10-25T00:59:58.000000000Z\tapi:1\t2026-10-25T00:59:58Z before
+      2026-10-25T00:59:59.000000000Z\tpg:2\t2026-10-25 02:59:59 CEST two
+      2026-10-25T00:59:59.500000000Z\tpg:4\t2026-10-25 02:59:59.5 CEST three, late
+      2026-10-25T01:00:01.000000000Z\tpg:3\t2026-10-25 02:00:01 CET four
+      2026-10-25T01:00:02.000000000Z\tapi:2\t2026-10-25T01:00:02Z after
+      2026-10-25T01:00:03.000000000Z\tpg:5\t2026-10-25 02:00:03 CET five
+      2026-10-25T01:00:04.000000000Z\tpg:6\t2026-10-25 02:00:04 CET six
+
+      """
+    arguments = "-q pg --zone pg=Europe/Berlin api"
+    expect run_command(arguments) == CommandResult { stdout: expected }
+  })
+}
+
+test "a tie takes the later reading, and other times and corrections play no part" with scenarios {
+  with_tool(() => {
+    write_file(
+      "cron",
+      """
+        Oct 25 01:30:00 a
+        Oct 25 02:00:00 b
+        Oct 25 02:30:00 c
+        Oct 25 02:00:00 d
+        Oct 25 00:10:00 very late
+        Oct 25 02:10:00 e
+        Oct 25 02:40:00 f
+        Oct 25 03:00:00 g
+
+        """,
+    )
+    expected = """
+      2026-10-24T22:10:00.000000000Z\tcron:5\tOct 25 00:10:00 very late
+      2026-10-24T23:00:00.000000000Z\tcron:4\tOct 25 02:00:00 d
+      2026-10-24T23:30:00.000000000Z\tcron:1\tOct 25 01:30:00 a
+      2026-10-25T00:00:00.000000000Z\tcron:2\tOct 25 02:00:00 b
+      2026-10-25T00:30:00.000000000Z\tcron:3\tOct 25 02:30:00 c
+      2026-10-25T01:10:00.000000000Z\tcron:6\tOct 25 02:10:00 e
+      2026-10-25T01:40:00.000000000Z\tcron:7\tOct 25 02:40:00 f
+      2026-10-25T02:00:00.000000000Z\tcron:8\tOct 25 03:00:00 g
+
+      """
+    options = "--format cron=syslog --year cron=2026 --zone cron=Europe/Berlin --clock cron:4-4=-2h"
+    expect run_command("-q --jump 1000d cron {options}") == CommandResult { stdout: expected }
+  })
+}
+
+test "a skipped time takes the old offset, and a time's own zone comes first" with scenarios {
+  with_tool(() => {
+    write_file(
+      "app",
+      """
+        2027-03-28 01:59:59 winter
+        2027-03-28 03:00:01 summer
+        2027-03-28 02:00:02 skipped
+        2027-03-28T01:00:03Z its own zone
+        2027-03-27T20:00:04-05:00 its own offset
+        2027-03-28 03:00:05 UTC is only a name
+
+        """,
+    )
+    write_file("unix", "1806195600 unaffected\n")
+    expected = """
+      2027-03-28T00:59:59.000000000Z\tapp:1\t2027-03-28 01:59:59 winter
+      2027-03-28T01:00:00.000000000Z\tunix:1\t1806195600 unaffected
+      2027-03-28T01:00:01.000000000Z\tapp:2\t2027-03-28 03:00:01 summer
+      2027-03-28T01:00:02.000000000Z\tapp:3\t2027-03-28 02:00:02 skipped
+      2027-03-28T01:00:03.000000000Z\tapp:4\t2027-03-28T01:00:03Z its own zone
+      2027-03-28T01:00:04.000000000Z\tapp:5\t2027-03-27T20:00:04-05:00 its own offset
+      2027-03-28T01:00:05.000000000Z\tapp:6\t2027-03-28 03:00:05 UTC is only a name
+
+      """
+    arguments = "-q app --zone app=Europe/Berlin unix --format unix=unix --zone unix=Europe/Berlin"
+    expect run_command(arguments) == CommandResult { stdout: expected }
+  })
+}
+
+test "an unknown zone is named" with scenarios {
+  with_tool(() => {
+    write_file("syslog", "Jan  6 10:00:00 web1 x\n")
+    name = each("Europe/Atlantis", "europe/berlin", "Europe", "../UTC", "+01:00", "")
+    expect run_command("syslog --format syslog=syslog --year syslog=2027 --zone syslog={name}")
+      == misuse("--zone syslog={name}: expected an IANA name, such as Asia/Tokyo")
+  })
+}
+
+test "a zone that takes a time out of range leaves it in the heading" with scenarios {
+  with_tool(() => {
+    write_file("a", "0000-01-01 00:00:00\n0000-01-01 00:00:00 -03\n0000-01-01 13:00:00\n")
+    expect times_in("a --zone a=Etc/GMT-9")
+      == ["0000-01-01T03:00:00", "0000-01-01T03:00:00", "0000-01-01T04:00:00"]
+  })
+}

@@ -2,6 +2,7 @@
 import cli
 import settings
 import time
+import tzdata
 import ./clocks { Correction, Lines }
 import ./logs { Settings }
 import ./shifts
@@ -17,6 +18,7 @@ pub data Options {
   // how a log writes times: iso (the default), unix, apache, syslog or a pattern like %m%d %H:%M:%S
   format: List<Text>,
   year: List<Text>,  // the year of a log's first timestamp, if its format has none
+  zone: List<Text>,  // a log's times are local to ZONE, as in db.log=Europe/Berlin
   after: List<Text>,  // a log's timestamps follow TEXT, and don't begin their lines
   jump: Threshold = 1m,  // the smallest step in time to note as a clock jump
   out: cli.File?,  // write the timeline to this file, in place of standard output
@@ -30,6 +32,7 @@ pub Options is cli.Cli {
   clock as "-c --clock LOG=SHIFT",
   format as "--format LOG=FORMAT",
   year as "--year LOG=YEAR",
+  zone as "--zone LOG=ZONE",
   after as "--after LOG=TEXT",
   out as "-o --out FILE",
   memory as "-m --memory SIZE",
@@ -88,6 +91,12 @@ pub fn Options.log_settings(self) -> List<Settings> {
     if each.layout.format.needs_year() and each.layout.start is none {
       fail Misuse { message: "{names[log]}: its format has no year, so it needs a --year" }
     }
+  }
+
+  for argument in @zone {
+    (log, name) = split_at_log("--zone", argument, names)
+    unknown = Misuse { message: "--zone {argument}: expected an IANA name, such as Asia/Tokyo" }
+    all[log].layout.zone = Frozen.of(tzdata.load(name) else fail unknown)
   }
 
   for argument in @after {

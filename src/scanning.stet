@@ -11,9 +11,13 @@ import ./patterns { Pattern, reach }
 import ./shifts { Shift }
 import ./spans { Buffer, Table }
 import ./stamps { Telltale }
+import ./zones { Reading }
 
 // Text is scanned in stretches that stay in the fastest cache.
 const stretch_bytes = 4096
+
+// Timestamps from repeated hours that all took one reading, with no other such between them.
+type Streak { reading: Reading, last_line: Size }
 
 // `line` is the number of the first line whose end hasn't been seen. `uncorrected` is the pattern
 // as it was learned.
@@ -25,6 +29,7 @@ pub type Scanner {
   pattern: Pattern? = none,
   uncorrected: ProofOnly<Pattern?> = proof_only(none),
   last_line_alike: Int = 0,
+  streaks: List<Streak> = [],
 }
   // The pattern has the corrections of every line that it may still be used for.
   claim if @pattern is some(pattern) {
@@ -36,9 +41,31 @@ pub type Scanner {
   }
 
 // The text has to begin with an entry, whose line this is.
-pub fn Scanner.new(log: Log, line: Size) -> Scanner {
+pub fn Scanner.new(log: Log, line: Size, first_reading: Reading) -> Scanner {
   layout = log.settings.layout
-  Scanner { log, parser: stamps.Parser.new(layout), telltale: layout.telltale(), line }
+  Scanner {
+    log,
+    parser: stamps.Parser.new(layout, first_reading),
+    telltale: layout.telltale(),
+    line,
+  }
+}
+
+// Returns the reading that a scanner has to start with, to read from this line on as this one did.
+// The lines above it are forgotten.
+pub fn Scanner.first_reading_from(edit self, line: Size) -> Reading {
+  @streaks.remove_range(0, @streaks.partition_point(streak => streak.last_line < line))
+  @streaks.first()?.reading else :earlier
+}
+
+// Records the reading of the timestamp that was just parsed, if it was in a repeated hour.
+fn Scanner.note_reading(edit self, line: Size) {
+  reading = @parser.choice.reading else return
+  if edit @streaks.last() is some(last) and last.reading == reading {
+    last.last_line = line
+  } else {
+    @streaks.push(Streak { reading, last_line: line })
+  }
 }
 
 // Takes in the lines that end after `from`, which is where the new part of the buffer starts.
@@ -56,13 +83,25 @@ pub fn Scanner.scan(edit self, edit buffer: Buffer, from: Size) {
     buffer.table.make_room(count)
     var done = 0
     while done < count {
+      entries_before = buffer.table.count
       done += @add_alike(buffer.text, base, ends[done..count], edit buffer.table)
+      if @parser.choice.reading is not none and buffer.table.count > entries_before {
+        @parse_last_entry(buffer)
+      }
+
       if done < count {
         @add_line(edit buffer, base + ends[done])
         done += 1
       }
     }
   }
+}
+
+// In a repeated hour, the parser has to know the last time that the pattern read in its place.
+fn Scanner.parse_last_entry(edit self, buffer: Buffer) {
+  last = buffer.table.count - 1
+  _ = @parser.parse(buffer.text[buffer.table.starts[last]..buffer.table.end()])
+  @note_reading(buffer.table.lines[last])
 }
 
 // Takes in the lines that the pattern can read, and returns how many there were.
@@ -119,6 +158,7 @@ fn Scanner.add_line(edit self, edit buffer: Buffer, end: Size) {
   if @line >= @log.first_line and @parser.parse(text) is some(stamp) {
     time = @log.corrected(stamp, @line)
     buffer.table.begin_entry(time, @line)
+    @note_reading(@line)
     @learn(text, stamp, shifts.between(stamp, time))
   } else if @line == 1 {
     // The lines above the first timestamp are an entry of their own, which borrows that time.
@@ -134,7 +174,12 @@ fn Scanner.learn(edit self, line: [u8], stamp: Instant, shift: Shift) {
 
   layout = @log.settings.layout
   marker_at = line.find_bytes(layout.marker) else panic("a timestamp follows its marker")
-  learned = patterns.learn(line[marker_at..], layout, stamp)
+  learned = if @parser.choice.holds_all_minute {
+    patterns.learn(line[marker_at..], layout, stamp)
+  } else {
+    none
+  }
+
   @uncorrected = proof_only(learned)
   @pattern = learned?.shifted(shift)
   @last_line_alike = clocks.last_line_alike(@line, @log.settings.corrections)

@@ -1,9 +1,11 @@
 // Recognizes the timestamp that begins an entry.
 import time
+import zone { Zone }
 import ./fields { minute_start, place_values, split_fraction, split_seconds, two_digits }
-import ./instant { Instant }
+import ./instant { Fraction, Instant }
 import ./templates { Template }
 import ./years
+import ./zones { Choice, Reading }
 
 pub const byte_order_mark: [u8; 3] = [0xef, 0xbb, 0xbf]
 const digits = ascii_set("0123456789")
@@ -21,14 +23,24 @@ pub fn Format.needs_year(self) -> Bool { self is :template(template) and not tem
 pub data Layout {
   format: Format = :iso,
   marker: Text = "",
+  zone: Frozen<Zone>? = none,
   start: years.Start? = none,
   reads_short_zones: Bool = false,
 }
 
 // Most lines are from the same minute as the one before, so the calendar is seldom needed.
-pub type Parser { layout: Layout, last_minute: Minute? = none }
+// `choice` is how the log's zone read the last timestamp that was parsed.
+pub type Parser {
+  layout: Layout,
+  local: zones.Reader?,
+  last_minute: Minute? = none,
+  pub readonly choice: Choice = Choice {},
+}
 
-pub fn Parser.new(take layout: Layout = Layout {}) -> Parser { Parser { layout } }
+// Give it a log's lines in order. The first time in a repeated hour takes `first_reading`.
+pub fn Parser.new(take layout: Layout = Layout {}, first_reading: Reading = :earlier) -> Parser {
+  Parser { local: layout.zone.map(rules => zones.Reader.new(rules, first_reading)), layout }
+}
 
 // Returns the time that a line gives, or none if the line doesn't begin an entry.
 pub fn Parser.parse(edit self, line: [u8]) -> Instant? {
@@ -36,8 +48,11 @@ pub fn Parser.parse(edit self, line: [u8]) -> Instant? {
   match @layout.format {
     :iso => @parse_iso(text)
     :unix => parse_unix(text)
-    :apache => parse_apache(text, @layout.reads_short_zones)
-    :template(template) => @parse_template(template, text)
+    :apache => @parse_apache(text)
+    :template(template) => {
+      found = try template.read(text)
+      @in_log_zone(try @layout.seconds_of(found), found.fraction)
+    }
   }
 }
 
@@ -94,7 +109,7 @@ fn parse_unix(text: [u8]) -> Instant? {
 }
 
 // Reads 06/Jan/2027:06:14:42, with an optional fraction and zone.
-fn parse_apache(text: [u8], reads_short_zones: Bool) -> Instant? {
+fn Parser.parse_apache(edit self, text: [u8]) -> Instant? {
   if text.size < 20 or [text[2], text[6], text[11], text[14], text[17]] != "//:::".bytes {
     return none
   }
@@ -102,21 +117,22 @@ fn parse_apache(text: [u8], reads_short_zones: Bool) -> Instant? {
   month = try fields.month_named(text[3..6])
   date = try time.Date.of(try text[7..11].parse_digits(10), month, try two_digits(text, 0))
   minute = try minute_start(date, try two_digits(text, 12), try two_digits(text, 15))
-  within_minute(minute, text[18..], reads_short_zones)
+  @within_minute(minute, text[18..])
 }
 
-fn Parser.parse_template(self, template: Template, text: [u8]) -> Instant? {
-  found = try template.read(text)
+// Returns a match's local time in seconds, if it's a possible one.
+fn Layout.seconds_of(self, found: templates.Match) -> Int? {
   month = try time.Month.of(found.month)
-  year = found.year else @layout.start?.year_of(month) else panic("a year is read or given")
+  year = found.year else @start?.year_of(month) else panic("a year is read or given")
   date = try time.Date.of(year, month, found.day)
-  Instant.of((try minute_start(date, found.hour, found.minute)) + found.second, found.fraction)
+  found.second + try minute_start(date, found.hour, found.minute)
 }
 
 // Reads 2027-01-06T06:14:42, with an optional fraction and zone.
 fn Parser.parse_iso(edit self, text: [u8]) -> Instant? {
   if text.size < 19 or text[16] != ':' { return none }
-  within_minute(try @iso_minute(text[..16]), text[17..], @layout.reads_short_zones)
+  minute = try @iso_minute(text[..16])
+  @within_minute(minute, text[17..])
 }
 
 fn Parser.iso_minute(edit self, text: [u8]) -> Int? {
@@ -138,14 +154,28 @@ fn Parser.iso_minute(edit self, text: [u8]) -> Int? {
   seconds
 }
 
-// Reads the seconds, fraction and zone that follow a minute. A time with no zone is in UTC.
-fn within_minute(local_start: Int, text: [u8], reads_short_zones: Bool) -> Instant? {
+// Reads the seconds, fraction and zone that follow a minute.
+fn Parser.within_minute(edit self, local_start: Int, text: [u8]) -> Instant? {
   (second, fraction, rest) = try split_seconds(text)
-  Instant.of(local_start + second - (zone_seconds(rest, reads_short_zones) else 0), fraction)
+  ahead = zone_seconds(rest, @layout.reads_short_zones)
+    else return @in_log_zone(local_start + second, fraction)
+
+  found = try Instant.of(local_start + second - ahead, fraction)
+  @choice = Choice {}
+  found
+}
+
+// Reads a time that has no zone of its own. It's in UTC if the log has none either.
+inline fn Parser.in_log_zone(edit self, seconds: Int, fraction: Fraction) -> Instant? {
+  edit local = @local else return Instant.of(seconds, fraction)
+  (found, choice) = try local.read(seconds, fraction)
+  @choice = choice
+  found
 }
 
 // Returns how far ahead of UTC the zone at the start of `text` is, if there is one.
 fn zone_seconds(text: [u8], reads_short_zones: Bool) -> Int? {
+  if text is ['Z' | 'z', ..] { return 0 }
   is_spaced = text.starts_with(" ")
   [sign, ..] = text[Int(is_spaced)..] else return none
   if sign is not '+' | '-' { return none }

@@ -27,7 +27,8 @@ pub fn survey(log: Log, block_bytes: Size) -> (Survey, Index) {
   var cutter = Cutter.new(log, block_bytes)
   var index = Index.new(log, block_bytes)
   while cutter.next_block(log, index.block_bytes(block_bytes)) {
-    index.add(cutter, surveyor.measure(cutter.spans()))
+    measures = surveyor.measure(cutter.spans())
+    index.add(edit cutter, measures)
   }
 
   log.check_first_time()
