@@ -2,6 +2,7 @@ import io
 import random
 import system { FakeDisk }
 import time
+import tzdata
 import ./entries { Entry }
 import ./incidents
 import ./logs { Settings, Unusable }
@@ -107,6 +108,20 @@ test "a 29 February above the first timestamp stays in the heading" {
   (line, day) = (heading.count("\n") + 1, 86_400)
   expect read_all(syslog_of("{heading}{first}{leap_day}", 1971), each(1, 64))
     == [(699 * day, 1, heading), (699 * day, line, first), (789 * day, line + 1, leap_day)]
+}
+
+// Each time is in minutes and seconds past 02:00, which Berlin's clocks showed twice that night.
+test "a repeated hour is read the same wherever the blocks end" {
+  times = ["40:00", "40:10", "40:50", "10:30", "10:40", "10:20", "40:30", "05:00", "05:01", "35:01"]
+  is_later = [false, false, false, true, true, true, false, true, true, true]
+  between = each("", "  at main\n", "2026-10-25 01:00:00 late\n", "2026-10-25 02:00:00Z\n")
+  io.save("log", times.map(at => "2026-10-25 02:{at} twice\n{between}").join(""))
+  layout = Layout { zone: tzdata.load("Europe/Berlin").map(rules => Frozen.of(rules)) }
+  log = logs.open("log", "log", 0, Settings { jump_threshold: 1m, layout })
+  for block_bytes in 1..250 {
+    repeated = read_all(log, block_bytes).filter(entry => entry.2.contains("twice"))
+    expect repeated.map(entry => entry.0 >= 1_792_890_000) == is_later
+  }
 }
 
 type ShortLog = List<(Bool, u8)> where it.size <= 6

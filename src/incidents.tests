@@ -1,6 +1,7 @@
 // Generates logs with every layout, and every kind of disorder.
 import random { Rng }
-import zone
+import tzdata
+import zone { Zone }
 import ./clocks { Correction, Lines }
 import ./logs { Settings }
 import ./shifts { Shift }
@@ -16,6 +17,7 @@ pub fn Sample.options(self, name: Str) -> Text {
   layout = @settings.layout
   var text = " --format '{name}={@format}' --after {name}={layout.marker}"
   if layout.start is some(start) { text.add(" --year {name}={start.year}") }
+  if layout.zone?.name() is some(place) { text.add(" --zone {name}={place}") }
   for Correction { lines, shift } in @settings.corrections {
     nanos = i128(shift.micros) * 1000 + shift.nanos
     amount = "{if nanos < 0 { "-" } else { "" }}{nanos.abs() / 1000}us{nanos.abs() % 1000}ns"
@@ -27,12 +29,17 @@ pub fn Sample.options(self, name: Str) -> Text {
 
 const second = 1_000_000_000
 
-// Logs are drawn around these times, in seconds.
-const occasions = [
-  1_799_229_590,  // an ordinary day
-  1_798_761_600,  // New Year 2027
-  1_835_481_600,  // the end of 29 February 2028
-]
+// Logs are drawn around these times, and most of them in these zones.
+table Occasion         | seconds: Int   | zone: Str {
+  ordinary             | 1_799_229_590  | "Asia/Kolkata"
+  new_year             | 1_798_761_600  | "Europe/London"
+  leap_day             | 1_835_481_600  | "America/New_York"
+  forward              | 1_806_195_600  | "Europe/Berlin"
+  back                 | 1_792_890_000  | "Europe/Berlin"
+  back_by_half_an_hour | 1_806_764_400  | "Australia/Lord_Howe"
+  back_by_3m58s        | -2_717_650_800 | "America/New_York"
+  forward_by_44m30s    | 63_593_070     | "Africa/Monrovia"
+}
 
 type Shape = ordered | jittered | bursty | straggling | jumping | reversed | shuffled
 
@@ -75,7 +82,9 @@ fn Notation.format(self) -> Format {
 // How a log writes what follows the seconds.
 type Style { digits: Int, zone: Text }
 
-const zones: List<Text> = ["Z ", " ", "+00:00 ", " +0000] ", " - ", "-00 ", ",", ".", " -0100 "]
+const zones: List<Text> = [
+  "Z ", "z", " ", " ", " ", " CET ", "+00:00 ", " +0000] ", " - ", "-00 ", ",", ".", " -0100 ",
+]
 
 // A short zone, or something that looks much like one.
 fn any_short_zone(edit rng: Rng) -> Text {
@@ -88,20 +97,28 @@ fn any_style(edit rng: Rng) -> Style {
   Style { digits: pick([0, 1, 3, 3, 6, 7, 9, 9, 11], edit rng), zone }
 }
 
-fn stamp(nanos: Int, notation: Notation, style: Style, edit rng: Rng) -> Text {
+fn stamp(nanos: Int, notation: Notation, style: Style, rules: Zone, edit rng: Rng) -> Text {
   if notation is :unix and style.digits == 9 { return "{nanos}{style.zone}" }
-  digits = "{(nanos % second).zero_pad(9)}77"[..style.digits]
+  digits = "{nanos.floor_mod(second).zero_pad(9)}77"[..style.digits]
   fraction = if digits.is_empty() { "" } else { ".{digits}" }
   any_byte = pick(["I", "I", "I", "E", "w", " ", "-"], edit rng)
   pattern = "{notation.before}{fraction}{notation.after}".replace("?", any_byte)
-  zone.format(pattern, Moment.from_seconds(nanos / second)) + style.zone
+  rules.format(pattern, Moment.from_seconds(nanos.floor_div(second))) + style.zone
 }
 
 pub fn any_log(count: Size, edit rng: Rng) -> Sample {
   shape = pick(Shape.all, edit rng)
   gap = pick([0, 300, 10_800_000, 10_800_000, 200_000_000, 40 * second, 90 * second], edit rng)
   notation = pick(Notation.all[..pick([3, Notation.all.size], edit rng)], edit rng)
-  began = pick(occasions, edit rng) * second - pick([0, rng.below(count + 1)], edit rng) * gap
+
+  // A unix time has ten digits.
+  occasion = pick(
+    Occasion.all.filter(each => notation is not :unix or each.seconds >= 1_000_000_000),
+    edit rng,
+  )
+  local = if rng.below(3) == 0 { none } else { tzdata.load(occasion.zone) }
+  rules = local else Zone.new_utc()
+  began = occasion.seconds * second - pick([0, rng.below(count + 1)], edit rng) * gap
   marker = pick(["", "", "[", "ts=", "a_marker_that_is_too_long_for_one_vector_to_hold:"], edit rng)
   usual = any_style(edit rng)
   var text = if count > 0 and rng.below(4) == 0 { "a heading\n\n" } else { "" }
@@ -112,7 +129,9 @@ pub fn any_log(count: Size, edit rng: Rng) -> Sample {
     }
 
     if rng.below(30) == 0 and notation is not :error_log { text.push('[') }
-    text.add(stamp(began + time_of(shape, index, count, gap, edit rng), notation, style, edit rng))
+    text.add(
+      stamp(began + time_of(shape, index, count, gap, edit rng), notation, style, rules, edit rng)
+    )
     text.add("{"x".repeat(pick([0, 3, 30, 120, 300], edit rng))}{index}\n")
     if rng.below(10) == 0 {
       text.add(pick(["\tat ts=main\n", "\n\n\n", "2027 [\r\n"], edit rng))
@@ -127,8 +146,14 @@ pub fn any_log(count: Size, edit rng: Rng) -> Sample {
     Correction { lines: Lines { first, last: first + rng.below(count + 1) }, shift }
   })
 
-  var layout = Layout { format: notation.format(), marker }
-  if layout.format.needs_year() { layout.start = years.Start { year: 2028 } }
+  var layout = Layout {
+    format: notation.format(),
+    marker,
+    zone: local.map(each => Frozen.of(each)),
+  }
+
+  year = rules.to_local(Moment.from_seconds(began.floor_div(second))).date.year
+  if layout.format.needs_year() { layout.start = years.Start { year } }
   Sample {
     text,
     settings: Settings { jump_threshold: 1m, corrections, layout },

@@ -1,6 +1,7 @@
 // These tests run the real main on a simulated machine.
 import random
 import time
+import tzdata
 import server/scenarios { CommandResult, check_all_or_nothing, read_file, run_command, write_file }
 import ./entries { Entry }
 import ./incidents
@@ -761,5 +762,35 @@ test "a zone that takes a time out of range leaves it in the heading" with scena
     write_file("a", "0000-01-01 00:00:00\n0000-01-01 00:00:00 -03\n0000-01-01 13:00:00\n")
     expect times_in("a --zone a=Etc/GMT-9")
       == ["0000-01-01T03:00:00", "0000-01-01T03:00:00", "0000-01-01T04:00:00"]
+  })
+}
+
+// This knows the true times, and nothing of how years and readings are chosen.
+test "a log in true order gets its true times, and spills nothing" (seed: u16, bits: BlockBits)
+    with scenarios {
+  grain = Grain { cores: 1 + seed % 4, block_bytes: 1 << bits }
+  scenarios.run(() => straighten(grain), autostart: false, () => {
+    var rng = random.new(seed)
+    name =
+      ["Europe/Berlin", "America/Havana", "Australia/Lord_Howe", "Antarctica/Troll"][rng.below(4)]
+    rules = tzdata.load(name) else panic("it's a zone")
+    new_year = rules.start_of_day(time.Date { year: 2027 + rng.below(20), month: 1, day: 1 })
+    first_change = rules.next_change(new_year) else panic("its clocks change")
+    second_change = rules.next_change(first_change) else panic("they change back")
+    event = [new_year, first_change, second_change][rng.below(3)]
+
+    var moment = event - 2h - rng.below(600) * 1s - 1s, text = "", expected = ""
+    year = rules.to_local(moment).date.year
+    for line in 1..250 {
+      entry = rules.format("%b %e %H:%M:%S.%3f web1\n", moment)
+      text.add(entry)
+      expected.add("{time.format_ms(moment)[..23]}000000Z\ta:{line}\t{entry}")
+      moment += rng.below([1, 20_000, 20_000, 600_000][rng.below(4)]) * 1ms
+    }
+
+    write_file("a", text)
+    ran = run_command("a -m 0 --jump 10m --format a=syslog --year a={year} --zone a={name}")
+    expect ran.stdout == expected
+    expect ran.stderr.ends_with("in order\n  window: 0 B\n  spilled: 0\n")
   })
 }

@@ -1,6 +1,7 @@
 // The plain version of the program, which takes a line at a time and holds everything in memory.
 // Tests compare the fast one with it, so it mustn't share the code that was tuned.
 import time
+import zone { LocalTime, Zone }
 import ./clocks { Correction }
 import ./entries { Entry, Key }
 import ./instant { Instant }
@@ -15,14 +16,20 @@ import ./years
 pub fn entries_of(text: [u8], source: Size, settings: Settings) -> List<Entry> {
   var detector = jumps.Detector.new(settings.jump_threshold)
   var found = List<Entry>(), heading = List<u8>(), offset = 0
-  var has_short_zones: Bool? = none, first: Instant? = none
+  var has_short_zones: Bool? = none, first: Instant? = none, last_repeated: Instant? = none
   for index, line in text.split_inclusive('\n') {
     if as_written(line, settings.layout, first) is some(parsed) {
       if first is none { first = parsed }
-      zone = short_zone(line, settings.layout)
-      if has_short_zones is none { has_short_zones = zone is not none }
-      hours = if has_short_zones == true { zone else 0 } else { 0 }
-      stamp = Instant { ..parsed, micros: parsed.micros - hours * 3_600_000_000 }
+      short = short_zone(line, settings.layout)
+      if has_short_zones is none { has_short_zones = short is not none }
+      stamp = if has_short_zones == true and short is some(hours) {
+        Instant { ..parsed, micros: parsed.micros - hours * 3_600_000_000 }
+      } else if settings.layout.zone is some(rules) and is_local(line, settings.layout) {
+        in_zone(parsed, rules.value, edit last_repeated)
+      } else {
+        parsed
+      }
+
       at = corrected(stamp, index + 1, settings.corrections)
       key = Key { time: at, source, line: index + 1 }
       if not heading.is_empty() {
@@ -55,13 +62,32 @@ fn as_written(line: [u8], layout: Layout, first: Instant?) -> Instant? {
 }
 
 fn parse_in(start: years.Start?, line: [u8], layout: Layout) -> Instant? {
-  var parser = stamps.Parser.new(Layout { ..layout, start })
+  var parser = stamps.Parser.new(Layout { ..layout, start, zone: none })
   parser.parse(line)
 }
 
 fn month_of(stamp: Instant) -> Int {
   date = time.date(Moment.epoch() + stamp.micros * 1us)
   12 * date.year + date.month
+}
+
+fn in_zone(written: Instant, rules: Zone, edit last_repeated: Instant?) -> Instant {
+  shown = Moment.from_seconds(written.micros.floor_div(1_000_000))
+  match rules.to_moment(LocalTime { date: time.date(shown), time: time.time_of_day(shown) }) {
+    :unique(only) | :skipped(_, only) => moved(written, only - shown)
+    :ambiguous(first, second) => {
+      (earlier, later) = (moved(written, first - shown), moved(written, second - shown))
+      is_later = last_repeated is some(last)
+        and last.nanos_since(later).abs() <= last.nanos_since(earlier).abs()
+      chosen = if is_later { later } else { earlier }
+      last_repeated = chosen
+      chosen
+    }
+  }
+}
+
+fn moved(stamp: Instant, by: Duration) -> Instant {
+  Instant { ..stamp, micros: stamp.micros + by.micros() }
 }
 
 fn corrected(stamp: Instant, line: Size, corrections: [Correction]) -> Instant {
@@ -73,14 +99,42 @@ fn corrected(stamp: Instant, line: Size, corrections: [Correction]) -> Instant {
   Instant { micros: Int(nanos.floor_div(1000)), nanos: Int(nanos.floor_mod(1000)) }
 }
 
-// The hours of a timestamp's short zone, found without the parser.
-fn short_zone(line: [u8], layout: Layout) -> Int? {
+// What follows the seconds and the fraction of a time that may have a zone.
+fn after_time(line: [u8], layout: Layout) -> [u8]? {
+  from line
+
   if layout.format is not :iso | :apache { return none }
   marked = line[try line.find_bytes(layout.marker)..][layout.marker.size..]
   stamp = marked[try marked.find_where(byte => byte.is_digit())..]
   var rest = stamp[if layout.format is :iso { 19 } else { 20 }..]
   if rest is ['.' | ',', '0'..='9', ..] { rest = rest[rest.skip(1, ascii_set("0123456789"))..] }
+  rest
+}
 
+// Whether a timestamp has neither a Z nor a full zone, found without the parser.
+fn is_local(line: [u8], layout: Layout) -> Bool {
+  rest = after_time(line, layout) else return layout.format is not :unix
+  if rest is ['Z' | 'z', ..] { return false }
+  form = rest.first_items(8)
+    .map(byte => if byte.is_digit() { '0' } else if byte == '-' { '+' } else { byte })
+  digits = rest.first_items(8).filter(byte => byte.is_digit())
+  fitting = ["+00", "+0000", "+00:00", " +0000", " +00:00"].last_where(
+    each => form.starts_with(each)
+  ) else return true
+  (hours, minutes) =
+    (digits[..2].to_int(), if fitting == "+00" { 0 } else { digits[2..4].to_int() })
+  is_real = if fitting.starts_with(" ") {
+    hours is some(0..=14) and minutes is some(0 | 15 | 30 | 45)
+  } else {
+    hours is some(0..=23) and minutes is some(0..=59)
+  }
+
+  form.get(fitting.size) == '0' or not is_real
+}
+
+// The hours of a timestamp's short zone, found without the parser.
+fn short_zone(line: [u8], layout: Layout) -> Int? {
+  rest = try after_time(line, layout)
   if rest is not [' ', '+' | '-', '0'..='9', '0'..='9', ..] { return none }
   (hours, after) = (try rest[1..4].to_int(), rest[4..])
   is_full = [":00", ":15", ":30", ":45"].any(minutes => after.starts_with(minutes))
