@@ -21,6 +21,14 @@ for name, time_of in SHAPES.items():
         is_nearly_ordered = name in ("ordered", "straggling")
         check(name, memory, cores, NEARLY_ORDERED if is_nearly_ordered else limit(memory, cores))
 
+# This log is in order, and runs through the hour that Berlin's clocks showed twice.
+with open("log", "wb") as log:
+    for i in range(COUNT):
+        minute, second = divmod(i * 7200 // COUNT % 3600, 60)
+        log.write(b"Oct 25 02:%02d:%02d %s\n" % (minute, second, b"x" * 83))
+LOCAL = ["--format", "log=syslog", "--year", "log=2026", "--zone", "log=Europe/Berlin"]
+check("local time", 64 * MB, CORES, NEARLY_ORDERED, LOCAL)
+
 # These sizes fill the windows' pages worst.
 for size in [1350, 2000, 4060]:
     count = 120 * MB // size

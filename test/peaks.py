@@ -22,10 +22,10 @@ CORES = sorted(os.sched_getaffinity(0))[:4]
 failures = []
 
 
-def peak_memory(memory, cores):
+def peak_memory(memory, cores, options):
     """A child's peak starts at its parent's size, so this script must stay small."""
     os.sched_setaffinity(0, cores)
-    command = [os.environ["PROGRAM"], "log", "-q", "--format", "log=unix", "-m", str(memory)]
+    command = [os.environ["PROGRAM"], "log", "-q", *options, "-m", str(memory)]
     discard = (os.POSIX_SPAWN_OPEN, 1, os.devnull, os.O_WRONLY, 0)
     environment = {**os.environ, "TMPDIR": os.getcwd()}
     child = os.posix_spawn(command[0], command, environment, file_actions=[discard])
@@ -46,8 +46,8 @@ def write_log(entries):
             log.write(b"\n")
 
 
-def check(name, memory, cores, most):
-    peak = peak_memory(memory, cores)
+def check(name, memory, cores, most, options=("--format", "log=unix")):
+    peak = peak_memory(memory, cores, options)
     if peak > most:
         case = f"{name}, with {memory // MB}M on {len(cores)} cores"
         failures.append(f"{case}, took {peak // MB} MB, and may take {most // MB} MB")
