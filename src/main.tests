@@ -794,3 +794,12 @@ test "a log in true order gets its true times, and spills nothing" (seed: u16, b
     expect ran.stderr.ends_with("in order\n  window: 0 B\n  spilled: 0\n")
   })
 }
+
+// Liberia's clocks went from midnight to 00:44:30.
+test "the clocks may change in the middle of a minute" with scenarios {
+  with_tool(() => {
+    write_file("a", [30, 29, 31].map(second => "1972-01-07 00:44:{second} x\n").join(""))
+    expect times_in("a --jump 1h --zone a=Africa/Monrovia")
+      == ["1972-01-07T00:44:30", "1972-01-07T00:44:31", "1972-01-07T01:28:59"]
+  })
+}
