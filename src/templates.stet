@@ -122,11 +122,7 @@ inline fn Template.walk(self, text: [u8], visit: fn(Part, Size, Size)) -> Match?
       :month_name =>
         (found.month, at) = (try fields.month_named(try text.slice(at, at + 3)), at + 3)
       :day => (found.day, at) = try read_day(text, at)
-      :weekday => at = if weekdays.any(name => text[at..].starts_with(name)) {
-        at + 3
-      } else {
-        return none
-      }
+      :weekday => if starts_with_weekday(text[at..]) { at += 3 } else { return none }
       :hour => (found.hour, at) = (try two_digits(text, at), at + 2)
       :minute => (found.minute, at) = (try two_digits(text, at), at + 2)
       :second => {
@@ -142,6 +138,8 @@ inline fn Template.walk(self, text: [u8], visit: fn(Part, Size, Size)) -> Match?
 
   found
 }
+
+fn starts_with_weekday(text: [u8]) -> Bool { weekdays.any(name => text.starts_with(name)) }
 
 // Returns the day, and where it ends.
 fn read_day(text: [u8], at: Size) -> (Int, Size)? {
