@@ -6,6 +6,9 @@ SPEC.md is silent on these. Each has the answer that the program gives today.
   after it that have none. README.md lists the formats.
 - **What is a clock correction?** A fixed shift, for a whole log or for a range of its lines. A clock
   that drifts has to be corrected in steps.
+- **Which is a log's first timestamp, if it starts with a 29 February that its `--year` lacks?** That
+  time is impossible, so it's the next one. The lines above stay a heading, even if the twelve months
+  turn out to have a 29 February.
 - **What is "source position" across logs?** The log's place on the command line, and then the line.
 - **When does a clock "seem to have jumped"?** When corrected time takes a large step that isn't soon
   undone. A long silence looks the same as a jump forward, and is noted too.
@@ -32,8 +35,6 @@ SPEC.md is silent on these. Each has the answer that the program gives today.
   follow the seconds and a comma are a fraction, even in a CSV.
 - A pattern is matched from left to right, with no second try. So `%d` takes two digits if they're
   there, and `%S` takes any fraction. A line's newline isn't one of the bytes that `%?` matches.
-- A log's first timestamp is the first that's possible in its `--year`. A 29 February above it begins
-  no entry, even if the log's twelve months turn out to have one.
 - A time with no zone is in UTC, unless its log has a `--zone`. Names such as CET and UTC are ignored.
 - A `--zone` name is case-sensitive. If a log is given several formats, years or zones, the last counts.
 - If its year or `--zone` takes a time out of the years 0000 to 9999, that line begins no entry.

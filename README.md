@@ -31,7 +31,9 @@ Standard error says how disordered each log was.
 | Option | What it does |
 |-|-|
 | `-c`, `--clock LOG=SHIFT` | Adds a shift such as `-1.5s`, `1h30m` or `-0.000012345s` to a log's times. `LOG:100-=SHIFT` starts at line 100, and `LOG:100-200=SHIFT` ends with line 200. Corrections add up exactly, and each has to be a whole number of nanoseconds. |
-| `--format LOG=FORMAT` | `iso` (`2027-01-06T10:00:00.5+01:00`, the default), `unix` (`1799229600.5`) or `apache` (`06/Jan/2027:10:00:00 +0100`). |
+| `--format LOG=FORMAT` | `iso` (`2027-01-06T10:00:00.5+01:00`, the default), `unix` (`1799229600.5`), `apache` (`06/Jan/2027:10:00:00 +0100`), `syslog` (`Jan  6 10:00:00`) or a pattern. |
+| `--year LOG=YEAR` | The year of the log's first timestamp, in four digits. A format with no year needs it, and any other refuses it. |
+| `--zone LOG=ZONE` | The log's times are local to an IANA zone, such as `Europe/Berlin`, and not in UTC. |
 | `--after LOG=TEXT` | Timestamps follow the first TEXT in a line, such as `"time":"` or `[`, and don't begin it. |
 | `--jump DURATION` | The smallest step to note as a jump. The default is `1m`. |
 | `-m`, `--memory SIZE` | What the windows and the side sort may hold. The default is `64M`. |
@@ -41,13 +43,49 @@ Standard error says how disordered each log was.
 
 It exits with 2 for a mistake on the command line, and with 1 if a file can't be used. If one of its own checks fails (see the last section), that's a bug, and it exits with 101.
 
+## Patterns
+A `--format` with a `%` in it is a pattern. It needs a month, day, hour, minute and second, once each, and at most one year. It reads no zone.
+
+| In a pattern | Matches |
+|-|-|
+| `%Y` | Four digits. |
+| `%m`, `%H`, `%M` | Two digits. |
+| `%S` | Two digits, with a fraction or a leap second as in `iso`. |
+| `%d` | Two digits, or else one, which may follow a space. |
+| `%b` | `Jan` to `Dec`. |
+| `%a` | `Mon` to `Sun`, whatever the date. |
+| `%?` | Any one byte of the line. |
+| `%%` | `%`. Anything else matches itself. |
+
+It's tried at the start of a line, or where `--after` says, and a `[` there is passed over unless the pattern begins with one. A line that doesn't match, or has an impossible time, begins no entry.
+
+| Log | Options |
+|-|-|
+| Syslog | `--format LOG=syslog --year LOG=2026`, where `syslog` stands for `%b %d %H:%M:%S` |
+| Apache's errors | `--format 'LOG=[%a %b %d %H:%M:%S %Y]'` |
+| Kubernetes | `--format 'LOG=%?%m%d %H:%M:%S' --year LOG=2026` |
+| Redis | `--format 'LOG=%? %d %b %Y %H:%M:%S' --after LOG=:` |
+
+## Years and local time
+`--year` is the year of the log's first timestamp, as its own calendar had it. The log is taken to cover twelve months, starting with the month before that timestamp's. So one that starts in December 2026 covers November 2026 to October 2027.
+
+With `--zone`, each timestamp that has no zone of its own is local time there, with the offset in force on its date. An offset, or a `Z` or `z` just after the time, is a zone of its own, but a name such as `CET` isn't. `unix` times are unaffected.
+- A time that the clocks skipped is read with the offset from before the change.
+- A time that they showed twice has two readings. The first such timestamp in a log takes the earlier. Each other takes the reading that's nearer to the one chosen for the last such timestamp above it, and the later on a tie.
+
+`--clock` is added after all this, and never changes which year or reading is chosen. So it can mend a log that's misread, which may happen if:
+- the log starts in a repeated hour.
+- it's silent there for half of that hour, or an entry there is late by half of it. Only timestamps with no zone of their own count. On Lord Howe Island, the repeated "hour" is 30 minutes.
+- it outlasts its twelve months.
+- the zone's rules have changed since the program was built. It has its own copy of IANA's database, which is version 2026f with today's Stet.
+
 ## Short zones
 PostgreSQL writes some zones as hours alone, as in `2027-01-06 13:00:00.123 +03`. A *short zone* follows an `iso` or `apache` time that has no other zone. It's a space, a sign and two digits from 00 to 14, with no digit or point next.
 
 If a log's first timestamp has a short zone, every short zone in that log is read as that many hours, and they may differ from line to line. In any other log, none is read. The text can't always tell a zone from a message, so a log whose first message begins like `-12 items` is misread: that entry, and each one that begins in the same way, is hours out.
 
 ## How it works
-1. **Measure** (src/surveys.stet). An entry *strays* as far as the memory that it takes to hold the entries above it that have later times. A window repairs it if it's at least that large. So one entry from the far future puts all the rest "out of order", though they stray very little. This pass also indexes each log in *blocks* that can be read by themselves.
+1. **Measure** (src/surveys.stet). An entry *strays* as far as the memory that it takes to hold the entries above it that have later times. A window repairs it if it's at least that large. So one entry from the far future puts all the rest "out of order", though they stray very little. This pass also indexes each log in *blocks* that can be read by themselves. For that, a block records which reading its first time from a repeated hour took.
 2. **Share** (src/sharing.stet). Up to three quarters of the memory goes to the windows that save the most entries for their bytes, and the rest to the side sort.
 3. **Spill** (src/stragglers.stet, src/judging.stet). Only the blocks that stray beyond their window are searched for stragglers. The side sort keeps those in memory, or in `$TMPDIR` if there are too many.
 4. **Merge** (src/weaving.stet). The timeline is cut into *slices* of time, and blocks are read in order of their earliest entries. Each core reads, sorts and formats a whole slice, and merges it with the stragglers. An entry that's read before its slice waits in the windows.
@@ -64,7 +102,10 @@ These times are from four cores with AVX-512, with the logs in the page cache, t
 | The same with `--out`, which waits for the disk | about 3 s | 25 MB |
 | One log of 1 GB and 8 million entries, in order | 0.4 to 0.6 s | 10 MB |
 | The same, fully shuffled | 10 to 11 s | 105 MB |
+| A syslog of 2 GB and 20 million entries, with `--zone`, all in a repeated hour | about 1.3 s | 13 MB |
 | Three entries | 1 ms | 3 MB |
+
+A busy log takes up to about 15% longer with a pattern and a zone than with `iso` in UTC. It's up to about 50% if few entries share a minute with the one above, as in a quiet or shuffled log. A pattern that spans about 64 bytes or more, with its `--after`, is slower still.
 
 `--memory` limits the windows and the side sort, and not the whole process. Beyond it, the program takes:
 - about 3 MB for each core, or up to about 10 MB if the logs are badly shuffled. `taskset` limits the cores that it uses.
@@ -78,7 +119,9 @@ No proof covers a whole run. Each is about one step, and about the calls that fi
 
 | Step | Proved | Only tested |
 |-|-|-|
-| Correcting | A timestamp gets exactly the shifts that cover its line, to the nanosecond, and is refused only outside the years 0000 to 9999. One that's read by the pattern of an earlier one gets its own line's shifts too. | Reading `--clock`, reading timestamps and their zones, that a pattern reads what the parser would, and dividing a log into entries. |
+| Years | The year that's chosen for a month puts it within the log's twelve months, so it's the true year of any timestamp from those months. | Matching a `--format` pattern, and finding the log's first timestamp and its month. |
+| Local time | Given a repeated time's two readings and the last one chosen, the nearer is taken, and the later on a tie. So the true one is taken if it's less than half the repeat from the last. | Finding a zone's offsets and the two readings, skipped times, and carrying the last reading from line to line and block to block. |
+| Correcting | A timestamp gets exactly the shifts that cover its line, to the nanosecond, and is refused only outside the years 0000 to 9999. One that's read by its likeness to an earlier one gets its own line's shifts too. | Reading `--clock`, reading timestamps and their zones, that such a likeness gives what the parser would, and dividing a log into entries. |
 | Sharing | The shares of the windows and the side sort add up to `--memory`, and a log in which no disorder was measured gets no window. | The measurements. |
 | Spilling | An entry is judged a straggler only if it strays further than its log's window reaches, and no entry of an ordered log strays at all. This takes for granted that the index has each block's earliest time and weight, and that a block always reads as the same entries. | Those two things, that just the entries so judged are spilled, and that every entry which strays too far is. |
 | Side sort | Adding an entry loses none, and leaves what's in memory within its share. Each batch is sorted before it's written, and a record gives back the key and the text that it was given. Merging ordered runs gives each of their entries once, in order. | Marking and finding the runs in the temporary file, feeding them to the merge, and the memory that merging takes. |
@@ -93,4 +136,4 @@ Every run checks these, and stops if one is false. Part of the timeline may be o
 - What waits in the windows from one slice to the next weighs no more than their shares and one block for each log. The weight that's checked is proved to be that of the waiting entries. That the check never fails, and that each log keeps to its own part, are only tested.
 - The slices follow one another, and each has its blocks' entries in source order. The proofs of slicing and ordering rest on these two.
 
-The whole timeline and the measurements are compared with a plain version's (src/plain.tests), on generated logs, corrections, memory sizes and numbers of cores. That version reads short zones and adds up shifts by itself. The built program is compared with a plain sort on 70 MB of oddly shaped logs, and on a 50 MB incident. `--out` is tested against kills, power cuts, a failing disk and Ctrl-C. test/memory.py measures real memory on 200 MB logs: at most 25 MB for one that's nearly in order, and `--memory` plus 5 MB and 10 MB a core for one that's reversed or shuffled. It also tries large entries, no memory at all, and a window that falls due at once. slow/drawn_memory.py, which the gate doesn't run, measures drawn logs. The other figures above were measured by hand.
+The whole timeline and the measurements are compared with a plain version's (src/plain.tests), on generated logs, corrections, memory sizes and numbers of cores. That version reads short zones, chooses years and readings and adds up shifts by itself. Logs in true order are checked against their true times: whole runs across New Year and the changes in four zones, and the reading of local times across every zone's changes up to 2040. The built program is compared with a plain sort on 70 MB of oddly shaped logs, on a 50 MB incident, and on four logs from the night that the clocks went back. `--out` is tested against kills, power cuts, a failing disk and Ctrl-C. test/memory.py measures real memory on 200 MB logs: at most 25 MB for one that's nearly in order, and `--memory` plus 5 MB and 10 MB a core for one that's reversed or shuffled. It also tries large entries, no memory at all, and a window that falls due at once. slow/drawn_memory.py, which the gate doesn't run, measures drawn logs. The other figures above were measured by hand.
