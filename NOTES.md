@@ -1,33 +1,38 @@
 # Notes
 
 ## Open questions
-SPEC.md is silent on these. Each has the answer that the program gives today.
+SPEC.md and the tickets leave these open. Each has the answer that the program gives today.
+- **Should `--match` ever cut up a multiline entry?** Its ticket asks for "only the lines" that contain
+  TEXT, but SPEC.md and rule 3 keep an entry in one piece. The rule wins: if any of an entry's lines
+  has a TEXT, all of them are kept, even those that have none.
 - **What do the logs look like?** An entry begins at a line with a timestamp, and takes in the lines
   after it that have none. README.md lists the formats.
 - **What is a clock correction?** A fixed shift, for a whole log or for a range of its lines. A clock
   that drifts has to be corrected in steps.
-- **Which is a log's first timestamp, if it starts with a 29 February that its `--year` lacks?** That
-  time is impossible, so it's the next one. The lines above stay a heading, even if the twelve months
-  turn out to have a 29 February.
 - **What is "source position" across logs?** The log's place on the command line, and then the line.
 - **When does a clock "seem to have jumped"?** When corrected time takes a large step that isn't soon
   undone. A long silence looks the same as a jump forward, and is noted too.
 
 ## Rules that must always hold
-1. Every entry of my logs is in the timeline exactly once.
+1. Every entry of my logs is in the timeline exactly once. With `--match`, that goes for every entry
+   with a line that contains a TEXT, and no other is there.
 2. The timeline is in order of corrected time, and then of source position.
 3. An entry's text is unchanged, and a multiline entry stays in one piece.
 4. A log that's already in order of corrected time spills nothing.
 5. An entry is spilled only if it strays further than its log's window reaches.
 6. The windows together are never given more memory than I allowed, and what waits in a log's window
    stays within its share and one block.
-7. How much memory I allow, or how many cores I have, never changes the timeline.
+7. How much memory I allow, or how many cores I have, never changes the timeline, or what `--match`
+   keeps.
 8. An entry's corrected time is exactly its timestamp plus the shifts that cover its line. Nothing is
    rounded.
 9. How a line's year and zone are read depends only on that line, on its log's first timestamp and, in
    a repeated hour, on the lines above it. It never depends on memory, cores or `--clock`.
 10. A log in true order, with entries under ten minutes apart and within README.md's limits on years and
     zones, gets its true times across New Year and every change of the clocks, and spills nothing.
+11. `--match` only leaves entries out. The rest have the order, times, sources and line numbers that they
+    have in the full timeline, every jump note stays, and the measurements describe the whole logs.
+12. A run with `--match` still streams in little memory, and the option doesn't slow a run without it.
 
 ## Other rules
 - A timestamp may follow a `[` or a byte-order mark. An indented or impossible one begins no entry.
@@ -37,6 +42,8 @@ SPEC.md is silent on these. Each has the answer that the program gives today.
   there, and `%S` takes any fraction. A line's newline isn't one of the bytes that `%?` matches.
 - A time with no zone is in UTC, unless its log has a `--zone`. Names such as CET and UTC are ignored.
 - A `--zone` name is case-sensitive. If a log is given several formats, years or zones, the last counts.
+- If a log starts with a 29 February that its `--year` lacks, its first timestamp is the next one. The
+  lines above stay a heading, even if the twelve months turn out to have a 29 February.
 - If its year or `--zone` takes a time out of the years 0000 to 9999, that line begins no entry.
 - A sign and digits just after a time are its zone, as in `+01`, `+0100` or `+01:00`, even if they were
   meant as a process's number. After a space they're a full zone only with minutes, on a quarter hour
@@ -50,6 +57,9 @@ SPEC.md is silent on these. Each has the answer that the program gives today.
   even if it's only a float's noise, as in `0.30000000000000004s`.
 - A correction that takes a time outside the years 0000 to 9999 is an error.
 - The lines above a log's first timestamp are one entry, with that timestamp's corrected time.
+- The argument after `--match` is its TEXT, even if it starts with a dash or isn't UTF-8. A carriage
+  return is a byte like any other.
+- Entries that `--match` leaves out still take their room in the windows, and still spill.
 - An empty log is fine, and so is one that says its size is 0, as those in /proc do: it has no
   entries. Any other that has no timestamp is an error.
 - A log's last entry gets a newline if it has none.
