@@ -44,6 +44,7 @@ fn Grain.slice_weight(self, indexes: [Index]) -> Size {
 }
 
 fn run(given: Options, grain: Grain) {
+  search = given.search()
   sources = open_logs(given)
   var measured = List<Survey>(), indexes = List<Index>()
   for (survey, index) in take cores.map(sources, log => surveys.survey(log, grain.block_bytes)) {
@@ -76,6 +77,7 @@ fn run(given: Options, grain: Grain) {
     capacities: shares.windows,
     cores: grain.cores,
     slice_weight: grain.slice_weight(indexes),
+    search,
     out: given.out?.path(),
   }
 

@@ -1,10 +1,12 @@
 // The command line.
 import cli
 import settings
+import system
 import time
 import tzdata
 import ./clocks { Correction, Lines }
 import ./logs { Settings }
+import ./searches { Search }
 import ./shifts
 import ./stamps { Format }
 import ./templates
@@ -17,9 +19,11 @@ pub data Options {
   clock: List<Text>,
   // how a log writes times: iso (the default), unix, apache, syslog or a pattern like %m%d %H:%M:%S
   format: List<Text>,
-  year: List<Text>,  // the year of a log's first timestamp, if its format has none
-  zone: List<Text>,  // a log's times are local to ZONE, as in db.log=Europe/Berlin
+  year: List<Text>,   // the year of a log's first timestamp, if its format has none
+  zone: List<Text>,   // a log's times are local to ZONE, as in db.log=Europe/Berlin
   after: List<Text>,  // a log's timestamps follow TEXT, and don't begin their lines
+  // keep only the jump notes, and the entries that have TEXT in one of their lines, byte for byte
+  texts: List<cli.AnyText>,
   jump: Threshold = 1m,  // the smallest step in time to note as a clock jump
   out: cli.File?,  // write the timeline to this file, in place of standard output
   memory: Memory = Memory { bytes: 64 << 20 },  // what the windows and the side sort may hold
@@ -34,6 +38,7 @@ pub Options is cli.Cli {
   year as "--year LOG=YEAR",
   zone as "--zone LOG=ZONE",
   after as "--after LOG=TEXT",
+  texts as "--match TEXT",
   out as "-o --out FILE",
   memory as "-m --memory SIZE",
   quiet as "-q --quiet"
@@ -61,6 +66,15 @@ pub Memory is FromText {
 
 // A mistake on the command line that its types don't catch.
 pub data Misuse { message: Text }
+
+pub fn Options.search(self) -> Search {
+  texts = @texts.map(each => system.raw_name_bytes(each.text()))
+  if texts.any(text => text.is_empty() or text.has('\n')) {
+    fail Misuse { message: "--match: TEXT can't be empty, or have a newline in it" }
+  }
+
+  Search { texts }
+}
 
 // Gathers the options that name a log, and returns the settings for each log in turn.
 pub fn Options.log_settings(self) -> List<Settings> {

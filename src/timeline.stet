@@ -12,6 +12,7 @@ import ./ledgers { Ledger }
 import ./ordering { Order, Part }
 import ./outlets { Outlet }
 import ./pieces { Piece }
+import ./searches { Search }
 
 const second_bytes = "YYYY-MM-DDTHH:MM:SS.".size
 const time_bytes = second_bytes + 9
@@ -40,9 +41,10 @@ type Second { micros: Int = Int.min_value() / 2, text: [u8; row_bytes] = [0; row
 
 // Gathers a slice's entries in the first `size` bytes of `buffer`. If they'd outgrow
 // `limit`, it waits for the slice's turn, and sends them in parts. `outlet` is none once all have
-// been sent.
+// been sent. The ledger also has the entries that the search leaves out.
 pub type Writer {
   labels: [Label],
+  search: read Search,
   limit: Size,
   buffer: List<u8> = [],
   size: Size = 0,
@@ -55,8 +57,8 @@ pub type Writer {
 }
 
 // `labels` has one for each source.
-pub fn Writer.new(labels: [Label], limit: Size) -> Writer {
-  var writer = Writer { labels, limit }
+pub fn Writer.new(labels: [Label], search: Search, limit: Size) -> Writer {
+  var writer = Writer { labels, search, limit }
   writer.buffer.reserve_exact(limit)
   writer
 }
@@ -163,6 +165,9 @@ pub fn Writer.add_all(edit self, sheet: Sheet, tickets: [u64]) {
     @add(piece.key(at), piece.text_of(at), piece.jump(at))
     done += 1
 
+    // The fast loop doesn't search.
+    if not @search.keeps_all() { continue }
+
     // The entries after that one are usually in the same second.
     origin = order.origin(@second.micros) else continue
     while done < tickets.size and order.time_of(tickets[done]) - origin < 1_000_000_000 {
@@ -180,35 +185,44 @@ pub fn Writer.add_all(edit self, sheet: Sheet, tickets: [u64]) {
   }
 }
 
-// Writes any entry.
+// Writes any entry that the search keeps, and its jump's note even if it doesn't.
 pub fn Writer.add(edit self, key: Key, text: [u8], jump: Duration) {
   claim @ledger.keys == old @ledger.keys + [key]
 
   @ledger.add(key)
-  name = @labels[key.source].name
-  @heading.clear()
-  if jump != 0s {
-    amount = time.format_duration(jump.abs())
-    how = if jump < 0s { "back {amount}" } else { "forward {amount}, or the log was silent" }
-    @printer.print(key.time, edit @heading)
-    @heading.extend("\tjump\t{name}:{key.line}: the clock seems to have jumped {how}\n")
-  }
+  if jump != 0s { @write_jump(key, jump) }
+  if @search.keeps(text) { @write_entry(key, text) }
+}
 
-  time_at = @heading.size
+fn Writer.write_jump(edit self, key: Key, jump: Duration) {
+  name = @labels[key.source].name
+  amount = time.format_duration(jump.abs())
+  how = if jump < 0s { "back {amount}" } else { "forward {amount}, or the log was silent" }
+  @heading.clear()
+  @printer.print(key.time, edit @heading)
+  @heading.extend("\tjump\t{name}:{key.line}: the clock seems to have jumped {how}\n")
+  @append_heading()
+}
+
+fn Writer.write_entry(edit self, key: Key, text: [u8]) {
+  @heading.clear()
   @printer.print(key.time, edit @heading)
   @second.micros = key.time.micros - key.time.micros.floor_mod(1_000_000)
-  @second.text[..second_bytes].copy_from(@heading[time_at..time_at + second_bytes])
+  @second.text[..second_bytes].copy_from(@heading[..second_bytes])
   @heading.push('\t')
-  @heading.extend(name)
+  @heading.extend(@labels[key.source].name)
   @heading.push(':')
   @heading.extend_number(key.line, 10)
   @heading.push('\t')
+  @append_heading()
+  @append(text)
+  if text.last() != '\n' { @append("\n") }
+}
 
+fn Writer.append_heading(edit self) {
   heading = @heading.take()
   @append(heading)
   @heading = heading
-  @append(text)
-  if text.last() != '\n' { @append("\n") }
 }
 
 fn Writer.append(edit self, bytes: [u8]) {

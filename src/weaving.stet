@@ -15,6 +15,7 @@ import ./ordering { Order, Part }
 import ./outlets { Outbox, Outlet, Output, Target }
 import ./pieces { Segment }
 import ./pools { Pool, Spares }
+import ./searches { Search }
 import ./side_sort { Sorted }
 import ./slices { Place, Plan }
 import ./spans { Buffer }
@@ -45,6 +46,7 @@ pub data Job {
   capacities: [Size],  // of the windows
   cores: Size,
   slice_weight: Size,
+  search: Search,
   out: Path?,
 }
 
@@ -92,7 +94,7 @@ fn write_slices(job: Job, plan: Plan, target: Target) {
   labels = job.sources.map(log => Label.new(log.name))
   var desk = Desk {
     labels,
-    writer: Writer.new(labels, 2 * job.slice_weight),
+    writer: Writer.new(labels, job.search, 2 * job.slice_weight),
     buffer: Buffer.for_text(job.slice_weight),
   }
 

@@ -24,6 +24,12 @@ printf '2027-01-06T10:00:00.000000000Z\tin:1\t2027-01-06T10:00:00Z \377\000\n' >
 expect_exit 0 "$PROGRAM" in
 cmp expected out
 
+# --match tells such bytes apart.
+printf '2027-01-06T10:00:01Z \376 \357\277\275\n' | cat in - > two
+printf '2027-01-06T10:00:00.000000000Z\ttwo:1\t2027-01-06T10:00:00Z \377\000\n' > expected
+expect_exit 0 "$PROGRAM" two --match "$(printf '\377')"
+cmp expected out
+
 mkfifo pipe
 expect_exit 1 "$PROGRAM" pipe
 expect_text err 'has to be a regular file'
@@ -40,3 +46,4 @@ fi
 
 expect_exit 0 "$PROGRAM" --help
 expect_text out usage
+expect_text out '--match TEXT'
