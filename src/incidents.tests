@@ -106,6 +106,19 @@ fn stamp(nanos: Int, notation: Notation, style: Style, rules: Zone, edit rng: Rn
   rules.format(pattern, Moment.from_seconds(nanos.floor_div(second))) + style.zone
 }
 
+// Something to search for: a part of one of a log's lines, or of what the timeline adds.
+pub fn any_text(log: Str, edit rng: Rng) -> Text {
+  lines = log.split('\n').filter(line => not line.is_empty())
+  if lines.is_empty() or rng.below(4) == 0 {
+    return pick(["00Z\t", "bb:", "jump", "main", "heading", "\r", "X"], edit rng)
+  }
+
+  line = pick(lines, edit rng)
+  size = 1 + rng.below(pick([min(3, line.size), line.size], edit rng))
+  from = pick([0, line.size - size, rng.below(line.size - size + 1)], edit rng)
+  line[from..from + size]
+}
+
 pub fn any_log(count: Size, edit rng: Rng) -> Sample {
   shape = pick(Shape.all, edit rng)
   gap = pick([0, 300, 10_800_000, 10_800_000, 200_000_000, 40 * second, 90 * second], edit rng)

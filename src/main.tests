@@ -1,5 +1,6 @@
 // These tests run the real main on a simulated machine.
 import random
+import shlex
 import time
 import tzdata
 import server/scenarios { CommandResult, check_all_or_nothing, read_file, run_command, write_file }
@@ -60,6 +61,26 @@ test "cores that run at the same time write the same timeline" with scenarios {
     simulate(only: [], () => {
       expect run_command("api db --quiet --memory 600") == CommandResult { stdout: expected }
       expect run_command("api db --memory 600 --out timeline").exit_code == 0
+    })
+
+    expect read_file("timeline") == expected
+  })
+}
+
+test "cores that run at the same time keep the same entries" with scenarios {
+  scenarios.run(in_small_slices, autostart: false, () => {
+    write_log("api", [3, 2, 5, 9, 6, 7, 8, 1])
+    write_log("db", [2, 4, 4, 6])
+    expected = """
+      2027-01-06T10:00:01.000000000Z\tapi:8\t2027-01-06T10:00:01 x
+      2027-01-06T10:00:06.000000000Z\tapi:5\t2027-01-06T10:00:06 x
+      2027-01-06T10:00:06.000000000Z\tdb:4\t2027-01-06T10:00:06 x
+
+      """
+    command = "api db --quiet --memory 600 --match :01 --match :06"
+    simulate(only: [], () => {
+      expect run_command(command) == CommandResult { stdout: expected }
+      expect run_command("{command} --out timeline") == CommandResult {}
     })
 
     expect read_file("timeline") == expected
@@ -151,17 +172,26 @@ test "the timeline and the report are the plain version's" (seed: u16, bits: Blo
     var rng = random.new(seed)
     names: List<Text> = ["a", "bb", "c".repeat(70)].first_items(1 + rng.below(3))
     memory = rng.below(1 << rng.below(18))
-    var arguments = "--memory {memory}", all = List<List<Entry>>()
+    var arguments = "--memory {memory}", all = List<List<Entry>>(), contents = ""
     for source, name in names {
       sample = incidents.any_log(rng.below(400), edit rng)
       write_file(name, sample.text)
       arguments += " {name}{sample.options(name)}"
       all.push(plain.entries_of(sample.text, source, sample.settings))
+      contents += sample.text
     }
 
+    description = plain.description(names, all, memory)
     expect run_command(arguments) == CommandResult {
       stdout: plain.timeline(names, all.flatten()).into_text_lossy(),
-      stderr: plain.description(names, all, memory),
+      stderr: description,
+    }
+
+    texts = List.filled_by(1 + rng.below(3), _ => incidents.any_text(contents, edit rng))
+    for text in texts { arguments += " {shlex.join(["--match", text])}" }
+    expect run_command(arguments) == CommandResult {
+      stdout: plain.timeline(names, all.flatten(), texts).into_text_lossy(),
+      stderr: description,
     }
   })
 }

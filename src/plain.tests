@@ -216,7 +216,18 @@ pub fn stragglers(log: [Entry], capacity: Size) -> List<Entry> {
   found
 }
 
-pub fn timeline(names: [Text], all: [Entry]) -> List<u8> {
+fn mentions(entry: Entry, text: Str) -> Bool {
+  for line in entry.text.split('\n') {
+    for at in 0..line.size {
+      if line[at..].starts_with(text) { return true }
+    }
+  }
+
+  false
+}
+
+// `texts` are those of any `--match`.
+pub fn timeline(names: [Text], all: [Entry], texts: [Text] = []) -> List<u8> {
   var output = List<u8>()
   for entry in all.sorted_by(each => (each.key.time.micros, each.key.time.nanos)) {
     moment = time.Timestamp.of(Moment.epoch() + entry.key.time.micros * 1us).format_fixed(6)
@@ -228,6 +239,7 @@ pub fn timeline(names: [Text], all: [Entry]) -> List<u8> {
       output.extend("{stamp}\tjump\t{place}: the clock seems to have jumped {how}\n")
     }
 
+    if not texts.is_empty() and not texts.any(text => mentions(entry, text)) { continue }
     output.extend("{stamp}\t{place}\t")
     output.extend(entry.text)
     if entry.text.last() != '\n' { output.push('\n') }
