@@ -40,8 +40,16 @@ def rows_of(name):
 arguments = subprocess.check_output([sys.executable, MAKE_LOAD, str(COUNT)], text=True)
 rows = [row for name in arguments.splitlines()[0].split() for row in rows_of(name)]
 assert len(rows) == 8 * COUNT
-expected = "".join(text for _, text in sorted(rows, key=lambda row: row[0]))
+timeline = [text for _, text in sorted(rows, key=lambda row: row[0])]
+expected = "".join(timeline)
+
+# The first is in messages, the second in stack traces, and the last only in what the timeline adds.
+TEXTS = ["timeout retry payment", "java:42)", "app1.log"]
+kept = "".join(row for row in timeline if any(text in row.split("\t", 2)[2] for text in TEXTS))
+assert "java:42)" in kept and len(kept) < len(expected) / 10
 
 for memory in ["64M", "256K", "0"]:
     command = [os.environ["PROGRAM"], *arguments.split(), "--quiet", "--memory", memory]
     assert subprocess.check_output(command, text=True) == expected, f"wrong timeline with {memory}"
+    command += [f"--match={text}" for text in TEXTS]
+    assert subprocess.check_output(command, text=True) == kept, f"wrong matches with {memory}"

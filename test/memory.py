@@ -21,6 +21,12 @@ for name, time_of in SHAPES.items():
         is_nearly_ordered = name in ("ordered", "straggling")
         check(name, memory, cores, NEARLY_ORDERED if is_nearly_ordered else limit(memory, cores))
 
+    # Every entry has an x, and none has a y.
+    if name == "straggling":
+        for text in ["x", "y"]:
+            options = ["--format", "log=unix", "--match", text]
+            check(f"--match {text}", 64 * MB, CORES, NEARLY_ORDERED, options)
+
 # This log is in order, and runs through the hour that Berlin's clocks showed twice.
 with open("log", "wb") as log:
     for i in range(COUNT):
