@@ -155,6 +155,9 @@ pub fn Writer.add_all(edit self, sheet: Sheet, tickets: [u64]) {
     @ledger.keys == old @ledger.keys + sheet.order.keys_of(tickets)
   }
 
+  // Nothing gets past a search unseen.
+  claim if not old @search.keeps_all() { write_usual never called }
+
   order = sheet.order
   var done = 0
   while done < tickets.size {
@@ -188,6 +191,16 @@ pub fn Writer.add_all(edit self, sheet: Sheet, tickets: [u64]) {
 // Writes any entry that the search keeps, and its jump's note even if it doesn't.
 pub fn Writer.add(edit self, key: Key, text: [u8], jump: Duration) {
   claim @ledger.keys == old @ledger.keys + [key]
+
+  // It's written once and whole if the search keeps it, and otherwise not at all.
+  claim if succeeds {
+    Writer.write_entry.calls.size == Int(old @search.keeps(text))
+  }
+
+  claim before Writer.write_entry(_, its_key, its_text) { its_key == key and its_text == text }
+
+  // No search loses a note.
+  claim if succeeds and jump != 0s { Writer.write_jump(_, key, jump) returned _ }
 
   @ledger.add(key)
   if jump != 0s { @write_jump(key, jump) }
