@@ -207,7 +207,8 @@ pub fn Writer.add(edit self, key: Key, text: [u8], jump: Duration) {
   if @search.keeps(text) { @write_entry(key, text) }
 }
 
-fn Writer.write_jump(edit self, key: Key, jump: Duration) {
+// Most of a quiet log's entries come this way, where calls that may wait would cost about 7%.
+inline fn Writer.write_jump(edit self, key: Key, jump: Duration) {
   name = @labels[key.source].name
   amount = time.format_duration(jump.abs())
   how = if jump < 0s { "back {amount}" } else { "forward {amount}, or the log was silent" }
@@ -217,7 +218,7 @@ fn Writer.write_jump(edit self, key: Key, jump: Duration) {
   @append_heading()
 }
 
-fn Writer.write_entry(edit self, key: Key, text: [u8]) {
+inline fn Writer.write_entry(edit self, key: Key, text: [u8]) {
   @heading.clear()
   @printer.print(key.time, edit @heading)
   @second.micros = key.time.micros - key.time.micros.floor_mod(1_000_000)
@@ -232,7 +233,7 @@ fn Writer.write_entry(edit self, key: Key, text: [u8]) {
   if text.last() != '\n' { @append("\n") }
 }
 
-fn Writer.append_heading(edit self) {
+inline fn Writer.append_heading(edit self) {
   heading = @heading.take()
   @append(heading)
   @heading = heading
