@@ -35,6 +35,7 @@ Standard error says how disordered each log was.
 | `--year LOG=YEAR` | The year of the log's first timestamp, in four digits. A format with no year needs it, and any other refuses it. |
 | `--zone LOG=ZONE` | The log's times are local to an IANA zone, such as `Europe/Berlin`, and not in UTC. |
 | `--after LOG=TEXT` | Timestamps follow the first TEXT in a line, such as `"time":"` or `[`, and don't begin it. |
+| `--match TEXT` | Keeps only the entries that contain TEXT, and the jump notes. It may be repeated. |
 | `--jump DURATION` | The smallest step to note as a jump. The default is `1m`. |
 | `-m`, `--memory SIZE` | What the windows and the side sort may hold. The default is `64M`. |
 | `-o`, `--out FILE` | Writes the timeline to a file, all or nothing. |
@@ -42,6 +43,16 @@ Standard error says how disordered each log was.
 | `-q`, `--quiet` | Leaves the measurements off standard error. |
 
 It exits with 2 for a mistake on the command line, and with 1 if a file can't be used. If one of its own checks fails (see the last section), that's a bug, and it exits with 101.
+
+## Following one request
+    tmp/straighten examples/api.log examples/db.log --match 'request 2' --match disk
+
+`--match` keeps the entries, from all the logs, that contain any of the texts. Each is written once, with the time, source, line number and order that it has in the full timeline.
+- TEXT is compared byte for byte, so case counts and no character is special. It can't be empty, or have a newline in it.
+- It may be anywhere in a line as the log has it, including its timestamp. The time and source that the timeline adds aren't searched.
+- A multiline entry stays in one piece. If any of its lines has a TEXT, all of them are kept, so a stack trace comes with the line that it belongs to.
+- Every jump note stays, even if its entry doesn't. The measurements and `--measure` still describe the whole logs.
+- Finding nothing isn't an error: the exit is 0, and `--out` is still written.
 
 ## Patterns
 A `--format` with a `%` in it is a pattern. It needs a month, day, hour, minute and second, once each, and at most one year. It reads no zone.
@@ -88,7 +99,7 @@ If a log's first timestamp has a short zone, every short zone in that log is rea
 1. **Measure** (src/surveys.stet). An entry *strays* as far as the memory that it takes to hold the entries above it that have later times. A window repairs it if it's at least that large. So one entry from the far future puts all the rest "out of order", though they stray very little. This pass also indexes each log in *blocks* that can be read by themselves. For that, a block records which reading its first time from a repeated hour took.
 2. **Share** (src/sharing.stet). Up to three quarters of the memory goes to the windows that save the most entries for their bytes, and the rest to the side sort.
 3. **Spill** (src/stragglers.stet, src/judging.stet). Only the blocks that stray beyond their window are searched for stragglers. The side sort keeps those in memory, or in `$TMPDIR` if there are too many.
-4. **Merge** (src/weaving.stet). The timeline is cut into *slices* of time, and blocks are read in order of their earliest entries. Each core reads, sorts and formats a whole slice, and merges it with the stragglers. An entry that's read before its slice waits in the windows.
+4. **Merge** (src/weaving.stet). The timeline is cut into *slices* of time, and blocks are read in order of their earliest entries. Each core reads, sorts and formats a whole slice, and merges it with the stragglers. An entry that's read before its slice waits in the windows. `--match` is applied last, as each entry is about to be written (src/searches.stet).
 
 A window only holds entries back. So after a burst from the future that outweighs the window, the entries that follow are the ones that spill, until the log's time catches up. The timeline is right, but it's slower and may need the disk. A `--clock` on the burst's lines, such as `--clock api.log:100-200=-2h`, avoids that.
 
@@ -100,12 +111,16 @@ These times are from four cores with AVX-512, with the logs in the page cache, t
 | An incident: eight nearly ordered logs, 2 GB and 16 million entries | 0.4 to 0.7 s | 20 MB |
 | The same on one core | 1.6 to 2.2 s | 12 MB |
 | The same with `--out`, which waits for the disk | about 3 s | 25 MB |
+| The incident with a `--match` that few entries have | 0.7 to 0.9 s | 16 MB |
+| The incident with one that nearly all have | 1.0 to 1.3 s | 20 MB |
 | One log of 1 GB and 8 million entries, in order | 0.4 to 0.6 s | 10 MB |
 | The same, fully shuffled | 10 to 11 s | 105 MB |
 | A syslog of 2 GB and 20 million entries, with `--zone`, all in a repeated hour | about 1.3 s | 13 MB |
 | Three entries | 1 ms | 3 MB |
 
 A busy log takes up to about 15% longer with a pattern and a zone than with `iso` in UTC. It's up to about 50% if few entries share a minute with the one above, as in a quiet or shuffled log. A pattern that spans about 64 bytes or more, with its `--after`, is slower still.
+
+Each `--match` is searched for separately, so the incident takes under 2 s with ten of them, and 10 to 12 s with a hundred. Entries that are left out are still put in order, so a shuffled log is about as slow with `--match` as without.
 
 `--memory` limits the windows and the side sort, and not the whole process. Beyond it, the program takes:
 - about 3 MB for each core, or up to about 10 MB if the logs are badly shuffled. `taskset` limits the cores that it uses.
@@ -115,7 +130,7 @@ A busy log takes up to about 15% longer with a pattern and a zone than with `iso
 - a few times the size of a giant entry, on each core that has one, since an entry is always held whole.
 
 ## What's proved, and what isn't
-No proof covers a whole run. Each is about one step, and about the calls that finish. The code that passes one step's result to the next is only tested, and so is everything about jumps.
+No proof covers a whole run. Each is about one step, and about the calls that finish. The code that passes one step's result to the next is only tested, and so is finding jumps.
 
 | Step | Proved | Only tested |
 |-|-|-|
@@ -129,11 +144,12 @@ No proof covers a whole run. Each is about one step, and about the calls that fi
 | Windows | They give back just the entries that they were given, each once and for its own slice, with its full key and its text. | That they're empty at the end. |
 | Ordering | Keys go by time, then by log, and then by line. Sorting a slice as packed numbers gives each of its entries once, in that order. | Gathering the slice's entries from its blocks and the windows. |
 | Merging | The key of each of a slice's entries, and of each straggler that's taken for it, is passed to the writer. A straggler goes just after the entries that come before it, and isn't passed again if the slice has it too. | The bytes that are written for each key, including its text. |
+| Matching | An entry is kept just if there's no `--match`, or its text contains one of the texts, so none with a matching line is refused. An entry that's handed to the writer by itself is then formatted once, with its whole text, or not at all, and its jump note is formatted either way. With `--match`, the writer's fast loop, which doesn't search, isn't used. | Reading `--match`, that each entry reaches the writer with its own text and jump, and the bytes that are written. |
 
 Every run checks these, and stops if one is false. Part of the timeline may be on standard output by then, but `--out` is left as it was.
 - Each pass read the same bytes, by each block's checksum, and a log's first timestamp is still the one that it had when it was opened.
-- Each entry that's written comes after the one before, and there are as many as the logs have. So none is out of order, or lost while another is doubled. Entries that were sorted together aren't compared again, since their order is proved.
+- Each entry that reaches the writer comes after the one before, and there are as many as the logs have, counting those that `--match` then leaves out. So none is out of order, or lost while another is doubled. Entries that were sorted together aren't compared again, since their order is proved.
 - What waits in the windows from one slice to the next weighs no more than their shares and one block for each log. The weight that's checked is proved to be that of the waiting entries. That the check never fails, and that each log keeps to its own part, are only tested.
 - The slices follow one another, and each has its blocks' entries in source order. The proofs of slicing and ordering rest on these two.
 
-The whole timeline and the measurements are compared with a plain version's (src/plain.tests), on generated logs, corrections, memory sizes and numbers of cores. That version reads short zones, chooses years and readings and adds up shifts by itself. Logs in true order are checked against their true times: whole runs across New Year and the changes in four zones, and the reading of local times across every zone's changes up to 2040. The built program is compared with a plain sort on 70 MB of oddly shaped logs, on a 50 MB incident, and on four logs from the night that the clocks went back. `--out` is tested against kills, power cuts, a failing disk and Ctrl-C. test/memory.py measures real memory on 200 MB logs: at most 25 MB for one that's nearly in order, and `--memory` plus 5 MB and 10 MB a core for one that's reversed or shuffled. It also tries large entries, no memory at all, and a window that falls due at once. slow/drawn_memory.py, which the gate doesn't run, measures drawn logs. The other figures above were measured by hand.
+The whole timeline and the measurements are compared with a plain version's (src/plain.tests), on generated logs, corrections, memory sizes and numbers of cores, with and without `--match`. That version reads short zones, chooses years and readings, adds up shifts and searches lines by itself. Logs in true order are checked against their true times: whole runs across New Year and the changes in four zones, and the reading of local times across every zone's changes up to 2040. The built program is compared with a plain sort on 70 MB of oddly shaped logs, on a 50 MB incident with and without `--match`, and on four logs from the night that the clocks went back. `--out` is tested against kills, power cuts, a failing disk and Ctrl-C. test/memory.py measures real memory on 200 MB logs: at most 25 MB for one that's nearly in order, even with `--match`, and `--memory` plus 5 MB and 10 MB a core for one that's reversed or shuffled. It also tries large entries, no memory at all, and a window that falls due at once. slow/drawn_memory.py, which the gate doesn't run, measures drawn logs. The other figures above were measured by hand.
