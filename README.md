@@ -130,26 +130,32 @@ Each `--match` is searched for separately, so the incident takes under 2 s with 
 - a few times the size of a giant entry, on each core that has one, since an entry is always held whole.
 
 ## What's proved, and what isn't
-No proof covers a whole run. Each is about one step, and about the calls that finish. The code that passes one step's result to the next is only tested, and so is finding jumps.
+No proof covers a whole run. Each is about one step, and about the calls that finish. These are only tested, whatever the step:
+- passing one step's result to the next.
+- the bytes that are written. The proofs and checks follow an entry as far as the *writer*, which formats it, so it's only tested that its text comes out intact.
+- finding jumps, and keeping each with its entry.
+- real memory. The proofs and checks go by an entry's *weight*, which is its text's size plus 128 bytes.
 
 | Step | Proved | Only tested |
 |-|-|-|
 | Years | The year that's chosen for a month puts it within the log's twelve months, so it's the true year of any timestamp from those months. | Matching a `--format` pattern, and finding the log's first timestamp and its month. |
-| Local time | Given a repeated time's two readings and the last one chosen, the nearer is taken, and the later on a tie. So the true one is taken if it's less than half the repeat from the last. | Finding a zone's offsets and the two readings, skipped times, and carrying the last reading from line to line and block to block. |
-| Correcting | A timestamp gets exactly the shifts that cover its line, to the nanosecond, and is refused only outside the years 0000 to 9999. One that's read by its likeness to an earlier one gets its own line's shifts too. | Reading `--clock`, reading timestamps and their zones, that such a likeness gives what the parser would, and dividing a log into entries. |
-| Sharing | The shares of the windows and the side sort add up to `--memory`, and a log in which no disorder was measured gets no window. | The measurements. |
-| Spilling | An entry is judged a straggler only if it strays further than its log's window reaches, and no entry of an ordered log strays at all. This takes for granted that the index has each block's earliest time and weight, and that a block always reads as the same entries. | Those two things, that just the entries so judged are spilled, and that every entry which strays too far is. |
-| Side sort | Adding an entry loses none, and leaves what's in memory within its share. Each batch is sorted before it's written, and a record gives back the key and the text that it was given. Merging ordered runs gives each of their entries once, in order. | Marking and finding the runs in the temporary file, feeding them to the merge, and the memory that merging takes. |
-| Slicing | Each entry of a block goes to the one slice that has its key, unless it's below the block's floor. | That the side sort has those that are, and that each block is read once, in time for its slices. |
-| Windows | They give back just the entries that they were given, each once and for its own slice, with its full key and its text. | That they're empty at the end. |
-| Ordering | Keys go by time, then by log, and then by line. Sorting a slice as packed numbers gives each of its entries once, in that order. | Gathering the slice's entries from its blocks and the windows. |
-| Merging | The key of each of a slice's entries, and of each straggler that's taken for it, is passed to the writer. A straggler goes just after the entries that come before it, and isn't passed again if the slice has it too. | The bytes that are written for each key, including its text. |
-| Matching | An entry is kept just if there's no `--match`, or its text contains one of the texts, so none with a matching line is refused. An entry that's handed to the writer by itself is then formatted once, with its whole text, or not at all, and its jump note is formatted either way. With `--match`, the writer's fast loop, which doesn't search, isn't used. | Reading `--match`, that each entry reaches the writer with its own text and jump, and the bytes that are written. |
+| Local time | Of a repeated time's two readings, the one nearer to the last one chosen is taken, and the later on a tie. So the true one is taken if it's less than half the repeated hour from the last. | Finding a zone's offsets and the two readings, skipped times, and carrying the last reading from line to line and block to block. |
+| Correcting | A timestamp gets exactly the shifts that cover its line, to the nanosecond, and is refused only outside the years 0000 to 9999. It gets its own line's shifts even on the fast path, which reads only the seconds of a timestamp that looks like an earlier one. | Reading `--clock`, reading timestamps and their zones on either path, dividing a log into entries, and the time of the lines above its first timestamp. |
+| Sharing | The shares of the windows and the side sort add up to `--memory`, and a log in which no disorder was measured gets no window. | The measurements, and that a disordered log gets a useful window. |
+| Spilling | An entry is judged a straggler only if it strays further than its log's window reaches, and no entry of an ordered log strays at all. This assumes that the index has each block's true earliest time and weight, and that a block always reads as the same entries. | Those two assumptions, that just the entries so judged are spilled, and that every entry which strays too far is. |
+| Side sort | Adding an entry loses none, and leaves what's in memory within its share. Each batch is sorted before it goes to the temporary file, and packing an entry for the file keeps its time, source and text. Merging sorted batches gives each of their entries once, in order. | Finding the batches in the file, reading them back, feeding them to the merge, and the memory that merging takes. |
+| Slicing | Each entry of a block goes to the one slice that it belongs in, unless it's earlier than the time from which the block is said to start. | That the side sort has those earlier entries, and that each block is read once, in time for its slices. |
+| Windows | They give back just the entries that they were given, each once and for its own slice, with its time, source and text. | That they're empty at the end. |
+| Ordering | Sorting a slice gives each of its entries once, by time, then by log, and then by line. | Gathering the slice's entries from its blocks and the windows. |
+| Merging | Each of a slice's entries reaches the writer, and so does each straggler that's taken for it. A straggler goes just after the entries that come before it, and isn't passed again if the slice has it too. | That each reaches the writer with its own text, and that the writer's fast path writes all the entries that it counts. |
+| Matching | An entry is kept exactly when there's no `--match` or it contains one of the texts, so none with a matching line is refused. The writer's slow path formats an entry once if it's kept, and otherwise not at all, and formats its jump note either way. With `--match`, the fast path, which doesn't search, isn't used. | Reading `--match`, and that every entry then takes the slow path. |
 
-Every run checks these, and stops if one is false. Part of the timeline may be on standard output by then, but `--out` is left as it was.
-- Each pass read the same bytes, by each block's checksum, and a log's first timestamp is still the one that it had when it was opened.
-- Each entry that reaches the writer comes after the one before, and there are as many as the logs have, counting those that `--match` then leaves out. So none is out of order, or lost while another is doubled. Entries that were sorted together aren't compared again, since their order is proved.
+Every run that writes a timeline checks these, and stops if one is false. Part of the timeline may be on standard output by then, but `--out` is left as it was.
+- Each pass read the same bytes, by each block's checksum, and a log's first timestamp is still the one that it had when it was opened. If not, the log was changed, which is no bug, and the exit is 1.
+- Each entry that reaches the writer comes after the one before, and there are as many as the first pass counted, including those that `--match` then leaves out. So none is out of order, or lost while another is doubled. Entries that were sorted together aren't compared again, since their order is proved.
 - What waits in the windows from one slice to the next weighs no more than their shares and one block for each log. The weight that's checked is proved to be that of the waiting entries. That the check never fails, and that each log keeps to its own part, are only tested.
 - The slices follow one another, and each has its blocks' entries in source order. The proofs of slicing and ordering rest on these two.
 
-The whole timeline and the measurements are compared with a plain version's (src/plain.tests), on generated logs, corrections, memory sizes and numbers of cores, with and without `--match`. That version reads short zones, chooses years and readings, adds up shifts and searches lines by itself. Logs in true order are checked against their true times: whole runs across New Year and the changes in four zones, and the reading of local times across every zone's changes up to 2040. The built program is compared with a plain sort on 70 MB of oddly shaped logs, on a 50 MB incident with and without `--match`, and on four logs from the night that the clocks went back. `--out` is tested against kills, power cuts, a failing disk and Ctrl-C. test/memory.py measures real memory on 200 MB logs: at most 25 MB for one that's nearly in order, even with `--match`, and `--memory` plus 5 MB and 10 MB a core for one that's reversed or shuffled. It also tries large entries, no memory at all, and a window that falls due at once. slow/drawn_memory.py, which the gate doesn't run, measures drawn logs. The other figures above were measured by hand.
+The whole timeline and the measurements are compared with a plain version's (src/plain.tests), on generated logs, corrections, memory sizes and numbers of cores, with and without `--match`. That version reads short zones, chooses years and readings, adds up shifts and searches lines by itself. But it uses the program's own code to parse timestamps, find jumps and share memory, so those rest on their own tests.
+
+Logs in true order are checked against their true times: whole runs across New Year and the changes in four zones, and the reading of local times across every zone's changes up to 2040. The built program is compared with a plain sort on 70 MB of oddly shaped logs, on a 50 MB incident with and without `--match`, and on four logs from the night that the clocks went back. `--out` is tested against kills, power cuts, a failing disk and Ctrl-C. test/memory.py measures real memory on 200 MB logs: at most 25 MB for one that's nearly in order, even with `--match`, and `--memory` plus 5 MB and 10 MB a core for one that's reversed or shuffled. It also tries large entries, no memory at all, and a window that falls due at once. slow/drawn_memory.py, which the gate doesn't run, measures drawn logs. The other figures above were measured by hand.
