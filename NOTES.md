@@ -2,9 +2,6 @@
 
 ## Open questions
 SPEC.md and the tickets leave these open. Each has the answer that the program gives today.
-- **Should `--match` ever cut up a multiline entry?** Its ticket asks for "only the lines" that contain
-  TEXT, but SPEC.md and rule 3 keep an entry in one piece. The rule wins: if any of an entry's lines
-  has a TEXT, all of them are kept, even those that have none.
 - **What do the logs look like?** An entry begins at a line with a timestamp, and takes in the lines
   after it that have none. README.md lists the formats.
 - **What is a clock correction?** A fixed shift, for a whole log or for a range of its lines. A clock
