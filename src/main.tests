@@ -335,6 +335,46 @@ test "a jump isn't noted if it's corrected, or under --jump" with scenarios {
   })
 }
 
+// Returns the timeline's jump notes, without their times.
+fn notes_in(arguments: Str) -> List<Text> {
+  ran = run_command(arguments)
+  expect ran.exit_code == 0
+  ran.stdout.lines().filter_map(row => row.cut_text("\tjump\t").1.map(note => "{note}"))
+}
+
+// The clock goes back five minutes after line `last_right`, and line `late` is `lag` seconds late.
+fn write_set_back(count: Size, gap: Int, last_right: Size, late: Size, lag: Int) {
+  var text = ""
+  for line in 1..=count {
+    seconds = 1_800_000_000 + gap * line - 300 * Int(line > last_right)
+    text.add(if line == late { "{seconds - lag} late\n" } else { "{seconds} ok\n" })
+  }
+
+  write_file("j.log", text)
+}
+
+test "one late entry doesn't erase the note for a clock that was set back" with scenarios {
+  with_tool(() => {
+    (late, lag) = each((0, 0), (900, 180), (1800, 900))
+    write_set_back(3600, gap: 1, last_right: 600, late, lag)
+    expect notes_in("j.log --format j.log=unix")
+      == ["j.log:601: the clock seems to have jumped back 4m59s"]
+  })
+}
+
+test "nor does one that --match keeps" with scenarios {
+  with_tool(() => {
+    (count, late, lag, entry) = each(
+      (120, 79, 180, "2027-01-15T07:58:35.000000000Z\tj.log:79\t1799999915 late\n"),
+      (280, 260, 900, "2027-01-15T08:01:40.000000000Z\tj.log:260\t1800000100 late\n"),
+    )
+    write_set_back(count, gap: 5, last_right: 20, late, lag)
+    note = "j.log:21: the clock seems to have jumped back 4m55s"
+    expect run_command("-q j.log --format j.log=unix --match late")
+      == CommandResult { stdout: "2027-01-15T07:56:45.000000000Z\tjump\t{note}\n{entry}" }
+  })
+}
+
 test "each log has its own layout" with scenarios {
   with_tool(() => {
     write_file("api", "2023-11-14T22:13:21Z up\n")
