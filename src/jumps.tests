@@ -1,3 +1,5 @@
+import random { Rng }
+
 // Returns the line and the seconds of each jump, in a log with entries at these seconds.
 fn jumps_in(seconds: [Int], entry_bytes: Size = 100) -> List<(Int, Int)> {
   var detector = Detector.new(1m), found = List<(Int, Int)>()
@@ -75,4 +77,48 @@ test "in an ordered log, the jumps are the long gaps" (gaps: List<u8>) {
   }
 
   expect jumps_in(seconds) == expected
+}
+
+// A log's times, and the line and the seconds of each jump that it was built with.
+type Story { seconds: List<Int> = [], jumps: List<(Int, Int)> = [] }
+
+// Adds the entries that follow one at `now`, and returns the last one's time.
+fn Story.go_on(edit self, now: Int, count: Size, gap: Int) -> Int {
+  for index in 1..=count { @seconds.push(now + index * gap) }
+  now + count * gap
+}
+
+// How far from `now` a stray entry is. The worst place for one is about where a jump left off.
+fn any_stray(now: Int, left: Int, edit rng: Rng) -> Int {
+  match rng.below(4) {
+    0 => -1 - rng.below(1 << rng.below(20))
+    1 => -1 - rng.below(2 * (now - left).abs() + 1)
+    2 if (now - left).abs() > 200 => left - now - 30 + rng.below(61)
+    else => if rng.below(4) == 0 { 200 + rng.below(10_000) } else { -1 - rng.below(600) }
+  }
+}
+
+// This knows where the clock jumped, and nothing of how that's found.
+test "a lone stray entry neither removes nor moves a jump's note, and gets none" (seed: u32) {
+  var rng = random.new(seed), story = Story {}
+  gap = [1, 1, 5, 25][rng.below(4)]
+  by = [-1, 0, 1][rng.below(3)] * gap * (100 + rng.below(200))
+  var now = 0, left = 0
+  if rng.below(4) == 0 { story.seconds.push(-rng.below(2 * by.abs() + 100)) }
+  for part in 0..2 {
+    if part == 1 and by != 0 {
+      story.jumps.push((story.seconds.size + 1, by + gap))
+      (left, now) = (now, now + by)
+    }
+
+    for _ in 0..1 + rng.below(12) {
+      now = story.go_on(now, 3 + rng.below(1 << rng.below(9)), gap)
+      story.seconds.push(now + any_stray(now, left, edit rng))
+    }
+
+    now = story.go_on(now, 3, gap)
+  }
+
+  if rng.below(4) == 0 { story.seconds.push(min(left, now - 1)) }
+  expect jumps_in(story.seconds, entry_bytes: 14) == story.jumps
 }
