@@ -19,8 +19,8 @@ SPEC.md and the tickets leave these open. Each has the answer that the program g
 5. An entry is spilled only if it strays further than its log's window reaches.
 6. The windows together are never given more memory than I allowed, and what waits in a log's window
    stays within its share and one block.
-7. How much memory I allow, or how many cores I have, never changes the timeline, or what `--match`
-   keeps.
+7. How much memory I allow, or how many cores I have, never changes the timeline, its jump notes or
+   what `--match` keeps.
 8. An entry's corrected time is exactly its timestamp plus the shifts that cover its line. Nothing is
    rounded.
 9. How a line's year and zone are read depends only on that line, on its log's first timestamp and, in
@@ -30,6 +30,7 @@ SPEC.md and the tickets leave these open. Each has the answer that the program g
 11. `--match` only leaves entries out. The rest have the order, times, sources and line numbers that they
     have in the full timeline, every jump note stays, and the measurements describe the whole logs.
 12. A run with `--match` still streams in little memory, and the option doesn't slow a run without it.
+13. A lone late entry, well away from a jump, neither removes nor moves its note, and gets none itself.
 
 ## Other rules
 - A timestamp may follow a `[` or a byte-order mark. An indented or impossible one begins no entry.

@@ -18,8 +18,17 @@ type Progress { count: Size = 0, elapsed: Duration = 0s }
 
 pub data Jump { line: Size, by: Duration }
 
+// An entry that's `offset` bytes into its log.
+type Sighting { time: Instant, line: Size, offset: Size }
+
+// An entry that may be a lone stray is held in `behind` or `ahead`, until the next one shows
+// whether it is. If so, it's passed over, and has no bearing on any step. Late ones are sifted out
+// first, since the entry above a late one looks early. `previous` is the last that got through
+// both.
 pub type Detector {
   threshold: Duration,
+  behind: Sighting? = none,
+  ahead: Sighting? = none,
   previous: Instant? = none,
   progress: Progress = Progress {},
   doubts: List<Doubt> = [],
@@ -28,41 +37,86 @@ pub type Detector {
 
 pub fn Detector.new(threshold: Duration) -> Detector { Detector { threshold } }
 
+// Half the threshold is enough. Otherwise a straggler that's just under it could be followed by a
+// return that's just over it, and the return would look like a jump.
+fn Detector.is_large(self, step: Duration) -> Bool { step.abs() > @threshold / 2 }
+
 // Takes in the next entry, which is `offset` bytes into its log.
 pub fn Detector.observe(edit self, time: Instant, line: Size, offset: Size) {
+  if @behind.take() is some(held) and not @is_lone_late(held.time, time) { @sift_early(held) }
+  entry = Sighting { time, line, offset }
+  if time.since(@above() else time) < 0s { @behind = entry } else { @sift_early(entry) }
+}
+
+// The time of the last entry that's known not to be a lone late one.
+fn Detector.above(self) -> Instant? { @ahead?.time else @previous }
+
+fn Detector.is_lone_late(self, held: Instant, next: Instant) -> Bool {
+  above = @above() else panic("a held entry is behind another")
+  (lag, leap) = (above.since(held), next.since(held))
+  lag - leap <= lag / 4 and @is_large(max(lag, leap))
+}
+
+fn Detector.sift_early(edit self, entry: Sighting) {
+  if @ahead.take() is some(held) and not @is_lone_early(held, entry.time) { @follow(held) }
+  step = entry.time.since(@previous else entry.time)
+  if step > 0s and @is_large(step) { @ahead = entry } else { @follow(entry) }
+}
+
+fn Detector.is_lone_early(self, held: Sighting, next: Instant) -> Bool {
+  @step_to(held).is_undone(next, reached: held.time, count: @progress.count + 1)
+}
+
+fn Detector.step_to(self, entry: Sighting) -> Doubt {
+  Sighting { time, line, offset } = entry
+  from = @previous else time
+  Doubt { by: time.since(from), line, offset, from, before: @progress }
+}
+
+// Takes in an entry that's no lone stray.
+fn Detector.follow(edit self, entry: Sighting) {
   while @doubts.first() is some(doubt)
-      and offset - doubt.offset > horizon_bytes
+      and entry.offset - doubt.offset > horizon_bytes
       and @has_follower(doubt) {
     @settle_oldest()
   }
 
-  var from = @previous else time
-  step = time.since(from)
-  if @doubts.find_where(doubt => doubt.is_undone(time, step, @progress.count)) is some(index) {
-    // Carry on as if the entries in between weren't there.
-    from = @doubts[index].from
-    @progress = @doubts[index].before
-    @doubts.truncate(index)
-  }
+  @undo_steps(entry.time)
+  step = @step_to(entry)
 
-  // Half the threshold is enough for a doubt. Otherwise a straggler that's just under it could be
-  // followed by a return that's just over it, and the return would look like a jump.
-  by = time.since(from)
-  if by.abs() > @threshold / 2 {
+  // A first entry that's far behind the second is taken to be late.
+  if @is_large(step.by) and (step.by < 0s or @progress.count > 1) {
     if @doubts.size == max_doubts { @settle_oldest() }
-    @doubts.push(Doubt { by, line, offset, from, before: @progress })
+    @doubts.push(step)
   }
 
-  if by > -@threshold { @progress.elapsed += min(by, @threshold) }
+  if step.by > -@threshold { @progress.elapsed += min(step.by, @threshold) }
   @progress.count += 1
-  @previous = time
+  @previous = entry.time
 }
 
-// Whether an entry, which is `step` after the one above it, shows that this was no jump.
-fn Doubt.is_undone(self, time: Instant, step: Duration, count: Size) -> Bool {
-  has_leapt_back = step.abs() >= @by.abs() / 2 and time.since(@from).abs() <= @by.abs() / 4
-  if has_leapt_back { return true }
-  if @by > 0s or time.is_before(@from) { return false }
+// Carries on as if the entries since each step that's undone weren't there. The latest steps go
+// first, so that the return from a burst isn't taken for the return from a jump above it.
+fn Detector.undo_steps(edit self, time: Instant) {
+  var reached = @previous else return
+  for index in reverse 0..@doubts.size {
+    from = @doubts[index].from
+    if @doubts[index].is_undone(time, reached, @progress.count) {
+      (@previous, @progress, reached) = (from, @doubts[index].before, from)
+      @doubts.truncate(index)
+    } else if reached.is_before(from) {
+      reached = from
+    }
+  }
+}
+
+// Whether an entry at `time` shows that this was no jump. `count` entries are above it, and those
+// since this step got about as far as `reached`.
+fn Doubt.is_undone(self, time: Instant, reached: Instant, count: Size) -> Bool {
+  is_near = time.since(@from).abs() <= @by.abs() / 4
+  if @by > 0s { return is_near }
+  if is_near and time.since(reached) >= @by.abs() / 2 { return true }
+  if time.is_before(@from) { return false }
 
   // A clock that's set back catches up at the log's usual pace, and a burst does so much sooner.
   usual_gap = @before.elapsed / @before.count
@@ -79,7 +133,9 @@ fn Detector.settle_oldest(edit self) {
   }
 }
 
+// A last entry that's behind the one above is taken to be late.
 pub fn Detector.finish(edit self) {
+  if @ahead.take() is some(held) { @follow(held) }
   while not @doubts.is_empty() { @settle_oldest() }
 }
 
@@ -94,15 +150,18 @@ fn Detector.observe_all(edit self, spans: Spans, text_offset: Int) {
   while at < spans.count() {
     @observe(spans.time(at), spans.lines[at], text_offset + spans.starts[at])
     at += 1
-    if @doubts.is_empty() { at += @pass_small_steps(spans.from(at - 1)) }
+    if @doubts.is_empty() and @behind is none and @ahead is none {
+      at += @pass_small_steps(spans.from(at - 1))
+    }
   }
 }
 
-// Takes in the small steps that follow the first span all at once, and returns how many there were.
+// Takes in the small steps that follow the first span all at once, and returns how many it took.
+// It leaves the last, whose entry may turn out to be a lone stray.
 fn Detector.pass_small_steps(edit self, spans: Spans) -> Size {
   // A Duration is clamped at its limit, and near that it matters how the steps are added up.
   if @progress.elapsed.abs() > (1 << 59) * 1us { return 0 }
-  count = count_small_steps(spans.micros, (@threshold / 2).micros())
+  count = max(count_small_steps(spans.micros, (@threshold / 2).micros()) - 1, 0)
   @progress.elapsed += spans.time(count).since(spans.time(0))
   @progress.count += count
   @previous = spans.time(count)
@@ -122,7 +181,7 @@ simd fn count_small_steps(micros: [Micros], limit: Int) -> Size {
 }
 
 const jump_bytes = 16
-const snapshot_bytes = 700
+const snapshot_bytes = 800
 
 // The detector as it was before the block that begins at `line`.
 type Snapshot { line: Size, detector: Detector }

@@ -43,6 +43,16 @@ test "a straggler doesn't hide a jump" {
   expect jumps_in([300, 301, 1, 2, 602, 603]) == [(5, 301)]
 }
 
+test "nor do two side by side, once a clock that was set back is nearly or fully caught up" {
+  steady = List.filled_by(900, i => i - 300 * Int(i > 300))
+  (at, first, second) = each((590, 100, 110), (800, 290, 300), (800, 100, 290))
+  expect jumps_in(steady[..at] + [first, second] + steady[at..]) == [(302, -299)]
+}
+
+test "an entry that's only just late gets no note, though the step after it is large" {
+  expect jumps_in([0, 45, 90, 70, 135, 180]) == []
+}
+
 test "a buffered burst is told from a clock that's set back by how soon it catches up" {
   steady = List.filled_by(301, i => i)
   expect jumps_in(steady + List.filled_by(40, i => i * 10)) == []
