@@ -375,6 +375,28 @@ test "nor does one that --match keeps" with scenarios {
   })
 }
 
+// Writes a log with an entry at each of these minutes past 02:00.
+fn write_quiet_log(minutes: [Int]) {
+  lines = minutes.map(at => "2026-10-25 0{2 + at / 60}:{(at % 60).zero_pad(2)}:00 ok\n")
+  write_file("c.log", lines.join(""))
+}
+
+test "a clock that's set back in a quiet log is noted" with scenarios {
+  with_tool(() => {
+    write_quiet_log([20, 30, 40, 50, 0, 10, 20, 30, 40, 50, 60, 70])
+    note = "c.log:5: the clock seems to have jumped back 50m0s"
+    expect notes_in("c.log --jump 15m") == [note]
+    expect notes_in("c.log").filter(each => not each.contains("forward 10m0s, or")) == [note]
+  })
+}
+
+test "buffered entries in a quiet log aren't" with scenarios {
+  with_tool(() => {
+    write_quiet_log([0, 10, 20, 30, 40, 50, 1, 2, 60, 70, 80, 90])
+    expect notes_in("c.log --jump 15m") == []
+  })
+}
+
 test "each log has its own layout" with scenarios {
   with_tool(() => {
     write_file("api", "2023-11-14T22:13:21Z up\n")
