@@ -132,3 +132,38 @@ test "a lone stray entry neither removes nor moves a jump's note, and gets none"
   if rng.below(4) == 0 { story.seconds.push(min(left, now - 1)) }
   expect jumps_in(story.seconds, entry_bytes: 14) == story.jumps
 }
+
+const paces = [1, 20, 31, 45, 59, 60, 61, 600, 3600, 86_400]
+
+// The entries come in clusters of 1 to 10, a second apart, as a timer's jobs might write them.
+test "a clock that's set back is noted at any pace, wherever it lands" (seed: u32) {
+  var rng = random.new(seed), story = Story {}, now = 0
+  (gap, cluster) = (paces[rng.below(paces.size)], [1, 1, 2, 10][rng.below(4)])
+  period = gap + cluster - 1
+  for _ in 0..1 + rng.below(3) {
+    for _ in 0..3 + rng.below(30) { now = story.go_on(story.go_on(now, 1, gap), cluster - 1, 1) }
+    by = -60 - period * (4 + rng.below(8)) - [0, rng.below(period)][rng.below(2)]
+    story.jumps.push((story.seconds.size + 1, by + gap))
+    now += by
+    for _ in 0..=-by / period { now = story.go_on(story.go_on(now, 1, gap), cluster - 1, 1) }
+  }
+
+  // The usual gaps may be noted too, as silences.
+  expect jumps_in(story.seconds, entry_bytes: 14).filter(((_, by)) => by != gap) == story.jumps
+}
+
+test "late entries, alone or buffered, change no note at any pace" (seed: u32) {
+  var rng = random.new(seed), story = Story {}
+  gap = paces[rng.below(paces.size)]
+  now = story.go_on(0, 2 + rng.below(30), gap)
+  (above, count) = (story.seconds.size, 1 + rng.below(6))
+
+  // They often land by an earlier entry. It takes a large step back to begin a burst.
+  least = if count == 1 { 1 } else { 31 }
+  lag = max([rng.below(20 * gap), gap * rng.below(20)][rng.below(2)], least)
+  _ = story.go_on(now - lag - 1, count, 1)
+  _ = story.go_on(now, 2 + rng.below(10), gap)
+  lines = List.filled_by(story.seconds.size, at => at + 1)[2..story.seconds.size - 1]
+  silences = lines.filter(line => gap >= 60 and not (above < line <= above + count))
+  expect jumps_in(story.seconds, entry_bytes: 14) == silences.map(line => (line, gap))
+}
