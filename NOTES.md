@@ -8,7 +8,7 @@ SPEC.md and the tickets leave these open. Each has the answer that the program g
   that drifts has to be corrected in steps.
 - **What is "source position" across logs?** The log's place on the command line, and then the line.
 - **When does a clock "seem to have jumped"?** When corrected time takes a large step that isn't soon
-  undone. A long silence looks the same as a jump forward, and is noted too.
+  undone, by README.md's rule. A long silence looks the same as a jump forward, and is noted too.
 
 ## Rules that must always hold
 1. Every entry of my logs is in the timeline exactly once. With `--match`, that goes for every entry
@@ -68,10 +68,10 @@ SPEC.md and the tickets leave these open. Each has the answer that the program g
   bytes that aren't UTF-8 are replaced, so two names that differ only in those look the same.
 - What's appended to a log during a run is left out. A log that's rewritten or cut short between passes
   is an error, though part of the timeline may be on standard output by then.
-- A step isn't a jump if it's undone within 128 KiB of the log and 8 more large steps, counting the
-  one that undoes it. It's undone if time leaps back to about where it left, or, after a step back,
-  catches up at over twice the log's usual pace. Nor is the step after a log's first entry, or before
-  its last, a jump.
+- The step that undoes another counts among the 8 large steps that it may take. Any jump that's left
+  is measured from the entry above the strays.
+- In a log's usual gap, the gaps of `--jump` or more count for no more, on average, than the step or
+  the stretch that's being judged. Each step back of `--jump` or more halves that allowance.
 - Steps and `--jump` are measured in whole microseconds.
 - A jump is only noted. Nothing is moved unless the analyst corrects it.
 - A window only holds entries back. So after a burst from the future that outweighs the window, the

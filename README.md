@@ -36,7 +36,7 @@ Standard error says how disordered each log was.
 | `--zone LOG=ZONE` | The log's times are local to an IANA zone, such as `Europe/Berlin`, and not in UTC. |
 | `--after LOG=TEXT` | Timestamps follow the first TEXT in a line, such as `"time":"` or `[`, and don't begin it. |
 | `--match TEXT` | Keeps only the entries that contain TEXT, and the jump notes. It may be repeated. |
-| `--jump DURATION` | The smallest step to note as a jump. The default is `1m`. |
+| `--jump DURATION` | The smallest step to note as a jump, by the rule below. The default is `1m`. |
 | `-m`, `--memory SIZE` | What the windows and the side sort may hold. The default is `64M`. |
 | `-o`, `--out FILE` | Writes the timeline to a file, all or nothing. |
 | `--measure` | Only prints the measurements, on standard output. |
@@ -53,6 +53,22 @@ It exits with 2 for a mistake on the command line, and with 1 if a file can't be
 - A multiline entry stays in one piece. If any of its lines has a TEXT, all of them are kept, so a stack trace comes with the line that it belongs to.
 - Every jump note stays, even if its entry doesn't. The measurements and `--measure` still describe the whole logs.
 - Finding nothing isn't an error: the exit is 0, and `--out` is still written.
+
+## Jump notes
+A step of at least `--jump` from one entry to the next is noted, **unless the log soon comes back to where it left off, having leapt or hurried over the time in between.** A clock that's set back has to go through that time again at its usual pace, and late entries or a burst from the future don't.
+- *Soon* is within 128 KiB of the log and 8 more large steps, which are those of over half of `--jump`.
+- *Back* is to within a quarter of the step, or beyond that after a step back. A log that hurries after a step back has to get all the way.
+- *Leapt* is over half of that time in one step. *Hurried* is at over twice the usual pace, which is the mean of the log above.
+
+A lone entry that the very next one comes back from is passed over first. So, well away from a jump, it neither removes nor moves its note, and gets none itself. The steps after a log's first entry and before its last are never noted.
+
+Times alone can't always tell a jump from late entries, so the rule has limits.
+- A long silence looks like a jump forward, and is noted too. Raise `--jump` for a quiet log.
+- Buffered entries are noted as jumps if they take too long to come back, or go through over half of the time at about the usual pace. So are entries from the future that are under four usual gaps ahead.
+- A clock that's set back is missed if the log then happens to be silent for half of that time, or is much quieter than it has been. With entries at random, a clock set back an hour is noted almost always if they're two minutes apart on average, nine times in ten if five, and two in three if ten.
+- It's also missed if it lands by the start of a recent long silence, since the entries in between look like a burst from the future.
+- A stray entry next to a jump can move its note or change its size. So can several side by side, if they soon follow it and land by where it left off.
+- A shuffled log gets notes that mean nothing.
 
 ## Patterns
 A `--format` with a `%` in it is a pattern. It needs a month, day, hour, minute and second, once each, and at most one year. It reads no zone.

@@ -10,11 +10,34 @@ import ./spans { Spans }
 const horizon_bytes = 1 << 17
 const max_doubts = 8
 
+// A burst from the future is at least this many of the log's usual gaps ahead.
+const least_gaps_ahead = 4
+
 // A large step to the entry at `line`, with the detector's state just before it.
 type Doubt { by: Duration, line: Size, offset: Size, from: Instant, before: Progress }
 
-// How many entries there have been, and about how much time went by over them, apart from jumps.
-type Progress { count: Size = 0, elapsed: Duration = 0s }
+// How many entries there have been, and how much time went by in steps under the threshold and in
+// the longer gaps.
+type Progress { count: Size = 0, elapsed: Duration = 0s, silent: Duration = 0s, silences: Size = 0 }
+
+fn Progress.add(edit self, step: Duration, threshold: Duration) {
+  @count += 1
+  if step >= threshold {
+    @silent += step
+    @silences += 1
+  } else if step > -threshold {
+    @elapsed += step
+  } else {
+    // A jumbled log's long gaps only make up for its steps back, and mustn't make it seem quiet.
+    @silences /= 2
+  }
+}
+
+// The mean gap, with the silences taken to be `longest` at most. So they set a quiet log's pace,
+// but a jump of years doesn't set a busy one's.
+fn Progress.usual_gap(self, longest: Duration) -> Duration {
+  (@elapsed + min(@silent, longest * @silences)) / max(@count - 1, 1)
+}
 
 pub data Jump { line: Size, by: Duration }
 
@@ -23,15 +46,14 @@ type Sighting { time: Instant, line: Size, offset: Size }
 
 // An entry that may be a lone stray is held in `behind` or `ahead`, until the next one shows
 // whether it is. If so, it's passed over, and has no bearing on any step. Late ones are sifted out
-// first, since the entry above a late one looks early. `previous` is the last that got through
-// both.
+// first, since the entry above a late one looks early. `previous` is the last to get through.
 pub type Detector {
   threshold: Duration,
   behind: Sighting? = none,
   ahead: Sighting? = none,
   previous: Instant? = none,
   progress: Progress = Progress {},
-  doubts: List<Doubt> = [],
+  doubts: Deque<Doubt> = Deque(),
   found: Deque<Jump> = Deque(),
 }
 
@@ -54,7 +76,7 @@ fn Detector.above(self) -> Instant? { @ahead?.time else @previous }
 fn Detector.is_lone_late(self, held: Instant, next: Instant) -> Bool {
   above = @above() else panic("a held entry is behind another")
   (lag, leap) = (above.since(held), next.since(held))
-  lag - leap <= lag / 4 and @is_large(max(lag, leap))
+  above.since(next) <= lag / 4 and @is_large(max(lag, leap))
 }
 
 fn Detector.sift_early(edit self, entry: Sighting) {
@@ -64,7 +86,7 @@ fn Detector.sift_early(edit self, entry: Sighting) {
 }
 
 fn Detector.is_lone_early(self, held: Sighting, next: Instant) -> Bool {
-  @step_to(held).is_undone(next, reached: held.time, count: @progress.count + 1)
+  @step_to(held).is_undone(next, Way { last: held.time, reached: held.time, count: 1 })
 }
 
 fn Detector.step_to(self, entry: Sighting) -> Doubt {
@@ -87,47 +109,68 @@ fn Detector.follow(edit self, entry: Sighting) {
   // A first entry that's far behind the second is taken to be late.
   if @is_large(step.by) and (step.by < 0s or @progress.count > 1) {
     if @doubts.size == max_doubts { @settle_oldest() }
-    @doubts.push(step)
+    @doubts.push_back(step)
   }
 
-  if step.by > -@threshold { @progress.elapsed += min(step.by, @threshold) }
-  @progress.count += 1
+  @progress.add(step.by, @threshold)
   @previous = entry.time
 }
 
 // Carries on as if the entries since each step that's undone weren't there. The latest steps go
 // first, so that the return from a burst isn't taken for the return from a jump above it.
 fn Detector.undo_steps(edit self, time: Instant) {
-  var reached = @previous else return
+  var last = @previous else return
+
+  // Most of a quiet log's steps are large, but one forward can only undo one back.
+  if last.is_before(time) and @doubts.all(doubt => doubt.by > 0s) { return }
+  var reached = last
   for index in reverse 0..@doubts.size {
-    from = @doubts[index].from
-    if @doubts[index].is_undone(time, reached, @progress.count) {
-      (@previous, @progress, reached) = (from, @doubts[index].before, from)
-      @doubts.truncate(index)
-    } else if reached.is_before(from) {
-      reached = from
+    doubt = @doubts[index]
+    if doubt.is_undone(time, Way { last, reached, count: @progress.count - doubt.before.count }) {
+      (last, reached, @progress) = (doubt.from, doubt.from, doubt.before)
+      while @doubts.size > index { @doubts.pop_back() }
+    } else if reached.is_before(doubt.from) {
+      reached = doubt.from
     }
   }
+
+  @previous = last
 }
 
-// Whether an entry at `time` shows that this was no jump. `count` entries are above it, and those
-// since this step got about as far as `reached`.
-fn Doubt.is_undone(self, time: Instant, reached: Instant, count: Size) -> Bool {
-  is_near = time.since(@from).abs() <= @by.abs() / 4
-  if @by > 0s { return is_near }
-  if is_near and time.since(reached) >= @by.abs() / 2 { return true }
-  if time.is_before(@from) { return false }
+// The entries since a step: the last one's time, about the latest, and how many there are.
+type Way { last: Instant, reached: Instant, count: Size }
 
-  // A clock that's set back catches up at the log's usual pace, and a burst does so much sooner.
-  usual_gap = @before.elapsed / @before.count
-  usual_gap * (count - @before.count) < @by.abs() / 2
+// Whether the next entry shows that this was no jump.
+//
+// It has to be back where the log left off. Then a stretch of time has been crossed twice, and if
+// the clock was set back, the log went through it at its usual pace both times. A burst leaps over
+// most of it, or hurries through.
+fn Doubt.is_undone(self, time: Instant, way: Way) -> Bool {
+  (size, past) = (@by.abs(), time.since(@from))
+  if past < -size / 4 { return false }
+  if @by < 0s {
+    leap = time.since(way.reached) - max(past, 0s)
+    return leap > size / 2 or (past >= 0s and @is_hurried(size, way))
+  }
+
+  // A clock that was set back further passes here too, but on its way up.
+  if past > size / 4 or way.last.since(time) < size / 4 { return false }
+
+  // A step back may land by any of a quiet log's gaps, and an ordinary one began no burst.
+  if size < @before.usual_gap(size) * least_gaps_ahead { return false }
+  stretch = way.reached.since(time)
+  size > stretch / 2 or @is_hurried(stretch, way)
+}
+
+fn Doubt.is_hurried(self, stretch: Duration, way: Way) -> Bool {
+  @before.usual_gap(stretch) * way.count < stretch / 2
 }
 
 fn Detector.has_follower(self, doubt: Doubt) -> Bool { @progress.count > doubt.before.count + 1 }
 
 // A first or last entry that's alone on its side of a step is more likely to be misplaced.
 fn Detector.settle_oldest(edit self) {
-  doubt = @doubts.remove(0)
+  doubt = @doubts.pop_front() else panic("there is a doubt")
   if doubt.by.abs() >= @threshold and doubt.before.count > 1 and @has_follower(doubt) {
     @found.push_back(Jump { line: doubt.line, by: doubt.by })
   }
@@ -150,10 +193,14 @@ fn Detector.observe_all(edit self, spans: Spans, text_offset: Int) {
   while at < spans.count() {
     @observe(spans.time(at), spans.lines[at], text_offset + spans.starts[at])
     at += 1
-    if @doubts.is_empty() and @behind is none and @ahead is none {
-      at += @pass_small_steps(spans.from(at - 1))
-    }
+    if @is_steady() { at += @pass_small_steps(spans.from(at - 1)) }
   }
+}
+
+// Whether no large step is in doubt or held.
+fn Detector.is_steady(self) -> Bool {
+  if @behind is some(held) and @is_large(@step_to(held).by) { return false }
+  @doubts.is_empty() and @ahead is none
 }
 
 // Takes in the small steps that follow the first span all at once, and returns how many it took.
@@ -161,7 +208,9 @@ fn Detector.observe_all(edit self, spans: Spans, text_offset: Int) {
 fn Detector.pass_small_steps(edit self, spans: Spans) -> Size {
   // A Duration is clamped at its limit, and near that it matters how the steps are added up.
   if @progress.elapsed.abs() > (1 << 59) * 1us { return 0 }
-  count = max(count_small_steps(spans.micros, (@threshold / 2).micros()) - 1, 0)
+  count = count_small_steps(spans.micros, (@threshold / 2).micros()) - 1
+  if count <= 0 { return 0 }
+  if @behind.take() is some(held) { @follow(held) }
   @progress.elapsed += spans.time(count).since(spans.time(0))
   @progress.count += count
   @previous = spans.time(count)
@@ -181,7 +230,7 @@ simd fn count_small_steps(micros: [Micros], limit: Int) -> Size {
 }
 
 const jump_bytes = 16
-const snapshot_bytes = 800
+const snapshot_bytes = 900
 
 // The detector as it was before the block that begins at `line`.
 type Snapshot { line: Size, detector: Detector }

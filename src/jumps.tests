@@ -59,6 +59,40 @@ test "a buffered burst is told from a clock that's set back by how soon it catch
   expect jumps_in(steady + List.filled_by(400, i => i)) == [(302, -300)]
 }
 
+test "a jump of years doesn't make a busy log seem quiet" {
+  years = 1_000_000_000
+  steady = List.filled_by(301, i => i + years * Int(i > 10))
+  expect jumps_in(steady + List.filled_by(40, i => years + i * 10)) == [(12, years + 1)]
+}
+
+test "nor does shuffling it" {
+  expect jumps_in(List.filled_by(7200, i => i * 4451 % 7200)).size < 72
+}
+
+test "entries from the future aren't jumps, even far apart" {
+  (first, second) = each((2000, 9000), (9000, 2000), (5000, 2000))
+  expect jumps_in([0, 1, first, second, 2, 3]) == []
+}
+
+test "a clock that's catching up doesn't undo the silences that it passes" {
+  found = jumps_in([0, 1, 2, 102, 103] + List.filled_by(400, i => i - 200))
+  expect found == [(4, 100), (6, -303)]
+}
+
+// Times alone can't tell these from a clock that's set back to where the log turned quiet.
+test "sparse entries after busy ones, and a return to those, are a burst from the future" {
+  expect jumps_in([0, 1, 2, 600, 1200, 1800, 2400, 3, 4]) == []
+}
+
+test "a second entry may be from the future, since the log has shown no pace yet" {
+  expect jumps_in([0, 600, 1, 2, 1200, 1201]) == [(5, 1198)]
+}
+
+test "an entry from the future is a stray from four usual gaps ahead" {
+  expect jumps_in([0, 50, 100, 300, 101, 102]) == []
+  expect jumps_in([0, 50, 100, 299, 101, 102]) == [(4, 199), (5, -198)]
+}
+
 test "a step that's undone beyond the horizon is two jumps" {
   expect jumps_in([0, 1, 5001, 5002, 2, 3], horizon_bytes) == [(3, 5000), (5, -5000)]
 }
@@ -115,6 +149,9 @@ test "a lone stray entry neither removes nor moves a jump's note, and gets none"
   by = [-1, 0, 1][rng.below(3)] * gap * (100 + rng.below(200))
   var now = 0, left = 0
   if rng.below(4) == 0 { story.seconds.push(-rng.below(2 * by.abs() + 100)) }
+
+  // An entry from the future is only a stray if it's far ahead of the pace that these set.
+  now = story.go_on(now, 30, gap)
   for part in 0..2 {
     if part == 1 and by != 0 {
       story.jumps.push((story.seconds.size + 1, by + gap))
@@ -135,13 +172,14 @@ test "a lone stray entry neither removes nor moves a jump's note, and gets none"
 
 const paces = [1, 20, 31, 45, 59, 60, 61, 600, 3600, 86_400]
 
-// The entries come in clusters of 1 to 10, a second apart, as a timer's jobs might write them.
+// The entries come in clusters of 1 to 10, a second apart, as a timer's jobs might write them. The
+// log has shown its pace by the place where the clock lands.
 test "a clock that's set back is noted at any pace, wherever it lands" (seed: u32) {
   var rng = random.new(seed), story = Story {}, now = 0
   (gap, cluster) = (paces[rng.below(paces.size)], [1, 1, 2, 10][rng.below(4)])
   period = gap + cluster - 1
   for _ in 0..1 + rng.below(3) {
-    for _ in 0..3 + rng.below(30) { now = story.go_on(story.go_on(now, 1, gap), cluster - 1, 1) }
+    for _ in 0..17 + rng.below(30) { now = story.go_on(story.go_on(now, 1, gap), cluster - 1, 1) }
     by = -60 - period * (4 + rng.below(8)) - [0, rng.below(period)][rng.below(2)]
     story.jumps.push((story.seconds.size + 1, by + gap))
     now += by
@@ -155,7 +193,7 @@ test "a clock that's set back is noted at any pace, wherever it lands" (seed: u3
 test "late entries, alone or buffered, change no note at any pace" (seed: u32) {
   var rng = random.new(seed), story = Story {}
   gap = paces[rng.below(paces.size)]
-  now = story.go_on(0, 2 + rng.below(30), gap)
+  now = story.go_on(0, 3 + rng.below(30), gap)
   (above, count) = (story.seconds.size, 1 + rng.below(6))
 
   // They often land by an earlier entry. It takes a large step back to begin a burst.
