@@ -1074,3 +1074,51 @@ test "a TEXT that's empty or has a newline is refused" with scenarios {
       == misuse("--match: TEXT can't be empty, or have a newline in it")
   })
 }
+
+test "the first entry after a crash is its own, and keeps its zero bytes" with scenarios {
+  with_tool(() => {
+    reboot = "\u{0}\u{0}\u{0}2027-01-06 10:30:00 reboot\n  after a crash\n"
+    write_file("z.log", "2027-01-06 10:00:00 up\n{reboot}2027-01-06 10:30:01 ready\n")
+    write_file("api.log", "2027-01-06T10:15:00Z no answer\n")
+    expected = [
+      "2027-01-06T10:00:00.000000000Z\tz.log:1\t2027-01-06 10:00:00 up\n",
+      "2027-01-06T10:15:00.000000000Z\tapi.log:1\t2027-01-06T10:15:00Z no answer\n",
+      "2027-01-06T10:30:00.000000000Z\tz.log:2\t{reboot}",
+      "2027-01-06T10:30:01.000000000Z\tz.log:4\t2027-01-06 10:30:01 ready\n",
+    ]
+    expect run_command("-q --jump 1d z.log api.log") == CommandResult { stdout: expected.join("") }
+  })
+}
+
+test "a log's first timestamp may follow zero bytes" with scenarios {
+  with_tool(() => {
+    first = "{"\u{0}".repeat(each(70, 300_000))}Dec 31 23:59:58 web1 rotated\n"
+    second = "Jan  1 00:00:03 web1 kernel: oom-killer\n"
+    write_file("syslog", first + second)
+    expected = "2026-12-31T22:59:58.000000000Z\tsyslog:1\t{first}"
+      + "2026-12-31T23:00:03.000000000Z\tsyslog:2\t{second}"
+    options = "--format syslog=syslog --year syslog=2026 --zone syslog=Europe/Berlin"
+    expect run_command("-q syslog {options}") == CommandResult { stdout: expected }
+  })
+}
+
+test "only the zero bytes that begin a line are passed over" with scenarios {
+  with_tool(() => {
+    zeros = "\u{0}\u{0}"
+    one = "2027-01-06 10:00:00 one\n{zeros}\n{zeros}  2027-01-06 10:00:09 indented\n"
+    cut = "2027-01-06 10:00:02 cut sho{zeros}2027-01-06 10:00:08 within a line\n"
+    bracketed = "\u{0}[2027-01-06 10:00:04] in brackets\n"
+    (probing, restarted) = ("I0106 10:00:01.5 probing\n", "{zeros}E0106 10:00:03.5 restarted\n")
+    write_file("a.log", "{one}{cut}{bracketed}")
+    write_file("k.log", "{probing}{restarted}")
+    expected = [
+      "2027-01-06T10:00:00.000000000Z\ta.log:1\t{one}",
+      "2027-01-06T10:00:01.500000000Z\tk.log:1\t{probing}",
+      "2027-01-06T10:00:02.000000000Z\ta.log:4\t{cut}",
+      "2027-01-06T10:00:03.500000000Z\tk.log:2\t{restarted}",
+      "2027-01-06T10:00:04.000000000Z\ta.log:5\t{bracketed}",
+    ]
+    expect run_command("-q -m 0 a.log k.log --format 'k.log=%?%m%d %H:%M:%S' --year k.log=2027")
+      == CommandResult { stdout: expected.join("") }
+  })
+}
