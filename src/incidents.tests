@@ -106,9 +106,24 @@ fn stamp(nanos: Int, notation: Notation, style: Style, rules: Zone, edit rng: Rn
   rules.format(pattern, Moment.from_seconds(nanos.floor_div(second))) + style.zone
 }
 
-// Something to search for: a part of one of a log's lines, or of what the timeline adds.
+const zero = "\u{0}"
+
+// A crash may leave zero bytes before any line, and more of them than a vector or a stretch holds.
+fn with_crashes(log: Str, edit rng: Rng) -> Text {
+  var text = ""
+  odds = pick([2, 10, 100], edit rng)
+  for line in log.split_inclusive('\n') {
+    if rng.below(odds) == 0 { text.add(zero.repeat(1 + rng.below(1 << rng.below(14)))) }
+    text.add(line)
+  }
+
+  text
+}
+
+// Something to search for: a part of one of a log's lines, or of what the timeline adds. An
+// argument can't have a zero byte.
 pub fn any_text(log: Str, edit rng: Rng) -> Text {
-  lines = log.split('\n').filter(line => not line.is_empty())
+  lines = log.split('\n').map(line => line.trim_chars(zero)).filter(line => not line.is_empty())
   if lines.is_empty() or rng.below(4) == 0 {
     return pick(["00Z\t", "bb:", "jump", "main", "heading", "\r", "X"], edit rng)
   }
@@ -152,6 +167,7 @@ pub fn any_log(count: Size, edit rng: Rng) -> Sample {
   }
 
   if rng.below(3) == 0 { _ = text.pop() }
+  if rng.below(4) == 0 { text = with_crashes(text, edit rng) }
   corrections = List.filled_by(rng.below(3), _ => {
     first = 1 + rng.below(count + 1)
     whole = pick([1us, -1us, -1500ms, 90s, -4_000_000h, 50_000_000h / 2], edit rng)

@@ -17,7 +17,8 @@ pub fn entries_of(text: [u8], source: Size, settings: Settings) -> List<Entry> {
   var detector = jumps.Detector.new(settings.jump_threshold)
   var found = List<Entry>(), heading = List<u8>(), offset = 0
   var has_short_zones: Bool? = none, first: Instant? = none, last_repeated: Instant? = none
-  for index, line in text.split_inclusive('\n') {
+  for index, whole in text.split_inclusive('\n') {
+    line = whole[whole.find_where(byte => byte != 0) else whole.size..]
     if as_written(line, settings.layout, first) is some(parsed) {
       if first is none { first = parsed }
       short = short_zone(line, settings.layout)
@@ -37,14 +38,14 @@ pub fn entries_of(text: [u8], source: Size, settings: Settings) -> List<Entry> {
       }
 
       detector.observe(at, index + 1, offset)
-      found.push(Entry { key, text: line })
+      found.push(Entry { key, text: whole })
     } else if edit found.last() is some(entry) {
-      entry.text.extend(line)
+      entry.text.extend(whole)
     } else {
-      heading.extend(line)
+      heading.extend(whole)
     }
 
-    offset += line.size
+    offset += whole.size
   }
 
   detector.finish()
