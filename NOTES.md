@@ -33,7 +33,8 @@ SPEC.md and the tickets leave these open. Each has the answer that the program g
 13. A lone late entry, well away from a jump, neither removes nor moves its note, and gets none itself.
 
 ## Other rules
-- A timestamp may follow a `[` or a byte-order mark. An indented or impossible one begins no entry.
+- A timestamp may follow a `[` or a byte-order mark, and those may follow zero bytes. An indented or
+  impossible one begins no entry.
 - An `iso` time may have `/` for `-`, a space for `T` and a comma before its fraction. So digits that
   follow the seconds and a comma are a fraction, even in a CSV.
 - A pattern is matched from left to right, with no second try. So `%d` takes two digits if they're

@@ -70,6 +70,11 @@ Times alone can't always tell a jump from late entries, so the rule has limits.
 - A stray entry next to a jump can move its note or change its size. So can several side by side, if they soon follow it and land by where it left off.
 - A shuffled log gets notes that mean nothing.
 
+## After a crash
+A crash often leaves zero bytes in a log, just before the next line. In every format, a line that begins with zero bytes is read as if it began after them, however many there are. They stay in its text, and such a line may have the log's first timestamp.
+
+Zero bytes later in a line begin no entry. So if the crash cut a line short, the first line after it is joined to that one, and gets its entry's time.
+
 ## Patterns
 A `--format` with a `%` in it is a pattern. It needs a month, day, hour, minute and second, once each, and at most one year. It reads no zone.
 

@@ -159,7 +159,7 @@ fn Scanner.add_line(edit self, edit buffer: Buffer, end: Size) {
     time = @log.corrected(stamp, @line)
     buffer.table.begin_entry(time, @line)
     @note_reading(@line)
-    @learn(text, stamp, shifts.between(stamp, time))
+    @learn(stamps.after_zeros(text), stamp, shifts.between(stamp, time))
   } else if @line == 1 {
     // The lines above the first timestamp are an entry of their own, which borrows that time.
     buffer.table.begin_entry(@log.first_time else panic("a log with a line has a first time"), 1)

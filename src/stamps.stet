@@ -9,6 +9,7 @@ import ./zones { Choice, Reading }
 
 pub const byte_order_mark: [u8; 3] = [0xef, 0xbb, 0xbf]
 const digits = ascii_set("0123456789")
+const zero_byte = ascii_set("\u{0}")
 
 // A minute such as 2027-01-06T06:14: its 16 bytes as two words, and its start in seconds.
 type Minute { first_word: u64, second_word: u64, seconds: Int }
@@ -69,14 +70,20 @@ pub fn Layout.has_short_zone(self, line: [u8]) -> Bool {
     and zone_seconds(rest, reads_short_zones: true) is not none
 }
 
+// A crash may leave zero bytes before a line, which is read as if it began after them.
+pub inline fn after_zeros(line: [u8]) -> [u8] {
+  if line is [0, ..] { line[line.skip(0, zero_byte)..] } else { line }
+}
+
 // Returns a line from where its timestamp would begin.
 inline fn Layout.from_stamp(self, line: [u8]) -> [u8]? {
   from line
 
+  text = after_zeros(line)
   rest = if @marker.is_empty() {
-    line.strip_prefix(byte_order_mark) else line
+    text.strip_prefix(byte_order_mark) else text
   } else {
-    try line.cut_bytes(@marker).1
+    try text.cut_bytes(@marker).1
   }
 
   if @format is :template(template) and template.begins_with_bracket() { return rest }
@@ -93,7 +100,7 @@ pub fn Layout.telltale(self) -> Telltale {
 
 // Whether the line at the start of `text` may have a timestamp.
 pub inline fn Telltale.allows(self, text: [u8]) -> Bool {
-  text[@at] -% @low <= @spread or text[0] == '[' or text[0] == byte_order_mark[0]
+  text[@at] -% @low <= @spread or text[0] is '[' | 0 or text[0] == byte_order_mark[0]
 }
 
 // Reads ten digits of seconds since 1970, and then a fraction, or else 3, 6 or 9 more digits.
