@@ -1,6 +1,6 @@
 #!/usr/bin/env python3
 """Holds the real memory of the built program, $PROGRAM, to the figures in README.md."""
-from peaks import CORES, MB, check, failures, limit, write_log
+from peaks import CORES, MB, PER_LOG, check, failures, limit, write_log
 
 COUNT = 2_000_000  # entries of 100 bytes, so each log is far larger than any limit below
 
@@ -53,5 +53,18 @@ STRETCH = 12_000
 write_log((i, 33_000) if i % 2 else (i - i % STRETCH + STRETCH, 3900) for i in range(3 * STRETCH))
 for cores in [CORES[:1], CORES]:
     check("a window that falls due at once", 32 * MB, cores, limit(32 * MB, cores))
+
+
+def check_hosts(name, count, entries_of, largest):
+    """Merges many ordered logs, which get no windows."""
+    names = ["log"] + [f"host{n}" for n in range(1, count)]
+    for n, each in enumerate(names):
+        write_log(entries_of(n), each)
+    options = names[1:] + [f"--format={each}=unix" for each in names]
+    for cores in [CORES[:1], CORES]:
+        check(name, MB, cores, limit(MB, cores, largest) + count * PER_LOG, options)
+
+
+check_hosts("a dump in each log", 100, lambda n: [(0, 20), (3_600_000 + n, 10 * MB)], 10 * MB)
 
 assert not failures, "\n".join(failures)

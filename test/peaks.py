@@ -7,6 +7,7 @@ MB = 1 << 20
 # What the program may take beyond --memory.
 FIXED = 5 * MB
 PER_CORE = 10 * MB
+PER_LOG = 300 << 10
 COPIES_OF_A_GIANT = 5  # on each core
 
 # From this size on, an entry's weight may not cover the quarter that the allocator can add to it.
@@ -34,9 +35,9 @@ def peak_memory(memory, cores, options):
     return usage.ru_maxrss * 1024
 
 
-def write_log(entries):
+def write_log(entries, name="log"):
     """Takes each entry's time and size. A long one's text is a hole, which needs no disk."""
-    with open("log", "wb") as log:
+    with open(name, "wb") as log:
         for time, size in entries:
             log.write(b"%d " % (1_800_000_000_000 + time))
             if size < 8192:
