@@ -49,7 +49,9 @@ test "no block is read before the slice that has its floor, while another log's 
 }
 
 // A run checks only the total for all the logs.
-test "each block is read once, and no log has more waiting than its share and a block" (seed: u16) {
+test "each block is read once, and no log has more waiting than its share and a small block" (
+  seed: u16,
+) {
   var rng = random.new(seed)
   samples = List.filled_by(1 + rng.below(3), _ => incidents.any_log(rng.below(300), edit rng))
   capacities: List<Size> = samples.map(_ => rng.below(1 << rng.below(17)))
@@ -70,6 +72,10 @@ test "each block is read once, and no log has more waiting than its share and a 
       expect not waiting.any(entry => entry.key.is_before(slices.start(slice)))
       waiting.retain(entry => not entry.key.is_before(slices.end(slice)))
       expect waiting.sum(entry => entry.weight()) <= capacities[source] + index.heaviest_block()
+
+      // That block is small, however large the entries are.
+      expect waiting.sum(entry => entry.text.size)
+        <= capacities[source] + 3 * index.block_bytes(block_bytes)
     }
 
     expect waiting == [] and read.sorted() == List.filled_by(index.blocks.size, number => number)

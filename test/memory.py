@@ -67,4 +67,13 @@ def check_hosts(name, count, entries_of, largest):
 
 check_hosts("a dump in each log", 100, lambda n: [(0, 20), (3_600_000 + n, 10 * MB)], 10 * MB)
 
+# The large entry may be anywhere among the small ones, and the logs' may all have the same time.
+for size in [80_000, 500_000, 2 * MB]:
+    def entries_of(n):
+        above, below = [0, 1, 50, 400][n % 4], [0, 1, 400][n % 3]
+        dump = (3_600_000 + n % 5, size)
+        return [(i, 100) for i in range(above)] + [dump] + [(7_200_000, 100)] * below
+
+    check_hosts(f"an entry of {size} bytes in each log", 300, entries_of, size)
+
 assert not failures, "\n".join(failures)
