@@ -18,7 +18,7 @@ SPEC.md and the tickets leave these open. Each has the answer that the program g
 4. A log that's already in order of corrected time spills nothing.
 5. An entry is spilled only if it strays further than its log's window reaches.
 6. The windows together are never given more memory than I allowed, and what waits in a log's window
-   stays within its share and one block.
+   stays within its share and one small block, however large its entries are.
 7. How much memory I allow, or how many cores I have, never changes the timeline, its jump notes or
    what `--match` keeps.
 8. An entry's corrected time is exactly its timestamp plus the shifts that cover its line. Nothing is

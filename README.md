@@ -145,7 +145,7 @@ Each `--match` is searched for separately, so the incident takes under 2 s with 
 
 `--memory` limits the windows and the side sort, and not the whole process. Beyond it, the program takes:
 - about 3 MB for each core, or up to about 10 MB if the logs are badly shuffled. `taskset` limits the cores that it uses.
-- up to a few hundred kilobytes for each log, including a block that may wait beyond its window's share.
+- up to a few hundred kilobytes for each log, including a block that may wait beyond its window's share. A larger entry is a block by itself, and isn't read until it's due.
 - up to a quarter of `--memory` for the allocator's rounding, if it's filled with entries of over 500 bytes.
 - an index and buffers that grow with the square root of a log's size. A fully shuffled log of 4 GB takes 135 MB in all.
 - a few times the size of a giant entry, on each core that has one, since an entry is always held whole.
@@ -179,4 +179,4 @@ Every run that writes a timeline checks these, and stops if one is false. Part o
 
 The whole timeline and the measurements are compared with a plain version's (src/plain.tests), on generated logs, corrections, memory sizes and numbers of cores, with and without `--match`. That version reads short zones, chooses years and readings, adds up shifts and searches lines by itself. But it uses the program's own code to parse timestamps, find jumps and share memory, so those rest on their own tests.
 
-Logs in true order are checked against their true times: whole runs across New Year and the changes in four zones, and the reading of local times across every zone's changes up to 2040. The built program is compared with a plain sort on 70 MB of oddly shaped logs, on a 50 MB incident with and without `--match`, and on four logs from the night that the clocks went back. `--out` is tested against kills, power cuts, a failing disk and Ctrl-C. test/memory.py measures real memory on 200 MB logs: at most 25 MB for one that's nearly in order, even with `--match`, and `--memory` plus 5 MB and 10 MB a core for one that's reversed or shuffled. It also tries large entries, no memory at all, and a window that falls due at once. slow/drawn_memory.py, which the gate doesn't run, measures drawn logs. The other figures above were measured by hand.
+Logs in true order are checked against their true times: whole runs across New Year and the changes in four zones, and the reading of local times across every zone's changes up to 2040. The built program is compared with a plain sort on 70 MB of oddly shaped logs, on a 50 MB incident with and without `--match`, and on four logs from the night that the clocks went back. `--out` is tested against kills, power cuts, a failing disk and Ctrl-C. test/memory.py measures real memory on 200 MB logs: at most 25 MB for one that's nearly in order, even with `--match`, and `--memory` plus 5 MB and 10 MB a core for one that's reversed or shuffled. It also tries large entries, hundreds of logs that each have one, no memory at all, and a window that falls due at once. slow/drawn_memory.py, which the gate doesn't run, measures drawn logs. The other figures above were measured by hand.

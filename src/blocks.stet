@@ -58,19 +58,20 @@ pub fn Cutter.next_block(edit self, log: Log, bytes: Size) -> Bool {
 
 // Returns how many of these entries make a block, or none if it takes more of them to tell.
 //
-// A block has at least `bytes`, and ends at a round time if it can do so within three times that.
-// Logs then tend to end their blocks together, and few entries are read before their slice.
+// A block is read for its earliest entry, and the rest may have to wait. So it has at most three
+// times `bytes`, unless it's one entry alone. Within that, it has at least `bytes`, and ends at a
+// round time if it can. Logs then tend to end their blocks together, and few entries wait.
 fn count_in_block(spans: Spans, bytes: Size) -> Size? {
-  least = spans.starts.partition_point(start => start - spans.starts[0] < bytes)
+  most = max(spans.starts[1..].partition_point(end => end - spans.starts[0] <= 3 * bytes), 1)
+  least = min(spans.starts.partition_point(start => start - spans.starts[0] < bytes), most)
   if least >= spans.count() { return none }
-  most = spans.starts.partition_point(start => start - spans.starts[0] < 3 * bytes)
 
   // The block takes in the jumble around that time, and ends once that seems to be over.
   reached = spans.micros[least - 1]
   step = round_step(reached - spans.micros[0])
   round_time = (reached.floor_div(step) + 1) * step
   var count = least
-  for at in least..min(most, spans.count()) {
+  for at in least..most {
     if spans.micros[at] < round_time {
       count = at + 1
     } else if at - count == settling_entries {
@@ -128,7 +129,7 @@ pub type Index {
   has_heading: Bool,
 }
 
-// No block but the last will be smaller than `least` bytes.
+// Apart from the last, the blocks will have at least `least` bytes on average.
 pub fn Index.new(log: Log, least: Size) -> Index {
   record = jumps.Record.new(log.settings.jump_threshold)
   var index = Index { jumps: record, log_size: log.size, has_heading: log.first_line > 1 }
