@@ -444,6 +444,21 @@ test "fine shifts add up, and a log that they put in order spills nothing" with 
   })
 }
 
+test "a drift is corrected in steps, whatever the fractions' lengths" with scenarios {
+  with_tool(() => {
+    seconds = ["00.010174828", "00.0115", "00.012", "00.01400001", "00.9999", "01"]
+    write_file("go", seconds.map(at => "2027-01-06T00:00:{at}Z GET /orders 200 ok\n").join(""))
+    expect times_and_sources("go -c go:1-=1ms -c go:3-=1ms -c go:5-=1ms -c go:4-5=-3ms") == [
+      "00:00:00.011174828 go:1",
+      "00:00:00.0125 go:2",
+      "00:00:00.01300001 go:4",
+      "00:00:00.014 go:3",
+      "00:00:00.9999 go:5",
+      "00:00:01.003 go:6",
+    ]
+  })
+}
+
 test "one nanosecond can take a time out of range" with scenarios {
   with_tool(() => {
     (stamp, to_the_edge, past_it) = each(

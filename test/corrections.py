@@ -1,0 +1,56 @@
+#!/usr/bin/env python3
+"""Checks that thousands of corrections take the built program, $PROGRAM, about as long as one."""
+import os
+
+COUNT = 1_000_000
+STEPS = 5000
+STEP_LINES = COUNT // STEPS
+
+# Timings vary, and the fault that this guards against made a run dozens of times slower.
+MOST_TIMES_SLOWER = 3
+
+
+def trimmed(i):
+    """Go's RFC3339Nano drops a fraction's trailing zeros."""
+    seconds, nanos = divmod(i * 5_400_000 + i * 2_654_435_761 % 5_000_000, 10**9)
+    clock = f"{seconds // 3600:02}:{seconds // 60 % 60:02}:{seconds % 60:02}"
+    return f"2027-01-06T{clock}{f'.{nanos:09}'.rstrip('0').rstrip('.')}Z GET /orders 200 ok\n"
+
+
+# Each log's format, and its line number i.
+LOGS = {
+    "trimmed": ("iso", trimmed),
+    "quiet": ("unix", lambda i: f"{1_500_000_000 + 61 * i} ok\n"),
+}
+
+FIRSTS = range(1, COUNT, STEP_LINES)
+CORRECTIONS = {
+    "a drift": [f"{first}-=1ms" for first in FIRSTS],
+}
+
+
+def seconds(notation, clocks):
+    """The least processor time of three runs."""
+    command = [os.environ["PROGRAM"], "-q", "log", f"--format=log={notation}"]
+    command += [f"--clock=log:{clock}" for clock in clocks]
+    discard = (os.POSIX_SPAWN_OPEN, 1, os.devnull, os.O_WRONLY, 0)
+    times = []
+    for _ in range(3):
+        child = os.posix_spawn(command[0], command, os.environ, file_actions=[discard])
+        _, status, usage = os.wait4(child, 0)
+        assert status == 0, f"the program ended with {status}"
+        times.append(usage.ru_utime + usage.ru_stime)
+    return min(times)
+
+
+failures = []
+for name, (notation, line_of) in LOGS.items():
+    with open("log", "w") as log:
+        log.writelines(line_of(i) for i in range(COUNT))
+    one = seconds(notation, ["1-=1ms"])
+    for kind, clocks in CORRECTIONS.items():
+        many = seconds(notation, clocks)
+        if many > MOST_TIMES_SLOWER * one + 0.1:
+            failures.append(f"{name}, with {kind}, took {many:.2f} s, and {one:.2f} s with one")
+
+assert not failures, "\n".join(failures)
