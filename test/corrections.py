@@ -17,15 +17,21 @@ def trimmed(i):
     return f"2027-01-06T{clock}{f'.{nanos:09}'.rstrip('0').rstrip('.')}Z GET /orders 200 ok\n"
 
 
-# Each log's format, and its line number i.
+# Each log's format, and its line number i. Nearly all of the first take the fast path, and the
+# others leave it in different ways.
 LOGS = {
+    "busy": ("unix", lambda i: f"{1_800_000_000_000 + i} ok\n"),
     "trimmed": ("iso", trimmed),
     "quiet": ("unix", lambda i: f"{1_500_000_000 + 61 * i} ok\n"),
+    "marked": ("unix", lambda i: f"\ufeff{1_800_000_000_000 + i} ok\n"),
 }
 
 FIRSTS = range(1, COUNT, STEP_LINES)
 CORRECTIONS = {
     "a drift": [f"{first}-=1ms" for first in FIRSTS],
+    "ranges, last first": [f"{at}-{at + STEP_LINES - 1}={at}us" for at in reversed(FIRSTS)],
+    "nested ranges": [f"{at // 2 + 1}-{COUNT - at // 2}=1ns" for at in FIRSTS],
+    "one range many times": ["1-=1ms"] * STEPS,
 }
 
 
@@ -45,7 +51,7 @@ def seconds(notation, clocks):
 
 failures = []
 for name, (notation, line_of) in LOGS.items():
-    with open("log", "w") as log:
+    with open("log", "w", encoding="utf-8") as log:
         log.writelines(line_of(i) for i in range(COUNT))
     one = seconds(notation, ["1-=1ms"])
     for kind, clocks in CORRECTIONS.items():
