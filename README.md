@@ -141,6 +141,8 @@ These times are from four cores with AVX-512, with the logs in the page cache, t
 
 A busy log takes up to about 15% longer with a pattern and a zone than with `iso` in UTC. It's up to about 50% if few entries share a minute with the one above, as in a quiet or shuffled log. A pattern that spans about 64 bytes or more, with its `--after`, is slower still.
 
+Corrections are added up in advance, so a drift that's corrected in thousands of steps takes about as long as one shift.
+
 Each `--match` is searched for separately, so the incident takes under 2 s with ten of them, and 10 to 12 s with a hundred. Entries that are left out are still put in order, so a shuffled log is about as slow with `--match` as without.
 
 `--memory` limits the windows and the side sort, and not the whole process. Beyond it, the program takes:
@@ -177,6 +179,6 @@ Every run that writes a timeline checks these, and stops if one is false. Part o
 - What waits in the windows from one slice to the next weighs no more than their shares and one block for each log. The weight that's checked is proved to be that of the waiting entries. That the check never fails, and that each log keeps to its own part, are only tested.
 - The slices follow one another, and each has its blocks' entries in source order. The proofs of slicing and ordering rest on these two.
 
-The whole timeline and the measurements are compared with a plain version's (src/plain.tests), on generated logs, corrections, memory sizes and numbers of cores, with and without `--match`. That version reads short zones, chooses years and readings, adds up shifts and searches lines by itself. But it uses the program's own code to parse timestamps, find jumps and share memory, so those rest on their own tests.
+The whole timeline and the measurements are compared with a plain version's (src/plain.tests), on generated logs, corrections, memory sizes and numbers of cores, with and without `--match`. That version reads short zones, chooses years and readings, adds up shifts and searches lines by itself. But it uses the program's own code to parse timestamps, find jumps and share memory, so those rest on their own tests. Jumps are checked on drawn logs whose true jumps are known, at paces from a second to a day, among late entries.
 
-Logs in true order are checked against their true times: whole runs across New Year and the changes in four zones, and the reading of local times across every zone's changes up to 2040. The built program is compared with a plain sort on 70 MB of oddly shaped logs, on a 50 MB incident with and without `--match`, and on four logs from the night that the clocks went back. `--out` is tested against kills, power cuts, a failing disk and Ctrl-C. test/memory.py measures real memory on 200 MB logs: at most 25 MB for one that's nearly in order, even with `--match`, and `--memory` plus 5 MB and 10 MB a core for one that's reversed or shuffled. It also tries large entries, hundreds of logs that each have one, no memory at all, and a window that falls due at once. slow/drawn_memory.py, which the gate doesn't run, measures drawn logs. The other figures above were measured by hand.
+Logs in true order are checked against their true times: whole runs across New Year and the changes in four zones, and the reading of local times across every zone's changes up to 2040. The built program is compared with a plain sort on 70 MB of oddly shaped logs, on a 50 MB incident with and without `--match`, and on four logs from the night that the clocks went back. `--out` is tested against kills, power cuts, a failing disk and Ctrl-C. test/memory.py measures real memory on 200 MB logs: at most 25 MB for one that's nearly in order, even with `--match`, and `--memory` plus 5 MB and 10 MB a core for one that's reversed or shuffled. It also tries large entries, hundreds of logs that each have one, no memory at all, and a window that falls due at once. test/corrections.py times 5,000 corrections against one. slow/drawn_memory.py, which the gate doesn't run, measures drawn logs. The other figures above were measured by hand.

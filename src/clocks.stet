@@ -1,64 +1,126 @@
 // The analyst's corrections to a log's clock.
-import ./instant { Instant, Micros }
+import ./instant { Instant, Micros, Nanos }
 import ./shifts { Shift }
 
-pub data Lines { first: Int = 1, last: Int = Int.max_value() }
+pub data Lines { first: Int = 1, last: Int = Int.max_value() } where 1 <= first <= last
 
 // Reads FIRST-LAST, or FIRST- for the rest of the log.
 pub fn Lines.parse(text: Str) -> Lines? {
   (from, some(to)) = text.cut('-') else return none
   first = try from.parse_digits(10)
-  lines = if to.is_empty() {
-    Lines { first }
-  } else {
-    Lines { first, last: try to.parse_digits(10) }
-  }
-
-  if 1 <= lines.first <= lines.last { lines } else { none }
+  last = if to.is_empty() { Int.max_value() } else { try to.parse_digits(10) }
+  if 1 <= first <= last { Lines { first, last } } else { none }
 }
 
 // Adds `shift` to the timestamps on these lines.
 pub data Correction { lines: Lines = Lines {}, shift: Shift }
 
-// Applies every correction that covers the line. Returns none if that leaves the years 0000 to
-// 9999.
-pub fn correct(stamp: Instant, line: Size, corrections: [Correction]) -> Instant? {
-  spec exact = stamp.in_nanos() + total_shift(line, corrections)
+// Lines that the same corrections cover, up to `last`, and the sum of those.
+pub data Section { last: Int, micros: i128, nanos: Nanos }
+
+pub spec fn Section.in_nanos(self) -> Int { instant.in_nanos(@micros, @nanos) }
+
+fn Section.new(last: Int, nanos: i128) -> Section {
+  claim result.last == last and result.in_nanos() == nanos
+
+  Section { last, micros: nanos.floor_div(1000), nanos: Int(nanos.floor_mod(1000)) }
+}
+
+// Returns none if the corrections take the time out of the years 0000 to 9999.
+pub fn Section.correct(self, stamp: Instant) -> Instant? {
+  spec exact = stamp.in_nanos() + @in_nanos()
   claim (result is not none) == (instant.first_micros * 1000 <= exact < instant.end_micros * 1000)
   claim if result is some(time) { time.in_nanos() == exact }
 
-  var micros = i128(stamp.micros), nanos = stamp.nanos
-  for done, Correction { lines, shift } in corrections {
-    invariant micros * 1000 + nanos == stamp.in_nanos() + total_shift(line, corrections[..done])
-
-    if lines.first <= line <= lines.last {
-      (carry, rest) = instant.add_nanos(nanos, shift.nanos)
-      (micros, nanos) = (micros + shift.micros + carry, rest)
-    }
-  }
-
-  Instant { micros: try Micros.of(micros), nanos }
+  (carry, nanos) = instant.add_nanos(stamp.nanos, @nanos)
+  Instant { micros: try Micros.of(@micros + stamp.micros + carry), nanos }
 }
 
-// Returns how far the lines from this one on are all covered by the same corrections.
-pub fn last_line_alike(line: Size, corrections: [Correction]) -> Int {
-  claim result >= line
+// A log's corrections, added up in advance, since a clock that drifts takes thousands.
+pub type Schedule { pub readonly corrections: ProofOnly<List<Correction>>, sections: List<Section> }
+  claim @sections.last()?.last == Int.max_value() and are_exact(@sections, @corrections)
+
+// Whether each section has the shift of every line from the end of the one before it to its own.
+spec fn are_exact(sections: [Section], corrections: [Correction]) -> Bool {
+  every at, section in sections {
+    every line: Int {
+      if (at == 0 or sections[at - 1].last < line) and line <= section.last {
+        section.in_nanos() == total_shift(line, corrections)
+      }
+    }
+  }
+}
+
+// The lines below `after` are shifted this much more.
+type Change { after: Int, nanos: i128 }
+
+spec fn total_change(line: Int, changes: [Change]) -> Int {
+  changes.sum(change => if change.after < line { change.nanos } else { 0 })
+}
+
+spec fn are_in_order(changes: [Change]) -> Bool { changes.sorted((a, b) => a.after < b.after) }
+
+pub fn Schedule.new(corrections: [Correction]) -> Schedule {
+  claim result.corrections == corrections
+
+  changes = changes_in_order(corrections)
+  var sections = List<Section>(), nanos: i128 = 0
+  for done, change in changes {
+    invariant sections.size == done and nanos == changes[..done].sum(each => each.nanos)
+    invariant if done > 0 { sections[done - 1].last == changes[done - 1].after }
+    invariant are_exact(sections, corrections)
+
+    proof adds_up_those_above(changes, done)
+    sections.push(Section.new(change.after, nanos))
+    nanos += change.nanos
+  }
+
+  proof adds_up_those_above(changes, changes.size)
+  sections.push(Section.new(Int.max_value(), nanos))
+  Schedule { corrections: proof_only(corrections), sections }
+}
+
+// A line between two changes gets all those above it.
+proof fn adds_up_those_above(changes: [Change], at: Int) {
+  require are_in_order(changes), 0 <= at <= changes.size
+  claim every line: Int {
+    if (at == 0 or changes[at - 1].after < line)
+        and (at == changes.size or line <= changes[at].after) {
+      total_change(line, changes) == changes[..at].sum(each => each.nanos)
+    }
+  } by {
+    prove changes == changes[..at] + changes[at..]
+    prove total_change(line, changes[..at]) == changes[..at].sum(each => each.nanos)
+    prove total_change(line, changes[at..]) == 0
+  }
+}
+
+fn changes_in_order(corrections: [Correction]) -> List<Change> {
+  claim are_in_order(result)
+  claim every line: Int { total_change(line, result) == total_shift(line, corrections) }
+
+  var changes = List<Change>()
+  for done, Correction { lines, shift } in corrections {
+    invariant every line: Int {
+      total_change(line, changes) == total_shift(line, corrections[..done])
+    }
+
+    nanos = i128(shift.micros) * 1000 + shift.nanos
+    changes.push(Change { after: lines.first - 1, nanos })
+    changes.push(Change { after: lines.last, nanos: -nanos })
+  }
+
+  changes.sort_by_int(change => change.after)
+  changes
+}
+
+pub fn Schedule.section_at(self, line: Size) -> Section {
+  claim result.last >= line
   claim every later: Int {
-    if line <= later <= result {
-      total_shift(later, corrections) == total_shift(line, corrections)
-    }
+    if line <= later <= result.last { result.in_nanos() == total_shift(later, @corrections) }
   }
 
-  var last = Int.max_value()
-  for Correction { lines, .. } in corrections {
-    if line < lines.first {
-      last = min(last, lines.first - 1)
-    } else if line <= lines.last {
-      last = min(last, lines.last)
-    }
-  }
-
-  last
+  @sections[@sections.partition_point(section => section.last < line)]
 }
 
 // In nanoseconds.

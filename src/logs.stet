@@ -2,7 +2,7 @@
 import io
 import printf
 import time
-import ./clocks { Correction }
+import ./clocks { Correction, Schedule }
 import ./instant { Instant }
 import ./stamps { Layout }
 import ./years
@@ -34,19 +34,22 @@ pub type Log {
   pub readonly name: Text,
   pub readonly source: Size,
   pub readonly settings: Settings,
+  pub readonly schedule: Schedule,
   file: io.File,
   stat: io.Stat,
   pub readonly size: Size,
   pub readonly first_time: Instant? = none,
   pub readonly first_line: Size = 1,
 }
+  claim @schedule.corrections == @settings.corrections
 
 pub fn open(path: Path, name: Str, source: Size, take settings: Settings) -> Log {
   file = io.open(path)
   printable_name = printf.replace_control_chars(name)
   stat = file.stat()
   if stat.kind is not :file { fail Unusable { name: printable_name, problem: :not_a_file } }
-  var log = Log { name: printable_name, source, settings, file, stat, size: stat.size }
+  schedule = Schedule.new(settings.corrections)
+  var log = Log { name: printable_name, source, settings, schedule, file, stat, size: stat.size }
   if log.size > 0 {
     first = log.find_first_stamp()
     (log.first_time, log.first_line) = (first.time, first.line)
@@ -114,8 +117,8 @@ fn Log.find_first_stamp(self) -> FirstStamp {
   fail @unusable(:no_timestamps)
 }
 
-pub fn Log.corrected(self, stamp: Instant, line: Size) -> Instant {
-  clocks.correct(stamp, line, @settings.corrections) else fail @unusable(:out_of_range(line))
+fn Log.corrected(self, stamp: Instant, line: Size) -> Instant {
+  @schedule.section_at(line).correct(stamp) else fail @unusable(:out_of_range(line))
 }
 
 pub fn Log.unusable(self, problem: Problem) -> Unusable { Unusable { name: @name, problem } }

@@ -4,7 +4,7 @@
 // by that, and only the others go to the parser.
 import masks
 import cpu/simd512
-import ./clocks { total_shift }
+import ./clocks { Section, total_shift }
 import ./instant { Instant, Micros, in_nanos }
 import ./logs { Log }
 import ./patterns { Pattern, reach }
@@ -26,18 +26,21 @@ pub type Scanner {
   parser: stamps.Parser,
   telltale: Telltale,
   line: Size,
+  section: Section,
   pattern: Pattern? = none,
   uncorrected: ProofOnly<Pattern?> = proof_only(none),
-  last_line_alike: Int = 0,
   streaks: List<Streak> = [],
 }
-  // The pattern has the corrections of every line that it may still be used for.
-  claim if @pattern is some(pattern) {
-    @uncorrected is some(uncorrected) and every line: Int {
-      if @line <= line <= @last_line_alike {
-        pattern.is_shift_of(uncorrected, total_shift(line, @log.settings.corrections))
-      }
+  // The section has the corrections of every line that it may still be used for, and so does the
+  // pattern.
+  claim every line: Int {
+    if @line <= line <= @section.last {
+      @section.in_nanos() == total_shift(line, @log.settings.corrections)
     }
+  }
+
+  claim if @pattern is some(pattern) {
+    @uncorrected is some(uncorrected) and pattern.is_shift_of(uncorrected, @section.in_nanos())
   }
 
 // The text has to begin with an entry, whose line this is.
@@ -48,6 +51,7 @@ pub fn Scanner.new(log: Log, line: Size, first_reading: Reading) -> Scanner {
     parser: stamps.Parser.new(layout, first_reading),
     telltale: layout.telltale(),
     line,
+    section: log.schedule.section_at(line),
   }
 }
 
@@ -120,8 +124,8 @@ fn Scanner.add_alike(edit self, text: [u8], base: Size, ends: [u16], edit table:
   }
 
   pattern = @pattern else return 0
-  if @line > @last_line_alike { return 0 }
-  lines = Lines { first: @line, base, ends: ends[..min(ends.size, @last_line_alike - @line + 1)] }
+  if @line > @section.last { return 0 }
+  lines = Lines { first: @line, base, ends: ends[..min(ends.size, @section.last - @line + 1)] }
   marker = @log.settings.layout.marker.bytes
   taken = if marker.is_empty() {
     match_at_start(pattern, @telltale, text, lines, edit table)
@@ -153,10 +157,14 @@ fn Scanner.add_line(edit self, edit buffer: Buffer, end: Size) {
     }
   }
 
+  if @line > @section.last {
+    (@section, @pattern) = (@log.schedule.section_at(@line), none)
+  }
+
   // A 29 February in the heading may seem possible, now that the log's twelve months are known.
   text = buffer.text[buffer.table.end()..end]
   if @line >= @log.first_line and @parser.parse(text) is some(stamp) {
-    time = @log.corrected(stamp, @line)
+    time = @section.correct(stamp) else fail @log.unusable(:out_of_range(@line))
     buffer.table.begin_entry(time, @line)
     @note_reading(@line)
     @learn(stamps.after_zeros(text), stamp, shifts.between(stamp, time))
@@ -170,7 +178,7 @@ fn Scanner.add_line(edit self, edit buffer: Buffer, end: Size) {
 }
 
 fn Scanner.learn(edit self, line: [u8], stamp: Instant, shift: Shift) {
-  proved require shift.in_nanos() == total_shift(@line, @log.settings.corrections)
+  proved require shift.in_nanos() == @section.in_nanos()
 
   layout = @log.settings.layout
   marker_at = line.find_bytes(layout.marker) else panic("a timestamp follows its marker")
@@ -182,7 +190,6 @@ fn Scanner.learn(edit self, line: [u8], stamp: Instant, shift: Shift) {
 
   @uncorrected = proof_only(learned)
   @pattern = learned?.shifted(shift)
-  @last_line_alike = clocks.last_line_alike(@line, @log.settings.corrections)
 }
 
 // Lists the place after each newline, and returns how many there are. It writes `usual` ends for
