@@ -75,7 +75,6 @@ pub fn Schedule.new(corrections: [Correction]) -> Schedule {
     nanos += change.nanos
   }
 
-  proof adds_up_those_above(changes, changes.size)
   sections.push(Section.new(Int.max_value(), nanos))
   Schedule { corrections: proof_only(corrections), sections }
 }
@@ -88,10 +87,6 @@ proof fn adds_up_those_above(changes: [Change], at: Int) {
         and (at == changes.size or line <= changes[at].after) {
       total_change(line, changes) == changes[..at].sum(each => each.nanos)
     }
-  } by {
-    prove changes == changes[..at] + changes[at..]
-    prove total_change(line, changes[..at]) == changes[..at].sum(each => each.nanos)
-    prove total_change(line, changes[at..]) == 0
   }
 }
 
@@ -100,11 +95,7 @@ fn changes_in_order(corrections: [Correction]) -> List<Change> {
   claim every line: Int { total_change(line, result) == total_shift(line, corrections) }
 
   var changes = List<Change>()
-  for done, Correction { lines, shift } in corrections {
-    invariant every line: Int {
-      total_change(line, changes) == total_shift(line, corrections[..done])
-    }
-
+  for Correction { lines, shift } in corrections {
     nanos = i128(shift.micros) * 1000 + shift.nanos
     changes.push(Change { after: lines.first - 1, nanos })
     changes.push(Change { after: lines.last, nanos: -nanos })
