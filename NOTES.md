@@ -71,6 +71,8 @@ SPEC.md and the tickets leave these open. Each has the answer that the program g
   is an error, though part of the timeline may be on standard output by then.
 - The step that undoes another counts among the 8 large steps that it may take. Any jump that's left
   is measured from the entry above the strays.
+- A first entry that's far behind the second, or a last one that's behind the one above, is taken to
+  be late, and undoes no jump.
 - In a log's usual gap, the gaps of `--jump` or more count for no more, on average, than the step or
   the stretch that's being judged. Each step back of `--jump` or more halves that allowance.
 - Steps and `--jump` are measured in whole microseconds.
