@@ -1,45 +1,35 @@
 # Notes
 
-## Open questions
-SPEC.md and the tickets leave these open. Each has the answer that the program gives today.
-- **What do the logs look like?** An entry begins at a line with a timestamp, and takes in the lines
-  after it that have none. README.md lists the formats.
-- **What is a clock correction?** A fixed shift, for a whole log or for a range of its lines. A clock
-  that drifts has to be corrected in steps.
-- **What is "source position" across logs?** The log's place on the command line, and then the line.
-- **When does a clock "seem to have jumped"?** When corrected time takes a large step that isn't soon
-  undone, by README.md's rule. A long silence looks the same as a jump forward, and is noted too.
-
 ## Rules that must always hold
-1. Every entry of my logs is in the timeline exactly once. With `--match`, that goes for every entry
-   with a line that contains a TEXT, and no other is there.
-2. The timeline is in order of corrected time, and then of source position.
+1. Every entry of my logs is in the timeline exactly once, unless `--match` leaves it out. That keeps
+   just the entries with a line that contains a TEXT, and changes nothing else: they have the order,
+   times, sources and line numbers that they have in the full timeline, every jump note stays, and the
+   measurements describe the whole logs.
+2. The timeline is in order of corrected time, and then of source position, which is the log's place
+   on the command line and then the line.
 3. An entry's text is unchanged, and a multiline entry stays in one piece.
-4. A log that's already in order of corrected time spills nothing.
+4. A log that's already in order of corrected time spills nothing. That includes a log in true order
+   across New Year or a change of the clocks, which gets its true times if its entries are under ten
+   minutes apart and within README.md's limits on years and zones.
 5. An entry is spilled only if it strays further than its log's window reaches.
-6. The windows together are never given more memory than I allowed, and what waits in a log's window
-   stays within its share and one small block, however large its entries are.
+6. With or without `--match`, the windows together are never given more memory than I allowed, and what
+   waits in a log's window stays within its share and one small block, however large its entries are.
 7. How much memory I allow, or how many cores I have, never changes the timeline, its jump notes or
-   what `--match` keeps.
+   what `--match` keeps. Neither they nor `--clock` change how a line's year and zone are read, which
+   depends only on that line, on its log's first timestamp and, in a repeated hour, on the lines above.
 8. An entry's corrected time is exactly its timestamp plus the shifts that cover its line. Nothing is
    rounded.
-9. How a line's year and zone are read depends only on that line, on its log's first timestamp and, in
-   a repeated hour, on the lines above it. It never depends on memory, cores or `--clock`.
-10. A log in true order, with entries under ten minutes apart and within README.md's limits on years and
-    zones, gets its true times across New Year and every change of the clocks, and spills nothing.
-11. `--match` only leaves entries out. The rest have the order, times, sources and line numbers that they
-    have in the full timeline, every jump note stays, and the measurements describe the whole logs.
-12. A run with `--match` still streams in little memory, and the option doesn't slow a run without it.
-13. A lone late entry, well away from a jump, neither removes nor moves its note, and gets none itself.
+9. A lone late entry, well away from a jump, neither removes nor moves its note, and gets none itself.
 
 ## Other rules
+- An entry begins at a line with a timestamp, and takes in the lines after it that have none.
+- A correction is a fixed shift, so a clock that drifts has to be corrected in steps.
 - A timestamp may follow a `[` or a byte-order mark, and those may follow zero bytes. An indented or
   impossible one begins no entry.
 - An `iso` time may have `/` for `-`, a space for `T` and a comma before its fraction. So digits that
   follow the seconds and a comma are a fraction, even in a CSV.
 - A pattern is matched from left to right, with no second try. So `%d` takes two digits if they're
   there, and `%S` takes any fraction. A line's newline isn't one of the bytes that `%?` matches.
-- A time with no zone is in UTC, unless its log has a `--zone`. Names such as CET and UTC are ignored.
 - A `--zone` name is case-sensitive. If a log is given several formats, years or zones, the last counts.
 - If a log starts with a 29 February that its `--year` lacks, its first timestamp is the next one. The
   lines above stay a heading, even if the twelve months turn out to have a 29 February.
@@ -77,7 +67,4 @@ SPEC.md and the tickets leave these open. Each has the answer that the program g
   the stretch that's being judged. Each step back of `--jump` or more halves that allowance.
 - Steps and `--jump` are measured in whole microseconds.
 - A jump is only noted. Nothing is moved unless the analyst corrects it.
-- A window only holds entries back. So after a burst from the future that outweighs the window, the
-  entries that follow are the ones that spill.
-- `--memory` covers the windows and the side sort. README.md gives what's extra.
 - "Spilled" counts the entries that went to the side sort, whether or not it needed the disk.
