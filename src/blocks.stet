@@ -4,6 +4,7 @@ import crc
 import ./entries
 import ./gauges { Extent }
 import ./instant { Instant, Micros, ShortNanos }
+import ./jump_index { JumpIndex }
 import ./jumps { Jump }
 import ./logs { Log }
 import ./scanning { Scanner }
@@ -124,15 +125,18 @@ const index_per_block = 32
 
 pub type Index {
   pub readonly blocks: List<Block> = [],
-  jumps: jumps.Record,
+  jumps: JumpIndex,
   log_size: Size,
   has_heading: Bool,
 }
 
 // Apart from the last, the blocks will have at least `least` bytes on average.
 pub fn Index.new(log: Log, least: Size) -> Index {
-  record = jumps.Record.new(log.settings.jump_threshold)
-  var index = Index { jumps: record, log_size: log.size, has_heading: log.first_line > 1 }
+  var index = Index {
+    jumps: JumpIndex.new(log.settings.jump_threshold),
+    log_size: log.size,
+    has_heading: log.first_line > 1,
+  }
 
   // A list that grows leaves its old memory in use, but room that's never touched costs none.
   index.blocks.reserve_exact(

@@ -2,9 +2,9 @@
 //
 // A jump is a large step in time from one entry to the next. But a straggler or a buffered burst
 // begins with such a step too, so each step is kept in doubt for a while, to see if it's undone.
-import cpu/simd512
-import ./instant { Instant, Micros }
-import ./spans { Spans }
+part small_steps
+
+import ./instant { Instant }
 
 // A step is a jump once the log has gone on for this long, or has taken this many more large steps.
 const horizon_bytes = 1 << 17
@@ -47,6 +47,7 @@ type Sighting { time: Instant, line: Size, offset: Size }
 // An entry that may be a lone stray is held in `behind` or `ahead`, until the next one shows
 // whether it is. If so, it's passed over, and has no bearing on any step. Late ones are sifted out
 // first, since the entry above a late one looks early. `previous` is the last to get through.
+// `found` has the jumps in order, until the caller takes them.
 pub type Detector {
   threshold: Duration,
   behind: Sighting? = none,
@@ -54,10 +55,13 @@ pub type Detector {
   previous: Instant? = none,
   progress: Progress = Progress {},
   doubts: Deque<Doubt> = Deque(),
-  found: Deque<Jump> = Deque(),
+  pub found: Deque<Jump> = Deque(),
 }
 
 pub fn Detector.new(threshold: Duration) -> Detector { Detector { threshold } }
+
+// A plain copy would keep all the room that `found` has ever needed.
+pub fn Detector.copy_without_found(self) -> Detector { Detector { ..self, found: Deque() } }
 
 // Half the threshold is enough. Otherwise a straggler that's just under it could be followed by a
 // return that's just over it, and the return would look like a jump.
@@ -180,116 +184,4 @@ fn Detector.settle_oldest(edit self) {
 pub fn Detector.finish(edit self) {
   if @ahead.take() is some(held) { @follow(held) }
   while not @doubts.is_empty() { @settle_oldest() }
-}
-
-// Returns how far the clock jumped at a settled entry. Call it for each of them, in order.
-pub fn Detector.take_jump(edit self, line: Size) -> Duration? {
-  if @found.first()?.line == line { @found.pop_front()?.by } else { none }
-}
-
-// Does what `observe` does for each span. `text_offset` is where their text is in the log.
-fn Detector.observe_all(edit self, spans: Spans, text_offset: Int) {
-  var at = 0
-  while at < spans.count() {
-    @observe(spans.time(at), spans.lines[at], text_offset + spans.starts[at])
-    at += 1
-    if @is_steady() { at += @pass_small_steps(spans.from(at - 1)) }
-  }
-}
-
-// Whether no large step is in doubt or held.
-fn Detector.is_steady(self) -> Bool {
-  if @behind is some(held) and @is_large(@step_to(held).by) { return false }
-  @doubts.is_empty() and @ahead is none
-}
-
-// Takes in the small steps that follow the first span all at once, and returns how many it took.
-// It leaves the last, whose entry may turn out to be a lone stray.
-fn Detector.pass_small_steps(edit self, spans: Spans) -> Size {
-  // A Duration is clamped at its limit, and near that it matters how the steps are added up.
-  if @progress.elapsed.abs() > (1 << 59) * 1us { return 0 }
-  count = count_small_steps(spans.micros, (@threshold / 2).micros()) - 1
-  if count <= 0 { return 0 }
-  if @behind.take() is some(held) { @follow(held) }
-  @progress.elapsed += spans.time(count).since(spans.time(0))
-  @progress.count += count
-  @previous = spans.time(count)
-  count
-}
-
-simd fn count_small_steps(micros: [Micros], limit: Int) -> Size {
-  require not micros.is_empty()
-
-  simd512.enable()
-  (before, after) = (micros[..micros.size - 1], micros[1..])
-  for at in 0..after.size {
-    if (after[at] - before[at]).abs() > limit { return at }
-  }
-
-  after.size
-}
-
-const jump_bytes = 16
-const snapshot_bytes = 900
-
-// The detector as it was before the block that begins at `line`.
-type Snapshot { line: Size, detector: Detector }
-
-// What later passes need to find the jumps in any one block. Every entry could be a jump, so if
-// a block has many, they're found again from a snapshot. It then lists only those that were still
-// in doubt at the block's end.
-pub type Record {
-  detector: Detector,
-  listed: List<Jump> = [],
-  snapshots: List<Snapshot> = [],
-  pub readonly count: Size = 0,
-}
-
-pub fn Record.new(threshold: Duration) -> Record { Record { detector: Detector.new(threshold) } }
-
-// Takes in the next block's entries, apart from a heading.
-pub fn Record.add_block(edit self, spans: Spans, text_offset: Int) {
-  line = spans.lines.first() else return
-
-  // A copy of the empty `found` would keep all the room that it has ever needed.
-  before = Snapshot { line, detector: Detector { ..@detector, found: Deque() } }
-  @detector.observe_all(spans, text_offset)
-  if @detector.found.size * jump_bytes > snapshot_bytes {
-    @snapshots.push(before)
-    @list_found_above(line)
-  } else {
-    @list_found_above(Size.largest())
-  }
-}
-
-pub fn Record.finish(edit self) {
-  @detector.finish()
-  @list_found_above(Size.largest())
-}
-
-fn Record.list_found_above(edit self, line: Size) {
-  while @detector.found.pop_front() is some(jump) {
-    @count += 1
-    if jump.line < line { @listed.push(jump) }
-  }
-}
-
-// About how much memory this takes.
-pub fn Record.bytes(self) -> Size { @listed.size * jump_bytes + @snapshots.size * snapshot_bytes }
-
-// Returns the jumps in a block, in order. The arguments are what `add_block` was given.
-pub fn Record.jumps_in(self, spans: Spans, text_offset: Int) -> List<Jump> {
-  if @count == 0 or spans.count() == 0 { return [] }
-  (first, last) = (spans.lines[0], spans.lines[spans.count() - 1])
-  var found = List<Jump>()
-  if @snapshots.get(@snapshots.partition_point(each => each.line < first)) is some(snapshot)
-      and snapshot.line == first {
-    var detector = copy snapshot.detector
-    detector.observe_all(spans, text_offset)
-    found = detector.found.into_list().into_filtered(jump => jump.line >= first)
-  }
-
-  from = @listed.partition_point(jump => jump.line < first)
-  found.extend(@listed[from..@listed.partition_point(jump => jump.line <= last)])
-  found
 }

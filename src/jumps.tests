@@ -2,17 +2,13 @@ import random { Rng }
 
 // Returns the line and the seconds of each jump, in a log with entries at these seconds.
 fn jumps_in(seconds: [Int], entry_bytes: Size = 100) -> List<(Int, Int)> {
-  var detector = Detector.new(1m), found = List<(Int, Int)>()
+  var detector = Detector.new(1m)
   for index, second in seconds {
     detector.observe(Instant { micros: second * 1_000_000 }, index + 1, index * entry_bytes)
   }
 
   detector.finish()
-  for line in 1..=seconds.size {
-    if detector.take_jump(line) is some(by) { found.push((line, by.seconds())) }
-  }
-
-  found
+  detector.found.map(jump => (jump.line, jump.by.seconds()))
 }
 
 test "a step that lasts is a jump" {

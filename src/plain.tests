@@ -49,7 +49,8 @@ pub fn entries_of(text: [u8], source: Size, settings: Settings) -> List<Entry> {
   }
 
   detector.finish()
-  for edit entry in found { entry.jump = detector.take_jump(entry.key.line) else 0s }
+  jump_at = Map.of_pairs(detector.found.map(jump => (jump.line, jump.by)))
+  for edit entry in found { entry.jump = jump_at.get(entry.key.line) else 0s }
   found
 }
 
