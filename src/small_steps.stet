@@ -27,7 +27,7 @@ fn Detector.is_steady(self) -> Bool {
 fn Detector.pass_small_steps(edit self, spans: Spans) -> Size {
   // A Duration is clamped at its limit, and near that it matters how the steps are added up.
   if @progress.elapsed.abs() > (1 << 59) * 1us { return 0 }
-  count = count_small_steps(spans.micros, (@threshold / 2).micros()) - 1
+  count = count_small_steps(spans.micros, @largest_small_step().micros()) - 1
   if count <= 0 { return 0 }
   if @behind.take() is some(held) { @follow(held) }
   @progress.elapsed += spans.time(count).since(spans.time(0))
