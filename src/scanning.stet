@@ -1,13 +1,13 @@
 // Divides a log's text into entries.
 //
-// Lines are found 64 bytes at a time. One that matches the pattern of an earlier timestamp is read
+// Lines are found 64 bytes at a time. One that matches the stencil of an earlier timestamp is read
 // by that, and only the others go to the parser.
 import masks
 import cpu/simd512
 import ./clocks { Section, total_shift }
 import ./instant { Instant, Micros, in_nanos }
 import ./logs { Log }
-import ./patterns { Pattern, reach }
+import ./stencils { Stencil, reach }
 import ./shifts { Shift }
 import ./spans { Buffer, Table }
 import ./stamps { Telltale }
@@ -19,7 +19,7 @@ const stretch_bytes = 4096
 // Timestamps from repeated hours that all took one reading, with no other such between them.
 type Streak { reading: Reading, last_line: Size }
 
-// `line` is the number of the first line whose end hasn't been seen. `uncorrected` is the pattern
+// `line` is the number of the first line whose end hasn't been seen. `uncorrected` is the stencil
 // as it was learned.
 pub type Scanner {
   log: read Log,
@@ -27,20 +27,20 @@ pub type Scanner {
   telltale: Telltale,
   line: Size,
   section: Section,
-  pattern: Pattern? = none,
-  uncorrected: ProofOnly<Pattern?> = proof_only(none),
+  stencil: Stencil? = none,
+  uncorrected: ProofOnly<Stencil?> = proof_only(none),
   streaks: List<Streak> = [],
 }
   // The section has the corrections of every line that it may still be used for, and so does the
-  // pattern.
+  // stencil.
   claim every line: Int {
     if @line <= line <= @section.last {
       @section.in_nanos() == total_shift(line, @log.settings.corrections)
     }
   }
 
-  claim if @pattern is some(pattern) {
-    @uncorrected is some(uncorrected) and pattern.is_shift_of(uncorrected, @section.in_nanos())
+  claim if @stencil is some(stencil) {
+    @uncorrected is some(uncorrected) and stencil.is_shift_of(uncorrected, @section.in_nanos())
   }
 
 // The text has to begin with an entry, whose line this is.
@@ -101,21 +101,21 @@ pub fn Scanner.scan(edit self, edit buffer: Buffer, from: Size) {
   }
 }
 
-// In a repeated hour, the parser has to know the last time that the pattern read in its place.
+// In a repeated hour, the parser has to know the last time that the stencil read in its place.
 fn Scanner.parse_last_entry(edit self, buffer: Buffer) {
   last = buffer.table.count - 1
   _ = @parser.parse(buffer.text[buffer.table.starts[last]..buffer.table.end()])
   @note_reading(buffer.table.lines[last])
 }
 
-// Takes in the lines that the pattern can read, and returns how many there were.
+// Takes in the lines that the stencil can read, and returns how many there were.
 fn Scanner.add_alike(edit self, text: [u8], base: Size, ends: [u16], edit table: Table) -> Size {
-  // Each new entry's time is what the uncorrected pattern reads, plus its own line's corrections.
+  // Each new entry's time is what the uncorrected stencil reads, plus its own line's corrections.
   claim every row in old table.count..table.count {
     row < table.rows()
-      and @uncorrected is some(pattern)
+      and @uncorrected is some(stencil)
       and reads(
-        pattern,
+        stencil,
         text,
         table.starts[row],
         in_nanos(table.micros[row], table.nanos[row])
@@ -123,23 +123,23 @@ fn Scanner.add_alike(edit self, text: [u8], base: Size, ends: [u16], edit table:
       )
   }
 
-  pattern = @pattern else return 0
+  stencil = @stencil else return 0
   if @line > @section.last { return 0 }
   lines = Lines { first: @line, base, ends: ends[..min(ends.size, @section.last - @line + 1)] }
   marker = @log.settings.layout.marker.bytes
   taken = if marker.is_empty() {
-    match_at_start(pattern, @telltale, text, lines, edit table)
+    match_at_start(stencil, @telltale, text, lines, edit table)
   } else {
-    match_at_marker(pattern, marker, text, lines, edit table)
+    match_at_marker(stencil, marker, text, lines, edit table)
   }
 
   @line += taken
   taken
 }
 
-// Whether the pattern reads this time, in nanoseconds, somewhere from `start` on.
-spec fn reads(pattern: Pattern, text: [u8], start: Int, nanos: Int) -> Bool {
-  any at in start..text.size { pattern.reads_at(text, at, nanos) }
+// Whether the stencil reads this time, in nanoseconds, somewhere from `start` on.
+spec fn reads(stencil: Stencil, text: [u8], start: Int, nanos: Int) -> Bool {
+  any at in start..text.size { stencil.reads_at(text, at, nanos) }
 }
 
 // Takes in a last line that has no newline, if there is one.
@@ -158,7 +158,7 @@ fn Scanner.add_line(edit self, edit buffer: Buffer, end: Size) {
   }
 
   if @line > @section.last {
-    (@section, @pattern) = (@log.schedule.section_at(@line), none)
+    (@section, @stencil) = (@log.schedule.section_at(@line), none)
   }
 
   // A 29 February in the heading may seem possible, now that the log's twelve months are known.
@@ -183,13 +183,13 @@ fn Scanner.learn(edit self, line: [u8], stamp: Instant, shift: Shift) {
   layout = @log.settings.layout
   marker_at = line.find_bytes(layout.marker) else panic("a timestamp follows its marker")
   learned = if @parser.choice.holds_all_minute {
-    patterns.learn(line[marker_at..], layout, stamp)
+    stencils.learn(line[marker_at..], layout, stamp)
   } else {
     none
   }
 
   @uncorrected = proof_only(learned)
-  @pattern = learned?.shifted(shift)
+  @stencil = learned?.shifted(shift)
 }
 
 // Lists the place after each newline, and returns how many there are. It writes `usual` ends for
@@ -230,7 +230,7 @@ simd fn find_line_ends<usual>(text: [u8], edit ends: [u16; stretch_bytes + 2]) -
 type Lines { first: Size, base: Size, ends: [u16] }
   where first + ends.size <= Size.largest() and base + 65_535 <= Size.largest()
 
-// What the pattern can tell about a line.
+// What the stencil can tell about a line.
 type Verdict = stamp(micros: Micros, nanos: u16) | no_stamp | unknown
 
 // Takes in lines until one needs the parser, and returns how many it took. The table must have room
@@ -265,29 +265,29 @@ inline fn match_lines(lines: Lines, edit table: Table, judge: fn(Size, Size) -> 
   taken
 }
 
-// Whether the table's entries from `from` on are among these lines, with the pattern's times.
-spec fn are_matches(pattern: Pattern, text: [u8], lines: Lines, table: Table, from: Size) -> Bool {
+// Whether the table's entries from `from` on are among these lines, with the stencil's times.
+spec fn are_matches(stencil: Stencil, text: [u8], lines: Lines, table: Table, from: Size) -> Bool {
   every row in from..table.count {
     row < table.rows()
       and lines.first <= table.lines[row] < lines.first + lines.ends.size
-      and reads(pattern, text, table.starts[row], in_nanos(table.micros[row], table.nanos[row]))
+      and reads(stencil, text, table.starts[row], in_nanos(table.micros[row], table.nanos[row]))
   }
 }
 
 simd fn match_at_start(
-  pattern: Pattern,
+  stencil: Stencil,
   telltale: Telltale,
   text: [u8],
   lines: Lines,
   edit table: Table,
 ) -> Size {
-  claim are_matches(pattern, text, lines, table, old table.count)
+  claim are_matches(stencil, text, lines, table, old table.count)
 
   simd512.enable()
   match_lines(lines, edit table, (start, _) => {
     window = text[start..start + reach]
-    if pattern.mismatches(window) == 0 {
-      (micros, nanos) = pattern.time(window)
+    if stencil.mismatches(window) == 0 {
+      (micros, nanos) = stencil.time(window)
       return :stamp(micros, nanos)
     }
 
@@ -296,30 +296,30 @@ simd fn match_at_start(
 }
 
 simd fn match_at_marker(
-  pattern: Pattern,
+  stencil: Stencil,
   marker: [u8],
   text: [u8],
   lines: Lines,
   edit table: Table,
 ) -> Size {
-  require 0 < marker.size < patterns.width
-  claim are_matches(pattern, text, lines, table, old table.count)
+  require 0 < marker.size < stencils.width
+  claim are_matches(stencil, text, lines, table, old table.count)
 
   simd512.enable()
-  match_lines(lines, edit table, (start, end) => find_marked(pattern, marker, text, start, end))
+  match_lines(lines, edit table, (start, end) => find_marked(stencil, marker, text, start, end))
 }
 
-// Two of the marker's bytes pick the places where it may be, and the pattern, which begins with it,
+// Two of the marker's bytes pick the places where it may be, and the stencil, which begins with it,
 // checks them.
 inline fn find_marked(
-  pattern: Pattern,
+  stencil: Stencil,
   marker: [u8],
   text: [u8],
   start: Size,
   end: Size,
 ) -> Verdict {
-  require 0 < marker.size < patterns.width
-  claim if result is :stamp(micros, nanos) { reads(pattern, text, start, in_nanos(micros, nanos)) }
+  require 0 < marker.size < stencils.width
+  claim if result is :stamp(micros, nanos) { reads(stencil, text, start, in_nanos(micros, nanos)) }
 
   (near, far) = (marker.size / 4, marker.size - 1)
   var from = start
@@ -331,9 +331,9 @@ inline fn find_marked(
       at = candidates.trailing_zeros()
       if from + at >= end { return :no_stamp }
       window = row[at..at + reach]
-      mismatches = pattern.mismatches(window)
+      mismatches = stencil.mismatches(window)
       if mismatches == 0 {
-        (micros, nanos) = pattern.time(window)
+        (micros, nanos) = stencil.time(window)
         return :stamp(micros, nanos)
       }
 

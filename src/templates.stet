@@ -1,5 +1,4 @@
-// A --format that has a % in it, such as %b %d %H:%M:%S. The analyst knows it as a pattern, but in
-// the code that's the name for what src/patterns.stet learns from a log.
+// A --format that has a % in it, such as %b %d %H:%M:%S.
 import ./fields { two_digits }
 import ./instant { Fraction }
 

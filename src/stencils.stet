@@ -1,7 +1,7 @@
 // Reads a timestamp that looks like an earlier one, with a single vector comparison.
 //
 // Most of a log's timestamps differ from the one above only in their seconds and fraction. A
-// pattern gives a range for each byte that the parser would look at, from the marker on. Whatever
+// stencil gives a range for each byte that the parser would look at, from the marker on. Whatever
 // matches it would be parsed in the same way, so only those digits need to be read.
 import masks
 import ./instant { Instant, Micros, ShortNanos, in_nanos }
@@ -11,7 +11,7 @@ import ./templates { Template }
 
 pub const width = 64
 
-// How many bytes have to be in the buffer where a pattern is tried.
+// How many bytes have to be in the buffer where a stencil is tried.
 pub const reach = width + 16
 
 const digits = ascii_set("0123456789")
@@ -21,25 +21,25 @@ const fraction_marks = ascii_set(".,")
 // A time that leaves room for any digits and a carry to be added to it.
 type Base = Int where instant.first_micros <= it < instant.end_micros - (1 << 32)
 
-type Place = Int where 0 <= it < width
+type Column = Int where 0 <= it < width
 
 // Byte k matches if it's at most `spread[k]` above `low[k]`, counting on from 255 to 0. `base` and
 // `base_nanos` are the time that a match has if all its digits are 0, and the masks pick out the
 // digits that count.
-pub type Pattern {
+pub type Stencil {
   low: [u8; width] = [0; width],
   spread: [u8; width] = [255; width],
   base: Base,
   base_nanos: ShortNanos = 0,
-  seconds_at: Place,
-  fraction_at: Place,
+  seconds_at: Column,
+  fraction_at: Column,
   micros_mask: u64,
   nanos_mask: u32,
 }
 
-// Makes a pattern from a line that was parsed as `time`. `text` is the line from its marker on.
+// Makes a stencil from a line that was parsed as `time`. `text` is the line from its marker on.
 // Returns none for a timestamp that's unusual.
-pub fn learn(text: [u8], layout: Layout, time: Instant) -> Pattern? {
+pub fn learn(text: [u8], layout: Layout, time: Instant) -> Stencil? {
   start = layout.marker.size + Int(text[layout.marker.size] == '[')
   (seconds_at, top_tens) = match layout.format {
     :iso => (start + 17, u8(5))
@@ -53,13 +53,13 @@ pub fn learn(text: [u8], layout: Layout, time: Instant) -> Pattern? {
   (last_at, last_low, last_spread) = try find_last_byte(text, fraction_end, layout)
   if last_at >= width { return none }
 
-  var pattern =
+  var stencil =
     try exact(text[..last_at], Digits { seconds_at, top_tens, fraction_at, fraction_end }, time)
-  (pattern.low[last_at], pattern.spread[last_at]) = (last_low, last_spread)
-  pattern
+  (stencil.low[last_at], stencil.spread[last_at]) = (last_low, last_spread)
+  stencil
 }
 
-fn learn_template(text: [u8], marker_size: Size, template: Template, time: Instant) -> Pattern? {
+fn learn_template(text: [u8], marker_size: Size, template: Template, time: Instant) -> Stencil? {
   start = marker_size + Int(text[marker_size] == '[' and not template.begins_with_bracket())
   if text[start] == stamps.byte_order_mark[0] { return none }
   places = template.places(text, start)
@@ -72,7 +72,7 @@ fn learn_template(text: [u8], marker_size: Size, template: Template, time: Insta
   end = max(places.end, max(seen_end, places.day_end + 1))
   if end > min(text.size, width) { return none }
 
-  var pattern =
+  var stencil =
     try exact(text[..end], Digits { seconds_at, top_tens: 5, fraction_at, fraction_end }, time)
   var free = places.wild
   for at in places.end..end { free |= u64(1) << at }
@@ -80,11 +80,11 @@ fn learn_template(text: [u8], marker_size: Size, template: Template, time: Insta
     at = free.trailing_zeros()
     is_looked_at = at == start or at == places.day_end or fraction_end <= at < seen_end
     (low, high) = if is_looked_at { bytes_like(text[at]) } else { ('\n' + 1, '\n' - 1) }
-    (pattern.low[at], pattern.spread[at]) = (low, high -% low)
+    (stencil.low[at], stencil.spread[at]) = (low, high -% low)
     free = masks.clear_first_set_bit(free)
   }
 
-  pattern
+  stencil
 }
 
 // A range that has only digits, or else no digit, newline, fraction's mark, [ or start of a
@@ -102,11 +102,11 @@ fn bytes_like(byte: u8) -> (u8, u8) {
 // The digits that may change from one match to the next.
 type Digits { seconds_at: Size, top_tens: u8, fraction_at: Size, fraction_end: Size }
 
-// Makes a pattern for this text, with any seconds and any fraction that's as long.
-inline fn exact(text: [u8], changing: Digits, time: Instant) -> Pattern? {
+// Makes a stencil for this text, with any seconds and any fraction that's as long.
+inline fn exact(text: [u8], changing: Digits, time: Instant) -> Stencil? {
   Digits { seconds_at, top_tens, fraction_at, fraction_end } = changing
   count = fraction_end - fraction_at
-  var pattern = Pattern {
+  var stencil = Stencil {
     base: 0,
     seconds_at,
     fraction_at,
@@ -114,35 +114,35 @@ inline fn exact(text: [u8], changing: Digits, time: Instant) -> Pattern? {
     nanos_mask: u32(0x0f_0f0f) >> (8 * (9 - count).clamp(0, 3)),
   }
 
-  pattern.low[..text.size].copy_from(text)
-  pattern.spread[..text.size].fill(0)
+  stencil.low[..text.size].copy_from(text)
+  stencil.spread[..text.size].fill(0)
   for at in seconds_at..fraction_end {
-    if text[at].is_digit() { (pattern.low[at], pattern.spread[at]) = ('0', 9) }
+    if text[at].is_digit() { (stencil.low[at], stencil.spread[at]) = ('0', 9) }
   }
 
-  pattern.spread[seconds_at] = top_tens
+  stencil.spread[seconds_at] = top_tens
 
   var padded = [u8(0); reach]
   padded[..text.size].copy_from(text)
-  pattern.base = try Base.of(time.micros - pattern.offset(padded))
-  pattern
+  stencil.base = try Base.of(time.micros - stencil.offset(padded))
+  stencil
 }
 
-// Returns a pattern that reads every time this much later, unless that could be out of range.
-pub fn Pattern.shifted(self, shift: Shift) -> Pattern? {
+// Returns a stencil that reads every time this much later, unless that could be out of range.
+pub fn Stencil.shifted(self, shift: Shift) -> Stencil? {
   claim if result is some(later) { later.is_shift_of(self, shift.in_nanos()) }
 
   (carry, nanos) = instant.add_nanos(@base_nanos, shift.nanos)
-  Pattern { ..self, base: try Base.of(@base + shift.micros + carry), base_nanos: u16(nanos) }
+  Stencil { ..self, base: try Base.of(@base + shift.micros + carry), base_nanos: u16(nanos) }
 }
 
-pub spec fn Pattern.is_shift_of(self, other: Pattern, nanos: Int) -> Bool {
-  self == Pattern { ..other, base: @base, base_nanos: @base_nanos }
+pub spec fn Stencil.is_shift_of(self, other: Stencil, nanos: Int) -> Bool {
+  self == Stencil { ..other, base: @base, base_nanos: @base_nanos }
     and in_nanos(@base, @base_nanos) == in_nanos(other.base, other.base_nanos) + nanos
 }
 
-// Whether the pattern reads this time, in nanoseconds, at `at`.
-pub spec fn Pattern.reads_at(self, text: [u8], at: Int, nanos: Int) -> Bool {
+// Whether the stencil reads this time, in nanoseconds, at `at`.
+pub spec fn Stencil.reads_at(self, text: [u8], at: Int, nanos: Int) -> Bool {
   0 <= at <= text.size - reach
     and nanos
       == in_nanos(@base, @base_nanos)
@@ -181,14 +181,14 @@ fn any_byte_but(at: Size, first: u8, last: u8) -> (Size, u8, u8) {
 }
 
 // Returns a bit for each byte that doesn't match.
-pub inline fn Pattern.mismatches(self, text: [u8]) -> u64 {
+pub inline fn Stencil.mismatches(self, text: [u8]) -> u64 {
   require text.size == reach
 
   masks.bitmask_x64(k => text[k] -% @low[k] > @spread[k])
 }
 
 // Returns the time of a match, as its microseconds and its nanoseconds.
-pub inline fn Pattern.time(self, text: [u8]) -> (Micros, u16) {
+pub inline fn Stencil.time(self, text: [u8]) -> (Micros, u16) {
   require text.size == reach
 
   micros = @base + @offset(text)
@@ -198,7 +198,7 @@ pub inline fn Pattern.time(self, text: [u8]) -> (Micros, u16) {
 }
 
 // The microseconds in a match's seconds and fraction.
-inline fn Pattern.offset(self, text: [u8]) -> u32 {
+inline fn Stencil.offset(self, text: [u8]) -> u32 {
   require text.size == reach
 
   word = u64(text.load_le16(@seconds_at)) | (text.load_le64(@fraction_at) <<% 16)
@@ -206,7 +206,7 @@ inline fn Pattern.offset(self, text: [u8]) -> u32 {
 }
 
 // The nanoseconds that follow those.
-inline fn Pattern.offset_nanos(self, text: [u8]) -> u16 {
+inline fn Stencil.offset_nanos(self, text: [u8]) -> u16 {
   require text.size == reach
 
   word = text.load_le32(@fraction_at + 6) & @nanos_mask

@@ -25,7 +25,7 @@ fn parse_line(text: [u8], layout: Layout) -> Instant? {
   parser.parse(text[..=text.find_or_end('\n')])
 }
 
-test "whatever matches a pattern is parsed as the pattern says" {
+test "whatever matches a stencil is parsed as the stencil says" {
   sample = each(Sample.all)
   layout = Layout {
     format: sample.format,
@@ -36,12 +36,12 @@ test "whatever matches a pattern is parsed as the pattern says" {
   check_each_change(sample.line, layout)
 }
 
-// Tries each byte in each place, with digits after the line to tempt a pattern that reads too far.
+// Tries each byte in each place, with digits after the line to tempt a stencil that reads too far.
 fn check_each_change(line: Str, layout: Layout) {
   var text = concat([line, "5\n".repeat(reach)])
   time = parse_line(text, layout) else panic("the sample has a timestamp")
-  pattern = learn(line, layout, time) else panic("the sample is a usual one")
-  expect pattern.mismatches(text[..reach]) == 0
+  stencil = learn(line, layout, time) else panic("the sample is a usual one")
+  expect stencil.mismatches(text[..reach]) == 0
   for place in 0..line.size {
     for byte in 0..256 {
       text[place] = u8(byte)
@@ -49,8 +49,8 @@ fn check_each_change(line: Str, layout: Layout) {
         expect parse_line(text, layout) is none
       }
 
-      if pattern.mismatches(text[..reach]) == 0 {
-        (micros, nanos) = pattern.time(text[..reach])
+      if stencil.mismatches(text[..reach]) == 0 {
+        (micros, nanos) = stencil.time(text[..reach])
         expect parse_line(text, layout) == Instant { micros, nanos }
       }
     }
@@ -84,7 +84,7 @@ test "that's so for a template too" {
   check_each_change(line, by_template(template, marker))
 }
 
-// Two bytes together may fool a pattern where neither would alone, so this changes all that it can.
+// Two bytes together may fool a stencil where neither would alone, so this changes all that it can.
 test "that's so for any template, and any bytes that match" (seed: u32) {
   var rng = random.new(seed)
   odd_bytes = "0159.,[ \nA\u{feff}".bytes
@@ -98,18 +98,18 @@ test "that's so for any template, and any bytes that match" (seed: u32) {
   line = parts.map(part => part.1).join("") + ["\n", " up\n", ".\n", "5\n"][rng.below(4)]
 
   time = parse_line(line, layout) else return
-  pattern = learn(line, layout, time) else return
+  stencil = learn(line, layout, time) else return
   var text = concat([line, "5\n".repeat(reach)])
   for _ in 0..2000 {
     place = rng.below(line.size)
     had = replace(edit text[place], odd_bytes[rng.below(odd_bytes.size)])
-    if pattern.mismatches(text[..reach]) != 0 { text[place] = had }
-    (micros, nanos) = pattern.time(text[..reach])
+    if stencil.mismatches(text[..reach]) != 0 { text[place] = had }
+    (micros, nanos) = stencil.time(text[..reach])
     expect parse_line(text, layout) == Instant { micros, nanos }
   }
 }
 
-test "an unusual timestamp makes no pattern" {
+test "an unusual timestamp makes no stencil" {
   line = each(
     "2016-12-31T23:59:60Z\n",
     "9999-12-31T23:59:00Z\n",
