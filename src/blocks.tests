@@ -6,11 +6,11 @@ import tzdata
 import ./entries { Entry }
 import ./incidents
 import ./logs { Settings, Unusable }
+import ./patterns
 import ./pieces { Piece }
 import ./plain
 import ./stamps { Layout }
 import ./surveys
-import ./templates
 import ./years
 
 with Fs, Disk, FileInfo, FileControl = FakeDisk.new()
@@ -97,7 +97,7 @@ test "a short zone that takes a time out of range leaves it in the heading, as a
 
 fn syslog_of(contents: [u8], year: time.Year) -> Log {
   io.save("log", contents)
-  format: stamps.Format = :template(templates.parse("%b %d %H:%M:%S"))
+  format: stamps.Format = :pattern(patterns.parse("%b %d %H:%M:%S"))
   layout = Layout { format, start: years.Start { year } }
   logs.open("log", "log", 0, Settings { jump_threshold: 1m, layout })
 }

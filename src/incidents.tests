@@ -4,9 +4,9 @@ import tzdata
 import zone { Zone }
 import ./clocks { Correction, Lines }
 import ./logs { Settings }
+import ./patterns
 import ./shifts { Shift }
 import ./stamps { Format, Layout }
-import ./templates
 import ./years
 
 // `format` is as the command line spells it.
@@ -75,7 +75,7 @@ fn Notation.format(self) -> Format {
     :iso => :iso
     :unix => :unix
     :apache => :apache
-    else => :template(templates.parse(@option) catch _ { panic("it's a pattern") })
+    else => :pattern(patterns.parse(@option) catch _ { panic("it's a pattern") })
   }
 }
 

@@ -6,10 +6,10 @@ import time
 import tzdata
 import ./clocks { Correction, Lines }
 import ./logs { Settings }
+import ./patterns
 import ./searches { Search }
 import ./shifts
 import ./stamps { Format }
-import ./templates
 import ./years
 
 // Writes the entries of logs that are almost in time order as one ordered timeline.
@@ -127,7 +127,7 @@ fn parse_format(argument: Str, name: Str) -> Format {
     "unix" => :unix
     "apache" => :apache
     "syslog" => parse_format(argument, "%b %d %H:%M:%S")
-    _ if name.has('%') => :template(templates.parse(name) catch e {
+    _ if name.has('%') => :pattern(patterns.parse(name) catch e {
       fail Misuse { message: "--format {argument}: {e.message}" }
     })
     else => fail Misuse {

@@ -7,10 +7,10 @@ import cpu/simd512
 import ./clocks { Section, total_shift }
 import ./instant { Instant, Micros, in_nanos }
 import ./logs { Log }
-import ./stencils { Stencil, reach }
 import ./shifts { Shift }
 import ./spans { Buffer, Table }
 import ./stamps { Telltale }
+import ./stencils { Stencil, reach }
 import ./zones { Reading }
 
 // Text is scanned in stretches that stay in the fastest cache.

@@ -3,7 +3,7 @@ import time
 import zone { Zone }
 import ./fields { minute_start, place_values, split_fraction, split_seconds, two_digits }
 import ./instant { Fraction, Instant }
-import ./templates { Template }
+import ./patterns { Pattern }
 import ./years
 import ./zones { Choice, Reading }
 
@@ -14,9 +14,9 @@ const zero_byte = ascii_set("\u{0}")
 // A minute such as 2027-01-06T06:14: its 16 bytes as two words, and its start in seconds.
 type Minute { first_word: u64, second_word: u64, seconds: Int }
 
-pub type Format = iso | unix | apache | template(Template)
+pub type Format = iso | unix | apache | pattern(Pattern)
 
-pub fn Format.needs_year(self) -> Bool { self is :template(template) and not template.has_year() }
+pub fn Format.needs_year(self) -> Bool { self is :pattern(pattern) and not pattern.has_year() }
 
 // The timestamp comes right after the first `marker` in a line, so with none it begins the line.
 // Only a format that has no year has a `start`. Its month and `reads_short_zones` aren't the
@@ -50,8 +50,8 @@ pub fn Parser.parse(edit self, line: [u8]) -> Instant? {
     :iso => @parse_iso(text)
     :unix => parse_unix(text)
     :apache => @parse_apache(text)
-    :template(template) => {
-      found = try template.read(text)
+    :pattern(pattern) => {
+      found = try pattern.read(text)
       @in_log_zone(try @layout.seconds_of(found), found.fraction)
     }
   }
@@ -62,7 +62,7 @@ pub fn Layout.has_short_zone(self, line: [u8]) -> Bool {
   text = @from_stamp(line) else panic("a timestamp follows its marker")
   (_, rest) = match @format {
     :iso => split_fraction(text["2027-01-06T06:14:42".size..])
-    :unix | :template(_) => return false
+    :unix | :pattern(_) => return false
     :apache => split_fraction(text["06/Jan/2027:06:14:42".size..])
   }
 
@@ -86,7 +86,7 @@ inline fn Layout.from_stamp(self, line: [u8]) -> [u8]? {
     try text.cut_bytes(@marker).1
   }
 
-  if @format is :template(template) and template.begins_with_bracket() { return rest }
+  if @format is :pattern(pattern) and pattern.begins_with_bracket() { return rest }
   rest.strip_prefix("[") else rest
 }
 
@@ -94,7 +94,7 @@ inline fn Layout.from_stamp(self, line: [u8]) -> [u8]? {
 pub type Telltale { at: Size, low: u8, spread: u8 }
 
 pub fn Layout.telltale(self) -> Telltale {
-  (at, low, high) = if @format is :template(template) { template.telltale() } else { (0, '0', '9') }
+  (at, low, high) = if @format is :pattern(pattern) { pattern.telltale() } else { (0, '0', '9') }
   Telltale { at, low, spread: high - low }
 }
 
@@ -128,7 +128,7 @@ fn Parser.parse_apache(edit self, text: [u8]) -> Instant? {
 }
 
 // Returns a match's local time in seconds, if it's a possible one.
-fn Layout.seconds_of(self, found: templates.Match) -> Int? {
+fn Layout.seconds_of(self, found: patterns.Match) -> Int? {
   month = try time.Month.of(found.month)
   year = found.year else @start?.year_of(month) else panic("a year is read or given")
   date = try time.Date.of(year, month, found.day)

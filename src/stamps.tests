@@ -130,7 +130,7 @@ test short_zone {
 }
 
 fn by_pattern(pattern: Str, line: Str, marker: Str = "") -> Text {
-  laid_out(:template(templates.parse(pattern)), marker, line).trim_suffix(".000000000Z")
+  laid_out(:pattern(patterns.parse(pattern)), marker, line).trim_suffix(".000000000Z")
 }
 
 test by_pattern {

@@ -5,9 +5,9 @@
 // matches it would be parsed in the same way, so only those digits need to be read.
 import masks
 import ./instant { Instant, Micros, ShortNanos, in_nanos }
+import ./patterns { Pattern }
 import ./shifts { Shift }
 import ./stamps { Layout }
-import ./templates { Template }
 
 pub const width = 64
 
@@ -45,7 +45,7 @@ pub fn learn(text: [u8], layout: Layout, time: Instant) -> Stencil? {
     :iso => (start + 17, u8(5))
     :apache => (start + 18, u8(5))
     :unix => (start + 8, u8(9))
-    :template(template) => return learn_template(text, layout.marker.size, template, time)
+    :pattern(pattern) => return learn_pattern(text, layout.marker.size, pattern, time)
   }
 
   if not text[start].is_digit() or text[seconds_at] - '0' > top_tens { return none }
@@ -59,10 +59,10 @@ pub fn learn(text: [u8], layout: Layout, time: Instant) -> Stencil? {
   stencil
 }
 
-fn learn_template(text: [u8], marker_size: Size, template: Template, time: Instant) -> Stencil? {
-  start = marker_size + Int(text[marker_size] == '[' and not template.begins_with_bracket())
+fn learn_pattern(text: [u8], marker_size: Size, pattern: Pattern, time: Instant) -> Stencil? {
+  start = marker_size + Int(text[marker_size] == '[' and not pattern.begins_with_bracket())
   if text[start] == stamps.byte_order_mark[0] { return none }
-  places = template.places(text, start)
+  places = pattern.places(text, start)
   (seconds_at, fraction_end) = (places.seconds_at, places.seconds_end)
   if text[seconds_at] > '5' { return none }
   fraction_at = min(seconds_at + 3, fraction_end)

@@ -59,13 +59,13 @@ fn check_each_change(line: Str, layout: Layout) {
   }
 }
 
-fn by_template(template: Str, marker: Str = "") -> Layout {
-  format: Format = :template(templates.parse(template))
+fn by_pattern(pattern: Str, marker: Str = "") -> Layout {
+  format: Format = :pattern(patterns.parse(pattern))
   Layout { format, marker, start: years.Start { year: 2027 } }
 }
 
-test "that's so for a template too" {
-  (template, marker, line) = each(
+test "that's so for a pattern too" {
+  (pattern, marker, line) = each(
     ("%b %d %H:%M:%S", "", "Jan  6 06:14:42 web1\n"),
     ("%b %d %H:%M:%S", "", "[Aug 16 06:14:42,5]\n"),
     ("%b %d %H:%M:%S", "", "Sep 6 06:14:42\n"),
@@ -81,11 +81,11 @@ test "that's so for a template too" {
     ("%S%?%M:%H %m/%d%?", "at=", "at=42:14:06 01/1 up\n"),
   )
 
-  check_each_change(line, by_template(template, marker))
+  check_each_change(line, by_pattern(pattern, marker))
 }
 
 // Two bytes together may fool a stencil where neither would alone, so this changes all that it can.
-test "that's so for any template, and any bytes that match" (seed: u32) {
+test "that's so for any pattern, and any bytes that match" (seed: u32) {
   var rng = random.new(seed)
   odd_bytes = "0159.,[ \nA\u{feff}".bytes
   var parts: List<(Text, Text)> = [("%m", "01"), ("%H", "06"), ("%M", "14")]
@@ -94,7 +94,7 @@ test "that's so for any template, and any bytes that match" (seed: u32) {
   for _ in 0..rng.below(8) { parts.push(("%?", ["x", ".", "5", " ", "["][rng.below(5)])) }
   if rng.below(4) == 0 { parts.push(("%?".repeat(44), "x".repeat(44))) }
   rng.shuffle(edit parts)
-  layout = by_template(parts.map(part => part.0).join(""))
+  layout = by_pattern(parts.map(part => part.0).join(""))
   line = parts.map(part => part.1).join("") + ["\n", " up\n", ".\n", "5\n"][rng.below(4)]
 
   time = parse_line(line, layout) else return
@@ -124,15 +124,15 @@ test "an unusual timestamp makes no stencil" {
   expect learn(line, Layout {}, parser.parse(line) else panic("it has a timestamp")) is none
 }
 
-test "nor does one that a template reads" {
-  (template, line) = each(
+test "nor does one that a pattern reads" {
+  (pattern, line) = each(
     ("%b %d %H:%M:%S", "Dec 31 23:59:60 up\n"),
     ("%b %d %H:%M:%S", "Dec 31 23:59:59"),
     ("%b %d %H:%M:%S", "\u{feff}Dec 31 23:59:59 up\n"),
     ("%?%?%?%b %d %H:%M:%S", "\u{fefe}Dec 31 23:59:59 up\n"),
   )
 
-  layout = by_template(template)
+  layout = by_pattern(pattern)
   expect learn(line, layout, parse_line(concat([line, "\n"]), layout) else panic("it has one"))
     is none
 }

@@ -4,37 +4,47 @@ import ./instant { Fraction }
 
 const weekdays: [Str; 7] = ["Mon", "Tue", "Wed", "Thu", "Fri", "Sat", "Sun"]
 
-type Part = year | month | month_name | day | weekday | hour | minute | second | any_byte | byte(u8)
+type Token =
+  | year
+  | month
+  | month_name
+  | day
+  | weekday
+  | hour
+  | minute
+  | second
+  | any_byte
+  | byte(u8)
 
-pub type Template { parts: List<Part> }
+pub type Pattern { tokens: List<Token> }
 
 pub table Mistake | message: Str {
   unknown_percent | "a % has to be followed by one of Y m b d a H M S ? %"
   wrong_fields    | "a pattern needs one month, day, hour, minute and second, and at most one year"
 }
 
-pub fn parse(text: Str) -> Template {
-  var parts = List<Part>(), at = 0
+pub fn parse(text: Str) -> Pattern {
+  var tokens = List<Token>(), at = 0
   while at < text.size {
     if text[at] == '%' {
       letter = text.get(at + 1) else fail Mistake.unknown_percent
-      parts.push(part_for(letter) else fail Mistake.unknown_percent)
+      tokens.push(token_for(letter) else fail Mistake.unknown_percent)
       at += 2
     } else {
-      parts.push(:byte(text[at]))
+      tokens.push(:byte(text[at]))
       at += 1
     }
   }
 
-  needed: [Part; 4] = [:day, :hour, :minute, :second]
-  has_fields = needed.all(field => parts.count(part => part == field) == 1)
-    and parts.count(part => part is :month | :month_name) == 1
-    and parts.count(part => part is :year) <= 1
+  needed: [Token; 4] = [:day, :hour, :minute, :second]
+  has_fields = needed.all(field => tokens.count(token => token == field) == 1)
+    and tokens.count(token => token is :month | :month_name) == 1
+    and tokens.count(token => token is :year) <= 1
   if not has_fields { fail Mistake.wrong_fields }
-  Template { parts }
+  Pattern { tokens }
 }
 
-table part_for(letter: u8) -> Part? {
+table token_for(letter: u8) -> Token? {
   'Y'  => :year
   'm'  => :month
   'b'  => :month_name
@@ -48,14 +58,14 @@ table part_for(letter: u8) -> Part? {
   else => none
 }
 
-pub fn Template.has_year(self) -> Bool { @parts.has(:year) }
+pub fn Pattern.has_year(self) -> Bool { @tokens.has(:year) }
 
-pub fn Template.begins_with_bracket(self) -> Bool { @parts[0] is :byte('[') }
+pub fn Pattern.begins_with_bracket(self) -> Bool { @tokens[0] is :byte('[') }
 
 // Returns the place of the first byte that isn't a %?, and the range that it's always in.
-pub fn Template.telltale(self) -> (Size, u8, u8) {
-  for at, part in @parts {
-    match part {
+pub fn Pattern.telltale(self) -> (Size, u8, u8) {
+  for at, token in @tokens {
+    match token {
       :any_byte => {}
       :year | :month | :hour | :minute | :second => return (at, '0', '9')
       :day => return (at, ' ', '9')
@@ -65,7 +75,7 @@ pub fn Template.telltale(self) -> (Size, u8, u8) {
     }
   }
 
-  panic("a template has fields")
+  panic("a pattern has fields")
 }
 
 // The numbers in a timestamp, which may not make a possible time.
@@ -80,7 +90,7 @@ pub data Match {
 }
 
 // Matches the start of `text`, which is the rest of a line.
-pub fn Template.read(self, text: [u8]) -> Match? {
+pub fn Pattern.read(self, text: [u8]) -> Match? {
   @walk(text, (_, _, _) => {})
 }
 
@@ -94,28 +104,28 @@ pub data Places {
 }
 
 // `text` has to match from `start` on.
-pub fn Template.places(self, text: [u8], start: Size) -> Places {
+pub fn Pattern.places(self, text: [u8], start: Size) -> Places {
   var places = Places {}
-  found = @walk(text[start..], (part, from, to) => {
+  found = @walk(text[start..], (token, from, to) => {
     places.end = start + to
-    if part is :second {
+    if token is :second {
       (places.seconds_at, places.seconds_end) = (start + from, start + to)
     }
 
-    if part is :day { places.day_end = start + to }
-    if part is :any_byte and start + from < 64 { places.wild |= u64(1) << (start + from) }
+    if token is :day { places.day_end = start + to }
+    if token is :any_byte and start + from < 64 { places.wild |= u64(1) << (start + from) }
   })
 
   if found is none { panic("the text matches") }
   places
 }
 
-// Tells `visit` where each part starts and ends.
-inline fn Template.walk(self, text: [u8], visit: fn(Part, Size, Size)) -> Match? {
+// Tells `visit` where each token starts and ends.
+inline fn Pattern.walk(self, text: [u8], visit: fn(Token, Size, Size)) -> Match? {
   var found = Match {}, at: Size = 0
-  for part in @parts {
+  for token in @tokens {
     from = at
-    match part {
+    match token {
       :year => (found.year, at) = (try (try text.slice(at, at + 4)).parse_digits(10), at + 4)
       :month => (found.month, at) = (try two_digits(text, at), at + 2)
       :month_name =>
@@ -132,7 +142,7 @@ inline fn Template.walk(self, text: [u8], visit: fn(Part, Size, Size)) -> Match?
       :byte(byte) => if text.get(at) == byte { at += 1 } else { return none }
     }
 
-    visit(part, from, at)
+    visit(token, from, at)
   }
 
   found
