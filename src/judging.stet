@@ -1,6 +1,6 @@
 // Decides which of a log's entries fit no window.
 //
-// The result is just as if every entry had gone through the window, but a block goes in as one
+// The result is just as if every entry had gone through a sieve, but a block goes in as one
 // item, and is only read if that's not enough to decide.
 part proofs/judging
 
@@ -9,18 +9,18 @@ import ./distances { Item, Outline, item_at, items_of, weight_after }
 import ./entries
 import ./instant { Instant }
 import ./logs { Log }
+import ./sieves { Held, Sieve }
 import ./spans { Buffer, Spans }
-import ./windows { Held, Window }
 
 // `rough` has only whole blocks, as if each one's entries were all at its floor. So it lags behind
-// the real window, and what doesn't fit it is certainly a straggler. `exact` has only seen the
+// `exact`, and what doesn't fit it is certainly a straggler. `exact` has only seen the
 // first `exact_blocks`, until it has to judge an entry. It then takes in the rest whole, and opens
 // only those that come to its front.
 pub type Judge {
   log: read Log,
   index: read Index,
-  exact: Window,
-  rough: Window,
+  exact: Sieve,
+  rough: Sieve,
   exact_blocks: Size = 0,
   opened: Buffer = Buffer {},
 
@@ -52,7 +52,7 @@ pub spec fn Judge.capacity(self) -> Int { @rough.capacity }
 pub fn Judge.new(log: Log, index: Index, capacity: Size, outline: ProofOnly<Outline>) -> Judge {
   claim result.is_at(0) and result.capacity() == capacity
 
-  Judge { log, index, exact: Window.new(capacity), rough: Window.new(capacity), outline }
+  Judge { log, index, exact: Sieve.new(capacity), rough: Sieve.new(capacity), outline }
 }
 
 // Takes in the next block, which has no stragglers.
@@ -137,7 +137,7 @@ fn Judge.unread(edit self, block: Size) -> Held {
   Held { time: floor, weight, block }
 }
 
-fn pass_roughly(edit rough: Window, whole: Held, log: ProofOnly<Outline>) {
+fn pass_roughly(edit rough: Sieve, whole: Held, log: ProofOnly<Outline>) {
   proved require whole.block is not none
   claim rough.capacity == old rough.capacity
   claim if whole.block is some(number)

@@ -11,9 +11,9 @@ import ./judging { Judge }
 import ./logs { Log }
 import ./pieces { Piece }
 import ./side_sort { SideSort }
+import ./sieves { Held }
 import ./spans { Buffer }
 import ./surveys { Survey }
-import ./windows { Held }
 
 // `judged` has the blocks that were read, each without what's below its new floor.
 data Spill { count: Size = 0, judged: List<Held> = [] }

@@ -1,7 +1,7 @@
-// Why an entry that a window turns away really strays further than its capacity.
+// Why an entry that a sieve turns away really strays further than its capacity.
 part of judging
 
-// The entries that an item in a window stands for.
+// The entries that an item in a sieve stands for.
 spec fn stands_for(log: Outline, item: Held) -> [Item] {
   if item.block is some(number) {
     from_floor(log.block(number), item.time)
@@ -18,13 +18,12 @@ spec fn is_honest(log: Outline, item: Held) -> Bool {
   item.weight <= stands_for(log, item).sum(entry => entry.weight())
 }
 
-// Whether the window and `spare` together count none of the entries `above` twice, and it turns
+// Whether the sieve and `spare` together count none of the entries `above` twice, and it turns
 // away only the times that those entries do keep out.
-spec fn is_fair(window: Window, log: Outline, above: [Item], spare: [Item]) -> Bool {
-  (every item in window.contents() { is_honest(log, item) }) and every time: Instant {
-    held_after(window.contents(), log, time) + weight_after(spare, time)
-        <= weight_after(above, time)
-      and (window.fits(time) or weight_after(above, time) > window.capacity)
+spec fn is_fair(sieve: Sieve, log: Outline, above: [Item], spare: [Item]) -> Bool {
+  (every item in sieve.contents() { is_honest(log, item) }) and every time: Instant {
+    held_after(sieve.contents(), log, time) + weight_after(spare, time) <= weight_after(above, time)
+      and (sieve.fits(time) or weight_after(above, time) > sieve.capacity)
   }
 }
 
@@ -37,34 +36,27 @@ spec fn is_within(part: [Item], all: [Item]) -> Bool {
   every time: Instant { weight_after(part, time) <= weight_after(all, time) }
 }
 
-proof fn takes_in(window: Window, log: Outline, above: [Item], more: [Item]) {
-  claim if is_fair(window, log, above, []) {
-    is_fair(window, log, above + more, more) and is_fair(window, log, above + more, [])
+proof fn takes_in(sieve: Sieve, log: Outline, above: [Item], more: [Item]) {
+  claim if is_fair(sieve, log, above, []) {
+    is_fair(sieve, log, above + more, more) and is_fair(sieve, log, above + more, [])
   }
 }
 
-proof fn takes_in_block(window: Window, log: Outline, item: Held, number: Size) {
+proof fn takes_in_block(sieve: Sieve, log: Outline, item: Held, number: Size) {
   require item.block == number
-  claim if is_fair(window, log, log.above(number), []) {
-    is_fair(window, log, log.above(number + 1), stands_for(log, item))
+  claim if is_fair(sieve, log, log.above(number), []) {
+    is_fair(sieve, log, log.above(number + 1), stands_for(log, item))
   }
 
-  takes_in(window, log, log.above(number), log.block(number))
+  takes_in(sieve, log, log.above(number), log.block(number))
   prove is_within(stands_for(log, item), log.block(number))
 }
 
-proof fn forgoes(window: Window, log: Outline, above: [Item], spare: [Item]) {
-  claim if is_fair(window, log, above, spare) { is_fair(window, log, above, []) }
+proof fn forgoes(sieve: Sieve, log: Outline, above: [Item], spare: [Item]) {
+  claim if is_fair(sieve, log, above, spare) { is_fair(sieve, log, above, []) }
 }
 
-proof fn adds(
-  before: Window,
-  after: Window,
-  item: Held,
-  log: Outline,
-  above: [Item],
-  rest: [Item],
-) {
+proof fn adds(before: Sieve, after: Sieve, item: Held, log: Outline, above: [Item], rest: [Item]) {
   require is_permutation(after.contents(), before.contents() + [item])
   require after.capacity == before.capacity,
     every time: Instant { after.fits(time) == before.fits(time) }
@@ -78,8 +70,8 @@ proof fn adds(
   }
 }
 
-// All that an overfull window holds is later than any time that its first item keeps out.
-proof fn releases(before: Window, after: Window, out: Held, log: Outline, above: [Item]) {
+// All that an overfull sieve holds is later than any time that its first item keeps out.
+proof fn releases(before: Sieve, after: Sieve, out: Held, log: Outline, above: [Item]) {
   require is_permutation(after.contents() + [out], before.contents())
   require before.contents().sum(item => item.weight) > before.capacity
   require every item in before.contents() { not item.time.is_before(out.time) }

@@ -3,22 +3,22 @@ import ./samples { entries_at, exact_distance }
 
 fn held(entry: Entry) -> Held { Held { time: entry.key.time, weight: entry.weight() } }
 
-// Returns what came out of the window, and the stragglers.
+// Returns what came out of the sieve, and the stragglers.
 fn pass_through(log: [Entry], capacity: Size) -> (List<Held>, List<Entry>) {
-  var window = Window.new(capacity), released = List<Held>(), stragglers = List<Entry>()
+  var sieve = Sieve.new(capacity), released = List<Held>(), stragglers = List<Entry>()
   for entry in log {
-    if window.fits(entry.key.time) { window.add(held(entry)) } else { stragglers.push(entry) }
+    if sieve.fits(entry.key.time) { sieve.add(held(entry)) } else { stragglers.push(entry) }
 
-    while window.is_overfull() and window.release() is some(out) { released.push(out) }
+    while sieve.is_overfull() and sieve.release() is some(out) { released.push(out) }
   }
 
-  while window.release() is some(out) { released.push(out) }
+  while sieve.release() is some(out) { released.push(out) }
   (released, stragglers)
 }
 
 type Capacity = Int where 0 <= it <= 2000
 
-test "it sorts all but the entries that stray further than its capacity" (
+test "a sieve sorts all but the entries that stray further than its capacity" (
   times: List<u8>,
   capacity: Capacity,
 ) {
@@ -38,7 +38,7 @@ test "an entry that strays exactly as far as the capacity still fits" {
   expect pass_through(log, distance - 1).1 == [log[2]]
 }
 
-test "an entry from the future waits in the window while the rest pass" {
+test "an entry from the future waits in the sieve while the rest pass" {
   log = entries_at([1, 255] + List.filled_by(200, i => u8(i + 2)))
   (released, stragglers) = pass_through(log, log[1].weight())
   expect stragglers == [] and released.last() == held(log[1])

@@ -1,5 +1,6 @@
-// Decides which entries fit a reordering window, from their times and weights alone. They go in as
-// the log has them, and the earliest come out whenever the window is over its capacity.
+// A sieve tells which entries would fit a window of some capacity, from their times and weights
+// alone. They go in as the log has them, and the earliest come out whenever it's over its capacity.
+// The windows themselves, which hold the text, are in src/waiting.stet.
 import ./instant { Instant }
 
 // An entry, or a whole block of them that hasn't been opened.
@@ -8,7 +9,7 @@ pub data Held { time: Instant, weight: Size, block: Size? = none }
 fn comes_first(a: Held, b: Held) -> Bool { a.time.is_before(b.time) }
 
 // Most entries arrive in order, and only pass through a queue. The heap is for the others.
-pub type Window {
+pub type Sieve {
   pub readonly capacity: Size,
   in_order: Deque<Held> = Deque(),
   out_of_order: Heap<Held> = Heap(),
@@ -31,17 +32,17 @@ spec fn is_ascending(all: [Held]) -> Bool {
   }
 }
 
-pub spec fn Window.contents(self) -> [Held] { @in_order.items() + @out_of_order.items() }
+pub spec fn Sieve.contents(self) -> [Held] { @in_order.items() + @out_of_order.items() }
 
-pub fn Window.new(capacity: Size) -> Window { Window { capacity } }
+pub fn Sieve.new(capacity: Size) -> Sieve { Sieve { capacity } }
 
 // An entry that doesn't fit is a straggler: something that belongs after it has already left.
-pub fn Window.fits(self, time: Instant) -> Bool {
+pub fn Sieve.fits(self, time: Instant) -> Bool {
   last = @last_released else return true
   not time.is_before(last)
 }
 
-pub fn Window.add(edit self, take held: Held) {
+pub fn Sieve.add(edit self, take held: Held) {
   require @fits(held.time)
   claim is_permutation(@contents(), old @contents() + [held])
   claim @last_released == old @last_released
@@ -57,14 +58,14 @@ pub fn Window.add(edit self, take held: Held) {
   }
 }
 
-pub fn Window.is_overfull(self) -> Bool {
+pub fn Sieve.is_overfull(self) -> Bool {
   claim result == (@contents().sum(held => held.weight) > @capacity)
 
   @weight > @capacity
 }
 
-// Removes the earliest entry, or returns none if the window is empty.
-pub fn Window.release(edit self) -> Held? {
+// Removes the earliest entry, or returns none if the sieve is empty.
+pub fn Sieve.release(edit self) -> Held? {
   // Nothing is lost, repeated or altered.
   claim (result is none) == (old @contents()).is_empty()
   claim if result is some(out) { is_permutation(@contents() + [out], old @contents()) }
@@ -82,7 +83,7 @@ pub fn Window.release(edit self) -> Held? {
   held
 }
 
-fn Window.is_heap_first(self) -> Bool {
+fn Sieve.is_heap_first(self) -> Bool {
   top = @out_of_order.peek() else return false
   front = @in_order.first() else return true
   comes_first(top, front)
