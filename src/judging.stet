@@ -13,9 +13,9 @@ import ./sieves { Held, Sieve }
 import ./spans { Buffer, Spans }
 
 // `rough` has only whole blocks, as if each one's entries were all at its floor. So it lags behind
-// `exact`, and what doesn't fit it is certainly a straggler. `exact` has only seen the
-// first `exact_blocks`, until it has to judge an entry. It then takes in the rest whole, and opens
-// only those that come to its front.
+// a sieve that takes each entry, and what doesn't fit it is certainly a straggler. `exact` has only
+// seen the first `exact_blocks`, until it has to judge an entry. It then takes in the rest whole,
+// and opens only those that come to its front.
 pub type Judge {
   log: read Log,
   index: read Index,

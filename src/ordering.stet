@@ -9,17 +9,17 @@ import cpu/simd512
 import sorted/numbers
 import ./entries { Key }
 import ./instant { Instant, Micros }
-import ./pieces { Piece, Run }
+import ./pieces { Piece, Strip }
 import ./spans { Spans }
 
 pub type Bits = Int where 0 <= it < 64
 
-// The entries of a piece that belong to the slice, which is all of them if `runs` is none.
-pub data Part { piece: Piece, runs: [Run]? = none }
+// The entries of a piece that belong to the slice, which is all of them if `strips` is none.
+pub data Part { piece: Piece, strips: [Strip]? = none }
 
 pub spec fn Part.has(self, at: Int) -> Bool {
-  0 <= at < @piece.spans.count() and match @runs {
-    some(runs) => any run in runs { run.from <= at < run.to }
+  0 <= at < @piece.spans.count() and match @strips {
+    some(strips) => any strip in strips { strip.from <= at < strip.to }
     none => true
   }
 }
@@ -36,7 +36,7 @@ pub type Order {
 }
   claim are_in_source_order(@parts)
   claim every part in @parts {
-    if part.runs is some(runs) { are_apart(runs) }
+    if part.strips is some(strips) { are_apart(strips) }
   }
 
   // Every entry's place fits in its ticket.
@@ -45,9 +45,9 @@ pub type Order {
 
 // The entries have to be from `start` up to `end`.
 pub fn Order.new(take parts: List<Part>, start: Key, end: Key) -> Order {
-  claim is_permutation(result.parts, (old parts).filter(part => part.runs?.size != 0))
+  claim is_permutation(result.parts, (old parts).filter(part => part.strips?.size != 0))
 
-  parts.retain(part => part.runs?.size != 0)
+  parts.retain(part => part.strips?.size != 0)
   parts.sort_by(part => (part.piece.source, part.piece.spans.lines[0]))
   if not is_in_source_order(parts) { panic("a slice has each entry once, in its log's order") }
   span_bits = bit_width(parts.map(part => part.piece.spans.count() - 1).max() else 0)
@@ -68,19 +68,19 @@ fn is_in_source_order(parts: [Part]) -> Bool {
   claim if result { are_in_source_order(parts) }
   claim if result {
     every part in parts {
-      if part.runs is some(runs) { are_apart(runs) }
+      if part.strips is some(strips) { are_apart(strips) }
     }
   }
 
   var last = (-1, 0)
-  for number, Part { piece, runs } in parts {
+  for number, Part { piece, strips } in parts {
     invariant every part in parts[..number] {
       every line in part.piece.spans.lines { (part.piece.source, line) <= last }
     }
 
     lines = piece.spans.lines
     if (piece.source, lines[0]) <= last or not are_rising(lines) { return false }
-    if runs is some(all) and not runs_are_apart(all) { return false }
+    if strips is some(all) and not strips_are_apart(all) { return false }
     last = (piece.source, lines[lines.size - 1])
   }
 
@@ -104,21 +104,21 @@ simd fn are_rising(lines: [Size]) -> Bool {
   true
 }
 
-fn runs_are_apart(runs: [Run]) -> Bool {
-  claim if result { are_apart(runs) }
+fn strips_are_apart(strips: [Strip]) -> Bool {
+  claim if result { are_apart(strips) }
 
   var end = 0
-  for run in runs {
-    if not (end <= run.from <= run.to) { return false }
-    end = run.to
+  for strip in strips {
+    if not (end <= strip.from <= strip.to) { return false }
+    end = strip.to
   }
 
   true
 }
 
-spec fn are_apart(runs: [Run]) -> Bool {
-  every j in 0..runs.size {
-    runs[j].from <= runs[j].to and every i in 0..j { runs[i].to <= runs[j].from }
+spec fn are_apart(strips: [Strip]) -> Bool {
+  every j in 0..strips.size {
+    strips[j].from <= strips[j].to and every i in 0..j { strips[i].to <= strips[j].from }
   }
 }
 
@@ -213,21 +213,21 @@ fn Order.issue_all(self, edit tickets: List<u64>) -> Size {
   for number, part in @parts {
     invariant count <= tickets.size and @are_issued(tickets[..count], number, 0)
 
-    whole = [Run { from: 0, to: part.piece.spans.count(), slice: 0 }]
-    runs = part.runs else whole[..]
-    for index, run in runs {
+    whole = [Strip { from: 0, to: part.piece.spans.count(), slice: 0 }]
+    strips = part.strips else whole[..]
+    for index, strip in strips {
       invariant @are_issued(
         tickets[..count],
         number,
-        if index == 0 { 0 } else { runs[index - 1].to },
+        if index == 0 { 0 } else { strips[index - 1].to },
       )
 
       spec earlier = tickets[..count]
-      spec reached = if index == 0 { 0 } else { runs[index - 1].to }
-      end = count + run.to - run.from
+      spec reached = if index == 0 { 0 } else { strips[index - 1].to }
+      end = count + strip.to - strip.from
       tickets.grow_to(end, 0)
-      @issue_run(number, run, edit tickets[count..end])
-      proof issues_on(self, earlier, tickets[count..end], number, reached, run)
+      @issue_strip(number, strip, edit tickets[count..end])
+      proof issues_on(self, earlier, tickets[count..end], number, reached, strip)
       count = end
     }
   }
@@ -235,21 +235,21 @@ fn Order.issue_all(self, edit tickets: List<u64>) -> Size {
   count
 }
 
-fn Order.issue_run(self, number: Size, run: Run, edit tickets: [u64]) {
-  require tickets.size == run.to - run.from
-  claim run.to <= @parts[number].piece.spans.count()
+fn Order.issue_strip(self, number: Size, strip: Strip, edit tickets: [u64]) {
+  require tickets.size == strip.to - strip.from
+  claim strip.to <= @parts[number].piece.spans.count()
   claim every at, ticket in tickets {
     @part_of(ticket) == number
-      and @span_of(ticket) == run.from + at
-      and if @parts[number].has(run.from + at) { @is_ticket(ticket) }
+      and @span_of(ticket) == strip.from + at
+      and if @parts[number].has(strip.from + at) { @is_ticket(ticket) }
   }
 
-  spans = @parts[number].piece.spans.part(run.from, run.to)
-  @issue(spans, (number << @span_bits) + run.from, edit tickets)
+  spans = @parts[number].piece.spans.part(strip.from, strip.to)
+  @issue(spans, (number << @span_bits) + strip.from, edit tickets)
   prove every at, ticket in tickets {
-    @part_of(ticket) == number and @span_of(ticket) == run.from + at
+    @part_of(ticket) == number and @span_of(ticket) == strip.from + at
   } by {
-    splits_place(ticket, number, run.from + at, @span_bits, @place_bits)
+    splits_place(ticket, number, strip.from + at, @span_bits, @place_bits)
   }
 }
 

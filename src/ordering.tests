@@ -29,12 +29,12 @@ test "a slice's entries come out in the order of their keys" (all: List<List<Tim
 
   keys.sort_with((a, b) => a.is_before(b))
   [first, ..] = keys else return
-  runs =
-    tables.map(table => List.filled_by(table.count, at => Run { from: at, to: at + 1, slice: 0 }))
+  strips =
+    tables.map(table => List.filled_by(table.count, at => Strip { from: at, to: at + 1, slice: 0 }))
   var parts = List<Part>()
   for number, table in tables {
     piece = Piece { source: number % 2, text: [], spans: table.spans(), jumps: [] }
-    parts.push(Part { piece, runs: runs[number] })
+    parts.push(Part { piece, strips: strips[number] })
   }
 
   order = Order.new(parts, first, Key { ..keys[keys.size - 1], source: 2 })
@@ -49,13 +49,13 @@ fn table_at(lines: [Size]) -> Table {
   table
 }
 
-fn part_of_log(source: Size, table: Table, runs: [Run]? = none) -> Part {
-  Part { piece: Piece { source, text: [], spans: table.spans(), jumps: [] }, runs }
+fn part_of_log(source: Size, table: Table, strips: [Strip]? = none) -> Part {
+  Part { piece: Piece { source, text: [], spans: table.spans(), jumps: [] }, strips }
 }
 
 test "parts that have an entry twice, or out of its log's order, are noticed" {
   (low, high, jumbled) = (table_at([1, 2]), table_at([2, 3]), table_at([2, 1]))
-  overlapping = [Run { from: 0, to: 2, slice: 0 }, Run { from: 1, to: 2, slice: 0 }]
+  overlapping = [Strip { from: 0, to: 2, slice: 0 }, Strip { from: 1, to: 2, slice: 0 }]
   expect is_in_source_order([part_of_log(0, high), part_of_log(1, low)])
   expect not is_in_source_order([part_of_log(0, low), part_of_log(0, high)])
   expect not is_in_source_order([part_of_log(0, jumbled)])

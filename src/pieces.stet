@@ -32,33 +32,35 @@ pub fn Piece.entry(self, at: Size) -> Entry {
 }
 
 // Entries that are side by side in a piece, and belong to the same slice.
-pub data Run { from: Size, to: Size, slice: Size }
+pub data Strip { from: Size, to: Size, slice: Size }
 
-// How many of the runs have an entry.
-pub spec fn times_in(runs: [Run], at: Int) -> Int { runs.count(run => run.from <= at < run.to) }
-
-// Whether all of a run's entries belong to its slice.
-pub spec fn Piece.is_run(self, run: Run, plan: Plan) -> Bool {
-  run.from < run.to <= @spans.count()
-    and every at in run.from..run.to { plan.has(run.slice, @key(at)) }
+// How many of the strips have an entry.
+pub spec fn times_in(strips: [Strip], at: Int) -> Int {
+  strips.count(strip => strip.from <= at < strip.to)
 }
 
-// Returns the runs that belong to `slice`, and then those of later slices, in order of their
+// Whether all of a strip's entries belong to its slice.
+pub spec fn Piece.is_strip(self, strip: Strip, plan: Plan) -> Bool {
+  strip.from < strip.to <= @spans.count()
+    and every at in strip.from..strip.to { plan.has(strip.slice, @key(at)) }
+}
+
+// Returns the strips that belong to `slice`, and then those of later slices, in order of their
 // slices. What's below the block's floor is left out, since the side sort has it.
-pub fn Piece.divide(self, floor: Instant, plan: Plan, slice: Size) -> (List<Run>, List<Run>) {
-  // Each entry is in just one run, unless it's below the floor.
+pub fn Piece.divide(self, floor: Instant, plan: Plan, slice: Size) -> (List<Strip>, List<Strip>) {
+  // Each entry is in just one strip, unless it's below the floor.
   claim every at in 0..@spans.count() {
     times_in(result.0, at) + times_in(result.1, at) == Int(not @spans.time(at).is_before(floor))
   }
 
-  // That run is for the entry's own slice.
-  claim every run in result.0 { @is_run(run, plan) and run.slice == slice }
-  claim every run in result.1 { @is_run(run, plan) and run.slice != slice }
+  // That strip is for the entry's own slice.
+  claim every strip in result.0 { @is_strip(strip, plan) and strip.slice == slice }
+  claim every strip in result.1 { @is_strip(strip, plan) and strip.slice != slice }
 
-  var due = List<Run>(), early = List<Run>(), at = 0, target = slice
+  var due = List<Strip>(), early = List<Strip>(), at = 0, target = slice
   while at < @spans.count() {
-    invariant every run in due { @is_run(run, plan) and run.slice == slice }
-    invariant every run in early { @is_run(run, plan) and run.slice != slice }
+    invariant every strip in due { @is_strip(strip, plan) and strip.slice == slice }
+    invariant every strip in early { @is_strip(strip, plan) and strip.slice != slice }
     invariant every i in 0..@spans.count() {
       times_in(due, i) + times_in(early, i) == Int(i < at and not @spans.time(i).is_before(floor))
     }
@@ -73,21 +75,21 @@ pub fn Piece.divide(self, floor: Instant, plan: Plan, slice: Size) -> (List<Run>
     target = plan.slice_of(key, target)
     low = max(floor.micros, plan.start(target).time.micros)
     to = at + 1 + count_between(@spans.micros[at + 1..], low, plan.end(target).time.micros)
-    run = Run { from: at, to, slice: target }
-    if target == slice { add_run(run, edit due) } else { add_run(run, edit early) }
+    strip = Strip { from: at, to, slice: target }
+    if target == slice { add_strip(strip, edit due) } else { add_strip(strip, edit early) }
     at = to
   }
 
-  if not early.is_sorted_by(run => run.slice) { early.sort_by_int(run => run.slice) }
+  if not early.is_sorted_by(strip => strip.slice) { early.sort_by_int(strip => strip.slice) }
   (due, early)
 }
 
-// Joins the run to the last one if it can.
-inline fn add_run(run: Run, edit runs: List<Run>) {
-  if edit runs.last() is some(last) and last.to == run.from and last.slice == run.slice {
-    last.to = run.to
+// Joins the strip to the last one if it can.
+inline fn add_strip(strip: Strip, edit strips: List<Strip>) {
+  if edit strips.last() is some(last) and last.to == strip.from and last.slice == strip.slice {
+    last.to = strip.to
   } else {
-    runs.push(run)
+    strips.push(strip)
   }
 }
 
@@ -105,7 +107,7 @@ simd fn count_between(all: [Micros], low: Int, high: Int) -> Size {
 
 // A piece that's entries `from` to `to` of a buffer which may still grow. Unless `due` says which,
 // they all belong to the slice at hand.
-pub data Segment { source: Size, from: Size, to: Size, jumps: List<Jump>, due: List<Run>? = none }
+pub data Segment { source: Size, from: Size, to: Size, jumps: List<Jump>, due: List<Strip>? = none }
 
 pub spec fn Segment.entries(self, buffer: Buffer) -> [Whole] { buffer.entries(@from, @to, @source) }
 

@@ -125,7 +125,7 @@ fn Scanner.add_alike(edit self, text: [u8], base: Size, ends: [u16], edit table:
 
   stencil = @stencil else return 0
   if @line > @section.last { return 0 }
-  lines = Lines { first: @line, base, ends: ends[..min(ends.size, @section.last - @line + 1)] }
+  lines = LineEnds { first: @line, base, ends: ends[..min(ends.size, @section.last - @line + 1)] }
   marker = @log.settings.layout.marker.bytes
   taken = if marker.is_empty() {
     match_at_start(stencil, @telltale, text, lines, edit table)
@@ -227,7 +227,7 @@ simd fn find_line_ends<usual>(text: [u8], edit ends: [u16; stretch_bytes + 2]) -
 }
 
 // Lines that follow the table's last entry, with their ends counted from `base`.
-type Lines { first: Size, base: Size, ends: [u16] }
+type LineEnds { first: Size, base: Size, ends: [u16] }
   where first + ends.size <= Size.largest() and base + 65_535 <= Size.largest()
 
 // What the stencil can tell about a line.
@@ -235,7 +235,11 @@ type Verdict = stamp(micros: Micros, nanos: u16) | no_stamp | unknown
 
 // Takes in lines until one needs the parser, and returns how many it took. The table must have room
 // for them all.
-inline fn match_lines(lines: Lines, edit table: Table, judge: fn(Size, Size) -> Verdict) -> Size {
+inline fn match_lines(
+  lines: LineEnds,
+  edit table: Table,
+  judge: fn(Size, Size) -> Verdict,
+) -> Size {
   (from, to) = (table.count, table.count + lines.ends.size)
   var start = table.end(), count: Size = 0, taken = lines.ends.size
   edit micros = table.micros[from..to]
@@ -266,7 +270,13 @@ inline fn match_lines(lines: Lines, edit table: Table, judge: fn(Size, Size) -> 
 }
 
 // Whether the table's entries from `from` on are among these lines, with the stencil's times.
-spec fn are_matches(stencil: Stencil, text: [u8], lines: Lines, table: Table, from: Size) -> Bool {
+spec fn are_matches(
+  stencil: Stencil,
+  text: [u8],
+  lines: LineEnds,
+  table: Table,
+  from: Size,
+) -> Bool {
   every row in from..table.count {
     row < table.rows()
       and lines.first <= table.lines[row] < lines.first + lines.ends.size
@@ -278,7 +288,7 @@ simd fn match_at_start(
   stencil: Stencil,
   telltale: Telltale,
   text: [u8],
-  lines: Lines,
+  lines: LineEnds,
   edit table: Table,
 ) -> Size {
   claim are_matches(stencil, text, lines, table, old table.count)
@@ -299,7 +309,7 @@ simd fn match_at_marker(
   stencil: Stencil,
   marker: [u8],
   text: [u8],
-  lines: Lines,
+  lines: LineEnds,
   edit table: Table,
 ) -> Size {
   require 0 < marker.size < stencils.width

@@ -23,13 +23,13 @@ pub fn between(stamp: Instant, corrected: Instant) -> Shift {
 
 pub type ParseError = malformed | too_fine
 
-// Reads whatever `time.parse_duration` does. That rounds, so the parts are added up again here.
+// Reads whatever `time.parse_duration` does. That rounds, so the terms are added up again here.
 pub fn parse(text: Str) -> Shift {
   if time.parse_duration(text) is none { fail ParseError.malformed }
 
-  // `columns[k]` is what the parts' decimals in place k add up to, before anything is carried.
+  // `columns[k]` is what the terms' decimals in place k add up to, before anything is carried.
   var nanos: i128 = 0, columns = List.filled(text.size, 0)
-  for Part { number, unit_nanos } in parts_of(text) {
+  for Term { number, unit_nanos } in terms_of(text) {
     (whole, decimals) = number.cut('.')
     var count: i128 = 0
     for digit in whole.bytes { count = count * 10 + (digit - '0') }
@@ -47,12 +47,12 @@ pub fn parse(text: Str) -> Shift {
   Shift { micros: Int(signed.floor_div(1000)), nanos: Int(signed.floor_mod(1000)) }
 }
 
-type Part { number: Str, unit_nanos: Int }
+type Term { number: Str, unit_nanos: Int }
 
 // Takes apart a duration that's well formed, such as 1h30m, 2 days or P1DT0.5S. A bare 0 has no
-// parts.
-fn parts_of(text: Str) -> List<Part> {
-  var parts = List<Part>(), rest = text
+// terms.
+fn terms_of(text: Str) -> List<Term> {
+  var terms = List<Term>(), rest = text
   while rest.find_in(number_bytes) is some(start) {
     end = rest.bytes.skip(start, number_bytes)
     (number, after) = (rest[start..end], rest[end..])
@@ -61,9 +61,9 @@ fn parts_of(text: Str) -> List<Part> {
 
     // A unit has as many nanoseconds as a thousand of it have microseconds.
     thousand = time.parse_duration("1000{unit.lower_ascii()}") else panic("the unit was accepted")
-    parts.push(Part { number, unit_nanos: thousand.micros() })
+    terms.push(Term { number, unit_nanos: thousand.micros() })
     rest = after
   }
 
-  parts
+  terms
 }

@@ -139,7 +139,7 @@ fn Run.next_entry(edit self) -> Entry? {
 }
 
 // Where a run's records are, and the weight of the heaviest.
-type Extent { start: Size, end: Size, heaviest: Size }
+type StoredRun { start: Size, end: Size, heaviest: Size }
 
 // `run_start` and `heaviest` are those of the run that's being written.
 type RunFile {
@@ -200,16 +200,16 @@ fn RunFile.end_run(edit self) {
 }
 
 // Returns the run whose trailer ends at `offset`.
-fn RunFile.run_before(self, offset: Size) -> Extent {
+fn RunFile.run_before(self, offset: Size) -> StoredRun {
   end = offset - trailer_bytes
   trailer = @file.read_exact(end, trailer_bytes) else panic("each run has a trailer")
-  Extent { start: Int(trailer.load_le64(0)), end, heaviest: Int(trailer.load_le64(8)) }
+  StoredRun { start: Int(trailer.load_le64(0)), end, heaviest: Int(trailer.load_le64(8)) }
 }
 
 // Returns as many of the runs before `offset` as can be merged within the budget, from the last one
 // back. It takes two even if they're too heavy, or else there would never be fewer.
-fn RunFile.group_before(self, offset: Size, budget: Size) -> List<Extent> {
-  var group: List<Extent> = [@run_before(offset)]
+fn RunFile.group_before(self, offset: Size, budget: Size) -> List<StoredRun> {
+  var group: List<StoredRun> = [@run_before(offset)]
   while group.size < max_open_runs and start_of(group) > 0 {
     run = @run_before(start_of(group))
 
@@ -222,13 +222,13 @@ fn RunFile.group_before(self, offset: Size, budget: Size) -> List<Extent> {
   group
 }
 
-fn start_of(group: [Extent]) -> Size { group[group.size - 1].start }
+fn start_of(group: [StoredRun]) -> Size { group[group.size - 1].start }
 
 fn RunFile.fits_one_merge(self, budget: Size) -> Bool {
   start_of(@group_before(@written, budget)) == 0
 }
 
-fn RunFile.open(self, runs: [Extent]) -> List<Run> {
+fn RunFile.open(self, runs: [StoredRun]) -> List<Run> {
   runs.map(run => Run.on_disk(@file.reader(at: run.start, max_bytes: run.end - run.start)))
 }
 

@@ -4,7 +4,7 @@ part proofs/waiting
 import ./blocks { Index }
 import ./entries { Whole, total_weight }
 import ./jumps { Jump }
-import ./pieces { Piece, Run, Segment }
+import ./pieces { Piece, Strip, Segment }
 import ./pools { Sized, Spares }
 import ./records { Records }
 import ./spans { Buffer }
@@ -69,69 +69,69 @@ spec fn Deposit.loose_copies(self, count: Int, entry: Whole, slice: Int) -> Int 
   range_list(0, count).count(at => @loose.get(at) == slice and @records.entries().get(at) == entry)
 }
 
-// How many times the runs for a slice have an entry.
-pub spec fn copies_in_runs(block: Piece, runs: [Run], entry: Whole, slice: Int) -> Int {
-  runs.sum(run => if run.slice == slice {
-    block.entries(run.from, run.to).count_of(entry)
+// How many times the strips for a slice have an entry.
+pub spec fn copies_in_strips(block: Piece, strips: [Strip], entry: Whole, slice: Int) -> Int {
+  strips.sum(strip => if strip.slice == slice {
+    block.entries(strip.from, strip.to).count_of(entry)
   } else {
     0
   })
 }
 
-// Copies some runs of a whole block. They have to be in order of their slices.
-pub fn Deposit.add(edit self, block: Piece, early: [Run]) {
+// Copies some strips of a whole block. They have to be in order of their slices.
+pub fn Deposit.add(edit self, block: Piece, early: [Strip]) {
   claim every entry: Whole {
     every slice: Size {
       @copies(entry, slice)
-        == (old self).copies(entry, slice) + copies_in_runs(block, early, entry, slice)
+        == (old self).copies(entry, slice) + copies_in_strips(block, early, entry, slice)
     }
   }
 
   var from = 0
   while from < early.size {
     to = from
-      + (early[from..].find_where(run => run.slice != early[from].slice) else early.size - from)
+      + (early[from..].find_where(strip => strip.slice != early[from].slice) else early.size - from)
     @add_for_one_slice(block, early[from..to], early[from].slice)
     from = to
   }
 }
 
-fn Deposit.add_for_one_slice(edit self, block: Piece, runs: [Run], later: Size) {
-  proved require every run in runs { run.slice == later }
+fn Deposit.add_for_one_slice(edit self, block: Piece, strips: [Strip], later: Size) {
+  proved require every strip in strips { strip.slice == later }
   claim every entry: Whole {
     every slice: Size {
       @copies(entry, slice)
-        == (old self).copies(entry, slice) + copies_in_runs(block, runs, entry, slice)
+        == (old self).copies(entry, slice) + copies_in_strips(block, strips, entry, slice)
     }
   }
 
-  proof counts_by_run(block, runs, later)
-  text_size = runs.sum(run => block.spans.starts[run.to] - block.spans.starts[run.from])
+  proof counts_by_strip(block, strips, later)
+  text_size = strips.sum(strip => block.spans.starts[strip.to] - block.spans.starts[strip.from])
   if text_size >= least_parcel_bytes {
-    return @parcels.push((later, parcel_of(block, runs, text_size)))
+    return @parcels.push((later, parcel_of(block, strips, text_size)))
   }
 
-  for run in runs { @add_loose(block, run) }
+  for strip in strips { @add_loose(block, strip) }
 }
 
-fn Deposit.add_loose(edit self, block: Piece, run: Run) {
+fn Deposit.add_loose(edit self, block: Piece, strip: Strip) {
   claim every entry: Whole {
     every slice: Size {
       @copies(entry, slice)
-        == (old self).copies(entry, slice) + copies_in_runs(block, [run], entry, slice)
+        == (old self).copies(entry, slice) + copies_in_strips(block, [strip], entry, slice)
     }
   }
 
-  for at in run.from..run.to {
+  for at in strip.from..strip.to {
     invariant every entry: Whole {
       every slice: Size {
         @copies(entry, slice)
           == (old self).copies(entry, slice)
-            + if slice == run.slice { block.entries(run.from, at).count_of(entry) } else { 0 }
+            + if slice == strip.slice { block.entries(strip.from, at).count_of(entry) } else { 0 }
       }
     }
 
-    @add_record(block, at, run.slice)
+    @add_record(block, at, strip.slice)
   }
 }
 
@@ -148,33 +148,34 @@ fn Deposit.add_record(edit self, block: Piece, at: Size, later: Size) {
   @loose.push(later)
 }
 
-fn parcel_of(block: Piece, runs: [Run], text_size: Size) -> Parcel {
-  claim result.entries() == runs.flat_map(run => block.entries(run.from, run.to))
+fn parcel_of(block: Piece, strips: [Strip], text_size: Size) -> Parcel {
+  claim result.entries() == strips.flat_map(strip => block.entries(strip.from, strip.to))
 
-  var store = pools.buffer_for(text_size, runs.sum(run => run.to - run.from)), jumps = List<Jump>()
-  for done, run in runs {
+  var store = pools.buffer_for(text_size, strips.sum(strip => strip.to - strip.from))
+  var jumps = List<Jump>()
+  for done, strip in strips {
     invariant store.buffer.entries(0, store.buffer.table.count, block.source)
-      == runs[..done].flat_map(each => block.entries(each.from, each.to))
+      == strips[..done].flat_map(each => block.entries(each.from, each.to))
 
-    copy_run(block, run, edit store.buffer)
-    jumps.extend(block.jumps_between(run.from, run.to))
+    copy_strip(block, strip, edit store.buffer)
+    jumps.extend(block.jumps_between(strip.from, strip.to))
   }
 
   Parcel { source: block.source, store, jumps }
 }
 
-fn copy_run(block: Piece, run: Run, edit buffer: Buffer) {
+fn copy_strip(block: Piece, strip: Strip, edit buffer: Buffer) {
   proved require buffer.has_rows(0, buffer.table.count)
   claim buffer.has_rows(0, buffer.table.count)
   claim buffer.entries(0, buffer.table.count, block.source)
     == (old buffer).entries(0, old buffer.table.count, block.source)
-      + block.entries(run.from, run.to)
+      + block.entries(strip.from, strip.to)
 
   spec count = buffer.table.count
-  buffer.append(block.spans.part(run.from, run.to), block.text)
+  buffer.append(block.spans.part(strip.from, strip.to), block.text)
   prove every at in count..buffer.table.count {
     buffer.entry(at, block.source)
-        == block.spans.entry(run.from + at - count, block.source, block.text)
+        == block.spans.entry(strip.from + at - count, block.source, block.text)
       and buffer.entry(at, 0).line >= 0
   }
 }

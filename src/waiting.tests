@@ -14,7 +14,7 @@ test "when a whole window waits for one slice, most of it comes back in bundles"
 
     jumps = [Jump { line: first + 1, by: 1h }]
     block = Piece { source: first % 2, text: buffer.text, spans: buffer.spans(), jumps }
-    with Spares = Pool.new(0) { deposit.add(block, [Run { from: 0, to: 3, slice: 1 }]) }
+    with Spares = Pool.new(0) { deposit.add(block, [Strip { from: 0, to: 3, slice: 1 }]) }
     for at in 0..3 { expected.push(block.entry(at)) }
     windows.exchange(0, edit deposit, edit released)
   }
@@ -45,7 +45,7 @@ test "each entry that waits comes back unchanged, for its own slice" {
   limit = entries.weight_of(block.spans.from(1).text_size(), count - 1)
   var windows = Windows.new(limit), deposit = Deposit.new(), released = Waiting.new()
   with Spares = Pool.new(0) {
-    deposit.add(block, List.filled_by(count, at => Run { from: at, to: at + 1, slice: at }))
+    deposit.add(block, List.filled_by(count, at => Strip { from: at, to: at + 1, slice: at }))
   }
 
   for slice in 0..count {

@@ -123,7 +123,7 @@ fn Desk.weave(edit self, job: Job, plan: Plan, target: Target, slice: Size) {
   stragglers = take_stragglers(pending, end, job.slice_weight)
 
   segments.append(@released.unpack_loose(edit @buffer))
-  var parts = segments.map(each => Part { piece: each.piece(@buffer), runs: each.due })
+  var parts = segments.map(each => Part { piece: each.piece(@buffer), strips: each.due })
   for parcel in @released.parcels { parts.push(Part { piece: parcel.piece() }) }
   for bundle in @released.bundles {
     for segment in bundle.segments { parts.push(Part { piece: segment.piece(bundle.buffer) }) }

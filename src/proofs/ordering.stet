@@ -56,20 +56,20 @@ spec fn Order.are_issued(self, tickets: [u64], number: Int, end: Int) -> Bool {
     }
 }
 
-proof fn issues_on(order: Order, earlier: [u64], more: [u64], number: Int, end: Int, run: Run) {
+proof fn issues_on(order: Order, earlier: [u64], more: [u64], number: Int, end: Int, strip: Strip) {
   require 0 <= number < order.parts.size, order.are_issued(earlier, number, end)
-  require end <= run.from, every at in end..run.from { not order.parts[number].has(at) }
-  require more.size == run.to - run.from
+  require end <= strip.from, every at in end..strip.from { not order.parts[number].has(at) }
+  require more.size == strip.to - strip.from
   require every at, ticket in more {
     order.is_ticket(ticket)
       and order.part_of(ticket) == number
-      and order.span_of(ticket) == run.from + at
+      and order.span_of(ticket) == strip.from + at
   }
 
-  claim order.are_issued(earlier + more, number, run.to)
+  claim order.are_issued(earlier + more, number, strip.to)
 
-  prove every at in run.from..run.to { order.has_ticket(earlier + more, number, at) } by {
-    prove (earlier + more)[earlier.size + at - run.from] == more[at - run.from]
+  prove every at in strip.from..strip.to { order.has_ticket(earlier + more, number, at) } by {
+    prove (earlier + more)[earlier.size + at - strip.from] == more[at - strip.from]
   }
 }
 

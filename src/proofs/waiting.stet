@@ -1,20 +1,20 @@
 // Why the windows give back just what they were given.
 part of waiting
 
-proof fn counts_by_run(block: Piece, runs: [Run], later: Size) {
-  require every run in runs { run.slice == later }
+proof fn counts_by_strip(block: Piece, strips: [Strip], later: Size) {
+  require every strip in strips { strip.slice == later }
   claim every entry: Whole {
     every slice: Size {
-      copies_in_runs(block, runs, entry, slice)
+      copies_in_strips(block, strips, entry, slice)
         == if slice == later {
-          runs.flat_map(run => block.entries(run.from, run.to)).count_of(entry)
+          strips.flat_map(strip => block.entries(strip.from, strip.to)).count_of(entry)
         } else {
           0
         }
     }
   }
 
-  if runs.size > 0 { counts_by_run(block, runs[..runs.size - 1], later) }
+  if strips.size > 0 { counts_by_strip(block, strips[..strips.size - 1], later) }
 }
 
 proof fn grows_last_segment(
