@@ -1,5 +1,5 @@
 // The analyst's corrections to a log's clock.
-import ./instant { Instant, Micros, Nanos }
+import ./instant { Instant, Micros }
 import ./shifts { Shift }
 
 pub data Lines { first: Int = 1, last: Int = Int.max_value() } where 1 <= first <= last
@@ -16,24 +16,16 @@ pub fn Lines.parse(text: Str) -> Lines? {
 pub data Correction { lines: Lines = Lines {}, shift: Shift }
 
 // Lines that the same corrections cover, up to `last`, and the sum of those.
-pub data Section { last: Int, micros: i128, nanos: Nanos }
-
-pub spec fn Section.in_nanos(self) -> Int { instant.in_nanos(@micros, @nanos) }
-
-fn Section.new(last: Int, nanos: i128) -> Section {
-  claim result.last == last and result.in_nanos() == nanos
-
-  Section { last, micros: nanos.floor_div(1000), nanos: Int(nanos.floor_mod(1000)) }
-}
+pub data Section { last: Int, shift: Shift }
 
 // Returns none if the corrections take the time out of the years 0000 to 9999.
 pub fn Section.correct(self, stamp: Instant) -> Instant? {
-  spec exact = stamp.in_nanos() + @in_nanos()
+  spec exact = stamp.in_nanos() + @shift.in_nanos()
   claim (result is not none) == (instant.first_micros * 1000 <= exact < instant.end_micros * 1000)
   claim if result is some(time) { time.in_nanos() == exact }
 
-  (carry, nanos) = instant.add_nanos(stamp.nanos, @nanos)
-  Instant { micros: try Micros.of(@micros + stamp.micros + carry), nanos }
+  (carry, nanos) = instant.add_nanos(stamp.nanos, @shift.nanos)
+  Instant { micros: try Micros.of(@shift.micros + stamp.micros + carry), nanos }
 }
 
 // A log's corrections, added up in advance, since a clock that drifts takes thousands.
@@ -45,17 +37,17 @@ spec fn are_exact(sections: [Section], corrections: [Correction]) -> Bool {
   every at, section in sections {
     every line: Int {
       if (at == 0 or sections[at - 1].last < line) and line <= section.last {
-        section.in_nanos() == total_shift(line, corrections)
+        section.shift.in_nanos() == total_shift(line, corrections)
       }
     }
   }
 }
 
 // The lines below `after` are shifted this much more.
-type Change { after: Int, nanos: i128 }
+type Change { after: Int, shift: Shift }
 
 spec fn total_change(line: Int, changes: [Change]) -> Int {
-  changes.sum(change => if change.after < line { change.nanos } else { 0 })
+  changes.sum(change => if change.after < line { change.shift.in_nanos() } else { 0 })
 }
 
 spec fn are_in_order(changes: [Change]) -> Bool { changes.sorted((a, b) => a.after < b.after) }
@@ -64,18 +56,19 @@ pub fn Schedule.new(corrections: [Correction]) -> Schedule {
   claim result.corrections == corrections
 
   changes = changes_in_order(corrections)
-  var sections = List<Section>(), nanos: i128 = 0
+  var sections = List<Section>(), shift = Shift { micros: 0 }
   for done, change in changes {
-    invariant sections.size == done and nanos == changes[..done].sum(each => each.nanos)
+    invariant sections.size == done
+      and shift.in_nanos() == changes[..done].sum(each => each.shift.in_nanos())
     invariant if done > 0 { sections[done - 1].last == changes[done - 1].after }
     invariant are_exact(sections, corrections)
 
     proof adds_up_those_above(changes, done)
-    sections.push(Section.new(change.after, nanos))
-    nanos += change.nanos
+    sections.push(Section { last: change.after, shift })
+    shift = shift.plus(change.shift)
   }
 
-  sections.push(Section.new(Int.max_value(), nanos))
+  sections.push(Section { last: Int.max_value(), shift })
   Schedule { corrections: proof_only(corrections), sections }
 }
 
@@ -85,7 +78,7 @@ proof fn adds_up_those_above(changes: [Change], at: Int) {
   claim every line: Int {
     if (at == 0 or changes[at - 1].after < line)
         and (at == changes.size or line <= changes[at].after) {
-      total_change(line, changes) == changes[..at].sum(each => each.nanos)
+      total_change(line, changes) == changes[..at].sum(each => each.shift.in_nanos())
     }
   }
 }
@@ -96,9 +89,8 @@ fn changes_in_order(corrections: [Correction]) -> List<Change> {
 
   var changes = List<Change>()
   for Correction { lines, shift } in corrections {
-    nanos = i128(shift.micros) * 1000 + shift.nanos
-    changes.push(Change { after: lines.first - 1, nanos })
-    changes.push(Change { after: lines.last, nanos: -nanos })
+    changes.push(Change { after: lines.first - 1, shift })
+    changes.push(Change { after: lines.last, shift: shift.negated() })
   }
 
   changes.sort_by_int(change => change.after)
@@ -108,7 +100,7 @@ fn changes_in_order(corrections: [Correction]) -> List<Change> {
 pub fn Schedule.section_at(self, line: Size) -> Section {
   claim result.last >= line
   claim every later: Int {
-    if line <= later <= result.last { result.in_nanos() == total_shift(later, @corrections) }
+    if line <= later <= result.last { result.shift.in_nanos() == total_shift(later, @corrections) }
   }
 
   @sections[@sections.partition_point(section => section.last < line)]

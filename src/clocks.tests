@@ -1,12 +1,15 @@
+import ./instant { Nanos }
+
 type Line = Int where 1 <= it <= 40
 
 // Few lines and many corrections, so that their ends often meet. The shifts are of any size.
 test "each line gets the sum of the shifts that cover it, as far as its section goes" (
-  drawn: List<(Line, Line?, Shift)>,
+  drawn: List<(Line, Line?, Int, Nanos)>,
 ) {
-  corrections = drawn.map(((one, other, shift)) => {
+  corrections = drawn.map(((one, other, micros, nanos)) => {
     end: Int = other else Int.max_value()
-    Correction { lines: Lines { first: min(one, end), last: max(one, end) }, shift }
+    lines = Lines { first: min(one, end), last: max(one, end) }
+    Correction { lines, shift: Shift { micros, nanos } }
   })
 
   schedule = Schedule.new(corrections)
@@ -15,8 +18,8 @@ test "each line gets the sum of the shifts that cover it, as far as its section 
     expect section.last >= line
     for later in line..=min(section.last, 42) {
       covering = corrections.filter(each => each.lines.first <= later <= each.lines.last)
-      expect section.micros * 1000 + section.nanos
-        == covering.sum(each => i128(each.shift.micros) * 1000 + each.shift.nanos)
+      expect section.shift.micros * 1000 + section.shift.nanos
+        == covering.sum(each => each.shift.micros * 1000 + each.shift.nanos)
     }
   }
 }

@@ -19,7 +19,7 @@ pub fn Sample.options(self, name: Str) -> Text {
   if layout.start is some(start) { text.add(" --year {name}={start.year}") }
   if layout.zone?.name() is some(place) { text.add(" --zone {name}={place}") }
   for Correction { lines, shift } in @settings.corrections {
-    nanos = i128(shift.micros) * 1000 + shift.nanos
+    nanos = shift.micros * 1000 + shift.nanos
     amount = "{if nanos < 0 { "-" } else { "" }}{nanos.abs() / 1000}us{nanos.abs() % 1000}ns"
     text.add(" --clock {name}:{lines.first}-{lines.last}={amount}")
   }

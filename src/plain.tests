@@ -95,7 +95,7 @@ fn moved(stamp: Instant, by: Duration) -> Instant {
 fn corrected(stamp: Instant, line: Size, corrections: [Correction]) -> Instant {
   var nanos = i128(stamp.micros) * 1000 + stamp.nanos
   for Correction { lines, shift } in corrections {
-    if lines.first <= line <= lines.last { nanos += i128(shift.micros) * 1000 + shift.nanos }
+    if lines.first <= line <= lines.last { nanos += shift.micros * 1000 + shift.nanos }
   }
 
   Instant { micros: Int(nanos.floor_div(1000)), nanos: Int(nanos.floor_mod(1000)) }

@@ -7,7 +7,6 @@ import cpu/simd512
 import ./clocks { Section, total_shift }
 import ./instant { Instant, Micros, in_nanos }
 import ./logs { Log }
-import ./shifts { Shift }
 import ./spans { Buffer, Table }
 import ./stamps { Telltale }
 import ./stencils { Stencil, reach }
@@ -35,12 +34,13 @@ pub type Scanner {
   // stencil.
   claim every line: Int {
     if @line <= line <= @section.last {
-      @section.in_nanos() == total_shift(line, @log.settings.corrections)
+      @section.shift.in_nanos() == total_shift(line, @log.settings.corrections)
     }
   }
 
   claim if @stencil is some(stencil) {
-    @uncorrected is some(uncorrected) and stencil.is_shift_of(uncorrected, @section.in_nanos())
+    @uncorrected is some(uncorrected)
+      and stencil.is_shift_of(uncorrected, @section.shift.in_nanos())
   }
 
 // The text has to begin with an entry, whose line this is.
@@ -167,7 +167,7 @@ fn Scanner.add_line(edit self, edit buffer: Buffer, end: Size) {
     time = @section.correct(stamp) else fail @log.unusable(:out_of_range(@line))
     buffer.table.begin_entry(time, @line)
     @note_reading(@line)
-    @learn(stamps.after_zeros(text), stamp, shifts.between(stamp, time))
+    @learn(stamps.after_zeros(text), stamp)
   } else if @line == 1 {
     // The lines above the first timestamp are an entry of their own, which borrows that time.
     buffer.table.begin_entry(@log.first_time else panic("a log with a line has a first time"), 1)
@@ -177,9 +177,7 @@ fn Scanner.add_line(edit self, edit buffer: Buffer, end: Size) {
   @line += 1
 }
 
-fn Scanner.learn(edit self, line: [u8], stamp: Instant, shift: Shift) {
-  proved require shift.in_nanos() == @section.in_nanos()
-
+fn Scanner.learn(edit self, line: [u8], stamp: Instant) {
   layout = @log.settings.layout
   marker_at = line.find_bytes(layout.marker) else panic("a timestamp follows its marker")
   learned = if @parser.choice.holds_all_minute {
@@ -189,7 +187,7 @@ fn Scanner.learn(edit self, line: [u8], stamp: Instant, shift: Shift) {
   }
 
   @uncorrected = proof_only(learned)
-  @stencil = learned?.shifted(shift)
+  @stencil = learned?.shifted(@section.shift)
 }
 
 // Lists the place after each newline, and returns how many there are. It writes `usual` ends for

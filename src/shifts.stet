@@ -1,23 +1,30 @@
 // How far a correction moves a clock, to the nanosecond.
 import time
-import ./instant { Instant, Nanos }
+import ./instant { Nanos }
 
 const number_bytes = ascii_set("0123456789.")
 const unit_padding = ascii_set(" T")
 
-// `micros` is rounded down, so -1ns is -1 microsecond and 999 nanoseconds.
-pub data Shift { micros: Int, nanos: Nanos = 0 }
+// `micros` is rounded down, so -1ns is -1 microsecond and 999 nanoseconds. It's an i128 because any
+// number of shifts may be added up.
+pub data Shift { micros: i128, nanos: Nanos = 0 }
 
 pub spec fn Shift.in_nanos(self) -> Int { instant.in_nanos(@micros, @nanos) }
 
-pub fn between(stamp: Instant, corrected: Instant) -> Shift {
-  claim result.in_nanos() == corrected.in_nanos() - stamp.in_nanos()
+pub fn Shift.plus(self, other: Shift) -> Shift {
+  claim result.in_nanos() == @in_nanos() + other.in_nanos()
 
-  (micros, nanos) = (corrected.micros - stamp.micros, corrected.nanos - stamp.nanos)
-  if nanos < 0 {
-    Shift { micros: micros - 1, nanos: nanos + 1000 }
+  (carry, nanos) = instant.add_nanos(@nanos, other.nanos)
+  Shift { micros: @micros + other.micros + carry, nanos }
+}
+
+pub fn Shift.negated(self) -> Shift {
+  claim result.in_nanos() == -@in_nanos()
+
+  if @nanos == 0 {
+    Shift { micros: -@micros }
   } else {
-    Shift { micros, nanos }
+    Shift { micros: -@micros - 1, nanos: 1000 - @nanos }
   }
 }
 
@@ -44,7 +51,7 @@ pub fn parse(text: Str) -> Shift {
   }
 
   signed = if text.starts_with("-") { -(nanos + carry) } else { nanos + carry }
-  Shift { micros: Int(signed.floor_div(1000)), nanos: Int(signed.floor_mod(1000)) }
+  Shift { micros: signed.floor_div(1000), nanos: Int(signed.floor_mod(1000)) }
 }
 
 type Term { number: Str, unit_nanos: Int }

@@ -1,6 +1,6 @@
 fn nanos_in(text: Str) -> Text {
   shift = parse(text) catch e { return e.name }
-  "{i128(shift.micros) * 1000 + shift.nanos}"
+  "{shift.micros * 1000 + shift.nanos}"
 }
 
 test nanos_in {
