@@ -135,7 +135,7 @@ pub fn Index.new(log: Log, least: Size) -> Index {
   var index = Index {
     jumps: JumpIndex.new(log.settings.jump_threshold),
     log_size: log.size,
-    has_heading: log.first_line > 1,
+    has_heading: log.has_heading(),
   }
 
   // A list that grows leaves its old memory in use, but room that's never touched costs none.

@@ -11,7 +11,6 @@ import ./pieces { Piece }
 import ./plain
 import ./stamps { Layout }
 import ./surveys
-import ./years
 
 with Fs, Disk, FileInfo, FileControl = FakeDisk.new()
 
@@ -98,7 +97,7 @@ test "a short zone that takes a time out of range leaves it in the heading, as a
 fn syslog_of(contents: [u8], year: time.Year) -> Log {
   io.save("log", contents)
   format: stamps.Format = :pattern(patterns.parse("%b %d %H:%M:%S"))
-  layout = Layout { format, start: years.Start { year } }
+  layout = Layout { format, year }
   logs.open("log", "log", 0, Settings { jump_threshold: 1m, layout })
 }
 

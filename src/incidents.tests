@@ -7,7 +7,6 @@ import ./logs { Settings }
 import ./patterns
 import ./shifts { Shift }
 import ./stamps { Format, Layout }
-import ./years
 
 // `format` is as the command line spells it.
 pub data Sample { text: Text, settings: Settings, format: Text }
@@ -16,7 +15,7 @@ pub data Sample { text: Text, settings: Settings, format: Text }
 pub fn Sample.options(self, name: Str) -> Text {
   layout = @settings.layout
   var text = " --format '{name}={@format}' --after {name}={layout.marker}"
-  if layout.start is some(start) { text.add(" --year {name}={start.year}") }
+  if layout.year is some(year) { text.add(" --year {name}={year}") }
   if layout.zone?.name() is some(place) { text.add(" --zone {name}={place}") }
   for Correction { lines, shift } in @settings.corrections {
     nanos = shift.micros * 1000 + shift.nanos
@@ -182,7 +181,7 @@ pub fn any_log(count: Size, edit rng: Rng) -> Sample {
   }
 
   year = rules.to_local(Moment.from_seconds(began.floor_div(second))).date.year
-  if layout.format.needs_year() { layout.start = years.Start { year } }
+  if layout.format.needs_year() { layout.year = year }
   Sample {
     text,
     settings: Settings { jump_threshold: 1m, corrections, layout },

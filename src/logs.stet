@@ -4,8 +4,7 @@ import printf
 import time
 import ./clocks { Correction, Schedule }
 import ./instant { Instant }
-import ./stamps { Layout }
-import ./years
+import ./stamps { Layout, Parser, Precedent }
 
 pub data Unusable { name: Text, problem: Problem }
 pub type Problem = not_a_file | no_timestamps | changed | out_of_range(line: Size)
@@ -21,15 +20,18 @@ Unusable is Shown {
   }
 }
 
-// What the analyst has said about a log. Opening it adds what its first timestamp decides.
+// What the analyst has said about a log.
 pub data Settings {
   jump_threshold: Duration,
   corrections: List<Correction> = [],
   layout: Layout = Layout {},
 }
 
+// A log's first timestamp, whose `time` is corrected.
+pub data FirstStamp { time: Instant, line: Size, precedent: Precedent }
+
 // Every pass stops at `size`, so they all see the same entries of a log that's still growing.
-// `first_time` is none only if the log is empty, and a heading is any lines above `first_line`.
+// `first` is none only if the log is empty.
 pub type Log {
   pub readonly name: Text,
   pub readonly source: Size,
@@ -38,8 +40,7 @@ pub type Log {
   file: io.File,
   stat: io.Stat,
   pub readonly size: Size,
-  pub readonly first_time: Instant? = none,
-  pub readonly first_line: Size = 1,
+  pub readonly first: FirstStamp? = none,
 }
   claim @schedule.corrections == @settings.corrections
 
@@ -50,13 +51,7 @@ pub fn open(path: Path, name: Str, source: Size, take settings: Settings) -> Log
   if stat.kind is not :file { fail Unusable { name: printable_name, problem: :not_a_file } }
   schedule = Schedule.new(settings.corrections)
   var log = Log { name: printable_name, source, settings, schedule, file, stat, size: stat.size }
-  if log.size > 0 {
-    first = log.find_first_stamp()
-    (log.first_time, log.first_line) = (first.time, first.line)
-    log.settings.layout.start = first.start
-    log.settings.layout.reads_short_zones = first.has_short_zone
-  }
-
+  if log.size > 0 { log.first = log.find_first_stamp() }
   log
 }
 
@@ -67,47 +62,35 @@ pub fn Log.read(self, offset: Size, edit into: [u8]) {
   if @file.read_at(offset, edit into) < into.size { fail @unusable(:changed) }
 }
 
-// Fails unless the log still begins as it did when it was opened, which was before any checksum.
-pub fn Log.check_first_time(self) {
-  first_time = @first_time else return
-  Layout { start, reads_short_zones, .. } = @settings.layout
-  first = @find_first_stamp() catch Unusable(_) { fail @unusable(:changed) }
-  if first != FirstStamp {
-    time: first_time,
-    line: @first_line,
-    start,
-    has_short_zone: reads_short_zones,
-  } {
-    fail @unusable(:changed)
-  }
-}
+// Whether there are lines above the first timestamp.
+pub fn Log.has_heading(self) -> Bool { @first is some(first) and first.line > 1 }
 
-type FirstStamp { time: Instant, line: Size, start: years.Start?, has_short_zone: Bool }
+pub fn Log.precedent(self) -> Precedent { @first?.precedent else Precedent {} }
+
+// Fails unless the log still begins as it did when it was opened, which was before any checksum.
+pub fn Log.check_first_stamp(self) {
+  if @first is none { return }
+  found = @find_first_stamp() catch Unusable(_) { fail @unusable(:changed) }
+  if @first != found { fail @unusable(:changed) }
+}
 
 // Goes by lines, so that a log in the wrong format isn't loaded whole as one entry.
 fn Log.find_first_stamp(self) -> FirstStamp {
-  var lines = @file.reader(max_bytes: @size)
-  var layout = Layout { ..@settings.layout, reads_short_zones: false }
-  if edit layout.start is some(start) { start.month = none }
-  var parser = stamps.Parser.new(Layout { ..layout, zone: none })
-  var number = 1
+  layout = @settings.layout
+  var lines = @file.reader(max_bytes: @size), number = 1
+  var as_written = Parser.new(Layout { ..layout, zone: none }), precedent = Precedent {}
   while lines.read_until('\n') is some(line) {
-    if parser.parse(line) is some(written) {
-      if layout.has_short_zone(line) { layout.reads_short_zones = true }
-      if edit layout.start is some(start) {
-        start.month = time.date(Moment.epoch() + written.micros * 1us).month
+    if as_written.parse(line) is some(written) {
+      if layout.has_short_zone(line) { precedent.reads_short_zones = true }
+      if layout.year is not none {
+        precedent.month = time.date(Moment.epoch() + written.micros * 1us).month
       }
 
       // Any zone, even a short one or the log's, can take the time out of range, and then it begins
       // no entry.
-      var zoned = stamps.Parser.new(layout)
+      var zoned = Parser.new(layout, precedent)
       if zoned.parse(line) is some(stamp) {
-        return FirstStamp {
-          time: @corrected(stamp, number),
-          line: number,
-          start: layout.start,
-          has_short_zone: layout.reads_short_zones,
-        }
+        return FirstStamp { time: @corrected(stamp, number), line: number, precedent }
       }
     }
 

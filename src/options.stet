@@ -10,7 +10,6 @@ import ./patterns
 import ./searches { Search }
 import ./shifts
 import ./stamps { Format }
-import ./years
 
 // Writes the entries of logs that are almost in time order as one ordered timeline.
 pub data Options {
@@ -98,11 +97,11 @@ pub fn Options.log_settings(self) -> List<Settings> {
       fail Misuse { message: "--year {argument}: the log's format has its own year" }
     }
 
-    all[log].layout.start = years.Start { year }
+    all[log].layout.year = year
   }
 
   for log, each in all {
-    if each.layout.format.needs_year() and each.layout.start is none {
+    if each.layout.format.needs_year() and each.layout.year is none {
       fail Misuse { message: "{names[log]}: its format has no year, so it needs a --year" }
     }
   }

@@ -11,7 +11,6 @@ import ./report
 import ./sharing
 import ./stamps { Layout }
 import ./surveys { Band, Lag, Survey }
-import ./years
 
 pub fn entries_of(text: [u8], source: Size, settings: Settings) -> List<Entry> {
   var detector = jumps.Detector.new(settings.jump_threshold)
@@ -56,15 +55,15 @@ pub fn entries_of(text: [u8], source: Size, settings: Settings) -> List<Entry> {
 
 // Where the format has no year, this tries each until one is within the log's twelve months.
 fn as_written(line: [u8], layout: Layout, first: Instant?) -> Instant? {
-  given = layout.start?.year else return parse_in(none, line, layout)
-  began = month_of(first else return parse_in(years.Start { year: given }, line, layout))
+  given = layout.year else return parse_in(none, line, layout)
+  began = month_of(first else return parse_in(given, line, layout))
   [given - 1, given, given + 1]
-    .filter_map(year => parse_in(years.Start { year }, line, layout))
+    .filter_map(year => parse_in(year, line, layout))
     .first_where(stamp => began - 1 <= month_of(stamp) < began + 11)
 }
 
-fn parse_in(start: years.Start?, line: [u8], layout: Layout) -> Instant? {
-  var parser = stamps.Parser.new(Layout { ..layout, start, zone: none })
+fn parse_in(year: time.Year?, line: [u8], layout: Layout) -> Instant? {
+  var parser = stamps.Parser.new(Layout { ..layout, year, zone: none })
   parser.parse(line)
 }
 

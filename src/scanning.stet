@@ -48,7 +48,7 @@ pub fn Scanner.new(log: Log, line: Size, first_reading: Reading) -> Scanner {
   layout = log.settings.layout
   Scanner {
     log,
-    parser: stamps.Parser.new(layout, first_reading),
+    parser: stamps.Parser.new(layout, log.precedent(), first_reading),
     telltale: layout.telltale(),
     line,
     section: log.schedule.section_at(line),
@@ -161,16 +161,18 @@ fn Scanner.add_line(edit self, edit buffer: Buffer, end: Size) {
     (@section, @stencil) = (@log.schedule.section_at(@line), none)
   }
 
+  first = @log.first else panic("a log with a line has a first timestamp")
+
   // A 29 February in the heading may seem possible, now that the log's twelve months are known.
   text = buffer.text[buffer.table.end()..end]
-  if @line >= @log.first_line and @parser.parse(text) is some(stamp) {
+  if @line >= first.line and @parser.parse(text) is some(stamp) {
     time = @section.correct(stamp) else fail @log.unusable(:out_of_range(@line))
     buffer.table.begin_entry(time, @line)
     @note_reading(@line)
     @learn(stamps.after_zeros(text), stamp)
   } else if @line == 1 {
     // The lines above the first timestamp are an entry of their own, which borrows that time.
-    buffer.table.begin_entry(@log.first_time else panic("a log with a line has a first time"), 1)
+    buffer.table.begin_entry(first.time, 1)
   }
 
   buffer.table.end_at(end)
@@ -181,7 +183,7 @@ fn Scanner.learn(edit self, line: [u8], stamp: Instant) {
   layout = @log.settings.layout
   marker_at = line.find_bytes(layout.marker) else panic("a timestamp follows its marker")
   learned = if @parser.choice.holds_all_minute {
-    stencils.learn(line[marker_at..], layout, stamp)
+    stencils.learn(line[marker_at..], layout, @log.precedent(), stamp)
   } else {
     none
   }

@@ -18,29 +18,38 @@ pub type Format = iso | unix | apache | pattern(Pattern)
 
 pub fn Format.needs_year(self) -> Bool { self is :pattern(pattern) and not pattern.has_year() }
 
-// The timestamp comes right after the first `marker` in a line, so with none it begins the line.
-// Only a format that has no year has a `start`. Its month and `reads_short_zones` aren't the
-// analyst's to say: the log's first timestamp decides them.
+// How the analyst says that a log writes its timestamps. Each comes right after the first `marker`
+// in a line, so with none it begins the line. `year` is that of the log's first timestamp, and only
+// a format that has no year has one.
 pub data Layout {
   format: Format = :iso,
   marker: Text = "",
   zone: Frozen<Zone>? = none,
-  start: years.Start? = none,
-  reads_short_zones: Bool = false,
+  year: time.Year? = none,
 }
+
+// What a log's first timestamp decides about how all of them are read. It has a `month` only if the
+// layout has a year.
+pub data Precedent { month: time.Month? = none, reads_short_zones: Bool = false }
 
 // Most lines are from the same minute as the one before, so the calendar is seldom needed.
 // `choice` is how the log's zone read the last timestamp that was parsed.
 pub type Parser {
   layout: Layout,
+  precedent: Precedent,
   local: zones.Reader?,
   last_minute: Minute? = none,
   pub readonly choice: Choice = Choice {},
 }
 
 // Give it a log's lines in order. The first time in a repeated hour takes `first_reading`.
-pub fn Parser.new(take layout: Layout = Layout {}, first_reading: Reading = :earlier) -> Parser {
-  Parser { local: layout.zone.map(rules => zones.Reader.new(rules, first_reading)), layout }
+pub fn Parser.new(
+  take layout: Layout = Layout {},
+  precedent: Precedent = Precedent {},
+  first_reading: Reading = :earlier,
+) -> Parser {
+  local = layout.zone.map(rules => zones.Reader.new(rules, first_reading))
+  Parser { layout, precedent, local }
 }
 
 // Returns the time that a line gives, or none if the line doesn't begin an entry.
@@ -52,7 +61,7 @@ pub fn Parser.parse(edit self, line: [u8]) -> Instant? {
     :apache => @parse_apache(text)
     :pattern(pattern) => {
       found = try pattern.read(text)
-      @in_log_zone(try @layout.seconds_of(found), found.fraction)
+      @in_log_zone(try @seconds_of(found), found.fraction)
     }
   }
 }
@@ -128,11 +137,16 @@ fn Parser.parse_apache(edit self, text: [u8]) -> Instant? {
 }
 
 // Returns a match's local time in seconds, if it's a possible one.
-fn Layout.seconds_of(self, found: patterns.Match) -> Int? {
+fn Parser.seconds_of(self, found: patterns.Match) -> Int? {
   month = try time.Month.of(found.month)
-  year = found.year else @start?.year_of(month) else panic("a year is read or given")
+  year = found.year else @year_of(month)
   date = try time.Date.of(year, month, found.day)
   found.second + try minute_start(date, found.hour, found.minute)
+}
+
+fn Parser.year_of(self, month: time.Month) -> Int {
+  year = @layout.year else panic("a year is read or given")
+  years.Start { year, month: @precedent.month }.year_of(month)
 }
 
 // Reads 2027-01-06T06:14:42, with an optional fraction and zone.
@@ -164,7 +178,7 @@ fn Parser.iso_minute(edit self, text: [u8]) -> Int? {
 // Reads the seconds, fraction and zone that follow a minute.
 fn Parser.within_minute(edit self, local_start: Int, text: [u8]) -> Instant? {
   (second, fraction, rest) = try split_seconds(text)
-  ahead = zone_seconds(rest, @layout.reads_short_zones)
+  ahead = zone_seconds(rest, @precedent.reads_short_zones)
     else return @in_log_zone(local_start + second, fraction)
 
   found = try Instant.of(local_start + second - ahead, fraction)

@@ -78,7 +78,7 @@ test laid_out {
 // Returns how many minutes ahead of UTC a time is taken to be, with this text after its seconds.
 fn minutes_ahead(format: Format, after: Str, reads_short_zones: Bool = false) -> Int {
   local = if format is :iso { "1970-01-01 00:00:00" } else { "01/Jan/1970:00:00:00" }
-  var parser = Parser.new(Layout { format, reads_short_zones })
+  var parser = Parser.new(Layout { format }, Precedent { reads_short_zones })
   -(parser.parse("{local}{after}") else panic("it has a timestamp")).micros / 60_000_000
 }
 

@@ -7,7 +7,7 @@ import masks
 import ./instant { Instant, Micros, ShortNanos, in_nanos }
 import ./patterns { Pattern }
 import ./shifts { Shift }
-import ./stamps { Layout }
+import ./stamps { Format, Layout, Precedent }
 
 pub const width = 64
 
@@ -39,7 +39,7 @@ pub type Stencil {
 
 // Makes a stencil from a line that was parsed as `time`. `text` is the line from its marker on.
 // Returns none for a timestamp that's unusual.
-pub fn learn(text: [u8], layout: Layout, time: Instant) -> Stencil? {
+pub fn learn(text: [u8], layout: Layout, precedent: Precedent, time: Instant) -> Stencil? {
   start = layout.marker.size + Int(text[layout.marker.size] == '[')
   (seconds_at, top_tens) = match layout.format {
     :iso => (start + 17, u8(5))
@@ -49,8 +49,9 @@ pub fn learn(text: [u8], layout: Layout, time: Instant) -> Stencil? {
   }
 
   if not text[start].is_digit() or text[seconds_at] - '0' > top_tens { return none }
-  (fraction_at, fraction_end) = try find_fraction(text, seconds_at + 2, layout)
-  (last_at, last_low, last_spread) = try find_last_byte(text, fraction_end, layout)
+  (fraction_at, fraction_end) = try find_fraction(text, seconds_at + 2, layout.format)
+  (last_at, last_low, last_spread) =
+    try find_last_byte(text, fraction_end, layout.format, precedent)
   if last_at >= width { return none }
 
   var stencil =
@@ -150,9 +151,9 @@ pub spec fn Stencil.reads_at(self, text: [u8], at: Int, nanos: Int) -> Bool {
 }
 
 // Returns where the fraction's digits start and end. They're both `at` if there aren't any.
-fn find_fraction(text: [u8], at: Size, layout: Layout) -> (Size, Size)? {
+fn find_fraction(text: [u8], at: Size, format: Format) -> (Size, Size)? {
   next = try text.get(at)
-  if layout.format is :unix and next != '.' { return (at, text.skip(at, digits)) }
+  if format is :unix and next != '.' { return (at, text.skip(at, digits)) }
   if not fraction_marks.has(next) { return (at, at) }
   end = text.skip(at + 1, digits)
   if end > at + 1 { (at + 1, end) } else { none }
@@ -160,14 +161,14 @@ fn find_fraction(text: [u8], at: Size, layout: Layout) -> (Size, Size)? {
 
 // Finds the byte that tells the parser that the timestamp has ended, and returns its place and a
 // range of bytes that would all do so. The zone before it has to match exactly.
-fn find_last_byte(text: [u8], from: Size, layout: Layout) -> (Size, u8, u8)? {
+fn find_last_byte(text: [u8], from: Size, format: Format, precedent: Precedent) -> (Size, u8, u8)? {
   first = try text.get(from)
   sign_at = from + Int(first == ' ')
-  if layout.format is :unix { return (from, first, 0) }
+  if format is :unix { return (from, first, 0) }
   if (try text.get(sign_at)) is '+' | '-' {
     end = text.skip(sign_at + 1, zone_bytes)
     next = try text.get(end)
-    if not layout.reads_short_zones { return any_byte_but(end, '0', ':') }
+    if not precedent.reads_short_zones { return any_byte_but(end, '0', ':') }
 
     // A point tells "-12.5" from a short zone, and a range can only leave it out along with '/'.
     return if next is '.' | '/' { (end, next, 0) } else { any_byte_but(end, '.', ':') }

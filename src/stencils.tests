@@ -1,6 +1,5 @@
 import random
-import ./stamps { Format, Parser }
-import ./years
+import ./stamps { Parser }
 
 table Sample | format: Format | marker: Str | line: Str {
   zulu       | :iso           | ""          | "2027-01-06T06:14:42.123Z up\n"
@@ -20,38 +19,33 @@ table Sample | format: Format | marker: Str | line: Str {
   unix_nanos | :unix          | "ts="       | "ts=1700000000000000025 up\n"
 }
 
-fn parse_line(text: [u8], layout: Layout) -> Instant? {
-  var parser = Parser.new(layout)
+fn parse_line(text: [u8], layout: Layout, precedent: Precedent = Precedent {}) -> Instant? {
+  var parser = Parser.new(layout, precedent)
   parser.parse(text[..=text.find_or_end('\n')])
 }
 
 test "whatever matches a stencil is parsed as the stencil says" {
   sample = each(Sample.all)
-  layout = Layout {
-    format: sample.format,
-    marker: sample.marker,
-    reads_short_zones: each(false, true),
-  }
-
-  check_each_change(sample.line, layout)
+  layout = Layout { format: sample.format, marker: sample.marker }
+  check_each_change(sample.line, layout, Precedent { reads_short_zones: each(false, true) })
 }
 
 // Tries each byte in each place, with digits after the line to tempt a stencil that reads too far.
-fn check_each_change(line: Str, layout: Layout) {
+fn check_each_change(line: Str, layout: Layout, precedent: Precedent = Precedent {}) {
   var text = concat([line, "5\n".repeat(reach)])
-  time = parse_line(text, layout) else panic("the sample has a timestamp")
-  stencil = learn(line, layout, time) else panic("the sample is a usual one")
+  time = parse_line(text, layout, precedent) else panic("the sample has a timestamp")
+  stencil = learn(line, layout, precedent, time) else panic("the sample is a usual one")
   expect stencil.mismatches(text[..reach]) == 0
   for place in 0..line.size {
     for byte in 0..256 {
       text[place] = u8(byte)
       if layout.marker.is_empty() and not layout.telltale().allows(text) {
-        expect parse_line(text, layout) is none
+        expect parse_line(text, layout, precedent) is none
       }
 
       if stencil.mismatches(text[..reach]) == 0 {
         (micros, nanos) = stencil.time(text[..reach])
-        expect parse_line(text, layout) == Instant { micros, nanos }
+        expect parse_line(text, layout, precedent) == Instant { micros, nanos }
       }
     }
 
@@ -61,7 +55,7 @@ fn check_each_change(line: Str, layout: Layout) {
 
 fn by_pattern(pattern: Str, marker: Str = "") -> Layout {
   format: Format = :pattern(patterns.parse(pattern))
-  Layout { format, marker, start: years.Start { year: 2027 } }
+  Layout { format, marker, year: 2027 }
 }
 
 test "that's so for a pattern too" {
@@ -98,7 +92,7 @@ test "that's so for any pattern, and any bytes that match" (seed: u32) {
   line = parts.map(part => part.1).join("") + ["\n", " up\n", ".\n", "5\n"][rng.below(4)]
 
   time = parse_line(line, layout) else return
-  stencil = learn(line, layout, time) else return
+  stencil = learn(line, layout, Precedent {}, time) else return
   var text = concat([line, "5\n".repeat(reach)])
   for _ in 0..2000 {
     place = rng.below(line.size)
@@ -121,7 +115,8 @@ test "an unusual timestamp makes no stencil" {
   )
 
   var parser = Parser.new()
-  expect learn(line, Layout {}, parser.parse(line) else panic("it has a timestamp")) is none
+  time = parser.parse(line) else panic("it has a timestamp")
+  expect learn(line, Layout {}, Precedent {}, time) is none
 }
 
 test "nor does one that a pattern reads" {
@@ -133,6 +128,6 @@ test "nor does one that a pattern reads" {
   )
 
   layout = by_pattern(pattern)
-  expect learn(line, layout, parse_line(concat([line, "\n"]), layout) else panic("it has one"))
-    is none
+  time = parse_line(concat([line, "\n"]), layout) else panic("it has a timestamp")
+  expect learn(line, layout, Precedent {}, time) is none
 }

@@ -31,7 +31,7 @@ pub fn survey(log: Log, block_bytes: Size) -> (Survey, Index) {
     index.add(edit cutter, measures)
   }
 
-  log.check_first_time()
+  log.check_first_stamp()
   index.finish()
   Surveyor { entry_count, bands, worst_lag, .. } = take surveyor
   used_bands = bands.into_filtered(band => band.count > 0)
