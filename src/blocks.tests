@@ -5,11 +5,11 @@ import time
 import tzdata
 import ./entries { Entry }
 import ./incidents
+import ./layouts { Format, Layout }
 import ./logs { Settings, Unusable }
 import ./patterns
 import ./pieces { Piece }
 import ./plain
-import ./stamps { Layout }
 import ./surveys
 
 with Fs, Disk, FileInfo, FileControl = FakeDisk.new()
@@ -96,7 +96,7 @@ test "a short zone that takes a time out of range leaves it in the heading, as a
 
 fn syslog_of(contents: [u8], year: time.Year) -> Log {
   io.save("log", contents)
-  format: stamps.Format = :pattern(patterns.parse("%b %d %H:%M:%S"))
+  format: Format = :pattern(patterns.parse("%b %d %H:%M:%S"))
   layout = Layout { format, year }
   logs.open("log", "log", 0, Settings { jump_threshold: 1m, layout })
 }

@@ -3,10 +3,10 @@ import random { Rng }
 import tzdata
 import zone { Zone }
 import ./clocks { Correction, Lines }
+import ./layouts { Format, Layout }
 import ./logs { Settings }
 import ./patterns
 import ./shifts { Shift }
-import ./stamps { Format, Layout }
 
 // `format` is as the command line spells it.
 pub data Sample { text: Text, settings: Settings, format: Text }

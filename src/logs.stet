@@ -4,7 +4,8 @@ import printf
 import time
 import ./clocks { Correction, Schedule }
 import ./instant { Instant }
-import ./stamps { Layout, Parser, Precedent }
+import ./layouts { Layout }
+import ./stamps { Parser, Precedent }
 
 pub data Unusable { name: Text, problem: Problem }
 pub type Problem = not_a_file | no_timestamps | changed | out_of_range(line: Size)
@@ -81,7 +82,7 @@ fn Log.find_first_stamp(self) -> FirstStamp {
   var as_written = Parser.new(Layout { ..layout, zone: none }), precedent = Precedent {}
   while lines.read_until('\n') is some(line) {
     if as_written.parse(line) is some(written) {
-      if layout.has_short_zone(line) { precedent.reads_short_zones = true }
+      if stamps.has_short_zone(line, layout) { precedent.reads_short_zones = true }
       if layout.year is not none {
         precedent.month = time.date(Moment.epoch() + written.micros * 1us).month
       }

@@ -5,11 +5,11 @@ import system
 import time
 import tzdata
 import ./clocks { Correction, Lines }
+import ./layouts { Format }
 import ./logs { Settings }
 import ./patterns
 import ./searches { Search }
 import ./shifts
-import ./stamps { Format }
 
 // Writes the entries of logs that are almost in time order as one ordered timeline.
 pub data Options {

@@ -6,10 +6,11 @@ import ./clocks { Correction }
 import ./entries { Entry, Key }
 import ./instant { Instant }
 import ./jumps
+import ./layouts { Layout }
 import ./logs { Settings }
 import ./report
 import ./sharing
-import ./stamps { Layout }
+import ./stamps
 import ./surveys { Band, Lag, Survey }
 
 pub fn entries_of(text: [u8], source: Size, settings: Settings) -> List<Entry> {

@@ -6,9 +6,10 @@ import masks
 import cpu/simd512
 import ./clocks { Section, total_shift }
 import ./instant { Instant, Micros, in_nanos }
+import ./layouts { Telltale }
 import ./logs { Log }
 import ./spans { Buffer, Table }
-import ./stamps { Telltale }
+import ./stamps
 import ./stencils { Stencil, reach }
 import ./zones { Reading }
 
@@ -169,7 +170,7 @@ fn Scanner.add_line(edit self, edit buffer: Buffer, end: Size) {
     time = @section.correct(stamp) else fail @log.unusable(:out_of_range(@line))
     buffer.table.begin_entry(time, @line)
     @note_reading(@line)
-    @learn(stamps.after_zeros(text), stamp)
+    @learn(text, stamp)
   } else if @line == 1 {
     // The lines above the first timestamp are an entry of their own, which borrows that time.
     buffer.table.begin_entry(first.time, 1)
@@ -180,10 +181,8 @@ fn Scanner.add_line(edit self, edit buffer: Buffer, end: Size) {
 }
 
 fn Scanner.learn(edit self, line: [u8], stamp: Instant) {
-  layout = @log.settings.layout
-  marker_at = line.find_bytes(layout.marker) else panic("a timestamp follows its marker")
   learned = if @parser.choice.holds_all_minute {
-    stencils.learn(line[marker_at..], layout, @log.precedent(), stamp)
+    stencils.learn(line, @log.settings.layout, @log.precedent(), stamp)
   } else {
     none
   }
@@ -320,7 +319,7 @@ simd fn match_at_marker(
 }
 
 // Two of the marker's bytes pick the places where it may be, and the stencil, which begins with it,
-// checks them.
+// checks them. Only the first marker in a line counts, as in `Layout.lead_of`.
 inline fn find_marked(
   stencil: Stencil,
   marker: [u8],

@@ -3,10 +3,10 @@ import random
 import system { FakeDisk, FakeEnv }
 import ./entries { Entry }
 import ./incidents
+import ./layouts { Layout }
 import ./logs { Settings }
 import ./plain
 import ./side_sort { SideSort }
-import ./stamps { Layout }
 import ./stragglers
 import ./surveys
 

@@ -1,32 +1,16 @@
 // Recognizes the timestamp that begins an entry.
 import time
-import zone { Zone }
 import ./fields { minute_start, place_values, split_fraction, split_seconds, two_digits }
 import ./instant { Fraction, Instant }
-import ./patterns { Pattern }
+import ./layouts { Layout, apache_seconds_at, iso_seconds_at }
+import ./patterns
 import ./years
 import ./zones { Choice, Reading }
 
-pub const byte_order_mark: [u8; 3] = [0xef, 0xbb, 0xbf]
 const digits = ascii_set("0123456789")
-const zero_byte = ascii_set("\u{0}")
 
 // A minute such as 2027-01-06T06:14: its 16 bytes as two words, and its start in seconds.
 type Minute { first_word: u64, second_word: u64, seconds: Int }
-
-pub type Format = iso | unix | apache | pattern(Pattern)
-
-pub fn Format.needs_year(self) -> Bool { self is :pattern(pattern) and not pattern.has_year() }
-
-// How the analyst says that a log writes its timestamps. Each comes right after the first `marker`
-// in a line, so with none it begins the line. `year` is that of the log's first timestamp, and only
-// a format that has no year has one.
-pub data Layout {
-  format: Format = :iso,
-  marker: Text = "",
-  zone: Frozen<Zone>? = none,
-  year: time.Year? = none,
-}
 
 // What a log's first timestamp decides about how all of them are read. It has a `month` only if the
 // layout has a year.
@@ -54,7 +38,8 @@ pub fn Parser.new(
 
 // Returns the time that a line gives, or none if the line doesn't begin an entry.
 pub fn Parser.parse(edit self, line: [u8]) -> Instant? {
-  text = try @layout.from_stamp(line)
+  lead = try @layout.lead_of(line)
+  text = line[lead.stamp_at..]
   match @layout.format {
     :iso => @parse_iso(text)
     :unix => parse_unix(text)
@@ -67,49 +52,17 @@ pub fn Parser.parse(edit self, line: [u8]) -> Instant? {
 }
 
 // Whether a line's timestamp has a short zone. The line has to be one that was parsed.
-pub fn Layout.has_short_zone(self, line: [u8]) -> Bool {
-  text = @from_stamp(line) else panic("a timestamp follows its marker")
-  (_, rest) = match @format {
-    :iso => split_fraction(text["2027-01-06T06:14:42".size..])
+pub fn has_short_zone(line: [u8], layout: Layout) -> Bool {
+  seconds_at = match layout.format {
+    :iso => iso_seconds_at
+    :apache => apache_seconds_at
     :unix | :pattern(_) => return false
-    :apache => split_fraction(text["06/Jan/2027:06:14:42".size..])
   }
 
+  lead = layout.lead_of(line) else panic("the line was parsed")
+  (_, _, rest) = split_seconds(line[lead.stamp_at + seconds_at..]) else panic("the line was parsed")
   zone_seconds(rest, reads_short_zones: false) is none
     and zone_seconds(rest, reads_short_zones: true) is not none
-}
-
-// A crash may leave zero bytes before a line, which is read as if it began after them.
-pub inline fn after_zeros(line: [u8]) -> [u8] {
-  if line is [0, ..] { line[line.skip(0, zero_byte)..] } else { line }
-}
-
-// Returns a line from where its timestamp would begin.
-inline fn Layout.from_stamp(self, line: [u8]) -> [u8]? {
-  from line
-
-  text = after_zeros(line)
-  rest = if @marker.is_empty() {
-    text.strip_prefix(byte_order_mark) else text
-  } else {
-    try text.cut_bytes(@marker).1
-  }
-
-  if @format is :pattern(pattern) and pattern.begins_with_bracket() { return rest }
-  rest.strip_prefix("[") else rest
-}
-
-// In a log with no marker, a timestamp that begins its line has byte `at` in this range.
-pub type Telltale { at: Size, low: u8, spread: u8 }
-
-pub fn Layout.telltale(self) -> Telltale {
-  (at, low, high) = if @format is :pattern(pattern) { pattern.telltale() } else { (0, '0', '9') }
-  Telltale { at, low, spread: high - low }
-}
-
-// Whether the line at the start of `text` may have a timestamp.
-pub inline fn Telltale.allows(self, text: [u8]) -> Bool {
-  text[@at] -% @low <= @spread or text[0] is '[' | 0 or text[0] == byte_order_mark[0]
 }
 
 // Reads ten digits of seconds since 1970, and then a fraction, or else 3, 6 or 9 more digits.
@@ -126,14 +79,12 @@ fn parse_unix(text: [u8]) -> Instant? {
 
 // Reads 06/Jan/2027:06:14:42, with an optional fraction and zone.
 fn Parser.parse_apache(edit self, text: [u8]) -> Instant? {
-  if text.size < 20 or [text[2], text[6], text[11], text[14], text[17]] != "//:::".bytes {
-    return none
-  }
-
+  if text.size < apache_seconds_at { return none }
+  if [text[2], text[6], text[11], text[14], text[17]] != "//:::".bytes { return none }
   month = try fields.month_named(text[3..6])
   date = try time.Date.of(try text[7..11].parse_digits(10), month, try two_digits(text, 0))
   minute = try minute_start(date, try two_digits(text, 12), try two_digits(text, 15))
-  @within_minute(minute, text[18..])
+  @within_minute(minute, text[apache_seconds_at..])
 }
 
 // Returns a match's local time in seconds, if it's a possible one.
@@ -151,9 +102,9 @@ fn Parser.year_of(self, month: time.Month) -> Int {
 
 // Reads 2027-01-06T06:14:42, with an optional fraction and zone.
 fn Parser.parse_iso(edit self, text: [u8]) -> Instant? {
-  if text.size < 19 or text[16] != ':' { return none }
+  if text.size < iso_seconds_at or text[16] != ':' { return none }
   minute = try @iso_minute(text[..16])
-  @within_minute(minute, text[17..])
+  @within_minute(minute, text[iso_seconds_at..])
 }
 
 fn Parser.iso_minute(edit self, text: [u8]) -> Int? {

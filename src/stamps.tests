@@ -1,5 +1,6 @@
 import zone
 import ./instant { Fraction }
+import ./layouts { Format }
 
 fn shown(parsed: Instant?) -> Text {
   found = parsed else return "none"
@@ -100,7 +101,7 @@ test "a full zone is any time of day, but after a space only a quarter hour up t
 fn short_zone(after: Str) -> Int? {
   format = each(Format.iso, Format.apache)
   added = minutes_ahead(format, after, reads_short_zones: true) - minutes_ahead(format, after)
-  if Layout {}.has_short_zone("1970-01-01 00:00:00{after}") { return added / 60 }
+  if has_short_zone("1970-01-01 00:00:00{after}", Layout {}) { return added / 60 }
   expect added == 0
   none
 }

@@ -5,9 +5,10 @@
 // matches it would be parsed in the same way, so only those digits need to be read.
 import masks
 import ./instant { Instant, Micros, ShortNanos, in_nanos }
+import ./layouts { Format, Layout }
 import ./patterns { Pattern }
 import ./shifts { Shift }
-import ./stamps { Format, Layout, Precedent }
+import ./stamps { Precedent }
 
 pub const width = 64
 
@@ -37,18 +38,20 @@ pub type Stencil {
   nanos_mask: u32,
 }
 
-// Makes a stencil from a line that was parsed as `time`. `text` is the line from its marker on.
-// Returns none for a timestamp that's unusual.
-pub fn learn(text: [u8], layout: Layout, precedent: Precedent, time: Instant) -> Stencil? {
-  start = layout.marker.size + Int(text[layout.marker.size] == '[')
+// Makes a stencil from a line that was parsed as `time`. Returns none for a timestamp that's
+// unusual.
+pub fn learn(line: [u8], layout: Layout, precedent: Precedent, time: Instant) -> Stencil? {
+  lead = layout.lead_of(line) else panic("the line was parsed")
+  if layout.may_have_byte_order_mark(line, lead) { return none }
+  (text, start) = (line[lead.marker_at..], lead.stamp_at - lead.marker_at)
   (seconds_at, top_tens) = match layout.format {
-    :iso => (start + 17, u8(5))
-    :apache => (start + 18, u8(5))
-    :unix => (start + 8, u8(9))
-    :pattern(pattern) => return learn_pattern(text, layout.marker.size, pattern, time)
+    :iso => (start + layouts.iso_seconds_at, u8(5))
+    :apache => (start + layouts.apache_seconds_at, u8(5))
+    :unix => (start + layouts.unix_seconds_at, u8(9))
+    :pattern(pattern) => return learn_pattern(text, start, pattern, time)
   }
 
-  if not text[start].is_digit() or text[seconds_at] - '0' > top_tens { return none }
+  if text[seconds_at] - '0' > top_tens { return none }
   (fraction_at, fraction_end) = try find_fraction(text, seconds_at + 2, layout.format)
   (last_at, last_low, last_spread) =
     try find_last_byte(text, fraction_end, layout.format, precedent)
@@ -60,9 +63,8 @@ pub fn learn(text: [u8], layout: Layout, precedent: Precedent, time: Instant) ->
   stencil
 }
 
-fn learn_pattern(text: [u8], marker_size: Size, pattern: Pattern, time: Instant) -> Stencil? {
-  start = marker_size + Int(text[marker_size] == '[' and not pattern.begins_with_bracket())
-  if text[start] == stamps.byte_order_mark[0] { return none }
+// `text` is a line from its marker on, and its timestamp is at `start`.
+fn learn_pattern(text: [u8], start: Size, pattern: Pattern, time: Instant) -> Stencil? {
   places = pattern.places(text, start)
   (seconds_at, fraction_end) = (places.seconds_at, places.seconds_end)
   if text[seconds_at] > '5' { return none }
@@ -88,9 +90,13 @@ fn learn_pattern(text: [u8], marker_size: Size, pattern: Pattern, time: Instant)
   stencil
 }
 
-// A range that has only digits, or else no digit, newline, fraction's mark, [ or start of a
-// byte-order mark. Each of those is alike only to itself.
+// A range that has only digits, or else no digit, newline, fraction's mark or byte that may begin a
+// lead. Each of those is alike only to itself.
 fn bytes_like(byte: u8) -> (u8, u8) {
+  claim every other: u8 {
+    if result.0 <= other <= result.1 and layouts.may_begin_lead(other) { other == byte }
+  }
+
   match byte {
     11..='+' => (11, '+')
     '0'..='9' => ('0', '9')
