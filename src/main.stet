@@ -10,7 +10,6 @@ import ./logs { Log }
 import ./options { Misuse, Options }
 import ./report
 import ./sharing
-import ./side_sort { SideSort }
 import ./stragglers
 import ./surveys { Survey }
 import ./weaving
@@ -61,12 +60,11 @@ fn run(given: Options, grain: Grain) {
     )
   }
 
-  var side = SideSort.new(shares.side_sort)
-  spilled = stragglers.spill(sources, measured, edit indexes, shares.windows, edit side)
+  var spilled = stragglers.spill(sources, measured, edit indexes, shares.windows, shares.side_sort)
   if not given.quiet {
     for index, log in sources {
       io.print_error(report.describe(log.name, measured[index], shares.windows[index]))
-      io.print_error(report.describe_spills(spilled[index]))
+      io.print_error(report.describe_spills(spilled.counts[index]))
     }
   }
 
@@ -81,7 +79,7 @@ fn run(given: Options, grain: Grain) {
     out: given.out?.path(),
   }
 
-  weaving.write_timeline(job, side.finish())
+  weaving.write_timeline(job, spilled.side.finish())
 }
 
 fn main() -> u8 { straighten(Grain { cores: cores.count() }) }

@@ -6,7 +6,6 @@ import ./incidents
 import ./layouts { Layout }
 import ./logs { Settings }
 import ./plain
-import ./side_sort { SideSort }
 import ./stragglers
 import ./surveys
 
@@ -97,7 +96,6 @@ fn spilled_indexes(
     indexes.push(index)
   }
 
-  var side = SideSort.new(1 << 20)
-  _ = stragglers.spill(sources, measured, edit indexes, capacities, edit side)
+  _ = stragglers.spill(sources, measured, edit indexes, capacities, budget: 1 << 20)
   indexes
 }

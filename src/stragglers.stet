@@ -16,30 +16,33 @@ import ./spans { Buffer }
 import ./surveys { Survey }
 
 // `judged` has the blocks that were read, each without what's below its new floor.
-data Spill { count: Size = 0, judged: List<Held> = [] }
+data Findings { count: Size = 0, judged: List<Held> = [] }
 
-// The cores share one side sort, and so one budget.
-type Collector { side: SideSort }
+// The cores share one side sort, and so one budget. Their port owns it meanwhile, and has to hand
+// it back, because finishing it waits for the disk, which can't be done under a lock.
+type Collector { side: SideSort? }
 
 fn Collector.add_all(edit self, take found: List<Entry>) fails io.Error {
-  for entry in take found { @side.add(entry) }
+  edit side = @side else panic("it's handed back last")
+  for entry in take found { side.add(entry) }
 }
 
-fn Collector.swap(edit self, edit side: SideSort) { swap(edit @side, edit side) }
+fn Collector.hand_back(edit self) -> SideSort { @side.take() else panic("it's handed back once") }
 
-locked port Collected = Collector { add_all, swap }
+locked port Collected = Collector { add_all, hand_back }
 
-// Sends the logs' stragglers to the side sort, and raises the floors of their blocks. Returns how
-// many each log had.
+// The side sort that has the stragglers, and how many each log had.
+pub data Spilled { side: SideSort, counts: List<Size> }
+
+// Sends the logs' stragglers to a side sort with this budget, and raises their blocks' floors.
 pub fn spill(
   sources: [Log],
   measured: [Survey],
   edit indexes: [Index],
   capacities: [Size],
-  edit side: SideSort,
-) -> List<Size> {
-  with Collected = Collector { side: SideSort.new(0) } {
-    Collected.swap(edit side)
+  budget: Size,
+) -> Spilled {
+  with Collected = Collector { side: SideSort.new(budget) } {
     spills = cores.map(
       sources,
       log => spill_log(log, measured[log.source], indexes[log.source], capacities[log.source]),
@@ -50,14 +53,13 @@ pub fn spill(
       }
     }
 
-    Collected.swap(edit side)
-    spills.map(found => found.count)
+    Spilled { side: Collected.hand_back(), counts: spills.map(found => found.count) }
   }
 }
 
-fn spill_log(log: Log, survey: Survey, index: Index, capacity: Size) -> Spill {
+fn spill_log(log: Log, survey: Survey, index: Index, capacity: Size) -> Findings {
   reach = survey.last_band_within(capacity)
-  if index.blocks.all(block => block.bands.first <= reach) { return Spill {} }
+  if index.blocks.all(block => block.bands.first <= reach) { return Findings {} }
 
   // The judge's claims hold whatever the outline is, and the code never looks at it.
   var judge = Judge.new(log, index, capacity, proof_only(Outline { blocks: [] }))
@@ -83,5 +85,5 @@ fn spill_log(log: Log, survey: Survey, index: Index, capacity: Size) -> Spill {
     Collected.add_all(found)
   }
 
-  Spill { count, judged: judge.judged }
+  Findings { count, judged: judge.judged }
 }

@@ -17,12 +17,12 @@ test "the stragglers are just those that stray further than the capacity" (seed:
   all = plain.entries_of(sample.text, 0, sample.settings)
   (survey, index) = surveys.survey(sources[0], 1 << rng.below(13))
   for capacity in [0, rng.below(1000), rng.below(10_000), rng.below(100_000)] {
-    var indexes = [copy index], side = SideSort.new(1 << 20)
-    counts = spill(sources, [survey], edit indexes, [capacity], edit side)
-    var sorted = side.finish()
+    var indexes = [copy index]
+    var spilled = spill(sources, [survey], edit indexes, [capacity], budget: 1 << 20)
+    var sorted = spilled.side.finish()
     end = Key { time: Instant { micros: 253_402_300_799_999_999 }, source: 1, line: 0 }
     expected = plain.stragglers(all, capacity)
     expect sorted.take_before(end, 1 << 30).sorted_by(entry => entry.key.line) == expected
-    expect counts == [expected.size]
+    expect spilled.counts == [expected.size]
   }
 }
