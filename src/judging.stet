@@ -224,7 +224,7 @@ fn Judge.open(
   proved require @is_ready(next, above, from_floor(@outline.block(number), floor))
   claim if succeeds { @is_ready(next, above, []) and (old @agrees or not @agrees) }
 
-  @opened.clear()
+  @opened.rewind()
   _ = @index.read(@log, number, edit @opened)
   spans = @opened.spans()
   @agrees = proof_only(@agrees and items_of(spans) == @outline.block(number))

@@ -57,7 +57,7 @@ pub fn buffer_for(size: Size, count: Size) -> Sized {
   class = class_for(size)
   var sized = Spares.borrow(size)
     else Sized { buffer: Buffer.with_capacity(room_of(class), count + count / 2), class }
-  sized.buffer.empty()
+  sized.buffer.clear_for_append()
   sized
 }
 

@@ -157,13 +157,15 @@ pub spec fn Buffer.keeps(self, earlier: Buffer) -> Bool {
   }
 }
 
-pub fn Buffer.clear(edit self) { (@size, @table.count) = (0, 0) }
+// Starts again from the top, for `extend` or `push` to write over what's there. The old text and
+// rows stay as spare room, so that it needn't be filled again.
+pub fn Buffer.rewind(edit self) { (@size, @table.count) = (0, 0) }
 
-// Drops the spare rows and the padding too, as `append` needs, but keeps the memory.
-pub fn Buffer.empty(edit self) {
+// Drops the spare rows and the padding too, but keeps the memory.
+pub fn Buffer.clear_for_append(edit self) {
   claim @table.count == 0
 
-  @clear()
+  @rewind()
   @text.clear()
   @table.micros.clear()
   @table.nanos.clear()
@@ -199,7 +201,8 @@ pub fn Buffer.end_last_line(edit self) {
   }
 }
 
-// Copies in some entries of another buffer. This one mustn't have spare rows or padding.
+// Copies in some entries of another buffer. This one mustn't have spare rows or padding, so it has
+// to be new or cleared by `clear_for_append`, and filled only in this way.
 pub fn Buffer.append(edit self, spans: Spans, text: [u8]) {
   require @text.size == @size, @table.is_full(), @table.end() == @size
   claim @keeps(old self) and @table.count == old @table.count + spans.count()

@@ -73,7 +73,7 @@ fn spill_log(log: Log, survey: Survey, index: Index, capacity: Size) -> Findings
       continue
     }
 
-    buffer.clear()
+    buffer.rewind()
     jumps = index.read(log, number, edit buffer)
     piece = Piece { source: log.source, text: buffer.text, spans: buffer.spans(), jumps }
     var found = List<Entry>()

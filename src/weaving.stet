@@ -106,7 +106,7 @@ fn write_slices(job: Job, plan: Plan, target: Target) {
 
 // Leaves a slice's entries in the writer, which may still have the one before.
 fn Desk.weave(edit self, job: Job, plan: Plan, target: Target, slice: Size) {
-  @buffer.clear()
+  @buffer.rewind()
   var segments = plan.blocks(slice).map(place => {
     @writer.deliver_if_due()
     load(job, place, plan, slice, edit @buffer, edit @deposit)
