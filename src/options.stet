@@ -79,17 +79,31 @@ pub fn Options.search(self) -> Search {
 pub fn Options.log_settings(self) -> List<Settings> {
   names: List<Text> = @logs.map(file => file.text())
   var all = List.filled(names.size, Settings { jump_threshold: @jump })
-  for argument in @clock {
+  add_corrections(@clock, names, edit all)
+  set_formats(@format, names, edit all)
+  set_years(@year, names, edit all)
+  set_zones(@zone, names, edit all)
+  set_markers(@after, names, edit all)
+  all
+}
+
+fn add_corrections(arguments: [Text], names: [Text], edit all: [Settings]) {
+  for argument in arguments {
     (log, correction) = parse_clock(argument, names)
     all[log].corrections.push(correction)
   }
+}
 
-  for argument in @format {
+fn set_formats(arguments: [Text], names: [Text], edit all: [Settings]) {
+  for argument in arguments {
     (log, name) = split_at_log("--format", argument, names)
     all[log].layout.format = parse_format(argument, name)
   }
+}
 
-  for argument in @year {
+// The formats have to be set first, since just those that have no year take one.
+fn set_years(arguments: [Text], names: [Text], edit all: [Settings]) {
+  for argument in arguments {
     (log, digits) = split_at_log("--year", argument, names)
     year = parse_year(digits)
       else fail Misuse { message: "--year {argument}: expected four digits" }
@@ -105,19 +119,21 @@ pub fn Options.log_settings(self) -> List<Settings> {
       fail Misuse { message: "{names[log]}: its format has no year, so it needs a --year" }
     }
   }
+}
 
-  for argument in @zone {
+fn set_zones(arguments: [Text], names: [Text], edit all: [Settings]) {
+  for argument in arguments {
     (log, name) = split_at_log("--zone", argument, names)
     unknown = Misuse { message: "--zone {argument}: expected an IANA name, such as Asia/Tokyo" }
     all[log].layout.zone = Frozen.of(tzdata.load(name) else fail unknown)
   }
+}
 
-  for argument in @after {
+fn set_markers(arguments: [Text], names: [Text], edit all: [Settings]) {
+  for argument in arguments {
     (log, marker) = split_at_log("--after", argument, names)
     all[log].layout.marker = marker
   }
-
-  all
 }
 
 fn parse_format(argument: Str, name: Str) -> Format {
