@@ -8,10 +8,48 @@ import ./entries { Entry }
 import ./incidents
 import ./plain
 
-fn with_tool(scene: fn()) { scenarios.run(main, autostart: false, scene) }
+pub fn with_tool(scene: fn()) { scenarios.run(main, autostart: false, scene) }
 
-fn failure(message: Str) -> CommandResult {
+// Small blocks make a short log act like a long one.
+pub type BlockBits = Int where 0 <= it <= 15
+
+pub fn with_drawn_grain(seed: u16, bits: BlockBits, scene: fn()) {
+  grain = Grain { cores: 1 + seed % 4, block_bytes: 1 << bits }
+  scenarios.run(() => straighten(grain), autostart: false, scene)
+}
+
+// Each entry is a block, and each slice has one, so three cores are busy at once.
+pub fn with_busy_cores(scene: fn()) {
+  scenarios.run(() => straighten(Grain { cores: 3, block_bytes: 1 }), autostart: false, scene)
+}
+
+pub fn failure(message: Str) -> CommandResult {
   CommandResult { exit_code: 1, stderr: "straighten: {message}\n" }
+}
+
+pub fn misuse(message: Str) -> CommandResult { CommandResult { ..failure(message), exit_code: 2 } }
+
+// Writes a log with an entry at each of these times past 10:00. Each entry weighs 150 bytes.
+pub fn write_log(name: Str, times: [Int], unit: Duration = 1s) {
+  ten = time.parse("2027-01-06T10:00:00Z") else panic("it's a time")
+  write_file(name, times.map(at => "{time.format_ms(ten + at * unit)[..19]} x\n").join(""))
+}
+
+// Returns what a run that has to succeed prints.
+pub fn timeline_of(arguments: Str) -> Text {
+  ran = run_command(arguments)
+  expect ran.exit_code == 0
+  ran.stdout
+}
+
+// Shortens each line of the timeline to its time and its source, as in "10:00:01.5 api:2". The date
+// is left out if it's 2027-01-06, and the later lines of an entry are left as they are.
+pub fn times_and_sources(arguments: Str) -> List<Text> {
+  timeline_of(arguments).lines().map(row => {
+    [stamp, source, ..] = row.split('\t').list() else return "{row}"
+    fraction = stamp[19..29].trim_end_chars("0").trim_suffix(".")
+    "{stamp[..19].trim_prefix("2027-01-06T")}{fraction} {source}"
+  })
 }
 
 test "an entry has its time, its source and all of its lines" with scenarios {
@@ -39,8 +77,6 @@ test "a log is never overwritten, or taken twice" with scenarios {
   })
 }
 
-fn misuse(message: Str) -> CommandResult { CommandResult { ..failure(message), exit_code: 2 } }
-
 test "whatever fails, --out has the old timeline or all of the new one" with scenarios {
   with_tool(() => {
     write_file("api", "2027-01-06T10:00:01Z second\n2027-01-06T10:00:00Z first\n")
@@ -49,11 +85,8 @@ test "whatever fails, --out has the old timeline or all of the new one" with sce
   })
 }
 
-// Each entry is a block, and each slice has one, so three cores are busy at once.
-fn in_small_slices() -> u8 { straighten(Grain { cores: 3, block_bytes: 1 }) }
-
 test "cores that run at the same time write the same timeline" with scenarios {
-  scenarios.run(in_small_slices, autostart: false, () => {
+  with_busy_cores(() => {
     write_log("api", [3, 2, 5, 9, 6, 7, 8, 1])
     write_log("db", [2, 4, 4, 6])
     expected = run_command("api db").stdout
@@ -68,7 +101,7 @@ test "cores that run at the same time write the same timeline" with scenarios {
 }
 
 test "cores that run at the same time keep the same entries" with scenarios {
-  scenarios.run(in_small_slices, autostart: false, () => {
+  with_busy_cores(() => {
     write_log("api", [3, 2, 5, 9, 6, 7, 8, 1])
     write_log("db", [2, 4, 4, 6])
     expected = """
@@ -88,7 +121,7 @@ test "cores that run at the same time keep the same entries" with scenarios {
 }
 
 test "--out is all or nothing on several cores too" with scenarios {
-  scenarios.run(in_small_slices, autostart: false, () => {
+  with_busy_cores(() => {
     write_log("api", [2, 1, 3, 4])
     write_file("timeline", "old\n")
     check_all_or_nothing("api --out timeline")
@@ -162,13 +195,9 @@ test "the timeline is a plain sort's, whatever the memory" (
   })
 }
 
-// Small blocks make a short log act like a long one.
-type BlockBits = Int where 0 <= it <= 15
-
 test "the timeline and the report are the plain version's" (seed: u16, bits: BlockBits)
     with scenarios {
-  grain = Grain { cores: 1 + seed % 4, block_bytes: 1 << bits }
-  scenarios.run(() => straighten(grain), autostart: false, () => {
+  with_drawn_grain(seed, bits, () => {
     var rng = random.new(seed)
     names: List<Text> = ["a", "bb", "c".repeat(70)].first_items(1 + rng.below(3))
     memory = rng.below(1 << rng.below(18))
@@ -194,12 +223,6 @@ test "the timeline and the report are the plain version's" (seed: u16, bits: Blo
       stderr: description,
     }
   })
-}
-
-// Writes a log with an entry at each of these seconds past 10:00. Each entry weighs 150 bytes.
-fn write_log(name: Str, seconds: [Int]) {
-  lines = seconds.map(at => "2027-01-06T10:{(at / 60).zero_pad(2)}:{(at % 60).zero_pad(2)} x\n")
-  write_file(name, lines.join(""))
 }
 
 test "--measure describes each log, and writes no timeline" with scenarios {
@@ -337,9 +360,7 @@ test "a jump isn't noted if it's corrected, or under --jump" with scenarios {
 
 // Returns the timeline's jump notes, without their times.
 fn notes_in(arguments: Str) -> List<Text> {
-  ran = run_command(arguments)
-  expect ran.exit_code == 0
-  ran.stdout.lines().filter_map(row => row.cut_text("\tjump\t").1.map(note => "{note}"))
+  timeline_of(arguments).lines().filter_map(row => row.cut_text("\tjump\t").1.map(note => "{note}"))
 }
 
 // The clock goes back five minutes after line `last_right`, and line `late` is `lag` seconds late.
@@ -375,15 +396,9 @@ test "nor does one that --match keeps" with scenarios {
   })
 }
 
-// Writes a log with an entry at each of these minutes past 02:00.
-fn write_quiet_log(minutes: [Int]) {
-  lines = minutes.map(at => "2026-10-25 0{2 + at / 60}:{(at % 60).zero_pad(2)}:00 ok\n")
-  write_file("c.log", lines.join(""))
-}
-
 test "a clock that's set back in a quiet log is noted" with scenarios {
   with_tool(() => {
-    write_quiet_log([20, 30, 40, 50, 0, 10, 20, 30, 40, 50, 60, 70])
+    write_log("c.log", [20, 30, 40, 50, 0, 10, 20, 30, 40, 50, 60, 70], unit: 1m)
     note = "c.log:5: the clock seems to have jumped back 50m0s"
     expect notes_in("c.log --jump 15m") == [note]
     expect notes_in("c.log").filter(each => not each.contains("forward 10m0s, or")) == [note]
@@ -392,7 +407,7 @@ test "a clock that's set back in a quiet log is noted" with scenarios {
 
 test "buffered entries in a quiet log aren't" with scenarios {
   with_tool(() => {
-    write_quiet_log([0, 10, 20, 30, 40, 50, 1, 2, 60, 70, 80, 90])
+    write_log("c.log", [0, 10, 20, 30, 40, 50, 1, 2, 60, 70, 80, 90], unit: 1m)
     expect notes_in("c.log --jump 15m") == []
   })
 }
@@ -478,17 +493,6 @@ test "a shift that's finer than a nanosecond is refused" with scenarios {
     shift = each("0.0000000015s", "0.5ns", "-1.0000000001s")
     expect run_command("api --clock api={shift}")
       == misuse("--clock api={shift}: a shift has to be a whole number of nanoseconds")
-  })
-}
-
-// Returns each line of the timeline as its time of day and its source, as in "10:00:01.5 api:2".
-fn times_and_sources(arguments: Str) -> List<Text> {
-  ran = run_command(arguments)
-  expect ran.exit_code == 0
-  ran.stdout.lines().map(row => {
-    [stamp, source, ..] = row.split('\t').list() else panic("a row has three fields")
-    expect stamp.starts_with("2027-01-06T")
-    "{stamp[11..19]}{stamp[19..29].trim_end_chars("0").trim_suffix(".")} {source}"
   })
 }
 
@@ -656,18 +660,11 @@ test "a log with no year covers twelve months, from the one before its first" wi
   })
 }
 
-// Returns the time that each line of the timeline begins with, to the second.
-fn times_in(arguments: Str) -> List<Text> {
-  ran = run_command(arguments)
-  expect ran.exit_code == 0
-  ran.stdout.lines().filter(row => row.contains("Z\t")).map(row => "{row[..19]}")
-}
-
 test "a correction never changes which year is chosen" with scenarios {
   with_tool(() => {
     write_file("a", "Jan 31 23:00:00 a\nDec 31 12:00:00 b\n")
-    expect times_in("a --format a=syslog --year a=2027 --clock a=2h")
-      == ["2026-12-31T14:00:00", "2027-02-01T01:00:00"]
+    expect times_and_sources("a --format a=syslog --year a=2027 --clock a=2h")
+      == ["2026-12-31T14:00:00 a:2", "2027-02-01T01:00:00 a:1"]
   })
 }
 
@@ -675,8 +672,13 @@ test "a month outside the years 0000 to 9999 begins no entry" with scenarios {
   with_tool(() => {
     write_file("a", "Jan  1 00:00:00\nDec 31 23:59:59\n")
     write_file("b", "Dec 31 23:59:59\nJan  1 00:00:00\n")
-    expect times_in("a b --format a=syslog --year a=0000 --format b=syslog --year b=9999")
-      == ["0000-01-01T00:00:00", "9999-12-31T23:59:59"]
+    expect times_and_sources("a b --format a=syslog --year a=0000 --format b=syslog --year b=9999")
+      == [
+        "0000-01-01T00:00:00 a:1",
+        "Dec 31 23:59:59",
+        "9999-12-31T23:59:59 b:1",
+        "Jan  1 00:00:00",
+      ]
   })
 }
 
@@ -867,16 +869,15 @@ test "an unknown zone is named" with scenarios {
 test "a zone that takes a time out of range leaves it in the heading" with scenarios {
   with_tool(() => {
     write_file("a", "0000-01-01 00:00:00\n0000-01-01 00:00:00 -03\n0000-01-01 13:00:00\n")
-    expect times_in("a --zone a=Etc/GMT-9")
-      == ["0000-01-01T03:00:00", "0000-01-01T03:00:00", "0000-01-01T04:00:00"]
+    expect times_and_sources("a --zone a=Etc/GMT-9")
+      == ["0000-01-01T03:00:00 a:1", "0000-01-01T03:00:00 a:2", "0000-01-01T04:00:00 a:3"]
   })
 }
 
 // This knows the true times, and nothing of how years and readings are chosen.
 test "a log in true order gets its true times, and spills nothing" (seed: u16, bits: BlockBits)
     with scenarios {
-  grain = Grain { cores: 1 + seed % 4, block_bytes: 1 << bits }
-  scenarios.run(() => straighten(grain), autostart: false, () => {
+  with_drawn_grain(seed, bits, () => {
     var rng = random.new(seed)
     name =
       ["Europe/Berlin", "America/Havana", "Australia/Lord_Howe", "Antarctica/Troll"][rng.below(4)]
@@ -906,8 +907,8 @@ test "a log in true order gets its true times, and spills nothing" (seed: u16, b
 test "the clocks may change in the middle of a minute" with scenarios {
   with_tool(() => {
     write_file("a", [30, 29, 31].map(second => "1972-01-07 00:44:{second} x\n").join(""))
-    expect times_in("a --jump 1h --zone a=Africa/Monrovia")
-      == ["1972-01-07T00:44:30", "1972-01-07T00:44:31", "1972-01-07T01:28:59"]
+    expect times_and_sources("a --jump 1h --zone a=Africa/Monrovia")
+      == ["1972-01-07T00:44:30 a:1", "1972-01-07T00:44:31 a:3", "1972-01-07T01:28:59 a:2"]
   })
 }
 
