@@ -39,7 +39,7 @@ test "a straggler doesn't hide a jump" {
   expect jumps_in([300, 301, 1, 2, 602, 603]) == [(5, 301)]
 }
 
-test "nor do two side by side, once a clock that was set back is nearly or fully caught up" {
+test "two stragglers side by side don't hide a clock that was set back and has about caught up" {
   steady = List.filled_by(900, i => i - 300 * Int(i > 300))
   (at, first, second) = each((590, 100, 110), (800, 290, 300), (800, 100, 290))
   expect jumps_in(steady[..at] + [first, second] + steady[at..]) == [(302, -299)]
@@ -61,7 +61,7 @@ test "a jump of years doesn't make a busy log seem quiet" {
   expect jumps_in(steady + List.filled_by(40, i => years + i * 10)) == [(12, years + 1)]
 }
 
-test "nor does shuffling it" {
+test "shuffling a busy log doesn't make it seem quiet" {
   expect jumps_in(List.filled_by(7200, i => i * 4451 % 7200)).size < 72
 }
 

@@ -100,7 +100,7 @@ test "cores that run at the same time write the same timeline" with scenarios {
   })
 }
 
-test "cores that run at the same time keep the same entries" with scenarios {
+test "cores that run at the same time keep the same entries for --match" with scenarios {
   with_busy_cores(() => {
     write_log("api", [3, 2, 5, 9, 6, 7, 8, 1])
     write_log("db", [2, 4, 4, 6])
@@ -120,7 +120,7 @@ test "cores that run at the same time keep the same entries" with scenarios {
   })
 }
 
-test "--out is all or nothing on several cores too" with scenarios {
+test "--out is all or nothing on several cores" with scenarios {
   with_busy_cores(() => {
     write_log("api", [2, 1, 3, 4])
     write_file("timeline", "old\n")
@@ -383,7 +383,8 @@ test "one late entry doesn't erase the note for a clock that was set back" with 
   })
 }
 
-test "nor does one that --match keeps" with scenarios {
+test "a late entry that --match keeps doesn't erase the note for a clock that was set back"
+    with scenarios {
   with_tool(() => {
     (count, late, lag, entry) = each(
       (120, 79, 180, "2027-01-15T07:58:35.000000000Z\tj.log:79\t1799999915 late\n"),
@@ -405,7 +406,7 @@ test "a clock that's set back in a quiet log is noted" with scenarios {
   })
 }
 
-test "buffered entries in a quiet log aren't" with scenarios {
+test "buffered entries in a quiet log aren't noted as jumps" with scenarios {
   with_tool(() => {
     write_log("c.log", [0, 10, 20, 30, 40, 50, 1, 2, 60, 70, 80, 90], unit: 1m)
     expect notes_in("c.log --jump 15m") == []
@@ -795,7 +796,8 @@ test "a repeated time takes the reading that's nearer to the last one" with scen
   })
 }
 
-test "a tie takes the later reading, and other times and corrections play no part" with scenarios {
+test "a repeated time's tie takes the later reading, whatever other times and corrections do"
+    with scenarios {
   with_tool(() => {
     write_file(
       "cron",
@@ -949,7 +951,7 @@ test "--match keeps the lines that have its text, with their times and sources" 
   })
 }
 
-test "a line that has any of several texts is written once" with scenarios {
+test "a line that has any of several --match texts is written once" with scenarios {
   with_tool(() => {
     write_requests()
     expected = """
@@ -989,7 +991,7 @@ test "--match searches the log's own bytes, and not what the timeline adds" with
   })
 }
 
-test "a TEXT may look like an option, or have spaces or a carriage return" with scenarios {
+test "a --match TEXT may look like an option, or have spaces or a carriage return" with scenarios {
   with_tool(() => {
     write_file("api", "2027-01-06T10:00:01Z ran --help\n2027-01-06T10:00:02Z a=b, c\r\n")
     expect times_and_sources("api --match --help") == ["10:00:01 api:1"]
@@ -1012,7 +1014,7 @@ test "a multiline entry is kept whole if any of its lines matches" with scenario
   })
 }
 
-test "a jump is noted even if its entry is left out" with scenarios {
+test "a jump is noted even if --match leaves out its entry" with scenarios {
   with_tool(() => {
     write_file(
       "db.log",
@@ -1034,7 +1036,7 @@ test "a jump is noted even if its entry is left out" with scenarios {
   })
 }
 
-test "the lines that are left out still decide how a repeated time is read" with scenarios {
+test "the lines that --match leaves out still decide how a repeated time is read" with scenarios {
   with_tool(() => {
     write_file(
       "syslog",
@@ -1057,7 +1059,7 @@ test "the lines that are left out still decide how a repeated time is read" with
   })
 }
 
-test "finding nothing isn't an error, and --out is still written" with scenarios {
+test "a --match that finds nothing isn't an error, and --out is still written" with scenarios {
   with_tool(() => {
     write_requests()
     write_file("timeline", "old\n")
@@ -1082,7 +1084,7 @@ test "--measure describes the whole log, whatever matches" with scenarios {
   })
 }
 
-test "a TEXT that's empty or has a newline is refused" with scenarios {
+test "a --match TEXT that's empty or has a newline is refused" with scenarios {
   with_tool(() => {
     write_requests()
     others = each("", "--match req", "--measure", "missing.log")

@@ -5,7 +5,7 @@ fn shift_of(whole: Duration) -> Shift { Shift { micros: whole.micros() } }
 
 const names: List<Text> = ["api", "host=a:1-2"]
 
-test "the forms of --clock" {
+test "--clock takes a whole log or a range of lines, whatever is in the log's name" {
   expect parse_clock("api=-1.5s", names) == (0, Correction { shift: shift_of(-1500ms) })
   expect parse_clock("api:7-=+1h", names)
     == (0, Correction { lines: Lines { first: 7 }, shift: shift_of(1h) })

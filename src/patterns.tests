@@ -15,7 +15,7 @@ test mistake {
   "%%"                        => :wrong_fields
 }
 
-test "each field is needed just once, but the year may be left out" {
+test "a pattern needs each field just once, but may leave out the year" {
   field = each("%Y", "%m", "%d", "%H", "%M", "%S")
   whole = "%Y-%m-%d %H:%M:%S"
   expect mistake("{whole} {field}") == :wrong_fields

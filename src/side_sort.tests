@@ -13,7 +13,7 @@ fn sort(unsorted: [Entry], budget: Size) -> List<Entry> {
   sorted
 }
 
-test "it sorts, whatever its budget" (times: List<u8>, budget: u16) {
+test "the side sort sorts, whatever its budget" (times: List<u8>, budget: u16) {
   unsorted = entries_at(times)
   expect sort(unsorted, budget) == unsorted.sorted_by(entry => entry.key.time.micros)
 }
@@ -46,7 +46,7 @@ test "heavy entries are merged only as many at a time as the budget has room for
   expect sorted == unsorted.sorted_by(entry => entry.key.time.micros)
 }
 
-test "it needs the disk only once it's over budget" {
+test "the side sort needs the disk only once it's over budget" {
   Fs.free_bytes = 0
   expect sort(entries_at([3, 2, 1]), 1000).size == 3
   expect sort(entries_at([3, 2, 1]), 100) fails io.Error { reason: :full, .. }

@@ -44,7 +44,9 @@ type Seconds = Int where -60_000_000_000 <= it <= 250_000_000_000
 type ZoneMinutes = Int where -1439 <= it <= 1439
 
 // One parser reads them all, so that a stale minute would show.
-test "it agrees with the standard library" (stamps: List<(Seconds, Fraction, ZoneMinutes)>) {
+test "the parser reads an iso time as the standard library does" (
+  stamps: List<(Seconds, Fraction, ZoneMinutes)>,
+) {
   var parser = Parser.new()
   for (seconds, fraction, zone) in stamps {
     local = time.format_ms(Moment.from_seconds(seconds))

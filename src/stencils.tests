@@ -58,7 +58,7 @@ fn by_pattern(pattern: Str, marker: Str = "") -> Layout {
   Layout { format, marker, year: 2027 }
 }
 
-test "that's so for a pattern too" {
+test "whatever matches a stencil for a usual --format pattern is parsed as the stencil says" {
   (pattern, marker, line) = each(
     ("%b %d %H:%M:%S", "", "Jan  6 06:14:42 web1\n"),
     ("%b %d %H:%M:%S", "", "[Aug 16 06:14:42,5]\n"),
@@ -79,7 +79,7 @@ test "that's so for a pattern too" {
 }
 
 // Two bytes together may fool a stencil where neither would alone, so this changes all that it can.
-test "that's so for any pattern, and any bytes that match" (seed: u32) {
+test "a stencil for any pattern agrees with the parser, however many bytes change" (seed: u32) {
   var rng = random.new(seed)
   odd_bytes = "0159.,[ \nA\u{feff}".bytes
   var parts: List<(Text, Text)> = [("%m", "01"), ("%H", "06"), ("%M", "14")]
@@ -119,7 +119,7 @@ test "an unusual timestamp makes no stencil" {
   expect learn(line, Layout {}, Precedent {}, time) is none
 }
 
-test "nor does one that a pattern reads" {
+test "an unusual timestamp that a pattern reads makes no stencil" {
   (pattern, line) = each(
     ("%b %d %H:%M:%S", "Dec 31 23:59:60 up\n"),
     ("%b %d %H:%M:%S", "Dec 31 23:59:59"),

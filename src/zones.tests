@@ -32,7 +32,7 @@ test in_utc {
   "Pacific/Apia", "2011-12-30", "00:00 23:59"                    => "10:00 09:59"
 }
 
-test "a tie is judged to the nanosecond" {
+test "a tie between two readings is judged to the nanosecond" {
   half_past_two = 1_792_895_400
   (fraction, reading) = each((4, Reading.earlier), (5, Reading.later), (6, Reading.later))
   var reader = reader_for("Europe/Berlin")
@@ -101,7 +101,12 @@ type Back = Int where -200 <= it <= 200
 type Near = Int where -300 <= it <= 300
 type Second = Int where 0 <= it < 60
 
-test "a choice that holds all minute does" (back: Back, late: Second, near: Near, is_later: Bool) {
+test "a choice that's said to hold all minute gives the rest of it the same offset" (
+  back: Back,
+  late: Second,
+  near: Near,
+  is_later: Bool,
+) {
   noon = day / 2
   offsets = [0, -back].map(seconds => zone.Offset { seconds, name: "odd" })
   rules = Zone.from_changes(offsets[0], [(Moment.from_seconds(noon + late), offsets[1])])
