@@ -1,6 +1,6 @@
 #!/usr/bin/env python3
 """Checks that thousands of corrections take the built program, $PROGRAM, about as long as one."""
-import os
+from usage import usage_of
 
 COUNT = 1_000_000
 STEPS = 5000
@@ -37,16 +37,9 @@ CORRECTIONS = {
 
 def seconds(notation, clocks):
     """The least processor time of three runs."""
-    command = [os.environ["PROGRAM"], "-q", "log", f"--format=log={notation}"]
-    command += [f"--clock=log:{clock}" for clock in clocks]
-    discard = (os.POSIX_SPAWN_OPEN, 1, os.devnull, os.O_WRONLY, 0)
-    times = []
-    for _ in range(3):
-        child = os.posix_spawn(command[0], command, os.environ, file_actions=[discard])
-        _, status, usage = os.wait4(child, 0)
-        assert status == 0, f"the program ended with {status}"
-        times.append(usage.ru_utime + usage.ru_stime)
-    return min(times)
+    arguments = ["log", f"--format=log={notation}", *(f"--clock=log:{clock}" for clock in clocks)]
+    runs = [usage_of(arguments) for _ in range(3)]
+    return min(usage.ru_utime + usage.ru_stime for usage in runs)
 
 
 failures = []

@@ -2,6 +2,8 @@
 import os
 import sys
 
+from usage import usage_of
+
 MB = 1 << 20
 
 # What the program may take beyond --memory.
@@ -26,13 +28,7 @@ failures = []
 def peak_memory(memory, cores, options):
     """A child's peak starts at its parent's size, so this script must stay small."""
     os.sched_setaffinity(0, cores)
-    command = [os.environ["PROGRAM"], "log", "-q", *options, "-m", str(memory)]
-    discard = (os.POSIX_SPAWN_OPEN, 1, os.devnull, os.O_WRONLY, 0)
-    environment = {**os.environ, "TMPDIR": os.getcwd()}
-    child = os.posix_spawn(command[0], command, environment, file_actions=[discard])
-    _, status, usage = os.wait4(child, 0)
-    assert status == 0, f"{command} ended with {status}"
-    return usage.ru_maxrss * 1024
+    return usage_of(["log", "-m", str(memory), *options]).ru_maxrss * 1024
 
 
 def write_log(entries, name="log"):
