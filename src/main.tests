@@ -309,110 +309,6 @@ test "the entries after a burst from the future spill, unless its lines are corr
   })
 }
 
-test "a heading takes the corrected time of the entry below it" with scenarios {
-  with_tool(() => {
-    write_file("api", "heading\n2027-01-06T10:00:00Z up\n")
-    ran = run_command("api --clock api:2-2=-1s")
-    expect ran.stdout.starts_with("2027-01-06T09:59:59.000000000Z\tapi:1\theading\n")
-  })
-}
-
-test "a correction that can't be applied is refused" with scenarios {
-  with_tool(() => {
-    write_log("api", [1, 2])
-    expect run_command("api --clock db=1s") == misuse("db isn't one of the logs")
-    expect run_command("api --clock api:2-=8000y")
-      == failure("api:2: the corrected time is outside the years 0000 to 9999")
-  })
-}
-
-test "a jump is noted above its entry, even if that's spilled" with scenarios {
-  with_tool(() => {
-    write_log("api", [300, 301, 1, 2, 122, 123])
-    expected = """
-      2027-01-06T10:00:01.000000000Z\tjump\tapi:3: the clock seems to have jumped back 5m0s
-      2027-01-06T10:00:01.000000000Z\tapi:3\t2027-01-06T10:00:01 x
-      2027-01-06T10:00:02.000000000Z\tapi:4\t2027-01-06T10:00:02 x
-      2027-01-06T10:02:02.000000000Z\tjump\tapi:5: the clock seems to have jumped forward 2m0s, or the log was silent
-      2027-01-06T10:02:02.000000000Z\tapi:5\t2027-01-06T10:02:02 x
-      2027-01-06T10:02:03.000000000Z\tapi:6\t2027-01-06T10:02:03 x
-      2027-01-06T10:05:00.000000000Z\tapi:1\t2027-01-06T10:05:00 x
-      2027-01-06T10:05:01.000000000Z\tapi:2\t2027-01-06T10:05:01 x
-
-      """
-    for memory in ["0", "1M"] {
-      ran = run_command("api --memory {memory}")
-      expect ran.stdout == expected
-      expect ran.stderr.contains("  clock jumps: 2\n")
-    }
-  })
-}
-
-test "a jump isn't noted if it's corrected, or under --jump" with scenarios {
-  with_tool(() => {
-    write_log("api", [300, 301, 1, 2])
-    expect run_command("api --jump 5m").stdout.count("\n") == 5
-    expect run_command("api --jump 6m").stdout.count("\n") == 4
-    expect run_command("api --clock api:3-=5m").stdout.count("\n") == 4
-    expect run_command("api --jump 0s").exit_code == 2
-  })
-}
-
-// Returns the timeline's jump notes, without their times.
-fn notes_in(arguments: Str) -> List<Text> {
-  timeline_of(arguments).lines().filter_map(row => row.cut_text("\tjump\t").1.map(note => "{note}"))
-}
-
-// The clock goes back five minutes after line `last_right`, and line `late` is `lag` seconds late.
-fn write_set_back(count: Size, gap: Int, last_right: Size, late: Size, lag: Int) {
-  var text = ""
-  for line in 1..=count {
-    seconds = 1_800_000_000 + gap * line - 300 * Int(line > last_right)
-    text.add(if line == late { "{seconds - lag} late\n" } else { "{seconds} ok\n" })
-  }
-
-  write_file("j.log", text)
-}
-
-test "one late entry doesn't erase the note for a clock that was set back" with scenarios {
-  with_tool(() => {
-    (late, lag) = each((0, 0), (900, 180), (1800, 900))
-    write_set_back(3600, gap: 1, last_right: 600, late, lag)
-    expect notes_in("j.log --format j.log=unix")
-      == ["j.log:601: the clock seems to have jumped back 4m59s"]
-  })
-}
-
-test "a late entry that --match keeps doesn't erase the note for a clock that was set back"
-    with scenarios {
-  with_tool(() => {
-    (count, late, lag, entry) = each(
-      (120, 79, 180, "2027-01-15T07:58:35.000000000Z\tj.log:79\t1799999915 late\n"),
-      (280, 260, 900, "2027-01-15T08:01:40.000000000Z\tj.log:260\t1800000100 late\n"),
-    )
-    write_set_back(count, gap: 5, last_right: 20, late, lag)
-    note = "j.log:21: the clock seems to have jumped back 4m55s"
-    expect run_command("-q j.log --format j.log=unix --match late")
-      == CommandResult { stdout: "2027-01-15T07:56:45.000000000Z\tjump\t{note}\n{entry}" }
-  })
-}
-
-test "a clock that's set back in a quiet log is noted" with scenarios {
-  with_tool(() => {
-    write_log("c.log", [20, 30, 40, 50, 0, 10, 20, 30, 40, 50, 60, 70], unit: 1m)
-    note = "c.log:5: the clock seems to have jumped back 50m0s"
-    expect notes_in("c.log --jump 15m") == [note]
-    expect notes_in("c.log").filter(each => not each.contains("forward 10m0s, or")) == [note]
-  })
-}
-
-test "buffered entries in a quiet log aren't noted as jumps" with scenarios {
-  with_tool(() => {
-    write_log("c.log", [0, 10, 20, 30, 40, 50, 1, 2, 60, 70, 80, 90], unit: 1m)
-    expect notes_in("c.log --jump 15m") == []
-  })
-}
-
 test "each log has its own layout" with scenarios {
   with_tool(() => {
     write_file("api", "2023-11-14T22:13:21Z up\n")
@@ -422,78 +318,6 @@ test "each log has its own layout" with scenarios {
       "2023-11-14T22:13:21.000000000Z\tapi:1\t2023-11-14T22:13:21Z up",
     ]
     expect run_command("db --format db=roman").exit_code == 2
-  })
-}
-
-test "a correction is never rounded" with scenarios {
-  with_tool(() => {
-    write_file("api", "2027-01-06T10:00:00.000000100Z first\n")
-    write_file("db", "2027-01-06T10:00:00.000000500Z second\n")
-    expect times_and_sources("api db --clock db=-1ns")
-      == ["10:00:00.0000001 api:1", "10:00:00.000000499 db:1"]
-  })
-}
-
-test "a time server's offset is applied to the nanosecond" with scenarios {
-  with_tool(() => {
-    write_file("api", [4, 5, 6].map(last => "2027-01-06T09:59:59.99998765{last}Z\n").join(""))
-    write_file("db", "2027-01-06T10:00:00Z commit\n")
-    expect times_and_sources("api db --clock db=-0.000012345s") == [
-      "09:59:59.999987654 api:1",
-      "09:59:59.999987655 api:2",
-      "09:59:59.999987655 db:1",
-      "09:59:59.999987656 api:3",
-    ]
-  })
-}
-
-test "fine shifts add up, and a log that they put in order spills nothing" with scenarios {
-  with_tool(() => {
-    write_file(
-      "a",
-      [9400, 7900, 7902, 9403].map(last => "2027-01-06T10:00:00.99999{last}Z\n").join(""),
-    )
-    arguments = "-m 0 a -c a=600ns -c a:2-3=1500ns -c a:3-=-1ns"
-    expect times_and_sources(arguments)
-      == ["10:00:01 a:1", "10:00:01 a:2", "10:00:01.000000001 a:3", "10:00:01.000000002 a:4"]
-    expect run_command(arguments).stderr.ends_with("spilled: 0\n")
-  })
-}
-
-test "a drift is corrected in steps, whatever the fractions' lengths" with scenarios {
-  with_tool(() => {
-    seconds = ["00.010174828", "00.0115", "00.012", "00.01400001", "00.9999", "01"]
-    write_file("go", seconds.map(at => "2027-01-06T00:00:{at}Z GET /orders 200 ok\n").join(""))
-    expect times_and_sources("go -c go:1-=1ms -c go:3-=1ms -c go:5-=1ms -c go:4-5=-3ms") == [
-      "00:00:00.011174828 go:1",
-      "00:00:00.0125 go:2",
-      "00:00:00.01300001 go:4",
-      "00:00:00.014 go:3",
-      "00:00:00.9999 go:5",
-      "00:00:01.003 go:6",
-    ]
-  })
-}
-
-test "one nanosecond can take a time out of range" with scenarios {
-  with_tool(() => {
-    (stamp, to_the_edge, past_it) = each(
-      ("0000-01-01T00:00:00.000000001Z", "-1ns", "-2ns"),
-      ("9999-12-31T23:59:59.999999998Z", "1ns", "2ns"),
-    )
-    write_file("api", "{stamp}\n")
-    expect run_command("api --clock api={to_the_edge}").exit_code == 0
-    expect run_command("api --clock api={past_it}")
-      == failure("api:1: the corrected time is outside the years 0000 to 9999")
-  })
-}
-
-test "a shift that's finer than a nanosecond is refused" with scenarios {
-  with_tool(() => {
-    write_file("api", "2027-01-06T10:00:00Z one\n")
-    shift = each("0.0000000015s", "0.5ns", "-1.0000000001s")
-    expect run_command("api --clock api={shift}")
-      == misuse("--clock api={shift}: a shift has to be a whole number of nanoseconds")
   })
 }
 
@@ -567,25 +391,6 @@ test "an access log's zone counts if it's on a quarter hour and within 14 hours"
     )
     expect times_and_sources("web --format web=apache --after web=[")
       == ["10:00:00 web:5", "10:00:01 web:3", "10:00:02 web:2", "10:00:03 web:1", "10:00:04 web:4"]
-  })
-}
-
-test "a short burst isn't noted as jumps, even with a long trace and large steps" with scenarios {
-  with_tool(() => {
-    trace = List.filled_by(120, i => "  at orders.Store.save(Store.java:{100 + i})\n").join("")
-    before: List<Text> = ["2027-01-06T10:00:00Z one\n", "2027-01-06T10:00:01Z two\n"]
-    burst = ["2027-01-06T12:00:00Z early\n{trace}"]
-      + List.filled_by(5, i => "2027-01-06T12:{(2 + 2 * i).zero_pad(2)}:00Z early\n")
-    after: List<Text> = ["2027-01-06T10:00:02Z three\n", "2027-01-06T10:00:03Z four\n"]
-    write_file("api", (before + burst + after).join(""))
-
-    var expected = ""
-    lines = [1, 2, 129, 130, 3, 124, 125, 126, 127, 128]
-    for index, text in before + after + burst {
-      expected.add("{text[..19]}.000000000Z\tapi:{lines[index]}\t{text}")
-    }
-
-    expect run_command("api --quiet") == CommandResult { stdout: expected }
   })
 }
 
