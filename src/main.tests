@@ -1,8 +1,9 @@
-// These tests run the real main on a simulated machine.
+// These tests run the real main on a simulated machine, and are about the timeline as a whole.
+// Those in src/command/ take one subject each, and share the helpers at the top of this file.
 import random
 import shlex
 import time
-import server/scenarios { CommandResult, check_all_or_nothing, read_file, run_command, write_file }
+import server/scenarios { CommandResult, read_file, run_command, write_file }
 import ./entries { Entry }
 import ./incidents
 import ./plain
@@ -59,31 +60,6 @@ test "an entry has its time, its source and all of its lines" with scenarios {
   })
 }
 
-test "a log that can't be used is named" with scenarios {
-  with_tool(() => {
-    write_file("prose", "no times here\n")
-    expect run_command("gone") == failure("gone: no such file or folder")
-    expect run_command("prose") == failure("prose: no line has a timestamp in the expected format")
-  })
-}
-
-test "a log is never overwritten, or taken twice" with scenarios {
-  with_tool(() => {
-    write_file("api", "2027-01-06T10:00:00Z up\n")
-    expect run_command("api -o ./api") == misuse("--out would overwrite api")
-    expect run_command("api ./api") == misuse("api and ./api are the same log")
-    expect read_file("api") == "2027-01-06T10:00:00Z up\n"
-  })
-}
-
-test "whatever fails, --out has the old timeline or all of the new one" with scenarios {
-  with_tool(() => {
-    write_file("api", "2027-01-06T10:00:01Z second\n2027-01-06T10:00:00Z first\n")
-    write_file("timeline", "old\n")
-    check_all_or_nothing("api --memory 0 --out timeline")
-  })
-}
-
 test "cores that run at the same time write the same timeline" with scenarios {
   with_busy_cores(() => {
     write_log("api", [3, 2, 5, 9, 6, 7, 8, 1])
@@ -116,24 +92,6 @@ test "cores that run at the same time keep the same entries for --match" with sc
     })
 
     expect read_file("timeline") == expected
-  })
-}
-
-test "--out is all or nothing on several cores" with scenarios {
-  with_busy_cores(() => {
-    write_log("api", [2, 1, 3, 4])
-    write_file("timeline", "old\n")
-    check_all_or_nothing("api --out timeline")
-  })
-}
-
-test "empty logs make an empty timeline" with scenarios {
-  with_tool(() => {
-    write_file("api", "")
-    write_file("timeline", "old\n")
-    expect run_command("api --quiet") == CommandResult {}
-    expect run_command("api --quiet --out timeline") == CommandResult {}
-    expect read_file("timeline") == ""
   })
 }
 
@@ -221,89 +179,5 @@ test "the timeline and the report are the plain version's" (seed: u16, bits: Blo
       stdout: plain.timeline(names, all.flatten(), texts).into_text_lossy(),
       stderr: description,
     }
-  })
-}
-
-test "--measure describes each log, and writes no timeline" with scenarios {
-  with_tool(() => {
-    write_log("api", [10, 12, 11] + List.filled(20, 30) + [5])
-    write_log("db", [1])
-    expected = """
-      api: 24 entries, 2 out of order
-        worst lag: 25s, at line 24
-        straying up to 150 B: 1
-        straying up to 3.4 KiB: 1
-        window: 3.4 KiB
-      db: 1 entry, in order
-        window: 0 B
-
-      """
-    expect run_command("--measure api db") == CommandResult { stdout: expected }
-    expect run_command("--measure api --out timeline").exit_code == 2
-  })
-}
-
-test "the worst lag is measured to the nanosecond" with scenarios {
-  with_tool(() => {
-    write_file("api", [900, 800, 100].map(nanos => "2027-01-06T10:00:00.000000{nanos}Z\n").join(""))
-    expect run_command("--measure api").stdout.contains("  worst lag: 800ns, at line 3\n")
-  })
-}
-
-// This shares no arithmetic with the program, as the plain version does.
-test "the worst lag is the furthest that an entry is behind one above it" (
-  offsets: List<u16>,
-  is_coarse: Bool,
-) with scenarios {
-  with_tool(() => {
-    times = offsets.map(
-      offset => 1_799_229_590_000_000_000 + if is_coarse { Int(offset) << 40 } else { offset }
-    )
-    write_file("api", times.map(nanos => "{nanos}\n").join(""))
-    lags = List.filled_by(times.size, at => (times[..at].max() else times[at]) - times[at])
-    report = run_command("--measure api --format api=unix").stdout
-    if lags.max() is some(ns) and ns > 0 and lags.find(ns) is some(at) {
-      expect report.contains("  worst lag: {time.NanoDuration { ns }}, at line {at + 1}\n")
-    } else {
-      expect report.contains(", in order\n")
-    }
-  })
-}
-
-test "an ordered log spills nothing, even with no memory and no disk" (seconds: List<Second>)
-    with scenarios {
-  with_tool(() => {
-    write_log("api", seconds.sorted())
-    scenarios.main_host().edit_disk((edit disk) => { disk.free_bytes = 0 })
-    ran = run_command("api --memory 0")
-    expect ran.exit_code == 0 and ran.stdout.count("\n") == seconds.size
-    expect ran.stderr.ends_with("in order\n  window: 0 B\n  spilled: 0\n")
-  })
-}
-
-test "local disorder is repaired, and only the very late entry is spilled" with scenarios {
-  with_tool(() => {
-    swapped_pairs = List.filled_by(200, i => (i ^ 1) + 1)
-    write_log("api", swapped_pairs + [0])
-    ran = run_command("api --memory 4K")
-    expect ran.stderr.ends_with("  window: 150 B\n  spilled: 1\n")
-    expect ran.stdout.starts_with("2027-01-06T10:00:00.000000000Z\tapi:201\t")
-  })
-}
-
-test "a log that's ordered only once it's corrected spills nothing" with scenarios {
-  with_tool(() => {
-    write_log("api", [30, 31, 2, 3])
-    expect run_command("api --memory 0").stderr.ends_with("spilled: 2\n")
-    expect run_command("api --memory 0 --clock api:3-=30s").stderr.ends_with("spilled: 0\n")
-  })
-}
-
-test "the entries after a burst from the future spill, unless its lines are corrected"
-    with scenarios {
-  with_tool(() => {
-    write_log("api", [1, 2] + List.filled(10, 3003) + List.filled(30, 4))
-    expect run_command("api --memory 1K").stderr.ends_with("spilled: 30\n")
-    expect run_command("api --memory 1K --clock api:3-12=-50m").stderr.ends_with("spilled: 0\n")
   })
 }
