@@ -60,6 +60,22 @@ test "an entry has its time, its source and all of its lines" with scenarios {
   })
 }
 
+test "ties go by log and line, and headings and line endings are kept" with scenarios {
+  with_tool(() => {
+    failed = "2027-01-06T10:00:02Z failed\r\n  at save\r\n\r\n"
+    write_file("web.log", "# started\r\n{failed}2027-01-06T10:00:01Z late\r\n")
+    write_file("api.log", "2027-01-06T11:00:01+01:00 tie\n2027-01-06T10:00:02Z no newline")
+    expected = [
+      "2027-01-06T10:00:01.000000000Z\tweb.log:5\t2027-01-06T10:00:01Z late\r\n",
+      "2027-01-06T10:00:01.000000000Z\tapi.log:1\t2027-01-06T11:00:01+01:00 tie\n",
+      "2027-01-06T10:00:02.000000000Z\tweb.log:1\t# started\r\n",
+      "2027-01-06T10:00:02.000000000Z\tweb.log:2\t{failed}",
+      "2027-01-06T10:00:02.000000000Z\tapi.log:2\t2027-01-06T10:00:02Z no newline\n",
+    ]
+    expect run_command("-q web.log api.log") == CommandResult { stdout: expected.join("") }
+  })
+}
+
 test "cores that run at the same time write the same timeline" with scenarios {
   with_busy_cores(() => {
     write_log("api", [3, 2, 5, 9, 6, 7, 8, 1])

@@ -52,6 +52,14 @@ test "a drift is corrected in steps, whatever the fractions' lengths" with scena
   })
 }
 
+test "a shift of 1y is 365 days, and a range past a log's end does nothing" with scenarios {
+  with_tool(() => {
+    write_file("a.log", "2027-06-01 00:00:00 a\n")
+    expect times_and_sources("a.log -c a.log=1y -c a.log:900-=1h")
+      == ["2028-05-31T00:00:00 a.log:1"]
+  })
+}
+
 test "a heading takes the corrected time of the entry below it" with scenarios {
   with_tool(() => {
     write_file("api", "heading\n2027-01-06T10:00:00Z up\n")

@@ -22,6 +22,22 @@ test "--measure describes each log, and writes no timeline" with scenarios {
   })
 }
 
+test "--measure counts a log's jumps, and describes an empty log" with scenarios {
+  with_tool(() => {
+    write_log("db.log", [0, 1, 3600, 3601])
+    write_file("empty.log", "")
+    expected = """
+      db.log: 4 entries, in order
+        clock jumps: 1
+        window: 0 B
+      empty.log: 0 entries, in order
+        window: 0 B
+
+      """
+    expect run_command("--measure db.log empty.log") == CommandResult { stdout: expected }
+  })
+}
+
 test "the worst lag is measured to the nanosecond" with scenarios {
   with_tool(() => {
     write_file("api", [900, 800, 100].map(nanos => "2027-01-06T10:00:00.000000{nanos}Z\n").join(""))

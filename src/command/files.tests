@@ -10,6 +10,15 @@ test "a log that can't be used is named" with scenarios {
   })
 }
 
+test "one log in the wrong format stops the run before anything is written" with scenarios {
+  with_tool(() => {
+    write_file("a.log", "2027-01-06T10:00:00Z up\n")
+    write_file("syslog", "Jan  6 10:00:00 web1 up\n")
+    expect run_command("a.log syslog")
+      == failure("syslog: no line has a timestamp in the expected format")
+  })
+}
+
 test "a log is never overwritten, or taken twice" with scenarios {
   with_tool(() => {
     write_file("api", "2027-01-06T10:00:00Z up\n")
@@ -26,6 +35,20 @@ test "empty logs make an empty timeline" with scenarios {
     expect run_command("api --quiet") == CommandResult {}
     expect run_command("api --quiet --out timeline") == CommandResult {}
     expect read_file("timeline") == ""
+  })
+}
+
+test "a timeline that --out wrote can be read as a log" with scenarios {
+  with_tool(() => {
+    write_file("a.log", "2027-01-06T10:00:02Z b\n2027-01-06T10:00:01Z a\n")
+    expect run_command("-q a.log --out timeline") == CommandResult {}
+    (one, two) = ("2027-01-06T10:00:01.000000000Z", "2027-01-06T10:00:02.000000000Z")
+    expected = """
+      {one}\ttimeline:1\t{one}\ta.log:2\t2027-01-06T10:00:01Z a
+      {two}\ttimeline:2\t{two}\ta.log:1\t2027-01-06T10:00:02Z b
+
+      """
+    expect run_command("-q timeline") == CommandResult { stdout: expected }
   })
 }
 

@@ -14,6 +14,41 @@ test "each log has its own layout" with scenarios {
   })
 }
 
+test "a byte-order mark, a leap second and each length of unix time are read" with scenarios {
+  with_tool(() => {
+    write_file(
+      "a.log",
+      """
+        \u{feff}[2016/12/31 23:59:59,5] marked
+        2016-12-31 23:59:60.2 leap second
+        2017-01-01 00:00:00 new year
+
+        """,
+    )
+    write_file(
+      "u.log",
+      """
+        1483228799600 ms
+        1483228799400001 us
+        1483228800000000001 ns
+        148322880000 twelve digits
+
+        """,
+    )
+    expected = """
+      2016-12-31T23:59:59.400001000Z\tu.log:2\t1483228799400001 us
+      2016-12-31T23:59:59.500000000Z\ta.log:1\t\u{feff}[2016/12/31 23:59:59,5] marked
+      2016-12-31T23:59:59.600000000Z\tu.log:1\t1483228799600 ms
+      2016-12-31T23:59:59.999999999Z\ta.log:2\t2016-12-31 23:59:60.2 leap second
+      2017-01-01T00:00:00.000000000Z\ta.log:3\t2017-01-01 00:00:00 new year
+      2017-01-01T00:00:00.000000001Z\tu.log:3\t1483228800000000001 ns
+      148322880000 twelve digits
+
+      """
+    expect run_command("-q a.log u.log --format u.log=unix") == CommandResult { stdout: expected }
+  })
+}
+
 test "a format may be a pattern" with scenarios {
   with_tool(() => {
     write_file("web", "[Wed Jan 06 10:00:02.5 2027] timeout\n[Wed Jan  6 10:00:00 2027] refused\n")

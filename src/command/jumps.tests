@@ -1,6 +1,6 @@
 // Notes of clock jumps.
 import server/scenarios { CommandResult, run_command, write_file }
-import ../main { timeline_of, with_tool, write_log }
+import ../main { timeline_of, times_and_sources, with_tool, write_log }
 
 // Returns the timeline's jump notes, without their times.
 fn notes_in(arguments: Str) -> List<Text> {
@@ -86,6 +86,22 @@ test "buffered entries in a quiet log aren't noted as jumps" with scenarios {
   with_tool(() => {
     write_log("c.log", [0, 10, 20, 30, 40, 50, 1, 2, 60, 70, 80, 90], unit: 1m)
     expect notes_in("c.log --jump 15m") == []
+  })
+}
+
+test "a late first entry, a late last one and one from the future get no notes" with scenarios {
+  with_tool(() => {
+    write_log("a.log", [-3600, 0, 1, 2, 7200, 3, 4, -1800])
+    expect times_and_sources("a.log") == [
+      "09:00:00 a.log:1",
+      "09:30:00 a.log:8",
+      "10:00:00 a.log:2",
+      "10:00:01 a.log:3",
+      "10:00:02 a.log:4",
+      "10:00:03 a.log:6",
+      "10:00:04 a.log:7",
+      "12:00:00 a.log:5",
+    ]
   })
 }
 
