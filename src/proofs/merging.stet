@@ -97,15 +97,7 @@ proof fn moves_on(
     merge.leads(left) and every head in merge.heads.items() { not comes_first(head, top) }
   }
 
-  prove every each: Entry {
-    Int(each == top.entry) + merge.copies(each) == earlier.copies(each) + Int(next == each)
-  }
-
   prove every head in merge.heads.items() {
     earlier.heads.items().has(head) or (next == head.entry and head.stream == top.stream)
-  }
-
-  prove if earlier.leads(had) {
-    is_in_order(had[top.stream]) and is_in_order(left[top.stream])
   }
 }

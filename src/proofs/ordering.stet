@@ -7,9 +7,7 @@ proof fn splits_place(ticket: u64, number: Size, at: Size, span_bits: Bits, plac
   require span_bits <= place_bits, at < 1 << span_bits
   require low_bits(ticket, place_bits) == (number << span_bits) + at
   claim low_bits(ticket, place_bits) >> span_bits == number
-  claim low_bits(ticket, span_bits) == at by {
-    prove low_bits(ticket, span_bits) == low_bits(low_bits(ticket, place_bits), span_bits) by bits
-  }
+  claim low_bits(ticket, span_bits) == at
 }
 
 proof fn unpacks(time: u64, most: u64, place: u64, bits: Bits) {
@@ -117,7 +115,5 @@ proof fn settles_ties(order: Order, before: [u64], after: [u64], from: Int, to: 
 
   prove every j in from..after.size {
     every i in from..min(j, to) { order.key_of(after[i]).is_before(order.key_of(after[j])) }
-  } by {
-    if j < to {} else { compares_keys(order, after[i], after[j]) }
   }
 }
