@@ -22,10 +22,7 @@
 9. A lone late entry, well away from a jump, neither removes nor moves its note, and gets none itself.
 
 ## Other rules
-- An entry begins at a line with a timestamp, and takes in the lines after it that have none.
-- A correction is a fixed shift, so a clock that drifts has to be corrected in steps.
-- A timestamp may follow a `[` or a byte-order mark, and those may follow zero bytes. An indented or
-  impossible one begins no entry.
+- A timestamp may follow a `[` or a byte-order mark. An indented or impossible one begins no entry.
 - An `iso` time may have `/` for `-`, a space for `T` and a comma before its fraction. So digits that
   follow the seconds and a comma are a fraction, even in a CSV.
 - A pattern is matched from left to right, with no second try. So `%d` takes two digits if they're
@@ -42,9 +39,9 @@
   entry, but the log's short zones are still read.
 - A `unix` time has 10 digits, or 13, 16 or 19 for milliseconds, microseconds or nanoseconds.
 - Times are compared to the nanosecond, and a leap second counts as its minute's last instant.
-- A shift is any whole number of nanoseconds, up to about 36,000 years. A finer one exits with 2,
-  even if it's only a float's noise, as in `0.30000000000000004s`.
-- A correction that takes a time outside the years 0000 to 9999 is an error.
+- A shift may be up to about 36,000 years. One that's finer than a nanosecond exits with 2, even if
+  that's only a float's noise, as in `0.30000000000000004s`.
+- A correction that takes a time outside the years 0000 to 9999 is an error, and exits with 1.
 - The lines above a log's first timestamp are one entry, with that timestamp's corrected time.
 - The argument after `--match` is its TEXT, even if it starts with a dash or isn't UTF-8. A carriage
   return is a byte like any other.
@@ -66,5 +63,3 @@
 - In a log's usual gap, the gaps of `--jump` or more count for no more, on average, than the step or
   the stretch that's being judged. Each step back of `--jump` or more halves that allowance.
 - Steps and `--jump` are measured in whole microseconds.
-- A jump is only noted. Nothing is moved unless the analyst corrects it.
-- "Spilled" counts the entries that went to the side sort, whether or not it needed the disk.

@@ -1,10 +1,13 @@
 # straighten
-Merges huge logs that are almost in time order into one timeline, in little memory.
+When you look into an incident, you want the logs of all your machines in one timeline. But they're huge, their clocks disagree, and each is only almost in order, because some entries were written late. `straighten` corrects the clocks as you tell it to, puts the entries in order, and merges the logs, all in little memory. It also tells you how disordered each log was, and where a clock seems to have jumped.
+
+## Merging logs
+Run these from the top of the project. They build the program and merge two small logs, one of which has a clock that's two seconds fast.
 
     stet build -o tmp/straighten
     tmp/straighten examples/api.log examples/db.log --clock examples/db.log=-2s
 
-Each entry is written as its corrected time in UTC, its source and its original text, with tabs between them. A place where a clock seems to have jumped has a line of its own.
+The timeline goes to standard output.
 
     2027-01-06T10:00:00.000000000Z	examples/db.log:1	2027-01-06 10:00:02 connected
     2027-01-06T10:00:01.000000000Z	examples/api.log:1	2027-01-06T10:00:01Z request 1
@@ -15,6 +18,8 @@ Each entry is written as its corrected time in UTC, its source and its original 
     2027-01-06T11:00:05.000000000Z	jump	examples/db.log:3: the clock seems to have jumped forward 1h0m2s, or the log was silent
     2027-01-06T11:00:05.000000000Z	examples/db.log:3	2027-01-06 11:00:07 retrying
     2027-01-06T11:00:06.000000000Z	examples/db.log:4	2027-01-06 11:00:08 saved
+
+An *entry* begins at a line with a timestamp, and takes in the lines after it that have none, such as a stack trace. Each is written as its corrected time in UTC, its log and line number, and its original text, with tabs between them. Entries with the same time follow the order of their logs on the command line, and then of their lines. A place where a clock seems to have jumped gets a note on a line of its own, but nothing is moved unless you correct it.
 
 Standard error says how disordered each log was.
 
@@ -28,6 +33,30 @@ Standard error says how disordered each log was.
       window: 0 B
       spilled: 0
 
+An entry *strays* as far as the memory that it takes to hold the entries above it that have later times. Each log gets a *window*, which is a share of the memory in which entries wait for late ones. An entry that strays further than that is a *straggler*. It's *spilled* to a separate *side sort*, which may use a temporary file, and still comes out in the right place.
+
+## What's proved, and what's only tested
+The proofs cover single steps of the work, when those steps finish. No proof covers a whole run, so it's only tested that each step's result is passed on to the next. Each point below gives a rule, and says how much of it is proved.
+
+- **Corrections are exact.** It's proved that a timestamp gets just the shifts that cover its line, to the nanosecond, and is refused only if that takes it outside the years 0000 to 9999. Reading `--clock`, reading timestamps and their zones, dividing a log into entries, and the time of the lines above its first timestamp are only tested.
+- **A missing year is filled in rightly.** It's proved that a timestamp from the log's twelve months gets its true year. Matching a pattern, and finding the log's first timestamp and its month, are only tested.
+- **A time that the clocks showed twice takes the nearer reading.** It's proved that the reading nearer to the last one chosen is taken, and the later on a tie. That's the true one if it's less than half the repeated hour from the last. Finding a zone's offsets and the two readings, skipped times, and remembering the last reading are only tested.
+- **The memory that's shared out is what you allowed.** It's proved that the shares add up to `--memory`, that a log with no measured disorder gets no window, and that adding an entry leaves the side sort within its share. This counts an entry as its text plus 128 bytes. Real memory and the measurements are only tested, and so is whether a disordered log gets a useful window.
+- **An entry that fits its window isn't spilled.** It's proved that an entry is judged a straggler only if it strays beyond its window, and that no entry of an ordered log strays at all. This assumes that the first pass recorded the log's times and sizes truly, and that the log reads the same each time. It's only tested that those assumptions hold, that just the entries so judged are spilled, and that every entry which strays too far is.
+- **Setting an entry aside doesn't lose it.** It's proved that the windows give back each entry once, when it's due, with its time, source and text. It's also proved that the side sort keeps each entry that it's given, sorts each batch, packs it for the file unchanged, and merges sorted batches in order. It's only tested that the batches are found, read back and fed to that merge, and that the windows end up empty.
+- **Sorting loses nothing and doubles nothing.** The timeline is put together one stretch of time after another. It's proved that each entry that's read goes to the stretch that it belongs in, unless it's earlier than that part of its log is recorded to start. It's proved that a stretch is sorted by time, log and line with each entry once, and that its stragglers are merged in at the right places. It's only tested that each part of a log is read once and in time, that the side sort has those earlier entries, and that a stretch's entries are all gathered.
+- **`--match` keeps just the entries that contain a text.** It's proved that the search accepts exactly those, and that an entry which goes through it is formatted once if it's accepted, and otherwise not at all. Its jump note is formatted either way, and the quicker way of writing, which doesn't search, isn't used. It's only tested that `--match` is read rightly, and that every entry then goes through the search.
+
+Two important things aren't proved at all. It's only tested that each entry's bytes are really written out, with its own text intact, and that jumps are found and noted at the right entries.
+
+Some rules are checked on every run that writes a timeline, which stops if one is false. Part of the timeline may be on standard output by then, but `--out` is left as it was.
+- No log was rewritten while it was being read.
+- The entries are in order, and there are as many as were first counted, including those that `--match` leaves out. So none is lost while another is doubled.
+- What waits in the windows is within their shares, plus one small part of each log. It's only tested that this check never fails, and that each log keeps to its own share.
+
+The last section says how the tests work.
+
+## Options
 | Option | What it does |
 |-|-|
 | `-c`, `--clock LOG=SHIFT` | Adds a shift such as `-1.5s`, `1h30m` or `-0.000012345s` to a log's times. `LOG:100-=SHIFT` starts at line 100, and `LOG:100-200=SHIFT` ends with line 200. Corrections add up exactly, and each has to be a whole number of nanoseconds. |
@@ -42,7 +71,7 @@ Standard error says how disordered each log was.
 | `--measure` | Only prints the measurements, on standard output. |
 | `-q`, `--quiet` | Leaves the measurements off standard error. |
 
-It exits with 2 for a mistake on the command line, and with 1 if a file can't be used. If one of its own checks fails (see the last section), that's a bug, and it exits with 101.
+It exits with 2 for a mistake on the command line, and with 1 if a file can't be used or a log was rewritten. If one of its other checks fails, that's a bug, and it exits with 101.
 
 ## Following one request
     tmp/straighten examples/api.log examples/db.log --match 'request 2' --match disk
@@ -62,21 +91,11 @@ A step of at least `--jump` from one entry to the next is noted, **unless the lo
 
 A lone entry that the very next one comes back from is passed over first. So, well away from a jump, it neither removes nor moves its note, and gets none itself. The steps after a log's first entry and before its last are never noted.
 
-Times alone can't always tell a jump from late entries, so the rule has limits.
-- A long silence looks like a jump forward, and is noted too. Raise `--jump` for a quiet log.
-- Buffered entries are noted as jumps if they take too long to come back, or go through over half of the time at about the usual pace. So are entries from the future that are under four usual gaps ahead.
-- A clock that's set back is missed if the log then happens to be silent for half of that time, or is much quieter than it has been. With entries at random, a clock set back an hour is noted almost always if they're two minutes apart on average, nine times in ten if five, and two in three if ten.
-- It's also missed if it lands by the start of a recent long silence, since the entries in between look like a burst from the future.
-- A stray entry next to a jump can move its note or change its size. So can several side by side, if they soon follow it and land by where it left off.
-- A shuffled log gets notes that mean nothing.
-
 ## After a crash
 A crash often leaves zero bytes in a log, just before the next line. In every format, a line that begins with zero bytes is read as if it began after them, however many there are. They stay in its text, and such a line may have the log's first timestamp.
 
-Zero bytes later in a line begin no entry. So if the crash cut a line short, the first line after it is joined to that one, and gets its entry's time.
-
 ## Patterns
-A `--format` with a `%` in it is a pattern. It needs a month, day, hour, minute and second, once each, and at most one year. It reads no zone.
+A `--format` with a `%` in it is a pattern. It needs a month, day, hour, minute and second, once each, and at most one year.
 
 | In a pattern | Matches |
 |-|-|
@@ -101,28 +120,52 @@ It's tried at the start of a line, or where `--after` says, and a `[` there is p
 ## Years and local time
 `--year` is the year of the log's first timestamp, as its own calendar had it. The log is taken to cover twelve months, starting with the month before that timestamp's. So one that starts in December 2026 covers November 2026 to October 2027.
 
-With `--zone`, each timestamp that has no zone of its own is local time there, with the offset in force on its date. An offset, or a `Z` or `z` just after the time, is a zone of its own, but a name such as `CET` isn't. `unix` times are unaffected.
+A timestamp that has no zone of its own is in UTC. With `--zone`, it's local time in that zone, with the offset in force on its date. An offset, or a `Z` or `z` just after the time, is a zone of its own. `unix` times are unaffected.
 - A time that the clocks skipped is read with the offset from before the change.
 - A time that they showed twice has two readings. The first such timestamp in a log takes the earlier. Each other takes the reading that's nearer to the one chosen for the last such timestamp above it, and the later on a tie.
 
-`--clock` is added after all this, and never changes which year or reading is chosen. So it can mend a log that's misread, which may happen if:
+`--clock` is added after all this, and never changes which year or reading is chosen. So it can mend a log that's misread.
+
+## Short zones
+PostgreSQL writes some zones as hours alone, as in `2027-01-06 13:00:00.123 +03`. A *short zone* follows an `iso` or `apache` time that has no other zone. It's a space, a sign and two digits from 00 to 14, with no digit or point next.
+
+If a log's first timestamp has a short zone, every short zone in that log is read as that many hours, and they may differ from line to line. In any other log, none is read.
+
+## Limits
+Most of these give no warning.
+
+**Timestamps and entries**
+- `PM`, `UTC+01:00`, a name such as `CET` and any zone after a pattern are ignored.
+- The text can't always tell a zone from a message, so a message that begins like `-1000.50` is read as a zone. So is one that begins like `-12 items`, if it's the log's first: that entry, and each one that begins in the same way, is hours out.
+- A dated line inside an entry is torn from it, and begins an entry of its own.
+- Lines that aren't recognized join the entry above, however many there are.
+- Zero bytes later in a line begin no entry. So if a crash cut a line short, the first line after it is joined to that one, and gets its entry's time.
+- An `--after` text or a pattern that isn't UTF-8 isn't found.
+
+**Years and local time** may be misread if:
 - the log starts in a repeated hour.
 - it's silent there for half of that hour, or an entry there is late by half of it. Only timestamps with no zone of their own count. On Lord Howe Island, the repeated "hour" is 30 minutes.
 - it outlasts its twelve months.
 - the zone's rules have changed since the program was built. It has its own copy of IANA's database, which is version 2026f with today's Stet.
 
-## Short zones
-PostgreSQL writes some zones as hours alone, as in `2027-01-06 13:00:00.123 +03`. A *short zone* follows an `iso` or `apache` time that has no other zone. It's a space, a sign and two digits from 00 to 14, with no digit or point next.
+**Corrections**
+- A correction is a fixed shift, so a clock that drifts has to be corrected in steps.
+- A shift of `1y` is 365 days, even across a 29 February.
+- A `--clock` range past a log's end does nothing.
 
-If a log's first timestamp has a short zone, every short zone in that log is read as that many hours, and they may differ from line to line. In any other log, none is read. The text can't always tell a zone from a message, so a log whose first message begins like `-12 items` is misread: that entry, and each one that begins in the same way, is hours out.
+**Jump notes** go by times alone, which can't always tell a jump from late entries.
+- A long silence looks like a jump forward, and is noted too. Raise `--jump` for a quiet log.
+- Buffered entries are noted as jumps if they take too long to come back, or go through over half of the time at about the usual pace. So are entries from the future that are under four usual gaps ahead.
+- A clock that's set back is missed if the log then happens to be silent for half of that time, or is much quieter than it has been. With entries at random, a clock set back an hour is noted almost always if they're two minutes apart on average, nine times in ten if five, and two in three if ten.
+- It's also missed if it lands by the start of a recent long silence, since the entries in between look like a burst from the future.
+- A stray entry next to a jump can move its note or change its size. So can several side by side, if they soon follow it and land by where it left off.
+- A shuffled log gets notes that mean nothing.
 
-## How it works
-1. **Measure** (src/surveys.stet). An entry *strays* as far as the memory that it takes to hold the entries above it that have later times. A window repairs it if it's at least that large. So one entry from the far future puts all the rest "out of order", though they stray very little. This pass also indexes each log in *blocks* that can be read by themselves. For that, a block records which reading its first time from a repeated hour took.
-2. **Share** (src/sharing.stet). Up to three quarters of the memory goes to the windows that save the most entries for their bytes, and the rest to the side sort.
-3. **Spill** (src/stragglers.stet, src/judging.stet). Only the blocks that stray beyond their window are searched for stragglers. The side sort keeps those in memory, or in `$TMPDIR` if there are too many.
-4. **Merge** (src/weaving.stet). The timeline is cut into *slices* of time, and blocks are read in order of their earliest entries. Each core reads, sorts and formats a whole slice, and merges it with the stragglers. An entry that's read before its slice waits in the windows. `--match` is applied last, as each entry is about to be written (src/searches.stet).
-
-A window only holds entries back. So after a burst from the future that outweighs the window, the entries that follow are the ones that spill, until the log's time catches up. The timeline is right, but it's slower and may need the disk. A `--clock` on the burst's lines, such as `--clock api.log:100-200=-2h`, avoids that.
+**Spills and memory**
+- A window only holds entries back. So after a burst from the future that outweighs the window, the entries that follow are the ones that spill, until the log's time catches up. The timeline is right, but it's slower and may need the disk. A `--clock` on the burst's lines, such as `--clock api.log:100-200=-2h`, avoids that.
+- Future timestamps that fall, each earlier than the last, can greatly overstate how far entries stray. That log may then take the memory that another needs, and make it spill.
+- An entry is always held whole, and so is a run of zero bytes, like a giant entry.
+- `--memory` limits the windows and the side sort, and not the whole process. The next section says what's extra.
 
 ## Time and memory
 These times are from four cores with AVX-512, with the logs in the page cache, the default memory and the output discarded. The machine was shared, so they vary. bench/make_load.py writes the incident's logs.
@@ -145,40 +188,26 @@ Corrections are added up in advance, so a drift that's corrected in thousands of
 
 Each `--match` is searched for separately, so the incident takes under 2 s with ten of them, and 10 to 12 s with a hundred. Entries that are left out are still put in order, so a shuffled log is about as slow with `--match` as without.
 
-`--memory` limits the windows and the side sort, and not the whole process. Beyond it, the program takes:
+Beyond `--memory`, the program takes:
 - about 3 MB for each core, or up to about 10 MB if the logs are badly shuffled. `taskset` limits the cores that it uses.
-- up to a few hundred kilobytes for each log, including a block that may wait beyond its window's share. A larger entry is a block by itself, and isn't read until it's due.
+- up to a few hundred kilobytes for each log, including a small part of it that may wait beyond its window's share. A very large entry isn't read until it's due.
 - up to a quarter of `--memory` for the allocator's rounding, if it's filled with entries of over 500 bytes.
 - an index and buffers that grow with the square root of a log's size. A fully shuffled log of 4 GB takes 135 MB in all.
-- a few times the size of a giant entry, on each core that has one, since an entry is always held whole.
+- a few times the size of a giant entry, on each core that has one.
 
-## What's proved, and what isn't
-No proof covers a whole run. Each is about one step, and about the calls that finish. These are only tested, whatever the step:
-- passing one step's result to the next.
-- the bytes that are written. The proofs and checks follow an entry as far as the *writer*, which formats it, so it's only tested that its text comes out intact.
-- finding jumps, and keeping each with its entry.
-- real memory. The proofs and checks go by an entry's *weight*, which is its text's size plus 128 bytes.
+## How it works
+1. **Measure** (src/surveys.stet). The first pass finds how far each entry strays. One entry from the far future puts all the rest "out of order", though they stray very little. This pass also indexes each log in *blocks* that can be read by themselves. For that, a block records which reading its first time from a repeated hour took.
+2. **Share** (src/sharing.stet). Up to three quarters of the memory goes to the windows that save the most entries for their bytes, and the rest to the side sort.
+3. **Spill** (src/stragglers.stet, src/judging.stet). Only the blocks that stray beyond their window are searched for stragglers. The side sort keeps those in memory, or in `$TMPDIR` if there are too many.
+4. **Merge** (src/weaving.stet). The timeline is cut into *slices* of time, and blocks are read in order of their earliest entries. Each core reads, sorts and formats a whole slice, and merges it with the stragglers. An entry that's read before its slice waits in the windows. `--match` is applied last, as each entry is about to be written (src/searches.stet).
 
-| Step | Proved | Only tested |
-|-|-|-|
-| Years | The year that's chosen for a month puts it within the log's twelve months, so it's the true year of any timestamp from those months. | Matching a `--format` pattern, and finding the log's first timestamp and its month. |
-| Local time | Of a repeated time's two readings, the one nearer to the last one chosen is taken, and the later on a tie. So the true one is taken if it's less than half the repeated hour from the last. | Finding a zone's offsets and the two readings, skipped times, and carrying the last reading from line to line and block to block. |
-| Correcting | A timestamp gets exactly the shifts that cover its line, to the nanosecond, and is refused only outside the years 0000 to 9999. It gets its own line's shifts even on the fast path, which reads only the seconds of a timestamp that looks like an earlier one. | Reading `--clock`, reading timestamps and their zones on either path, dividing a log into entries, and the time of the lines above its first timestamp. |
-| Sharing | The shares of the windows and the side sort add up to `--memory`, and a log in which no disorder was measured gets no window. | The measurements, and that a disordered log gets a useful window. |
-| Spilling | An entry is judged a straggler only if it strays further than its log's window reaches, and no entry of an ordered log strays at all. This assumes that the index has each block's true earliest time and weight, and that a block always reads as the same entries. | Those two assumptions, that just the entries so judged are spilled, and that every entry which strays too far is. |
-| Side sort | Adding an entry loses none, and leaves what's in memory within its share. Each batch is sorted before it goes to the temporary file, and packing an entry for the file keeps its time, source and text. Merging sorted batches gives each of their entries once, in order. | Finding the batches in the file, reading them back, feeding them to the merge, and the memory that merging takes. |
-| Slicing | Each entry of a block goes to the one slice that it belongs in, unless it's earlier than the time from which the block is said to start. | That the side sort has those earlier entries, and that each block is read once, in time for its slices. |
-| Windows | They give back just the entries that they were given, each once and for its own slice, with its time, source and text. | That they're empty at the end. |
-| Ordering | Sorting a slice gives each of its entries once, by time, then by log, and then by line. | Gathering the slice's entries from its blocks and the windows. |
-| Merging | Each of a slice's entries reaches the writer, and so does each straggler that's taken for it. A straggler goes just after the entries that come before it, and isn't passed again if the slice has it too. | That each reaches the writer with its own text, and that the writer's fast path writes all the entries that it counts. |
-| Matching | An entry is kept exactly when there's no `--match` or it contains one of the texts, so none with a matching line is refused. The writer's slow path formats an entry once if it's kept, and otherwise not at all, and formats its jump note either way. With `--match`, the fast path, which doesn't search, isn't used. | Reading `--match`, and that every entry then takes the slow path. |
+Jumps are found in the first pass (src/jumps.stet). A timestamp that looks like the one above is read by a *stencil* that was learned from it (src/stencils.stet), and only the others go to the parser (src/stamps.stet).
 
-Every run that writes a timeline checks these, and stops if one is false. Part of the timeline may be on standard output by then, but `--out` is left as it was.
-- Each pass read the same bytes, by each block's checksum, and a log's first timestamp is still the one that it had when it was opened. If not, the log was changed, which is no bug, and the exit is 1.
-- Each entry that reaches the writer comes after the one before, and there are as many as the first pass counted, including those that `--match` then leaves out. So none is out of order, or lost while another is doubled. Entries that were sorted together aren't compared again, since their order is proved.
-- What waits in the windows from one slice to the next weighs no more than their shares and one block for each log. The weight that's checked is proved to be that of the waiting entries. That the check never fails, and that each log keeps to its own part, are only tested.
-- The slices follow one another, and each has its blocks' entries in source order. The proofs of slicing and ordering rest on these two.
+The checks on every run work as follows. Each pass compares each block's checksum, and the first also checks that a log's first timestamp is the one that it had when it was opened. Entries that were sorted together aren't compared again, since their order is proved. The weight that's checked for the windows is proved to be that of the waiting entries, and may exceed their shares by one block for each log. A run also checks that the slices follow one another, and that each has its blocks' entries in source order, because the proofs of dividing and sorting rest on those two.
+
+## How it's tested
+`stet prove --thorough` checks the proofs, and `stet test --thorough --scripts` runs the tests. Those of the whole command are in src/main.tests and src/command/, and the scripts in test/ try the built program.
 
 The whole timeline and the measurements are compared with a plain version's (src/plain.tests), on generated logs, corrections, memory sizes and numbers of cores, with and without `--match`. That version reads short zones, chooses years and readings, adds up shifts and searches lines by itself. But it uses the program's own code to parse timestamps, find jumps and share memory, so those rest on their own tests. Jumps are checked on drawn logs whose true jumps are known, at paces from a second to a day, among late entries.
 
-Logs in true order are checked against their true times: whole runs across New Year and the changes in four zones, and the reading of local times across every zone's changes up to 2040. The built program is compared with a plain sort on 70 MB of oddly shaped logs, on a 50 MB incident with and without `--match`, and on four logs from the night that the clocks went back. `--out` is tested against kills, power cuts, a failing disk and Ctrl-C. test/memory.py measures real memory on 200 MB logs: at most 25 MB for one that's nearly in order, even with `--match`, and `--memory` plus 5 MB and 10 MB a core for one that's reversed or shuffled. It also tries large entries, hundreds of logs that each have one, no memory at all, and a window that falls due at once. test/corrections.py times 5,000 corrections against one. slow/drawn_memory.py, which the gate doesn't run, measures drawn logs. The other figures above were measured by hand.
+Logs in true order are checked against their true times: whole runs across New Year and the changes in four zones, and the reading of local times across every zone's changes up to 2040. The built program is compared with a plain sort on 70 MB of oddly shaped logs, on a 50 MB incident with and without `--match`, and on four logs from the night that the clocks went back. `--out` is tested against kills, power cuts, a failing disk and Ctrl-C. test/memory.py measures real memory on 200 MB logs: at most 25 MB for one that's nearly in order, even with `--match`, and `--memory` plus 5 MB and 10 MB a core for one that's reversed or shuffled. It also tries large entries, hundreds of logs that each have one, no memory at all, and a window that falls due at once. test/corrections.py times 5,000 corrections against one. slow/drawn_memory.py, which the gate doesn't run, measures drawn logs. The other figures under Time and memory were measured by hand.
